@@ -1,0 +1,3 @@
+// Where the railway is.
+pub const currency_sign = "£"
+pub const time_zone = "Europe/London"

@@ -1,0 +1,75 @@
+// The railway's seasons, which a manager keeps.
+import calls { Edit }
+import time { Date }
+import server/backend { Staff, Tx }
+import ../share/wording
+import ./access
+import ./rows { Name }
+import ./state { State }
+
+pub data SeasonDetails { name: Name, first_day: Date, last_day: Date }
+pub data Season { key id: Text, details: SeasonDetails, closed_on: Date? }
+
+fn details_of(saved: rows.Season) -> SeasonDetails {
+  SeasonDetails { name: saved.name, first_day: saved.first_day, last_day: saved.last_day }
+}
+
+pub fn shown(id: Str, saved: rows.Season) -> Season {
+  Season { id, details: details_of(saved), closed_on: saved.closed_on }
+}
+
+pub fn newest_first(db: State) -> List<Season> {
+  seasons = db.seasons.all().map(row => shown(row.key(), row.value()))
+  seasons.sorted_by(season => season.details.first_day).reversed()
+}
+
+export query list(_: Staff, db: State) -> List<Season> { newest_first(db) }
+
+export mutation add(staff: Staff, edit db: State, edit tx: Tx, details: SeasonDetails) -> Text {
+  access.check_manager(staff)
+  id = tx.new_id()
+  save(edit db, id, details)
+  id
+}
+
+export mutation update(
+  staff: Staff,
+  edit db: State,
+  id: Text,
+  change: Edit<SeasonDetails>,
+) -> SeasonDetails {
+  access.check_manager(staff)
+  details = change.over(details_of(access.open_season(db, id)))
+  save(edit db, id, details)
+  details
+}
+
+fn save(edit db: State, id: Str, details: SeasonDetails) {
+  SeasonDetails { name, first_day, last_day } = details
+  season = rows.Season { name, first_day, last_day }
+  check_length(season)
+  check_no_overlap(db, id, season)
+  db.seasons.put(id, season)
+}
+
+const max_days = 366
+
+fn check_length(season: rows.Season) {
+  if season.last_day < season.first_day {
+    fail calls.invalid("A season can't end before it begins.", field: "last_day")
+  }
+
+  if time.days_between(season.first_day, season.last_day) >= max_days {
+    fail calls.invalid("A season can't run for more than a year.", field: "last_day")
+  }
+}
+
+// If seasons overlapped, an engine could be paid for the same day in each.
+fn check_no_overlap(db: State, id: Str, season: rows.Season) {
+  for (other_id, other) in db.seasons.all().to_list() {
+    if other_id != id and other.overlaps(season) {
+      period = wording.period(other.first_day, other.last_day)
+      fail calls.invalid("Those dates overlap {other.name}, which runs from {period}.")
+    }
+  }
+}

@@ -3,7 +3,7 @@
 import calls
 import server/backend { Staff }
 import ./roles
-import ./rows { Season }
+import ./rows { Engine, Season }
 import ./state { State }
 
 pub fn check_manager(staff: Staff) {
@@ -18,4 +18,15 @@ pub fn open_season(db: State, id: Str) -> Season {
   }
 
   season
+}
+
+pub fn engine(db: State, _: Staff, id: Str) -> Engine {
+  db.engines.get(id) else fail calls.not_found("There's no such engine.")
+}
+
+// Staff see everyone's terms, so an owner with a staff role would see more than their own.
+pub const staff_cannot_own = "Staff can't own an engine. Someone who is both needs two accounts."
+
+pub fn is_an_owner(db: State, user_id: Str) -> Bool {
+  db.engines.count_by(it => it.owner, user_id) > 0
 }

@@ -3,6 +3,7 @@
 //
 // Nothing here sets a password or an address, since whoever can do that can sign in as anyone, and
 // read what's private to them. People choose their own passwords, by a link that's mailed to them.
+import calls
 import server/backend { After, Staff, Tx }
 import server/members
 import server/password_reset
@@ -65,19 +66,33 @@ Invitation is backend.Change {
   fn save(self, staff: Staff, edit db: State, edit tx: Tx) {
     if @role is not :owner { access.check_manager(staff) }
     member = password_reset.invite(edit tx, @email, members.as_staff(staff), database)
-    members.set_role(edit tx, member.id, @role.rank(), members.as_staff(staff), database)
+    give_role(staff, db, edit tx, member.id, @role)
     db.names.put(member.id, @name)
   }
 }
 
 // Removes someone who hasn't accepted, which ends their link and frees their address.
 export mutation withdraw(staff: Staff, edit db: State, edit tx: Tx, id: Text) {
+  if access.is_an_owner(db, id) {
+    fail calls.invalid(
+      "They have an engine here, so their account has to stay. You can disable it."
+    )
+  }
+
   members.withdraw_invitation(edit tx, id, members.as_staff(staff), database)
   db.names.remove(id)
 }
 
-export mutation set_role(staff: Staff, edit _db: State, edit tx: Tx, id: Text, role: Role) {
+export mutation set_role(staff: Staff, edit db: State, edit tx: Tx, id: Text, role: Role) {
   access.check_manager(staff)
+  give_role(staff, db, edit tx, id, role)
+}
+
+fn give_role(staff: Staff, db: State, edit tx: Tx, id: Str, role: Role) {
+  if role is not :owner and access.is_an_owner(db, id) {
+    fail calls.invalid(access.staff_cannot_own)
+  }
+
   members.set_role(edit tx, id, role.rank(), members.as_staff(staff), database)
 }
 

@@ -1,5 +1,7 @@
 // The rows that the server saves. A form shows the message that follows each `where`.
 import time { Date }
+import server/store
+import ../share/livery { Livery }
 
 pub type UserName = Text
   where not it.is_blank() and it.char_count() <= 100, "Enter a name of up to 100 characters."
@@ -15,4 +17,17 @@ pub fn Season.is_closed(self) -> Bool { @closed_on is not none }
 
 pub fn Season.overlaps(self, other: Season) -> Bool {
   @first_day <= other.last_day and other.first_day <= @last_day
+}
+
+// ## Engines
+
+pub type EngineNumber = Text
+  where not it.is_blank() and it.char_count() <= 8, "Enter a number of up to 8 characters."
+
+pub data Engine { number: EngineNumber, name: Name, livery: Livery, owner_id: Text }
+
+pub data EngineIndexes { owner: store.Index<Text> }
+
+pub EngineIndexes is store.Indexes<Text, Engine> {
+  fn add_keys(edit self, _id: Text, engine: Engine) { @owner.add(engine.owner_id) }
 }

@@ -3,12 +3,13 @@ import server/members
 import server/saved_state
 import server/store
 import ./roles { Role }
-import ./rows { Season, UserName }
+import ./rows { Engine, EngineIndexes, Season, UserName }
 import ./rules
 
 pub type State {
   pub names: store.Table<Text, UserName> = store.Table(),  // by user id
   pub seasons: store.Table<Text, Season> = store.Table(),
+  pub engines: store.Table<Text, Engine, store.InMemory, EngineIndexes> = store.Table(),
 }
 
 pub State is store.Tables
@@ -34,7 +35,7 @@ pub State is saved_state.Stored {
   // `proved require` has `stet prove` show that no mutation can break the rule above it.
   fn rules(before: State, after: State, edit tx: saved_state.Tx) {
     // A new table won't compile until it's listed here, as a reminder to give it rules.
-    State { names, seasons } = after
+    State { names, seasons, engines } = after
 
     only_own_name = names.all_changes(before.names, (member_id, _, _) => member_id == tx.user_id)
     tx.guard_rule(
@@ -42,12 +43,21 @@ pub State is saved_state.Stored {
       only_own_name or roles.is_staff(tx.role),
     )
 
+    same_seasons = seasons.all_changes(before.seasons, (_, _, _) => false)
+    same_engines = engines.all_changes(before.engines, (_, _, _) => false)
     kept_by_managers = tx.keeps_rule(
-      "only a manager keeps the seasons",
-      roles.is_manager(tx.role) or seasons.all_changes(before.seasons, (_, _, _) => false),
+      "only a manager keeps the seasons and engines",
+      roles.is_manager(tx.role) or (same_seasons and same_engines),
     )
     proved require kept_by_managers
 
     tx.guard_rule("no two seasons share a day", rules.seasons_are_apart(before, after))
+
+    owned_by_owners = engines.all_new_values(
+      before.engines,
+      engine => engine.owner_id,
+      id => not roles.is_staff(tx.members.get(id)?.role else 0),
+    )
+    tx.guard_rule("no engine is given to one of the staff", owned_by_owners)
   }
 }

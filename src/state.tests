@@ -33,7 +33,14 @@ test "only staff can set someone else's name" {
 test "only a manager keeps the seasons, and no two share a day" {
   expect broken_rule(:manager, db => db.seasons.put("summer", season("06-01", "08-31"))) is none
   expect broken_rule(:clerk, db => db.seasons.put("summer", season("06-01", "08-31")))
-    == "only a manager keeps the seasons"
+    == "only a manager keeps the seasons and engines"
   expect broken_rule(:manager, db => db.seasons.put("summer", season("05-31", "08-31")))
     == "no two seasons share a day"
+}
+
+test "only a manager keeps the engines" {
+  engine = Engine { number: "1", name: "Jenny", livery: :blue, owner_id: "owner" }
+  expect broken_rule(:manager, db => db.engines.put("jenny", engine)) is none
+  expect broken_rule(each(:owner, :clerk), db => db.engines.put("jenny", engine))
+    == "only a manager keeps the seasons and engines"
 }

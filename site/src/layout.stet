@@ -44,6 +44,7 @@ pub view Shell(children: view()) in Layout {
 view Navigation(me: Me) {
   <nav>
     if me.is_staff {
+      <NavLink href="/engines" section="engines" icon={icons.train_front}>"Engines"</NavLink>
       <NavLink href="/seasons" section="seasons" icon={icons.flag}>"Seasons"</NavLink>
     }
   </nav>

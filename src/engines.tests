@@ -1,0 +1,51 @@
+import test_tabs { css }
+import server/scenarios
+import ./account { signed_in }
+import ./helpers { engine_details, refusal }
+import ./main { play }
+import ./people { id_of, invited }
+
+test "a manager adds an engine, and later gives it a new owner" with scenarios, test_tabs {
+  play(() => {
+    ((_, ann), (_, bo)) = (invited("ann"), invited("bo"))
+    tab = signed_in("admin").open_tab("/engines")
+    tab.click("New engine")
+    tab.type("Name or class", "Jenny")
+    tab.type("Number", "1369")
+    tab.type("Owner", ann)
+    tab.click("Save engine")
+    expect tab.texts(css(".engine h2, .engine hgroup p")) == ["1369 Jenny", "Owned by ann"]
+    tab.click("Edit Jenny")
+    tab.type("Owner", bo)
+    tab.click("Save engine")
+    expect tab.texts(css(".engine h2, .engine hgroup p")) == ["1369 Jenny", "Owned by bo"]
+  })
+}
+
+test "nobody is both an owner and one of the staff" with scenarios {
+  play(() => {
+    (manager, (_, clerk_id)) = (signed_in("admin"), invited("cy", :clerk))
+    expect refusal(manager, Server.engines.add(engine_details("Jenny", clerk_id)))
+      == access.staff_cannot_own
+
+    manager.send(Server.people.invite("ann", "ann@example.com", :owner))
+    ann_id = id_of(manager, "ann")
+    _ = manager.send(Server.engines.add(engine_details("Jenny", ann_id)))
+    expect refusal(manager, Server.people.set_role(ann_id, :clerk)) == access.staff_cannot_own
+    expect refusal(manager, Server.people.invite("ann", "ann@example.com", :clerk))
+      == access.staff_cannot_own
+  })
+}
+
+test "an engine always has an owner with an account" with scenarios {
+  play(() => {
+    manager = signed_in("admin")
+    expect refusal(manager, Server.engines.add(engine_details("Jenny", "nobody")))
+      == "Choose an owner."
+
+    manager.send(Server.people.invite("ann", "ann@example.com", :owner))
+    ann_id = id_of(manager, "ann")
+    _ = manager.send(Server.engines.add(engine_details("Jenny", ann_id)))
+    expect refusal(manager, Server.people.withdraw(ann_id)).starts_with("They have an engine here")
+  })
+}

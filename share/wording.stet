@@ -1,5 +1,7 @@
-// How dates are written, so that the screens and the server's refusals agree.
+// How dates and money are written, so that the screens and the server's refusals agree.
 import time { Date }
+import ./pay { Pounds, Terms }
+import ./railway
 
 pub const weekday_names: [Str; 7] = ["Mon", "Tue", "Wed", "Thu", "Fri", "Sat", "Sun"]
 
@@ -12,6 +14,25 @@ pub fn day(date: Date) -> Text {
 pub fn full_date(date: Date) -> Text { "{date.day} {time.month_names[date.month - 1]} {date.year}" }
 
 pub fn period(first: Date, last: Date) -> Text { "{full_date(first)} to {full_date(last)}" }
+
+pub fn days(count: Int) -> Text { count.with_noun("day", "days") }
+
+// £1,350, or £1,351.50 if there are pence.
+pub fn money(amount: Pounds) -> Text {
+  require amount >= 0
+
+  whole = "{railway.currency_sign}{(amount.units / 100).with_commas()}"
+  pence = amount.units % 100
+  if pence == 0 { whole } else { "{whole}.{pence.zero_pad(2)}" }
+}
+
+pub fn terms(agreed: Terms) -> Text {
+  "{money(agreed.daily_fee)} a day, for {agreed.minimum_days} to {days(agreed.maximum_days)}"
+}
+
+test "money has pence only where there are some" {
+  expect money(0) == "£0" and money(1350) == "£1,350" and money(1351.05) == "£1,351.05"
+}
 
 test "a date is written with its day first" {
   date = Date { year: 2027, month: 3, day: 7 }

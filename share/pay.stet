@@ -1,0 +1,125 @@
+// What a season pays for one engine, worked out from its terms and its log. The server uses this
+// for every figure, and the page to show what a change would do.
+import json { Json }
+
+pub type Pounds = Decimal(2)
+
+pub type DailyFee = Pounds where 0 < it <= 100_000, "Enter a fee above 0 and up to 100,000."
+pub type DayCount = Int where 0 <= it <= 366, "Enter a number of days from 0 to 366."
+
+pub data Terms { daily_fee: DailyFee, minimum_days: DayCount, maximum_days: DayCount }
+  where @minimum_days <= @maximum_days, "The minimum can't be more than the maximum."
+
+// Both sides of a hire see all of its terms.
+pub Terms is Json
+
+// What the log says of a day.
+pub table Status | label: Str                | short_label: Str {
+  booked         | "Booked"                  | "Booked"
+  worked         | "Worked"                  | "Worked"
+  canceled       | "Canceled by the railway" | "Canceled"
+  fault          | "Lost to an engine fault" | "Fault"
+}
+
+pub fn Status.counts_toward_maximum(self) -> Bool {
+  claim result == (self != :canceled and self != :fault)
+
+  self is :booked | :worked
+}
+
+// How many days of each kind a log has.
+pub data Tally {
+  booked: DayCount = 0,
+  worked: DayCount = 0,
+  canceled: DayCount = 0,
+  faults: DayCount = 0,
+}
+
+pub fn tally(log: [Status]) -> Tally {
+  require log.size <= 366
+  claim result.booked == log.count(status => status == :booked)
+  claim result.worked == log.count(status => status == :worked)
+  claim result.canceled == log.count(status => status == :canceled)
+  claim result.faults == log.count(status => status == :fault)
+
+  Tally {
+    booked: log.count(status => status == :booked),
+    worked: log.count(status => status == :worked),
+    canceled: log.count(status => status == :canceled),
+    faults: log.count(status => status == :fault),
+  }
+}
+
+// What's due if the season ends with no more days worked or lost.
+pub data Pay {
+  guaranteed_days: DayCount,
+  fees: Pounds,
+  top_up_days: DayCount,
+  top_up: Pounds,
+  total: Pounds,
+}
+
+pub fn pay_due(terms: Terms, days: Tally) -> Pay {
+  claim result.guaranteed_days == max(0, terms.minimum_days - days.faults)
+  claim result.fees == terms.daily_fee * days.worked
+  claim result.top_up == terms.daily_fee * result.top_up_days
+  claim result.total == result.fees + result.top_up
+
+  // An owner is never paid for less than the guarantee, or twice for one day.
+  claim days.worked + result.top_up_days == max(days.worked, result.guaranteed_days)
+  claim result.total == terms.daily_fee * max(days.worked, result.guaranteed_days)
+
+  guaranteed_days = max(0, terms.minimum_days - days.faults)
+  top_up_days = max(0, guaranteed_days - days.worked)
+  fee: Pounds = terms.daily_fee
+  (fees, top_up) = (fee * days.worked, fee * top_up_days)
+  Pay { guaranteed_days, fees, top_up_days, top_up, total: fees + top_up }
+}
+
+// How the season will end if every booked day is worked.
+pub data Outlook {
+  unused_days: DayCount,  // These are paid for, but neither worked nor booked.
+  unused_cost: Pounds,
+  total: Pounds,
+  days_left: Int,  // This many more can be booked before the maximum.
+}
+
+pub fn outlook(terms: Terms, days: Tally) -> Outlook {
+  claim result.unused_days == max(0, terms.minimum_days - days.faults - days.worked - days.booked)
+  claim result.unused_cost == terms.daily_fee * result.unused_days
+  claim result.total == terms.daily_fee * (days.worked + days.booked + result.unused_days)
+  claim result.days_left + days.worked + days.booked == terms.maximum_days
+
+  used_days = days.worked + days.booked
+  unused_days = max(0, pay_due(terms, days).guaranteed_days - used_days)
+  fee: Pounds = terms.daily_fee
+  Outlook {
+    unused_days,
+    unused_cost: fee * unused_days,
+    total: fee * used_days + fee * unused_days,
+    days_left: terms.maximum_days - used_days,
+  }
+}
+
+// ## What one more day in the log does
+
+pub proof fn a_fault_lowers_the_guarantee_by_one(terms: Terms, log: [Status]) {
+  require log.size < 366
+  claim pay_due(terms, tally(log + [Status.fault])).guaranteed_days
+    == max(0, pay_due(terms, tally(log)).guaranteed_days - 1)
+}
+
+pub proof fn a_cancellation_costs_the_owner_nothing(terms: Terms, log: [Status]) {
+  require log.size < 366
+  claim pay_due(terms, tally(log + [Status.canceled])) == pay_due(terms, tally(log))
+}
+
+pub proof fn working_a_day_never_costs_the_owner(terms: Terms, log: [Status]) {
+  require log.size < 366
+  claim pay_due(terms, tally(log + [Status.worked])).total >= pay_due(terms, tally(log)).total
+}
+
+pub proof fn nobody_is_paid_beyond_the_maximum(terms: Terms, days: Tally) {
+  require days.worked <= terms.maximum_days
+  claim 0 <= pay_due(terms, days).total <= terms.daily_fee * terms.maximum_days
+}

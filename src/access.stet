@@ -1,9 +1,11 @@
 // Who may see and do what. Queries and mutations get their rows from these functions, and don't
 // test the user themselves.
 import calls
-import server/backend { Staff }
-import ./roles
-import ./rows { Engine, Season }
+import server/backend { Staff, User }
+import server/private_rows { Private }
+import ../share/hire_id { HireId }
+import ./roles { Role }
+import ./rows { Engine, Hire, HireKey, Season }
 import ./state { State }
 
 pub fn check_manager(staff: Staff) {
@@ -28,5 +30,44 @@ pub fn engine(db: State, _: Staff, id: Str) -> Engine {
 pub const staff_cannot_own = "Staff can't own an engine. Someone who is both needs two accounts."
 
 pub fn is_an_owner(db: State, user_id: Str) -> Bool {
-  db.engines.count_by(it => it.owner, user_id) > 0
+  db.engines.count_by(it => it.owner, user_id) > 0 or db.hires.count_by(it => it.owner, user_id) > 0
+}
+
+// ## Hires
+
+pub fn read_private<T>(user: User, stored: Private<T>) -> read T? {
+  from stored
+
+  claim (result is not none) == (stored.owner == user.id or user.role >= Role.clerk.rank())
+
+  stored.read(private_rows.read_as(if roles.is_staff(user.role) { stored.owner } else { user.id }))
+}
+
+// A hire that the caller may see. Only this module can make one, and whatever reads a log takes
+// one.
+pub check VisibleHire {
+  pub readonly key: HireKey,
+  pub readonly owner_id: Text,
+  pub readonly saved: Hire,
+}
+
+pub fn VisibleHire.id(self) -> HireId {
+  HireId { season_id: @key.season_id, engine_id: @key.engine_id }
+}
+
+fn visible_hire(db: State, user: User, key: HireKey) -> VisibleHire? {
+  stored = try db.hires.get(key)
+  VisibleHire { key, owner_id: stored.owner, saved: try read_private(user, stored) }
+}
+
+// Someone else's hire gets the same answer as one that doesn't exist.
+pub fn hire(db: State, user: User, id: HireId) -> VisibleHire {
+  visible_hire(db, user, HireKey { season_id: id.season_id, engine_id: id.engine_id })
+    else fail calls.not_found("There's no such hire.")
+}
+
+pub fn hire_to_change(db: State, user: User, id: HireId) -> VisibleHire {
+  found = hire(db, user, id)
+  _ = open_season(db, id.season_id)
+  found
 }

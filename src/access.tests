@@ -1,15 +1,17 @@
 import server/access_test { Customer }
-import server/scenarios { anonymous }
+import server/scenarios { TestClient, anonymous }
 import server/two_worlds
 import ./account { joined, signed_in }
+import ./helpers { engine_details, hire_engine, season_details, usual_terms }
 import ./main { play }
-import ./people { invited }
+import ./people { id_of, invited }
+import ./seasons
 
 // This fails if a user can see or change what's another's, or use what's only for staff. It finds
 // each export by itself.
 test "each route keeps users apart" with scenarios {
   set_time_limit(5m)
-  access_test.run(play, set_up_users, [
+  access_test.run(play_in_a_season, set_up_users, [
     :shared("/_calls/account/join"),
     :shared("/_calls/reset/*"),
   ])
@@ -30,25 +32,42 @@ test "only staff can tell what a member's email address is" with scenarios {
   })
 }
 
-// List what a lower role may use after `except`, so that a route that's added later is refused too.
+const for_staff: List<Text> = [
+  "/_calls/people/*",
+  "/_calls/seasons/*",
+  "/_calls/engines/*",
+  "/_calls/hires/*",
+]
+
+// What a clerk may use is listed after `except`, so that a route that's added later is refused too.
 const only_for_managers = """
-  /_calls/people/* /_calls/seasons/* /_calls/engines/* except /_calls/people/list
-  /_calls/people/invite /_calls/people/withdraw /_calls/people/set_disabled /_calls/seasons/list
-  /_calls/engines/list
+  /_calls/* except /_calls/session /_calls/sign_out /_calls/account/* /_calls/reset/*
+  /_calls/people/list /_calls/people/invite /_calls/people/withdraw /_calls/people/set_disabled
+  /_calls/seasons/list /_calls/engines/list
   """
 
-// This is called for each of two users, on one server. If the test can't make an export work, it
-// prints a line to add here, and a release waits for that.
+// This is called for each of two owners, on one server. Each gets an engine that's on hire.
 fn set_up_users(name: Str) -> Customer {
-  (user, signed_out, admin) = (joined(name), joined("old-{name}"), signed_in("admin"))
+  (owner, signed_out, manager) = (joined(name), joined("old-{name}"), signed_in("admin"))
   expect signed_out.post("/_calls/sign_out", "").status() == 204
   ((clerk, _), (leaver, leaver_id)) =
     (invited("clerk-{name}", :clerk), invited("left-{name}", :clerk))
+
+  engine = engine_details(name, id_of(manager, name))
+  season_id = copy manager.send(Server.seasons.list())[0].id
+  _ = hire_engine(manager, season_id, engine, usual_terms)
   Customer {
-    people: [user],
-    staff: [copy admin, copy clerk],  // They may see every user's data.
-    staff_only: ["/_calls/people/*", "/_calls/seasons/*", "/_calls/engines/*"],
+    people: [owner],
+    staff: [copy manager, copy clerk],
+    staff_only: for_staff,
     refused: [(signed_out, "/_calls/account/me"), (clerk, only_for_managers)],
-    leavers: [(leaver, admin.new_call(Server.people.set_disabled(leaver_id, true)))],
+    leavers: [(leaver, manager.new_call(Server.people.set_disabled(leaver_id, true)))],
   }
+}
+
+fn play_in_a_season(scene: fn()) {
+  play(() => {
+    _ = signed_in("admin").send(Server.seasons.add(season_details("Spring", "01-02", "05-31")))
+    scene()
+  })
 }

@@ -4,6 +4,7 @@ import server/http
 import ./account
 import ./account_mail
 import ./engines
+import ./hires
 import ./people
 import ./reset
 import ./seasons
@@ -20,6 +21,7 @@ pub fn config() -> http.Config {
 pub fn add(edit router: backend.Router) {
   account.add_routes(edit router)
   engines.add_routes(edit router)
+  hires.add_routes(edit router)
   people.add_routes(edit router)
   reset.add_routes(edit router)
   seasons.add_routes(edit router)

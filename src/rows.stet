@@ -1,7 +1,9 @@
 // The rows that the server saves. A form shows the message that follows each `where`.
 import time { Date }
+import server/private_rows { Private }
 import server/store
 import ../share/livery { Livery }
+import ../share/pay { Terms }
 
 pub type UserName = Text
   where not it.is_blank() and it.char_count() <= 100, "Enter a name of up to 100 characters."
@@ -30,4 +32,25 @@ pub data EngineIndexes { owner: store.Index<Text> }
 
 pub EngineIndexes is store.Indexes<Text, Engine> {
   fn add_keys(edit self, _id: Text, engine: Engine) { @owner.add(engine.owner_id) }
+}
+
+// ## Hires
+
+pub data HireKey { season_id: Text, engine_id: Text }
+
+pub HireKey is Ordered
+
+// A hire is saved as a Private row, whose owner is whoever owned the engine when it was made.
+pub data Hire { terms: Terms, made_on: Date }
+
+// Only a recent hire can be removed, or the railway could drop an idle engine to escape its top-up.
+pub fn Hire.is_recent(self, today: Date) -> Bool { time.days_between(@made_on, today) <= 7 }
+
+pub data HireIndexes { owner: store.Index<Text>, season: store.Index<Text> }
+
+pub HireIndexes is store.Indexes<HireKey, Private<Hire>> {
+  fn add_keys(edit self, key: HireKey, stored: Private<Hire>) {
+    @owner.add(stored.owner)
+    @season.add(key.season_id)
+  }
 }

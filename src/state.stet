@@ -1,15 +1,17 @@
 // What the server saves, and the rules that every change has to follow.
 import server/members
+import server/private_rows { Private }
 import server/saved_state
 import server/store
 import ./roles { Role }
-import ./rows { Engine, EngineIndexes, Season, UserName }
+import ./rows { Engine, EngineIndexes, Hire, HireIndexes, HireKey, Season, UserName }
 import ./rules
 
 pub type State {
   pub names: store.Table<Text, UserName> = store.Table(),  // by user id
   pub seasons: store.Table<Text, Season> = store.Table(),
   pub engines: store.Table<Text, Engine, store.InMemory, EngineIndexes> = store.Table(),
+  pub hires: store.Table<HireKey, Private<Hire>, store.InMemory, HireIndexes> = store.Table(),
 }
 
 pub State is store.Tables
@@ -35,7 +37,7 @@ pub State is saved_state.Stored {
   // `proved require` has `stet prove` show that no mutation can break the rule above it.
   fn rules(before: State, after: State, edit tx: saved_state.Tx) {
     // A new table won't compile until it's listed here, as a reminder to give it rules.
-    State { names, seasons, engines } = after
+    State { names, seasons, engines, hires } = after
 
     only_own_name = names.all_changes(before.names, (member_id, _, _) => member_id == tx.user_id)
     tx.guard_rule(
@@ -59,5 +61,22 @@ pub State is saved_state.Stored {
       id => not roles.is_staff(tx.members.get(id)?.role else 0),
     )
     tx.guard_rule("no engine is given to one of the staff", owned_by_owners)
+
+    hired_by_managers = hires.all_changes(before.hires, (key, old_hire, new_hire) => {
+      match (old_hire, new_hire) {
+        (none, some(hire)) =>
+          roles.is_manager(tx.role) and engines.get(key.engine_id)?.owner_id == hire.owner
+        (some(_), none) => roles.is_manager(tx.role)
+        else => true
+      }
+    })
+
+    kept_hired_by_managers =
+      tx.keeps_rule("only a manager hires an engine, and from its owner", hired_by_managers)
+    proved require kept_hired_by_managers
+
+    kept_hires =
+      tx.keeps_rule("the railway is held to a hire", rules.hires_are_honored(before, after, tx.now))
+    proved require kept_hires
   }
 }

@@ -1,0 +1,2 @@
+// A hire is one engine's agreement for one season, so those two ids name it.
+pub data HireId { season_id: Text, engine_id: Text }

@@ -2,7 +2,7 @@ import server/access_test { Customer }
 import server/scenarios { TestClient, anonymous }
 import server/two_worlds
 import ./account { joined, signed_in }
-import ./helpers { engine_details, hire_engine, season_details, usual_terms }
+import ./helpers { book, engine_details, hire_engine, record, season_details, usual_terms }
 import ./main { play }
 import ./people { id_of, invited }
 import ./seasons
@@ -37,13 +37,16 @@ const for_staff: List<Text> = [
   "/_calls/seasons/*",
   "/_calls/engines/*",
   "/_calls/hires/*",
+  "/_calls/log/book",
+  "/_calls/log/record",
+  "/_calls/log/unbook",
 ]
 
 // What a clerk may use is listed after `except`, so that a route that's added later is refused too.
 const only_for_managers = """
   /_calls/* except /_calls/session /_calls/sign_out /_calls/account/* /_calls/reset/*
   /_calls/people/list /_calls/people/invite /_calls/people/withdraw /_calls/people/set_disabled
-  /_calls/seasons/list /_calls/engines/list
+  /_calls/seasons/list /_calls/engines/list /_calls/log/*
   """
 
 // This is called for each of two owners, on one server. Each gets an engine that's on hire.
@@ -55,7 +58,9 @@ fn set_up_users(name: Str) -> Customer {
 
   engine = engine_details(name, id_of(manager, name))
   season_id = copy manager.send(Server.seasons.list())[0].id
-  _ = hire_engine(manager, season_id, engine, usual_terms)
+  hire = hire_engine(manager, season_id, engine, usual_terms)
+  book(clerk, hire, ["02-06", "02-07", "03-06", "03-07"], duty: name)
+  record(clerk, hire, "02-06", :fault, note: name)
   Customer {
     people: [owner],
     staff: [copy manager, copy clerk],

@@ -1,11 +1,12 @@
 // What the scenes share. A scene starts on Monday 1 March 2027.
-import calls
+import calls { Seen }
 import time { Date }
 import server/scenarios { TestClient }
 import ../share/hire_id { HireId }
-import ../share/pay { Terms }
+import ../share/pay { Status, Terms }
 import ./account { signed_in }
 import ./engines { EngineDetails }
+import ./log { Day }
 import ./people { invited }
 import ./seasons { SeasonDetails }
 import ./hires
@@ -55,6 +56,28 @@ pub fn hire_engine(
   engine_id = manager.send(Server.engines.add(engine))
   manager.send(Server.hires.add(season_id, engine_id, terms))
   HireId { season_id, engine_id }
+}
+
+pub fn booking(hire: HireId, dates: [Str], duty: Str = "") -> calls.ExportCall<()> {
+  Server.log.book(hire, dates.map(date => date_of(date)), duty)
+}
+
+pub fn book(clerk: TestClient, hire: HireId, dates: [Str], duty: Str = "") {
+  clerk.send(booking(hire, dates, duty))
+}
+
+// An entry as someone's screen would show it now.
+pub fn seen_day(client: TestClient, hire: HireId, date: Str) -> Seen<Day> {
+  days = client.send(Server.log.days(hire))
+  Seen.of(days.first_where(day => day.date == date_of(date)) else panic("that isn't in the log"))
+}
+
+pub fn record(clerk: TestClient, hire: HireId, date: Str, status: Status, note: Str = "") {
+  clerk.send(Server.log.record(seen_day(clerk, hire, date), status, note))
+}
+
+pub fn statuses(client: TestClient, hire: HireId) -> List<Status> {
+  client.send(Server.log.days(hire)).map(day => day.status)
 }
 
 // Returns what a client is told when the server refuses their call.

@@ -37,5 +37,9 @@ export mutation remove(staff: Staff, edit db: State, edit tx: Tx, id: HireId) {
     fail calls.invalid("This hire is over a week old, so the railway is held to it.")
   }
 
+  if db.history.count_under(hire.key) > 0 or db.days_taken(hire.key) > 0 {
+    fail calls.invalid("Days have been booked under this hire, so it has to stay.")
+  }
+
   db.hires.remove(hire.key)
 }

@@ -19,7 +19,11 @@ import ./state { database }
 
 // Nothing but access.read_private and the rules can look inside a private row. This doesn't cover
 // what's done with a copy of one.
-claim never uses private_rows.read_as except [access.read_private, state.State.rules]
+claim never uses private_rows.read_as except [
+  access.read_private,
+  state.State.rules,
+  state.State.invariants,
+]
 
 fn main() {
   system.private_file_modes()  // so that this machine's other users can't read what it saves

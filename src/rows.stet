@@ -3,7 +3,7 @@ import time { Date }
 import server/private_rows { Private }
 import server/store
 import ../share/livery { Livery }
-import ../share/pay { Terms }
+import ../share/pay { Status, Terms }
 
 pub type UserName = Text
   where not it.is_blank() and it.char_count() <= 100, "Enter a name of up to 100 characters."
@@ -11,11 +11,15 @@ pub type UserName = Text
 pub type Name = Text
   where not it.is_blank() and it.char_count() <= 40, "Enter a name of up to 40 characters."
 
+pub type Note = Text where it.char_count() <= 500, "Keep it to 500 characters."
+
 // ## Seasons
 
 pub data Season { name: Name, first_day: Date, last_day: Date, closed_on: Date? = none }
 
 pub fn Season.is_closed(self) -> Bool { @closed_on is not none }
+
+pub fn Season.includes(self, date: Date) -> Bool { @first_day <= date <= @last_day }
 
 pub fn Season.overlaps(self, other: Season) -> Bool {
   @first_day <= other.last_day and other.first_day <= @last_day
@@ -54,3 +58,27 @@ pub HireIndexes is store.Indexes<HireKey, Private<Hire>> {
     @season.add(key.season_id)
   }
 }
+
+// ## The log
+
+pub type DayKey = (HireKey, Date)
+
+// What an engine is booked for, such as a timetable or a dining train.
+pub type Duty = Text where it.char_count() <= 60, "Keep the duty to 60 characters."
+
+pub data Entry { status: Status, duty: Duty, note: Note }
+
+pub data EntryIndexes { season: store.Index<Text>, taken: store.Index<HireKey> }
+
+pub EntryIndexes is store.Indexes<DayKey, Entry> {
+  fn add_keys(edit self, key: DayKey, entry: Entry) {
+    @season.add(key.0.season_id)
+    if entry.status.counts_toward_maximum() { @taken.add(key.0) }
+  }
+}
+
+// A day's key, and then an id that sorts the day's rows in the order that they were made.
+pub type DayRowKey = (HireKey, Date, Text)
+
+// One change to an entry. `status` is none if its booking was removed.
+pub data Change { status: Status?, note: Note, by: Text, at: Moment }

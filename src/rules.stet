@@ -1,10 +1,11 @@
 // The tests behind the rules that state.stet lists. Each compares the State before a change with
 // the State after it.
 import server/private_rows { Private }
+import ./rows { HireKey }
 import ./state { State }
 import ./today { today }
 
-// A claim in main.stet lets only `State.rules` reach this.
+// A claim in main.stet lets only the rules reach this.
 fn inside<T>(stored: Private<T>) -> read T {
   from stored
 
@@ -21,8 +22,52 @@ pub fn seasons_are_apart(before: State, after: State) -> Bool {
 }
 
 pub fn hires_are_honored(before: State, after: State, now: Moment) -> Bool {
-  after.hires.all_changes(before.hires, (_, old_hire, new_hire) => {
+  after.hires.all_changes(before.hires, (key, old_hire, new_hire) => {
     was = old_hire else return true
-    new_hire is none and inside(was).is_recent(today(now))
+    new_hire is none and inside(was).is_recent(today(now)) and after.history.count_under(key) == 0
+  })
+}
+
+// ## The log
+
+pub fn log_follows_the_calendar(before: State, after: State, now: Moment) -> Bool {
+  after.days.all_changes(before.days, (key, _, new_entry) => match new_entry {
+    some(entry) => entry.status is not :worked or key.1 <= today(now)
+    none => key.1 > today(now)
+  })
+}
+
+pub fn history_is_complete(before: State, after: State, user_id: Str) -> Bool {
+  after.history.all_new_values(before.history, change => change.by, by => by == user_id)
+    and after.days.all_changes(before.days, (key, _, _) => {
+      after.history.count_under(key) > before.history.count_under(key)
+    })
+}
+
+// A maximum could be broken by a change to the log, or by one to the terms.
+pub fn maximums_are_respected(before: State, after: State) -> Bool {
+  after.days.all_changes(
+    before.days,
+    (key, _, entry) => entry is none or is_within_maximum(after, key.0),
+  )
+    and after.hires.all_changes(
+      before.hires,
+      (key, old_hire, _) => old_hire is none or is_within_maximum(after, key),
+    )
+}
+
+fn is_within_maximum(db: State, key: HireKey) -> Bool {
+  stored = db.hires.get(key) else return db.days_taken(key) == 0
+  db.days_taken(key) <= inside(stored).terms.maximum_days
+}
+
+pub fn entries_are_in_season(before: State, after: State) -> Bool {
+  new_entries_fit = after.days.all_changes(before.days, (key, _, _) => {
+    (hire, date) = key
+    after.hires.has(hire) and after.seasons.get(hire.season_id)?.includes(date) == true
+  })
+
+  new_entries_fit and after.seasons.all_changes(before.seasons, (id, _, season) => {
+    after.logged_dates(id).all(date => season?.includes(date) == true)
   })
 }

@@ -49,6 +49,12 @@ fn save(edit db: State, id: Str, details: SeasonDetails) {
   season = rows.Season { name, first_day, last_day }
   check_length(season)
   check_no_overlap(db, id, season)
+  if db.logged_dates(id).first_where(date => not season.includes(date)) is some(date) {
+    fail calls.invalid(
+      "An engine's log has {wording.full_date(date)}, so the season has to include it."
+    )
+  }
+
   db.seasons.put(id, season)
 }
 

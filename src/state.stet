@@ -1,10 +1,14 @@
 // What the server saves, and the rules that every change has to follow.
+import time { Date }
 import server/members
 import server/private_rows { Private }
 import server/saved_state
 import server/store
 import ./roles { Role }
-import ./rows { Engine, EngineIndexes, Hire, HireIndexes, HireKey, Season, UserName }
+import ./rows {
+  Change, DayKey, DayRowKey, Engine, EngineIndexes, Entry, EntryIndexes, Hire, HireIndexes, HireKey,
+  Season, UserName,
+}
 import ./rules
 
 pub type State {
@@ -12,9 +16,19 @@ pub type State {
   pub seasons: store.Table<Text, Season> = store.Table(),
   pub engines: store.Table<Text, Engine, store.InMemory, EngineIndexes> = store.Table(),
   pub hires: store.Table<HireKey, Private<Hire>, store.InMemory, HireIndexes> = store.Table(),
+  pub days: store.Table<DayKey, Entry, store.InMemory, EntryIndexes> = store.Table(),
+  pub history: store.Table<DayRowKey, Change> = store.Table(),
 }
 
 pub State is store.Tables
+
+// How many of a hire's days are booked or worked.
+pub fn State.days_taken(self, hire: HireKey) -> Int { @days.count_by(it => it.taken, hire) }
+
+// Every date that's in one of a season's logs.
+pub fn State.logged_dates(self, season_id: Str) -> List<Date> {
+  @days.all_with_key(it => it.season, season_id).keys().map(key => key.1)
+}
 
 pub const database = saved_state.Database<State>.new()
 
@@ -37,7 +51,7 @@ pub State is saved_state.Stored {
   // `proved require` has `stet prove` show that no mutation can break the rule above it.
   fn rules(before: State, after: State, edit tx: saved_state.Tx) {
     // A new table won't compile until it's listed here, as a reminder to give it rules.
-    State { names, seasons, engines, hires } = after
+    State { names, seasons, engines, hires, days, history } = after
 
     only_own_name = names.all_changes(before.names, (member_id, _, _) => member_id == tx.user_id)
     tx.guard_rule(
@@ -78,5 +92,38 @@ pub State is saved_state.Stored {
     kept_hires =
       tx.keeps_rule("the railway is held to a hire", rules.hires_are_honored(before, after, tx.now))
     proved require kept_hires
+
+    kept_by_staff = tx.keeps_rule(
+      "only staff write in the log",
+      roles.is_staff(tx.role) or days.all_changes(before.days, (_, _, _) => false),
+    )
+    proved require kept_by_staff
+
+    kept_calendar = tx.keeps_rule(
+      "a day isn't worked before it comes, or removed afterward",
+      rules.log_follows_the_calendar(before, after, tx.now),
+    )
+    proved require kept_calendar
+
+    kept_history = tx.keeps_rule(
+      "every change to the log is kept, with who made it",
+      rules.history_is_complete(before, after, tx.user_id)
+        and history.all_old_rows(before.history, _ => false),
+    )
+    proved require kept_history
+  }
+
+  // These are checked at every change too, and a new release checks them on all the saved rows.
+  fn invariants(before: State, after: State, edit checks: saved_state.Checks) {
+    kept_maximum = checks.keeps_rule(
+      "booked and worked days never exceed the maximum",
+      rules.maximums_are_respected(before, after),
+    )
+    proved require kept_maximum
+
+    checks.guard_rule(
+      "every entry is in a hire's season",
+      rules.entries_are_in_season(before, after),
+    )
   }
 }

@@ -1,5 +1,6 @@
 // These tests break each rule on purpose. The mutations never do, so nothing else would notice if a
 // rule were weakened or removed.
+import ../share/pay { Status }
 import ./helpers { date_of, usual_terms }
 
 fn season(first: Str, last: Str) -> Season {
@@ -22,7 +23,21 @@ fn sample_state() -> State {
   }
 
   sample.hires.insert(jenny, hire("owner", "01-01"))
+  write_day(edit sample, "02-06", :worked)
+  write_day(edit sample, "03-06", :booked)
   sample
+}
+
+// Writes in Jenny's log and its history, with none of a mutation's checks.
+fn write_day(edit db: State, date: Str, status: Status?, by: Str = "clerk") {
+  key = (jenny, date_of(date))
+  match status {
+    some(new_status) => db.days.put(key, Entry { status: new_status, duty: "", note: "" })
+    none => db.days.remove(key)
+  }
+
+  change = Change { status, note: "", by, at: Moment.epoch() }
+  db.history.insert((jenny, date_of(date), "{db.history.size()}"), change)
 }
 
 // Returns the rule that stops someone from making this edit to the sample on 1 March. Each user's
@@ -70,4 +85,41 @@ test "the railway is held to a hire" {
   expect broken_rule(:manager, db => db.hires.remove(jenny)) == rule
   expect broken_rule(:manager, db => db.hires.put(jenny, hire("bo", "01-01"))) == rule
   expect broken_rule(:manager, db => db.hires.put(jenny, hire("owner", "03-01"))) == rule
+}
+
+test "only staff write in the log, and only in season" {
+  expect broken_rule(:clerk, db => write_day(edit db, "05-31", :booked)) is none
+  expect broken_rule(:owner, db => write_day(edit db, "05-31", :booked, by: "owner"))
+    == "only staff write in the log"
+
+  rule = "every entry is in a hire's season"
+  expect broken_rule(:clerk, db => write_day(edit db, each("01-01", "06-01"), :booked)) == rule
+  expect broken_rule(:manager, db => db.seasons.put("spring", season("01-02", "03-05"))) == rule
+}
+
+test "a day isn't worked before it comes, or removed afterward" {
+  rule = "a day isn't worked before it comes, or removed afterward"
+  expect broken_rule(:clerk, db => write_day(edit db, "03-01", :worked)) is none
+  expect broken_rule(:clerk, db => write_day(edit db, "03-02", :worked)) == rule
+  expect broken_rule(:clerk, db => write_day(edit db, "03-06", none)) is none
+  expect broken_rule(:clerk, db => write_day(edit db, "02-06", none)) == rule
+}
+
+test "every change to the log is kept, with who made it" {
+  rule = "every change to the log is kept, with who made it"
+  expect broken_rule(:clerk, db => db.days.remove((jenny, date_of("03-06")))) == rule
+  expect broken_rule(:clerk, db => db.history.remove((jenny, date_of("02-06"), "0"))) == rule
+  expect broken_rule(:clerk, db => write_day(edit db, "02-06", :fault, by: "manager")) == rule
+}
+
+test "booked and worked days never exceed the maximum" {
+  expect broken_rule(:clerk, db => {
+    for day in 10..16 { write_day(edit db, "03-{day}", :booked) }
+    write_day(edit db, "03-20", each(:canceled, :fault))
+  }) is none
+
+  expect broken_rule(:clerk, db => {
+    for day in 10..16 { write_day(edit db, "03-{day}", :booked) }
+    write_day(edit db, "02-20", each(:booked, :worked))
+  }) == "booked and worked days never exceed the maximum"
 }

@@ -1,0 +1,162 @@
+// Writing the log: booking days, and recording what became of them.
+import calls { Seen }
+import time { Date }
+import server/backend { Staff, Tx, User }
+import ../share/hire_id { HireId }
+import ../share/pay { Status }
+import ../share/wording
+import ./access { VisibleHire }
+import ./rows { Entry, Note, Season }
+import ./state { State }
+import ./today { today }
+
+// An entry as a screen shows it. `revision` counts its changes, so that a decision on an old screen
+// is noticed even if the entry has since been changed back.
+pub data Day { hire: HireId, date: Date, status: Status, duty: Text, note: Text, revision: Int }
+
+fn shown(db: State, hire: VisibleHire, date: Date, entry: Entry) -> Day {
+  Entry { status, duty, note } = entry
+  revision = db.history.count_under((hire.key, date))
+  Day { hire: hire.id(), date, status, duty, note, revision }
+}
+
+// A hire's log, in order of date.
+pub fn days_of(db: State, hire: VisibleHire) -> List<Day> {
+  db.days.all().under(hire.key).map(row => shown(db, hire, row.key().1, row.value()))
+}
+
+export query days(user: User, db: State, id: HireId) -> List<Day> {
+  days_of(db, access.hire(db, user, id))
+}
+
+// Returns the entry that someone is deciding on, unless it has changed since they saw it.
+pub fn entry_as_seen(db: State, hire: VisibleHire, seen: Seen<Day>) -> Entry {
+  date = seen.value.date
+  entry = db.days.get((hire.key, date))
+    else fail calls.not_found("{wording.day(date)} is no longer in the log.")
+  seen.check_unchanged(shown(db, hire, date, entry))
+  entry
+}
+
+// Books all of the dates, or none. One may have passed, if the log is being brought up to date.
+export mutation book(
+  staff: Staff,
+  edit db: State,
+  edit tx: Tx,
+  id: HireId,
+  dates: List<Date>,
+  duty: rows.Duty,
+) {
+  hire = access.hire(db, User.of_staff(staff), id)
+  season = access.open_season(db, id.season_id)
+  if dates.is_empty() { fail calls.invalid("Choose at least one day.") }
+  check_room(db, hire, dates.size)
+  for date in dates {
+    invariant db.days_taken(hire.key) <= hire.saved.terms.maximum_days
+    invariant has_only_booked(old db, db, hire.key)
+    invariant has_only_added_history(old db, db, tx.user_id)
+
+    check_is_free(db, hire, season, date)
+    write(edit db, edit tx, hire, date, Entry { status: :booked, duty, note: "" })
+  }
+}
+
+// Says what became of a day, or corrects what was said before.
+export mutation record(
+  staff: Staff,
+  edit db: State,
+  edit tx: Tx,
+  seen: Seen<Day>,
+  status: Status,
+  note: Note = "",
+) {
+  hire = access.hire_to_change(db, User.of_staff(staff), seen.value.hire)
+  (date, entry) = (seen.value.date, entry_as_seen(db, hire, seen))
+  if status is :fault and note.is_blank() {
+    fail calls.invalid("Say what the fault was, since it lowers the guarantee.", field: "note")
+  }
+
+  if status is :booked and date < today(tx.now) {
+    fail calls.invalid("{wording.day(date)} has passed, so say what became of it.")
+  }
+
+  if status != entry.status or note != entry.note {
+    write(edit db, edit tx, hire, date, Entry { ..entry, status, note })
+  }
+}
+
+// This is for a booking that was made by mistake. It stays in the history.
+export mutation unbook(staff: Staff, edit db: State, edit tx: Tx, seen: Seen<Day>) {
+  hire = access.hire_to_change(db, User.of_staff(staff), seen.value.hire)
+  (date, entry) = (seen.value.date, entry_as_seen(db, hire, seen))
+  if entry.status is not :booked or date <= today(tx.now) {
+    fail calls.invalid("Only a booking that's still to come can be removed.")
+  }
+
+  db.days.remove((hire.key, date))
+  add_to_history(edit db, edit tx, hire, date, none, "")
+}
+
+// Every entry is saved by this function, which keeps to the maximum and adds to the history.
+pub fn write(edit db: State, edit tx: Tx, hire: VisibleHire, date: Date, entry: Entry) {
+  if entry.status is :worked and date > today(tx.now) {
+    fail calls.invalid("{wording.day(date)} hasn't come yet, so it can't have been worked.")
+  }
+
+  db.days.put((hire.key, date), entry)
+  check_room(db, hire, 0)
+  add_to_history(edit db, edit tx, hire, date, entry.status, entry.note)
+}
+
+fn add_to_history(
+  edit db: State,
+  edit tx: Tx,
+  hire: VisibleHire,
+  date: Date,
+  status: Status?,
+  note: Note,
+) {
+  change = rows.Change { status, note, by: tx.user_id, at: tx.now }
+  db.history.insert((hire.key, date, tx.new_id()), change)
+}
+
+fn check_room(db: State, hire: VisibleHire, more_days: Size) {
+  maximum = hire.saved.terms.maximum_days
+  wanted = db.days_taken(hire.key) + more_days
+  if wanted > maximum {
+    fail calls.invalid(
+      "That would make {wording.days(wanted)} booked or worked, and the maximum is {maximum}."
+    )
+  }
+}
+
+fn check_is_free(db: State, hire: VisibleHire, season: Season, date: Date) {
+  if not season.includes(date) {
+    fail calls.invalid("{wording.full_date(date)} is outside {season.name}.")
+  }
+
+  if db.days.has((hire.key, date)) {
+    fail calls.invalid("{wording.day(date)} is already in this engine's log.")
+  }
+}
+
+// ## What the proof of the rules needs to know of `book`'s loop
+
+spec fn has_only_booked(before: State, after: State, hire: rows.HireKey) -> Bool {
+  every key: rows.DayKey {
+    after.days.row(key) == before.days.row(key)
+      or (key.0 == hire
+        and after.days.row(key)?.status == some(:booked)
+        and after.history.count_in(:under(key)) > before.history.count_in(:under(key)))
+  }
+}
+
+spec fn has_only_added_history(before: State, after: State, user_id: Str) -> Bool {
+  (every key: rows.DayKey {
+    after.history.count_in(:under(key)) >= before.history.count_in(:under(key))
+  })
+    and (every key: rows.DayRowKey {
+      identical(after.history.row(key), before.history.row(key))
+        or (before.history.row(key) is none and after.history.row(key)?.by == user_id)
+    })
+}

@@ -6,8 +6,9 @@ pub type Pounds = Decimal(2)
 
 pub type DailyFee = Pounds where 0 < it <= 100_000, "Enter a fee above 0 and up to 100,000."
 pub type DayCount = Int where 0 <= it <= 366, "Enter a number of days from 0 to 366."
+pub type Maximum = Int where 1 <= it <= 366, "Enter a number of days from 1 to 366."
 
-pub data Terms { daily_fee: DailyFee, minimum_days: DayCount, maximum_days: DayCount }
+pub data Terms { daily_fee: DailyFee, minimum_days: DayCount, maximum_days: Maximum }
   where @minimum_days <= @maximum_days, "The minimum can't be more than the maximum."
 
 // Both sides of a hire see all of its terms.

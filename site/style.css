@@ -8,7 +8,11 @@
   --radius: 6px;
   --brass: #d4ab55;
   --cream: #f6edd6;
-  --brunswick: #163d2b;
+  --worked: light-dark(#26754b, #58b883);
+  --booked: light-dark(#2c62ad, #7eadf0);
+  --canceled: light-dark(#69645b, #aaa59b);
+  --fault: light-dark(#b3261e, #f2857e);
+  --unused: light-dark(#c98410, #e0a93e);
 }
 
 h1 { font-size: 2.1rem }
@@ -27,3 +31,8 @@ h2 { font-size: 1.4rem }
 fieldset[name=code] { display: contents }
 
 .cards { display: grid; grid-template-columns: repeat(auto-fill, minmax(min(21rem, 100%), 1fr)); gap: 1.25rem }
+.season-picker { width: auto }
+.masthead { display: flex; flex-wrap: wrap; align-items: center; gap: .75rem 1.5rem }
+.my-engine { --gap: 1.5rem }
+.my-engine h2 { font-size: 1.7rem }
+.stats .total dd:first-of-type { color: var(--primary-text) }

@@ -71,3 +71,20 @@ pub fn hire_to_change(db: State, user: User, id: HireId) -> VisibleHire {
   _ = open_season(db, id.season_id)
   found
 }
+
+pub fn hires_in(db: State, user: User, season_id: Str) -> List<VisibleHire> {
+  keys = db.hires.all_with_key(it => it.season, season_id).keys()
+  keys.filter_map(key => visible_hire(db, user, key))
+}
+
+pub fn may_see_season(db: State, user: User, season_id: Str) -> Bool {
+  roles.is_staff(user.role) or not hires_in(db, user, season_id).is_empty()
+}
+
+pub fn season_of(db: State, found: VisibleHire) -> Season {
+  db.seasons.get(found.key.season_id) else panic("a season is never removed")
+}
+
+pub fn engine_of(db: State, found: VisibleHire) -> Engine {
+  db.engines.get(found.key.engine_id) else panic("an engine is never removed")
+}

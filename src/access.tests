@@ -1,11 +1,16 @@
 import server/access_test { Customer }
 import server/scenarios { TestClient, anonymous }
 import server/two_worlds
+import ../share/pay { Terms }
 import ./account { joined, signed_in }
-import ./helpers { book, engine_details, hire_engine, record, season_details, usual_terms }
+import ./helpers {
+  book, engine_details, hire_engine, open_railway, record, season_details, usual_terms,
+}
 import ./main { play }
 import ./people { id_of, invited }
 import ./seasons
+import ./engines
+import ./hires
 
 // This fails if a user can see or change what's another's, or use what's only for staff. It finds
 // each export by itself.
@@ -32,6 +37,22 @@ test "only staff can tell what a member's email address is" with scenarios {
   })
 }
 
+test "an owner can't tell what another owner's terms are" with scenarios {
+  set_time_limit(5m)
+  two_worlds.run(play, worlds => {
+    railway = open_railway()
+    (manager, season_id) = (railway.manager, railway.season_id)
+    bess = manager.send(Server.engines.add(engine_details("Bess", railway.bo_id)))
+    better_terms = Terms { daily_fee: 900, minimum_days: 20, maximum_days: 30 }
+    _ = worlds.secretly_either(
+      owner: railway.bo,
+      outsiders: [copy railway.ann, anonymous()],
+      () => manager.post_call(Server.hires.add(season_id, bess, usual_terms)),
+      () => manager.post_call(Server.hires.add(season_id, bess, better_terms)),
+    )
+  })
+}
+
 const for_staff: List<Text> = [
   "/_calls/people/*",
   "/_calls/seasons/*",
@@ -46,7 +67,7 @@ const for_staff: List<Text> = [
 const only_for_managers = """
   /_calls/* except /_calls/session /_calls/sign_out /_calls/account/* /_calls/reset/*
   /_calls/people/list /_calls/people/invite /_calls/people/withdraw /_calls/people/set_disabled
-  /_calls/seasons/list /_calls/engines/list /_calls/log/*
+  /_calls/seasons/list /_calls/engines/list /_calls/log/* /_calls/overview/*
   """
 
 // This is called for each of two owners, on one server. Each gets an engine that's on hire.

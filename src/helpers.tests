@@ -10,6 +10,7 @@ import ./log { Day }
 import ./people { invited }
 import ./seasons { SeasonDetails }
 import ./hires
+import ./overview
 
 // A date in 2027, from its month and day, as in "03-01".
 pub fn date_of(month_and_day: Str) -> Date {
@@ -68,7 +69,7 @@ pub fn book(clerk: TestClient, hire: HireId, dates: [Str], duty: Str = "") {
 
 // An entry as someone's screen would show it now.
 pub fn seen_day(client: TestClient, hire: HireId, date: Str) -> Seen<Day> {
-  days = client.send(Server.log.days(hire))
+  days = client.send(Server.overview.hire(hire)).hire.days
   Seen.of(days.first_where(day => day.date == date_of(date)) else panic("that isn't in the log"))
 }
 
@@ -76,8 +77,21 @@ pub fn record(clerk: TestClient, hire: HireId, date: Str, status: Status, note: 
   clerk.send(Server.log.record(seen_day(clerk, hire, date), status, note))
 }
 
+// Jenny has worked one day, lost one to a fault and two to cancellations, and has one to come. So
+// her guarantee is 4 days, of which 2 are neither worked nor booked.
+pub fn busy_railway() -> Railway {
+  railway = open_railway()
+  (clerk, jenny) = (railway.clerk, railway.jenny)
+  book(clerk, jenny, ["02-06", "02-07", "02-13", "02-14", "03-06"], duty: "Green timetable")
+  record(clerk, jenny, "02-06", :worked)
+  record(clerk, jenny, "02-07", :fault, "Leaking tubes")
+  record(clerk, jenny, "02-13", :canceled, "Snow")
+  record(clerk, jenny, "02-14", :canceled, "Snow")
+  railway
+}
+
 pub fn statuses(client: TestClient, hire: HireId) -> List<Status> {
-  client.send(Server.log.days(hire)).map(day => day.status)
+  client.send(Server.overview.hire(hire)).hire.days.map(day => day.status)
 }
 
 // Returns what a client is told when the server refuses their call.

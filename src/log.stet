@@ -25,10 +25,6 @@ pub fn days_of(db: State, hire: VisibleHire) -> List<Day> {
   db.days.all().under(hire.key).map(row => shown(db, hire, row.key().1, row.value()))
 }
 
-export query days(user: User, db: State, id: HireId) -> List<Day> {
-  days_of(db, access.hire(db, user, id))
-}
-
 // Returns the entry that someone is deciding on, unless it has changed since they saw it.
 pub fn entry_as_seen(db: State, hire: VisibleHire, seen: Seen<Day>) -> Entry {
   date = seen.value.date

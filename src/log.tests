@@ -7,6 +7,7 @@ import ./helpers {
 import ./main { play }
 import ./hires
 import ./seasons
+import ./overview
 
 with scenarios
 
@@ -90,8 +91,8 @@ test "an owner reads their own log, and can't write in it" {
       expect ann.send(call) fails e and e.kind is :forbidden
     }
 
-    expect refusal(railway.bo, Server.log.days(jenny)) == "There's no such hire."
-    expect anonymous().send(Server.log.days(jenny)) fails e and e.kind is :signed_out
+    expect refusal(railway.bo, Server.overview.hire(jenny)) == "There's no such hire."
+    expect anonymous().send(Server.overview.hire(jenny)) fails e and e.kind is :signed_out
   })
 }
 
@@ -132,6 +133,7 @@ test "a booking is saved whole and once, through a crash or a failing disk" {
     book(same_call, railway.jenny, ["03-06", "03-07"])
     kill()
     start([])
-    expect railway.ann.send(Server.log.days(railway.jenny)).map(day => day.revision) == [1, 1]
+    expect railway.ann.send(Server.overview.hire(railway.jenny)).hire.days.map(day => day.revision)
+      == [1, 1]
   })
 }

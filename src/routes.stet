@@ -6,6 +6,7 @@ import ./account_mail
 import ./engines
 import ./hires
 import ./log
+import ./overview
 import ./people
 import ./reset
 import ./seasons
@@ -24,6 +25,7 @@ pub fn add(edit router: backend.Router) {
   engines.add_routes(edit router)
   hires.add_routes(edit router)
   log.add_routes(edit router)
+  overview.add_routes(edit router)
   people.add_routes(edit router)
   reset.add_routes(edit router)
   seasons.add_routes(edit router)

@@ -1,9 +1,10 @@
 // The first screen.
-import ../../src/account
+import ../../src/overview
 import ./layout { Shell }
+import ./my_engines { MyEngines }
 
-view HomeScreen() at "/" in Shell {
-  live me = await Server.account.me()
+view HomeScreen(edit season: Text? = none) at "/" in Shell {
+  live shown = await Server.overview.season(@season)
 
-  <h1>"Welcome, {@me.name}"</h1>
+  <MyEngines shown={@shown} on.pick_season={@season = value}/>
 }

@@ -43,6 +43,9 @@ pub view Shell(children: view()) in Layout {
 
 view Navigation(me: Me) {
   <nav>
+    <NavLink href="/" section="" icon={icons.gauge}>
+      if me.is_staff { "Overview" } else { "My engines" }
+    </NavLink>
     if me.is_staff {
       <NavLink href="/engines" section="engines" icon={icons.train_front}>"Engines"</NavLink>
       <NavLink href="/seasons" section="seasons" icon={icons.flag}>"Seasons"</NavLink>

@@ -1,0 +1,71 @@
+// What the screens show of a hire: its terms, its log, and what those will pay.
+import time { Date }
+import server/backend { Now, User }
+import ../share/hire_id { HireId }
+import ../share/pay { Outlook, Pay, Tally, Terms }
+import ./access { VisibleHire }
+import ./account
+import ./engines { Nameplate }
+import ./log { Day }
+import ./seasons { Season }
+import ./state { State }
+import ./today { today }
+
+pub data HireSummary {
+  key id: HireId,
+  plate: Nameplate,
+  owner_name: Text,
+  terms: Terms,
+  days: List<Day>,
+  tally: Tally,
+  due: Pay,
+  outlook: Outlook,
+}
+
+fn summarize(db: State, hire: VisibleHire) -> HireSummary {
+  (terms, days) = (hire.saved.terms, log.days_of(db, hire))
+  tally = pay.tally(days.map(day => day.status))
+  HireSummary {
+    id: hire.id(),
+    plate: engines.plate_of(access.engine_of(db, hire)),
+    owner_name: account.name_of(db, hire.owner_id),
+    terms,
+    days,
+    tally,
+    due: pay.pay_due(terms, tally),
+    outlook: pay.outlook(terms, tally),
+  }
+}
+
+// The seasons that someone may see, and the hires that they may see in one of those.
+pub data Overview { today: Date, seasons: List<Season>, season: Season?, hires: List<HireSummary> }
+
+// Gives the current season if `season_id` isn't one that the user may see.
+export query season(user: User, db: State, now: Now, season_id: Text?) -> Overview {
+  visible = seasons.newest_first(db).filter(it => access.may_see_season(db, user, it.id))
+  chosen = visible.first_where(it => it.id == season_id) else current(visible, today(now))
+  hires = chosen.map(it => summaries_in(db, user, it.id)) else []
+  Overview { today: today(now), seasons: visible, season: chosen, hires }
+}
+
+fn summaries_in(db: State, user: User, season_id: Str) -> List<HireSummary> {
+  summaries = access.hires_in(db, user, season_id).map(it => summarize(db, it))
+  summaries.sorted_by(summary => summary.plate.name.lower_ascii())
+}
+
+// This is the open season that began last, or else the next to begin, or else the last to close.
+fn current(newest_first: [Season], date: Date) -> Season? {
+  open = newest_first.filter(it => it.closed_on is none)
+  open.first_where(it => it.details.first_day <= date) else open.last() else newest_first.first()
+}
+
+pub data HirePage { today: Date, season: Season, hire: HireSummary }
+
+export query hire(user: User, db: State, now: Now, id: HireId) -> HirePage {
+  found = access.hire(db, user, id)
+  HirePage {
+    today: today(now),
+    season: seasons.shown(id.season_id, access.season_of(db, found)),
+    hire: summarize(db, found),
+  }
+}

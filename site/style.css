@@ -36,3 +36,6 @@ fieldset[name=code] { display: contents }
 .my-engine { --gap: 1.5rem }
 .my-engine h2 { font-size: 1.7rem }
 .stats .total dd:first-of-type { color: var(--primary-text) }
+.waste strong { font-size: 1.5rem }
+.owner { display: block; color: var(--muted-foreground) }
+.first-steps { text-align: start; line-height: 2 }

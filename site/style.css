@@ -5,6 +5,7 @@
 
 :root {
   --font-heading: "Iowan Old Style", "Palatino Linotype", Palatino, Georgia, "Liberation Serif", serif;
+  --font-size: .95rem;
   --radius: 6px;
   --brass: #d4ab55;
   --cream: #f6edd6;
@@ -16,9 +17,13 @@
 }
 
 h1 { font-size: 2.1rem }
-h2 { font-size: 1.4rem }
+h2 { font-size: 1.45rem }
+h3 { font-size: 1.15rem }
+h2, h3 { font-family: var(--font-heading) }
 .brand { font-family: var(--font-heading); font-size: 1.2rem }
 .shell > header { border-bottom: 3px double var(--brass) }
+.flow > section { border-top: 1px solid var(--brass) }
+.card > * { margin-block: 0 }
 .short-form { max-width: 28rem }
 .field-row { display: grid; grid-template-columns: repeat(auto-fit, minmax(8rem, 1fr)); gap: 1rem; align-items: start }
 

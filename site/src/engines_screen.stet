@@ -37,18 +37,17 @@ view EngineCard(engine: Engine, owners: [Person], may_change: Bool) {
   var is_editing = false
 
   <article class="card stack engine">
-    <Locomotive livery={engine.plate.livery}/>
     <div class="row">
-      <hgroup>
-        <h2><EngineName plate={engine.plate}/></h2>
-        <p>"Owned by {engine.owner_name}"</p>
-      </hgroup>
+      <Locomotive livery={engine.plate.livery}/>
       if may_change {
         <button class="end" aria-label="Edit {engine.plate.name}" on.click={@is_editing = true}>
           "Edit"
         </button>
       }
     </div>
+    <hgroup>
+      <h2><EngineName plate={engine.plate}/></h2><p>"Owned by {engine.owner_name}"</p>
+    </hgroup>
     if @is_editing {
       <EngineDialog engine={engine} owners={owners} on.close={@is_editing = false}/>
     }

@@ -52,8 +52,7 @@ pub view FleetTable(hires: [HireSummary]) {
     data_table.column("total", "Total"),
   ]
   live rows = hires.map(hire => row_of(hire))
-  live table =
-    data_table.table(@rows, row => row.engine_id, @columns, default_sort: "engine", is_paged: false)
+  live table = data_table.table(@rows, row => row.engine_id, @columns, default_sort: "engine")
 
   <data_table.Table table={@table} label="Every hire">
     view cell(row, field) {
@@ -71,4 +70,5 @@ pub view FleetTable(hires: [HireSummary]) {
       }
     }
   </data_table.Table>
+  if @table.page_count > 1 { <data_table.Footer table={@table}/> }
 }

@@ -1,5 +1,5 @@
 // How dates and money are written, so that the screens and the server's refusals agree.
-import time { Date }
+import time { Date, YearMonth }
 import ./pay { Pounds, Terms }
 import ./railway
 
@@ -12,6 +12,8 @@ pub fn day(date: Date) -> Text {
 
 // 6 March 2027
 pub fn full_date(date: Date) -> Text { "{date.day} {time.month_names[date.month - 1]} {date.year}" }
+
+pub fn month(of: YearMonth) -> Text { "{time.month_names[of.month - 1]} {of.year}" }
 
 pub fn period(first: Date, last: Date) -> Text { "{full_date(first)} to {full_date(last)}" }
 

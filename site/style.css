@@ -22,7 +22,7 @@ h3 { font-size: 1.15rem }
 h2, h3 { font-family: var(--font-heading) }
 .brand { font-family: var(--font-heading); font-size: 1.2rem }
 .shell > header { border-bottom: 3px double var(--brass) }
-.flow > section { border-top: 1px solid var(--brass) }
+.flow section { border-top: 1px solid var(--brass) }
 .card > * { margin-block: 0 }
 .short-form { max-width: 28rem }
 .field-row { display: grid; grid-template-columns: repeat(auto-fit, minmax(8rem, 1fr)); gap: 1rem; align-items: start }
@@ -44,3 +44,23 @@ fieldset[name=code] { display: contents }
 .waste strong { font-size: 1.5rem }
 .owner { display: block; color: var(--muted-foreground) }
 .first-steps { text-align: start; line-height: 2 }
+a.quiet { color: inherit; text-decoration: none }
+a.quiet:hover { text-decoration: underline }
+
+/* A day's status, in a calendar or a badge. Each has its own shape as well as its own color. */
+.mark { color: var(--tone); background: color-mix(in srgb, var(--tone) 13%, var(--background)); print-color-adjust: exact }
+.is-booked { --tone: var(--booked); box-shadow: inset 0 0 0 1px var(--tone) }
+.is-worked { --tone: var(--worked); color: var(--background); background: var(--tone) }
+.is-canceled { --tone: var(--canceled) }
+.is-fault { --tone: var(--fault) }
+.date.is-canceled { text-decoration: line-through }
+.date.is-fault { border-radius: 50%; color: var(--background); background: var(--tone) }
+
+.months { display: grid; grid-template-columns: repeat(auto-fill, minmax(13rem, 1fr)); gap: 1.25rem 1.75rem }
+.months h3 { margin-bottom: .4rem; font-size: 1rem }
+.month { display: grid; grid-template-columns: repeat(7, minmax(0, 1fr)); gap: 2px; text-align: center }
+.month > small { color: var(--muted-foreground); font-size: .7rem }
+.date { position: relative; display: grid; place-items: center; aspect-ratio: 1; min-height: 0; padding: 0; border-radius: 4px; font-size: .82rem; font-variant-numeric: tabular-nums }
+.date.mark { font-weight: 700 }
+.date.outside { opacity: .3 }
+.date.today { outline: 2px solid var(--brass) }

@@ -3,6 +3,7 @@
 import calls { CallError }
 import site
 import ./engines_screen
+import ./hire_screen
 import ./layout { Doorway }
 import ./account_screen
 import ./home_screen

@@ -59,7 +59,7 @@ pub view FleetTable(hires: [HireSummary]) {
       match field {
         "engine" => {
           hire = hires.first_where(it => it.id.engine_id == row.engine_id) else return
-          <EngineName plate={hire.plate}/>
+          <a class="row-link" href={hire.id.address()}><EngineName plate={hire.plate}/></a>
           <small class="owner">{hire.owner_name}</small>
         }
         "daily_fee" => "{wording.money(row.daily_fee)}"

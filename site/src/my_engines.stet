@@ -44,6 +44,13 @@ view EngineCard(hire: HireSummary, shown: Overview) {
       } else if not @is_closed {
         <p class="next-day muted">"No days are booked ahead."</p>
       }
+      <a
+        class="button primary end"
+        href={hire.id.address()}
+        aria-label="Open the log of {hire.plate.name}"
+      >
+        "Open the log"
+      </a>
     </footer>
   </article>
 }

@@ -1,0 +1,31 @@
+// A month of dates, and how a day's status is marked.
+import icons { Icon }
+import time { Date, YearMonth }
+import ../../share/pay { Status }
+import ../../share/wording
+
+// `cell` draws each date.
+pub view MonthGrid(month: YearMonth, cell: view(Date)) {
+  <div class="month">
+    for name in wording.weekday_names { <small aria-hidden="true">{name.first_bytes(2)}</small> }
+    for _ in 1..month.first_day().weekday() { <span></span> }
+    for date in month.first_day().through(month.last_day()) key date.day { cell(date) }
+  </div>
+}
+
+pub table icon_of(status: Status) -> icons.Drawing {
+  :booked   => icons.clock
+  :worked   => icons.check
+  :canceled => icons.x
+  :fault    => icons.wrench
+}
+
+pub view StatusBadge(status: Status) {
+  <span class="badge mark is-{status.name}"><Icon name={icon_of(status)}/>{status.label}</span>
+}
+
+pub view StatusKey() {
+  <p class="row status-key">
+    for status in Status.all { <StatusBadge status={status}/> }
+  </p>
+}

@@ -1,0 +1,46 @@
+// An engine's log, with a row for each day.
+import fields
+import time { Date }
+import extra/data_table { FilterOption }
+import ../../share/pay { Pounds, Status }
+import ../../share/wording
+import ../../src/overview { HireSummary }
+import ./calendar { StatusBadge }
+
+data Row { date: Date, status: Status, duty: Text, note: Text, fee: Pounds? }
+
+Row is fields.Fields
+
+fn rows_of(hire: HireSummary) -> List<Row> {
+  hire.days.map(day => Row {
+    date: day.date,
+    status: day.status,
+    duty: day.duty,
+    note: day.note,
+    fee: if day.status is :worked { hire.terms.daily_fee } else { none },
+  })
+}
+
+pub view LogTable(hire: HireSummary) {
+  live statuses = Status.all.map(status => FilterOption { value: status.name, label: status.label })
+  live columns = [
+    data_table.column("date", "Day"),
+    data_table.column("status", "Entry", options: @statuses),
+    data_table.column("duty", "Duty"),
+    data_table.column("note", "Note", sortable: false, cell_class: "wrap"),
+    data_table.column("fee", "Fee"),
+  ]
+  live rows = rows_of(hire)
+  live table = data_table.table(@rows, row => "{row.date}", @columns, default_sort: "date")
+
+  <data_table.DataTable table={@table} label="The log" empty="No days have been booked yet.">
+    view cell(row, field) {
+      match field {
+        "date" => "{wording.day(row.date)}"
+        "status" => <StatusBadge status={row.status}/>
+        "fee" => if row.fee is some(fee) { "{wording.money(fee)}" }
+        else => "{@table.cell_text(row, field)}"
+      }
+    }
+  </data_table.DataTable>
+}

@@ -1,0 +1,39 @@
+// An engine's whole season at a glance.
+import ../../share/wording
+import ../../src/overview { HirePage }
+import ./calendar { MonthGrid, StatusKey }
+
+pub view SeasonCalendar(page: HirePage) {
+  live details = page.season.details
+
+  <div class="months">
+    for month in @details.first_day.year_month().through(@details.last_day.year_month())
+        key "{month}" {
+      <div>
+        <h3>{wording.month(month)}</h3>
+        <MonthGrid month={month}>
+          view cell(date) {
+            if page.hire.days.first_where(it => it.date == date) is some(day) {
+              <span
+                class="date mark is-{day.status.name}"
+                class.today={date == page.today}
+                aria-label="{wording.day(date)}: {day.status.label}"
+              >
+                "{date.day}"
+              </span>
+            } else {
+              <span
+                class="date"
+                class.today={date == page.today}
+                class.outside={date < @details.first_day or date > @details.last_day}
+              >
+                "{date.day}"
+              </span>
+            }
+          }
+        </MonthGrid>
+      </div>
+    }
+  </div>
+  <StatusKey/>
+}

@@ -1,6 +1,7 @@
 // What a season pays for one engine, worked out from its terms and its log. The server uses this
 // for every figure, and the page to show what a change would do.
 import json { Json }
+import time { Date }
 
 pub type Pounds = Decimal(2)
 
@@ -26,6 +27,15 @@ pub fn Status.counts_toward_maximum(self) -> Bool {
   claim result == (self != :canceled and self != :fault)
 
   self is :booked | :worked
+}
+
+// Whether a day can be given this status today. A day can be lost ahead of time, but not worked.
+pub fn Status.is_possible(self, date: Date, today: Date) -> Bool {
+  match self {
+    :booked => date >= today
+    :worked => date <= today
+    :canceled | :fault => true
+  }
 }
 
 // How many days of each kind a log has.

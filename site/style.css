@@ -64,3 +64,12 @@ a.quiet:hover { text-decoration: underline }
 .date.mark { font-weight: 700 }
 .date.outside { opacity: .3 }
 .date.today { outline: 2px solid var(--brass) }
+button.date { cursor: pointer }
+button.date:hover { filter: brightness(.92) }
+
+.day-dialog { width: 34rem }
+.day-dialog header { align-items: start }
+.panel { padding: 1rem; border: 1px solid var(--border); border-radius: var(--radius); background: var(--background) }
+blockquote { margin: 0; white-space: pre-line; overflow-wrap: anywhere }
+.timeline { display: grid; gap: .75rem; margin: 0; padding: 0 0 0 1rem; border-inline-start: 3px double var(--brass); list-style: none; overflow-wrap: anywhere }
+.timeline li, .timeline p { margin: 0 }

@@ -88,3 +88,11 @@ pub fn season_of(db: State, found: VisibleHire) -> Season {
 pub fn engine_of(db: State, found: VisibleHire) -> Engine {
   db.engines.get(found.key.engine_id) else panic("an engine is never removed")
 }
+
+// What a screen should offer someone for a hire.
+pub data Permissions { write_log: Bool }
+
+pub fn permissions(db: State, user: User, found: VisibleHire) -> Permissions {
+  is_open = not season_of(db, found).is_closed()
+  Permissions { write_log: is_open and roles.is_staff(user.role) }
+}

@@ -1,7 +1,7 @@
 // The screen for one engine's season.
 import test_tabs { css }
 import server/scenarios
-import ./helpers { busy_railway, open_railway }
+import ./helpers { busy_railway, open_railway, record, statuses }
 import ./main { play }
 
 with scenarios
@@ -44,5 +44,61 @@ test "an empty log says so, and its address is no use to another owner" with tes
     expect railway.ann.open_tab(address).is_visible("No days have been booked yet.")
     tab = railway.bo.open_tab(address)
     expect tab.is_visible("There's no such hire.") and not tab.received_text().contains("Jenny")
+  })
+}
+
+test "a clerk corrects a day, seeing what it costs, and the owner can trace it" with test_tabs {
+  play(() => {
+    railway = busy_railway()
+    tab = railway.clerk.open_tab("{railway.jenny.address()}")
+    tab.click("Sat 13 Feb: Canceled by the railway")
+    expect tab.texts(css("dialog fieldset label"))
+      == ["Worked", "Canceled by the railway", "Lost to an engine fault"]
+    tab.click(css("input[value=worked]"))
+    expect tab.texts(css(".effect")) == ["The total due would stay at £1,600."]
+    tab.click(css("input[value=fault]"))
+    expect tab.texts(css(".effect"))
+      == ["The guarantee would go from 4 to 3 days. The total due would go from £1,600 to £1,200."]
+    tab.click("Record it")
+    expect tab.is_visible("Say what the fault was, since it lowers the guarantee.")
+    tab.type("What was the fault?", "Frozen injector")
+    tab.click("Record it")
+    expect tab.texts(css(".total dd")) == ["£1,200"] and tab.count(css("dialog")) == 0
+
+    owner = railway.ann.open_tab("{railway.jenny.address()}?day=2027-02-13")
+    expect owner.texts(css(".timeline p"))
+      == ["Booked", "Canceled by the railway: Snow", "Lost to an engine fault: Frozen injector"]
+    expect not owner.is_visible("Record it")
+  })
+}
+
+test "a booking that's removed stays in the owner's list of changes" with test_tabs {
+  play(() => {
+    railway = busy_railway()
+    tab = railway.clerk.open_tab("{railway.jenny.address()}?day=2027-03-06")
+    tab.click("Booked by mistake")
+    tab.click("Remove it")
+    expect statuses(railway.ann, railway.jenny) == [:worked, :fault, :canceled, :canceled]
+
+    owner = railway.ann.open_tab("{railway.jenny.address()}")
+    owner.click("Latest changes")
+    expect owner.texts(css("tbody td:not(:first-child)"))[..8] == [
+      "Sat 6 Mar", "Booking removed", "", "cy",
+      "Sun 14 Feb", "Canceled by the railway", "Snow", "cy",
+    ]
+  })
+}
+
+test "a clerk is stopped once if a colleague has just recorded the same day" with test_tabs {
+  play(() => {
+    railway = busy_railway()
+    tab = railway.clerk.open_tab("{railway.jenny.address()}?day=2027-03-06")
+    tab.click(css("input[value=canceled]"))
+    tab.hide()
+    record(railway.manager, railway.jenny, "03-06", :fault, "Hot axle box")
+    tab.show()
+    tab.click("Record it")
+    expect tab.has_text(css("body"), "has changed since")
+    expect statuses(railway.ann, railway.jenny)[4] is :fault
   })
 }

@@ -6,6 +6,7 @@ import ../share/hire_id { HireId }
 import ../share/pay { Status }
 import ../share/wording
 import ./access { VisibleHire }
+import ./account
 import ./rows { Entry, Note, Season }
 import ./state { State }
 import ./today { today }
@@ -23,6 +24,21 @@ fn shown(db: State, hire: VisibleHire, date: Date, entry: Entry) -> Day {
 // A hire's log, in order of date.
 pub fn days_of(db: State, hire: VisibleHire) -> List<Day> {
   db.days.all().under(hire.key).map(row => shown(db, hire, row.key().1, row.value()))
+}
+
+// A line of a log's history. `status` is none if a booking was removed.
+pub data Change { date: Date, status: Status?, note: Text, by: Text, at: Moment }
+
+// Every change to a hire's log, in the order that they were made.
+pub fn history_of(db: State, hire: VisibleHire) -> List<Change> {
+  saved = db.history.all().under(hire.key).to_list().sorted_by(((key, _)) => copy key.2)
+  saved.map(((key, change)) => Change {
+    date: key.1,
+    status: change.status,
+    note: change.note,
+    by: account.name_of(db, change.by),
+    at: change.at,
+  })
 }
 
 // Returns the entry that someone is deciding on, unless it has changed since they saw it.
@@ -72,7 +88,7 @@ export mutation record(
     fail calls.invalid("Say what the fault was, since it lowers the guarantee.", field: "note")
   }
 
-  if status is :booked and date < today(tx.now) {
+  if status is :booked and entry.status is not :booked and date < today(tx.now) {
     fail calls.invalid("{wording.day(date)} has passed, so say what became of it.")
   }
 

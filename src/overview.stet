@@ -3,10 +3,10 @@ import time { Date }
 import server/backend { Now, User }
 import ../share/hire_id { HireId }
 import ../share/pay { Outlook, Pay, Tally, Terms }
-import ./access { VisibleHire }
+import ./access { Permissions, VisibleHire }
 import ./account
 import ./engines { Nameplate }
-import ./log { Day }
+import ./log { Change, Day }
 import ./seasons { Season }
 import ./state { State }
 import ./today { today }
@@ -59,7 +59,13 @@ fn current(newest_first: [Season], date: Date) -> Season? {
   open.first_where(it => it.details.first_day <= date) else open.last() else newest_first.first()
 }
 
-pub data HirePage { today: Date, season: Season, hire: HireSummary }
+pub data HirePage {
+  today: Date,
+  season: Season,
+  hire: HireSummary,
+  history: List<Change>,
+  may: Permissions,
+}
 
 export query hire(user: User, db: State, now: Now, id: HireId) -> HirePage {
   found = access.hire(db, user, id)
@@ -67,5 +73,7 @@ export query hire(user: User, db: State, now: Now, id: HireId) -> HirePage {
     today: today(now),
     season: seasons.shown(id.season_id, access.season_of(db, found)),
     hire: summarize(db, found),
+    history: log.history_of(db, found),
+    may: access.permissions(db, user, found),
   }
 }

@@ -1,8 +1,12 @@
 // One engine's season, as its owner and the staff both see it.
+import time { Date }
+import widgets/tabs
 import ../../share/hire_id { HireId }
 import ../../share/wording
-import ../../src/overview
+import ../../src/overview { HirePage }
+import ./day_dialog { DayDialog }
 import ./gauge { GaugeWithKey }
+import ./history_table { HistoryTable }
 import ./layout { Shell }
 import ./locomotive { EngineName, Locomotive }
 import ./log_table { LogTable }
@@ -11,7 +15,11 @@ import ./season_calendar { SeasonCalendar }
 import ./season_words
 import ./statement { Statement }
 
-view HireScreen(season_id: Text, engine_id: Text) at "/hires/{season_id}/{engine_id}" in Shell {
+view HireScreen(
+  season_id: Text,
+  engine_id: Text,
+  edit day: Date? = none,
+) at "/hires/{season_id}/{engine_id}" in Shell {
   live page = await Server.overview.hire(HireId { season_id, engine_id })
   live hire = @page.hire
   live is_closed = @page.season.closed_on is not none
@@ -28,8 +36,41 @@ view HireScreen(season_id: Text, engine_id: Text) at "/hires/{season_id}/{engine
   <PayFigures hire={@hire} is_closed={@is_closed}/>
   <GaugeWithKey hire={@hire}/>
   <div class="columns">
-    <section class="wide"><h2>"The season"</h2><SeasonCalendar page={@page}/></section>
+    <section class="wide">
+      <h2>"The season"</h2><SeasonCalendar page={@page} on.open={@day = value}/>
+    </section>
     <section><h2>"How it's worked out"</h2><Statement hire={@hire}/></section>
   </div>
-  <section><h2>"The log"</h2><LogTable hire={@hire}/></section>
+  <LogSection page={@page} on.open={@day = value}/>
+  if @day is some(date) {
+    <DayDialog key={date} id={@hire.id} date={date} on.close={@day = none}/>
+  }
+}
+
+table LogTab | label: Str {
+  days       | "Day by day"
+  changes    | "Latest changes"
+}
+
+view LogSection(page: HirePage, on.open: Date) {
+  var selected = LogTab.days
+
+  <section>
+    <h2>"The log"</h2>
+    <tabs.Tabs
+      id="log"
+      aria-label="The log"
+      items={LogTab.all}
+      selected={@selected}
+      on.select={@selected = value}
+    >
+      view label(tab) { {tab.label} }
+    </tabs.Tabs>
+    <tabs.Panel id="log">
+      match @selected {
+        :days => <LogTable hire={page.hire} on.open={on.open(value)}/>
+        :changes => <HistoryTable changes={page.history}/>
+      }
+    </tabs.Panel>
+  </section>
 }

@@ -21,7 +21,7 @@ fn rows_of(hire: HireSummary) -> List<Row> {
   })
 }
 
-pub view LogTable(hire: HireSummary) {
+pub view LogTable(hire: HireSummary, on.open: Date) {
   live statuses = Status.all.map(status => FilterOption { value: status.name, label: status.label })
   live columns = [
     data_table.column("date", "Day"),
@@ -36,7 +36,9 @@ pub view LogTable(hire: HireSummary) {
   <data_table.DataTable table={@table} label="The log" empty="No days have been booked yet.">
     view cell(row, field) {
       match field {
-        "date" => "{wording.day(row.date)}"
+        "date" => <button class="link row-link" on.click={on.open(row.date)}>
+          {wording.day(row.date)}
+        </button>
         "status" => <StatusBadge status={row.status}/>
         "fee" => if row.fee is some(fee) { "{wording.money(fee)}" }
         else => "{@table.cell_text(row, field)}"

@@ -1,9 +1,10 @@
 // An engine's whole season at a glance.
+import time { Date }
 import ../../share/wording
 import ../../src/overview { HirePage }
 import ./calendar { MonthGrid, StatusKey }
 
-pub view SeasonCalendar(page: HirePage) {
+pub view SeasonCalendar(page: HirePage, on.open: Date) {
   live details = page.season.details
 
   <div class="months">
@@ -14,13 +15,14 @@ pub view SeasonCalendar(page: HirePage) {
         <MonthGrid month={month}>
           view cell(date) {
             if page.hire.days.first_where(it => it.date == date) is some(day) {
-              <span
-                class="date mark is-{day.status.name}"
+              <button
+                class="plain date mark is-{day.status.name}"
                 class.today={date == page.today}
                 aria-label="{wording.day(date)}: {day.status.label}"
+                on.click={on.open(date)}
               >
                 "{date.day}"
-              </span>
+              </button>
             } else {
               <span
                 class="date"

@@ -1,0 +1,62 @@
+// One day of an engine's log: what it says, how it came to say that, and what can be done about it.
+import icons { Icon }
+import locale
+import time { Date }
+import widgets/dialog
+import ../../share/hire_id { HireId }
+import ../../share/wording
+import ../../src/log { Change, Day }
+import ../../src/overview { HirePage }
+import ./calendar { StatusBadge }
+import ./locomotive { EngineName }
+import ./record_form { RecordForm }
+
+pub view DayDialog(id: HireId, date: Date, on.close) {
+  live loaded = Server.overview.hire(id)
+
+  page = @loaded else return
+
+  <dialog.Dialog class="day-dialog" aria-label={wording.day(date)} on.close={on.close()}>
+    <div class="stack">
+      <header class="row">
+        <hgroup>
+          <h2>"{wording.day(date)} {date.year}"</h2><p><EngineName plate={page.hire.plate}/></p>
+        </hgroup>
+        <button class="ghost icon end" aria-label="Close" on.click={on.close()}>
+          <Icon name={icons.x}/>
+        </button>
+      </header>
+      if page.hire.days.first_where(it => it.date == date) is some(day) {
+        <Entry page={page} day={day} on.done={on.close()}/>
+      } else {
+        <p>"This day isn't in the log."</p>
+      }
+      <History changes={page.history.filter(change => change.date == date)}/>
+    </div>
+  </dialog.Dialog>
+}
+
+view Entry(page: HirePage, day: Day, on.done) {
+  <p class="row entry"><StatusBadge status={day.status}/><span>{day.duty}</span></p>
+  if not day.note.is_blank() { <blockquote>{day.note}</blockquote> }
+  if page.may.write_log {
+    <RecordForm page={page} day={day} on.done={on.done()}/>
+  }
+}
+
+view History(changes: List<Change>) {
+  if changes.is_empty() { return }
+  <h3>"History"</h3>
+  <ol class="timeline">
+    for i, change in changes key i {
+      <li>
+        <p>
+          <strong>{describe(change)}</strong> if not change.note.is_blank() { ": {change.note}" }
+        </p>
+        <small class="muted">"{change.by}, {locale.date_time(change.at)}"</small>
+      </li>
+    }
+  </ol>
+}
+
+pub fn describe(change: Change) -> Str { change.status?.label else "Booking removed" }

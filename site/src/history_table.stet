@@ -1,0 +1,48 @@
+// Every change to an engine's log, with the latest first.
+import fields
+import locale
+import time { Date }
+import extra/data_table
+import ../../share/wording
+import ../../src/log { Change }
+import ./day_dialog
+
+data Row { number: Int, at: Moment, date: Date, change: Text, note: Text, by: Text }
+
+Row is fields.Fields
+
+fn rows_of(changes: [Change]) -> List<Row> {
+  var rows = List<Row>()
+  for number, change in reverse changes {
+    Change { date, note, by, at, .. } = change
+    rows.push(Row { number, at, date, change: day_dialog.describe(change), note, by })
+  }
+
+  rows
+}
+
+pub view HistoryTable(changes: [Change]) {
+  live columns = [
+    data_table.column("at", "When"),
+    data_table.column("date", "Day"),
+    data_table.column("change", "Change", filter: true),
+    data_table.column("note", "Note", sortable: false, cell_class: "wrap"),
+    data_table.column("by", "By"),
+  ]
+  live rows = rows_of(changes)
+  live table = data_table.table(@rows, row => "{row.number}", @columns)
+
+  <data_table.DataTable
+    table={@table}
+    label="Changes"
+    empty="Nothing has been written in the log yet."
+  >
+    view cell(row, field) {
+      match field {
+        "at" => "{locale.date_time(row.at)}"
+        "date" => "{wording.day(row.date)}"
+        else => "{@table.cell_text(row, field)}"
+      }
+    }
+  </data_table.DataTable>
+}

@@ -61,6 +61,11 @@ pub fn tally(log: [Status]) -> Tally {
   }
 }
 
+pub fn fees_for(terms: Terms, days: Size) -> Pounds {
+  fee: Pounds = terms.daily_fee
+  fee * days
+}
+
 // What's due if the season ends with no more days worked or lost.
 pub data Pay {
   guaranteed_days: DayCount,
@@ -82,8 +87,7 @@ pub fn pay_due(terms: Terms, days: Tally) -> Pay {
 
   guaranteed_days = max(0, terms.minimum_days - days.faults)
   top_up_days = max(0, guaranteed_days - days.worked)
-  fee: Pounds = terms.daily_fee
-  (fees, top_up) = (fee * days.worked, fee * top_up_days)
+  (fees, top_up) = (fees_for(terms, days.worked), fees_for(terms, top_up_days))
   Pay { guaranteed_days, fees, top_up_days, top_up, total: fees + top_up }
 }
 
@@ -103,11 +107,10 @@ pub fn outlook(terms: Terms, days: Tally) -> Outlook {
 
   used_days = days.worked + days.booked
   unused_days = max(0, pay_due(terms, days).guaranteed_days - used_days)
-  fee: Pounds = terms.daily_fee
   Outlook {
     unused_days,
-    unused_cost: fee * unused_days,
-    total: fee * used_days + fee * unused_days,
+    unused_cost: fees_for(terms, unused_days),
+    total: fees_for(terms, used_days + unused_days),
     days_left: terms.maximum_days - used_days,
   }
 }

@@ -73,3 +73,11 @@ button.date:hover { filter: brightness(.92) }
 blockquote { margin: 0; white-space: pre-line; overflow-wrap: anywhere }
 .timeline { display: grid; gap: .75rem; margin: 0; padding: 0 0 0 1rem; border-inline-start: 3px double var(--brass); list-style: none; overflow-wrap: anywhere }
 .timeline li, .timeline p { margin: 0 }
+
+.booking-dialog { width: 25rem }
+.booking-dialog .date { aspect-ratio: 5 / 4; font-size: .95rem }
+.booking-dialog button.date:hover:enabled { box-shadow: inset 0 0 0 2px var(--booked) }
+.booking-dialog button.date[aria-pressed=true] { color: var(--background); background: var(--booked); font-weight: 700 }
+.allowance p { margin: 0 }
+.month-picker { flex-wrap: nowrap; justify-content: space-between }
+.month-picker h3 { min-width: 9rem; margin: 0; text-align: center }

@@ -3,6 +3,7 @@ import icons { Icon }
 import time { Date, YearMonth }
 import ../../share/pay { Status }
 import ../../share/wording
+import ../../src/seasons { SeasonDetails }
 
 // `cell` draws each date.
 pub view MonthGrid(month: YearMonth, cell: view(Date)) {
@@ -28,4 +29,8 @@ pub view StatusKey() {
   <p class="row status-key">
     for status in Status.all { <StatusBadge status={status}/> }
   </p>
+}
+
+pub fn is_in_season(date: Date, season: SeasonDetails) -> Bool {
+  season.first_day <= date <= season.last_day
 }

@@ -60,8 +60,8 @@ pub view TermsFields(edit terms: Draft<Terms>) {
   </div>
   <p class="muted" role="status">
     if @terms.value() is some(typed) {
-      least = wording.money(pay.pay_due(typed, pay.Tally {}).total)
-      most = wording.money(pay.pay_due(typed, pay.Tally { worked: typed.maximum_days }).total)
+      least = wording.money(pay.fees_for(typed, typed.minimum_days))
+      most = wording.money(pay.fees_for(typed, typed.maximum_days))
       "With no faults, the season will cost from {least} to {most}."
     } else {
       "The minimum is paid whether or not the engine is used."

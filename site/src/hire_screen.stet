@@ -4,6 +4,7 @@ import widgets/tabs
 import ../../share/hire_id { HireId }
 import ../../share/wording
 import ../../src/overview { HirePage }
+import ./booking_dialog { BookingDialog }
 import ./day_dialog { DayDialog }
 import ./gauge { GaugeWithKey }
 import ./history_table { HistoryTable }
@@ -32,6 +33,7 @@ view HireScreen(
       <p>"Hired from {@hire.owner_name} at {wording.terms(@hire.terms)}"</p>
       <p>{season_words.heading(@page.season)}</p>
     </hgroup>
+    <Actions page={@page}/>
   </header>
   <PayFigures hire={@hire} is_closed={@is_closed}/>
   <GaugeWithKey hire={@hire}/>
@@ -44,6 +46,24 @@ view HireScreen(
   <LogSection page={@page} on.open={@day = value}/>
   if @day is some(date) {
     <DayDialog key={date} id={@hire.id} date={date} on.close={@day = none}/>
+  }
+}
+
+view Actions(page: HirePage) {
+  var is_booking = false
+
+  <div class="row end actions">
+    if page.may.write_log {
+      <button class="primary" on.click={@is_booking = true}>"Book days"</button>
+    }
+  </div>
+  if @is_booking {
+    <BookingDialog
+      hire={page.hire}
+      season={page.season.details}
+      today={page.today}
+      on.close={@is_booking = false}
+    />
   }
 }
 

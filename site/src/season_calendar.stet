@@ -27,7 +27,7 @@ pub view SeasonCalendar(page: HirePage, on.open: Date) {
               <span
                 class="date"
                 class.today={date == page.today}
-                class.outside={date < @details.first_day or date > @details.last_day}
+                class.outside={not calendar.is_in_season(date, @details)}
               >
                 "{date.day}"
               </span>

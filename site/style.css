@@ -81,3 +81,14 @@ blockquote { margin: 0; white-space: pre-line; overflow-wrap: anywhere }
 .allowance p { margin: 0 }
 .month-picker { flex-wrap: nowrap; justify-content: space-between }
 .month-picker h3 { min-width: 9rem; margin: 0; text-align: center }
+
+.spread { justify-content: space-between }
+.roster .slot { min-width: 1.75rem; padding: .25rem 1px; text-align: center }
+.roster th.slot small { display: block; font-size: .7rem }
+.roster th.today { color: var(--foreground); font-weight: 700; box-shadow: inset 0 -3px var(--brass) }
+.roster td.weekend { background: color-mix(in srgb, var(--brass) 14%, var(--background)) }
+.roster .date { width: 1.6rem; margin-inline: auto }
+.roster .date svg { width: .95rem; height: .95rem }
+.roster .free { color: var(--muted-foreground); opacity: .25 }
+.roster .free:is(:hover, :focus-visible) { opacity: 1; box-shadow: inset 0 0 0 1px var(--booked) }
+.when { min-width: 6rem }

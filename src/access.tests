@@ -58,6 +58,7 @@ const for_staff: List<Text> = [
   "/_calls/seasons/*",
   "/_calls/engines/*",
   "/_calls/hires/*",
+  "/_calls/overview/roster",
   "/_calls/log/book",
   "/_calls/log/record",
   "/_calls/log/unbook",

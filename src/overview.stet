@@ -1,6 +1,6 @@
 // What the screens show of a hire: its terms, its log, and what those will pay.
 import time { Date }
-import server/backend { Now, User }
+import server/backend { Now, Staff, User }
 import ../share/hire_id { HireId }
 import ../share/pay { Outlook, Pay, Tally, Terms }
 import ./access { Permissions, VisibleHire }
@@ -40,8 +40,17 @@ fn summarize(db: State, hire: VisibleHire) -> HireSummary {
 // The seasons that someone may see, and the hires that they may see in one of those.
 pub data Overview { today: Date, seasons: List<Season>, season: Season?, hires: List<HireSummary> }
 
-// Gives the current season if `season_id` isn't one that the user may see.
 export query season(user: User, db: State, now: Now, season_id: Text?) -> Overview {
+  overview_for(db, user, now, season_id)
+}
+
+// The same, for a screen that's only for staff.
+export query roster(staff: Staff, db: State, now: Now, season_id: Text?) -> Overview {
+  overview_for(db, User.of_staff(staff), now, season_id)
+}
+
+// Gives the current season if `season_id` isn't one that the user may see.
+fn overview_for(db: State, user: User, now: Moment, season_id: Text?) -> Overview {
   visible = seasons.newest_first(db).filter(it => access.may_see_season(db, user, it.id))
   chosen = visible.first_where(it => it.id == season_id) else current(visible, today(now))
   hires = chosen.map(it => summaries_in(db, user, it.id)) else []

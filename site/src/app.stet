@@ -9,6 +9,7 @@ import ./account_screen
 import ./home_screen
 import ./people_screen
 import ./reset_screens
+import ./roster_screen
 import ./seasons_screen
 import ./sign_in { SignInForm }
 

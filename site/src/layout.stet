@@ -47,6 +47,7 @@ view Navigation(me: Me) {
       if me.is_staff { "Overview" } else { "My engines" }
     </NavLink>
     if me.is_staff {
+      <NavLink href="/roster" section="roster" icon={icons.calendar_days}>"Roster"</NavLink>
       <NavLink href="/engines" section="engines" icon={icons.train_front}>"Engines"</NavLink>
       <NavLink href="/seasons" section="seasons" icon={icons.flag}>"Seasons"</NavLink>
     }

@@ -5,7 +5,7 @@ import server/backend { Staff, User }
 import server/private_rows { Private }
 import ../share/hire_id { HireId }
 import ./roles { Role }
-import ./rows { Engine, Hire, HireKey, Season }
+import ./rows { Challenge, DayRowKey, Engine, Hire, HireKey, Season }
 import ./state { State }
 
 pub fn check_manager(staff: Staff) {
@@ -72,6 +72,13 @@ pub fn hire_to_change(db: State, user: User, id: HireId) -> VisibleHire {
   found
 }
 
+// For what only a hire's owner may do.
+pub fn own_hire(db: State, user: User, id: HireId) -> VisibleHire {
+  found = hire_to_change(db, user, id)
+  if found.owner_id != user.id { fail calls.forbidden("Only the engine's owner can do that.") }
+  found
+}
+
 pub fn hires_in(db: State, user: User, season_id: Str) -> List<VisibleHire> {
   keys = db.hires.all_with_key(it => it.season, season_id).keys()
   keys.filter_map(key => visible_hire(db, user, key))
@@ -87,6 +94,11 @@ pub fn season_of(db: State, found: VisibleHire) -> Season {
 
 pub fn engine_of(db: State, found: VisibleHire) -> Engine {
   db.engines.get(found.key.engine_id) else panic("an engine is never removed")
+}
+
+pub fn challenges(db: State, user: User, found: VisibleHire) -> List<(DayRowKey, Challenge)> {
+  stored = db.challenges.all().under(found.key).to_list()
+  stored.filter_map(((key, row)) => (key, try read_private(user, row)))
 }
 
 // What a screen should offer someone for a hire.

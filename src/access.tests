@@ -4,13 +4,14 @@ import server/two_worlds
 import ../share/pay { Terms }
 import ./account { joined, signed_in }
 import ./helpers {
-  book, engine_details, hire_engine, open_railway, record, season_details, usual_terms,
+  book, challenge, engine_details, hire_engine, open_railway, record, season_details, usual_terms,
 }
 import ./main { play }
 import ./people { id_of, invited }
 import ./seasons
 import ./engines
 import ./hires
+import ./challenges
 
 // This fails if a user can see or change what's another's, or use what's only for staff. It finds
 // each export by itself.
@@ -59,6 +60,7 @@ const for_staff: List<Text> = [
   "/_calls/engines/*",
   "/_calls/hires/*",
   "/_calls/overview/roster",
+  "/_calls/challenges/answer",
   "/_calls/log/book",
   "/_calls/log/record",
   "/_calls/log/unbook",
@@ -69,6 +71,7 @@ const only_for_managers = """
   /_calls/* except /_calls/session /_calls/sign_out /_calls/account/* /_calls/reset/*
   /_calls/people/list /_calls/people/invite /_calls/people/withdraw /_calls/people/set_disabled
   /_calls/seasons/list /_calls/engines/list /_calls/log/* /_calls/overview/*
+  /_calls/challenges/answer
   """
 
 // This is called for each of two owners, on one server. Each gets an engine that's on hire.
@@ -83,6 +86,10 @@ fn set_up_users(name: Str) -> Customer {
   hire = hire_engine(manager, season_id, engine, usual_terms)
   book(clerk, hire, ["02-06", "02-07", "03-06", "03-07"], duty: name)
   record(clerk, hire, "02-06", :fault, note: name)
+  record(clerk, hire, "02-07", :canceled, note: name)
+  clerk.send(Server.challenges.answer(challenge(owner, hire, "02-07", :worked, name), false, name))
+  owner.send(Server.challenges.withdraw(challenge(owner, hire, "02-06", :worked, name)))
+  _ = challenge(owner, hire, "02-06", :canceled, name)
   Customer {
     people: [owner],
     staff: [copy manager, copy clerk],

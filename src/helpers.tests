@@ -5,6 +5,7 @@ import server/scenarios { TestClient }
 import ../share/hire_id { HireId }
 import ../share/pay { Status, Terms }
 import ./account { signed_in }
+import ./challenges { ChallengeId }
 import ./engines { EngineDetails }
 import ./log { Day }
 import ./people { invited }
@@ -88,6 +89,18 @@ pub fn busy_railway() -> Railway {
   record(clerk, jenny, "02-13", :canceled, "Snow")
   record(clerk, jenny, "02-14", :canceled, "Snow")
   railway
+}
+
+pub fn challenge(
+  owner: TestClient,
+  hire: HireId,
+  date: Str,
+  claimed: Status,
+  reason: Str = "I was there.",
+) -> ChallengeId {
+  owner.send(Server.challenges.raise(seen_day(owner, hire, date), claimed, reason))
+  all = owner.send(Server.overview.hire(hire)).challenges
+  copy (all.last_where(it => it.id.date == date_of(date)) else panic("it wasn't saved")).id
 }
 
 pub fn statuses(client: TestClient, hire: HireId) -> List<Status> {

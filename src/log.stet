@@ -13,12 +13,29 @@ import ./today { today }
 
 // An entry as a screen shows it. `revision` counts its changes, so that a decision on an old screen
 // is noticed even if the entry has since been changed back.
-pub data Day { hire: HireId, date: Date, status: Status, duty: Text, note: Text, revision: Int }
+pub data Day {
+  hire: HireId,
+  date: Date,
+  status: Status,
+  duty: Text,
+  note: Text,
+  revision: Int,
+  standing: Standing,
+}
+
+// An entry is confirmed if a challenge to it was rejected, and it hasn't been changed since.
+pub type Standing = unchallenged | challenged | confirmed
+
+pub fn standing(db: State, hire: VisibleHire, date: Date) -> Standing {
+  if db.is_challenged((hire.key, date)) { return :challenged }
+  this_entry = (hire.key, date, db.revision((hire.key, date)))
+  if db.challenges.count_by(it => it.rejected, this_entry) > 0 { :confirmed } else { :unchallenged }
+}
 
 fn shown(db: State, hire: VisibleHire, date: Date, entry: Entry) -> Day {
   Entry { status, duty, note } = entry
-  revision = db.history.count_under((hire.key, date))
-  Day { hire: hire.id(), date, status, duty, note, revision }
+  revision = db.revision((hire.key, date))
+  Day { hire: hire.id(), date, status, duty, note, revision, standing: standing(db, hire, date) }
 }
 
 // A hire's log, in order of date.
@@ -105,16 +122,15 @@ export mutation unbook(staff: Staff, edit db: State, edit tx: Tx, seen: Seen<Day
     fail calls.invalid("Only a booking that's still to come can be removed.")
   }
 
+  check_not_challenged(db, hire, date)
   db.days.remove((hire.key, date))
   add_to_history(edit db, edit tx, hire, date, none, "")
 }
 
 // Every entry is saved by this function, which keeps to the maximum and adds to the history.
 pub fn write(edit db: State, edit tx: Tx, hire: VisibleHire, date: Date, entry: Entry) {
-  if entry.status is :worked and date > today(tx.now) {
-    fail calls.invalid("{wording.day(date)} hasn't come yet, so it can't have been worked.")
-  }
-
+  check_has_come(entry.status, date, today(tx.now))
+  check_not_challenged(db, hire, date)
   db.days.put((hire.key, date), entry)
   check_room(db, hire, 0)
   add_to_history(edit db, edit tx, hire, date, entry.status, entry.note)
@@ -130,6 +146,18 @@ fn add_to_history(
 ) {
   change = rows.Change { status, note, by: tx.user_id, at: tx.now }
   db.history.insert((hire.key, date, tx.new_id()), change)
+}
+
+pub fn check_has_come(status: Status, date: Date, date_today: Date) {
+  if status is :worked and date > date_today {
+    fail calls.invalid("{wording.day(date)} hasn't come yet, so it can't have been worked.")
+  }
+}
+
+fn check_not_challenged(db: State, hire: VisibleHire, date: Date) {
+  if db.is_challenged((hire.key, date)) {
+    fail calls.invalid("The owner has challenged {wording.day(date)}, so answer that first.")
+  }
 }
 
 fn check_room(db: State, hire: VisibleHire, more_days: Size) {
@@ -159,6 +187,7 @@ spec fn has_only_booked(before: State, after: State, hire: rows.HireKey) -> Bool
     after.days.row(key) == before.days.row(key)
       or (key.0 == hire
         and after.days.row(key)?.status == some(:booked)
+        and not before.is_challenged(key)
         and after.history.count_in(:under(key)) > before.history.count_in(:under(key)))
   }
 }

@@ -5,6 +5,7 @@ import ../share/hire_id { HireId }
 import ../share/pay { Outlook, Pay, Tally, Terms }
 import ./access { Permissions, VisibleHire }
 import ./account
+import ./challenges { Challenge }
 import ./engines { Nameplate }
 import ./log { Change, Day }
 import ./seasons { Season }
@@ -73,6 +74,7 @@ pub data HirePage {
   season: Season,
   hire: HireSummary,
   history: List<Change>,
+  challenges: List<Challenge>,
   may: Permissions,
 }
 
@@ -83,6 +85,7 @@ export query hire(user: User, db: State, now: Now, id: HireId) -> HirePage {
     season: seasons.shown(id.season_id, access.season_of(db, found)),
     hire: summarize(db, found),
     history: log.history_of(db, found),
+    challenges: challenges.challenges_of(db, user, found),
     may: access.permissions(db, user, found),
   }
 }

@@ -3,6 +3,7 @@ import server/backend
 import server/http
 import ./account
 import ./account_mail
+import ./challenges
 import ./engines
 import ./hires
 import ./log
@@ -22,6 +23,7 @@ pub fn config() -> http.Config {
 // A file's add_routes serves its queries and mutations.
 pub fn add(edit router: backend.Router) {
   account.add_routes(edit router)
+  challenges.add_routes(edit router)
   engines.add_routes(edit router)
   hires.add_routes(edit router)
   log.add_routes(edit router)

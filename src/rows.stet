@@ -4,6 +4,7 @@ import server/private_rows { Private }
 import server/store
 import ../share/livery { Livery }
 import ../share/pay { Status, Terms }
+import ../share/stage { Stage }
 
 pub type UserName = Text
   where not it.is_blank() and it.char_count() <= 100, "Enter a name of up to 100 characters."
@@ -82,3 +83,41 @@ pub type DayRowKey = (HireKey, Date, Text)
 
 // One change to an entry. `status` is none if its booking was removed.
 pub data Change { status: Status?, note: Note, by: Text, at: Moment }
+
+// ## Challenges
+
+pub type Reason = Text
+  where not it.is_blank() and it.char_count() <= 1_000,
+    "Say what happened, in up to 1,000 characters."
+
+// This is saved as a Private row too. `logged` and `revision` say which entry was challenged.
+pub data Challenge {
+  logged: Status,
+  revision: Int,
+  claimed: Status,
+  reason: Reason,
+  raised_at: Moment,
+  stage: Stage = :open,
+  ending: Ending? = none,
+}
+
+// Who answered or withdrew a challenge, and what they said.
+pub data Ending { reply: Note, by: Text, at: Moment }
+
+pub data ChallengeIndexes {
+  open_in_season: store.Index<Text>,
+  open_on_day: store.Index<DayKey>,
+  rejected: store.Index<(HireKey, Date, Int)>,  // The number is the entry's revision.
+}
+
+pub ChallengeIndexes is store.Indexes<DayRowKey, Private<Challenge>> {
+  fn add_keys(edit self, key: DayRowKey, stored: Private<Challenge>) {
+    challenge = stored.read_for_index(@open_in_season)
+    if challenge.stage is :open {
+      @open_in_season.add(key.0.season_id)
+      @open_on_day.add((key.0, key.1))
+    }
+
+    if challenge.stage is :rejected { @rejected.add((key.0, key.1, challenge.revision)) }
+  }
+}

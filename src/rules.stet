@@ -1,7 +1,8 @@
 // The tests behind the rules that state.stet lists. Each compares the State before a change with
 // the State after it.
 import server/private_rows { Private }
-import ./rows { HireKey }
+import ./roles
+import ./rows { Challenge, HireKey }
 import ./state { State }
 import ./today { today }
 
@@ -70,4 +71,37 @@ pub fn entries_are_in_season(before: State, after: State) -> Bool {
   new_entries_fit and after.seasons.all_changes(before.seasons, (id, _, season) => {
     after.logged_dates(id).all(date => season?.includes(date) == true)
   })
+}
+
+// ## Challenges
+
+pub fn challenges_take_their_course(before: State, after: State, user_id: Str, rank: Int) -> Bool {
+  after.challenges.all_changes(before.challenges, (key, old_row, new_row) => {
+    row = new_row else return false
+    challenge = inside(row)
+    is_owner = after.hires.get(key.0)?.owner == user_id
+    was = old_row else return is_owner and row.owner == user_id and challenge.stage is :open
+    may_end = match challenge.stage {
+      :open => false
+      :withdrawn => is_owner
+      :upheld | :rejected => roles.is_staff(rank)
+    }
+
+    ended = Challenge { ..inside(was), stage: challenge.stage, ending: challenge.ending }
+    may_end and inside(was).stage is :open and row.owner == was.owner and challenge == ended
+  })
+}
+
+pub fn challenged_entries_wait(before: State, after: State) -> Bool {
+  after.days.all_changes(before.days, (key, _, _) => not after.is_challenged(key))
+    and after.challenges.all_changes(before.challenges, (key, _, new_row) => {
+      row = new_row else return true
+      challenge = inside(row)
+      day = (key.0, key.1)
+      if challenge.stage is :upheld {
+        after.days.get(day)?.status == challenge.claimed
+      } else {
+        after.days.get(day) == before.days.get(day)
+      }
+    })
 }

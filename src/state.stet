@@ -6,8 +6,8 @@ import server/saved_state
 import server/store
 import ./roles { Role }
 import ./rows {
-  Change, DayKey, DayRowKey, Engine, EngineIndexes, Entry, EntryIndexes, Hire, HireIndexes, HireKey,
-  Season, UserName,
+  Challenge, ChallengeIndexes, Change, DayKey, DayRowKey, Engine, EngineIndexes, Entry,
+  EntryIndexes, Hire, HireIndexes, HireKey, Season, UserName,
 }
 import ./rules
 
@@ -18,12 +18,21 @@ pub type State {
   pub hires: store.Table<HireKey, Private<Hire>, store.InMemory, HireIndexes> = store.Table(),
   pub days: store.Table<DayKey, Entry, store.InMemory, EntryIndexes> = store.Table(),
   pub history: store.Table<DayRowKey, Change> = store.Table(),
+  pub challenges: store.Table<DayRowKey, Private<Challenge>, store.InMemory, ChallengeIndexes> =
+    store.Table(),
 }
 
 pub State is store.Tables
 
 // How many of a hire's days are booked or worked.
 pub fn State.days_taken(self, hire: HireKey) -> Int { @days.count_by(it => it.taken, hire) }
+
+// How many times an entry has been written.
+pub fn State.revision(self, day: DayKey) -> Int { @history.count_under(day) }
+
+pub fn State.is_challenged(self, day: DayKey) -> Bool {
+  @challenges.count_by(it => it.open_on_day, day) > 0
+}
 
 // Every date that's in one of a season's logs.
 pub fn State.logged_dates(self, season_id: Str) -> List<Date> {
@@ -51,7 +60,7 @@ pub State is saved_state.Stored {
   // `proved require` has `stet prove` show that no mutation can break the rule above it.
   fn rules(before: State, after: State, edit tx: saved_state.Tx) {
     // A new table won't compile until it's listed here, as a reminder to give it rules.
-    State { names, seasons, engines, hires, days, history } = after
+    State { names, seasons, engines, hires, days, history, challenges: _ } = after
 
     only_own_name = names.all_changes(before.names, (member_id, _, _) => member_id == tx.user_id)
     tx.guard_rule(
@@ -111,6 +120,18 @@ pub State is saved_state.Stored {
         and history.all_old_rows(before.history, _ => false),
     )
     proved require kept_history
+
+    kept_challenges = tx.keeps_rule(
+      "an owner raises or withdraws a challenge, staff answer it, and that's final",
+      rules.challenges_take_their_course(before, after, tx.user_id, tx.role),
+    )
+    proved require kept_challenges
+
+    kept_challenged_entries = tx.keeps_rule(
+      "a challenged entry changes just when the challenge is upheld",
+      rules.challenged_entries_wait(before, after),
+    )
+    proved require kept_challenged_entries
   }
 
   // These are checked at every change too, and a new release checks them on all the saved rows.

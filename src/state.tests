@@ -1,6 +1,7 @@
 // These tests break each rule on purpose. The mutations never do, so nothing else would notice if a
 // rule were weakened or removed.
 import ../share/pay { Status }
+import ../share/stage { Stage }
 import ./helpers { date_of, usual_terms }
 
 fn season(first: Str, last: Str) -> Season {
@@ -25,7 +26,30 @@ fn sample_state() -> State {
   sample.hires.insert(jenny, hire("owner", "01-01"))
   write_day(edit sample, "02-06", :worked)
   write_day(edit sample, "03-06", :booked)
+  write_day(edit sample, "02-07", :fault)
+  put_challenge(edit sample, "rejected", :rejected)
+  put_challenge(edit sample, "open", :open)
   sample
+}
+
+// The owner says that the fault on 7 February was a cancellation.
+fn put_challenge(
+  edit db: State,
+  id: Str,
+  stage: Stage,
+  owner_id: Str = "owner",
+  reason: Str = "Snow",
+) {
+  challenge = Challenge {
+    logged: :fault,
+    revision: 1,
+    claimed: :canceled,
+    reason,
+    raised_at: Moment.epoch(),
+    stage,
+  }
+
+  db.challenges.put((jenny, date_of("02-07"), id), Private(owner_id, challenge))
 }
 
 // Writes in Jenny's log and its history, with none of a mutation's checks.
@@ -122,4 +146,39 @@ test "booked and worked days never exceed the maximum" {
     for day in 10..16 { write_day(edit db, "03-{day}", :booked) }
     write_day(edit db, "02-20", each(:booked, :worked))
   }) == "booked and worked days never exceed the maximum"
+}
+
+test "an owner raises or withdraws a challenge, staff answer it, and that's final" {
+  rule = "an owner raises or withdraws a challenge, staff answer it, and that's final"
+  expect broken_rule(:owner, db => put_challenge(edit db, "new", :open)) is none
+  expect broken_rule(:clerk, db => put_challenge(edit db, "new", :open, each("owner", "clerk")))
+    == rule
+  expect broken_rule(:owner, db => put_challenge(edit db, "open", :withdrawn)) is none
+  expect broken_rule(:clerk, db => put_challenge(edit db, "open", :withdrawn)) == rule
+  expect broken_rule(:clerk, db => put_challenge(edit db, "open", :rejected)) is none
+  expect broken_rule(:owner, db => put_challenge(edit db, each("new", "open"), :rejected)) == rule
+  expect broken_rule(:clerk, db => put_challenge(edit db, "open", :rejected, reason: "Oops"))
+    == rule
+  expect broken_rule(:owner, db => put_challenge(edit db, "rejected", each(:open, :withdrawn)))
+    == rule
+  expect broken_rule(:manager, db => db.challenges.remove((jenny, date_of("02-07"), "open")))
+    == rule
+}
+
+test "a challenged entry changes just when the challenge is upheld" {
+  rule = "a challenged entry changes just when the challenge is upheld"
+  expect broken_rule(:clerk, db => write_day(edit db, "02-07", :canceled)) == rule
+  expect broken_rule(:clerk, db => put_challenge(edit db, "open", :upheld)) == rule
+
+  (stage, status) = (each(Stage.upheld, Stage.rejected), each(Status.canceled, Status.worked))
+  broken = broken_rule(:clerk, db => {
+    put_challenge(edit db, "open", stage)
+    write_day(edit db, "02-07", status)
+  })
+
+  if stage is :upheld and status is :canceled {
+    expect broken is none
+  } else {
+    expect broken == rule
+  }
 }

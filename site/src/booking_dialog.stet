@@ -31,6 +31,7 @@ pub view BookingDialog(
   }
 
   <dialog.Dialog class="booking-dialog" aria-label="Book days" on.close={on.close()}>
+    // allow(unchecked-edit): This form only adds days, and its duty starts blank.
     <form
       on.submit={
         count = @dates.size

@@ -1,0 +1,136 @@
+// An owner's challenge to an entry, and the railway's answer.
+import calls { Seen }
+import time { Date }
+import server/backend { Staff, Tx, User }
+import server/private_rows { Private }
+import ../share/hire_id { HireId }
+import ../share/pay { Status }
+import ../share/stage { Stage }
+import ../share/wording
+import ./access { VisibleHire }
+import ./account
+import ./log { Day }
+import ./rows { Note, Reason }
+import ./state { State }
+import ./today { today }
+
+pub data ChallengeId { hire: HireId, date: Date, id: Text }
+pub data Ending { reply: Text, by: Text, at: Moment }
+
+pub data Challenge {
+  key id: ChallengeId,
+  logged: Status,
+  claimed: Status,
+  reason: Text,
+  raised_at: Moment,
+  stage: Stage,
+  ending: Ending?,
+}
+
+// A hire's challenges, in order of their days.
+pub fn challenges_of(db: State, user: User, hire: VisibleHire) -> List<Challenge> {
+  access.challenges(db, user, hire).map(((key, saved)) => Challenge {
+    id: ChallengeId { hire: hire.id(), date: key.1, id: key.2 },
+    logged: saved.logged,
+    claimed: saved.claimed,
+    reason: saved.reason,
+    raised_at: saved.raised_at,
+    stage: saved.stage,
+    ending: saved.ending.map(it => Ending {
+      reply: it.reply,
+      by: account.name_of(db, it.by),
+      at: it.at,
+    }),
+  })
+}
+
+// `claimed` is what the owner says that the entry should be.
+export mutation raise(
+  user: User,
+  edit db: State,
+  edit tx: Tx,
+  seen: Seen<Day>,
+  claimed: Status,
+  reason: Reason,
+) {
+  hire = access.own_hire(db, user, seen.value.hire)
+  (date, entry) = (seen.value.date, log.entry_as_seen(db, hire, seen))
+  check_can_challenge(db, hire, date)
+  if claimed is :booked or claimed == entry.status {
+    fail calls.invalid("Choose what the entry should say instead.")
+  }
+
+  log.check_has_come(claimed, date, today(tx.now))
+  revision = db.revision((hire.key, date))
+  challenge = rows.Challenge { logged: entry.status, revision, claimed, reason, raised_at: tx.now }
+  db.challenges.insert((hire.key, date, tx.new_id()), Private(user.id, challenge))
+}
+
+// If a rejected challenge could be repeated, one owner could keep a season open for ever.
+fn check_can_challenge(db: State, hire: VisibleHire, date: Date) {
+  match log.standing(db, hire, date) {
+    :unchallenged => {}
+    :challenged => fail calls.invalid("You've already challenged {wording.day(date)}.")
+    :confirmed => fail calls.invalid("The railway has already answered a challenge to this entry.")
+  }
+}
+
+// An open challenge never changes, and nor does its entry, so these two need only its id.
+export mutation withdraw(user: User, edit db: State, edit tx: Tx, id: ChallengeId) {
+  hire = access.own_hire(db, user, id.hire)
+  _ = end(edit db, tx, user, hire, id, :withdrawn, "")
+}
+
+export mutation answer(
+  staff: Staff,
+  edit db: State,
+  edit tx: Tx,
+  id: ChallengeId,
+  is_upheld: Bool,
+  reply: Note,
+) {
+  user = User.of_staff(staff)
+  hire = access.hire_to_change(db, user, id.hire)
+  if is_upheld {
+    challenge = end(edit db, tx, user, hire, id, :upheld, reply)
+    entry = db.days.get((hire.key, id.date)) else panic("a challenged entry can't be removed")
+    log.write(edit db, edit tx, hire, id.date, rows.Entry {
+      ..entry,
+      status: challenge.claimed,
+      note: reply,
+    })
+  } else {
+    if reply.is_blank() {
+      fail calls.invalid("Tell the owner why the entry stands.", field: "reply")
+    }
+
+    _ = end(edit db, tx, user, hire, id, :rejected, reply)
+  }
+}
+
+fn end(
+  edit db: State,
+  tx: Tx,
+  user: User,
+  hire: VisibleHire,
+  id: ChallengeId,
+  stage: Stage,
+  reply: Note,
+) -> rows.Challenge {
+  key = (hire.key, id.date, id.id)
+  stored = db.challenges.get(key) else fail calls.not_found("There's no such challenge.")
+  challenge =
+    access.read_private(user, stored) else fail calls.not_found("There's no such challenge.")
+  if challenge.stage is not :open {
+    fail calls.invalid("That challenge has already been {challenge.stage.name}.")
+  }
+
+  ended = rows.Challenge {
+    ..challenge,
+    stage,
+    ending: rows.Ending { reply, by: user.id, at: tx.now },
+  }
+
+  db.challenges.put(key, Private(stored.owner, ended))
+  ended
+}

@@ -92,3 +92,8 @@ blockquote { margin: 0; white-space: pre-line; overflow-wrap: anywhere }
 .roster .free { color: var(--muted-foreground); opacity: .25 }
 .roster .free:is(:hover, :focus-visible) { opacity: 1; box-shadow: inset 0 0 0 1px var(--booked) }
 .when { min-width: 6rem }
+
+.challenged { position: relative }
+.challenged::after { content: ""; position: absolute; inset: -4px -4px auto auto; z-index: 1; width: 11px; height: 11px; border: 2px solid var(--background); border-radius: 50%; background: var(--unused) }
+.open-challenge { --gap: .75rem; border-color: var(--unused) }
+.open-challenge :is(h3, p) { margin: 0 }

@@ -102,9 +102,12 @@ pub fn challenges(db: State, user: User, found: VisibleHire) -> List<(DayRowKey,
 }
 
 // What a screen should offer someone for a hire.
-pub data Permissions { write_log: Bool }
+pub data Permissions { write_log: Bool, act_as_owner: Bool }
 
 pub fn permissions(db: State, user: User, found: VisibleHire) -> Permissions {
   is_open = not season_of(db, found).is_closed()
-  Permissions { write_log: is_open and roles.is_staff(user.role) }
+  Permissions {
+    write_log: is_open and roles.is_staff(user.role),
+    act_as_owner: is_open and found.owner_id == user.id,
+  }
 }

@@ -3,6 +3,7 @@ import icons { Icon }
 import time { Date, YearMonth }
 import ../../share/pay { Status }
 import ../../share/wording
+import ../../src/log { Day }
 import ../../src/seasons { SeasonDetails }
 
 // `cell` draws each date.
@@ -21,6 +22,15 @@ pub table icon_of(status: Status) -> icons.Drawing {
   :fault    => icons.wrench
 }
 
+// What a screen reader says of a marked date.
+pub fn describe(day: Day) -> Text {
+  if day.standing is :challenged { "{day.status.label}, challenged" } else { day.status.label }
+}
+
+pub view ChallengedBadge() {
+  <span class="badge warning"><Icon name={icons.flag}/>"Challenged"</span>
+}
+
 pub view StatusBadge(status: Status) {
   <span class="badge mark is-{status.name}"><Icon name={icon_of(status)}/>{status.label}</span>
 }
@@ -28,6 +38,7 @@ pub view StatusBadge(status: Status) {
 pub view StatusKey() {
   <p class="row status-key">
     for status in Status.all { <StatusBadge status={status}/> }
+    <span class="badge challenged">"Challenged"</span>
   </p>
 }
 

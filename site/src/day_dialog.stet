@@ -1,15 +1,16 @@
 // One day of an engine's log: what it says, how it came to say that, and what can be done about it.
 import icons { Icon }
-import locale
 import time { Date }
 import widgets/dialog
 import ../../share/hire_id { HireId }
 import ../../share/wording
-import ../../src/log { Change, Day }
+import ../../src/log { Day }
 import ../../src/overview { HirePage }
 import ./calendar { StatusBadge }
+import ./challenge_forms { OpenChallenge, RaiseChallenge }
 import ./locomotive { EngineName }
 import ./record_form { RecordForm }
+import ./timeline { Timeline }
 
 pub view DayDialog(id: HireId, date: Date, on.close) {
   live loaded = Server.overview.hire(id)
@@ -31,7 +32,7 @@ pub view DayDialog(id: HireId, date: Date, on.close) {
       } else {
         <p>"This day isn't in the log."</p>
       }
-      <History changes={page.history.filter(change => change.date == date)}/>
+      <Timeline page={page} date={date}/>
     </div>
   </dialog.Dialog>
 }
@@ -39,24 +40,11 @@ pub view DayDialog(id: HireId, date: Date, on.close) {
 view Entry(page: HirePage, day: Day, on.done) {
   <p class="row entry"><StatusBadge status={day.status}/><span>{day.duty}</span></p>
   if not day.note.is_blank() { <blockquote>{day.note}</blockquote> }
-  if page.may.write_log {
+  if page.challenges.first_where(it => it.id.date == day.date and it.stage is :open) is some(open) {
+    <OpenChallenge key={open.id} page={page} day={day} challenge={open}/>
+  } else if page.may.write_log {
     <RecordForm page={page} day={day} on.done={on.done()}/>
+  } else if page.may.act_as_owner {
+    <RaiseChallenge page={page} day={day}/>
   }
 }
-
-view History(changes: List<Change>) {
-  if changes.is_empty() { return }
-  <h3>"History"</h3>
-  <ol class="timeline">
-    for i, change in changes key i {
-      <li>
-        <p>
-          <strong>{describe(change)}</strong> if not change.note.is_blank() { ": {change.note}" }
-        </p>
-        <small class="muted">"{change.by}, {locale.date_time(change.at)}"</small>
-      </li>
-    }
-  </ol>
-}
-
-pub fn describe(change: Change) -> Str { change.status?.label else "Booking removed" }

@@ -31,16 +31,22 @@ view DayRow(hire: HireSummary, day: Day, on.open) {
   <li>
     <strong class="when">{wording.day(day.date)}</strong>
     <div><EngineName plate={hire.plate}/><small>{day.duty}</small></div>
-    <span class="row">
-      <button
-        aria-label="Worked: {@name}"
-        on.click={await Server.log.record(@decision.seen, :worked, "")}
-      >
-        "Worked"
+    if day.standing is :challenged {
+      <button aria-label="Answer the challenge: {@name}" on.click={on.open()}>
+        "Answer its challenge…"
       </button>
-      <button class="ghost" aria-label="Didn't run: {@name}" on.click={on.open()}>
-        "Didn't run…"
-      </button>
-    </span>
+    } else {
+      <span class="row">
+        <button
+          aria-label="Worked: {@name}"
+          on.click={await Server.log.record(@decision.seen, :worked, "")}
+        >
+          "Worked"
+        </button>
+        <button class="ghost" aria-label="Didn't run: {@name}" on.click={on.open()}>
+          "Didn't run…"
+        </button>
+      </span>
+    }
   </li>
 }

@@ -77,6 +77,9 @@ view LogSection(page: HirePage, on.open: Date) {
 
   <section>
     <h2>"The log"</h2>
+    if page.may.act_as_owner {
+      <p class="muted">"Open a day to see its history, or to challenge it."</p>
+    }
     <tabs.Tabs
       id="log"
       aria-label="The log"

@@ -5,7 +5,7 @@ import time { Date }
 import extra/data_table
 import ../../share/wording
 import ../../src/log { Change }
-import ./day_dialog
+import ./timeline
 
 data Row { number: Int, at: Moment, date: Date, change: Text, note: Text, by: Text }
 
@@ -15,7 +15,7 @@ fn rows_of(changes: [Change]) -> List<Row> {
   var rows = List<Row>()
   for number, change in reverse changes {
     Change { date, note, by, at, .. } = change
-    rows.push(Row { number, at, date, change: day_dialog.describe(change), note, by })
+    rows.push(Row { number, at, date, change: timeline.describe(change), note, by })
   }
 
   rows

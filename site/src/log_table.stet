@@ -5,9 +5,9 @@ import extra/data_table { FilterOption }
 import ../../share/pay { Pounds, Status }
 import ../../share/wording
 import ../../src/overview { HireSummary }
-import ./calendar { StatusBadge }
+import ./calendar { ChallengedBadge, StatusBadge }
 
-data Row { date: Date, status: Status, duty: Text, note: Text, fee: Pounds? }
+data Row { date: Date, status: Status, duty: Text, note: Text, fee: Pounds?, is_challenged: Bool }
 
 Row is fields.Fields
 
@@ -18,6 +18,7 @@ fn rows_of(hire: HireSummary) -> List<Row> {
     duty: day.duty,
     note: day.note,
     fee: if day.status is :worked { hire.terms.daily_fee } else { none },
+    is_challenged: day.standing is :challenged,
   })
 }
 
@@ -39,7 +40,9 @@ pub view LogTable(hire: HireSummary, on.open: Date) {
         "date" => <button class="link row-link" on.click={on.open(row.date)}>
           {wording.day(row.date)}
         </button>
-        "status" => <StatusBadge status={row.status}/>
+        "status" => <span class="row">
+          <StatusBadge status={row.status}/> if row.is_challenged { <ChallengedBadge/> }
+        </span>
         "fee" => if row.fee is some(fee) { "{wording.money(fee)}" }
         else => "{@table.cell_text(row, field)}"
       }

@@ -94,7 +94,8 @@ view SlotButton(hire: HireSummary, date: Date, may_book: Bool, on.open, on.book)
   if hire.days.first_where(it => it.date == date) is some(day) {
     <button
       class="plain date mark is-{day.status.name}"
-      aria-label="{@name}: {day.status.label}"
+      class.challenged={day.standing is :challenged}
+      aria-label="{@name}: {calendar.describe(day)}"
       on.click={on.open()}
     >
       <Icon name={calendar.icon_of(day.status)}/>

@@ -17,8 +17,9 @@ pub view SeasonCalendar(page: HirePage, on.open: Date) {
             if page.hire.days.first_where(it => it.date == date) is some(day) {
               <button
                 class="plain date mark is-{day.status.name}"
+                class.challenged={day.standing is :challenged}
                 class.today={date == page.today}
-                aria-label="{wording.day(date)}: {day.status.label}"
+                aria-label="{wording.day(date)}: {calendar.describe(day)}"
                 on.click={on.open(date)}
               >
                 "{date.day}"

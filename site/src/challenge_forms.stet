@@ -1,0 +1,77 @@
+// Raising a challenge, and answering or withdrawing one.
+import calls
+import icons { Icon }
+import widgets/toasts
+import ../../share/pay { Status }
+import ../../src/challenges { Challenge }
+import ../../src/log { Day }
+import ../../src/overview { HirePage }
+import ./layout { FormButtons }
+import ./record_form { Effect, StatusChoice }
+
+pub view RaiseChallenge(page: HirePage, day: Day) {
+  var is_writing = false
+
+  if day.standing is :confirmed {
+    <p class="muted">"The railway has answered a challenge to this entry, so it stands."</p>
+  } else if @is_writing {
+    <ChallengeForm page={page} day={day} on.cancel={@is_writing = false}/>
+  } else {
+    <div>
+      <button on.click={@is_writing = true}><Icon name={icons.flag}/>"Challenge this entry"</button>
+    </div>
+  }
+}
+
+// What an owner can ask for a day to say instead. There's always something.
+fn alternatives(day: Day, page: HirePage) -> List<Status> {
+  Status.all.filter(
+    it => it != day.status and it != :booked and it.is_possible(day.date, page.today)
+  )
+}
+
+view ChallengeForm(page: HirePage, day: Day, on.cancel) {
+  live decision = calls.deciding_on(day)
+  live choices = alternatives(day, page)
+  var claimed = alternatives(day, page)[0]
+
+  <form class="panel" on.submit={await Server.challenges.raise(@decision.seen, @claimed, form)}>
+    <StatusChoice legend="What should the entry say?" choices={@choices} status={edit @claimed}/>
+    <div>
+      <label>"What happened?" <textarea name="reason" required autofocus></textarea></label>
+    </div>
+    <Effect hire={page.hire} day={day} status={@claimed}/>
+    <FormButtons submit="Send the challenge" on.cancel={on.cancel()}/>
+  </form>
+}
+
+pub view OpenChallenge(page: HirePage, day: Day, challenge: Challenge) {
+  <div class="panel stack open-challenge">
+    <h3>"Challenged: should be “{challenge.claimed.label}”"</h3>
+    <blockquote>{challenge.reason}</blockquote>
+    <Effect hire={page.hire} day={day} status={challenge.claimed}/>
+    if page.may.write_log {
+      <AnswerForm challenge={challenge}/>
+    } else {
+      <div class="row spread">
+        <p class="muted">"The season can't close until this is answered."</p>
+        <button on.click={await Server.challenges.withdraw(challenge.id)}>"Withdraw it"</button>
+      </div>
+    }
+  </div>
+}
+
+view AnswerForm(challenge: Challenge) {
+  <form
+    on.submit={
+      await Server.challenges.answer(challenge.id, form)
+      toasts.show("Your answer is saved.", kind: :success)
+    }
+  >
+    <div><label>"Your answer to the owner" <textarea name="reply"></textarea></label></div>
+    <footer>
+      <button name="is_upheld" value="true" class="primary">"Uphold and correct the entry"</button>
+      <button name="is_upheld" value="false">"Reject"</button>
+    </footer>
+  </form>
+}

@@ -1,0 +1,69 @@
+// Challenges, through the page.
+import test_tabs { css }
+import server/scenarios { becomes_true }
+import ./helpers { busy_railway, challenge }
+import ./main { play }
+
+with scenarios
+
+test "an owner challenges a fault, the clerk upholds it, and the pay goes up" with test_tabs {
+  play(() => {
+    railway = busy_railway()
+    owner = railway.ann.open_tab("{railway.jenny.address()}")
+    owner.click("Sun 7 Feb: Lost to an engine fault")
+    owner.click("Challenge this entry")
+    expect owner.texts(css("dialog fieldset label")) == ["Worked", "Canceled by the railway"]
+    owner.click(css("input[value=canceled]"))
+    owner.type("What happened?", "There was no crew.")
+    expect owner.texts(css(".effect"))
+      == ["The guarantee would go from 4 to 5 days. The total due would go from £1,600 to £2,000."]
+    owner.click("Send the challenge")
+    expect owner.is_visible("Withdraw it") and not owner.is_visible("Reject")
+
+    clerk = railway.clerk.open_tab("/roster?month=2027-02")
+    clerk.click("Jenny on Sun 7 Feb: Lost to an engine fault, challenged")
+    expect clerk.is_visible("There was no crew.") and not clerk.is_visible("Record it")
+    clerk.type("Your answer to the owner", "Quite right.")
+    clerk.click("Uphold and correct the entry")
+
+    expect becomes_true(15s, () => owner.count(css(".timeline li")) == 5)
+    expect owner.texts(css(".timeline p"))[2..] == [
+      "Challenged, asking for “Canceled by the railway”: There was no crew.",
+      "Challenge upheld",
+      "Canceled by the railway: Quite right.",
+    ]
+    owner.click("Close")
+    expect owner.texts(css(".total dd")) == ["£2,000"]
+  })
+}
+
+test "a rejected challenge shows its reason, and can't be raised again" with test_tabs {
+  play(() => {
+    railway = busy_railway()
+    _ = challenge(railway.ann, railway.jenny, "02-07", :worked)
+    address = "{railway.jenny.address()}?day=2027-02-07"
+    clerk = railway.clerk.open_tab(address)
+    clerk.click("Reject")
+    expect clerk.is_visible("Tell the owner why the entry stands.")
+    clerk.type("Your answer to the owner", "She never left the shed.")
+    clerk.click("Reject")
+
+    owner = railway.ann.open_tab(address)
+    expect owner.is_visible("Challenge rejected: She never left the shed.")
+    expect not owner.is_visible("Challenge this entry")
+  })
+}
+
+test "an answer that arrives after a withdrawal is refused, and says so" with test_tabs {
+  play(() => {
+    railway = busy_railway()
+    _ = challenge(railway.ann, railway.jenny, "02-07", :worked)
+    address = "{railway.jenny.address()}?day=2027-02-07"
+    (clerk, owner) = (railway.clerk.open_tab(address), railway.ann.open_tab(address))
+    clerk.set_network(:late_request(2s))
+    clerk.click("Uphold and correct the entry")
+    owner.click("Withdraw it")
+    expect becomes_true(10s, () => clerk.is_visible("That challenge has already been withdrawn."))
+    expect owner.is_visible("Challenge this entry")
+  })
+}

@@ -97,3 +97,8 @@ blockquote { margin: 0; white-space: pre-line; overflow-wrap: anywhere }
 .challenged::after { content: ""; position: absolute; inset: -4px -4px auto auto; z-index: 1; width: 11px; height: 11px; border: 2px solid var(--background); border-radius: 50%; background: var(--unused) }
 .open-challenge { --gap: .75rem; border-color: var(--unused) }
 .open-challenge :is(h3, p) { margin: 0 }
+.waiting { --gap: 1rem; border-top: 3px solid var(--unused) }
+.waiting h2 { font-size: 1.2rem }
+.waiting blockquote { flex: 1 }
+.versions { display: grid; grid-template-columns: auto 1fr; align-items: center; gap: .4rem 1rem }
+.versions > * { margin: 0 }

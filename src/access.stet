@@ -84,6 +84,10 @@ pub fn hires_in(db: State, user: User, season_id: Str) -> List<VisibleHire> {
   keys.filter_map(key => visible_hire(db, user, key))
 }
 
+pub fn all_hires(db: State, user: User) -> List<VisibleHire> {
+  db.hires.all().keys().filter_map(key => visible_hire(db, user, key))
+}
+
 pub fn may_see_season(db: State, user: User, season_id: Str) -> Bool {
   roles.is_staff(user.role) or not hires_in(db, user, season_id).is_empty()
 }

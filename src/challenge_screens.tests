@@ -1,8 +1,9 @@
 // Challenges, through the page.
 import test_tabs { css }
 import server/scenarios { becomes_true }
-import ./helpers { busy_railway, challenge }
+import ./helpers { book, busy_railway, challenge, engine_details, hire_engine, usual_terms }
 import ./main { play }
+import ./challenges
 
 with scenarios
 
@@ -65,5 +66,39 @@ test "an answer that arrives after a withdrawal is refused, and says so" with te
     owner.click("Withdraw it")
     expect becomes_true(10s, () => clerk.is_visible("That challenge has already been withdrawn."))
     expect owner.is_visible("Challenge this entry")
+  })
+}
+
+test "staff see every challenge, and an owner only their own" with test_tabs {
+  play(() => {
+    railway = busy_railway()
+    bess = hire_engine(
+      railway.manager,
+      railway.season_id,
+      engine_details("Bess", railway.bo_id),
+      usual_terms,
+    )
+    book(railway.clerk, bess, ["02-20"])
+    _ = challenge(railway.ann, railway.jenny, "02-07", :canceled)
+    _ = challenge(railway.bo, bess, "02-20", :worked)
+    railway.ann.send(
+      Server.challenges.withdraw(challenge(railway.ann, railway.jenny, "02-13", :worked))
+    )
+
+    owner = railway.bo.open_tab("/challenges")
+    expect owner.texts(css("h2")) == ["7802 Bess, Sat 20 Feb"]
+      and owner.texts(css("nav .badge")) == ["1"]
+    expect owner.texts(css(".versions dd")) == ["Booked", "Worked"]
+
+    clerk = railway.clerk.open_tab("/challenges")
+    expect clerk.texts(css(".waiting h2")) == ["7802 Jenny, Sun 7 Feb", "7802 Bess, Sat 20 Feb"]
+    expect clerk.texts(css("nav .badge")) == ["2"]
+    clerk.click("Answer Bess on Sat 20 Feb")
+    clerk.type("Your answer to the owner", "Sorry.")
+    clerk.click("Uphold and correct the entry")
+    clerk.click("Close")
+    expect clerk.texts(css("nav .badge")) == ["1"]
+    expect clerk.texts(css("tbody td")).chunks(5).map(row => row.join("|"))
+      == ["13 February 2027|Jenny|Worked|Withdrawn|", "20 February 2027|Bess|Worked|Upheld|Sorry."]
   })
 }

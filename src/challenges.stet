@@ -9,6 +9,7 @@ import ../share/stage { Stage }
 import ../share/wording
 import ./access { VisibleHire }
 import ./account
+import ./engines { Nameplate }
 import ./log { Day }
 import ./rows { Note, Reason }
 import ./state { State }
@@ -42,6 +43,27 @@ pub fn challenges_of(db: State, user: User, hire: VisibleHire) -> List<Challenge
       at: it.at,
     }),
   })
+}
+
+pub data ListedChallenge { challenge: Challenge, plate: Nameplate, owner_name: Text }
+
+// Every challenge that the user may see, oldest first.
+export query list(user: User, db: State) -> List<ListedChallenge> {
+  var listed = List<ListedChallenge>()
+  for hire in access.all_hires(db, user) {
+    plate = engines.plate_of(access.engine_of(db, hire))
+    owner_name = account.name_of(db, hire.owner_id)
+    for challenge in challenges_of(db, user, hire) {
+      listed.push(ListedChallenge { challenge, plate, owner_name })
+    }
+  }
+
+  listed.sorted_by(it => it.challenge.raised_at)
+}
+
+export query open_count(user: User, db: State) -> Int {
+  access.all_hires(db, user)
+    .sum(hire => access.challenges(db, user, hire).count(((_, it)) => it.stage is :open))
 }
 
 // `claimed` is what the owner says that the entry should be.

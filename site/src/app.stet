@@ -2,6 +2,7 @@
 // import that file here.
 import calls { CallError }
 import site
+import ./challenges_screen
 import ./engines_screen
 import ./hire_screen
 import ./layout { Doorway }

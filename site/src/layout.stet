@@ -6,6 +6,7 @@ import widgets/dialog
 import widgets/menus
 import widgets/toasts
 import ../../src/account { Me }
+import ../../src/challenges
 import ./sign_in { SignInAgain }
 
 // Goes around every screen.
@@ -42,14 +43,24 @@ pub view Shell(children: view()) in Layout {
 }
 
 view Navigation(me: Me) {
+  live open_challenges = Server.challenges.open_count()
+
   <nav>
     <NavLink href="/" section="" icon={icons.gauge}>
       if me.is_staff { "Overview" } else { "My engines" }
     </NavLink>
     if me.is_staff {
       <NavLink href="/roster" section="roster" icon={icons.calendar_days}>"Roster"</NavLink>
+    }
+    <NavLink href="/challenges" section="challenges" icon={icons.flag}>
+      "Challenges"
+      if @open_challenges is some(count) and count > 0 {
+        <span class="badge warning">"{count}"</span>
+      }
+    </NavLink>
+    if me.is_staff {
       <NavLink href="/engines" section="engines" icon={icons.train_front}>"Engines"</NavLink>
-      <NavLink href="/seasons" section="seasons" icon={icons.flag}>"Seasons"</NavLink>
+      <NavLink href="/seasons" section="seasons" icon={icons.book_open}>"Seasons"</NavLink>
     }
   </nav>
 }

@@ -32,6 +32,11 @@ pub fn terms(agreed: Terms) -> Text {
   "{money(agreed.daily_fee)} a day, for {agreed.minimum_days} to {days(agreed.maximum_days)}"
 }
 
+pub fn effect_on_total(total: Pounds, changed: Pounds) -> Text {
+  if changed == total { return "The total due would stay at {money(total)}." }
+  "The total due would go from {money(total)} to {money(changed)}."
+}
+
 test "money has pence only where there are some" {
   expect money(0) == "£0" and money(1350) == "£1,350" and money(1351.05) == "£1,351.05"
 }

@@ -102,3 +102,6 @@ blockquote { margin: 0; white-space: pre-line; overflow-wrap: anywhere }
 .waiting blockquote { flex: 1 }
 .versions { display: grid; grid-template-columns: auto 1fr; align-items: center; gap: .4rem 1rem }
 .versions > * { margin: 0 }
+.proposal { border-color: var(--unused); background: color-mix(in srgb, var(--unused) 9%, var(--background)) }
+.proposal h2 { font-size: 1.2rem }
+.proposal p { margin: .25rem 0 0 }

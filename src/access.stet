@@ -79,6 +79,11 @@ pub fn own_hire(db: State, user: User, id: HireId) -> VisibleHire {
   found
 }
 
+// For what a hire's owner or a manager may do, but not a clerk.
+pub fn hire_to_negotiate(db: State, user: User, id: HireId) -> VisibleHire {
+  if roles.is_manager(user.role) { hire_to_change(db, user, id) } else { own_hire(db, user, id) }
+}
+
 pub fn hires_in(db: State, user: User, season_id: Str) -> List<VisibleHire> {
   keys = db.hires.all_with_key(it => it.season, season_id).keys()
   keys.filter_map(key => visible_hire(db, user, key))
@@ -106,12 +111,13 @@ pub fn challenges(db: State, user: User, found: VisibleHire) -> List<(DayRowKey,
 }
 
 // What a screen should offer someone for a hire.
-pub data Permissions { write_log: Bool, act_as_owner: Bool }
+pub data Permissions { write_log: Bool, manage: Bool, act_as_owner: Bool }
 
 pub fn permissions(db: State, user: User, found: VisibleHire) -> Permissions {
   is_open = not season_of(db, found).is_closed()
   Permissions {
     write_log: is_open and roles.is_staff(user.role),
+    manage: is_open and roles.is_manager(user.role),
     act_as_owner: is_open and found.owner_id == user.id,
   }
 }

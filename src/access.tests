@@ -4,7 +4,8 @@ import server/two_worlds
 import ../share/pay { Terms }
 import ./account { joined, signed_in }
 import ./helpers {
-  book, challenge, engine_details, hire_engine, open_railway, record, season_details, usual_terms,
+  book, challenge, engine_details, hire_engine, open_railway, propose, record, season_details,
+  usual_terms,
 }
 import ./main { play }
 import ./people { id_of, invited }
@@ -61,6 +62,7 @@ const for_staff: List<Text> = [
   "/_calls/hires/*",
   "/_calls/overview/roster",
   "/_calls/challenges/answer",
+  "/_calls/proposals/propose",
   "/_calls/log/book",
   "/_calls/log/record",
   "/_calls/log/unbook",
@@ -90,6 +92,7 @@ fn set_up_users(name: Str) -> Customer {
   clerk.send(Server.challenges.answer(challenge(owner, hire, "02-07", :worked, name), false, name))
   owner.send(Server.challenges.withdraw(challenge(owner, hire, "02-06", :worked, name)))
   _ = challenge(owner, hire, "02-06", :canceled, name)
+  _ = propose(manager, hire, Terms { ..usual_terms, maximum_days: 12 })
   Customer {
     people: [owner],
     staff: [copy manager, copy clerk],

@@ -1,5 +1,5 @@
 // What the scenes share. A scene starts on Monday 1 March 2027.
-import calls { Seen }
+import calls { Edit, Seen }
 import time { Date }
 import server/scenarios { TestClient }
 import ../share/hire_id { HireId }
@@ -9,6 +9,7 @@ import ./challenges { ChallengeId }
 import ./engines { EngineDetails }
 import ./log { Day }
 import ./people { invited }
+import ./proposals { Proposal }
 import ./seasons { SeasonDetails }
 import ./hires
 import ./overview
@@ -101,6 +102,15 @@ pub fn challenge(
   owner.send(Server.challenges.raise(seen_day(owner, hire, date), claimed, reason))
   all = owner.send(Server.overview.hire(hire)).challenges
   copy (all.last_where(it => it.id.date == date_of(date)) else panic("it wasn't saved")).id
+}
+
+// Proposes terms, and returns the proposal as its owner would see it.
+pub fn propose(manager: TestClient, hire: HireId, terms: Terms) -> Seen<Proposal> {
+  shown = manager.send(Server.overview.hire(hire)).hire
+  _ = manager.send(
+    Server.proposals.propose(hire, Edit.of(shown.proposal?.proposed else shown.terms, terms))
+  )
+  Seen.of(Proposal { hire, current: shown.terms, proposed: terms })
 }
 
 pub fn statuses(client: TestClient, hire: HireId) -> List<Status> {

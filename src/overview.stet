@@ -8,6 +8,7 @@ import ./account
 import ./challenges { Challenge }
 import ./engines { Nameplate }
 import ./log { Change, Day }
+import ./proposals { EarlierTerms, Proposal }
 import ./seasons { Season }
 import ./state { State }
 import ./today { today }
@@ -17,6 +18,8 @@ pub data HireSummary {
   plate: Nameplate,
   owner_name: Text,
   terms: Terms,
+  proposal: Proposal?,
+  earlier_terms: List<EarlierTerms>,
   days: List<Day>,
   tally: Tally,
   due: Pay,
@@ -31,6 +34,8 @@ fn summarize(db: State, hire: VisibleHire) -> HireSummary {
     plate: engines.plate_of(access.engine_of(db, hire)),
     owner_name: account.name_of(db, hire.owner_id),
     terms,
+    proposal: proposals.proposal_of(db, hire),
+    earlier_terms: proposals.earlier_terms(hire),
     days,
     tally,
     due: pay.pay_due(terms, tally),

@@ -9,6 +9,7 @@ import ./hires
 import ./log
 import ./overview
 import ./people
+import ./proposals
 import ./reset
 import ./seasons
 import ./state { database }
@@ -29,6 +30,7 @@ pub fn add(edit router: backend.Router) {
   log.add_routes(edit router)
   overview.add_routes(edit router)
   people.add_routes(edit router)
+  proposals.add_routes(edit router)
   reset.add_routes(edit router)
   seasons.add_routes(edit router)
   backend.add_sign_out(edit router, database)

@@ -46,7 +46,14 @@ pub data HireKey { season_id: Text, engine_id: Text }
 pub HireKey is Ordered
 
 // A hire is saved as a Private row, whose owner is whoever owned the engine when it was made.
-pub data Hire { terms: Terms, made_on: Date }
+pub data Hire {
+  terms: Terms,
+  made_on: Date,
+  proposed: Terms? = none,
+  earlier: List<ReplacedTerms> = [],
+}
+
+pub data ReplacedTerms { terms: Terms, replaced_on: Date }
 
 // Only a recent hire can be removed, or the railway could drop an idle engine to escape its top-up.
 pub fn Hire.is_recent(self, today: Date) -> Bool { time.days_between(@made_on, today) <= 7 }

@@ -22,10 +22,34 @@ pub fn seasons_are_apart(before: State, after: State) -> Bool {
   })
 }
 
+// ## Hires
+
+pub fn hires_come_from_managers(before: State, after: State, rank: Int) -> Bool {
+  after.hires.all_changes(before.hires, (key, old_row, new_row) => match (old_row, new_row) {
+    (none, some(row)) =>
+      roles.is_manager(rank) and after.engines.get(key.engine_id)?.owner_id == row.owner
+    (some(was), some(row)) => roles.is_manager(rank)
+      or inside(row).proposed is none
+      or inside(row).proposed == inside(was).proposed
+    else => roles.is_manager(rank)
+  })
+}
+
+// A hire is removed only while it's recent and unused, and keeps its owner and its date.
 pub fn hires_are_honored(before: State, after: State, now: Moment) -> Bool {
-  after.hires.all_changes(before.hires, (key, old_hire, new_hire) => {
-    was = old_hire else return true
-    new_hire is none and inside(was).is_recent(today(now)) and after.history.count_under(key) == 0
+  after.hires.all_changes(before.hires, (key, old_row, new_row) => {
+    was = old_row else return true
+    row = new_row
+      else return inside(was).is_recent(today(now)) and after.history.count_under(key) == 0
+    row.owner == was.owner and inside(row).made_on == inside(was).made_on
+  })
+}
+
+pub fn terms_change_by_agreement(before: State, after: State, user_id: Str) -> Bool {
+  after.hires.all_changes(before.hires, (_, old_row, new_row) => {
+    (some(was), some(row)) = (old_row, new_row) else return true
+    terms = inside(row).terms
+    terms == inside(was).terms or (was.owner == user_id and inside(was).proposed == terms)
   })
 }
 

@@ -60,7 +60,7 @@ pub State is saved_state.Stored {
   // `proved require` has `stet prove` show that no mutation can break the rule above it.
   fn rules(before: State, after: State, edit tx: saved_state.Tx) {
     // A new table won't compile until it's listed here, as a reminder to give it rules.
-    State { names, seasons, engines, hires, days, history, challenges: _ } = after
+    State { names, seasons, engines, hires: _, days, history, challenges: _ } = after
 
     only_own_name = names.all_changes(before.names, (member_id, _, _) => member_id == tx.user_id)
     tx.guard_rule(
@@ -85,22 +85,21 @@ pub State is saved_state.Stored {
     )
     tx.guard_rule("no engine is given to one of the staff", owned_by_owners)
 
-    hired_by_managers = hires.all_changes(before.hires, (key, old_hire, new_hire) => {
-      match (old_hire, new_hire) {
-        (none, some(hire)) =>
-          roles.is_manager(tx.role) and engines.get(key.engine_id)?.owner_id == hire.owner
-        (some(_), none) => roles.is_manager(tx.role)
-        else => true
-      }
-    })
-
-    kept_hired_by_managers =
-      tx.keeps_rule("only a manager hires an engine, and from its owner", hired_by_managers)
+    kept_hired_by_managers = tx.keeps_rule(
+      "only a manager hires an engine, from its owner, or proposes terms",
+      rules.hires_come_from_managers(before, after, tx.role),
+    )
     proved require kept_hired_by_managers
 
     kept_hires =
       tx.keeps_rule("the railway is held to a hire", rules.hires_are_honored(before, after, tx.now))
     proved require kept_hires
+
+    kept_terms = tx.keeps_rule(
+      "terms change only when the owner accepts a proposal",
+      rules.terms_change_by_agreement(before, after, tx.user_id),
+    )
+    proved require kept_terms
 
     kept_by_staff = tx.keeps_rule(
       "only staff write in the log",

@@ -1,6 +1,6 @@
 // These tests break each rule on purpose. The mutations never do, so nothing else would notice if a
 // rule were weakened or removed.
-import ../share/pay { Status }
+import ../share/pay { Status, Terms }
 import ../share/stage { Stage }
 import ./helpers { date_of, usual_terms }
 
@@ -11,8 +11,15 @@ fn season(first: Str, last: Str) -> Season {
 const jenny = HireKey { season_id: "spring", engine_id: "jenny" }
 const bess = HireKey { season_id: "spring", engine_id: "bess" }
 
-fn hire(owner_id: Str, made_on: Str) -> Private<Hire> {
-  Private(owner_id, Hire { terms: usual_terms, made_on: date_of(made_on) })
+const offered_terms = Terms { daily_fee: 300, minimum_days: 5, maximum_days: 8 }
+
+fn hire(
+  owner_id: Str,
+  made_on: Str,
+  terms: Terms = usual_terms,
+  proposed: Terms? = offered_terms,
+) -> Private<Hire> {
+  Private(owner_id, Hire { terms, made_on: date_of(made_on), proposed })
 }
 
 // The user "owner" has two engines, and Jenny has been on hire since January.
@@ -98,7 +105,7 @@ test "only a manager keeps the engines" {
 }
 
 test "only a manager hires an engine, and from its owner" {
-  rule = "only a manager hires an engine, and from its owner"
+  rule = "only a manager hires an engine, from its owner, or proposes terms"
   expect broken_rule(:manager, db => db.hires.put(bess, hire("owner", "03-01"))) is none
   expect broken_rule(:manager, db => db.hires.put(bess, hire("bo", "03-01"))) == rule
   expect broken_rule(each(:owner, :clerk), db => db.hires.put(bess, hire("owner", "03-01"))) == rule
@@ -109,6 +116,18 @@ test "the railway is held to a hire" {
   expect broken_rule(:manager, db => db.hires.remove(jenny)) == rule
   expect broken_rule(:manager, db => db.hires.put(jenny, hire("bo", "01-01"))) == rule
   expect broken_rule(:manager, db => db.hires.put(jenny, hire("owner", "03-01"))) == rule
+}
+
+test "terms change only when the owner accepts a proposal" {
+  rule = "terms change only when the owner accepts a proposal"
+  (accepted, dearer) =
+    (hire("owner", "01-01", offered_terms, none), Terms { ..usual_terms, daily_fee: 999 })
+  expect broken_rule(:owner, db => db.hires.put(jenny, accepted)) is none
+  expect broken_rule(:manager, db => db.hires.put(jenny, accepted)) == rule
+  expect broken_rule(:owner, db => db.hires.put(jenny, hire("owner", "01-01", dearer, none)))
+    == rule
+  expect broken_rule(:owner, db => db.hires.put(jenny, hire("owner", "01-01", proposed: dearer)))
+    == "only a manager hires an engine, from its owner, or proposes terms"
 }
 
 test "only staff write in the log, and only in season" {

@@ -12,6 +12,7 @@ import ./layout { Shell }
 import ./locomotive { EngineName, Locomotive }
 import ./log_table { LogTable }
 import ./my_engines { PayFigures }
+import ./proposal { ProposalNotice, ProposeDialog }
 import ./season_calendar { SeasonCalendar }
 import ./season_words
 import ./statement { Statement }
@@ -35,6 +36,7 @@ view HireScreen(
     </hgroup>
     <Actions page={@page}/>
   </header>
+  if @hire.proposal is some(proposed) { <ProposalNotice page={@page} proposal={proposed}/> }
   <PayFigures hire={@hire} is_closed={@is_closed}/>
   <GaugeWithKey hire={@hire}/>
   <div class="columns">
@@ -51,12 +53,19 @@ view HireScreen(
 
 view Actions(page: HirePage) {
   var is_booking = false
+  var is_proposing = false
 
   <div class="row end actions">
+    if page.may.manage {
+      <button on.click={@is_proposing = true}>"Propose new terms"</button>
+    }
     if page.may.write_log {
       <button class="primary" on.click={@is_booking = true}>"Book days"</button>
     }
   </div>
+  if @is_proposing {
+    <ProposeDialog hire={page.hire} on.close={@is_proposing = false}/>
+  }
   if @is_booking {
     <BookingDialog
       hire={page.hire}

@@ -36,6 +36,13 @@ view EngineCard(hire: HireSummary, shown: Overview) {
         <p>{wording.terms(hire.terms)}</p>
       </hgroup>
     </header>
+    if hire.proposal is not none {
+      <p class="alert warning">
+        <span>
+          "The railway has proposed new terms. " <a href={hire.id.address()}>"Read them"</a>
+        </span>
+      </p>
+    }
     <PayFigures hire={hire} is_closed={@is_closed}/>
     <GaugeWithKey hire={hire}/>
     <footer class="row">

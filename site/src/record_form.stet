@@ -81,10 +81,6 @@ pub view Effect(hire: HireSummary, day: Day, status: Status) {
     if @changed.guaranteed_days != hire.due.guaranteed_days {
       "The guarantee would go from {hire.due.guaranteed_days} to {wording.days(@changed.guaranteed_days)}. "
     }
-    if @changed.total == hire.due.total {
-      "The total due would stay at {wording.money(hire.due.total)}."
-    } else {
-      "The total due would go from {wording.money(hire.due.total)} to {wording.money(@changed.total)}."
-    }
+    {wording.effect_on_total(hire.due.total, @changed.total)}
   </p>
 }

@@ -35,6 +35,11 @@ pub view Statement(hire: HireSummary) {
         "If every booked day runs, the top-up falls to {wording.money(hire.outlook.unused_cost)}, since those days earn fees instead."
       </p>
     }
+    for i, earlier in hire.earlier_terms key i {
+      <p class="muted">
+        "Until {wording.full_date(earlier.replaced_on)}, the terms were {wording.terms(earlier.terms)}."
+      </p>
+    }
   </div>
 }
 

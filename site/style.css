@@ -41,7 +41,7 @@ fieldset[name=code] { display: contents }
 .my-engine { --gap: 1.5rem }
 .my-engine h2 { font-size: 1.7rem }
 .stats .total dd:first-of-type { color: var(--primary-text) }
-.waste strong { font-size: 1.5rem }
+.amount strong { font: 700 1.6rem var(--font-heading) }
 .owner { display: block; color: var(--muted-foreground) }
 .first-steps { text-align: start; line-height: 2 }
 a.quiet { color: inherit; text-decoration: none }
@@ -105,3 +105,5 @@ blockquote { margin: 0; white-space: pre-line; overflow-wrap: anywhere }
 .proposal { border-color: var(--unused); background: color-mix(in srgb, var(--unused) 9%, var(--background)) }
 .proposal h2 { font-size: 1.2rem }
 .proposal p { margin: .25rem 0 0 }
+.checklist { display: flex; flex-wrap: wrap; gap: .5rem 1.75rem; margin: 0; padding: 0; list-style: none }
+.checklist li { display: flex; align-items: center; gap: .4rem; margin: 0 }

@@ -1,3 +1,5 @@
+import calls { Seen }
+import time { Date }
 import server/access_test { Customer }
 import server/scenarios { TestClient, anonymous }
 import server/two_worlds
@@ -9,10 +11,12 @@ import ./helpers {
 }
 import ./main { play }
 import ./people { id_of, invited }
-import ./seasons
+import ./roles { Role }
 import ./engines
 import ./hires
 import ./challenges
+import ./closing
+import ./seasons { SeasonDetails }
 
 // This fails if a user can see or change what's another's, or use what's only for staff. It finds
 // each export by itself.
@@ -58,6 +62,7 @@ test "an owner can't tell what another owner's terms are" with scenarios {
 const for_staff: List<Text> = [
   "/_calls/people/*",
   "/_calls/seasons/*",
+  "/_calls/closing/*",
   "/_calls/engines/*",
   "/_calls/hires/*",
   "/_calls/overview/roster",
@@ -72,27 +77,21 @@ const for_staff: List<Text> = [
 const only_for_managers = """
   /_calls/* except /_calls/session /_calls/sign_out /_calls/account/* /_calls/reset/*
   /_calls/people/list /_calls/people/invite /_calls/people/withdraw /_calls/people/set_disabled
-  /_calls/seasons/list /_calls/engines/list /_calls/log/* /_calls/overview/*
+  /_calls/closing/checklists /_calls/engines/list /_calls/log/* /_calls/overview/*
   /_calls/challenges/answer /_calls/challenges/list /_calls/challenges/open_count
   """
 
-// This is called for each of two owners, on one server. Each gets an engine that's on hire.
+// This is called for each of two owners, on one server.
 fn set_up_users(name: Str) -> Customer {
   (owner, signed_out, manager) = (joined(name), joined("old-{name}"), signed_in("admin"))
   expect signed_out.post("/_calls/sign_out", "").status() == 204
   ((clerk, _), (leaver, leaver_id)) =
     (invited("clerk-{name}", :clerk), invited("left-{name}", :clerk))
 
-  engine = engine_details(name, id_of(manager, name))
-  season_id = copy manager.send(Server.seasons.list())[0].id
-  hire = hire_engine(manager, season_id, engine, usual_terms)
-  book(clerk, hire, ["02-06", "02-07", "03-06", "03-07"], duty: name)
-  record(clerk, hire, "02-06", :fault, note: name)
-  record(clerk, hire, "02-07", :canceled, note: name)
-  clerk.send(Server.challenges.answer(challenge(owner, hire, "02-07", :worked, name), false, name))
-  owner.send(Server.challenges.withdraw(challenge(owner, hire, "02-06", :worked, name)))
-  _ = challenge(owner, hire, "02-06", :canceled, name)
-  _ = propose(manager, hire, Terms { ..usual_terms, maximum_days: 12 })
+  (_, spare_id) = invited("spare-{name}")
+  for role in [Role.manager, Role.clerk] { manager.send(Server.people.set_role(spare_id, role)) }
+  run_a_hire(manager, owner, name)
+  close_an_old_season(manager, name)
   Customer {
     people: [owner],
     staff: [copy manager, copy clerk],
@@ -100,6 +99,34 @@ fn set_up_users(name: Str) -> Customer {
     refused: [(signed_out, "/_calls/account/me"), (clerk, only_for_managers)],
     leavers: [(leaver, manager.new_call(Server.people.set_disabled(leaver_id, true)))],
   }
+}
+
+fn close_an_old_season(manager: TestClient, name: Str) {
+  day = Date { year: if name == access_test.names[0] { 2025 } else { 2024 }, month: 6, day: 1 }
+  id = manager.send(Server.seasons.add(SeasonDetails {
+    name: "Gala",
+    first_day: day,
+    last_day: day,
+  }))
+
+  checklists = manager.send(Server.closing.checklists())
+  seen = checklists.first_where(it => it.season.id == id) else panic("it was just added")
+  manager.send(Server.closing.close(Seen.of(seen)))
+}
+
+// Gives the owner a hire that has a log, a proposal, and a challenge at each stage but upheld.
+fn run_a_hire(manager: TestClient, owner: TestClient, name: Str) {
+  season_id = copy manager.send(Server.closing.checklists())[0].season.id
+  hire = hire_engine(manager, season_id, engine_details(name, id_of(manager, name)), usual_terms)
+  book(manager, hire, ["02-06", "02-07", "03-06", "03-07"], duty: name)
+  record(manager, hire, "02-06", :fault, note: name)
+  record(manager, hire, "02-07", :canceled, note: name)
+  manager.send(
+    Server.challenges.answer(challenge(owner, hire, "02-07", :worked, name), false, name)
+  )
+  owner.send(Server.challenges.withdraw(challenge(owner, hire, "02-06", :worked, name)))
+  _ = challenge(owner, hire, "02-06", :canceled, name)
+  _ = propose(manager, hire, Terms { ..usual_terms, maximum_days: 12 })
 }
 
 fn play_in_a_season(scene: fn()) {

@@ -29,7 +29,7 @@ test "staff see what the season costs, and the most wasteful engine first" with 
       "£3,351.50", "£3,852.50 if every booked day runs",
       "£1,800", "3 days neither worked nor booked",
     ]
-    expect tab.texts(css(".unused-engines h3, .waste"))
+    expect tab.texts(css(".unused-engines h3, .amount"))
       == ["7802 Vera", "£1,000 for 1 unused day", "7802 Jenny", "£800 for 2 unused days"]
     expect tab.texts(css("tbody td:not(:first-child)")).chunks(9).map(row => row.join(" ")) == [
       "£250.50 3 2 3 0 0 £501 £250.50 £751.50",

@@ -63,7 +63,7 @@ fn overview_for(db: State, user: User, now: Moment, season_id: Text?) -> Overvie
   Overview { today: today(now), seasons: visible, season: chosen, hires }
 }
 
-fn summaries_in(db: State, user: User, season_id: Str) -> List<HireSummary> {
+pub fn summaries_in(db: State, user: User, season_id: Str) -> List<HireSummary> {
   summaries = access.hires_in(db, user, season_id).map(it => summarize(db, it))
   summaries.sorted_by(summary => summary.plate.name.lower_ascii())
 }

@@ -4,6 +4,7 @@ import server/http
 import ./account
 import ./account_mail
 import ./challenges
+import ./closing
 import ./engines
 import ./hires
 import ./log
@@ -25,6 +26,7 @@ pub fn config() -> http.Config {
 pub fn add(edit router: backend.Router) {
   account.add_routes(edit router)
   challenges.add_routes(edit router)
+  closing.add_routes(edit router)
   engines.add_routes(edit router)
   hires.add_routes(edit router)
   log.add_routes(edit router)

@@ -76,11 +76,16 @@ pub type Duty = Text where it.char_count() <= 60, "Keep the duty to 60 character
 
 pub data Entry { status: Status, duty: Duty, note: Note }
 
-pub data EntryIndexes { season: store.Index<Text>, taken: store.Index<HireKey> }
+pub data EntryIndexes {
+  season: store.Index<Text>,
+  booked_in_season: store.Index<Text>,
+  taken: store.Index<HireKey>,
+}
 
 pub EntryIndexes is store.Indexes<DayKey, Entry> {
   fn add_keys(edit self, key: DayKey, entry: Entry) {
     @season.add(key.0.season_id)
+    if entry.status is :booked { @booked_in_season.add(key.0.season_id) }
     if entry.status.counts_toward_maximum() { @taken.add(key.0) }
   }
 }

@@ -13,6 +13,8 @@ fn inside<T>(stored: Private<T>) -> read T {
   stored.read(private_rows.read_as(stored.owner)) else panic("that's its owner")
 }
 
+// ## Seasons
+
 pub fn seasons_are_apart(before: State, after: State) -> Bool {
   after.seasons.all_changes(before.seasons, (id, _, changed) => {
     season = changed else return true
@@ -20,6 +22,17 @@ pub fn seasons_are_apart(before: State, after: State) -> Bool {
       .to_list()
       .all(((other_id, other)) => other_id == id or not other.overlaps(season))
   })
+}
+
+pub fn closed_seasons_are_final(before: State, after: State) -> Bool {
+  after.seasons.all_old_rows(before.seasons, season => not season.is_closed())
+    and after.hires.all_changes(before.hires, (key, _, _) => is_open(before, key))
+    and after.days.all_changes(before.days, (key, _, _) => is_open(before, key.0))
+    and after.challenges.all_changes(before.challenges, (key, _, _) => is_open(before, key.0))
+}
+
+fn is_open(db: State, hire: HireKey) -> Bool {
+  db.seasons.get(hire.season_id) is some(season) and season.closed_on is none
 }
 
 // ## Hires

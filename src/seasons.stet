@@ -23,12 +23,10 @@ pub fn newest_first(db: State) -> List<Season> {
   seasons.sorted_by(season => season.details.first_day).reversed()
 }
 
-export query list(_: Staff, db: State) -> List<Season> { newest_first(db) }
-
 export mutation add(staff: Staff, edit db: State, edit tx: Tx, details: SeasonDetails) -> Text {
   access.check_manager(staff)
   id = tx.new_id()
-  save(edit db, id, details)
+  db.seasons.insert(id, checked(db, id, details))
   id
 }
 
@@ -40,11 +38,12 @@ export mutation update(
 ) -> SeasonDetails {
   access.check_manager(staff)
   details = change.over(details_of(access.open_season(db, id)))
-  save(edit db, id, details)
+  db.seasons.put(id, checked(db, id, details))
   details
 }
 
-fn save(edit db: State, id: Str, details: SeasonDetails) {
+// Returns the row to save, if these details suit the season that has this id.
+fn checked(db: State, id: Str, details: SeasonDetails) -> rows.Season {
   SeasonDetails { name, first_day, last_day } = details
   season = rows.Season { name, first_day, last_day }
   check_length(season)
@@ -55,7 +54,7 @@ fn save(edit db: State, id: Str, details: SeasonDetails) {
     )
   }
 
-  db.seasons.put(id, season)
+  season
 }
 
 const max_days = 366

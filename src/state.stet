@@ -34,6 +34,14 @@ pub fn State.is_challenged(self, day: DayKey) -> Bool {
   @challenges.count_by(it => it.open_on_day, day) > 0
 }
 
+pub fn State.open_challenges(self, season_id: Str) -> Int {
+  @challenges.count_by(it => it.open_in_season, season_id)
+}
+
+pub fn State.booked_days(self, season_id: Str) -> Int {
+  @days.count_by(it => it.booked_in_season, season_id)
+}
+
 // Every date that's in one of a season's logs.
 pub fn State.logged_dates(self, season_id: Str) -> List<Date> {
   @days.all_with_key(it => it.season, season_id).keys().map(key => key.1)
@@ -131,6 +139,30 @@ pub State is saved_state.Stored {
       rules.challenged_entries_wait(before, after),
     )
     proved require kept_challenged_entries
+
+    kept_no_open_challenge = tx.keeps_rule(
+      "a season can't close with a challenge open",
+      seasons.all_changes(
+        before.seasons,
+        (id, _, season) => season?.closed_on is none or after.open_challenges(id) == 0,
+      ),
+    )
+    proved require kept_no_open_challenge
+
+    kept_no_booked_day = tx.keeps_rule(
+      "a season can't close with a day still to record",
+      seasons.all_changes(
+        before.seasons,
+        (id, _, season) => season?.closed_on is none or after.booked_days(id) == 0,
+      ),
+    )
+    proved require kept_no_booked_day
+
+    kept_closed_seasons = tx.keeps_rule(
+      "nothing in a closed season changes",
+      rules.closed_seasons_are_final(before, after),
+    )
+    proved require kept_closed_seasons
   }
 
   // These are checked at every change too, and a new release checks them on all the saved rows.

@@ -8,6 +8,8 @@ fn season(first: Str, last: Str) -> Season {
   Season { name: "A season", first_day: date_of(first), last_day: date_of(last) }
 }
 
+fn closed(was: Season) -> Season { Season { ..was, closed_on: date_of("03-01") } }
+
 const jenny = HireKey { season_id: "spring", engine_id: "jenny" }
 const bess = HireKey { season_id: "spring", engine_id: "bess" }
 
@@ -31,6 +33,7 @@ fn sample_state() -> State {
   }
 
   sample.hires.insert(jenny, hire("owner", "01-01"))
+  sample.seasons.insert("winter", closed(season("01-01", "01-01")))
   write_day(edit sample, "02-06", :worked)
   write_day(edit sample, "03-06", :booked)
   write_day(edit sample, "02-07", :fault)
@@ -73,8 +76,8 @@ fn write_day(edit db: State, date: Str, status: Status?, by: Str = "clerk") {
 
 // Returns the rule that stops someone from making this edit to the sample on 1 March. Each user's
 // id is the name of their role.
-fn broken_rule(role: Role, make_edit: fn(edit State)) -> Text? {
-  before = sample_state()
+fn broken_rule(role: Role, start: State? = none, make_edit: fn(edit State)) -> Text? {
+  before = start else sample_state()
   var after = copy before
   var tx = saved_state.fake_tx(role.name, date_of("03-01").start_of_day(), role.rank())
   make_edit(edit after)
@@ -200,4 +203,31 @@ test "a challenged entry changes just when the challenge is upheld" {
   } else {
     expect broken == rule
   }
+}
+
+test "a season can't close with a challenge open, or a day still to record" {
+  (is_answered, is_recorded) = (each(true, false), each(true, false))
+  broken = broken_rule(:manager, db => {
+    if is_answered { put_challenge(edit db, "open", :rejected) }
+    if is_recorded { write_day(edit db, "03-06", :canceled, by: "manager") }
+    db.seasons.put("spring", closed(season("01-02", "05-31")))
+  })
+
+  match (is_answered, is_recorded) {
+    (false, _) => expect broken == "a season can't close with a challenge open"
+    (true, false) => expect broken == "a season can't close with a day still to record"
+    (true, true) => expect broken is none
+  }
+}
+
+test "nothing in a closed season changes" {
+  rule = "nothing in a closed season changes"
+  in_winter = HireKey { season_id: "winter", engine_id: "jenny" }
+  expect broken_rule(:manager, db => db.seasons.put("winter", season("01-01", "01-01"))) == rule
+  expect broken_rule(:manager, db => db.hires.put(in_winter, hire("owner", "03-01"))) == rule
+
+  var ended = sample_state()
+  ended.seasons.put("spring", closed(season("01-02", "05-31")))
+  expect broken_rule(:clerk, start: copy ended, db => write_day(edit db, "02-06", :fault)) == rule
+  expect broken_rule(:owner, start: ended, db => put_challenge(edit db, "new", :open)) == rule
 }

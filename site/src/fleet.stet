@@ -94,7 +94,7 @@ view UnusedEngines(hires: [HireSummary], is_closed: Bool) {
       for hire in @unused {
         <article class="card stack">
           <h3><a class="quiet" href={hire.id.address()}><EngineName plate={hire.plate}/></a></h3>
-          <p class="waste">
+          <p class="amount">
             <strong>{wording.money(hire.outlook.unused_cost)}</strong>
             " for {hire.outlook.unused_days.with_noun("unused day", "unused days")}"
           </p>

@@ -1,13 +1,14 @@
 // The staff's list of seasons.
 import ../../share/wording
 import ../../src/account
-import ../../src/seasons { Season }
+import ../../src/closing { Checklist }
 import ./layout { Shell }
+import ./season_checklist { SeasonChecklist }
 import ./season_form { SeasonDialog }
 
 view SeasonsScreen() at "/seasons" in Shell {
   live me = await Server.account.me()
-  live all_seasons = await Server.seasons.list()
+  live checklists = await Server.closing.checklists()
   var is_adding = false
 
   <title>"Seasons"</title>
@@ -17,37 +18,47 @@ view SeasonsScreen() at "/seasons" in Shell {
       <button class="primary" on.click={@is_adding = true}>"New season"</button>
     }
   </header>
-  if @all_seasons.is_empty() {
+  if @checklists.is_empty() {
     <p class="empty">
       "There are no seasons yet. A manager adds one, and then hires engines for it."
     </p>
   }
-  for season in @all_seasons {
-    <SeasonCard season={season} may_change={@me.is_manager}/>
+  for checklist in @checklists key checklist.season.id {
+    <SeasonCard checklist={checklist} is_manager={@me.is_manager}/>
   }
   if @is_adding {
     <SeasonDialog season={none} on.close={@is_adding = false}/>
   }
 }
 
-view SeasonCard(season: Season, may_change: Bool) {
-  live details = season.details
+view SeasonCard(checklist: Checklist, is_manager: Bool) {
+  live season = checklist.season
+  live details = @season.details
   var is_editing = false
 
   <article class="card stack season">
     <header class="row">
       <hgroup>
-        <h2>{@details.name}</h2>
+        <h2><a class="quiet" href="/?season={@season.id}">{@details.name}</a></h2>
         <p>{wording.period(@details.first_day, @details.last_day)}</p>
       </hgroup>
-      if may_change {
+      if @season.closed_on is some(date) {
+        <span class="badge end">"Closed on {wording.full_date(date)}"</span>
+      } else if is_manager {
         <button class="end" aria-label="Edit {@details.name}" on.click={@is_editing = true}>
           "Edit"
         </button>
       }
     </header>
+    <p class="amount">
+      <strong>{wording.money(checklist.total)}</strong>
+      " due for {checklist.hire_count.with_noun("engine", "engines")}"
+    </p>
+    if @season.closed_on is none {
+      <SeasonChecklist checklist={checklist} may_close={is_manager}/>
+    }
     if @is_editing {
-      <SeasonDialog season={season} on.close={@is_editing = false}/>
+      <SeasonDialog season={@season} on.close={@is_editing = false}/>
     }
   </article>
 }

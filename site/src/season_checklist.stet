@@ -1,0 +1,68 @@
+// What stands between a season and its closing.
+import calls
+import icons { Icon }
+import widgets/dialog
+import ../../share/wording
+import ../../src/closing { Checklist }
+
+pub view SeasonChecklist(checklist: Checklist, may_close: Bool) {
+  live season = checklist.season
+  live decision = calls.deciding_on(checklist)
+  live is_ready =
+    checklist.has_ended and checklist.booked_days == 0 and checklist.open_challenges == 0
+
+  action close() {
+    skip if running
+
+    detail = "The owners will be due {wording.money(checklist.total)} in all. Nothing in the season can be changed or challenged afterward."
+    if await dialog.confirm(
+      "Close {@season.details.name}?",
+      detail: detail,
+      accept: "Close it for good",
+    ) {
+      await Server.closing.close(@decision.seen)
+    }
+  }
+
+  <div class="row spread">
+    <ul class="checklist">
+      <Step is_done={checklist.has_ended}>
+        if checklist.has_ended { "Its last day has come" } else { "Its last day is still to come" }
+      </Step>
+      <Step is_done={checklist.booked_days == 0}>
+        if checklist.booked_days == 0 {
+          "Every day is recorded"
+        } else {
+          <a href="/roster?season={@season.id}">
+            "{wording.days(checklist.booked_days)} still to record"
+          </a>
+        }
+      </Step>
+      <Step is_done={checklist.open_challenges == 0}>
+        if checklist.open_challenges == 0 {
+          "No challenge is open"
+        } else {
+          <a href="/challenges">
+            "{checklist.open_challenges.with_noun("challenge", "challenges")} to answer"
+          </a>
+        }
+      </Step>
+    </ul>
+    if may_close {
+      <button aria-label="Close {@season.details.name}" disabled={not @is_ready} on.click={close()}>
+        <Icon name={icons.lock}/>"Close the season"
+      </button>
+    }
+  </div>
+}
+
+view Step(is_done: Bool, children: view()) {
+  <li>
+    if is_done {
+      <Icon name={icons.circle_check} class="success"/>
+    } else {
+      <Icon name={icons.circle_dashed} class="warning"/>
+    }
+    children()
+  </li>
+}

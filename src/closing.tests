@@ -1,0 +1,120 @@
+import calls { Edit }
+import tasks
+import test_tabs { css }
+import server/scenarios { becomes_true }
+import ../share/pay { Terms }
+import ./challenges
+import ./helpers {
+  Railway, booking, busy_railway, challenge, propose, record, refusal, season_details, seen_day,
+  usual_terms,
+}
+import ./hires
+import ./log
+import ./main { play }
+import ./proposals
+
+with scenarios
+
+fn closing_as_seen(railway: Railway) -> calls.ExportCall<()> {
+  Server.closing.close(Seen.of(railway.manager.send(Server.closing.checklists())[0]))
+}
+
+// Spring is cut short to end today, and Jenny's one booking is taken out.
+fn railway_ready_to_close() -> Railway {
+  railway = busy_railway()
+  railway.clerk.send(Server.log.unbook(seen_day(railway.clerk, railway.jenny, "03-06")))
+  shorter =
+    Edit.of(season_details("Spring", "01-02", "05-31"), season_details("Spring", "01-02", "03-01"))
+  _ = railway.manager.send(Server.seasons.update(railway.season_id, shorter))
+  railway
+}
+
+test "a season closes once its challenge is answered, and its total is then final" with test_tabs {
+  play(() => {
+    railway = railway_ready_to_close()
+    id = challenge(railway.ann, railway.jenny, "02-07", :canceled)
+    tab = railway.manager.open_tab("/seasons")
+    expect tab.texts(css(".amount, .checklist li")) == [
+      "£1,600 due for 1 engine",
+      "Its last day has come",
+      "Every day is recorded",
+      "1 challenge to answer",
+    ]
+    expect tab.is_disabled("Close Spring")
+    expect refusal(railway.manager, closing_as_seen(railway))
+      == "Spring can't close with 1 challenge open."
+
+    railway.clerk.send(Server.challenges.answer(id, true, ""))
+    tab.reload()
+    tab.click("Close Spring")
+    expect tab.has_text(css("dialog"), "The owners will be due £2,000 in all.")
+    tab.click("Close it for good")
+    expect tab.is_visible("Closed on 1 March 2027")
+
+    owner = railway.ann.open_tab("{railway.jenny.address()}?day=2027-02-13")
+    expect not owner.is_visible("Challenge this entry")
+    owner.click("Close")
+    expect owner.texts(css(".total dt, .total dd")) == ["Final total", "£2,000"]
+  })
+}
+
+test "a season can't close early, with a day unrecorded, or by a clerk" {
+  play(() => {
+    railway = busy_railway()
+    expect refusal(railway.manager, closing_as_seen(railway))
+      == "Spring can't close with 1 day still to record."
+    record(railway.clerk, railway.jenny, "03-06", :canceled)
+    expect refusal(railway.manager, closing_as_seen(railway))
+      == "Spring runs until 31 May 2027. To end it early, change its last day."
+    expect refusal(railway.clerk, closing_as_seen(railway)) == "Only a manager can do that."
+  })
+}
+
+test "a season isn't closed on a total that the manager hasn't seen" {
+  play(() => {
+    railway = railway_ready_to_close()
+    as_it_was = closing_as_seen(railway)
+    record(railway.clerk, railway.jenny, "02-13", :fault, "Frozen")
+    expect railway.manager.send(as_it_was) fails e and e.code == "changed_elsewhere"
+  })
+}
+
+test "a closed season refuses every change" {
+  play(() => {
+    railway = railway_ready_to_close()
+    (manager, ann, jenny) = (railway.manager, railway.ann, railway.jenny)
+    proposal = propose(manager, jenny, Terms { ..usual_terms, daily_fee: 900 })
+    (seen, closing) = (seen_day(ann, jenny, "02-07"), closing_as_seen(railway))
+    manager.send(closing)
+
+    closed = "Spring is closed, so it can't be changed."
+    expect refusal(ann, Server.challenges.raise(seen, :worked, "Too late")) == closed
+    expect refusal(ann, Server.proposals.accept(proposal)) == closed
+    for call in [
+      closing,
+      booking(jenny, ["02-20"]),
+      Server.log.record(seen, :worked, ""),
+      Server.hires.remove(jenny),
+      Server.hires.add(railway.season_id, jenny.engine_id, usual_terms),
+    ] {
+      expect refusal(manager, call) == closed
+    }
+  })
+}
+
+test "if a challenge races the closing, one of them is refused" {
+  play(() => {
+    railway = railway_ready_to_close()
+    seen = seen_day(railway.ann, railway.jenny, "02-07")
+    attempts = [
+      railway.manager.new_call(closing_as_seen(railway)),
+      railway.ann.new_call(Server.challenges.raise(seen, :worked, "Just in time")),
+    ]
+
+    simulate(only: [], () => {
+      expect tasks.map_index(2, i => attempts[i].send().status()).sorted() == [200, 400]
+      after = copy railway.manager.send(Server.closing.checklists())[0]
+      expect after.open_challenges == if after.season.closed_on is none { 1 } else { 0 }
+    })
+  })
+}

@@ -107,3 +107,7 @@ blockquote { margin: 0; white-space: pre-line; overflow-wrap: anywhere }
 .proposal p { margin: .25rem 0 0 }
 .checklist { display: flex; flex-wrap: wrap; gap: .5rem 1.75rem; margin: 0; padding: 0; list-style: none }
 .checklist li { display: flex; align-items: center; gap: .4rem; margin: 0 }
+
+@media print {
+  .actions, [role=tablist] { display: none }
+}

@@ -1,6 +1,7 @@
 // Who may see and do what. Queries and mutations get their rows from these functions, and don't
 // test the user themselves.
 import calls
+import time { Date }
 import server/backend { Staff, User }
 import server/private_rows { Private }
 import ../share/hire_id { HireId }
@@ -110,14 +111,29 @@ pub fn challenges(db: State, user: User, found: VisibleHire) -> List<(DayRowKey,
   stored.filter_map(((key, row)) => (key, try read_private(user, row)))
 }
 
-// What a screen should offer someone for a hire.
-pub data Permissions { write_log: Bool, manage: Bool, act_as_owner: Bool }
+// Returns none if a manager may remove the hire.
+pub fn why_hire_stays(db: State, found: VisibleHire, today: Date) -> Text? {
+  if not found.saved.is_recent(today) {
+    return "This hire is over a week old, so the railway is held to it."
+  }
 
-pub fn permissions(db: State, user: User, found: VisibleHire) -> Permissions {
+  if db.history.count_under(found.key) > 0 or db.days_taken(found.key) > 0 {
+    return "Days have been booked under this hire, so it has to stay."
+  }
+
+  none
+}
+
+// What a screen should offer someone for a hire.
+pub data Permissions { write_log: Bool, manage: Bool, remove: Bool, act_as_owner: Bool }
+
+pub fn permissions(db: State, user: User, found: VisibleHire, today: Date) -> Permissions {
   is_open = not season_of(db, found).is_closed()
+  manage = is_open and roles.is_manager(user.role)
   Permissions {
     write_log: is_open and roles.is_staff(user.role),
-    manage: is_open and roles.is_manager(user.role),
+    manage,
+    remove: manage and why_hire_stays(db, found, today) is none,
     act_as_owner: is_open and found.owner_id == user.id,
   }
 }

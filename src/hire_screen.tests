@@ -1,4 +1,5 @@
 // The screen for one engine's season.
+import csv
 import test_tabs { css }
 import server/scenarios
 import ./helpers { busy_railway, open_railway, record, statuses }
@@ -100,5 +101,39 @@ test "a clerk is stopped once if a colleague has just recorded the same day" wit
     tab.click("Record it")
     expect tab.has_text(css("body"), "has changed since")
     expect statuses(railway.ann, railway.jenny)[4] is :fault
+  })
+}
+
+test "an owner downloads their log, with amounts that add up to the total" with test_tabs {
+  play(() => {
+    railway = busy_railway()
+    record(railway.clerk, railway.jenny, "02-14", :canceled, "=1+1")
+    tab = railway.ann.open_tab("{railway.jenny.address()}")
+    tab.click("More")
+    expect not tab.is_visible("Propose new terms")
+    tab.click("Download as a spreadsheet")
+    file = copy tab.downloads()[0]
+    expect file.name == "Jenny, Spring.csv"
+    expect csv.rows(file.text(), ',').map(row => row.join("|")) == [
+      "Date|Entry|Duty|Note|Amount (£)",
+      "2027-02-06|Worked|Green timetable||400.00",
+      "2027-02-07|Lost to an engine fault|Green timetable|Leaking tubes|",
+      "2027-02-13|Canceled by the railway|Green timetable|Snow|",
+      "2027-02-14|Canceled by the railway|Green timetable|'=1+1|",
+      "2027-03-06|Booked|Green timetable||",
+      "|Guarantee top-up||3 days short of the 4 guaranteed|1200.00",
+      "|Total so far|||1600.00",
+    ]
+  })
+}
+
+test "a manager removes a hire that was a mistake" with test_tabs {
+  play(() => {
+    railway = open_railway()
+    tab = railway.manager.open_tab("{railway.jenny.address()}")
+    tab.click("More")
+    tab.click("Remove this hire")
+    tab.click("Remove it")
+    expect tab.is_visible("No engines are hired for this season.")
   })
 }

@@ -33,13 +33,6 @@ export mutation add(
 export mutation remove(staff: Staff, edit db: State, edit tx: Tx, id: HireId) {
   access.check_manager(staff)
   hire = access.hire_to_change(db, User.of_staff(staff), id)
-  if not hire.saved.is_recent(today(tx.now)) {
-    fail calls.invalid("This hire is over a week old, so the railway is held to it.")
-  }
-
-  if db.history.count_under(hire.key) > 0 or db.days_taken(hire.key) > 0 {
-    fail calls.invalid("Days have been booked under this hire, so it has to stay.")
-  }
-
+  if access.why_hire_stays(db, hire, today(tx.now)) is some(reason) { fail calls.invalid(reason) }
   db.hires.remove(hire.key)
 }

@@ -91,6 +91,6 @@ export query hire(user: User, db: State, now: Now, id: HireId) -> HirePage {
     hire: summarize(db, found),
     history: log.history_of(db, found),
     challenges: challenges.challenges_of(db, user, found),
-    may: access.permissions(db, user, found),
+    may: access.permissions(db, user, found, today(now)),
   }
 }

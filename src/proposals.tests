@@ -10,6 +10,7 @@ test "new terms count only once the owner accepts, and the old ones stay on show
   play(() => {
     railway = busy_railway()
     manager = railway.manager.open_tab("{railway.jenny.address()}")
+    manager.click("More")
     manager.click("Propose new terms")
     manager.click("Propose them")
     expect manager.is_visible("Those are the terms already.")

@@ -4,15 +4,15 @@ import widgets/tabs
 import ../../share/hire_id { HireId }
 import ../../share/wording
 import ../../src/overview { HirePage }
-import ./booking_dialog { BookingDialog }
 import ./day_dialog { DayDialog }
 import ./gauge { GaugeWithKey }
+import ./hire_actions { HireActions }
 import ./history_table { HistoryTable }
 import ./layout { Shell }
 import ./locomotive { EngineName, Locomotive }
 import ./log_table { LogTable }
 import ./my_engines { PayFigures }
-import ./proposal { ProposalNotice, ProposeDialog }
+import ./proposal { ProposalNotice }
 import ./season_calendar { SeasonCalendar }
 import ./season_words
 import ./statement { Statement }
@@ -34,7 +34,7 @@ view HireScreen(
       <p>"Hired from {@hire.owner_name} at {wording.terms(@hire.terms)}"</p>
       <p>{season_words.heading(@page.season)}</p>
     </hgroup>
-    <Actions page={@page}/>
+    <HireActions page={@page}/>
   </header>
   if @hire.proposal is some(proposed) { <ProposalNotice page={@page} proposal={proposed}/> }
   <PayFigures hire={@hire} is_closed={@is_closed}/>
@@ -48,31 +48,6 @@ view HireScreen(
   <LogSection page={@page} on.open={@day = value}/>
   if @day is some(date) {
     <DayDialog key={date} id={@hire.id} date={date} on.close={@day = none}/>
-  }
-}
-
-view Actions(page: HirePage) {
-  var is_booking = false
-  var is_proposing = false
-
-  <div class="row end actions">
-    if page.may.manage {
-      <button on.click={@is_proposing = true}>"Propose new terms"</button>
-    }
-    if page.may.write_log {
-      <button class="primary" on.click={@is_booking = true}>"Book days"</button>
-    }
-  </div>
-  if @is_proposing {
-    <ProposeDialog hire={page.hire} on.close={@is_proposing = false}/>
-  }
-  if @is_booking {
-    <BookingDialog
-      hire={page.hire}
-      season={page.season.details}
-      today={page.today}
-      on.close={@is_booking = false}
-    />
   }
 }
 

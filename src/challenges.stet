@@ -11,6 +11,7 @@ import ./access { VisibleHire }
 import ./account
 import ./engines { Nameplate }
 import ./log { Day }
+import ./notices
 import ./rows { Note, Reason }
 import ./state { State }
 import ./today { today }
@@ -128,6 +129,10 @@ export mutation answer(
 
     _ = end(edit db, tx, user, hire, id, :rejected, reply)
   }
+
+  verdict = if is_upheld { "upheld" } else { "rejected" }
+  news = "your challenge to {wording.day(id.date)} was {verdict}"
+  notices.tell_owner(db, edit tx, hire, news, day: id.date)
 }
 
 fn end(

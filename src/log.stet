@@ -7,6 +7,7 @@ import ../share/pay { Status }
 import ../share/wording
 import ./access { VisibleHire }
 import ./account
+import ./notices
 import ./rows { Entry, Note, Season }
 import ./state { State }
 import ./today { today }
@@ -111,6 +112,12 @@ export mutation record(
 
   if status != entry.status or note != entry.note {
     write(edit db, edit tx, hire, date, Entry { ..entry, status, note })
+  }
+
+  // Only a fault, or taking back a worked day, can lower what's due.
+  if status != entry.status and (status is :fault or entry.status is :worked) {
+    news = "{wording.day(date)} is now logged as “{status.label}”"
+    notices.tell_owner(db, edit tx, hire, news, day: date)
   }
 }
 

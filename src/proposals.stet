@@ -7,6 +7,7 @@ import ../share/hire_id { HireId }
 import ../share/pay { Terms }
 import ../share/wording
 import ./access { VisibleHire }
+import ./notices
 import ./rows { Hire }
 import ./state { State }
 import ./today { today }
@@ -26,13 +27,20 @@ pub fn earlier_terms(hire: VisibleHire) -> List<EarlierTerms> {
 
 // This replaces any proposal that's still waiting.
 // allow(mass-assignment): A manager sets every one of the terms.
-export mutation propose(staff: Staff, edit db: State, id: HireId, change: Edit<Terms>) -> Terms {
+export mutation propose(
+  staff: Staff,
+  edit db: State,
+  edit tx: Tx,
+  id: HireId,
+  change: Edit<Terms>,
+) -> Terms {
   access.check_manager(staff)
   hire = access.hire_to_change(db, User.of_staff(staff), id)
   terms = change.over(hire.saved.proposed else hire.saved.terms)
   if terms == hire.saved.terms { fail calls.invalid("Those are the terms already.") }
   check_fits_log(db, hire, terms)
   save(edit db, hire, Hire { ..hire.saved, proposed: terms })
+  notices.tell_owner(db, edit tx, hire, "the railway has proposed new terms")
   terms
 }
 

@@ -8,6 +8,7 @@ import ./closing
 import ./engines
 import ./hires
 import ./log
+import ./notices
 import ./overview
 import ./people
 import ./proposals
@@ -38,6 +39,7 @@ pub fn add(edit router: backend.Router) {
   backend.add_sign_out(edit router, database)
   router.background(() => account_mail.send_codes(database))
   router.background(() => account_mail.send_links(database))
+  router.background(() => notices.send_all())
 }
 
 // Says who sent each request.

@@ -1,0 +1,66 @@
+// Mail that tells an owner of something that they may want to act on. It has a link and no figures,
+// so that terms are only ever shown to someone who has signed in.
+import error
+import json { Json }
+import smtp
+import time { Date }
+import server/backend { Tx }
+import server/jobs
+import server/mail
+import ./access { VisibleHire }
+import ./mail_settings { Mailer }
+import ./state { database, State }
+
+data Notice { owner_id: Text, season_id: Text, engine_id: Text, day: Date?, subject: Text }
+
+Notice is Json { is_saved = true }
+
+data Notices {}
+
+Notices is jobs.Queue {
+  name = "notices"
+  Value = Notice
+}
+
+// The notice is saved in the same change as its cause, so a crash can't lose it.
+pub fn tell_owner(db: State, edit tx: Tx, hire: VisibleHire, news: Str, day: Date? = none) {
+  notice = Notice {
+    owner_id: hire.owner_id,
+    season_id: hire.key.season_id,
+    engine_id: hire.key.engine_id,
+    day,
+    subject: "{access.engine_of(db, hire).name}: {news}",
+  }
+
+  Notices {}.add(edit tx, hire.owner_id, notice)
+}
+
+// Runs until the server stops. `account_mail.send_links` logs what's wrong with the settings.
+pub fn send_all() {
+  (mailer, site_url) = (mail_settings.mailer(), mail_settings.site_url()) catch _ { return }
+  Notices {}.run_calls(
+    database,
+    :one_peer,
+    job => send(mailer, site_url, job.value, job.idempotency_key),
+  )
+}
+
+fn send(mailer: Mailer, site_url: Href, notice: Notice, key: Str) {
+  owner = database.members().get(notice.owner_id) else return
+  if owner.disabled { return }
+  address =
+    smtp.Address.parse_international(owner.name) else fail jobs.give_up(error.other("bad address"))
+  message = smtp.Mail {
+    sender: smtp.Mailbox { name: "", address: mailer.sender },
+    to: [smtp.Mailbox { name: "", address }],
+    subject: notice.subject,
+    text: "{notice.subject}.\n\nTo see the details, open {link(site_url, notice)}\n",
+  }
+
+  with mail.Transport = mailer.relay { jobs.require_sent(mail.try_send(key, message)) }
+}
+
+fn link(site_url: Href, notice: Notice) -> Href {
+  hire: Href = "{site_url}/hires/{notice.season_id}/{notice.engine_id}"
+  if notice.day is some(day) { "{hire}?day={day}" } else { hire }
+}

@@ -1,0 +1,54 @@
+import server/scenarios { Checkpoint, checkpoint, last_as_reply, wait }
+import ../share/pay { Terms }
+import ./challenges
+import ./helpers { book, challenge, open_railway, propose, record, usual_terms }
+import ./main { play }
+import ./people
+
+with scenarios
+
+// The first line of each mail that someone has been sent.
+fn news_for(name: Str, since: Checkpoint) -> List<Text> {
+  wait(30s)
+  since.outgoing_calls("MAIL {name}@example.com")
+    .map(sent => Text(last_as_reply([sent]).body.lines()[0]))
+}
+
+test "an owner is mailed when a day could cost them money, and not for the rest" {
+  play(() => {
+    railway = open_railway()
+    (clerk, jenny, since) = (railway.clerk, railway.jenny, checkpoint())
+    book(clerk, jenny, ["02-06", "02-07", "02-13"])
+    record(clerk, jenny, "02-06", :worked)
+    record(clerk, jenny, "02-13", :canceled)
+    expect news_for("ann", since).is_empty()
+
+    record(clerk, jenny, "02-07", :fault, "Tubes")
+    expect news_for("ann", since)
+      == ["Jenny: Sun 7 Feb is now logged as “Lost to an engine fault”."]
+    expect last_as_reply(since.outgoing_calls("MAIL ann"))
+      .contains("https://app.example{jenny.address()}?day=2027-02-07")
+    record(clerk, jenny, "02-06", :canceled)
+    expect news_for("ann", since)[1]
+      == "Jenny: Sat 6 Feb is now logged as “Canceled by the railway”."
+    expect news_for("bo", since).is_empty()
+  })
+}
+
+test "an owner is mailed an answer or a proposal, until their account is disabled" {
+  play(() => {
+    railway = open_railway()
+    (manager, jenny, since) = (railway.manager, railway.jenny, checkpoint())
+    book(manager, jenny, ["02-06"])
+    manager.send(
+      Server.challenges.answer(challenge(railway.ann, jenny, "02-06", :worked), false, "No.")
+    )
+    expect news_for("ann", since) == ["Jenny: your challenge to Sat 6 Feb was rejected."]
+    _ = propose(manager, jenny, Terms { ..usual_terms, daily_fee: 450 })
+    expect news_for("ann", since)[1] == "Jenny: the railway has proposed new terms."
+
+    manager.send(Server.people.set_disabled(railway.ann_id, true))
+    _ = propose(manager, jenny, Terms { ..usual_terms, daily_fee: 500 })
+    expect news_for("ann", since).size == 2
+  })
+}

@@ -27,7 +27,9 @@ h2, h3 { font-family: var(--font-heading) }
 .short-form { max-width: 28rem }
 .field-row { display: grid; grid-template-columns: repeat(auto-fit, minmax(8rem, 1fr)); gap: 1rem; align-items: start }
 
-.sign-in { width: 100%; max-width: 24rem; margin-inline: auto }
+.sign-in { width: 100%; max-width: 25rem; margin-inline: auto; border-top: 5px solid var(--primary) }
+.sign-in hgroup { text-align: center }
+.sign-in > svg { width: 13rem; margin-inline: auto }
 .signed-out { visibility: hidden }
 .sign-in-again { width: 26rem; border: 0; background: none; box-shadow: none }
 .sign-in-again[open] { display: grid; gap: 1rem }
@@ -38,6 +40,8 @@ fieldset[name=code] { display: contents }
 .cards { display: grid; grid-template-columns: repeat(auto-fill, minmax(min(21rem, 100%), 1fr)); gap: 1.25rem }
 .season-picker { width: auto }
 .masthead { display: flex; flex-wrap: wrap; align-items: center; gap: .75rem 1.5rem }
+.flow > figure { margin-top: 1.75rem }
+.season-columns > :last-child { flex-basis: 21rem }
 .my-engine { --gap: 1.5rem }
 .my-engine h2 { font-size: 1.7rem }
 .stats .total dd:first-of-type { color: var(--primary-text) }
@@ -52,11 +56,11 @@ a.quiet:hover { text-decoration: underline }
 .is-booked { --tone: var(--booked); box-shadow: inset 0 0 0 1px var(--tone) }
 .is-worked { --tone: var(--worked); color: var(--background); background: var(--tone) }
 .is-canceled { --tone: var(--canceled) }
-.is-fault { --tone: var(--fault) }
+.is-fault { --tone: var(--fault); border-radius: 1rem; color: var(--background); background: var(--tone) }
 .date.is-canceled { text-decoration: line-through }
-.date.is-fault { border-radius: 50%; color: var(--background); background: var(--tone) }
+.date.is-fault { border-radius: 50% }
 
-.months { display: grid; grid-template-columns: repeat(auto-fill, minmax(13rem, 1fr)); gap: 1.25rem 1.75rem }
+.months { display: grid; grid-template-columns: repeat(auto-fill, minmax(12.5rem, 1fr)); gap: 1.25rem 1.5rem }
 .months h3 { margin-bottom: .4rem; font-size: 1rem }
 .month { display: grid; grid-template-columns: repeat(7, minmax(0, 1fr)); gap: 2px; text-align: center }
 .month > small { color: var(--muted-foreground); font-size: .7rem }

@@ -1,10 +1,10 @@
-figure { display: grid; gap: .9rem; margin: 0 }
+figure { display: grid; gap: .9rem; margin-inline: 0 }
 figcaption { display: flex; flex-wrap: wrap; gap: .25rem 1rem; font-size: .875rem; color: var(--muted-foreground) }
 figcaption span { display: inline-flex; align-items: center; gap: .4rem }
 figcaption .cell { flex: none; width: .75rem; height: .75rem }
 figcaption .post { height: .9rem }
 
-.gauge { position: relative; display: flex; gap: 2px; height: var(--gauge-height, 1.6rem); min-width: 9rem }
+.gauge { position: relative; display: flex; gap: 2px; height: 1.6rem }
 .gauge.fine { gap: 0 }
 .gauge.fine .cell { border-radius: 0 }
 .gauge .post { position: absolute; inset-block: -.35rem; translate: -50% }

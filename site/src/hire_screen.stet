@@ -39,7 +39,7 @@ view HireScreen(
   if @hire.proposal is some(proposed) { <ProposalNotice page={@page} proposal={proposed}/> }
   <PayFigures hire={@hire} is_closed={@is_closed}/>
   <GaugeWithKey hire={@hire}/>
-  <div class="columns">
+  <div class="columns season-columns">
     <section class="wide">
       <h2>"The season"</h2><SeasonCalendar page={@page} on.open={@day = value}/>
     </section>

@@ -45,20 +45,16 @@ view EngineCard(hire: HireSummary, shown: Overview) {
     }
     <PayFigures hire={hire} is_closed={@is_closed}/>
     <GaugeWithKey hire={hire}/>
-    <footer class="row">
+    <div class="row">
       if @next is some(day) {
         <p class="next-day">"Next out on " <strong>{wording.day(day.date)}</strong></p>
       } else if not @is_closed {
         <p class="next-day muted">"No days are booked ahead."</p>
       }
-      <a
-        class="button primary end"
-        href={hire.id.address()}
-        aria-label="Open the log of {hire.plate.name}"
-      >
+      <a class="button end" href={hire.id.address()} aria-label="Open the log of {hire.plate.name}">
         "Open the log"
       </a>
-    </footer>
+    </div>
   </article>
 }
 

@@ -16,11 +16,11 @@ pub data Terms { daily_fee: DailyFee, minimum_days: DayCount, maximum_days: Maxi
 pub Terms is Json
 
 // What the log says of a day.
-pub table Status | label: Str                | short_label: Str {
-  booked         | "Booked"                  | "Booked"
-  worked         | "Worked"                  | "Worked"
-  canceled       | "Canceled by the railway" | "Canceled"
-  fault          | "Lost to an engine fault" | "Fault"
+pub table Status | label: Str {
+  booked         | "Booked"
+  worked         | "Worked"
+  canceled       | "Canceled by the railway"
+  fault          | "Lost to an engine fault"
 }
 
 pub fn Status.counts_toward_maximum(self) -> Bool {

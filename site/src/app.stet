@@ -5,7 +5,7 @@ import site
 import ./challenges_screen
 import ./engines_screen
 import ./hire_screen
-import ./layout { Doorway }
+import ./layout { Layout }
 import ./account_screen
 import ./home_screen
 import ./people_screen
@@ -19,12 +19,14 @@ const config = site.Config {}
 
 // This takes a screen's place if there's no such address, or if a query that the screen awaits is
 // refused.
-view ErrorPage(error: CallError) at else in Doorway {
-  // If a session has just ended, the layout is already offering a sign-in.
-  if error.kind is :signed_out and not Server.session_ended {
-    <SignInForm/>
-  } else {
-    <h1>{error.message}</h1>
-    <a href="/">"Go to the first page"</a>
-  }
+view ErrorPage(error: CallError) at else in Layout {
+  <div class="stack doorway">
+    // If a session has just ended, the layout is already offering a sign-in.
+    if error.kind is :signed_out and not Server.session_ended {
+      <SignInForm/>
+    } else {
+      <h1>{error.message}</h1>
+      <a href="/">"Go to the first page"</a>
+    }
+  </div>
 }

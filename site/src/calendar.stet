@@ -36,10 +36,10 @@ pub view StatusBadge(status: Status) {
 }
 
 pub view StatusKey() {
-  <p class="row status-key">
+  <div class="row status-key">
     for status in Status.all { <StatusBadge status={status}/> }
     <span class="badge challenged">"Challenged"</span>
-  </p>
+  </div>
 }
 
 pub fn is_in_season(date: Date, season: SeasonDetails) -> Bool {

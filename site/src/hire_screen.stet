@@ -39,8 +39,8 @@ view HireScreen(
   if @hire.proposal is some(proposed) { <ProposalNotice page={@page} proposal={proposed}/> }
   <PayFigures hire={@hire} is_closed={@is_closed}/>
   <GaugeWithKey hire={@hire}/>
-  <div class="columns season-columns">
-    <section class="wide">
+  <div class="season-columns">
+    <section>
       <h2>"The season"</h2><SeasonCalendar page={@page} on.open={@day = value}/>
     </section>
     <section><h2>"How it's worked out"</h2><Statement hire={@hire}/></section>

@@ -10,7 +10,7 @@ import ../../src/challenges
 import ./sign_in { SignInAgain }
 
 // Goes around every screen.
-view Layout(children: view()) {
+pub view Layout(children: view()) {
   <title>"My Engine's Season"</title>
   if Server.session_ended { <SignInAgain/> }
 
@@ -22,7 +22,7 @@ view Layout(children: view()) {
 }
 
 // Goes around the screens that need no account.
-pub view Doorway(children: view()) in Layout { <main class="flow narrow">children()</main> }
+pub view Doorway(children: view()) in Layout { <main class="stack doorway">children()</main> }
 
 // Goes around the screens of someone who is signed in.
 pub view Shell(children: view()) in Layout {

@@ -19,6 +19,7 @@
   color: var(--cream);
   font: 700 .8em/1.3 var(--font-heading);
   letter-spacing: .06em;
+  white-space: nowrap;
   vertical-align: .1em;
   print-color-adjust: exact;
 }

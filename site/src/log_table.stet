@@ -1,7 +1,7 @@
 // An engine's log, with a row for each day.
 import fields
 import time { Date }
-import extra/data_table { FilterOption }
+import extra/data_table { FilterOption, Query }
 import ../../share/pay { Pounds, Status }
 import ../../share/wording
 import ../../src/overview { HireSummary }
@@ -31,8 +31,18 @@ pub view LogTable(hire: HireSummary, on.open: Date) {
     data_table.column("note", "Note", sortable: false, cell_class: "wrap"),
     data_table.column("fee", "Fee"),
   ]
+
+  // A whole season usually fits on one page of this size, and so on a printout.
+  var query = Query { page_size: 100 }
   live rows = rows_of(hire)
-  live table = data_table.table(@rows, row => "{row.date}", @columns, default_sort: "date")
+  live table = data_table.table(
+    @rows,
+    row => "{row.date}",
+    @columns,
+    @query,
+    default_sort: "date",
+    on.query: @query = value,
+  )
 
   <data_table.DataTable table={@table} label="The log" empty="No days have been booked yet.">
     view cell(row, field) {

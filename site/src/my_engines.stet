@@ -37,19 +37,19 @@ view EngineCard(hire: HireSummary, shown: Overview) {
       </hgroup>
     </header>
     if hire.proposal is not none {
-      <p class="alert warning">
+      <div class="alert warning">
         <span>
           "The railway has proposed new terms. " <a href={hire.id.address()}>"Read them"</a>
         </span>
-      </p>
+      </div>
     }
     <PayFigures hire={hire} is_closed={@is_closed}/>
     <GaugeWithKey hire={hire}/>
     <div class="row">
       if @next is some(day) {
-        <p class="next-day">"Next out on " <strong>{wording.day(day.date)}</strong></p>
+        <p>"Next out on " <strong>{wording.day(day.date)}</strong></p>
       } else if not @is_closed {
-        <p class="next-day muted">"No days are booked ahead."</p>
+        <p class="muted">"No days are booked ahead."</p>
       }
       <a class="button end" href={hire.id.address()} aria-label="Open the log of {hire.plate.name}">
         "Open the log"

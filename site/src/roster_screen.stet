@@ -43,9 +43,8 @@ view Roster(shown: Overview, season: Season, month: YearMonth, on.pick_month: Ye
   var opened: Slot? = none
   var booking: Slot? = none
 
-  <div class="row spread">
+  <div class="row">
     <MonthPicker season={season.details} month={month} on.pick={on.pick_month(value)}/>
-    <StatusKey/>
   </div>
   <RosterGrid
     hires={shown.hires}
@@ -55,6 +54,7 @@ view Roster(shown: Overview, season: Season, month: YearMonth, on.pick_month: Ye
     on.open={@opened = value}
     on.book={@booking = value}
   />
+  <StatusKey/>
   if season.closed_on is none {
     <DaysToRecord hires={shown.hires} today={shown.today} on.open={@opened = value}/>
   }

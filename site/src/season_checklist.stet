@@ -24,6 +24,7 @@ pub view SeasonChecklist(checklist: Checklist, may_close: Bool) {
     }
   }
 
+  <h3 class="checklist-title">"Is it ready to close?"</h3>
   <div class="row spread">
     <ul class="checklist">
       <Step is_done={checklist.has_ended}>
@@ -34,7 +35,7 @@ pub view SeasonChecklist(checklist: Checklist, may_close: Bool) {
           "Every day is recorded"
         } else {
           <a href="/roster?season={@season.id}">
-            "{wording.days(checklist.booked_days)} still to record"
+            "{wording.days(checklist.booked_days)} still booked"
           </a>
         }
       </Step>

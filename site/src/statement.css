@@ -1,6 +1,6 @@
 .statement { --gap: .75rem }
 dl { display: block }
-p + h3 { padding-top: .75rem }
+h3:not(:first-child) { padding-top: .75rem }
 .line { display: flex; justify-content: space-between; gap: 1rem; padding-block: .3rem }
 dt { color: inherit }
 dd { margin: 0; white-space: nowrap; font-variant-numeric: tabular-nums }

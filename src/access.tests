@@ -1,6 +1,7 @@
 import calls { Seen }
 import time { Date }
 import server/access_test { Customer }
+import server/request_search
 import server/scenarios { TestClient, anonymous }
 import server/two_worlds
 import ../share/pay { Terms }
@@ -57,6 +58,33 @@ test "an owner can't tell what another owner's terms are" with scenarios {
       () => manager.post_call(Server.hires.add(season_id, bess, better_terms)),
     )
   })
+}
+
+test "an owner can't tell what's in another owner's log" with scenarios {
+  set_time_limit(5m)
+  two_worlds.run(play, worlds => {
+    railway = open_railway()
+    book(railway.clerk, railway.jenny, ["02-06"])
+    id = challenge(railway.ann, railway.jenny, "02-06", :worked)
+    _ = hire_engine(
+      railway.manager,
+      railway.season_id,
+      engine_details("Bess", railway.bo_id),
+      usual_terms,
+    )
+    _ = worlds.secretly(
+      owner: railway.ann,
+      outsiders: [copy railway.bo],
+      () => railway.clerk.post_call(Server.challenges.answer(id, true, "Agreed.")),
+    )
+  })
+}
+
+// This sends generated requests, moves the clock and restarts the server. A mutation that lacks a
+// refusal would reach a rule or a panic, and answer with a 500.
+test "no request breaks a rule" (seed: request_search.Seed) with scenarios {
+  set_time_limit(5m)
+  request_search.run(play_in_a_season, seed, set_up_users)
 }
 
 const for_staff: List<Text> = [

@@ -1,12 +1,15 @@
 import calls { Edit }
 import test_tabs { css }
+import time { Date }
 import server/scenarios
+import ../share/pay { Terms }
 import ./helpers {
-  book, busy_railway, engine_details, hire_engine, open_railway, record, season_details,
+  book, busy_railway, date_of, engine_details, hire_engine, open_railway, record, season_details,
   usual_terms,
 }
 import ./main { play }
 import ./people
+import ./seasons { SeasonDetails }
 
 with scenarios
 
@@ -75,4 +78,34 @@ test "whoever buys an engine can't see the seller's terms" {
     expect railway.manager.send(Server.people.set_role(railway.ann_id, :clerk)) fails e
       and e.message == access.staff_cannot_own
   })
+}
+
+test "the largest hire, of every day in a leap year, is booked and shown" with test_tabs {
+  play(() => {
+    railway = open_railway()
+    (first_day, last_day) =
+      (Date { year: 2028, month: 1, day: 1 }, Date { year: 2028, month: 12, day: 31 })
+    season_id =
+      railway.manager.send(Server.seasons.add(SeasonDetails { name: "2028", first_day, last_day }))
+    terms = Terms { daily_fee: 100_000, minimum_days: 366, maximum_days: 366 }
+    hire = hire_engine(railway.manager, season_id, engine_details("Bess", railway.bo_id), terms)
+    railway.clerk.send(Server.log.book(hire, first_day.through(last_day), ""))
+    tab = railway.bo.open_tab("{hire.address()}")
+    expect tab.texts(css(".total dd")) == ["£36,600,000"]
+      and tab.count(css(".month .is-booked")) == 366
+  })
+}
+
+test "the first screen stays on the season that's running, and then moves on" {
+  (next, open) = (season_from("09-01"), season_from("01-02"))
+  var closed = season_from("01-01")
+  closed.closed_on = date_of("01-01")
+  expect current([next, open, closed], date_of("08-31")) == open
+  expect current([next, open, closed], date_of("09-01")) == next
+  expect current([next, closed], date_of("03-01")) == next
+  expect current([closed], date_of("03-01")) == closed
+}
+
+fn season_from(first: Str) -> Season {
+  Season { id: first, details: season_details(first, first, first), closed_on: none }
 }

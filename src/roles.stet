@@ -15,3 +15,11 @@ pub fn with_rank(rank: Int) -> Role {
 
 pub fn is_staff(rank: Int) -> Bool { rank >= Role.clerk.rank() }
 pub fn is_manager(rank: Int) -> Bool { rank >= Role.manager.rank() }
+
+// The rules and the mutations both use those two, so only this would notice a mistake in them.
+// Someone who joins has the rank 0.
+pub proof fn ranks_match_roles(role: Role) {
+  claim is_staff(role.rank()) == (role != :owner)
+  claim is_manager(role.rank()) == (role == :manager)
+  claim not is_staff(0)
+}

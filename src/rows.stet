@@ -84,6 +84,10 @@ pub data EntryIndexes {
 
 pub EntryIndexes is store.Indexes<DayKey, Entry> {
   fn add_keys(edit self, key: DayKey, entry: Entry) {
+    // The rules count days by these indexes, so only these claims would notice one being left out.
+    claim if entry.status is :booked | :worked { @taken.has(key.0) }
+    claim if entry.status is :booked { @booked_in_season.has(key.0.season_id) }
+
     @season.add(key.0.season_id)
     if entry.status is :booked { @booked_in_season.add(key.0.season_id) }
     if entry.status.counts_toward_maximum() { @taken.add(key.0) }
@@ -124,6 +128,10 @@ pub data ChallengeIndexes {
 
 pub ChallengeIndexes is store.Indexes<DayRowKey, Private<Challenge>> {
   fn add_keys(edit self, key: DayRowKey, stored: Private<Challenge>) {
+    claim if stored.read_for_index(@open_in_season).stage is :open {
+      @open_in_season.has(key.0.season_id) and @open_on_day.has((key.0, key.1))
+    }
+
     challenge = stored.read_for_index(@open_in_season)
     if challenge.stage is :open {
       @open_in_season.add(key.0.season_id)

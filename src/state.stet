@@ -76,6 +76,8 @@ pub State is saved_state.Stored {
       only_own_name or roles.is_staff(tx.role),
     )
 
+    // ## Seasons and engines
+
     same_seasons = seasons.all_changes(before.seasons, (_, _, _) => false)
     same_engines = engines.all_changes(before.engines, (_, _, _) => false)
     kept_by_managers = tx.keeps_rule(
@@ -93,6 +95,8 @@ pub State is saved_state.Stored {
     )
     tx.guard_rule("no engine is given to one of the staff", owned_by_owners)
 
+    // ## Hires
+
     kept_hired_by_managers = tx.keeps_rule(
       "only a manager hires an engine, from its owner, or proposes terms",
       rules.hires_come_from_managers(before, after, tx.role),
@@ -108,6 +112,8 @@ pub State is saved_state.Stored {
       rules.terms_change_by_agreement(before, after, tx.user_id),
     )
     proved require kept_terms
+
+    // ## The log
 
     kept_by_staff = tx.keeps_rule(
       "only staff write in the log",
@@ -128,6 +134,8 @@ pub State is saved_state.Stored {
     )
     proved require kept_history
 
+    // ## Challenges
+
     kept_challenges = tx.keeps_rule(
       "an owner raises or withdraws a challenge, staff answer it, and that's final",
       rules.challenges_take_their_course(before, after, tx.user_id, tx.role),
@@ -139,6 +147,8 @@ pub State is saved_state.Stored {
       rules.challenged_entries_wait(before, after),
     )
     proved require kept_challenged_entries
+
+    // ## Closing
 
     kept_no_open_challenge = tx.keeps_rule(
       "a season can't close with a challenge open",

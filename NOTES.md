@@ -12,7 +12,11 @@
    account can't be both. A volunteer who is both needs two accounts.
 5. **What if an engine is sold in mid-season?** The hire and its pay stay with the owner who it was
    made with. The new owner gets the hires that are made afterward.
-6. **Where is the railway?** Fees are in pounds, with no tax, and a day ends at midnight in London.
+6. **What if an engine really worked beyond its maximum?** The day can't be logged, even by upholding
+   a challenge, until a booked day is given up or the owner accepts a higher maximum.
+7. **Can an owner challenge a day that's missing from the log?** No, since the brief speaks of
+   entries. They have to ask the clerk, who can book a day that has passed.
+8. **Where is the railway?** Fees are in pounds, with no tax, and a day ends at midnight in London.
    Both are set in share/railway.stet.
 
 ## Rules that must always hold
@@ -37,13 +41,36 @@
 
 ### Added here
 
-- Nobody is paid twice for a day. An engine has one hire in a season, and one entry for a date.
+- Nobody is paid twice for a day. Seasons never overlap, an engine has one hire in a season, and a
+  hire has one entry for a date.
 - Only staff write in the log, and only within the season's dates.
 - A day that hasn't come is never recorded as worked, and one that has come never leaves the log.
 - Every change to the log is kept, with who made it and when.
 - Only an engine's owner can challenge its entry or withdraw the challenge, and only staff can answer.
 - An entry that's under challenge changes only by that challenge being upheld.
-- An answer to a challenge is final.
+- A challenge that has been answered or withdrawn never changes.
 - Terms change only when the owner accepts what the manager has proposed.
+- The railway can't drop a hire that's over a week old, or that has ever had a day booked.
+- Nobody is both an owner and one of the staff.
 - A season can't close while a booked day is still to be recorded.
-- Nothing in a closed season ever changes.
+- The terms, log and challenges of a closed season never change.
+
+## Other rules that a user would notice
+
+- What's "due" counts only the days that are recorded. A booked day earns nothing until it's worked.
+- An engine is "paid for but unused" for each guaranteed day that's neither worked nor booked.
+- A season runs for at most 366 days. Its dates can be changed, as long as they include every entry.
+- A daily fee is above £0 and at most £100,000. The minimum may be 0 days, and the maximum is at least 1.
+- Booking several days books all of them or none.
+- A day can be canceled or lost to a fault before it comes, and booked again until it has passed.
+- A fault needs a note that says what it was, and rejecting a challenge needs a reason.
+- A challenge says what the entry should be instead. If it's upheld, the entry becomes that, and the
+  answer becomes its note. Staff can still correct the entry later, and it can be challenged again.
+- A rejected challenge can't be repeated until its entry changes. A withdrawn one can.
+- Accepted terms apply to the whole season, and the earlier ones stay on the statement. A proposal
+  that's still waiting lapses when the season closes.
+- An owner is mailed when a day is recorded as a fault, a worked day is recorded as something else,
+  a challenge is answered or terms are proposed. The mail has a link, and no figures.
+- Seasons and engines can be edited, but not deleted. An invitation can't be withdrawn once that
+  person has an engine.
+- The app works out what's due. It doesn't make or record payments.

@@ -80,9 +80,12 @@ test "an owner can't tell what's in another owner's log" with scenarios {
   })
 }
 
+// Each seed takes about half a minute. For a longer search, use request_search.Seed, which has 128.
+type SearchSeed = u8 where it < 12
+
 // This sends generated requests, moves the clock and restarts the server. A mutation that lacks a
 // refusal would reach a rule or a panic, and answer with a 500.
-test "no request breaks a rule" (seed: request_search.Seed) with scenarios {
+test "no request breaks a rule" (seed: SearchSeed) with scenarios {
   set_time_limit(5m)
   request_search.run(play_in_a_season, seed, set_up_users)
 }

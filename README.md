@@ -16,7 +16,7 @@ Anyone can join, and sees nothing until an engine is hired from them. To allow o
 
 ## What's proved
 
-**The sums,** for any terms and any log (share/pay.stet):
+**The sums,** for any terms and any log of up to 366 days (share/pay.stet):
 - The fees are the daily fee for each day worked, and the top-up makes up just the shortfall against the guarantee.
 - A fault lowers the guarantee by one, down to zero. A cancellation changes nothing that's due, and a worked day never lowers it.
 - The days that are paid for but unused are the guaranteed ones that are neither worked nor booked.
@@ -33,7 +33,7 @@ Gathering a hire's log for those sums, adding up the fleet and drawing the figur
 
 Those say what can't happen. That the right things can happen is only tested.
 
-**Who can read terms.** A saved hire or challenge can be opened only by the rules, and by one function, which is proved to open it just for its owner or for staff.
+**Who can read terms.** A saved hire or challenge can be opened only by the rules, by the store's indexes, and by one function, which is proved to open it just for its owner or for staff. What a query then does with it is only tested.
 
 ## What's only tested
 

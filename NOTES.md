@@ -45,7 +45,9 @@
   hire has one entry for a date.
 - Only staff write in the log, and only within the season's dates.
 - A day that hasn't come is never recorded as worked, and one that has come never leaves the log.
-- Every change to the log is kept, with who made it and when.
+- Every entry begins as a booking, so no fault is recorded on a day that wasn't booked.
+- Every change to the log is kept, with who made it and when. A line of that history says just what
+  its entry became, and none is added unless the entry changes.
 - Only an engine's owner can challenge its entry or withdraw the challenge, and only staff can answer.
 - An entry that's under challenge changes only by that challenge being upheld.
 - A challenge that has been answered or withdrawn never changes.
@@ -53,7 +55,7 @@
 - The railway can't drop a hire that's over a week old, or that has ever had a day booked.
 - Nobody is both an owner and one of the staff.
 - A season can't close while a booked day is still to be recorded.
-- The terms, log and challenges of a closed season never change.
+- The terms, log, history and challenges of a closed season never change.
 
 ## Other rules that a user would notice
 

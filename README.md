@@ -25,8 +25,9 @@ Gathering a hire's log for those sums, adding up the fleet and drawing the figur
 
 **That no mutation can break these rules** (src/state.stet). Each is checked on every change as well:
 - An engine's booked and worked days never exceed its maximum.
-- A season can't close with a challenge open or a day still booked. After that its dates, hires, entries and challenges never change.
-- Only staff write in the log. Each change to an entry adds a line to its history, in the writer's name, and no line is ever changed. What the line says is only tested.
+- A season can't close with a challenge open or a day still booked. After that its dates, hires, entries, history and challenges never change.
+- Only staff write in the log or its history, and every entry begins as a booking.
+- Each change to an entry adds a line to its history, with the new status and note, the writer and the time. No line is added otherwise, and none is ever changed.
 - A day isn't recorded as worked before it comes, or removed once it has. Working out the railway's date is only tested.
 - Only a hire's owner raises or withdraws a challenge, only staff answer it, and it never changes after that. Its entry changes just when it's upheld, and to what was asked for.
 - Only a manager keeps seasons and engines, hires an engine or proposes terms. Terms change only when the owner accepts the proposal.

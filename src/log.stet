@@ -84,7 +84,8 @@ export mutation book(
   for date in dates {
     invariant db.days_taken(hire.key) <= hire.saved.terms.maximum_days
     invariant has_only_booked(old db, db, hire.key)
-    invariant has_only_added_history(old db, db, tx.user_id)
+    invariant has_a_line_for_each(old db, db)
+    invariant has_only_added_lines(old db, db, tx.user_id, tx.now)
 
     check_is_free(db, hire, season, date)
     write(edit db, edit tx, hire, date, Entry { status: :booked, duty, note: "" })
@@ -110,9 +111,7 @@ export mutation record(
     fail calls.invalid("{wording.day(date)} has passed, so say what became of it.")
   }
 
-  if status != entry.status or note != entry.note {
-    write(edit db, edit tx, hire, date, Entry { ..entry, status, note })
-  }
+  write(edit db, edit tx, hire, date, Entry { ..entry, status, note })
 
   // Only a fault, or taking back a worked day, can lower what's due.
   if status != entry.status and (status is :fault or entry.status is :worked) {
@@ -136,6 +135,7 @@ export mutation unbook(staff: Staff, edit db: State, edit tx: Tx, seen: Seen<Day
 
 // Every entry is saved by this function, which keeps to the maximum and adds to the history.
 pub fn write(edit db: State, edit tx: Tx, hire: VisibleHire, date: Date, entry: Entry) {
+  if db.days.get((hire.key, date)) == entry { return }
   check_has_come(entry.status, date, today(tx.now))
   check_not_challenged(db, hire, date)
   db.days.put((hire.key, date), entry)
@@ -191,20 +191,36 @@ fn check_is_free(db: State, hire: VisibleHire, season: Season, date: Date) {
 
 spec fn has_only_booked(before: State, after: State, hire: rows.HireKey) -> Bool {
   every key: rows.DayKey {
-    after.days.row(key) == before.days.row(key)
+    identical(after.days.row(key), before.days.row(key))
       or (key.0 == hire
-        and after.days.row(key)?.status == some(:booked)
-        and not before.is_challenged(key)
-        and after.history.count_in(:under(key)) > before.history.count_in(:under(key)))
+        and is_new(before, after, key)
+        and after.days.row(key) is some(entry)
+        and entry.status is :booked
+        and entry.note == ""
+        and not before.is_challenged(key))
   }
 }
 
-spec fn has_only_added_history(before: State, after: State, user_id: Str) -> Bool {
-  (every key: rows.DayKey {
-    after.history.count_in(:under(key)) >= before.history.count_in(:under(key))
-  })
-    and (every key: rows.DayRowKey {
-      identical(after.history.row(key), before.history.row(key))
-        or (before.history.row(key) is none and after.history.row(key)?.by == user_id)
-    })
+spec fn has_a_line_for_each(before: State, after: State) -> Bool {
+  every key: rows.DayKey {
+    (had, has) = (before.history.count_in(:under(key)), after.history.count_in(:under(key)))
+    if is_new(before, after, key) { has > had } else { has >= had }
+  }
+}
+
+spec fn has_only_added_lines(before: State, after: State, user_id: Str, now: Moment) -> Bool {
+  every key: rows.DayRowKey {
+    identical(after.history.row(key), before.history.row(key))
+      or (before.history.row(key) is none
+        and is_new(before, after, (key.0, key.1))
+        and after.history.row(key) is some(line)
+        and line.status == some(:booked)
+        and line.note == ""
+        and line.by == user_id
+        and line.at == now)
+  }
+}
+
+spec fn is_new(before: State, after: State, key: rows.DayKey) -> Bool {
+  before.days.row(key) is none and after.days.row(key) is not none
 }

@@ -28,6 +28,7 @@ pub fn closed_seasons_are_final(before: State, after: State) -> Bool {
   after.seasons.all_old_rows(before.seasons, season => not season.is_closed())
     and after.hires.all_changes(before.hires, (key, _, _) => is_open(before, key))
     and after.days.all_changes(before.days, (key, _, _) => is_open(before, key.0))
+    and after.history.all_changes(before.history, (key, _, _) => is_open(before, key.0))
     and after.challenges.all_changes(before.challenges, (key, _, _) => is_open(before, key.0))
 }
 
@@ -75,11 +76,31 @@ pub fn log_follows_the_calendar(before: State, after: State, now: Moment) -> Boo
   })
 }
 
+// Otherwise a fault could lower the guarantee on a day that the railway never asked for.
+pub fn entries_begin_as_bookings(before: State, after: State) -> Bool {
+  after.days.all_changes(
+    before.days,
+    (_, old_entry, new_entry) => old_entry is not none or new_entry?.status == some(:booked),
+  )
+}
+
 pub fn history_is_complete(before: State, after: State, user_id: Str) -> Bool {
   after.history.all_new_values(before.history, change => change.by, by => by == user_id)
     and after.days.all_changes(before.days, (key, _, _) => {
       after.history.count_under(key) > before.history.count_under(key)
     })
+}
+
+// A line with no change behind it would also let a rejected challenge be repeated.
+pub fn history_is_true(before: State, after: State, now: Moment) -> Bool {
+  after.history.all_changes(before.history, (key, _, new_line) => {
+    line = new_line else return true
+    entry = after.days.get((key.0, key.1))
+    entry != before.days.get((key.0, key.1))
+      and line.status == entry?.status
+      and line.note == (entry?.note else "")
+      and line.at == now
+  })
 }
 
 // A maximum could be broken by a change to the log, or by one to the terms.

@@ -88,6 +88,12 @@ pub State is saved_state.Stored {
 
     tx.guard_rule("no two seasons share a day", rules.seasons_are_apart(before, after))
 
+    kept_closed_seasons = tx.keeps_rule(
+      "nothing in a closed season changes",
+      rules.closed_seasons_are_final(before, after),
+    )
+    proved require kept_closed_seasons
+
     owned_by_owners = engines.all_new_values(
       before.engines,
       engine => engine.owner_id,
@@ -115,11 +121,19 @@ pub State is saved_state.Stored {
 
     // ## The log
 
+    same_days = days.all_changes(before.days, (_, _, _) => false)
+    same_history = history.all_changes(before.history, (_, _, _) => false)
     kept_by_staff = tx.keeps_rule(
       "only staff write in the log",
-      roles.is_staff(tx.role) or days.all_changes(before.days, (_, _, _) => false),
+      roles.is_staff(tx.role) or (same_days and same_history),
     )
     proved require kept_by_staff
+
+    kept_booking_first = tx.keeps_rule(
+      "every entry begins as a booking",
+      rules.entries_begin_as_bookings(before, after),
+    )
+    proved require kept_booking_first
 
     kept_calendar = tx.keeps_rule(
       "a day isn't worked before it comes, or removed afterward",
@@ -133,6 +147,12 @@ pub State is saved_state.Stored {
         and history.all_old_rows(before.history, _ => false),
     )
     proved require kept_history
+
+    kept_true_history = tx.keeps_rule(
+      "a line of history says just what became of its entry, and when",
+      rules.history_is_true(before, after, tx.now),
+    )
+    proved require kept_true_history
 
     // ## Challenges
 
@@ -167,12 +187,6 @@ pub State is saved_state.Stored {
       ),
     )
     proved require kept_no_booked_day
-
-    kept_closed_seasons = tx.keeps_rule(
-      "nothing in a closed season changes",
-      rules.closed_seasons_are_final(before, after),
-    )
-    proved require kept_closed_seasons
   }
 
   // These are checked at every change too, and a new release checks them on all the saved rows.

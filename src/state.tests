@@ -64,14 +64,31 @@ fn put_challenge(
 
 // Writes in Jenny's log and its history, with none of a mutation's checks.
 fn write_day(edit db: State, date: Str, status: Status?, by: Str = "clerk") {
+  put_entry(edit db, date, status)
+  add_line(edit db, date, line(status, by))
+}
+
+fn put_entry(edit db: State, date: Str, status: Status?) {
   key = (jenny, date_of(date))
   match status {
     some(new_status) => db.days.put(key, Entry { status: new_status, duty: "", note: "" })
     none => db.days.remove(key)
   }
+}
 
-  change = Change { status, note: "", by, at: Moment.epoch() }
+fn now() -> Moment { date_of("03-01").start_of_day() }
+
+fn line(status: Status?, by: Str = "clerk") -> Change { Change { status, note: "", by, at: now() } }
+
+fn add_line(edit db: State, date: Str, change: Change) {
   db.history.insert((jenny, date_of(date), "{db.history.size()}"), change)
+}
+
+// The sample, with more of Jenny's days booked.
+fn with_bookings(dates: [Str]) -> State {
+  var sample = sample_state()
+  for date in dates { write_day(edit sample, date, :booked) }
+  sample
 }
 
 // Returns the rule that stops someone from making this edit to the sample on 1 March. Each user's
@@ -79,7 +96,7 @@ fn write_day(edit db: State, date: Str, status: Status?, by: Str = "clerk") {
 fn broken_rule(role: Role, start: State? = none, make_edit: fn(edit State)) -> Text? {
   before = start else sample_state()
   var after = copy before
-  var tx = saved_state.fake_tx(role.name, date_of("03-01").start_of_day(), role.rank())
+  var tx = saved_state.fake_tx(role.name, now(), role.rank())
   make_edit(edit after)
   saved_state.run_rules(before, after, edit tx)
   tx.broken_rule.map(error => "{error.text()}")
@@ -145,8 +162,9 @@ test "only staff write in the log, and only in season" {
 
 test "a day isn't worked before it comes, or removed afterward" {
   rule = "a day isn't worked before it comes, or removed afterward"
-  expect broken_rule(:clerk, db => write_day(edit db, "03-01", :worked)) is none
-  expect broken_rule(:clerk, db => write_day(edit db, "03-02", :worked)) == rule
+  start = with_bookings(["03-01", "03-02"])
+  expect broken_rule(:clerk, start: copy start, db => write_day(edit db, "03-01", :worked)) is none
+  expect broken_rule(:clerk, start: start, db => write_day(edit db, "03-02", :worked)) == rule
   expect broken_rule(:clerk, db => write_day(edit db, "03-06", none)) is none
   expect broken_rule(:clerk, db => write_day(edit db, "02-06", none)) == rule
 }
@@ -158,13 +176,45 @@ test "every change to the log is kept, with who made it" {
   expect broken_rule(:clerk, db => write_day(edit db, "02-06", :fault, by: "manager")) == rule
 }
 
-test "booked and worked days never exceed the maximum" {
+test "only staff add a line to the history" {
+  expect broken_rule(:owner, db => add_line(edit db, "02-07", line(:fault, by: "owner")))
+    == "only staff write in the log"
+}
+
+test "a line of history says just what became of its entry, and when" {
+  rule = "a line of history says just what became of its entry, and when"
+  expect broken_rule(:clerk, db => write_day(edit db, "02-06", :fault)) is none
+  expect broken_rule(:clerk, db => add_line(edit db, "02-06", line(:worked))) == rule
+  expect broken_rule(:clerk, db => add_line(edit db, "02-20", line(none))) == rule
+
+  untrue = each(
+    line(:worked),
+    line(none),
+    Change { ..line(:fault), note: "The owner agreed." },
+    Change { ..line(:fault), at: now() - 24h },
+  )
   expect broken_rule(:clerk, db => {
+    put_entry(edit db, "02-06", :fault)
+    add_line(edit db, "02-06", untrue)
+  }) == rule
+}
+
+test "every entry begins as a booking" {
+  expect broken_rule(:clerk, db => write_day(edit db, "02-20", :booked)) is none
+  expect broken_rule(:clerk, db => write_day(edit db, "02-20", each(:fault, :canceled, :worked)))
+    == "every entry begins as a booking"
+}
+
+test "booked and worked days never exceed the maximum" {
+  var start = with_bookings(["03-20"])
+  write_day(edit start, "02-20", :canceled)
+  expect broken_rule(:clerk, start: copy start, db => {
     for day in 10..16 { write_day(edit db, "03-{day}", :booked) }
     write_day(edit db, "03-20", each(:canceled, :fault))
   }) is none
 
-  expect broken_rule(:clerk, db => {
+  write_day(edit start, "03-20", :canceled)
+  expect broken_rule(:clerk, start: start, db => {
     for day in 10..16 { write_day(edit db, "03-{day}", :booked) }
     write_day(edit db, "02-20", each(:booked, :worked))
   }) == "booked and worked days never exceed the maximum"
@@ -229,5 +279,7 @@ test "nothing in a closed season changes" {
   var ended = sample_state()
   ended.seasons.put("spring", closed(season("01-02", "05-31")))
   expect broken_rule(:clerk, start: copy ended, db => write_day(edit db, "02-06", :fault)) == rule
+  expect broken_rule(:clerk, start: copy ended, db => add_line(edit db, "02-06", line(:worked)))
+    == rule
   expect broken_rule(:owner, start: ended, db => put_challenge(edit db, "new", :open)) == rule
 }

@@ -31,6 +31,7 @@ Gathering a hire's log for those sums, adding up the fleet and drawing the figur
 - A day isn't recorded as worked before it comes, or removed once it has. Working out the railway's date is only tested.
 - Only a hire's owner raises or withdraws a challenge, only staff answer it, and it never changes after that. Its entry changes just when it's upheld, and to what was asked for.
 - Only a manager keeps seasons and engines, hires an engine or proposes terms. Terms change only when the owner accepts the proposal.
+- Seasons never overlap or run for over 366 days, every entry lies in its hire's season, and no season or engine is removed. So an engine has just one entry for a date, in all of its hires (src/soundness.stet).
 
 Those say what can't happen. That the right things can happen is only tested.
 
@@ -39,7 +40,7 @@ Those say what can't happen. That the right things can happen is only tested.
 ## What's only tested
 
 - That no reply gives away another owner's terms, log or challenges. Tests call every route as another owner, and compare the replies when just a secret differs.
-- That seasons don't overlap, entries stay within their season, and no engine is given to one of the staff. Those three are checked on every change, but not proved.
+- That no engine is given to one of the staff. That's checked on every change, but not proved.
 - That an owner can't be promoted to staff, a rejected challenge can't be repeated, and a season can't close before its last day.
 - The mail, the spreadsheet and everything on the page. The page tests read back each figure, and try old screens, races, lost replies and crashes.
 

@@ -84,6 +84,10 @@ export mutation book(
   for date in dates {
     invariant db.days_taken(hire.key) <= hire.saved.terms.maximum_days
     invariant has_only_booked(old db, db, hire.key)
+    invariant every key: rows.DayKey {
+      if is_new(old db, db, key) { season.includes(key.1) }
+    }
+
     invariant has_a_line_for_each(old db, db)
     invariant has_only_added_lines(old db, db, tx.user_id, tx.now)
 

@@ -1,8 +1,10 @@
 // The tests behind the rules that state.stet lists. Each compares the State before a change with
 // the State after it.
+import time
 import server/private_rows { Private }
 import ./roles
-import ./rows { Challenge, HireKey }
+import ./rows { Challenge, HireKey, Season }
+import ./soundness
 import ./state { State }
 import ./today { today }
 
@@ -16,12 +18,32 @@ fn inside<T>(stored: Private<T>) -> read T {
 // ## Seasons
 
 pub fn seasons_are_apart(before: State, after: State) -> Bool {
-  after.seasons.all_changes(before.seasons, (id, _, changed) => {
+  after.seasons.all_changes(before.seasons, (id, was, changed) => {
     season = changed else return true
-    after.seasons.all()
-      .to_list()
-      .all(((other_id, other)) => other_id == id or not other.overlaps(season))
+    has_same_dates(was, season) or after.overlapping_season(id, season) is none
   })
+}
+
+pub fn has_no_overlaps(db: State) -> Bool {
+  claim if result { soundness.has_seasons_apart(db) }
+
+  seasons = db.seasons.all().to_list()
+  seasons.all(
+    ((id, one)) => seasons.all(((other_id, other)) => other_id == id or not other.overlaps(one))
+  )
+}
+
+// A longer log couldn't be added up.
+pub fn seasons_fit_in_a_year(before: State, after: State) -> Bool {
+  after.seasons.all_new_values(
+    before.seasons,
+    season => (season.first_day, season.last_day),
+    ((first, last)) => first <= last and time.days_between(first, last) < 366,
+  )
+}
+
+fn has_same_dates(was: Season?, season: Season) -> Bool {
+  was is some(it) and it.first_day == season.first_day and it.last_day == season.last_day
 }
 
 pub fn closed_seasons_are_final(before: State, after: State) -> Bool {
@@ -47,6 +69,15 @@ pub fn hires_come_from_managers(before: State, after: State, rank: Int) -> Bool 
       or inside(row).proposed == inside(was).proposed
     else => roles.is_manager(rank)
   })
+}
+
+pub fn hires_have_season_and_engine(before: State, after: State) -> Bool {
+  after.seasons.all_changes(before.seasons, (_, _, season) => season is not none)
+    and after.engines.all_changes(before.engines, (_, _, engine) => engine is not none)
+    and after.hires.all_changes(before.hires, (key, old_hire, _) => {
+      old_hire is not none
+        or (after.seasons.has(key.season_id) and after.engines.has(key.engine_id))
+    })
 }
 
 // A hire is removed only while it's recent and unused, and keeps its owner and its date.
@@ -120,15 +151,23 @@ fn is_within_maximum(db: State, key: HireKey) -> Bool {
   db.days_taken(key) <= inside(stored).terms.maximum_days
 }
 
+// This could be broken by a new entry, by removing a hire, or by changing a season's dates.
 pub fn entries_are_in_season(before: State, after: State) -> Bool {
-  new_entries_fit = after.days.all_changes(before.days, (key, _, _) => {
+  new_entries_fit = after.days.all_changes(before.days, (key, old_entry, _) => {
     (hire, date) = key
-    after.hires.has(hire) and after.seasons.get(hire.season_id)?.includes(date) == true
+    old_entry is not none
+      or (after.hires.has(hire) and after.seasons.get(hire.season_id)?.includes(date) == true)
   })
 
-  new_entries_fit and after.seasons.all_changes(before.seasons, (id, _, season) => {
-    after.logged_dates(id).all(date => season?.includes(date) == true)
-  })
+  new_entries_fit
+    and after.hires.all_changes(
+      before.hires,
+      (key, _, hire) => hire is not none or after.days.count_under(key) == 0,
+    )
+    and after.seasons.all_changes(before.seasons, (id, was, changed) => {
+      season = changed else return true
+      has_same_dates(was, season) or after.date_outside(id, season) is none
+    })
 }
 
 // ## Challenges

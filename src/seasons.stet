@@ -48,7 +48,7 @@ fn checked(db: State, id: Str, details: SeasonDetails) -> rows.Season {
   season = rows.Season { name, first_day, last_day }
   check_length(season)
   check_no_overlap(db, id, season)
-  if db.logged_dates(id).first_where(date => not season.includes(date)) is some(date) {
+  if db.date_outside(id, season) is some(date) {
     fail calls.invalid(
       "An engine's log has {wording.full_date(date)}, so the season has to include it."
     )
@@ -71,10 +71,7 @@ fn check_length(season: rows.Season) {
 
 // If seasons overlapped, an engine could be paid for the same day in each.
 fn check_no_overlap(db: State, id: Str, season: rows.Season) {
-  for (other_id, other) in db.seasons.all().to_list() {
-    if other_id != id and other.overlaps(season) {
-      period = wording.period(other.first_day, other.last_day)
-      fail calls.invalid("Those dates overlap {other.name}, which runs from {period}.")
-    }
-  }
+  other = db.overlapping_season(id, season) else return
+  period = wording.period(other.first_day, other.last_day)
+  fail calls.invalid("Those dates overlap {other.name}, which runs from {period}.")
 }

@@ -10,6 +10,7 @@ import ./rows {
   EntryIndexes, Hire, HireIndexes, HireKey, Season, UserName,
 }
 import ./rules
+import ./soundness
 
 pub type State {
   pub names: store.Table<Text, UserName> = store.Table(),  // by user id
@@ -42,9 +43,26 @@ pub fn State.booked_days(self, season_id: Str) -> Int {
   @days.count_by(it => it.booked_in_season, season_id)
 }
 
-// Every date that's in one of a season's logs.
-pub fn State.logged_dates(self, season_id: Str) -> List<Date> {
-  @days.all_with_key(it => it.season, season_id).keys().map(key => key.1)
+// Another season that would overlap the one that has this id, if it had these dates.
+pub fn State.overlapping_season(self, id: Str, dates: Season) -> Season? {
+  claim (result is none) == every other_id: Text {
+    if @seasons.row(other_id) is some(other) { other_id == id or not other.overlaps(dates) }
+  }
+
+  all = @seasons.all().to_list()
+  (_, found) = try all.first_where(((other_id, other)) => other_id != id and other.overlaps(dates))
+  found
+}
+
+// A day in one of a season's logs that these dates would leave out.
+pub fn State.date_outside(self, season_id: Str, dates: Season) -> Date? {
+  claim (result is none) == every key: DayKey {
+    if @days.row(key) is not none and key.0.season_id == season_id { dates.includes(key.1) }
+  }
+
+  keys = @days.all_with_key(it => it.season, season_id).keys()
+  (_, date) = try keys.first_where(key => not dates.includes(key.1))
+  date
 }
 
 pub const database = saved_state.Database<State>.new()
@@ -85,8 +103,6 @@ pub State is saved_state.Stored {
       roles.is_manager(tx.role) or (same_seasons and same_engines),
     )
     proved require kept_by_managers
-
-    tx.guard_rule("no two seasons share a day", rules.seasons_are_apart(before, after))
 
     kept_closed_seasons = tx.keeps_rule(
       "nothing in a closed season changes",
@@ -197,9 +213,38 @@ pub State is saved_state.Stored {
     )
     proved require kept_maximum
 
-    checks.guard_rule(
+    kept_apart =
+      checks.keeps_rule("no two seasons share a day", rules.seasons_are_apart(before, after))
+    proved require kept_apart
+
+    kept_references = checks.keeps_rule(
+      "every hire has its season and its engine, which are never removed",
+      rules.hires_have_season_and_engine(before, after),
+    )
+    proved require kept_references
+
+    kept_in_season = checks.keeps_rule(
       "every entry is in a hire's season",
       rules.entries_are_in_season(before, after),
     )
+    proved require kept_in_season
+
+    kept_short = checks.keeps_rule(
+      "a season runs for 1 to 366 days",
+      rules.seasons_fit_in_a_year(before, after),
+    )
+    proved require kept_short
+
+    // At a start, the proof below needs a test of all the seasons at once.
+    checks.guard_rule(
+      "no two seasons share a day",
+      before.seasons.size() > 0 or rules.has_no_overlaps(after),
+    )
+
+    // Those rules look only at what changed. This proves that they miss nothing.
+    spec has_passed = soundness.is_sound(before) and checks.have_passed()
+    proved require if has_passed { soundness.has_seasons_apart(after) }
+    proved require if has_passed { soundness.has_whole_hires(after) }
+    proved require if has_passed { soundness.has_entries_in_season(after) }
   }
 }

@@ -117,6 +117,45 @@ test "only a manager keeps the seasons, and no two share a day" {
     == "no two seasons share a day"
 }
 
+test "a season can't be stretched over another, or swallow one" {
+  var start = sample_state()
+  start.seasons.put("gala", season("07-01", "07-02"))
+  expect broken_rule(
+    :manager,
+    start: copy start,
+    db => db.seasons.put("spring", season("01-02", "06-30")),
+  ) is none
+  stretched = season("01-02", each("07-01", "08-31"))
+  expect broken_rule(:manager, start: start, db => db.seasons.put("spring", stretched))
+    == "no two seasons share a day"
+}
+
+test "a season runs for 1 to 366 days" {
+  (first_day, last_day) = (date_of("06-01"), Date { year: 2028, month: 5, day: 31 })
+  longest = Season { name: "A year", first_day, last_day }
+  expect broken_rule(:manager, db => db.seasons.put("next", longest)) is none
+  too_long = Season { ..longest, last_day: Date { year: 2028, month: 6, day: 1 } }
+  expect broken_rule(
+    :manager,
+    db => db.seasons.put("next", each(too_long, season("06-02", "06-01"))),
+  ) == "a season runs for 1 to 366 days"
+}
+
+test "every hire has its season and its engine, which are never removed" {
+  rule = "every hire has its season and its engine, which are never removed"
+  expect broken_rule(:manager, db => db.engines.remove(each("jenny", "bess"))) == rule
+  expect broken_rule(:manager, db => db.seasons.remove("spring")) == rule
+}
+
+test "a hire isn't removed from under its log" {
+  var start = sample_state()
+  start.hires.put(bess, hire("owner", "03-01"))
+  expect broken_rule(:manager, start: copy start, db => db.hires.remove(bess)) is none
+  start.days.put((bess, date_of("02-06")), Entry { status: :canceled, duty: "", note: "" })
+  expect broken_rule(:manager, start: start, db => db.hires.remove(bess))
+    == "every entry is in a hire's season"
+}
+
 test "only a manager keeps the engines" {
   engine = Engine { number: "1", name: "Jenny", livery: :blue, owner_id: "owner" }
   expect broken_rule(:manager, db => db.engines.put("jenny", engine)) is none

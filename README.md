@@ -35,7 +35,7 @@ Gathering a hire's log for those sums, adding up the fleet and drawing the figur
 
 Those say what can't happen. That the right things can happen is only tested.
 
-**Who can read terms.** A saved hire or challenge can be opened only by the rules, by the store's indexes, and by one function, which is proved to open it just for its owner or for staff. What a query then does with it is only tested.
+**Who can read terms.** A saved hire or challenge can be opened only by the rules, by the store's indexes, and by one function, which is proved to open it just for its owner or for staff. The log and its history are private fields of the State, so the compiler lets a query reach them only with a hire that was opened that way, or as one of the staff. What a query then does with it is only tested.
 
 ## What's only tested
 
@@ -47,7 +47,7 @@ Those say what can't happen. That the right things can happen is only tested.
 ## Finding your way
 
 - share/ has what both sides use. Start with pay.stet.
-- src/ is the server. rows.stet and state.stet have the data, rules.stet the rules, and access.stet who may see what. The other files export what the page calls.
+- src/ is the server. rows.stet and state.stet have the data, rules.stet the rules, logbook.stet the way to the log, and access.stet who may see what. The other files export what the page calls.
 - site/ is the page, which starts in site/src/app.stet.
 
 Every table is Stet's data_table, including the roster, and the dialogs, menus, tabs, toasts and icons are Stet's too. Two of its parts were left. Owners and engines are picked from a plain select and not a combobox, since a railway has few. There are no tooltips, since a key explains each mark and many people will be on a phone. Stet has no calendar or chart, so the months and the gauge are drawn here.

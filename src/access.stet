@@ -117,9 +117,7 @@ pub fn why_hire_stays(db: State, found: VisibleHire, today: Date) -> Text? {
     return "This hire is over a week old, so the railway is held to it."
   }
 
-  if db.history.count_under(found.key) > 0
-      or db.days.count_under(found.key) > 0
-      or db.days_taken(found.key) > 0 {
+  if db.has_log(found) {
     return "Days have been booked under this hire, so it has to stay."
   }
 

@@ -84,7 +84,7 @@ export mutation raise(
   }
 
   log.check_has_come(claimed, date, today(tx.now))
-  revision = db.revision((hire.key, date))
+  revision = db.revision(hire, date)
   challenge = rows.Challenge { logged: entry.status, revision, claimed, reason, raised_at: tx.now }
   db.challenges.insert((hire.key, date, tx.new_id()), Private(user.id, challenge))
 }
@@ -116,7 +116,7 @@ export mutation answer(
   hire = access.hire_to_change(db, user, id.hire)
   if is_upheld {
     challenge = end(edit db, tx, user, hire, id, :upheld, reply)
-    entry = db.days.get((hire.key, id.date)) else panic("a challenged entry can't be removed")
+    entry = db.entry(hire, id.date) else panic("a challenged entry can't be removed")
     log.write(edit db, edit tx, hire, id.date, rows.Entry {
       ..entry,
       status: challenge.claimed,

@@ -27,7 +27,7 @@ fn checklist(db: State, staff: Staff, now: Moment, season: Season) -> Checklist 
   Checklist {
     season,
     has_ended: season.details.last_day <= today(now),
-    booked_days: db.booked_days(season.id),
+    booked_days: db.booked_days(staff, season.id),
     open_challenges: db.open_challenges(season.id),
     hire_count: hires.size,
     total: hires.sum(hire => hire.due.total),
@@ -42,15 +42,15 @@ export mutation close(staff: Staff, edit db: State, edit tx: Tx, seen: Seen<Chec
   access.check_manager(staff)
   id = seen.value.season.id
   season = access.open_season(db, id)
-  check_can_close(db, id, season, today(tx.now))
+  check_can_close(db, staff, id, season, today(tx.now))
   seen.check_unchanged(checklist(db, staff, tx.now, seasons.shown(id, season)))
   db.seasons.put(id, rows.Season { ..season, closed_on: today(tx.now) })
 }
 
-fn check_can_close(db: State, id: Str, season: rows.Season, date: Date) {
+fn check_can_close(db: State, staff: Staff, id: Str, season: rows.Season, date: Date) {
   // The rules would hold if no season could ever close, so this says just when one can.
   claim succeeds
-    == (db.open_challenges(id) == 0 and db.booked_days(id) == 0 and season.last_day <= date)
+    == (db.open_challenges(id) == 0 and db.booked_days(staff, id) == 0 and season.last_day <= date)
 
   open = db.open_challenges(id)
   if open > 0 {
@@ -59,7 +59,7 @@ fn check_can_close(db: State, id: Str, season: rows.Season, date: Date) {
     )
   }
 
-  booked = db.booked_days(id)
+  booked = db.booked_days(staff, id)
   if booked > 0 {
     fail calls.invalid("{season.name} can't close with {wording.days(booked)} still to record.")
   }

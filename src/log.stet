@@ -29,19 +29,19 @@ pub type Standing = unchallenged | challenged | confirmed
 
 pub fn standing(db: State, hire: VisibleHire, date: Date) -> Standing {
   if db.is_challenged((hire.key, date)) { return :challenged }
-  this_entry = (hire.key, date, db.revision((hire.key, date)))
+  this_entry = (hire.key, date, db.revision(hire, date))
   if db.challenges.count_by(it => it.rejected, this_entry) > 0 { :confirmed } else { :unchallenged }
 }
 
 fn shown(db: State, hire: VisibleHire, date: Date, entry: Entry) -> Day {
   Entry { status, duty, note } = entry
-  revision = db.revision((hire.key, date))
+  revision = db.revision(hire, date)
   Day { hire: hire.id(), date, status, duty, note, revision, standing: standing(db, hire, date) }
 }
 
 // A hire's log, in order of date.
 pub fn days_of(db: State, hire: VisibleHire) -> List<Day> {
-  db.days.all().under(hire.key).map(row => shown(db, hire, row.key().1, row.value()))
+  db.entries(hire).map(((key, entry)) => shown(db, hire, key.1, entry))
 }
 
 // A line of a log's history. `status` is none if a booking was removed.
@@ -49,7 +49,7 @@ pub data Change { date: Date, status: Status?, note: Text, by: Text, at: Moment 
 
 // Every change to a hire's log, in the order that they were made.
 pub fn history_of(db: State, hire: VisibleHire) -> List<Change> {
-  saved = db.history.all().under(hire.key).to_list().sorted_by(((key, _)) => copy key.2)
+  saved = db.history_lines(hire).sorted_by(((key, _)) => copy key.2)
   saved.map(((key, change)) => Change {
     date: key.1,
     status: change.status,
@@ -62,8 +62,8 @@ pub fn history_of(db: State, hire: VisibleHire) -> List<Change> {
 // Returns the entry that someone is deciding on, unless it has changed since they saw it.
 pub fn entry_as_seen(db: State, hire: VisibleHire, seen: Seen<Day>) -> Entry {
   date = seen.value.date
-  entry = db.days.get((hire.key, date))
-    else fail calls.not_found("{wording.day(date)} is no longer in the log.")
+  entry =
+    db.entry(hire, date) else fail calls.not_found("{wording.day(date)} is no longer in the log.")
   seen.check_unchanged(shown(db, hire, date, entry))
   entry
 }
@@ -82,14 +82,11 @@ export mutation book(
   if dates.is_empty() { fail calls.invalid("Choose at least one day.") }
   check_room(db, hire, dates.size)
   for date in dates {
-    invariant db.days_taken(hire.key) <= hire.saved.terms.maximum_days
-    invariant has_only_booked(old db, db, hire.key)
-    invariant every key: rows.DayKey {
-      if is_new(old db, db, key) { season.includes(key.1) }
-    }
-
-    invariant has_a_line_for_each(old db, db)
-    invariant has_only_added_lines(old db, db, tx.user_id, tx.now)
+    invariant db.days_taken(hire) <= hire.saved.terms.maximum_days
+    invariant state.has_only_booked(old db, db, hire.key)
+    invariant state.has_only_added_dates_in(old db, db, season)
+    invariant state.has_a_line_for_each(old db, db)
+    invariant state.has_only_added_lines(old db, db, tx.user_id, tx.now)
 
     check_is_free(db, hire, season, date)
     write(edit db, edit tx, hire, date, Entry { status: :booked, duty, note: "" })
@@ -133,30 +130,16 @@ export mutation unbook(staff: Staff, edit db: State, edit tx: Tx, seen: Seen<Day
   }
 
   check_not_challenged(db, hire, date)
-  db.days.remove((hire.key, date))
-  add_to_history(edit db, edit tx, hire, date, none, "")
+  db.set_entry(edit tx, hire, date, none)
 }
 
 // Every entry is saved by this function, which keeps to the maximum and adds to the history.
 pub fn write(edit db: State, edit tx: Tx, hire: VisibleHire, date: Date, entry: Entry) {
-  if db.days.get((hire.key, date)) == entry { return }
+  if db.entry(hire, date) == entry { return }
   check_has_come(entry.status, date, today(tx.now))
   check_not_challenged(db, hire, date)
-  db.days.put((hire.key, date), entry)
+  db.set_entry(edit tx, hire, date, entry)
   check_room(db, hire, 0)
-  add_to_history(edit db, edit tx, hire, date, entry.status, entry.note)
-}
-
-fn add_to_history(
-  edit db: State,
-  edit tx: Tx,
-  hire: VisibleHire,
-  date: Date,
-  status: Status?,
-  note: Note,
-) {
-  change = rows.Change { status, note, by: tx.user_id, at: tx.now }
-  db.history.insert((hire.key, date, tx.new_id()), change)
 }
 
 pub fn check_has_come(status: Status, date: Date, date_today: Date) {
@@ -173,7 +156,7 @@ fn check_not_challenged(db: State, hire: VisibleHire, date: Date) {
 
 fn check_room(db: State, hire: VisibleHire, more_days: Size) {
   maximum = hire.saved.terms.maximum_days
-  wanted = db.days_taken(hire.key) + more_days
+  wanted = db.days_taken(hire) + more_days
   if wanted > maximum {
     fail calls.invalid(
       "That would make {wording.days(wanted)} booked or worked, and the maximum is {maximum}."
@@ -186,45 +169,7 @@ fn check_is_free(db: State, hire: VisibleHire, season: Season, date: Date) {
     fail calls.invalid("{wording.full_date(date)} is outside {season.name}.")
   }
 
-  if db.days.has((hire.key, date)) {
+  if db.entry(hire, date) is not none {
     fail calls.invalid("{wording.day(date)} is already in this engine's log.")
   }
-}
-
-// ## What the proof of the rules needs to know of `book`'s loop
-
-spec fn has_only_booked(before: State, after: State, hire: rows.HireKey) -> Bool {
-  every key: rows.DayKey {
-    identical(after.days.row(key), before.days.row(key))
-      or (key.0 == hire
-        and is_new(before, after, key)
-        and after.days.row(key) is some(entry)
-        and entry.status is :booked
-        and entry.note == ""
-        and not before.is_challenged(key))
-  }
-}
-
-spec fn has_a_line_for_each(before: State, after: State) -> Bool {
-  every key: rows.DayKey {
-    (had, has) = (before.history.count_in(:under(key)), after.history.count_in(:under(key)))
-    if is_new(before, after, key) { has > had } else { has >= had }
-  }
-}
-
-spec fn has_only_added_lines(before: State, after: State, user_id: Str, now: Moment) -> Bool {
-  every key: rows.DayRowKey {
-    identical(after.history.row(key), before.history.row(key))
-      or (before.history.row(key) is none
-        and is_new(before, after, (key.0, key.1))
-        and after.history.row(key) is some(line)
-        and line.status == some(:booked)
-        and line.note == ""
-        and line.by == user_id
-        and line.at == now)
-  }
-}
-
-spec fn is_new(before: State, after: State, key: rows.DayKey) -> Bool {
-  before.days.row(key) is none and after.days.row(key) is not none
 }

@@ -68,7 +68,7 @@ fn proposed_as_seen(db: State, hire: VisibleHire, seen: Seen<Proposal>) -> Terms
 }
 
 fn check_fits_log(db: State, hire: VisibleHire, terms: Terms) {
-  taken = db.days_taken(hire.key)
+  taken = db.days_taken(hire)
   if taken > terms.maximum_days {
     fail calls.invalid(
       "The log has {wording.days(taken)} booked or worked, so the maximum can't be {terms.maximum_days}."

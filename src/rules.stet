@@ -1,12 +1,6 @@
 // The tests behind the rules that state.stet lists. Each compares the State before a change with
 // the State after it.
-import time
-import server/private_rows { Private }
-import ./roles
-import ./rows { Challenge, HireKey, Season }
-import ./soundness
-import ./state { State }
-import ./today { today }
+part of state
 
 // A claim in main.stet lets only the rules reach this.
 fn inside<T>(stored: Private<T>) -> read T {
@@ -17,15 +11,15 @@ fn inside<T>(stored: Private<T>) -> read T {
 
 // ## Seasons
 
-pub fn seasons_are_apart(before: State, after: State) -> Bool {
+fn seasons_are_apart(before: State, after: State) -> Bool {
   after.seasons.all_changes(before.seasons, (id, was, changed) => {
     season = changed else return true
     has_same_dates(was, season) or after.overlapping_season(id, season) is none
   })
 }
 
-pub fn has_no_overlaps(db: State) -> Bool {
-  claim if result { soundness.has_seasons_apart(db) }
+fn has_no_overlaps(db: State) -> Bool {
+  claim if result { has_seasons_apart(db) }
 
   seasons = db.seasons.all().to_list()
   seasons.all(
@@ -34,7 +28,7 @@ pub fn has_no_overlaps(db: State) -> Bool {
 }
 
 // A longer log couldn't be added up.
-pub fn seasons_fit_in_a_year(before: State, after: State) -> Bool {
+fn seasons_fit_in_a_year(before: State, after: State) -> Bool {
   after.seasons.all_new_values(
     before.seasons,
     season => (season.first_day, season.last_day),
@@ -46,7 +40,7 @@ fn has_same_dates(was: Season?, season: Season) -> Bool {
   was is some(it) and it.first_day == season.first_day and it.last_day == season.last_day
 }
 
-pub fn closed_seasons_are_final(before: State, after: State) -> Bool {
+fn closed_seasons_are_final(before: State, after: State) -> Bool {
   after.seasons.all_old_rows(before.seasons, season => not season.is_closed())
     and after.hires.all_changes(before.hires, (key, _, _) => is_open(before, key))
     and after.days.all_changes(before.days, (key, _, _) => is_open(before, key.0))
@@ -60,7 +54,7 @@ fn is_open(db: State, hire: HireKey) -> Bool {
 
 // ## Hires
 
-pub fn hires_come_from_managers(before: State, after: State, rank: Int) -> Bool {
+fn hires_come_from_managers(before: State, after: State, rank: Int) -> Bool {
   after.hires.all_changes(before.hires, (key, old_row, new_row) => match (old_row, new_row) {
     (none, some(row)) =>
       roles.is_manager(rank) and after.engines.get(key.engine_id)?.owner_id == row.owner
@@ -71,7 +65,7 @@ pub fn hires_come_from_managers(before: State, after: State, rank: Int) -> Bool 
   })
 }
 
-pub fn hires_have_season_and_engine(before: State, after: State) -> Bool {
+fn hires_have_season_and_engine(before: State, after: State) -> Bool {
   after.seasons.all_changes(before.seasons, (_, _, season) => season is not none)
     and after.engines.all_changes(before.engines, (_, _, engine) => engine is not none)
     and after.hires.all_changes(before.hires, (key, old_hire, _) => {
@@ -81,7 +75,7 @@ pub fn hires_have_season_and_engine(before: State, after: State) -> Bool {
 }
 
 // A hire is removed only while it's recent and unused, and keeps its owner and its date.
-pub fn hires_are_honored(before: State, after: State, now: Moment) -> Bool {
+fn hires_are_honored(before: State, after: State, now: Moment) -> Bool {
   after.hires.all_changes(before.hires, (key, old_row, new_row) => {
     was = old_row else return true
     row = new_row
@@ -90,7 +84,7 @@ pub fn hires_are_honored(before: State, after: State, now: Moment) -> Bool {
   })
 }
 
-pub fn terms_change_by_agreement(before: State, after: State, user_id: Str) -> Bool {
+fn terms_change_by_agreement(before: State, after: State, user_id: Str) -> Bool {
   after.hires.all_changes(before.hires, (_, old_row, new_row) => {
     (some(was), some(row)) = (old_row, new_row) else return true
     terms = inside(row).terms
@@ -100,7 +94,7 @@ pub fn terms_change_by_agreement(before: State, after: State, user_id: Str) -> B
 
 // ## The log
 
-pub fn log_follows_the_calendar(before: State, after: State, now: Moment) -> Bool {
+fn log_follows_the_calendar(before: State, after: State, now: Moment) -> Bool {
   after.days.all_changes(before.days, (key, _, new_entry) => match new_entry {
     some(entry) => entry.status is not :worked or key.1 <= today(now)
     none => key.1 > today(now)
@@ -108,14 +102,14 @@ pub fn log_follows_the_calendar(before: State, after: State, now: Moment) -> Boo
 }
 
 // Otherwise a fault could lower the guarantee on a day that the railway never asked for.
-pub fn entries_begin_as_bookings(before: State, after: State) -> Bool {
+fn entries_begin_as_bookings(before: State, after: State) -> Bool {
   after.days.all_changes(
     before.days,
     (_, old_entry, new_entry) => old_entry is not none or new_entry?.status == some(:booked),
   )
 }
 
-pub fn history_is_complete(before: State, after: State, user_id: Str) -> Bool {
+fn history_is_complete(before: State, after: State, user_id: Str) -> Bool {
   after.history.all_new_values(before.history, change => change.by, by => by == user_id)
     and after.days.all_changes(before.days, (key, _, _) => {
       after.history.count_under(key) > before.history.count_under(key)
@@ -123,7 +117,7 @@ pub fn history_is_complete(before: State, after: State, user_id: Str) -> Bool {
 }
 
 // A line with no change behind it would also let a rejected challenge be repeated.
-pub fn history_is_true(before: State, after: State, now: Moment) -> Bool {
+fn history_is_true(before: State, after: State, now: Moment) -> Bool {
   after.history.all_changes(before.history, (key, _, new_line) => {
     line = new_line else return true
     entry = after.days.get((key.0, key.1))
@@ -135,7 +129,7 @@ pub fn history_is_true(before: State, after: State, now: Moment) -> Bool {
 }
 
 // A maximum could be broken by a change to the log, or by one to the terms.
-pub fn maximums_are_respected(before: State, after: State) -> Bool {
+fn maximums_are_respected(before: State, after: State) -> Bool {
   after.days.all_changes(
     before.days,
     (key, _, entry) => entry is none or is_within_maximum(after, key.0),
@@ -147,12 +141,13 @@ pub fn maximums_are_respected(before: State, after: State) -> Bool {
 }
 
 fn is_within_maximum(db: State, key: HireKey) -> Bool {
-  stored = db.hires.get(key) else return db.days_taken(key) == 0
-  db.days_taken(key) <= inside(stored).terms.maximum_days
+  taken = db.days.count_by(it => it.taken, key)
+  stored = db.hires.get(key) else return taken == 0
+  taken <= inside(stored).terms.maximum_days
 }
 
 // This could be broken by a new entry, by removing a hire, or by changing a season's dates.
-pub fn entries_are_in_season(before: State, after: State) -> Bool {
+fn entries_are_in_season(before: State, after: State) -> Bool {
   new_entries_fit = after.days.all_changes(before.days, (key, old_entry, _) => {
     (hire, date) = key
     old_entry is not none
@@ -166,13 +161,13 @@ pub fn entries_are_in_season(before: State, after: State) -> Bool {
     )
     and after.seasons.all_changes(before.seasons, (id, was, changed) => {
       season = changed else return true
-      has_same_dates(was, season) or after.date_outside(id, season) is none
+      has_same_dates(was, season) or after.first_date_outside(id, season) is none
     })
 }
 
 // ## Challenges
 
-pub fn challenges_take_their_course(before: State, after: State, user_id: Str, rank: Int) -> Bool {
+fn challenges_take_their_course(before: State, after: State, user_id: Str, rank: Int) -> Bool {
   after.challenges.all_changes(before.challenges, (key, old_row, new_row) => {
     row = new_row else return false
     challenge = inside(row)
@@ -189,7 +184,7 @@ pub fn challenges_take_their_course(before: State, after: State, user_id: Str, r
   })
 }
 
-pub fn challenged_entries_wait(before: State, after: State) -> Bool {
+fn challenged_entries_wait(before: State, after: State) -> Bool {
   after.days.all_changes(before.days, (key, _, _) => not after.is_challenged(key))
     and after.challenges.all_changes(before.challenges, (key, _, new_row) => {
       row = new_row else return true

@@ -26,7 +26,7 @@ pub fn newest_first(db: State) -> List<Season> {
 export mutation add(staff: Staff, edit db: State, edit tx: Tx, details: SeasonDetails) -> Text {
   access.check_manager(staff)
   id = tx.new_id()
-  db.seasons.insert(id, checked(db, id, details))
+  db.seasons.insert(id, checked(db, staff, id, details))
   id
 }
 
@@ -38,17 +38,17 @@ export mutation update(
 ) -> SeasonDetails {
   access.check_manager(staff)
   details = change.over(details_of(access.open_season(db, id)))
-  db.seasons.put(id, checked(db, id, details))
+  db.seasons.put(id, checked(db, staff, id, details))
   details
 }
 
 // Returns the row to save, if these details suit the season that has this id.
-fn checked(db: State, id: Str, details: SeasonDetails) -> rows.Season {
+fn checked(db: State, staff: Staff, id: Str, details: SeasonDetails) -> rows.Season {
   SeasonDetails { name, first_day, last_day } = details
   season = rows.Season { name, first_day, last_day }
   check_length(season)
   check_no_overlap(db, id, season)
-  if db.date_outside(id, season) is some(date) {
+  if db.date_outside(staff, id, season) is some(date) {
     fail calls.invalid(
       "An engine's log has {wording.full_date(date)}, so the season has to include it."
     )

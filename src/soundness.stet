@@ -1,8 +1,6 @@
 // What's true of all the saved rows, and what follows from it. None of this runs.
 // `State.invariants` proves that every change, and every start, leaves the rows sound.
-import time { Date }
-import ./rows { DayKey, HireKey, Season }
-import ./state { State }
+part of state
 
 pub spec fn is_sound(db: State) -> Bool {
   has_seasons_apart(db) and has_whole_hires(db) and has_entries_in_season(db)
@@ -13,7 +11,7 @@ spec fn runs_on(db: State, season_id: Str, date: Date) -> Bool {
   db.seasons.row(season_id) is some(season) and season.first_day <= date and date <= season.last_day
 }
 
-pub spec fn has_seasons_apart(db: State) -> Bool {
+spec fn has_seasons_apart(db: State) -> Bool {
   every one_id: Text {
     every other_id: Text {
       if one_id != other_id
@@ -25,7 +23,7 @@ pub spec fn has_seasons_apart(db: State) -> Bool {
   }
 }
 
-pub spec fn has_whole_hires(db: State) -> Bool {
+spec fn has_whole_hires(db: State) -> Bool {
   every key: HireKey {
     if db.hires.row(key) is not none {
       db.seasons.row(key.season_id) is not none and db.engines.row(key.engine_id) is not none
@@ -33,7 +31,7 @@ pub spec fn has_whole_hires(db: State) -> Bool {
   }
 }
 
-pub spec fn has_entries_in_season(db: State) -> Bool {
+spec fn has_entries_in_season(db: State) -> Bool {
   every key: DayKey {
     if db.days.row(key) is not none {
       db.hires.row(key.0) is not none and runs_on(db, key.0.season_id, key.1)

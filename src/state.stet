@@ -1,35 +1,36 @@
 // What the server saves, and the rules that every change has to follow.
+part logbook, rules, soundness
+
 import time { Date }
+import server/backend { Staff, Tx }
 import server/members
 import server/private_rows { Private }
 import server/saved_state
 import server/store
+import ./access { VisibleHire }
 import ./roles { Role }
 import ./rows {
   Challenge, ChallengeIndexes, Change, DayKey, DayRowKey, Engine, EngineIndexes, Entry,
   EntryIndexes, Hire, HireIndexes, HireKey, Season, UserName,
 }
-import ./rules
-import ./soundness
+import ./today { today }
 
 pub type State {
   pub names: store.Table<Text, UserName> = store.Table(),  // by user id
   pub seasons: store.Table<Text, Season> = store.Table(),
   pub engines: store.Table<Text, Engine, store.InMemory, EngineIndexes> = store.Table(),
   pub hires: store.Table<HireKey, Private<Hire>, store.InMemory, HireIndexes> = store.Table(),
-  pub days: store.Table<DayKey, Entry, store.InMemory, EntryIndexes> = store.Table(),
-  pub history: store.Table<DayRowKey, Change> = store.Table(),
+
+  // These two are private. Other modules reach them through logbook.stet, which asks who is
+  // looking.
+  days: store.Table<DayKey, Entry, store.InMemory, EntryIndexes> = store.Table(),
+  history: store.Table<DayRowKey, Change> = store.Table(),
+
   pub challenges: store.Table<DayRowKey, Private<Challenge>, store.InMemory, ChallengeIndexes> =
     store.Table(),
 }
 
 pub State is store.Tables
-
-// How many of a hire's days are booked or worked.
-pub fn State.days_taken(self, hire: HireKey) -> Int { @days.count_by(it => it.taken, hire) }
-
-// How many times an entry has been written.
-pub fn State.revision(self, day: DayKey) -> Int { @history.count_under(day) }
 
 pub fn State.is_challenged(self, day: DayKey) -> Bool {
   @challenges.count_by(it => it.open_on_day, day) > 0
@@ -37,10 +38,6 @@ pub fn State.is_challenged(self, day: DayKey) -> Bool {
 
 pub fn State.open_challenges(self, season_id: Str) -> Int {
   @challenges.count_by(it => it.open_in_season, season_id)
-}
-
-pub fn State.booked_days(self, season_id: Str) -> Int {
-  @days.count_by(it => it.booked_in_season, season_id)
 }
 
 // Another season that would overlap the one that has this id, if it had these dates.
@@ -52,17 +49,6 @@ pub fn State.overlapping_season(self, id: Str, dates: Season) -> Season? {
   all = @seasons.all().to_list()
   (_, found) = try all.first_where(((other_id, other)) => other_id != id and other.overlaps(dates))
   found
-}
-
-// A day in one of a season's logs that these dates would leave out.
-pub fn State.date_outside(self, season_id: Str, dates: Season) -> Date? {
-  claim (result is none) == every key: DayKey {
-    if @days.row(key) is not none and key.0.season_id == season_id { dates.includes(key.1) }
-  }
-
-  keys = @days.all_with_key(it => it.season, season_id).keys()
-  (_, date) = try keys.first_where(key => not dates.includes(key.1))
-  date
 }
 
 pub const database = saved_state.Database<State>.new()
@@ -104,10 +90,8 @@ pub State is saved_state.Stored {
     )
     proved require kept_by_managers
 
-    kept_closed_seasons = tx.keeps_rule(
-      "nothing in a closed season changes",
-      rules.closed_seasons_are_final(before, after),
-    )
+    kept_closed_seasons =
+      tx.keeps_rule("nothing in a closed season changes", closed_seasons_are_final(before, after))
     proved require kept_closed_seasons
 
     owned_by_owners = engines.all_new_values(
@@ -121,17 +105,17 @@ pub State is saved_state.Stored {
 
     kept_hired_by_managers = tx.keeps_rule(
       "only a manager hires an engine, from its owner, or proposes terms",
-      rules.hires_come_from_managers(before, after, tx.role),
+      hires_come_from_managers(before, after, tx.role),
     )
     proved require kept_hired_by_managers
 
     kept_hires =
-      tx.keeps_rule("the railway is held to a hire", rules.hires_are_honored(before, after, tx.now))
+      tx.keeps_rule("the railway is held to a hire", hires_are_honored(before, after, tx.now))
     proved require kept_hires
 
     kept_terms = tx.keeps_rule(
       "terms change only when the owner accepts a proposal",
-      rules.terms_change_by_agreement(before, after, tx.user_id),
+      terms_change_by_agreement(before, after, tx.user_id),
     )
     proved require kept_terms
 
@@ -145,28 +129,26 @@ pub State is saved_state.Stored {
     )
     proved require kept_by_staff
 
-    kept_booking_first = tx.keeps_rule(
-      "every entry begins as a booking",
-      rules.entries_begin_as_bookings(before, after),
-    )
+    kept_booking_first =
+      tx.keeps_rule("every entry begins as a booking", entries_begin_as_bookings(before, after))
     proved require kept_booking_first
 
     kept_calendar = tx.keeps_rule(
       "a day isn't worked before it comes, or removed afterward",
-      rules.log_follows_the_calendar(before, after, tx.now),
+      log_follows_the_calendar(before, after, tx.now),
     )
     proved require kept_calendar
 
     kept_history = tx.keeps_rule(
       "every change to the log is kept, with who made it",
-      rules.history_is_complete(before, after, tx.user_id)
+      history_is_complete(before, after, tx.user_id)
         and history.all_old_rows(before.history, _ => false),
     )
     proved require kept_history
 
     kept_true_history = tx.keeps_rule(
       "a line of history says just what became of its entry, and when",
-      rules.history_is_true(before, after, tx.now),
+      history_is_true(before, after, tx.now),
     )
     proved require kept_true_history
 
@@ -174,13 +156,13 @@ pub State is saved_state.Stored {
 
     kept_challenges = tx.keeps_rule(
       "an owner raises or withdraws a challenge, staff answer it, and that's final",
-      rules.challenges_take_their_course(before, after, tx.user_id, tx.role),
+      challenges_take_their_course(before, after, tx.user_id, tx.role),
     )
     proved require kept_challenges
 
     kept_challenged_entries = tx.keeps_rule(
       "a challenged entry changes just when the challenge is upheld",
-      rules.challenged_entries_wait(before, after),
+      challenged_entries_wait(before, after),
     )
     proved require kept_challenged_entries
 
@@ -199,7 +181,8 @@ pub State is saved_state.Stored {
       "a season can't close with a day still to record",
       seasons.all_changes(
         before.seasons,
-        (id, _, season) => season?.closed_on is none or after.booked_days(id) == 0,
+        (id, _, season) => season?.closed_on is none
+          or days.count_by(it => it.booked_in_season, id) == 0,
       ),
     )
     proved require kept_no_booked_day
@@ -209,42 +192,37 @@ pub State is saved_state.Stored {
   fn invariants(before: State, after: State, edit checks: saved_state.Checks) {
     kept_maximum = checks.keeps_rule(
       "booked and worked days never exceed the maximum",
-      rules.maximums_are_respected(before, after),
+      maximums_are_respected(before, after),
     )
     proved require kept_maximum
 
-    kept_apart =
-      checks.keeps_rule("no two seasons share a day", rules.seasons_are_apart(before, after))
+    kept_apart = checks.keeps_rule("no two seasons share a day", seasons_are_apart(before, after))
     proved require kept_apart
 
     kept_references = checks.keeps_rule(
       "every hire has its season and its engine, which are never removed",
-      rules.hires_have_season_and_engine(before, after),
+      hires_have_season_and_engine(before, after),
     )
     proved require kept_references
 
-    kept_in_season = checks.keeps_rule(
-      "every entry is in a hire's season",
-      rules.entries_are_in_season(before, after),
-    )
+    kept_in_season =
+      checks.keeps_rule("every entry is in a hire's season", entries_are_in_season(before, after))
     proved require kept_in_season
 
-    kept_short = checks.keeps_rule(
-      "a season runs for 1 to 366 days",
-      rules.seasons_fit_in_a_year(before, after),
-    )
+    kept_short =
+      checks.keeps_rule("a season runs for 1 to 366 days", seasons_fit_in_a_year(before, after))
     proved require kept_short
 
     // At a start, the proof below needs a test of all the seasons at once.
     checks.guard_rule(
       "no two seasons share a day",
-      before.seasons.size() > 0 or rules.has_no_overlaps(after),
+      before.seasons.size() > 0 or has_no_overlaps(after),
     )
 
     // Those rules look only at what changed. This proves that they miss nothing.
-    spec has_passed = soundness.is_sound(before) and checks.have_passed()
-    proved require if has_passed { soundness.has_seasons_apart(after) }
-    proved require if has_passed { soundness.has_whole_hires(after) }
-    proved require if has_passed { soundness.has_entries_in_season(after) }
+    spec has_passed = is_sound(before) and checks.have_passed()
+    proved require if has_passed { has_seasons_apart(after) }
+    proved require if has_passed { has_whole_hires(after) }
+    proved require if has_passed { has_entries_in_season(after) }
   }
 }

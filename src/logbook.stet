@@ -1,0 +1,106 @@
+// The only way for another module to reach the log or its history. Each of these takes a hire that
+// the caller may see, or else one of the staff, so not even a key or a count gets out any other
+// way.
+part of state
+
+// ## One hire's log
+
+pub fn State.entry(self, hire: VisibleHire, date: Date) -> Entry? { @days.get((hire.key, date)) }
+
+// These are in order of date.
+pub fn State.entries(self, hire: VisibleHire) -> List<(DayKey, Entry)> {
+  @days.all().under(hire.key).to_list()
+}
+
+pub fn State.history_lines(self, hire: VisibleHire) -> List<(DayRowKey, Change)> {
+  @history.all().under(hire.key).to_list()
+}
+
+// Whether a day has ever been booked.
+pub fn State.has_log(self, hire: VisibleHire) -> Bool {
+  @history.count_under(hire.key) > 0 or @days.count_under(hire.key) > 0 or @days_taken(hire) > 0
+}
+
+// How many of a hire's days are booked or worked.
+pub fn State.days_taken(self, hire: VisibleHire) -> Int { @days.count_by(it => it.taken, hire.key) }
+
+// How many times an entry has been written.
+pub fn State.revision(self, hire: VisibleHire, date: Date) -> Int {
+  @history.count_under((hire.key, date))
+}
+
+// Saves an entry or removes it, and adds that to the history. `log.write` makes the checks.
+pub fn State.set_entry(edit self, edit tx: Tx, hire: VisibleHire, date: Date, entry: Entry?) {
+  match entry {
+    some(new_entry) => @days.put((hire.key, date), new_entry)
+    none => @days.remove((hire.key, date))
+  }
+
+  line = Change { status: entry?.status, note: entry?.note else "", by: tx.user_id, at: tx.now }
+  @history.insert((hire.key, date, tx.new_id()), line)
+}
+
+// ## All of a season's logs
+
+pub fn State.booked_days(self, _: Staff, season_id: Str) -> Int {
+  @days.count_by(it => it.booked_in_season, season_id)
+}
+
+// A day in one of a season's logs that these dates would leave out.
+pub fn State.date_outside(self, _: Staff, season_id: Str, dates: Season) -> Date? {
+  @first_date_outside(season_id, dates)
+}
+
+fn State.first_date_outside(self, season_id: Str, dates: Season) -> Date? {
+  claim (result is none) == every key: DayKey {
+    if @days.row(key) is not none and key.0.season_id == season_id { dates.includes(key.1) }
+  }
+
+  keys = @days.all_with_key(it => it.season, season_id).keys()
+  (_, date) = try keys.first_where(key => not dates.includes(key.1))
+  date
+}
+
+// ## What the proof of the rules needs to know of `log.book`'s loop
+
+pub spec fn has_only_booked(before: State, after: State, hire: HireKey) -> Bool {
+  every key: DayKey {
+    identical(after.days.row(key), before.days.row(key))
+      or (key.0 == hire
+        and is_new(before, after, key)
+        and after.days.row(key) is some(entry)
+        and entry.status is :booked
+        and entry.note == ""
+        and not before.is_challenged(key))
+  }
+}
+
+pub spec fn has_only_added_dates_in(before: State, after: State, season: Season) -> Bool {
+  every key: DayKey {
+    if is_new(before, after, key) { season.includes(key.1) }
+  }
+}
+
+pub spec fn has_a_line_for_each(before: State, after: State) -> Bool {
+  every key: DayKey {
+    (had, has) = (before.history.count_in(:under(key)), after.history.count_in(:under(key)))
+    if is_new(before, after, key) { has > had } else { has >= had }
+  }
+}
+
+pub spec fn has_only_added_lines(before: State, after: State, user_id: Str, now: Moment) -> Bool {
+  every key: DayRowKey {
+    identical(after.history.row(key), before.history.row(key))
+      or (before.history.row(key) is none
+        and is_new(before, after, (key.0, key.1))
+        and after.history.row(key) is some(line)
+        and line.status == some(:booked)
+        and line.note == ""
+        and line.by == user_id
+        and line.at == now)
+  }
+}
+
+spec fn is_new(before: State, after: State, key: DayKey) -> Bool {
+  before.days.row(key) is none and after.days.row(key) is not none
+}

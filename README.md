@@ -21,7 +21,11 @@ Anyone can join, and sees nothing until an engine is hired from them. To allow o
 - A fault lowers the guarantee by one, down to zero. A cancellation changes nothing that's due, and a worked day never lowers it.
 - The days that are paid for but unused are the guaranteed ones that are neither worked nor booked.
 
-Gathering a hire's log for those sums, adding up the fleet and drawing the figures are only tested.
+**That the server sends those sums for the right rows** (src/owed.stet):
+- On a hire's page, the first screen and the roster, each hire's days, tally and pay come from all of its own saved log and from its agreed terms, never from a proposal. A season's list has each hire that the user may see, just once.
+- A season's total is the sum of what's due on all of its hires, and it closes only if that's the total that the manager saw.
+
+That's of the replies that are sent, and doesn't say that one always is. The page's own sums for the fleet, and drawing the figures, are only tested.
 
 **That no mutation can break these rules** (src/state.stet). Each is checked on every change as well:
 - An engine's booked and worked days never exceed its maximum.

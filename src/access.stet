@@ -5,6 +5,7 @@ import time { Date }
 import server/backend { Staff, User }
 import server/private_rows { Private }
 import ../share/hire_id { HireId }
+import ./owed
 import ./roles { Role }
 import ./rows { Challenge, DayRowKey, Engine, Hire, HireKey, Season }
 import ./state { State }
@@ -57,6 +58,9 @@ pub fn VisibleHire.id(self) -> HireId {
 }
 
 fn visible_hire(db: State, user: User, key: HireKey) -> VisibleHire? {
+  claim (result is not none) == may_see(db, user, key)
+  claim if result is some(found) { found.key == key and owed.is_as_saved(db, found) }
+
   stored = try db.hires.get(key)
   VisibleHire { key, owner_id: stored.owner, saved: try read_private(user, stored) }
 }
@@ -86,8 +90,32 @@ pub fn hire_to_negotiate(db: State, user: User, id: HireId) -> VisibleHire {
 }
 
 pub fn hires_in(db: State, user: User, season_id: Str) -> List<VisibleHire> {
+  claim every found in result { owed.is_as_saved(db, found) }
+  claim result.map(found => found.key) == visible_keys(db, user, season_id)
+
+  claim result.map(found => found.key)
+    == owed.hire_keys(db, season_id).filter(key => may_see(db, user, key))
+
+  hire_keys(db, season_id).filter_map(key => visible_hire(db, user, key))
+}
+
+pub spec fn visible_keys(db: State, user: User, season_id: Str) -> List<HireKey> {
+  owed.hire_keys(db, season_id).filter(key => may_see(db, user, key))
+}
+
+spec fn may_see(db: State, user: User, key: HireKey) -> Bool {
+  db.hires.row(key) is some(stored) and (stored.owner == user.id or user.role >= Role.clerk.rank())
+}
+
+fn hire_keys(db: State, season_id: Str) -> List<HireKey> {
+  claim result == owed.hire_keys(db, season_id)
+
   keys = db.hires.all_with_key(it => it.season, season_id).keys()
-  keys.filter_map(key => visible_hire(db, user, key))
+  prove every i in 1..keys.size { keys[i - 1] < keys[i] }
+  prove every key in keys { owed.hire_keys(db, season_id).has(key) }
+  prove every key in owed.hire_keys(db, season_id) { keys.has(key) }
+  proof same_members_sorted(keys, owed.hire_keys(db, season_id), (a, b) => a < b)
+  keys
 }
 
 pub fn all_hires(db: State, user: User) -> List<VisibleHire> {

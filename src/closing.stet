@@ -6,6 +6,8 @@ import ../share/pay { Pounds }
 import ../share/wording
 import ./access
 import ./overview
+import ./owed
+import ./roles
 import ./rows
 import ./seasons { Season }
 import ./state { State }
@@ -23,6 +25,9 @@ pub data Checklist {
 }
 
 fn checklist(db: State, staff: Staff, now: Moment, season: Season) -> Checklist {
+  claim result.season == season
+  claim if roles.is_staff(staff.role) { result.total.units == owed.pence_for_season(db, season.id) }
+
   hires = overview.summaries_in(db, User.of_staff(staff), season.id)
   Checklist {
     season,
@@ -35,10 +40,18 @@ fn checklist(db: State, staff: Staff, now: Moment, season: Season) -> Checklist 
 }
 
 export query checklists(staff: Staff, db: State, now: Now) -> List<Checklist> {
+  claim if succeeds and roles.is_staff(staff.role) {
+    every it in result { it.total.units == owed.pence_for_season(db, it.season.id) }
+  }
+
   seasons.newest_first(db).map(season => checklist(db, staff, now, season))
 }
 
 export mutation close(staff: Staff, edit db: State, edit tx: Tx, seen: Seen<Checklist>) {
+  claim if succeeds {
+    seen.value.total.units == owed.pence_for_season(db, seen.value.season.id)
+  }
+
   access.check_manager(staff)
   id = seen.value.season.id
   season = access.open_season(db, id)

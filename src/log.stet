@@ -8,6 +8,7 @@ import ../share/wording
 import ./access { VisibleHire }
 import ./account
 import ./notices
+import ./owed
 import ./rows { Entry, Note, Season }
 import ./state { State }
 import ./today { today }
@@ -41,6 +42,9 @@ fn shown(db: State, hire: VisibleHire, date: Date, entry: Entry) -> Day {
 
 // A hire's log, in order of date.
 pub fn days_of(db: State, hire: VisibleHire) -> List<Day> {
+  claim result.map(day => day.date) == db.saved_log(hire.key).map(((key, _)) => key.1)
+  claim result.map(day => day.status) == owed.statuses(db, hire.key)
+
   db.entries(hire).map(((key, entry)) => shown(db, hire, key.1, entry))
 }
 

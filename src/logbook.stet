@@ -9,7 +9,16 @@ pub fn State.entry(self, hire: VisibleHire, date: Date) -> Entry? { @days.get((h
 
 // These are in order of date.
 pub fn State.entries(self, hire: VisibleHire) -> List<(DayKey, Entry)> {
-  @days.all().under(hire.key).to_list()
+  claim result == @saved_log(hire.key)
+
+  found = @days.all().under(hire.key).to_list()
+  proof same_members_sorted(found, @saved_log(hire.key), (a, b) => a.0 < b.0)
+  found
+}
+
+// What proofs mean by a hire's log: all of the saved entries that have its key.
+pub spec fn State.saved_log(self, hire: HireKey) -> List<(DayKey, Entry)> {
+  @days.entries().filter(((key, _)) => key.0 == hire)
 }
 
 pub fn State.history_lines(self, hire: VisibleHire) -> List<(DayRowKey, Change)> {

@@ -8,6 +8,7 @@ import ./account
 import ./challenges { Challenge }
 import ./engines { Nameplate }
 import ./log { Change, Day }
+import ./owed
 import ./proposals { EarlierTerms, Proposal }
 import ./seasons { Season }
 import ./state { State }
@@ -27,8 +28,15 @@ pub data HireSummary {
 }
 
 fn summarize(db: State, hire: VisibleHire) -> HireSummary {
+  proved require owed.is_as_saved(db, hire)
+  claim result.id == hire.id() and owed.is_true(db, result)
+
   (terms, days) = (hire.saved.terms, log.days_of(db, hire))
   tally = pay.tally(days.map(day => day.status))
+  prove tally.booked == owed.days_logged(db, hire.key, :booked)
+  prove tally.worked == owed.days_logged(db, hire.key, :worked)
+  prove tally.canceled == owed.days_logged(db, hire.key, :canceled)
+  prove tally.faults == owed.days_logged(db, hire.key, :fault)
   HireSummary {
     id: hire.id(),
     plate: engines.plate_of(access.engine_of(db, hire)),
@@ -47,16 +55,22 @@ fn summarize(db: State, hire: VisibleHire) -> HireSummary {
 pub data Overview { today: Date, seasons: List<Season>, season: Season?, hires: List<HireSummary> }
 
 export query season(user: User, db: State, now: Now, season_id: Text?) -> Overview {
+  claim if succeeds { owed.is_whole_and_true(db, user, result) }
+
   overview_for(db, user, now, season_id)
 }
 
 // The same, for a screen that's only for staff.
 export query roster(staff: Staff, db: State, now: Now, season_id: Text?) -> Overview {
+  claim if succeeds { owed.is_whole_and_true(db, User.of_staff(staff), result) }
+
   overview_for(db, User.of_staff(staff), now, season_id)
 }
 
 // Gives the current season if `season_id` isn't one that the user may see.
 fn overview_for(db: State, user: User, now: Moment, season_id: Text?) -> Overview {
+  claim owed.is_whole_and_true(db, user, result)
+
   visible = seasons.newest_first(db).filter(it => access.may_see_season(db, user, it.id))
   chosen = visible.first_where(it => it.id == season_id) else current(visible, today(now))
   hires = chosen.map(it => summaries_in(db, user, it.id)) else []
@@ -64,7 +78,18 @@ fn overview_for(db: State, user: User, now: Moment, season_id: Text?) -> Overvie
 }
 
 pub fn summaries_in(db: State, user: User, season_id: Str) -> List<HireSummary> {
+  spec keys = access.visible_keys(db, user, season_id)
+  claim every summary in result { owed.is_true(db, summary) }
+  claim is_permutation(result.map(summary => owed.key_of(summary)), keys)
+  claim result.sum(summary => summary.due.total.units)
+    == keys.sum(key => owed.pence_for_hire(db, key))
+
   summaries = access.hires_in(db, user, season_id).map(it => summarize(db, it))
+  prove summaries.map(summary => owed.key_of(summary)) == keys
+  prove summaries.map(summary => summary.due.total.units)
+    == keys.map(key => owed.pence_for_hire(db, key))
+  prove summaries.sum(summary => summary.due.total.units)
+    == keys.sum(key => owed.pence_for_hire(db, key))
   summaries.sorted_by(summary => summary.plate.name.lower_ascii())
 }
 
@@ -84,6 +109,8 @@ pub data HirePage {
 }
 
 export query hire(user: User, db: State, now: Now, id: HireId) -> HirePage {
+  claim if succeeds { result.hire.id == id and owed.is_true(db, result.hire) }
+
   found = access.hire(db, user, id)
   HirePage {
     today: today(now),

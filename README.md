@@ -39,7 +39,9 @@ That's of the replies that are sent, and doesn't say that one always is. The pag
 
 Those say what can't happen. That the right things can happen is only tested.
 
-**Who can read terms.** A saved hire or challenge can be opened only by the rules, by the store's indexes, and by one function, which is proved to open it just for its owner or for staff. The log and its history are private fields of the State, so the compiler lets a query reach them only with a hire that was opened that way, or as one of the staff. What a query then does with it is only tested.
+**That an owner sees only their own hires** (src/privacy.stet). Adding, changing or removing someone else's hire, with its terms, proposal, log, history or challenges, makes no difference to an owner's reply or refusal. That's proved of the four queries and four mutations about hires that an owner may call. It trusts sign-in to say who is calling, and says nothing of timing, panics or mail, or of the ids that new challenges are given.
+
+An export that's added later needs its own proof. Even without one, the compiler lets it open a hire or a challenge only by one function, which is proved to do so just for the owner or for staff, and reach a log or its history only with a hire that was opened that way, or as one of the staff. It could still count hires and challenges.
 
 ## What's only tested
 

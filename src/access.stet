@@ -57,7 +57,7 @@ pub fn VisibleHire.id(self) -> HireId {
   HireId { season_id: @key.season_id, engine_id: @key.engine_id }
 }
 
-fn visible_hire(db: State, user: User, key: HireKey) -> VisibleHire? {
+pub fn visible_hire(db: State, user: User, key: HireKey) -> VisibleHire? {
   claim (result is not none) == may_see(db, user, key)
   claim if result is some(found) { found.key == key and owed.is_as_saved(db, found) }
 
@@ -103,7 +103,15 @@ pub spec fn visible_keys(db: State, user: User, season_id: Str) -> List<HireKey>
   owed.hire_keys(db, season_id).filter(key => may_see(db, user, key))
 }
 
-spec fn may_see(db: State, user: User, key: HireKey) -> Bool {
+pub spec fn all_visible_keys(db: State, user: User) -> List<HireKey> {
+  db.hires.entries().map(((key, _)) => key).filter(key => may_see(db, user, key))
+}
+
+pub spec fn is_in_season(db: State, user: User, season_id: Str) -> Bool {
+  user.role >= Role.clerk.rank() or not visible_keys(db, user, season_id).is_empty()
+}
+
+pub spec fn may_see(db: State, user: User, key: HireKey) -> Bool {
   db.hires.row(key) is some(stored) and (stored.owner == user.id or user.role >= Role.clerk.rank())
 }
 
@@ -119,10 +127,14 @@ fn hire_keys(db: State, season_id: Str) -> List<HireKey> {
 }
 
 pub fn all_hires(db: State, user: User) -> List<VisibleHire> {
+  claim result.map(found => found.key) == all_visible_keys(db, user)
+
   db.hires.all().keys().filter_map(key => visible_hire(db, user, key))
 }
 
 pub fn may_see_season(db: State, user: User, season_id: Str) -> Bool {
+  claim result == is_in_season(db, user, season_id)
+
   roles.is_staff(user.role) or not hires_in(db, user, season_id).is_empty()
 }
 
@@ -135,8 +147,27 @@ pub fn engine_of(db: State, found: VisibleHire) -> Engine {
 }
 
 pub fn challenges(db: State, user: User, found: VisibleHire) -> List<(DayRowKey, Challenge)> {
-  stored = db.challenges.all().under(found.key).to_list()
-  stored.filter_map(((key, row)) => (key, try read_private(user, row)))
+  stored_challenges(db, found.key).filter_map(((key, row)) => (key, try read_private(user, row)))
+}
+
+fn stored_challenges(db: State, hire: HireKey) -> List<(DayRowKey, Private<Challenge>)> {
+  claim identical(result, saved_challenges(db, hire))
+
+  stored = db.challenges.all().under(hire).to_list()
+  prove every row in stored {
+    any it in saved_challenges(db, hire) { identical(it, row) }
+  }
+
+  prove every row in saved_challenges(db, hire) {
+    any it in stored { identical(it, row) }
+  }
+
+  proof same_members_sorted(stored, saved_challenges(db, hire), (a, b) => a.0 < b.0)
+  stored
+}
+
+pub spec fn saved_challenges(db: State, hire: HireKey) -> List<(DayRowKey, Private<Challenge>)> {
+  db.challenges.entries().filter(((key, _)) => key.0 == hire)
 }
 
 // Returns none if a manager may remove the hire.

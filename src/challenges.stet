@@ -50,16 +50,14 @@ pub data ListedChallenge { challenge: Challenge, plate: Nameplate, owner_name: T
 
 // Every challenge that the user may see, oldest first.
 export query list(user: User, db: State) -> List<ListedChallenge> {
-  var listed = List<ListedChallenge>()
-  for hire in access.all_hires(db, user) {
-    plate = engines.plate_of(access.engine_of(db, hire))
-    owner_name = account.name_of(db, hire.owner_id)
-    for challenge in challenges_of(db, user, hire) {
-      listed.push(ListedChallenge { challenge, plate, owner_name })
-    }
-  }
-
+  listed = access.all_hires(db, user).flat_map(hire => listed_for(db, user, hire))
   listed.sorted_by(it => it.challenge.raised_at)
+}
+
+pub fn listed_for(db: State, user: User, hire: VisibleHire) -> List<ListedChallenge> {
+  plate = engines.plate_of(access.engine_of(db, hire))
+  owner_name = account.name_of(db, hire.owner_id)
+  challenges_of(db, user, hire).map(challenge => ListedChallenge { challenge, plate, owner_name })
 }
 
 export query open_count(user: User, db: State) -> Int {

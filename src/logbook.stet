@@ -22,7 +22,20 @@ pub spec fn State.saved_log(self, hire: HireKey) -> List<(DayKey, Entry)> {
 }
 
 pub fn State.history_lines(self, hire: VisibleHire) -> List<(DayRowKey, Change)> {
-  @history.all().under(hire.key).to_list()
+  claim result == @saved_history(hire.key)
+
+  found = @history.all().under(hire.key).to_list()
+  prove every (key, _) in found { key.0 == hire.key }
+  prove every (key, line) in found { identical(@history.row(key), some(line)) }
+  prove every it in found { @history.entries().has(it) }
+  prove every it in found { @saved_history(hire.key).has(it) }
+  prove every it in @saved_history(hire.key) { found.has(it) }
+  proof same_members_sorted(found, @saved_history(hire.key), (a, b) => a.0 < b.0)
+  found
+}
+
+pub spec fn State.saved_history(self, hire: HireKey) -> List<(DayRowKey, Change)> {
+  @history.entries().filter(((key, _)) => key.0 == hire)
 }
 
 // Whether a day has ever been booked.
@@ -40,13 +53,21 @@ pub fn State.revision(self, hire: VisibleHire, date: Date) -> Int {
 
 // Saves an entry or removes it, and adds that to the history. `log.write` makes the checks.
 pub fn State.set_entry(edit self, edit tx: Tx, hire: VisibleHire, date: Date, entry: Entry?) {
+  claim every other: HireKey { other == hire.key or @has_same_log(old self, other) }
+
   match entry {
     some(new_entry) => @days.put((hire.key, date), new_entry)
     none => @days.remove((hire.key, date))
   }
 
   line = Change { status: entry?.status, note: entry?.note else "", by: tx.user_id, at: tx.now }
-  @history.insert((hire.key, date, tx.new_id()), line)
+  key = (hire.key, date, tx.new_id())
+  @history.insert(key, line)
+  prove every other: HireKey {
+    if other != hire.key { @has_same_log(old self, other) }
+  } by {
+    other_logs_stay(old self, self, key, other)
+  }
 }
 
 // ## All of a season's logs
@@ -68,6 +89,43 @@ fn State.first_date_outside(self, season_id: Str, dates: Season) -> Date? {
   keys = @days.all_with_key(it => it.season, season_id).keys()
   (_, date) = try keys.first_where(key => not dates.includes(key.1))
   date
+}
+
+// ## What privacy.stet needs to know
+
+// Whether all of the functions above that take this hire give the same answers.
+pub spec fn State.has_same_log(self, other: State, hire: HireKey) -> Bool {
+  opaque
+
+  @saved_log(hire) == other.saved_log(hire)
+    and (every date: Date {
+      identical(@days.row((hire, date)), other.days.row((hire, date)))
+    })
+    and @saved_history(hire) == other.saved_history(hire)
+    and @history.count_in(:under(hire)) == other.history.count_in(:under(hire))
+    and @days.count_in(:under(hire)) == other.days.count_in(:under(hire))
+    and @days.rows_with(it => it.taken, hire).size()
+      == other.days.rows_with(it => it.taken, hire).size()
+    and every date: Date {
+      @history.count_in(:under((hire, date))) == other.history.count_in(:under((hire, date)))
+    }
+}
+
+proof fn other_logs_stay(before: State, after: State, key: DayRowKey, hire: HireKey) {
+  require after.days.differs_only_at(before.days, (key.0, key.1))
+  require after.history.differs_only_at(before.history, key)
+  require hire != key.0
+  claim after.has_same_log(before, hire)
+
+  prove after.saved_log(hire) == before.saved_log(hire)
+  prove after.saved_history(hire) == before.saved_history(hire)
+  prove after.history.count_in(:under(hire)) == before.history.count_in(:under(hire))
+  prove after.days.count_in(:under(hire)) == before.days.count_in(:under(hire))
+  prove after.days.rows_with(it => it.taken, hire).size()
+    == before.days.rows_with(it => it.taken, hire).size()
+  prove every date: Date {
+    after.history.count_in(:under((hire, date))) == before.history.count_in(:under((hire, date)))
+  }
 }
 
 // ## What the proof of the rules needs to know of `log.book`'s loop

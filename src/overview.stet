@@ -27,7 +27,7 @@ pub data HireSummary {
   outlook: Outlook,
 }
 
-fn summarize(db: State, hire: VisibleHire) -> HireSummary {
+pub fn summarize(db: State, hire: VisibleHire) -> HireSummary {
   proved require owed.is_as_saved(db, hire)
   claim result.id == hire.id() and owed.is_true(db, result)
 
@@ -51,6 +51,16 @@ fn summarize(db: State, hire: VisibleHire) -> HireSummary {
   }
 }
 
+pub fn summarize_all(db: State, hires: [VisibleHire]) -> List<HireSummary> {
+  proved require every hire in hires { owed.is_as_saved(db, hire) }
+  claim result.size == hires.size
+  claim every i in 0..hires.size {
+    summarize(db, hires[i]) returns _ and identical(result[i], summarize(db, hires[i]))
+  }
+
+  hires.map(hire => summarize(db, hire))
+}
+
 // The seasons that someone may see, and the hires that they may see in one of those.
 pub data Overview { today: Date, seasons: List<Season>, season: Season?, hires: List<HireSummary> }
 
@@ -70,6 +80,8 @@ export query roster(staff: Staff, db: State, now: Now, season_id: Text?) -> Over
 // Gives the current season if `season_id` isn't one that the user may see.
 fn overview_for(db: State, user: User, now: Moment, season_id: Text?) -> Overview {
   claim owed.is_whole_and_true(db, user, result)
+  claim result.seasons
+    == seasons.newest_first(db).filter(it => access.is_in_season(db, user, it.id))
 
   visible = seasons.newest_first(db).filter(it => access.may_see_season(db, user, it.id))
   chosen = visible.first_where(it => it.id == season_id) else current(visible, today(now))
@@ -84,7 +96,7 @@ pub fn summaries_in(db: State, user: User, season_id: Str) -> List<HireSummary> 
   claim result.sum(summary => summary.due.total.units)
     == keys.sum(key => owed.pence_for_hire(db, key))
 
-  summaries = access.hires_in(db, user, season_id).map(it => summarize(db, it))
+  summaries = summarize_all(db, access.hires_in(db, user, season_id))
   prove summaries.map(summary => owed.key_of(summary)) == keys
   prove summaries.map(summary => summary.due.total.units)
     == keys.map(key => owed.pence_for_hire(db, key))

@@ -1,23 +1,25 @@
-import calls { Seen }
+import calls { Edit, Seen }
 import time { Date }
 import server/access_test { Customer }
 import server/request_search
 import server/scenarios { TestClient, anonymous }
 import server/two_worlds
-import ../share/pay { Terms }
+import ../share/pay { DailyFee, Terms }
 import ./account { joined, signed_in }
 import ./helpers {
-  book, challenge, engine_details, hire_engine, open_railway, propose, record, season_details,
-  usual_terms,
+  Railway, refusal, seen_day, book, challenge, engine_details, hire_engine, open_railway, propose,
+  record, season_details, usual_terms,
 }
 import ./main { play }
 import ./people { id_of, invited }
+import ./proposals { Proposal }
 import ./roles { Role }
 import ./engines
 import ./hires
 import ./challenges
 import ./closing
 import ./seasons { SeasonDetails }
+import ./log
 
 // This fails if a user can see or change what's another's, or use what's only for staff. It finds
 // each export by itself.
@@ -63,20 +65,83 @@ test "an owner can't tell what another owner's terms are" with scenarios {
 test "an owner can't tell what's in another owner's log" with scenarios {
   set_time_limit(5m)
   two_worlds.run(play, worlds => {
-    railway = open_railway()
-    book(railway.clerk, railway.jenny, ["02-06"])
+    railway = railway_with_two_owners()
     id = challenge(railway.ann, railway.jenny, "02-06", :worked)
-    _ = hire_engine(
-      railway.manager,
-      railway.season_id,
-      engine_details("Bess", railway.bo_id),
-      usual_terms,
-    )
     _ = worlds.secretly(
       owner: railway.ann,
       outsiders: [copy railway.bo],
       () => railway.clerk.post_call(Server.challenges.answer(id, true, "Agreed.")),
     )
+  })
+}
+
+const dearer_terms = Terms { daily_fee: 900, minimum_days: 6, maximum_days: 9 }
+
+// Bo has a hire of his own, with a log, a challenge and a proposal, so every route works for him.
+fn railway_with_two_owners() -> Railway {
+  railway = open_railway()
+  (manager, bo) = (railway.manager, railway.bo)
+  bess = hire_engine(manager, railway.season_id, engine_details("Bess", railway.bo_id), usual_terms)
+  for hire in [copy railway.jenny, copy bess] { book(railway.clerk, hire, ["02-06", "02-07"]) }
+  bo.send(Server.challenges.withdraw(challenge(bo, bess, "02-06", :worked)))
+  for fee in [DailyFee(410), DailyFee(420)] {
+    seen = propose(manager, bess, Terms { ..usual_terms, daily_fee: fee })
+    bo.send(if fee == 410 { Server.proposals.accept(seen) } else { Server.proposals.drop(seen) })
+  }
+
+  railway
+}
+
+// Bo guesses right in one of the two worlds, and has to get the same refusals in both.
+fn guess_at_proposal(railway: Railway) {
+  guess = Seen.of(Proposal { hire: railway.jenny, current: usual_terms, proposed: dearer_terms })
+  for call in [Server.proposals.accept(guess), Server.proposals.drop(guess)] {
+    expect refusal(railway.bo, call) == "There's no such hire."
+  }
+}
+
+test "an owner can't tell that another has been offered new terms, or what they are"
+    with scenarios {
+  set_time_limit(5m)
+  two_worlds.run(play, worlds => {
+    railway = railway_with_two_owners()
+    offer = Server.proposals.propose(railway.jenny, Edit.of(usual_terms, dearer_terms))
+    _ = worlds.secretly(
+      owner: railway.ann,
+      outsiders: [copy railway.bo, anonymous()],
+      () => railway.manager.post_call(offer),
+    )
+    guess_at_proposal(railway)
+  })
+}
+
+test "an owner can't tell whether another accepted new terms" with scenarios {
+  set_time_limit(5m)
+  two_worlds.run(play, worlds => {
+    railway = railway_with_two_owners()
+    seen = propose(railway.manager, railway.jenny, dearer_terms)
+    _ = worlds.secretly_either(
+      owner: railway.ann,
+      outsiders: [copy railway.bo, anonymous()],
+      () => railway.ann.post_call(Server.proposals.accept(seen)),
+      () => railway.ann.post_call(Server.proposals.drop(seen)),
+    )
+    guess_at_proposal(railway)
+  })
+}
+
+test "an owner can't tell that another's engine had a fault" with scenarios {
+  set_time_limit(5m)
+  two_worlds.run(play, worlds => {
+    railway = railway_with_two_owners()
+    seen = seen_day(railway.clerk, railway.jenny, "02-07")
+    _ = worlds.secretly(
+      owner: railway.ann,
+      outsiders: [copy railway.bo, anonymous()],
+      () => railway.clerk.post_call(Server.log.record(seen, :fault, "Tubes")),
+    )
+    expect refusal(railway.bo, Server.challenges.raise(seen, :worked, "A guess"))
+      == "There's no such hire."
   })
 }
 

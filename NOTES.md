@@ -51,10 +51,13 @@
 - Only an engine's owner can challenge its entry or withdraw the challenge, and only staff can answer.
 - An entry that's under challenge changes only by that challenge being upheld.
 - A challenge that has been answered or withdrawn never changes.
-- Terms change only when the owner accepts what the manager has proposed.
+- An entry has one open challenge at most, and a rejected one can't be repeated until the entry
+  changes. A withdrawn one can.
+- Terms change only when the owner accepts what the manager has proposed, and the old ones are kept.
 - The railway can't drop a hire that's over a week old, or that has ever had a day booked.
+- No season or engine is ever deleted.
 - Nobody is both an owner and one of the staff.
-- A season can't close while a booked day is still to be recorded.
+- A season can't close before its last day, or while a booked day is still to be recorded.
 - The terms, log, history and challenges of a closed season never change.
 
 ## Other rules that a user would notice
@@ -68,11 +71,9 @@
 - A fault needs a note that says what it was, and rejecting a challenge needs a reason.
 - A challenge says what the entry should be instead. If it's upheld, the entry becomes that, and the
   answer becomes its note. Staff can still correct the entry later, and it can be challenged again.
-- A rejected challenge can't be repeated until its entry changes. A withdrawn one can.
 - Accepted terms apply to the whole season, and the earlier ones stay on the statement. A proposal
   that's still waiting lapses when the season closes.
 - An owner is mailed when a day is recorded as a fault, a worked day is recorded as something else,
   a challenge is answered or terms are proposed. The mail has a link, and no figures.
-- Seasons and engines can be edited, but not deleted. An invitation can't be withdrawn once that
-  person has an engine.
+- Seasons and engines can be edited. An invitation can't be withdrawn once that person has an engine.
 - The app works out what's due. It doesn't make or record payments.

@@ -29,13 +29,17 @@ That's of the replies that are sent, and doesn't say that one always is. The pag
 
 **That no mutation can break these rules** (src/state.stet). Each is checked on every change as well:
 - An engine's booked and worked days never exceed its maximum.
-- A season can't close with a challenge open or a day still booked. After that its dates, hires, entries, history and challenges never change.
+- A season can't close with a challenge open, with a day still booked, or before its last day. After that its dates, hires, entries, history and challenges never change.
 - Only staff write in the log or its history, and every entry begins as a booking.
 - Each change to an entry adds a line to its history, with the new status and note, the writer and the time. No line is added otherwise, and none is ever changed.
 - A day isn't recorded as worked before it comes, or removed once it has. Working out the railway's date is only tested.
 - Only a hire's owner raises or withdraws a challenge, only staff answer it, and it never changes after that. Its entry changes just when it's upheld, and to what was asked for.
-- Only a manager keeps seasons and engines, hires an engine or proposes terms. Terms change only when the owner accepts the proposal.
+- A challenge is to an entry as it stands. None is raised while another is open, or once one has been rejected and the entry hasn't changed.
+- Only a manager keeps seasons and engines, hires an engine or proposes terms. Terms change only when the owner accepts the proposal, and the old ones are kept. A hire is dropped only in its first week, and if it has no history.
+- No engine is given to one of the staff.
 - Seasons never overlap or run for over 366 days, every entry lies in its hire's season, and no season or engine is removed. So an engine has just one entry for a date, in all of its hires (src/soundness.stet).
+
+Every change of role goes through one function, which is proved not to promote anyone who has an engine or a hire.
 
 Those say what can't happen. That the right things can happen is only tested.
 
@@ -46,8 +50,6 @@ An export that's added later needs its own proof. Even without one, the compiler
 ## What's only tested
 
 - That no reply gives away another owner's terms, log or challenges. Tests call every route as another owner, and compare the replies when just a secret differs.
-- That no engine is given to one of the staff. That's checked on every change, but not proved.
-- That an owner can't be promoted to staff, a rejected challenge can't be repeated, and a season can't close before its last day.
 - The mail, the spreadsheet and everything on the page. The page tests read back each figure, and try old screens, races, lost replies and crashes.
 
 ## Finding your way

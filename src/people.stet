@@ -13,6 +13,7 @@ import ./account { UserName }
 import ./account_mail
 import ./roles
 import ./roles { Role }
+import ./rows
 import ./state { database, State }
 
 // If the role went to whoever joined first, a stranger could take over a new server. If no manager
@@ -88,12 +89,19 @@ export mutation set_role(staff: Staff, edit db: State, edit tx: Tx, id: Text, ro
   give_role(staff, db, edit tx, id, role)
 }
 
-fn give_role(staff: Staff, db: State, edit tx: Tx, id: Str, role: Role) {
+pub fn give_role(staff: Staff, db: State, edit tx: Tx, id: Str, role: Role) {
+  claim if succeeds and role != :owner { not owns_anything(db, id) }
+
   if role is not :owner and access.is_an_owner(db, id) {
     fail calls.invalid(access.staff_cannot_own)
   }
 
   members.set_role(edit tx, id, role.rank(), members.as_staff(staff), database)
+}
+
+spec fn owns_anything(db: State, id: Str) -> Bool {
+  (any engine_id: Text { db.engines.row(engine_id)?.owner_id == id })
+    or any key: rows.HireKey { db.hires.row(key)?.owner == id }
 }
 
 // For someone who has left. They're signed out and can't sign in, and their rows stay.

@@ -132,6 +132,10 @@ pub ChallengeIndexes is store.Indexes<DayRowKey, Private<Challenge>> {
       @open_in_season.has(key.0.season_id) and @open_on_day.has((key.0, key.1))
     }
 
+    claim if stored.read_for_index(@rejected).stage is :rejected {
+      @rejected.has((key.0, key.1, stored.read_for_index(@rejected).revision))
+    }
+
     challenge = stored.read_for_index(@open_in_season)
     if challenge.stage is :open {
       @open_in_season.add(key.0.season_id)

@@ -48,18 +48,27 @@ fn closed_seasons_are_final(before: State, after: State) -> Bool {
     and after.challenges.all_changes(before.challenges, (key, _, _) => is_open(before, key.0))
 }
 
+// Closing early would take away the owners' time to challenge.
+fn seasons_close_after_their_end(before: State, after: State, now: Moment) -> Bool {
+  after.seasons.all_changes(before.seasons, (_, _, changed) => {
+    season = changed else return true
+    closed_on = season.closed_on else return true
+    season.last_day <= closed_on and closed_on == today(now)
+  })
+}
+
 fn is_open(db: State, hire: HireKey) -> Bool {
   db.seasons.get(hire.season_id) is some(season) and season.closed_on is none
 }
 
 // ## Hires
 
-fn hires_come_from_managers(before: State, after: State, rank: Int) -> Bool {
+fn hires_come_from_managers(before: State, after: State, user_id: Str, rank: Int) -> Bool {
   after.hires.all_changes(before.hires, (key, old_row, new_row) => match (old_row, new_row) {
     (none, some(row)) =>
       roles.is_manager(rank) and after.engines.get(key.engine_id)?.owner_id == row.owner
     (some(was), some(row)) => roles.is_manager(rank)
-      or inside(row).proposed is none
+      or (inside(row).proposed is none and was.owner == user_id)
       or inside(row).proposed == inside(was).proposed
     else => roles.is_manager(rank)
   })
@@ -89,6 +98,17 @@ fn terms_change_by_agreement(before: State, after: State, user_id: Str) -> Bool 
     (some(was), some(row)) = (old_row, new_row) else return true
     terms = inside(row).terms
     terms == inside(was).terms or (was.owner == user_id and inside(was).proposed == terms)
+  })
+}
+
+// A hire dated in the future could be dropped at any time, since it would stay recent.
+fn hires_are_recorded_truly(before: State, after: State, now: Moment) -> Bool {
+  after.hires.all_changes(before.hires, (_, old_row, new_row) => {
+    hire = inside(new_row else return true)
+    was = inside(old_row else return hire.made_on == today(now) and hire.earlier.is_empty())
+    replaced = ReplacedTerms { terms: was.terms, replaced_on: today(now) }
+    hire.earlier == was.earlier + [replaced]
+      or (hire.earlier == was.earlier and hire.terms == was.terms)
   })
 }
 
@@ -181,6 +201,20 @@ fn challenges_take_their_course(before: State, after: State, user_id: Str, rank:
 
     ended = Challenge { ..inside(was), stage: challenge.stage, ending: challenge.ending }
     may_end and inside(was).stage is :open and row.owner == was.owner and challenge == ended
+  })
+}
+
+// If a rejected challenge could be repeated, one owner could keep a season open for ever.
+fn challenges_are_fresh(before: State, after: State) -> Bool {
+  after.challenges.all_changes(before.challenges, (key, old_row, new_row) => {
+    (none, some(row)) = (old_row, new_row) else return true
+    challenge = inside(row)
+    day = (key.0, key.1)
+    after.days.get(day)?.status == challenge.logged
+      and challenge.claimed != challenge.logged
+      and challenge.revision == after.history.count_under(day)
+      and after.challenges.count_by(it => it.open_on_day, day) == 1
+      and before.challenges.count_by(it => it.rejected, (key.0, key.1, challenge.revision)) == 0
   })
 }
 

@@ -11,7 +11,7 @@ import ./access { VisibleHire }
 import ./roles { Role }
 import ./rows {
   Challenge, ChallengeIndexes, Change, DayKey, DayRowKey, Engine, EngineIndexes, Entry,
-  EntryIndexes, Hire, HireIndexes, HireKey, Season, UserName,
+  EntryIndexes, Hire, HireIndexes, HireKey, ReplacedTerms, Season, UserName,
 }
 import ./today { today }
 
@@ -99,13 +99,14 @@ pub State is saved_state.Stored {
       engine => engine.owner_id,
       id => not roles.is_staff(tx.members.get(id)?.role else 0),
     )
-    tx.guard_rule("no engine is given to one of the staff", owned_by_owners)
+    kept_from_staff = tx.keeps_rule("no engine is given to one of the staff", owned_by_owners)
+    proved require kept_from_staff
 
     // ## Hires
 
     kept_hired_by_managers = tx.keeps_rule(
       "only a manager hires an engine, from its owner, or proposes terms",
-      hires_come_from_managers(before, after, tx.role),
+      hires_come_from_managers(before, after, tx.user_id, tx.role),
     )
     proved require kept_hired_by_managers
 
@@ -118,6 +119,12 @@ pub State is saved_state.Stored {
       terms_change_by_agreement(before, after, tx.user_id),
     )
     proved require kept_terms
+
+    kept_true_hires = tx.keeps_rule(
+      "a hire has its true date, and keeps the terms that were replaced",
+      hires_are_recorded_truly(before, after, tx.now),
+    )
+    proved require kept_true_hires
 
     // ## The log
 
@@ -160,6 +167,12 @@ pub State is saved_state.Stored {
     )
     proved require kept_challenges
 
+    kept_fresh = tx.keeps_rule(
+      "a challenge is to the entry as it stands, and isn't a repeat",
+      challenges_are_fresh(before, after),
+    )
+    proved require kept_fresh
+
     kept_challenged_entries = tx.keeps_rule(
       "a challenged entry changes just when the challenge is upheld",
       challenged_entries_wait(before, after),
@@ -186,6 +199,12 @@ pub State is saved_state.Stored {
       ),
     )
     proved require kept_no_booked_day
+
+    kept_until_end = tx.keeps_rule(
+      "a season can't close before its last day",
+      seasons_close_after_their_end(before, after, tx.now),
+    )
+    proved require kept_until_end
   }
 
   // These are checked at every change too, and a new release checks them on all the saved rows.

@@ -24,6 +24,14 @@ fn hire(
   Private(owner_id, Hire { terms, made_on: date_of(made_on), proposed })
 }
 
+// Jenny's hire, once new terms have been accepted today.
+fn accepted_hire(terms: Terms) -> Private<Hire> {
+  earlier: List<ReplacedTerms> = [
+    ReplacedTerms { terms: usual_terms, replaced_on: date_of("03-01") },
+  ]
+  Private("owner", Hire { terms, made_on: date_of("01-01"), earlier })
+}
+
 // The user "owner" has two engines, and Jenny has been on hire since January.
 fn sample_state() -> State {
   var sample = State {}
@@ -43,6 +51,14 @@ fn sample_state() -> State {
 }
 
 // The owner says that the fault on 7 February was a cancellation.
+const snow = Challenge {
+  logged: :fault,
+  revision: 1,
+  claimed: :canceled,
+  reason: "Snow",
+  raised_at: Moment.epoch(),
+}
+
 fn put_challenge(
   edit db: State,
   id: Str,
@@ -50,15 +66,7 @@ fn put_challenge(
   owner_id: Str = "owner",
   reason: Str = "Snow",
 ) {
-  challenge = Challenge {
-    logged: :fault,
-    revision: 1,
-    claimed: :canceled,
-    reason,
-    raised_at: Moment.epoch(),
-    stage,
-  }
-
+  challenge = Challenge { ..snow, reason, stage }
   db.challenges.put((jenny, date_of("02-07"), id), Private(owner_id, challenge))
 }
 
@@ -177,16 +185,54 @@ test "the railway is held to a hire" {
   expect broken_rule(:manager, db => db.hires.put(jenny, hire("owner", "03-01"))) == rule
 }
 
+test "a hire can be dropped only for a week, and only if it has never had a day booked" {
+  (made_on, was_booked) = (each("02-21", "02-22"), each(true, false))
+  var start = sample_state()
+  start.hires.put(bess, hire("owner", made_on))
+  if was_booked {
+    start.history.insert((bess, date_of("03-06"), "0"), line(none))
+  }
+
+  broken = broken_rule(:manager, start: start, db => db.hires.remove(bess))
+  if made_on == "02-22" and not was_booked {
+    expect broken is none
+  } else {
+    expect broken == "the railway is held to a hire"
+  }
+}
+
 test "terms change only when the owner accepts a proposal" {
   rule = "terms change only when the owner accepts a proposal"
-  (accepted, dearer) =
-    (hire("owner", "01-01", offered_terms, none), Terms { ..usual_terms, daily_fee: 999 })
+  (accepted, dearer) = (accepted_hire(offered_terms), Terms { ..usual_terms, daily_fee: 999 })
   expect broken_rule(:owner, db => db.hires.put(jenny, accepted)) is none
   expect broken_rule(:manager, db => db.hires.put(jenny, accepted)) == rule
   expect broken_rule(:owner, db => db.hires.put(jenny, hire("owner", "01-01", dearer, none)))
     == rule
   expect broken_rule(:owner, db => db.hires.put(jenny, hire("owner", "01-01", proposed: dearer)))
     == "only a manager hires an engine, from its owner, or proposes terms"
+}
+
+test "only its owner or a manager drops a proposal" {
+  dropped = hire("owner", "01-01", proposed: none)
+  expect broken_rule(each(:owner, :manager), db => db.hires.put(jenny, dropped)) is none
+  expect broken_rule(:clerk, db => db.hires.put(jenny, dropped))
+    == "only a manager hires an engine, from its owner, or proposes terms"
+}
+
+test "a hire has its true date, and keeps the terms that were replaced" {
+  rule = "a hire has its true date, and keeps the terms that were replaced"
+  expect broken_rule(:manager, db => db.hires.put(bess, hire("owner", each("02-28", "12-31"))))
+    == rule
+  expect broken_rule(:owner, db => db.hires.put(jenny, hire("owner", "01-01", offered_terms, none)))
+    == rule
+
+  var start = sample_state()
+  start.hires.put(jenny, accepted_hire(offered_terms))
+  expect broken_rule(
+    :manager,
+    start: start,
+    db => db.hires.put(jenny, hire("owner", "01-01", offered_terms, none)),
+  ) == rule
 }
 
 test "only staff write in the log, and only in season" {
@@ -259,9 +305,57 @@ test "booked and worked days never exceed the maximum" {
   }) == "booked and worked days never exceed the maximum"
 }
 
+test "a maximum can't be lowered below the days that are booked or worked" {
+  terms = Terms { daily_fee: 400, minimum_days: 1, maximum_days: each(1, 2) }
+  var start = sample_state()
+  start.hires.put(jenny, hire("owner", "01-01", proposed: terms))
+  broken = broken_rule(:owner, start: start, db => db.hires.put(jenny, accepted_hire(terms)))
+  if terms.maximum_days == 2 {
+    expect broken is none
+  } else {
+    expect broken == "booked and worked days never exceed the maximum"
+  }
+}
+
+// The sample, with just one challenge, which is at this stage.
+fn with_one_challenge(stage: Stage) -> State {
+  var sample = sample_state()
+  sample.challenges.remove((jenny, date_of("02-07"), "open"))
+  put_challenge(edit sample, "rejected", stage)
+  sample
+}
+
+test "a challenge is to the entry as it stands, and isn't a repeat" {
+  rule = "a challenge is to the entry as it stands, and isn't a repeat"
+  expect broken_rule(
+    :owner,
+    start: with_one_challenge(each(:open, :rejected)),
+    db => put_challenge(edit db, "new", :open),
+  ) == rule
+
+  // Naming another revision doesn't get a repeat through.
+  var start = with_one_challenge(:withdrawn)
+  untrue = each(
+    Challenge { ..snow, revision: 2 },
+    Challenge { ..snow, logged: :worked },
+    Challenge { ..snow, claimed: :fault },
+  )
+  expect broken_rule(
+    :owner,
+    start: copy start,
+    db => db.challenges.put((jenny, date_of("02-07"), "new"), Private("owner", untrue)),
+  ) == rule
+  start.days.remove((jenny, date_of("02-07")))
+  expect broken_rule(:owner, start: start, db => put_challenge(edit db, "new", :open)) == rule
+}
+
 test "an owner raises or withdraws a challenge, staff answer it, and that's final" {
   rule = "an owner raises or withdraws a challenge, staff answer it, and that's final"
-  expect broken_rule(:owner, db => put_challenge(edit db, "new", :open)) is none
+  expect broken_rule(
+    :owner,
+    start: with_one_challenge(:withdrawn),
+    db => put_challenge(edit db, "new", :open),
+  ) is none
   expect broken_rule(:clerk, db => put_challenge(edit db, "new", :open, each("owner", "clerk")))
     == rule
   expect broken_rule(:owner, db => put_challenge(edit db, "open", :withdrawn)) is none
@@ -298,8 +392,8 @@ test "a season can't close with a challenge open, or a day still to record" {
   (is_answered, is_recorded) = (each(true, false), each(true, false))
   broken = broken_rule(:manager, db => {
     if is_answered { put_challenge(edit db, "open", :rejected) }
-    if is_recorded { write_day(edit db, "03-06", :canceled, by: "manager") }
-    db.seasons.put("spring", closed(season("01-02", "05-31")))
+    if is_recorded { write_day(edit db, "03-06", none, by: "manager") }
+    db.seasons.put("spring", closed(season("01-02", "03-01")))
   })
 
   match (is_answered, is_recorded) {
@@ -307,6 +401,19 @@ test "a season can't close with a challenge open, or a day still to record" {
     (true, false) => expect broken == "a season can't close with a day still to record"
     (true, true) => expect broken is none
   }
+}
+
+test "a season can't close before its last day" {
+  rule = "a season can't close before its last day"
+  var start = State {}
+  start.seasons.insert("gala", season("02-28", "03-02"))
+  expect broken_rule(
+    :manager,
+    start: copy start,
+    db => db.seasons.put("gala", closed(season("02-28", "03-01"))),
+  ) is none
+  early = Season { ..season("02-28", "03-02"), closed_on: date_of(each("03-01", "03-02")) }
+  expect broken_rule(:manager, start: start, db => db.seasons.put("gala", early)) == rule
 }
 
 test "nothing in a closed season changes" {

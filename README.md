@@ -49,6 +49,7 @@ An export that's added later needs its own proof. Even without one, the compiler
 
 ## What's only tested
 
+- That the right requests are accepted. Drawn runs take two hires through a whole season, with challenges, new terms, restarts and the closing. At each step the server has to accept, refuse and show just what a plain model does (src/whole_season.tests).
 - That no reply gives away another owner's terms, log or challenges. Tests call every route as another owner, and compare the replies when just a secret differs.
 - The mail, the spreadsheet and everything on the page. The page tests read back each figure, and try old screens, races, lost replies and crashes.
 

@@ -1,0 +1,101 @@
+// A plain model of one hire, written from SPEC.md and NOTES.md. It shares no code with the server.
+// Days are numbers, and the season runs from day 0 to `last_day`.
+import ../share/pay { Pounds, Status, Terms }
+import ../share/stage { Stage }
+
+pub const last_day = 5
+
+pub type Move =
+  | book(List<Int>)
+  | record(Int, Status)
+  | unbook(Int)
+  | challenge(Int, Status)
+  | end_challenge(Int, Stage)
+  | propose(Terms)
+  | accept
+  | decline
+
+pub data ModelHire {
+  terms: Terms,
+  proposed: Terms? = none,
+  log: Map<Int, Status> = Map(),
+  history: List<(Int, Status?)> = [],
+  open: Map<Int, Status> = Map(),  // What each open challenge asks for.
+  rejected: Set<Int> = Set(),  // Days that haven't changed since a challenge was rejected.
+}
+
+pub fn ModelHire.count(self, status: Status) -> Int { @log.count((_, it) => it == status) }
+
+// Returns none if the move has to be refused.
+pub fn ModelHire.after(self, move: Move, today: Int) -> ModelHire? {
+  var next = copy self
+  is_allowed = next.try_move(move, today)
+  if is_allowed and next.fits(next.terms) { next } else { none }
+}
+
+fn ModelHire.fits(self, terms: Terms) -> Bool {
+  @count(:booked) + @count(:worked) <= terms.maximum_days
+}
+
+fn ModelHire.try_move(edit self, move: Move, today: Int) -> Bool {
+  match move {
+    :book(days) => for day in days {
+      if day > last_day or @log.has(day) { return false }
+      @set(day, :booked)
+    }
+    :record(day, status) => {
+      if @log.get(day) == status { return true }
+      if @open.has(day) { return false }
+      if (status is :worked and day > today) or (status is :booked and day < today) { return false }
+      @set(day, status)
+    }
+    :unbook(day) => {
+      if @open.has(day) or @log.get(day) != some(:booked) or day <= today { return false }
+      @set(day, none)
+    }
+    :challenge(day, status) => {
+      if @open.has(day) or @rejected.has(day) { return false }
+      if status is :booked or @log.get(day) == status { return false }
+      if status is :worked and day > today { return false }
+      @open[day] = status
+    }
+    :end_challenge(day, stage) => {
+      claimed = @open.swap_remove(day) else return false
+      if stage is :upheld { @set(day, claimed) }
+      if stage is :rejected { @rejected.add(day) }
+    }
+    :propose(terms) => {
+      if terms == @terms or not @fits(terms) { return false }
+      @proposed = terms
+    }
+    :accept => @terms = @proposed.take() else return false
+    :decline => return @proposed.take() is not none
+  }
+
+  true
+}
+
+fn ModelHire.set(edit self, day: Int, status: Status?) {
+  if status is some(it) { @log[day] = it } else { _ = @log.swap_remove(day) }
+  @history.push((day, status))
+  _ = @rejected.swap_remove(day)
+}
+
+pub data Figures { fees: Pounds = 0, top_up: Pounds = 0, unused_cost: Pounds = 0 }
+
+// The owner starts with a voucher for each day of the minimum. A worked day uses one up, a fault
+// tears one up, and those that are left are paid. A voucher is unused unless a booking covers it.
+pub fn ModelHire.figures(self) -> Figures {
+  var figures = Figures {}, vouchers: Int = @terms.minimum_days
+  for _, status in @log {
+    if status is :worked { figures.fees += @terms.daily_fee }
+    if status is :worked | :fault and vouchers > 0 { vouchers -= 1 }
+  }
+
+  for voucher in 0..vouchers {
+    figures.top_up += @terms.daily_fee
+    if voucher >= @count(:booked) { figures.unused_cost += @terms.daily_fee }
+  }
+
+  figures
+}

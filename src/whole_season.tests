@@ -1,0 +1,232 @@
+// Drawn runs through a whole season, from its first booking to after it has closed. The server has
+// to accept and refuse just what season_model.tests does, and show the same figures at every step.
+import calls { Edit, Seen }
+import random
+import time { Date }
+import server/scenarios { TestClient, kill, start, wait }
+import ../share/hire_id { HireId }
+import ../share/pay { Pounds, Status, Terms }
+import ../share/stage { Stage }
+import ./challenges
+import ./closing
+import ./helpers {
+  Railway, book, date_of, engine_details, hire_engine, open_railway, record, season_details,
+  usual_terms,
+}
+import ./hires
+import ./log
+import ./main { play }
+import ./overview { HirePage }
+import ./proposals { Proposal }
+import ./season_model { Figures, ModelHire, Move, last_day }
+import ./seasons
+
+with scenarios
+
+// These are small, so that a few steps reach a maximum or use up a guarantee.
+const offers: List<Terms> = [
+  Terms { daily_fee: 250.50, minimum_days: 3, maximum_days: 4 },
+  Terms { daily_fee: 333.33, minimum_days: 5, maximum_days: 6 },
+  Terms { daily_fee: 0.01, minimum_days: 2, maximum_days: 2 },
+  Terms { daily_fee: 100_000, minimum_days: 0, maximum_days: 3 },
+]
+
+// Day 3 is 1 March, when a scene starts.
+fn date_on(day: Int) -> Date {
+  date_of("02-26").plus_days(day) else panic("that's in range")
+}
+
+data Hired { id: HireId, owner: TestClient, model: ModelHire }
+
+data Run { railway: Railway, fleet: List<Hired>, today: Int = 3, is_closed: Bool = false }
+
+test "a whole season agrees with a plain model" (seed: u16) {
+  set_time_limit(5m)
+  play(() => {
+    var run = open_season(), rng = random.new(seed)
+    for _ in 0..60 { run.take_any_step(edit rng) }
+    run.wind_up(edit rng)
+    for _ in 0..10 { run.take_any_step(edit rng) }
+  })
+}
+
+// Jenny also has a day in an earlier season, which mustn't count in this one.
+fn open_season() -> Run {
+  railway = open_railway()
+  (manager, season_id) = (railway.manager, railway.season_id)
+  dates =
+    Edit.of(season_details("Spring", "01-02", "05-31"), season_details("Spring", "02-26", "03-03"))
+  _ = manager.send(Server.seasons.update(season_id, dates))
+  winter = manager.send(Server.seasons.add(season_details("Winter", "01-01", "02-25")))
+  manager.send(Server.hires.add(winter, railway.jenny.engine_id, offers[1]))
+  in_winter = HireId { ..railway.jenny, season_id: winter }
+  book(manager, in_winter, ["02-25"])
+  record(manager, in_winter, "02-25", :fault, "Frozen")
+
+  bess = hire_engine(manager, season_id, engine_details("Bess", railway.bo_id), offers[0])
+  fleet: List<Hired> = [
+    Hired { id: bess, owner: railway.bo, model: ModelHire { terms: offers[0] } },
+    Hired { id: railway.jenny, owner: railway.ann, model: ModelHire { terms: usual_terms } },
+  ]
+
+  Run { railway, fleet }
+}
+
+fn pick<T: Copy>(choices: [T], edit rng: random.Rng) -> T { choices[rng.below(choices.size)] }
+
+fn Run.take_any_step(edit self, edit rng: random.Rng) {
+  match rng.below(30) {
+    0 => @pass_a_day()
+    1 | 2 => @try_closing()
+    3 => {
+      kill()
+      start([])
+    }
+    else => {
+      engine = rng.below(@fleet.size)
+      @make_move(engine, any_move(@fleet[engine].model, edit rng))
+    }
+  }
+}
+
+// A move may have to be refused, but it's always about an entry or a challenge that's there.
+fn any_move(model: ModelHire, edit rng: random.Rng) -> Move {
+  booking = Move.book(List.filled_by(1 + rng.below(2), _ => rng.below(last_day + 2)))
+  if model.log.is_empty() { return booking }
+  (day, status) = (pick(model.log.keys(), edit rng), pick(Status.all, edit rng))
+  match rng.below(14) {
+    0..=2 => booking
+    3..=5 => :record(day, status)
+    6 => :unbook(day)
+    7 => :propose(pick(offers, edit rng))
+    8 => pick([Move.accept, :accept, :decline], edit rng)
+    9..=11 if not model.open.is_empty() => :end_challenge(
+      pick(model.open.keys(), edit rng),
+      pick([Stage.upheld, :rejected, :withdrawn], edit rng),
+    )
+    else => :challenge(day, status)
+  }
+}
+
+// Ends every challenge and records every day, in a drawn way, until the season closes.
+fn Run.wind_up(edit self, edit rng: random.Rng) {
+  while not @is_closed {
+    for engine in 0..@fleet.size {
+      for day in @fleet[engine].model.open.keys() {
+        @make_move(engine, :end_challenge(day, pick([Stage.upheld, :rejected], edit rng)))
+      }
+
+      for day, status in copy @fleet[engine].model.log {
+        if status is :booked {
+          @make_move(engine, :record(day, pick([Status.worked, :canceled, :fault], edit rng)))
+        }
+      }
+    }
+
+    @try_closing()
+    @pass_a_day()
+  }
+}
+
+fn Run.pass_a_day(edit self) {
+  wait(24h)
+  @today += 1
+  @compare()
+}
+
+fn Run.try_closing(edit self) {
+  is_ready = @fleet.all(it => it.model.open.is_empty() and it.model.count(:booked) == 0)
+  may_close = is_ready and @today >= last_day and not @is_closed
+  closing = Server.closing.close(Seen.of(@checklist()))
+  expect @railway.manager.post_call(closing).status() == if may_close { 200 } else { 400 }
+  if may_close { @is_closed = true }
+  @compare()
+}
+
+fn Run.checklist(self) -> closing.Checklist {
+  @railway.manager.send(Server.closing.checklists())[0]
+}
+
+fn Run.make_move(edit self, engine: Int, move: Move) {
+  next = if @is_closed { none } else { @fleet[engine].model.after(move, @today) }
+  expect (move, @send(@fleet[engine], move).status())
+    == (move, if next is none { 400 } else { 200 })
+  if next is some(model) { @fleet[engine].model = model }
+  @compare()
+}
+
+// A note goes with its status, so recording the same status again changes nothing.
+fn note_for(status: Status) -> Text {
+  if status is :booked { "" } else { status.name }
+}
+
+fn Run.send(self, hired: Hired, move: Move) -> scenarios.Reply {
+  Hired { id, owner, model } = hired
+  (clerk, page) = (@railway.clerk, owner.send(Server.overview.hire(id)))
+  offer =
+    Seen.of(Proposal { hire: id, current: model.terms, proposed: model.proposed else model.terms })
+  match move {
+    :book(days) => clerk.post_call(Server.log.book(id, days.map(day => date_on(day)), ""))
+    :record(day, status) =>
+      clerk.post_call(Server.log.record(seen_on(page, day), status, note_for(status)))
+    :unbook(day) => clerk.post_call(Server.log.unbook(seen_on(page, day)))
+    :challenge(day, status) =>
+      owner.post_call(Server.challenges.raise(seen_on(page, day), status, "I was there."))
+    :end_challenge(day, stage) => {
+      open = page.challenges.first_where(it => it.id.date == date_on(day) and it.stage is :open)
+        else panic("the model has that challenge open")
+      if stage is :withdrawn { return owner.post_call(Server.challenges.withdraw(open.id)) }
+      clerk.post_call(Server.challenges.answer(open.id, stage is :upheld, note_for(open.claimed)))
+    }
+    :propose(terms) =>
+      @railway.manager.post_call(Server.proposals.propose(id, Edit.of(offer.value.proposed, terms)))
+    :accept => owner.post_call(Server.proposals.accept(offer))
+    :decline => owner.post_call(Server.proposals.drop(offer))
+  }
+}
+
+fn seen_on(page: HirePage, day: Int) -> Seen<log.Day> {
+  Seen.of(
+    page.hire.days.first_where(it => it.date == date_on(day)) else panic("the model has that day")
+  )
+}
+
+// Compares what each owner, the clerk and the manager are shown with the model.
+fn Run.compare(self) {
+  roster = @railway.clerk.send(Server.overview.roster(@railway.season_id)).hires
+  expect roster.size == @fleet.size
+  var total: Pounds = 0
+  for index, hired in @fleet {
+    page = hired.owner.send(Server.overview.hire(hired.id))
+    compare_page(page, hired.model, @is_closed)
+    expect roster[index] == page.hire
+    expect hired.owner.send(Server.overview.season(@railway.season_id)).hires == [page.hire]
+    total += hired.model.figures().fees + hired.model.figures().top_up
+  }
+
+  checklist = @checklist()
+  expect checklist.total == total
+  expect checklist.open_challenges == @fleet.sum(it => it.model.open.size)
+  expect checklist.booked_days == @fleet.sum(it => it.model.count(:booked))
+  expect (checklist.season.closed_on is not none) == @is_closed
+}
+
+fn compare_page(page: HirePage, model: ModelHire, is_closed: Bool) {
+  hire = page.hire
+  expect hire.terms == model.terms
+  expect hire.proposal?.proposed == if is_closed { none } else { model.proposed }
+  expect hire.days.map(day => (day.date, day.status))
+    == model.log.map((day, status) => (date_on(day), status)).sorted_by(it => it.0)
+  expect page.history.map(line => (line.date, line.status))
+    == model.history.map(((day, status)) => (date_on(day), status))
+  expect page.challenges.filter(it => it.stage is :open).map(it => (it.id.date, it.claimed))
+    == model.open.map((day, status) => (date_on(day), status)).sorted_by(it => it.0)
+
+  expect Figures {
+    fees: hire.due.fees,
+    top_up: hire.due.top_up,
+    unused_cost: hire.outlook.unused_cost,
+  } == model.figures()
+
+  expect hire.due.total == hire.due.fees + hire.due.top_up
+}

@@ -28,7 +28,7 @@ Anyone can join, and sees nothing until an engine is hired from them. To allow o
 That's of the replies that are sent, and doesn't say that one always is. The page's own sums for the fleet, and drawing the figures, are only tested.
 
 **That no mutation can break these rules** (src/state.stet). Each is checked on every change as well:
-- An engine's booked and worked days never exceed its maximum.
+- An engine's booked and worked days never exceed its maximum. That's counted just as the owner's statement counts them.
 - A season can't close with a challenge open, with a day still booked, or before its last day. After that its dates, hires, entries, history and challenges never change.
 - Only staff write in the log or its history, and every entry begins as a booking.
 - Each change to an entry adds a line to its history, with the new status and note, the writer and the time. No line is added otherwise, and none is ever changed.
@@ -37,7 +37,7 @@ That's of the replies that are sent, and doesn't say that one always is. The pag
 - A challenge is to an entry as it stands. None is raised while another is open, or once one has been rejected and the entry hasn't changed.
 - Only a manager keeps seasons and engines, hires an engine or proposes terms. Terms change only when the owner accepts the proposal, and the old ones are kept. A hire is dropped only in its first week, and if it has no history.
 - No engine is given to one of the staff.
-- Seasons never overlap or run for over 366 days, every entry lies in its hire's season, and no season or engine is removed. So an engine has just one entry for a date, in all of its hires (src/soundness.stet).
+- Seasons never overlap or run for over 366 days, every entry lies in its hire's season, and no season or engine is removed. So an engine has just one entry for a date, in all of its hires, and no log is too long for the sums (src/soundness.stet).
 
 Every change of role goes through one function, which is proved not to promote anyone who has an engine or a hire.
 

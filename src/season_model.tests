@@ -21,7 +21,7 @@ pub data ModelHire {
   log: Map<Int, Status> = Map(),
   history: List<(Int, Status?)> = [],
   open: Map<Int, Status> = Map(),  // What each open challenge asks for.
-  rejected: Set<Int> = Set(),  // Days that haven't changed since a challenge was rejected.
+  rejected: Set<Int> = Set(),      // Days that haven't changed since a challenge was rejected.
 }
 
 pub fn ModelHire.count(self, status: Status) -> Int { @log.count((_, it) => it == status) }

@@ -3,7 +3,10 @@
 part of state
 
 pub spec fn is_sound(db: State) -> Bool {
-  has_seasons_apart(db) and has_whole_hires(db) and has_entries_in_season(db)
+  has_seasons_apart(db)
+    and has_whole_hires(db)
+    and has_entries_in_season(db)
+    and has_short_seasons(db)
 }
 
 // This doesn't call `Season.includes` or `overlaps`, so that it would notice a mistake in them.
@@ -19,6 +22,14 @@ spec fn has_seasons_apart(db: State) -> Bool {
           and db.seasons.row(other_id) is some(other) {
         one.last_day < other.first_day or other.last_day < one.first_day
       }
+    }
+  }
+}
+
+spec fn has_short_seasons(db: State) -> Bool {
+  every id: Text {
+    if db.seasons.row(id) is some(season) {
+      season.last_day.day_number() - season.first_day.day_number() < 366
     }
   }
 }
@@ -46,4 +57,35 @@ pub proof fn no_day_is_logged_twice(db: State, one: DayKey, other: DayKey) {
   require is_sound(db)
   require db.days.row(one) is not none and db.days.row(other) is not none
   claim if one.0.engine_id == other.0.engine_id and one.1 == other.1 { one == other }
+}
+
+// `pay.tally` would panic on a longer one, and take the whole season's screens with it.
+pub proof fn every_log_can_be_added_up(db: State, hire: HireKey) {
+  require is_sound(db)
+  claim db.saved_log(hire).size <= 366
+
+  log = db.saved_log(hire)
+  prove every (key, _) in log { runs_on(db, hire.season_id, key.1) }
+  if db.seasons.row(hire.season_id) is some(season) {
+    prove every i in 1..log.size { log[i - 1].0.1.day_number() < log[i].0.1.day_number() }
+    prove every i in 0..log.size { log[i].0.1.day_number() >= season.first_day.day_number() + i }
+    if log.last() is some((key, _)) { prove key.1.day_number() <= season.last_day.day_number() }
+  }
+}
+
+// The rule about the maximum counts days by an index. That's the count that an owner is shown.
+pub fn the_maximum_counts_the_log(db: State, hire: HireKey) -> ProofOnly<Bool> {
+  claim result
+
+  keys = db.days.all_with_key(it => it.taken, hire).keys()
+  spec taken = db.saved_log(hire)
+    .filter(((_, entry)) => entry.status is :booked | :worked)
+    .map(((key, _)) => key)
+  prove keys.size == db.days.rows_with(it => it.taken, hire).size()
+  prove every key in keys { taken.has(key) }
+  prove every key in taken { keys.has(key) }
+  proof same_members_sorted(keys, taken, (a, b) => a < b)
+  spec shown = owed.days_logged(db, hire, :booked) + owed.days_logged(db, hire, :worked)
+  prove taken.size == shown
+  proof_only(db.days.rows_with(it => it.taken, hire).size() == shown)
 }

@@ -8,6 +8,7 @@ import server/private_rows { Private }
 import server/saved_state
 import server/store
 import ./access { VisibleHire }
+import ./owed
 import ./roles { Role }
 import ./rows {
   Challenge, ChallengeIndexes, Change, DayKey, DayRowKey, Engine, EngineIndexes, Entry,
@@ -238,10 +239,12 @@ pub State is saved_state.Stored {
       before.seasons.size() > 0 or has_no_overlaps(after),
     )
 
-    // Those rules look only at what changed. This proves that they miss nothing.
+    // Those rules look only at what changed. This proves that they miss nothing, a part at a time.
     spec has_passed = is_sound(before) and checks.have_passed()
-    proved require if has_passed { has_seasons_apart(after) }
-    proved require if has_passed { has_whole_hires(after) }
-    proved require if has_passed { has_entries_in_season(after) }
+    prove if has_passed { has_seasons_apart(after) }
+    prove if has_passed { has_whole_hires(after) }
+    prove if has_passed { has_entries_in_season(after) }
+    prove if has_passed { has_short_seasons(after) }
+    proved require if has_passed { is_sound(after) }
   }
 }

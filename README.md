@@ -25,38 +25,38 @@ Anyone can join, and sees nothing until an engine is hired from them. To allow o
 - On a hire's page, the first screen and the roster, each hire's days, tally and pay come from all of its own saved log and from its agreed terms, never from a proposal. A season's list has each hire that the user may see, just once.
 - A season's total is the sum of what's due on all of its hires, and it closes only if that's the total that the manager saw.
 
-That's of the replies that are sent, and doesn't say that one always is. The page's own sums for the fleet, and drawing the figures, are only tested.
+That doesn't say that a reply is always sent, and it trusts the server library to let only staff ask for the totals. Which season a screen opens on, the page's own sums for the fleet, and drawing the figures are only tested.
 
 **That no mutation can break these rules** (src/state.stet). Each is checked on every change as well:
 - An engine's booked and worked days never exceed its maximum. That's counted just as the owner's statement counts them.
 - A season can't close with a challenge open, with a day still booked, or before its last day. After that its dates, hires, entries, history and challenges never change.
 - Only staff write in the log or its history, and every entry begins as a booking.
-- Each change to an entry adds a line to its history, with the new status and note, the writer and the time. No line is added otherwise, and none is ever changed.
+- Each change to an entry adds a line to its history, with the new status and note, the writer and the time. No line is added otherwise, and none is ever changed. The order that they're shown in is only tested.
 - A day isn't recorded as worked before it comes, or removed once it has. Working out the railway's date is only tested.
-- Only a hire's owner raises or withdraws a challenge, only staff answer it, and it never changes after that. Its entry changes just when it's upheld, and to what was asked for.
+- Only a hire's owner raises or withdraws a challenge, only staff answer it, and it never changes after that. Its entry changes just when it's upheld, and to what was asked for. The names and times that it shows are only tested.
 - A challenge is to an entry as it stands. None is raised while another is open, or once one has been rejected and the entry hasn't changed.
 - Only a manager keeps seasons and engines, hires an engine or proposes terms. Terms change only when the owner accepts the proposal, and the old ones are kept. A hire is dropped only in its first week, and if it has no history.
 - No engine is given to one of the staff.
 - Seasons never overlap or run for over 366 days, every entry lies in its hire's season, and no season or engine is removed. So an engine has just one entry for a date, in all of its hires, and no log is too long for the sums (src/soundness.stet).
 
-Every change of role goes through one function, which is proved not to promote anyone who has an engine or a hire.
+The rules can't see a change of role. But only one function may make one, and it's proved not to promote anyone who has an engine or a hire.
 
-Those say what can't happen. That the right things can happen is only tested.
+Those say what can't happen, and not that the right things can. They're about this build's changes. When a new release starts, it checks the rows that are already saved against just the first rule and the last. That only staff set someone else's name is checked on every change, and isn't proved.
 
-**That an owner sees only their own hires** (src/privacy.stet). Adding, changing or removing someone else's hire, with its terms, proposal, log, history or challenges, makes no difference to an owner's reply or refusal. That's proved of the four queries and four mutations about hires that an owner may call. It trusts sign-in to say who is calling, and says nothing of timing, panics or mail, or of the ids that new challenges are given.
+**That an owner sees only their own hires** (src/privacy.stet). Adding, changing or removing someone else's hire, with its terms, proposal, log, history or challenges, makes no difference to an owner's reply or refusal. That's proved of the four queries and four mutations about hires that an owner may call. It trusts sign-in to say who is calling, and says nothing of timing, panics or mail, or of the ids that new challenges are given. Nor does it stop a mutation from copying something out of one hire into another.
 
-An export that's added later needs its own proof. Even without one, the compiler lets it open a hire or a challenge only by one function, which is proved to do so just for the owner or for staff, and reach a log or its history only with a hire that was opened that way, or as one of the staff. It could still count hires and challenges.
+An export that's added later needs its own proof. Even without one, the compiler lets it open a hire or a challenge only by one function, which is proved to do so just for the owner or for staff, and reach a log or its history only with a hire that src/access.stet has opened, or as one of the staff. It could still count hires and challenges.
 
 ## What's only tested
 
 - That the right requests are accepted. Drawn runs take two hires through a whole season, with challenges, new terms, restarts and the closing. At each step the server has to accept, refuse and show just what a plain model does (src/whole_season.tests).
-- That no reply gives away another owner's terms, log or challenges. Tests call every route as another owner, and compare the replies when just a secret differs.
+- That the whole server keeps owners apart, including sign-in and the routes for staff. Tests call every route as another owner, and compare the replies when just the terms, a proposal, its acceptance, a fault or an answer differs.
 - The mail, the spreadsheet and everything on the page. The page tests read back each figure, and try old screens, races, lost replies and crashes.
 
 ## Finding your way
 
 - share/ has what both sides use. Start with pay.stet.
-- src/ is the server. rows.stet and state.stet have the data, rules.stet the rules, logbook.stet the way to the log, and access.stet who may see what. The other files export what the page calls.
+- src/ is the server. rows.stet and state.stet have the data, rules.stet the rules, logbook.stet the way to the log, and access.stet who may see what. owed.stet, privacy.stet and soundness.stet are only for proofs. The other files export what the page calls.
 - site/ is the page, which starts in site/src/app.stet.
 
 Every table is Stet's data_table, including the roster, and the dialogs, menus, tabs, toasts and icons are Stet's too. Two of its parts were left. Owners and engines are picked from a plain select and not a combobox, since a railway has few. There are no tooltips, since a key explains each mark and many people will be on a phone. Stet has no calendar or chart, so the months and the gauge are drawn here.

@@ -99,6 +99,7 @@ pub fn hires_in(db: State, user: User, season_id: Str) -> List<VisibleHire> {
   hire_keys(db, season_id).filter_map(key => visible_hire(db, user, key))
 }
 
+// These four say, for the claims, which hires and seasons a user may see.
 pub spec fn visible_keys(db: State, user: User, season_id: Str) -> List<HireKey> {
   owed.hire_keys(db, season_id).filter(key => may_see(db, user, key))
 }

@@ -51,6 +51,7 @@ pub fn summarize(db: State, hire: VisibleHire) -> HireSummary {
   }
 }
 
+// The claims are for privacy.stet, whose proof can't follow the `map` without them.
 pub fn summarize_all(db: State, hires: [VisibleHire]) -> List<HireSummary> {
   proved require every hire in hires { owed.is_as_saved(db, hire) }
   claim result.size == hires.size

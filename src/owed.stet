@@ -1,6 +1,6 @@
 // What the railway owes, as the brief puts it, worked out straight from the saved rows. None of
-// this runs, and it shares no code with what does. The queries that send figures claim to agree
-// with it.
+// this runs. The queries that send figures claim to agree with it, so it finds the rows and works
+// out the totals without their code.
 import server/backend { User }
 import server/private_rows
 import ../share/pay { Status, Terms }

@@ -120,6 +120,9 @@ export mutation answer(
       status: challenge.claimed,
       note: reply,
     })
+
+    // The rule about challenged entries is only proved reliably with this step.
+    prove db.entry(hire, id.date)?.status == challenge.claimed
   } else {
     if reply.is_blank() {
       fail calls.invalid("Tell the owner why the entry stands.", field: "reply")

@@ -53,6 +53,7 @@ pub fn State.revision(self, hire: VisibleHire, date: Date) -> Int {
 
 // Saves an entry or removes it, and adds that to the history. `log.write` makes the checks.
 pub fn State.set_entry(edit self, edit tx: Tx, hire: VisibleHire, date: Date, entry: Entry?) {
+  claim @has_one_more_line(old self, (hire.key, date))
   claim every other: HireKey { other == hire.key or @has_same_log(old self, other) }
 
   match entry {
@@ -129,6 +130,12 @@ proof fn other_logs_stay(before: State, after: State, key: DayRowKey, hire: Hire
 }
 
 // ## What the proof of the rules needs to know of `log.book`'s loop
+
+pub spec fn State.has_one_more_line(self, before: State, day: DayKey) -> Bool {
+  @history.count_in(:under(day)) > before.history.count_in(:under(day)) and every key: DayKey {
+    @history.count_in(:under(key)) >= before.history.count_in(:under(key))
+  }
+}
 
 pub spec fn has_only_booked(before: State, after: State, hire: HireKey) -> Bool {
   every key: DayKey {

@@ -1,4 +1,5 @@
 import tasks
+import test_tabs
 import server/scenarios
 import ./helpers { book, busy_railway, challenge, record, refusal, seen_day, statuses }
 import ./main { play }
@@ -108,5 +109,25 @@ test "if a challenge is upheld, rejected and withdrawn at once, just one of thos
       expect replies.sorted() == [200, 400, 400]
       expect (statuses(railway.ann, railway.jenny)[1] is :worked) == (replies[0] == 200)
     })
+  })
+}
+
+test "a day's fourth challenge can't be withdrawn, so staff get to answer it" with test_tabs {
+  play(() => {
+    railway = busy_railway()
+    (ann, jenny) = (railway.ann, railway.jenny)
+    for _ in 0..3 {
+      ann.send(Server.challenges.withdraw(challenge(ann, jenny, "02-07", :worked)))
+    }
+
+    id = challenge(ann, jenny, "02-07", :worked)
+    expect refusal(ann, Server.challenges.withdraw(id))
+      == "Only a day's first 3 challenges can be withdrawn, so the railway has to answer this one."
+    expect not ann.open_tab("{jenny.address()}?day=2027-02-07").is_visible("Withdraw it")
+
+    // Other days aren't affected, and the owner is still heard.
+    ann.send(Server.challenges.withdraw(challenge(ann, jenny, "02-13", :worked)))
+    railway.clerk.send(Server.challenges.answer(id, true, ""))
+    expect statuses(ann, jenny)[1] is :worked
   })
 }

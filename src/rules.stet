@@ -218,6 +218,15 @@ fn challenges_are_fresh(before: State, after: State) -> Bool {
   })
 }
 
+// A day has one open challenge at most, so after these each new one has to wait for staff.
+fn later_challenges_get_answers(before: State, after: State) -> Bool {
+  after.challenges.all_changes(before.challenges, (key, _, new_row) => {
+    row = new_row else return true
+    inside(row).stage is not :withdrawn
+      or after.challenges.count_under((key.0, key.1)) <= withdrawable_per_day
+  })
+}
+
 fn challenged_entries_wait(before: State, after: State) -> Bool {
   after.days.all_changes(before.days, (key, _, _) => not after.is_challenged(key))
     and after.challenges.all_changes(before.challenges, (key, _, new_row) => {

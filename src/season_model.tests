@@ -21,6 +21,7 @@ pub data ModelHire {
   log: Map<Int, Status> = Map(),
   history: List<(Int, Status?)> = [],
   open: Map<Int, Status> = Map(),  // What each open challenge asks for.
+  raised: List<Int> = [],  // The day of every challenge that there has been.
   rejected: Set<Int> = Set(),      // Days that haven't changed since a challenge was rejected.
 }
 
@@ -58,9 +59,11 @@ fn ModelHire.try_move(edit self, move: Move, today: Int) -> Bool {
       if status is :booked or @log.get(day) == status { return false }
       if status is :worked and day > today { return false }
       @open[day] = status
+      @raised.push(day)
     }
     :end_challenge(day, stage) => {
       claimed = @open.swap_remove(day) else return false
+      if stage is :withdrawn and @raised.count(it => it == day) > 3 { return false }
       if stage is :upheld { @set(day, claimed) }
       if stage is :rejected { @rejected.add(day) }
     }

@@ -7,6 +7,7 @@ import server/members
 import server/private_rows { Private }
 import server/saved_state
 import server/store
+import ../share/stage { withdrawable_per_day }
 import ./access { VisibleHire }
 import ./owed
 import ./roles { Role }
@@ -173,6 +174,12 @@ pub State is saved_state.Stored {
       challenges_are_fresh(before, after),
     )
     proved require kept_fresh
+
+    kept_few = tx.keeps_rule(
+      "only a day's first few challenges end without an answer",
+      later_challenges_get_answers(before, after),
+    )
+    proved require kept_few
 
     kept_challenged_entries = tx.keeps_rule(
       "a challenged entry changes just when the challenge is upheld",

@@ -370,6 +370,19 @@ test "an owner raises or withdraws a challenge, staff answer it, and that's fina
     == rule
 }
 
+test "only a day's first few challenges end without an answer" {
+  // The sample's day has two already.
+  var start = sample_state()
+  put_challenge(edit start, "third", :withdrawn)
+  expect broken_rule(:owner, start: copy start, db => put_challenge(edit db, "open", :withdrawn))
+    is none
+  put_challenge(edit start, "fourth", :withdrawn)
+  expect broken_rule(:clerk, start: copy start, db => put_challenge(edit db, "open", :rejected))
+    is none
+  expect broken_rule(:owner, start: start, db => put_challenge(edit db, "open", :withdrawn))
+    == "only a day's first few challenges end without an answer"
+}
+
 test "a challenged entry changes just when the challenge is upheld" {
   rule = "a challenged entry changes just when the challenge is upheld"
   expect broken_rule(:clerk, db => write_day(edit db, "02-07", :canceled)) == rule

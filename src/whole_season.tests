@@ -50,6 +50,30 @@ test "a whole season agrees with a plain model" (seed: u16) {
   })
 }
 
+test "whatever an owner does alone, staff have at most four challenges a day to load" (seed: u8) {
+  set_time_limit(5m)
+  play(() => {
+    var run = open_season(), rng = random.new(seed)
+    run.make_move(0, :book([0, 5]))
+    (id, owner) = (copy run.fleet[0].id, copy run.fleet[0].owner)
+    for _ in 0..40 {
+      page = owner.send(Server.overview.hire(id))
+      (day, claimed) = (pick([0, 5], edit rng), pick([Status.worked, :canceled, :fault], edit rng))
+      _ = match page.challenges.first_where(
+        it => it.id.date == date_on(day) and it.stage is :open
+      ) {
+        some(open) => owner.post_call(Server.challenges.withdraw(open.id))
+        none => owner.post_call(Server.challenges.raise(seen_on(page, day), claimed, "Again"))
+      }
+    }
+
+    listed = run.railway.clerk.send(Server.challenges.list())
+    for day in [0, 5] {
+      expect listed.count(it => it.challenge.id.date == date_on(day)) <= 4
+    }
+  })
+}
+
 // Jenny also has a day in an earlier season, which mustn't count in this one.
 fn open_season() -> Run {
   railway = open_railway()

@@ -52,7 +52,7 @@
 - An entry that's under challenge changes only by that challenge being upheld.
 - A challenge that has been answered or withdrawn never changes.
 - An entry has one open challenge at most, and a rejected one can't be repeated until the entry
-  changes. A withdrawn one can.
+  changes. A withdrawn one can, but only a day's first three challenges can be withdrawn.
 - Terms change only when the owner accepts what the manager has proposed, and the old ones are kept.
 - The railway can't drop a hire that's over a week old, or that has ever had a day booked.
 - No season or engine is ever deleted.

@@ -34,7 +34,7 @@ That doesn't say that a reply is always sent, and it trusts the server library t
 - Each change to an entry adds a line to its history, with the new status and note, the writer and the time. No line is added otherwise, and none is ever changed. The order that they're shown in is only tested.
 - A day isn't recorded as worked before it comes, or removed once it has. Working out the railway's date is only tested.
 - Only a hire's owner raises or withdraws a challenge, only staff answer it, and it never changes after that. Its entry changes just when it's upheld, and to what was asked for. The names and times that it shows are only tested.
-- A challenge is to an entry as it stands. None is raised while another is open, or once one has been rejected and the entry hasn't changed.
+- A challenge is to an entry as it stands. None is raised while another is open, or once one has been rejected and the entry hasn't changed. Only a day's first three can be withdrawn.
 - Only a manager keeps seasons and engines, hires an engine or proposes terms. Terms change only when the owner accepts the proposal, and the old ones are kept. A hire is dropped only in its first week, and if it has no history.
 - No engine is given to one of the staff.
 - Seasons never overlap or run for over 366 days, every entry lies in its hire's season, and no season or engine is removed. So an engine has just one entry for a date, in all of its hires, and no log is too long for the sums (src/soundness.stet).

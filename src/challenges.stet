@@ -5,7 +5,7 @@ import server/backend { Staff, Tx, User }
 import server/private_rows { Private }
 import ../share/hire_id { HireId }
 import ../share/pay { Status }
-import ../share/stage { Stage }
+import ../share/stage { Stage, withdrawable_per_day }
 import ../share/wording
 import ./access { VisibleHire }
 import ./account
@@ -100,6 +100,11 @@ fn check_can_challenge(db: State, hire: VisibleHire, date: Date) {
 export mutation withdraw(user: User, edit db: State, edit tx: Tx, id: ChallengeId) {
   hire = access.own_hire(db, user, id.hire)
   _ = end(edit db, tx, user, hire, id, :withdrawn, "")
+  if db.challenges.count_under((hire.key, id.date)) > withdrawable_per_day {
+    fail calls.invalid(
+      "Only a day's first {withdrawable_per_day} challenges can be withdrawn, so the railway has to answer this one."
+    )
+  }
 }
 
 export mutation answer(
@@ -160,5 +165,9 @@ fn end(
   }
 
   db.challenges.put(key, Private(stored.owner, ended))
+
+  // The rule about withdrawals needs this step, to see that an answer isn't one.
+  prove db.challenges.row(key) is some(row)
+    and row.read(private_rows.read_as(row.owner))?.stage == stage
   ended
 }

@@ -120,10 +120,14 @@ test "a day's fourth challenge can't be withdrawn, so staff get to answer it" wi
       ann.send(Server.challenges.withdraw(challenge(ann, jenny, "02-07", :worked)))
     }
 
+    tab = ann.open_tab("{jenny.address()}?day=2027-02-07")
+    tab.click("Challenge this entry")
+    expect tab.is_visible("This day has had several challenges, so this one can't be withdrawn.")
     id = challenge(ann, jenny, "02-07", :worked)
     expect refusal(ann, Server.challenges.withdraw(id))
       == "Only a day's first 3 challenges can be withdrawn, so the railway has to answer this one."
-    expect not ann.open_tab("{jenny.address()}?day=2027-02-07").is_visible("Withdraw it")
+    tab.reload()
+    expect tab.is_visible("I was there.") and not tab.is_visible("Withdraw it")
 
     // Other days aren't affected, and the owner is still heard.
     ann.send(Server.challenges.withdraw(challenge(ann, jenny, "02-13", :worked)))

@@ -42,12 +42,17 @@ spec fn have_same_challenges(a: State, b: State, hire: HireKey) -> Bool {
     and (every key: rows.DayRowKey {
       key.0 != hire or identical(a.challenges.row(key), b.challenges.row(key))
     })
+    and (every date: Date { raised_on(a, hire, date) == raised_on(b, hire, date) })
     and (every date: Date { open_on(a, hire, date) == open_on(b, hire, date) })
     and every date: Date {
       every revision: Int {
         rejections(a, hire, date, revision) == rejections(b, hire, date, revision)
       }
     }
+}
+
+spec fn raised_on(db: State, hire: HireKey, date: Date) -> Int {
+  db.challenges.count_in(:under((hire, date)))
 }
 
 spec fn open_on(db: State, hire: HireKey, date: Date) -> Int {
@@ -97,6 +102,8 @@ pub fn set_challenge(edit db: State, user: User, key: rows.DayRowKey, row: Priva
   db.challenges.put(key, row)
   prove every hire: HireKey {
     if hire != key.0 { have_same_challenges(old db, db, hire) }
+  } by {
+    other_challenges_stay(old db, db, key, hire)
   }
 }
 
@@ -261,6 +268,21 @@ pub fn declinings_agree(
 }
 
 // ## Lemmas
+
+proof fn other_challenges_stay(before: State, after: State, key: rows.DayRowKey, hire: HireKey) {
+  require after.challenges.differs_only_at(before.challenges, key)
+  require hire != key.0
+  claim have_same_challenges(before, after, hire)
+
+  prove identical(access.saved_challenges(before, hire), access.saved_challenges(after, hire))
+  prove every date: Date { raised_on(before, hire, date) == raised_on(after, hire, date) }
+  prove every date: Date { open_on(before, hire, date) == open_on(after, hire, date) }
+  prove every date: Date {
+    every revision: Int {
+      rejections(before, hire, date, revision) == rejections(after, hire, date, revision)
+    }
+  }
+}
 
 proof fn same_days(a: State, b: State, hire: VisibleHire) {
   require have_same_railway(a, b) and have_same_hire(a, b, hire.key)

@@ -3,6 +3,7 @@ import calls
 import icons { Icon }
 import widgets/toasts
 import ../../share/pay { Status }
+import ../../share/stage { withdrawable_per_day }
 import ../../src/challenges { Challenge }
 import ../../src/log { Day }
 import ../../src/overview { HirePage }
@@ -30,6 +31,10 @@ fn alternatives(day: Day, page: HirePage) -> List<Status> {
   )
 }
 
+fn challenge_count(page: HirePage, day: Day) -> Int {
+  page.challenges.count(it => it.id.date == day.date)
+}
+
 view ChallengeForm(page: HirePage, day: Day, on.cancel) {
   live decision = calls.deciding_on(day)
   live choices = alternatives(day, page)
@@ -41,6 +46,9 @@ view ChallengeForm(page: HirePage, day: Day, on.cancel) {
       <label>"What happened?" <textarea name="reason" required autofocus></textarea></label>
     </div>
     <Effect hire={page.hire} day={day} status={@claimed}/>
+    if challenge_count(page, day) >= withdrawable_per_day {
+      <p class="muted">"This day has had several challenges, so this one can't be withdrawn."</p>
+    }
     <FormButtons submit="Send the challenge" on.cancel={on.cancel()}/>
   </form>
 }
@@ -55,7 +63,9 @@ pub view OpenChallenge(page: HirePage, day: Day, challenge: Challenge) {
     } else {
       <div class="row spread">
         <p class="muted">"The season can't close until this is answered."</p>
-        <button on.click={await Server.challenges.withdraw(challenge.id)}>"Withdraw it"</button>
+        if challenge_count(page, day) <= withdrawable_per_day {
+          <button on.click={await Server.challenges.withdraw(challenge.id)}>"Withdraw it"</button>
+        }
       </div>
     }
   </div>

@@ -1,6 +1,8 @@
 import server/scenarios { day, move_clock }
-import ./helpers { open_railway, refusal, usual_terms }
+import ./helpers { open_railway, propose, refusal, usual_terms }
 import ./main { play }
+import ./overview
+import ./proposals
 
 test "an engine is hired once for a season, and only by a manager" with scenarios {
   play(() => {
@@ -32,5 +34,21 @@ test "after a week the railway can't drop an idle engine" with scenarios {
     move_clock(day * 8)
     expect refusal(railway.manager, Server.hires.remove(railway.jenny))
       == "This hire is over a week old, so the railway is held to it."
+  })
+}
+
+test "the railway can't get out of terms that the owner has accepted" with scenarios {
+  play(() => {
+    railway = open_railway()
+    (manager, ann, jenny) = (railway.manager, railway.ann, railway.jenny)
+    ann.send(Server.proposals.accept(propose(manager, jenny, Terms {
+      ..usual_terms,
+      daily_fee: 900,
+    })))
+
+    expect refusal(manager, Server.hires.remove(jenny))
+      == "The owner has accepted terms for this hire, so the railway is held to it."
+    page = manager.send(Server.overview.hire(jenny))
+    expect page.hire.due.total == 4500 and not page.may.remove
   })
 }

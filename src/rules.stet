@@ -104,7 +104,8 @@ fn terms_change_by_agreement(before: State, after: State, user_id: Str) -> Bool 
 // A hire dated in the future could be dropped at any time, since it would stay recent.
 fn hires_are_recorded_truly(before: State, after: State, now: Moment) -> Bool {
   after.hires.all_changes(before.hires, (_, old_row, new_row) => {
-    hire = inside(new_row else return true)
+    row = new_row else return old_row is not some(removed) or inside(removed).earlier.is_empty()
+    hire = inside(row)
     was = inside(old_row else return hire.made_on == today(now) and hire.earlier.is_empty())
     replaced = ReplacedTerms { terms: was.terms, replaced_on: today(now) }
     hire.earlier == was.earlier + [replaced]

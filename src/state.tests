@@ -235,6 +235,21 @@ test "a hire has its true date, and keeps the terms that were replaced" {
   ) == rule
 }
 
+test "accepted terms aren't lost by removing their hire" {
+  var start = sample_state()
+  earlier: List<ReplacedTerms> = [
+    ReplacedTerms { terms: usual_terms, replaced_on: date_of("03-01") },
+  ]
+  start.hires.put(bess, Private("owner", Hire {
+    terms: offered_terms,
+    made_on: date_of("03-01"),
+    earlier,
+  }))
+
+  expect broken_rule(:manager, start: start, db => db.hires.remove(bess))
+    == "a hire has its true date, and keeps the terms that were replaced"
+}
+
 test "only staff write in the log, and only in season" {
   expect broken_rule(:clerk, db => write_day(edit db, "05-31", :booked)) is none
   expect broken_rule(:owner, db => write_day(edit db, "05-31", :booked, by: "owner"))

@@ -54,7 +54,8 @@
 - An entry has one open challenge at most, and a rejected one can't be repeated until the entry
   changes. A withdrawn one can, but only a day's first three challenges can be withdrawn.
 - Terms change only when the owner accepts what the manager has proposed, and the old ones are kept.
-- The railway can't drop a hire that's over a week old, or that has ever had a day booked.
+- The railway can't drop a hire that's over a week old, that has ever had a day booked, or whose
+  owner has accepted a proposal.
 - No season or engine is ever deleted.
 - Nobody is both an owner and one of the staff.
 - A season can't close before its last day, or while a booked day is still to be recorded.

@@ -35,7 +35,7 @@ That doesn't say that a reply is always sent, and it trusts the server library t
 - A day isn't recorded as worked before it comes, or removed once it has. Working out the railway's date is only tested.
 - Only a hire's owner raises or withdraws a challenge, only staff answer it, and it never changes after that. Its entry changes just when it's upheld, and to what was asked for. The names and times that it shows are only tested.
 - A challenge is to an entry as it stands. None is raised while another is open, or once one has been rejected and the entry hasn't changed. Only a day's first three can be withdrawn.
-- Only a manager keeps seasons and engines, hires an engine or proposes terms. Terms change only when the owner accepts the proposal, and the old ones are kept. A hire is dropped only in its first week, and if it has no history.
+- Only a manager keeps seasons and engines, hires an engine or proposes terms. Terms change only when the owner accepts the proposal, and the old ones are kept. A hire is dropped only in its first week, and only if no day was ever booked and no proposal accepted.
 - No engine is given to one of the staff.
 - Seasons never overlap or run for over 366 days, every entry lies in its hire's season, and no season or engine is removed. So an engine has just one entry for a date, in all of its hires, and no log is too long for the sums (src/soundness.stet).
 

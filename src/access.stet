@@ -177,6 +177,10 @@ pub fn why_hire_stays(db: State, found: VisibleHire, today: Date) -> Text? {
     return "This hire is over a week old, so the railway is held to it."
   }
 
+  if not found.saved.earlier.is_empty() {
+    return "The owner has accepted terms for this hire, so the railway is held to it."
+  }
+
   if db.has_log(found) {
     return "Days have been booked under this hire, so it has to stay."
   }

@@ -2,8 +2,12 @@
 import csv
 import test_tabs { css }
 import server/scenarios
-import ./helpers { busy_railway, open_railway, record, statuses }
+import ../share/pay { Terms }
+import ./helpers { busy_railway, open_railway, record, statuses, usual_terms }
+import ./hires
 import ./main { play }
+import ./overview
+import ./people { invited }
 
 with scenarios
 
@@ -135,5 +139,24 @@ test "a manager removes a hire that was a mistake" with test_tabs {
     tab.click("Remove this hire")
     tab.click("Remove it")
     expect tab.is_visible("No engines are hired for this season.")
+  })
+}
+
+test "an old screen can't remove a hire that a colleague has since put right" with test_tabs {
+  play(() => {
+    railway = open_railway()
+    (tab, colleague) =
+      (railway.manager.open_tab("{railway.jenny.address()}"), invited("di", :manager).0)
+    tab.click("More")
+    tab.click("Remove this hire")
+    tab.hide()
+    corrected = Terms { ..usual_terms, daily_fee: 450 }
+    colleague.send(Server.hires.remove(railway.jenny))
+    colleague.send(Server.hires.add(railway.season_id, railway.jenny.engine_id, corrected))
+    tab.show()
+    tab.click("Remove it")
+    expect railway.ann.send(Server.overview.season(none)).hires.map(hire => hire.terms)
+      == [corrected]
+    expect tab.has_text(css("body"), "has changed since")
   })
 }

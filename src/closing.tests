@@ -5,8 +5,8 @@ import server/scenarios { becomes_true }
 import ../share/pay { Terms }
 import ./challenges
 import ./helpers {
-  Railway, booking, busy_railway, challenge, propose, record, refusal, season_details, seen_day,
-  usual_terms,
+  Railway, booking, busy_railway, challenge, propose, record, refusal, removal, season_details,
+  seen_day, usual_terms,
 }
 import ./hires
 import ./log
@@ -94,7 +94,7 @@ test "a closed season refuses every change" {
       closing,
       booking(jenny, ["02-20"]),
       Server.log.record(seen, :worked, ""),
-      Server.hires.remove(jenny),
+      removal(manager, jenny),
       Server.hires.add(railway.season_id, jenny.engine_id, usual_terms),
     ] {
       expect refusal(manager, call) == closed

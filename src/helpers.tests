@@ -61,6 +61,11 @@ pub fn hire_engine(
   HireId { season_id, engine_id }
 }
 
+// The call that removes a hire, as someone's screen would show it now.
+pub fn removal(client: TestClient, hire: HireId) -> calls.ExportCall<()> {
+  Server.hires.remove(Seen.of(client.send(Server.overview.hire(hire)).hire))
+}
+
 pub fn booking(hire: HireId, dates: [Str], duty: Str = "") -> calls.ExportCall<()> {
   Server.log.book(hire, dates.map(date => date_of(date)), duty)
 }

@@ -3,7 +3,7 @@ import csv
 import test_tabs { css }
 import server/scenarios
 import ../share/pay { Terms }
-import ./helpers { busy_railway, open_railway, record, statuses, usual_terms }
+import ./helpers { busy_railway, open_railway, record, removal, statuses, usual_terms }
 import ./hires
 import ./main { play }
 import ./overview
@@ -151,7 +151,7 @@ test "an old screen can't remove a hire that a colleague has since put right" wi
     tab.click("Remove this hire")
     tab.hide()
     corrected = Terms { ..usual_terms, daily_fee: 450 }
-    colleague.send(Server.hires.remove(railway.jenny))
+    colleague.send(removal(colleague, railway.jenny))
     colleague.send(Server.hires.add(railway.season_id, railway.jenny.engine_id, corrected))
     tab.show()
     tab.click("Remove it")

@@ -1,10 +1,10 @@
 // Hiring an engine for a season.
-import calls
+import calls { Seen }
 import server/backend { Staff, Tx, User }
 import server/private_rows { Private }
-import ../share/hire_id { HireId }
 import ../share/pay { Terms }
 import ./access
+import ./overview { HireSummary }
 import ./rows { Hire }
 import ./state { State }
 import ./today { today }
@@ -29,10 +29,12 @@ export mutation add(
   db.hires.insert(key, Private(engine.owner_id, Hire { terms, made_on: today(tx.now) }))
 }
 
-// This is for a hire that was entered by mistake.
-export mutation remove(staff: Staff, edit db: State, edit tx: Tx, id: HireId) {
+// This is for a hire that was entered by mistake. Its id alone wouldn't do, since a hire that's
+// entered again has the same one.
+export mutation remove(staff: Staff, edit db: State, edit tx: Tx, seen: Seen<HireSummary>) {
   access.check_manager(staff)
-  hire = access.hire_to_change(db, User.of_staff(staff), id)
+  hire = access.hire_to_change(db, User.of_staff(staff), seen.value.id)
   if access.why_hire_stays(db, hire, today(tx.now)) is some(reason) { fail calls.invalid(reason) }
+  seen.check_unchanged(overview.summarize(db, hire))
   db.hires.remove(hire.key)
 }

@@ -1,5 +1,5 @@
 import server/scenarios { day, move_clock }
-import ./helpers { open_railway, propose, refusal, usual_terms }
+import ./helpers { open_railway, propose, refusal, removal, usual_terms }
 import ./main { play }
 import ./overview
 import ./proposals
@@ -9,9 +9,9 @@ test "an engine is hired once for a season, and only by a manager" with scenario
     railway = open_railway()
     hiring = Server.hires.add(railway.season_id, railway.jenny.engine_id, usual_terms)
     expect refusal(railway.manager, hiring) == "Jenny is already hired for Spring."
-    expect refusal(railway.clerk, Server.hires.remove(railway.jenny))
+    expect refusal(railway.clerk, removal(railway.manager, railway.jenny))
       == "Only a manager can do that."
-    railway.manager.send(Server.hires.remove(railway.jenny))
+    railway.manager.send(removal(railway.manager, railway.jenny))
     expect refusal(railway.clerk, hiring) == "Only a manager can do that."
     railway.manager.send(hiring)
   })
@@ -20,7 +20,7 @@ test "an engine is hired once for a season, and only by a manager" with scenario
 test "terms that make no sense are refused, even if they skip the page" with scenarios {
   play(() => {
     railway = open_railway()
-    railway.manager.send(Server.hires.remove(railway.jenny))
+    railway.manager.send(removal(railway.manager, railway.jenny))
     hiring = Server.hires.add(railway.season_id, railway.jenny.engine_id, usual_terms)
     for (sent, tampered) in [(`"minimum_days":5`, `"minimum_days":9`), (`400.00`, `-400.00`)] {
       expect railway.manager.post(hiring.path, hiring.body.replace(sent, tampered)).status() == 400
@@ -28,11 +28,27 @@ test "terms that make no sense are refused, even if they skip the page" with sce
   })
 }
 
+test "a removal that arrives late leaves the hire that took the mistaken one's place"
+    with scenarios {
+  play(() => {
+    railway = open_railway()
+    (manager, jenny) = (railway.manager, railway.jenny)
+    late = removal(manager, jenny)
+    manager.send(removal(manager, jenny))
+    manager.send(Server.hires.add(jenny.season_id, jenny.engine_id, Terms {
+      ..usual_terms,
+      daily_fee: 450,
+    }))
+
+    expect manager.send(late) fails e and e.code == "changed_elsewhere"
+  })
+}
+
 test "after a week the railway can't drop an idle engine" with scenarios {
   play(() => {
     railway = open_railway()
     move_clock(day * 8)
-    expect refusal(railway.manager, Server.hires.remove(railway.jenny))
+    expect refusal(railway.manager, removal(railway.manager, railway.jenny))
       == "This hire is over a week old, so the railway is held to it."
   })
 }
@@ -46,7 +62,7 @@ test "the railway can't get out of terms that the owner has accepted" with scena
       daily_fee: 900,
     })))
 
-    expect refusal(manager, Server.hires.remove(jenny))
+    expect refusal(manager, removal(manager, jenny))
       == "The owner has accepted terms for this hire, so the railway is held to it."
     page = manager.send(Server.overview.hire(jenny))
     expect page.hire.due.total == 4500 and not page.may.remove

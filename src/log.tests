@@ -2,7 +2,7 @@ import calls { Edit }
 import tasks
 import server/scenarios { anonymous, kill, start }
 import ./helpers {
-  book, booking, open_railway, record, refusal, season_details, seen_day, statuses,
+  book, booking, open_railway, record, refusal, removal, season_details, seen_day, statuses,
 }
 import ./main { play }
 import ./hires
@@ -100,7 +100,7 @@ test "a logged day keeps its hire, and keeps its place in the season" {
   play(() => {
     railway = open_railway()
     book(railway.clerk, railway.jenny, ["05-01"])
-    expect refusal(railway.manager, Server.hires.remove(railway.jenny))
+    expect refusal(railway.manager, removal(railway.manager, railway.jenny))
       == "Days have been booked under this hire, so it has to stay."
     shorter = Edit.of(
       season_details("Spring", "01-02", "05-31"),

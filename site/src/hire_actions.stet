@@ -1,5 +1,6 @@
 // The buttons at the top of an engine's season.
 import browser
+import calls
 import icons { Icon }
 import router
 import widgets/dialog
@@ -11,6 +12,7 @@ import ./log_file
 import ./proposal { ProposeDialog }
 
 pub view HireActions(page: HirePage) {
+  live decision = calls.deciding_on(page.hire)
   var is_booking = false
   var is_proposing = false
 
@@ -23,7 +25,7 @@ pub view HireActions(page: HirePage) {
       accept: "Remove it",
       is_destructive: true,
     ) {
-      await Server.hires.remove(page.hire.id)
+      await Server.hires.remove(@decision.seen)
       router.replace("/?season={page.season.id}")
     }
   }

@@ -77,6 +77,20 @@ test "a clerk corrects a day, seeing what it costs, and the owner can trace it" 
   })
 }
 
+test "a clerk whose note is too long is told the limit, and can shorten it" with test_tabs {
+  play(() => {
+    railway = busy_railway()
+    tab = railway.clerk.open_tab("{railway.jenny.address()}?day=2027-02-13")
+    tab.click(css("input[value=fault]"))
+    tab.type("What was the fault?", "é".repeat(501))
+    tab.click("Record it")
+    expect tab.is_visible("Keep it to 500 characters.")
+    tab.type("What was the fault?", "é".repeat(500))
+    tab.click("Record it")
+    expect statuses(railway.ann, railway.jenny)[2] is :fault
+  })
+}
+
 test "a booking that's removed stays in the owner's list of changes" with test_tabs {
   play(() => {
     railway = busy_railway()

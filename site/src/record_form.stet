@@ -15,7 +15,7 @@ pub view RecordForm(page: HirePage, day: Day, on.done) {
   <form
     class="panel"
     on.submit={
-      await Server.log.record(@decision.seen, @status, @note)
+      await Server.log.record(@decision.seen, @status, form)
       on.done()
     }
   >

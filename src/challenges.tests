@@ -21,6 +21,18 @@ test "upholding a challenge to a fault corrects the entry, and restores the guar
   })
 }
 
+test "a day that becomes a fault by a challenge still has to say what the fault was" {
+  play(() => {
+    railway = busy_railway()
+    id = challenge(railway.ann, railway.jenny, "02-13", :fault)
+    expect refusal(railway.clerk, Server.challenges.answer(id, true, each("", " ")))
+      == "Say what the fault was, since it lowers the guarantee."
+    railway.clerk.send(Server.challenges.answer(id, true, "Frozen injector"))
+    day = copy railway.ann.send(Server.overview.hire(railway.jenny)).hire.days[2]
+    expect day.status is :fault and day.note == "Frozen injector"
+  })
+}
+
 test "a rejection needs a reason, and stands until the entry is changed" {
   play(() => {
     railway = busy_railway()

@@ -130,6 +130,13 @@ fn entries_begin_as_bookings(before: State, after: State) -> Bool {
   )
 }
 
+fn faults_are_explained(before: State, after: State) -> Bool {
+  after.days.all_changes(before.days, (_, _, new_entry) => {
+    entry = new_entry else return true
+    entry.status is not :fault or not entry.note.is_blank()
+  })
+}
+
 fn history_is_complete(before: State, after: State, user_id: Str) -> Bool {
   after.history.all_new_values(before.history, change => change.by, by => by == user_id)
     and after.days.all_changes(before.days, (key, _, _) => {

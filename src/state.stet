@@ -142,6 +142,9 @@ pub State is saved_state.Stored {
       tx.keeps_rule("every entry begins as a booking", entries_begin_as_bookings(before, after))
     proved require kept_booking_first
 
+    kept_explained = tx.keeps_rule("a fault says what it was", faults_are_explained(before, after))
+    proved require kept_explained
+
     kept_calendar = tx.keeps_rule(
       "a day isn't worked before it comes, or removed afterward",
       log_follows_the_calendar(before, after, tx.now),

@@ -79,14 +79,21 @@ fn write_day(edit db: State, date: Str, status: Status?, by: Str = "clerk") {
 fn put_entry(edit db: State, date: Str, status: Status?) {
   key = (jenny, date_of(date))
   match status {
-    some(new_status) => db.days.put(key, Entry { status: new_status, duty: "", note: "" })
+    some(new_status) =>
+      db.days.put(key, Entry { status: new_status, duty: "", note: note_for(status) })
     none => db.days.remove(key)
   }
 }
 
 fn now() -> Moment { date_of("03-01").start_of_day() }
 
-fn line(status: Status?, by: Str = "clerk") -> Change { Change { status, note: "", by, at: now() } }
+fn note_for(status: Status?) -> Text {
+  if status == some(:fault) { "Tubes" } else { "" }
+}
+
+fn line(status: Status?, by: Str = "clerk") -> Change {
+  Change { status, note: note_for(status), by, at: now() }
+}
 
 fn add_line(edit db: State, date: Str, change: Change) {
   db.history.insert((jenny, date_of(date), "{db.history.size()}"), change)
@@ -297,6 +304,16 @@ test "a line of history says just what became of its entry, and when" {
     put_entry(edit db, "02-06", :fault)
     add_line(edit db, "02-06", untrue)
   }) == rule
+}
+
+test "a fault says what it was" {
+  note = each("", " ", "Tubes")
+  broken = broken_rule(:clerk, db => {
+    db.days.put((jenny, date_of("02-06")), Entry { status: :fault, duty: "", note })
+    add_line(edit db, "02-06", Change { ..line(:fault), note })
+  })
+
+  if note == "Tubes" { expect broken is none } else { expect broken == "a fault says what it was" }
 }
 
 test "every entry begins as a booking" {

@@ -46,6 +46,7 @@
 - Only staff write in the log, and only within the season's dates.
 - A day that hasn't come is never recorded as worked, and one that has come never leaves the log.
 - Every entry begins as a booking, so no fault is recorded on a day that wasn't booked.
+- A fault has a note that says what it was, even if it comes from upholding a challenge.
 - Every change to the log is kept, with who made it and when. A line of that history says just what
   its entry became, and none is added unless the entry changes.
 - Only an engine's owner can challenge its entry or withdraw the challenge, and only staff can answer.
@@ -69,7 +70,7 @@
 - A daily fee is above £0 and at most £100,000. The minimum may be 0 days, and the maximum is at least 1.
 - Booking several days books all of them or none.
 - A day can be canceled or lost to a fault before it comes, and booked again until it has passed.
-- A fault needs a note that says what it was, and rejecting a challenge needs a reason.
+- Rejecting a challenge needs a reason.
 - A challenge says what the entry should be instead. If it's upheld, the entry becomes that, and the
   answer becomes its note. Staff can still correct the entry later, and it can be challenged again.
 - Accepted terms apply to the whole season, and the earlier ones stay on the statement. A proposal

@@ -30,7 +30,7 @@ That doesn't say that a reply is always sent, and it trusts the server library t
 **That no mutation can break these rules** (src/state.stet). Each is checked on every change as well:
 - An engine's booked and worked days never exceed its maximum. That's counted just as the owner's statement counts them.
 - A season can't close with a challenge open, with a day still booked, or before its last day. After that its dates, hires, entries, history and challenges never change.
-- Only staff write in the log or its history, and every entry begins as a booking.
+- Only staff write in the log or its history. Every entry begins as a booking, and a fault has a note.
 - Each change to an entry adds a line to its history, with the new status and note, the writer and the time. No line is added otherwise, and none is ever changed. The order that they're shown in is only tested.
 - A day isn't recorded as worked before it comes, or removed once it has. Working out the railway's date is only tested.
 - Only a hire's owner raises or withdraws a challenge, only staff answer it, and it never changes after that. Its entry changes just when it's upheld, and to what was asked for. The names and times that it shows are only tested.

@@ -119,6 +119,7 @@ export mutation answer(
   hire = access.hire_to_change(db, user, id.hire)
   if is_upheld {
     challenge = end(edit db, tx, user, hire, id, :upheld, reply)
+    log.check_is_explained(challenge.claimed, reply, "reply")
     entry = db.entry(hire, id.date) else panic("a challenged entry can't be removed")
     log.write(edit db, edit tx, hire, id.date, rows.Entry {
       ..entry,

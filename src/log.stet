@@ -108,10 +108,7 @@ export mutation record(
 ) {
   hire = access.hire_to_change(db, User.of_staff(staff), seen.value.hire)
   (date, entry) = (seen.value.date, entry_as_seen(db, hire, seen))
-  if status is :fault and note.is_blank() {
-    fail calls.invalid("Say what the fault was, since it lowers the guarantee.", field: "note")
-  }
-
+  check_is_explained(status, note, "note")
   if status is :booked and entry.status is not :booked and date < today(tx.now) {
     fail calls.invalid("{wording.day(date)} has passed, so say what became of it.")
   }
@@ -149,6 +146,13 @@ pub fn write(edit db: State, edit tx: Tx, hire: VisibleHire, date: Date, entry: 
 pub fn check_has_come(status: Status, date: Date, date_today: Date) {
   if status is :worked and date > date_today {
     fail calls.invalid("{wording.day(date)} hasn't come yet, so it can't have been worked.")
+  }
+}
+
+// `field` is the form's field that the note was typed in.
+pub fn check_is_explained(status: Status, note: Str, field: Str) {
+  if status is :fault and note.is_blank() {
+    fail calls.invalid("Say what the fault was, since it lowers the guarantee.", field: field)
   }
 }
 

@@ -6,6 +6,6 @@ pub table Stage | label: Str {
   withdrawn     | "Withdrawn"
 }
 
-// Only this many of a day's challenges can be withdrawn, counting from its first. Every challenge is
-// kept, so with no limit one owner could save more of them than a screen can load.
+// Only this many of a day's challenges can be withdrawn, counting from its first. Every challenge
+// is kept, so with no limit one owner could save more of them than a screen can load.
 pub const withdrawable_per_day = 3

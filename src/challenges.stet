@@ -167,8 +167,7 @@ fn end(
 
   db.challenges.put(key, Private(stored.owner, ended))
 
-  // The rule about withdrawals needs this step, to see that an answer isn't one.
-  prove db.challenges.row(key) is some(row)
-    and row.read(private_rows.read_as(row.owner))?.stage == stage
+  // The rules about challenges are only proved reliably with this step.
+  prove db.challenges.row(key) is some(row) and row.read(private_rows.read_as(row.owner)) == ended
   ended
 }

@@ -5,7 +5,6 @@ import ./helpers {
   book, booking, open_railway, record, refusal, removal, season_details, seen_day, statuses,
 }
 import ./main { play }
-import ./hires
 import ./seasons
 import ./overview
 

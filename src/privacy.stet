@@ -275,7 +275,10 @@ proof fn other_challenges_stay(before: State, after: State, key: rows.DayRowKey,
   claim have_same_challenges(before, after, hire)
 
   prove identical(access.saved_challenges(before, hire), access.saved_challenges(after, hire))
-  prove every date: Date { raised_on(before, hire, date) == raised_on(after, hire, date) }
+  prove every date: Date {
+    raised_on(before, hire, date) == raised_on(after, hire, date)
+  }
+
   prove every date: Date { open_on(before, hire, date) == open_on(after, hire, date) }
   prove every date: Date {
     every revision: Int {

@@ -21,7 +21,7 @@ pub data ModelHire {
   log: Map<Int, Status> = Map(),
   history: List<(Int, Status?)> = [],
   open: Map<Int, Status> = Map(),  // What each open challenge asks for.
-  raised: List<Int> = [],  // The day of every challenge that there has been.
+  raised: List<Int> = [],          // The day of every challenge that there has been.
   rejected: Set<Int> = Set(),      // Days that haven't changed since a challenge was rejected.
 }
 

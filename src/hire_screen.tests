@@ -1,8 +1,8 @@
 // The screen for one engine's season.
 import csv
 import test_tabs { css }
-import server/scenarios
-import ../share/pay { Terms }
+import server/scenarios { becomes_true }
+import ../share/pay { Status, Terms }
 import ./helpers { busy_railway, open_railway, record, removal, statuses, usual_terms }
 import ./hires
 import ./main { play }
@@ -119,6 +119,21 @@ test "a clerk is stopped once if a colleague has just recorded the same day" wit
     tab.click("Record it")
     expect tab.has_text(css("body"), "has changed since")
     expect statuses(railway.ann, railway.jenny)[4] is :fault
+  })
+}
+
+test "adding a note doesn't undo a colleague's correction" with test_tabs {
+  play(() => {
+    railway = busy_railway()
+    tab = railway.clerk.open_tab("{railway.jenny.address()}?day=2027-02-13")
+    record(railway.manager, railway.jenny, "02-13", :worked)
+    expect becomes_true(15s, () => tab.texts(css("dialog .entry .badge")) == ["Worked"])
+    tab.type("Note for the owner", "Smith drove.")
+    tab.click("Record it")
+    expect tab.has_text(css("body"), "has changed since")
+    tab.click("Record it")
+    day = copy railway.ann.send(Server.overview.hire(railway.jenny)).hire.days[2]
+    expect (day.status, day.note) == (Status.worked, "Smith drove.")
   })
 }
 

@@ -1,9 +1,9 @@
 // The screen for one engine's season.
 import csv
 import test_tabs { css }
-import server/scenarios { becomes_true }
+import server/scenarios { becomes_true, wait }
 import ../share/pay { Status, Terms }
-import ./helpers { busy_railway, open_railway, record, removal, statuses, usual_terms }
+import ./helpers { book, busy_railway, open_railway, record, removal, statuses, usual_terms }
 import ./hires
 import ./main { play }
 import ./overview
@@ -134,6 +134,28 @@ test "adding a note doesn't undo a colleague's correction" with test_tabs {
     tab.click("Record it")
     day = copy railway.ann.send(Server.overview.hire(railway.jenny)).hire.days[2]
     expect (day.status, day.note) == (Status.worked, "Smith drove.")
+  })
+}
+
+test "whatever happens under an open form, a status changes only to one that was chosen"
+    with test_tabs {
+  (opened_on, corrected) = (each(Status.all), each(Status.all))
+  chosen = each(none, some(Status.canceled))
+  play(() => {
+    railway = open_railway()
+    (manager, jenny) = (railway.manager, railway.jenny)
+
+    // Today can have any status.
+    book(manager, jenny, ["03-01"])
+    record(manager, jenny, "03-01", opened_on, "First")
+    tab = railway.clerk.open_tab("{jenny.address()}?day=2027-03-01")
+    record(manager, jenny, "03-01", corrected, "Second")
+    expect becomes_true(15s, () => tab.texts(css("dialog blockquote")) == ["Second"])
+    wait(1s)
+    if chosen is some(status) { tab.click(css("input[value={status.name}]")) }
+    tab.type(css("dialog textarea"), "Third")
+    for _ in 0..2 { tab.click("Record it") }
+    expect tab.count(css("dialog")) == 0 and statuses(railway.ann, jenny) == [chosen else corrected]
   })
 }
 

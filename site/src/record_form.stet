@@ -9,7 +9,10 @@ import ../../src/overview { HirePage, HireSummary }
 pub view RecordForm(page: HirePage, day: Day, on.done) {
   live decision = calls.deciding_on(day)
   live choices = Status.all.filter(it => it == day.status or it.is_possible(day.date, page.today))
-  var status = day.status
+
+  // Until they choose, the form follows the entry, which a colleague may correct.
+  var chosen: Status? = none
+  live status = @chosen else day.status
   var note = ""
 
   <form
@@ -19,7 +22,7 @@ pub view RecordForm(page: HirePage, day: Day, on.done) {
       on.done()
     }
   >
-    <StatusChoice legend="What became of this day?" choices={@choices} status={edit @status}/>
+    <StatusChoice legend="What became of this day?" choices={@choices} status={@status} on.pick={@chosen = value}/>
     <div>
       <label>
         if @status is :fault { "What was the fault?" } else { "Note for the owner" }
@@ -53,7 +56,7 @@ pub view RecordForm(page: HirePage, day: Day, on.done) {
   </form>
 }
 
-pub view StatusChoice(legend: Str, choices: [Status], edit status: Status) {
+pub view StatusChoice(legend: Str, choices: [Status], status: Status, on.pick: Status) {
   <fieldset>
     <legend>{legend}</legend>
     for choice in choices {
@@ -62,8 +65,8 @@ pub view StatusChoice(legend: Str, choices: [Status], edit status: Status) {
           type="radio"
           name="status"
           value={choice.name}
-          checked={@status == choice}
-          on.change={@status = choice}
+          checked={status == choice}
+          on.change={on.pick(choice)}
         />
         {choice.label}
       </label>

@@ -93,6 +93,9 @@ test "the largest hire, of every day in a leap year, is booked and shown" with t
     tab = railway.bo.open_tab("{hire.address()}")
     expect tab.texts(css(".total dd")) == ["£36,600,000"]
       and tab.count(css(".month .is-booked")) == 366
+
+    // A printout has only the rows that are on the screen.
+    expect tab.count(css("tbody tr")) == 366
   })
 }
 

@@ -32,8 +32,8 @@ pub view LogTable(hire: HireSummary, on.open: Date) {
     data_table.column("fee", "Fee"),
   ]
 
-  // A whole season usually fits on one page of this size, and so on a printout.
-  var query = Query { page_size: 100 }
+  // The longest season fits on one page of this size, and so on a printout.
+  var query = Query { page_size: 366 }
   live rows = rows_of(hire)
   live table = data_table.table(
     @rows,

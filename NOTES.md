@@ -5,19 +5,36 @@
 1. **Is a top-up day paid at the full daily fee?** The brief doesn't give another rate, so it is.
 2. **Does every fault lower the guarantee, even on a day booked beyond the minimum?** The brief says
    so, and it does, down to zero. So a railway that keeps booking a broken engine can wear its
-   guarantee away. The owner's remedy is to challenge those entries.
+   guarantee away. It can even book days that have passed, and log those as faults. The owner's
+   remedy is to challenge those entries. The alternative is to count only days that were booked ahead.
 3. **Should owners get a set time to challenge before a season closes?** They don't. The manager may
-   close a season from its last day on, and it can't be reopened.
+   close a season from its last day on, and it can't be reopened. So in one sitting, staff can log
+   faults that take a guarantee to £0, move the last day to today, and close. A clerk can also disable
+   the owner first, who then gets no mail. The alternative is to wait a week after the last change.
 4. **May a clerk or a manager own an engine?** Staff see everyone's terms, and owners mustn't, so one
    account can't be both. A volunteer who is both needs two accounts.
 5. **What if an engine is sold in mid-season?** The hire and its pay stay with the owner who it was
-   made with. The new owner gets the hires that are made afterward.
+   made with. The new owner gets the hires that are made afterward. Nor can a hire be moved from an
+   account that was chosen by mistake, once it can't be dropped.
 6. **What if an engine really worked beyond its maximum?** The day can't be logged, even by upholding
    a challenge, until a booked day is given up or the owner accepts a higher maximum.
 7. **Can an owner challenge a day that's missing from the log?** No, since the brief speaks of
    entries. They have to ask the clerk, who can book a day that has passed.
 8. **Where is the railway?** Fees are in pounds, with no tax, and a day ends at midnight in London.
    Both are set in share/railway.stet.
+9. **Should dropping a hire need the owner's consent?** It doesn't in the first week, so that a slip
+   can be put right, and the owner isn't told. So a manager can hire the engine again on worse terms,
+   even ones that the owner declined, or drop an idle engine just after a short gala. Each new hire
+   starts another week. The alternative is for owners to accept every hire, which then binds.
+10. **Should changing a season's dates need the owners' consent?** It doesn't, and they aren't told.
+    A manager can stretch five months to twelve, with the same guarantee.
+11. **Should a rejection stand if it was made before the day came?** It does. So if a day is logged
+    as a fault ahead of time, a challenge is rejected, and the engine then runs after all, the owner
+    has to ask the clerk. The alternative is one more challenge once the day has come.
+12. **Should two engines be allowed the same name and number?** They are, and count as two. So one
+    that's added twice can be hired and paid twice, and the copy can't be deleted.
+13. **Is three the right number of challenges to a day that can be withdrawn?** The brief has no
+    limit, but with none, one owner could save enough to stop staff from loading them.
 
 ## Rules that must always hold
 

@@ -39,9 +39,11 @@ That doesn't say that a reply is always sent, and it trusts the server library t
 - No engine is given to one of the staff.
 - Seasons never overlap or run for over 366 days, every entry lies in its hire's season, and no season or engine is removed. So an engine has just one entry for a date, in all of its hires, and no log is too long for the sums (src/soundness.stet).
 
-The rules can't see a change of role. But only one function may make one, and it's proved not to promote anyone who has an engine or a hire.
+Those rules still leave the railway some room. A manager may move a season's last day, or drop a new hire and make it again on other terms. Staff may book a day that has passed, and an engine that's added twice counts as two. NOTES.md asks about each.
 
-Those say what can't happen, and not that the right things can. They're about this build's changes. When a new release starts, it checks the rows that are already saved against just the first rule and the last. That only staff set someone else's name is checked on every change, and isn't proved.
+No rule covers a change of role. But only one function may make one, and it's proved not to promote anyone who has an engine or a hire.
+
+All of those say what can't happen, and not that the right things can. They're about this build's changes. When a new release starts, it checks the rows that are already saved against just the first rule and the last. That only staff set someone else's name is checked on every change, and isn't proved.
 
 **That an owner sees only their own hires** (src/privacy.stet). Adding, changing or removing someone else's hire, with its terms, proposal, log, history or challenges, makes no difference to an owner's reply or refusal. That's proved of the four queries and four mutations about hires that an owner may call. It trusts sign-in to say who is calling, and says nothing of timing, panics or mail, or of the ids that new challenges are given. Nor does it stop a mutation from copying something out of one hire into another.
 
@@ -51,7 +53,7 @@ An export that's added later needs its own proof. Even without one, the compiler
 
 - That the right requests are accepted. Drawn runs take two hires through a whole season, with challenges, new terms, restarts and the closing. At each step the server has to accept, refuse and show just what a plain model does (src/whole_season.tests).
 - That the whole server keeps owners apart, including sign-in and the routes for staff. Tests call every route as another owner, and compare the replies when just the terms, a proposal, its acceptance, a fault or an answer differs.
-- The mail, the spreadsheet and everything on the page. The page tests read back each figure, and try old screens, races, lost replies and crashes.
+- The mail, the spreadsheet and everything on the page. The page tests read back each figure, and try old screens, text that's too long, races, lost replies and crashes.
 
 ## Finding your way
 

@@ -27,7 +27,7 @@ claim never uses private_rows.read_as except [
   state.State.invariants,
 ]
 
-// The rules can't see a change of role, so every one goes through the function that refuses to make
+// No rule covers a change of role, so every one goes through the function that refuses to make
 // an owner one of the staff.
 claim never uses members.set_role except [people.give_role]
 

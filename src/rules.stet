@@ -101,7 +101,8 @@ fn terms_change_by_agreement(before: State, after: State, user_id: Str) -> Bool 
   })
 }
 
-// A hire dated in the future could be dropped at any time, since it would stay recent.
+// A hire dated in the future could be dropped at any time, since it would stay recent. One that has
+// earlier terms can't be dropped at all, since they'd go with it.
 fn hires_are_recorded_truly(before: State, after: State, now: Moment) -> Bool {
   after.hires.all_changes(before.hires, (_, old_row, new_row) => {
     row = new_row else return old_row is not some(removed) or inside(removed).earlier.is_empty()

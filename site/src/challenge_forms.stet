@@ -41,7 +41,12 @@ view ChallengeForm(page: HirePage, day: Day, on.cancel) {
   var claimed = alternatives(day, page)[0]
 
   <form class="panel" on.submit={await Server.challenges.raise(@decision.seen, @claimed, form)}>
-    <StatusChoice legend="What should the entry say?" choices={@choices} status={@claimed} on.pick={@claimed = value}/>
+    <StatusChoice
+      legend="What should the entry say?"
+      choices={@choices}
+      status={@claimed}
+      on.pick={@claimed = value}
+    />
     <div>
       <label>"What happened?" <textarea name="reason" required autofocus></textarea></label>
     </div>

@@ -22,7 +22,12 @@ pub view RecordForm(page: HirePage, day: Day, on.done) {
       on.done()
     }
   >
-    <StatusChoice legend="What became of this day?" choices={@choices} status={@status} on.pick={@chosen = value}/>
+    <StatusChoice
+      legend="What became of this day?"
+      choices={@choices}
+      status={@status}
+      on.pick={@chosen = value}
+    />
     <div>
       <label>
         if @status is :fault { "What was the fault?" } else { "Note for the owner" }

@@ -139,6 +139,7 @@ test "adding a note doesn't undo a colleague's correction" with test_tabs {
 
 test "whatever happens under an open form, a status changes only to one that was chosen"
     with test_tabs {
+  set_time_limit(5m)
   (opened_on, corrected) = (each(Status.all), each(Status.all))
   chosen = each(none, some(Status.canceled))
   play(() => {

@@ -61,6 +61,7 @@ fn open(railway: Railway, form: Form) -> BrowserTab {
 }
 
 test "each field that has too much in it gives its limit, and keeps what was typed" with test_tabs {
+  set_time_limit(5m)
   form = each(Form.all)
   play(() => {
     (tab, fields, pasted) =

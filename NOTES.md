@@ -2,26 +2,10 @@
 
 ## Open questions for the owner of the spec
 
-1. **Is a top-up day paid at the full daily fee?** The brief doesn't give another rate, so it is.
-2. **Does every fault lower the guarantee, even on a day booked beyond the minimum?** The brief says
-   so, and it does, down to zero. So a railway that keeps booking a broken engine can wear its
-   guarantee away. It can even book days that have passed, and log those as faults. The owner's
-   remedy is to challenge those entries. The alternative is to count only days that were booked ahead.
 3. **Should owners get a set time to challenge before a season closes?** They don't. The manager may
    close a season from its last day on, and it can't be reopened. So in one sitting, staff can log
    faults that take a guarantee to £0, move the last day to today, and close. A clerk can also disable
    the owner first, who then gets no mail. The alternative is to wait a week after the last change.
-4. **May a clerk or a manager own an engine?** Staff see everyone's terms, and owners mustn't, so one
-   account can't be both. A volunteer who is both needs two accounts.
-5. **What if an engine is sold in mid-season?** The hire and its pay stay with the owner who it was
-   made with. The new owner gets the hires that are made afterward. Nor can a hire be moved from an
-   account that was chosen by mistake, once it can't be dropped.
-6. **What if an engine really worked beyond its maximum?** The day can't be logged, even by upholding
-   a challenge, until a booked day is given up or the owner accepts a higher maximum.
-7. **Can an owner challenge a day that's missing from the log?** No, since the brief speaks of
-   entries. They have to ask the clerk, who can book a day that has passed.
-8. **Where is the railway?** Fees are in pounds, with no tax, and a day ends at midnight in London.
-   Both are set in share/railway.stet.
 9. **Should dropping a hire need the owner's consent?** It doesn't in the first week, so that a slip
    can be put right, and the owner isn't told. So a manager can hire the engine again on worse terms,
    even ones that the owner declined, or drop an idle engine just after a short gala. Each new hire
@@ -33,8 +17,6 @@
     has to ask the clerk. The alternative is one more challenge once the day has come.
 12. **Should two engines be allowed the same name and number?** They are, and count as two. So one
     that's added twice can be hired and paid twice, and the copy can't be deleted.
-13. **Is three the right number of challenges to a day that can be withdrawn?** The brief has no
-    limit, but with none, one owner could save enough to stop staff from loading them.
 
 ## Rules that must always hold
 
@@ -75,12 +57,22 @@
 - The railway can't drop a hire that's over a week old, that has ever had a day booked, or whose
   owner has accepted a proposal.
 - No season or engine is ever deleted.
-- Nobody is both an owner and one of the staff.
+- Nobody is both an owner and one of the staff. A volunteer who is both needs two accounts.
+- A hire and its pay stay with the owner who it was made with, even if the engine is sold or the
+  account was chosen by mistake. A new owner gets the hires that are made afterward.
 - A season can't close before its last day, or while a booked day is still to be recorded.
 - The terms, log, history and challenges of a closed season never change.
 
 ## Other rules that a user would notice
 
+- Fees are in pounds, with no tax, and a day ends at midnight in London (share/railway.stet).
+- A top-up day is paid at the full daily fee.
+- Every fault lowers the guarantee, down to zero, even on a day that was booked beyond the minimum or
+  after it had passed. The owner's remedy is to challenge the entry.
+- A day that an engine worked beyond its maximum can't be logged, even by upholding a challenge, until
+  a booked day is given up or the owner accepts a higher maximum.
+- A day that's missing from the log can't be challenged. The owner has to ask the clerk, who can book
+  a day that has passed.
 - What's "due" counts only the days that are recorded. A booked day earns nothing until it's worked.
 - An engine is "paid for but unused" for each guaranteed day that's neither worked nor booked.
 - A season runs for at most 366 days. Its dates can be changed, as long as they include every entry.

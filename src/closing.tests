@@ -15,17 +15,11 @@ import ./proposals
 
 with scenarios
 
-fn closing_as_seen(railway: Railway) -> calls.ExportCall<()> {
-  Server.closing.close(Seen.of(railway.manager.send(Server.closing.checklists())[0]))
-}
-
 // Spring is cut short to end today, and Jenny's one booking is taken out.
 fn railway_ready_to_close() -> Railway {
   railway = busy_railway()
   railway.clerk.send(Server.log.unbook(seen_day(railway.clerk, railway.jenny, "03-06")))
-  shorter =
-    Edit.of(season_details("Spring", "01-02", "05-31"), season_details("Spring", "01-02", "03-01"))
-  _ = railway.manager.send(Server.seasons.update(railway.season_id, shorter))
+  railway.edit_season("Spring", "01-02", "03-01")
   railway
 }
 
@@ -41,7 +35,7 @@ test "a season closes once its challenge is answered, and its total is then fina
       "1 challenge to answer",
     ]
     expect tab.is_disabled("Close Spring")
-    expect refusal(railway.manager, closing_as_seen(railway))
+    expect refusal(railway.manager, railway.closing_as_seen())
       == "Spring can't close with 1 challenge open."
 
     railway.clerk.send(Server.challenges.answer(id, true, ""))
@@ -61,19 +55,19 @@ test "a season closes once its challenge is answered, and its total is then fina
 test "a season can't close early, with a day unrecorded, or by a clerk" {
   play(() => {
     railway = busy_railway()
-    expect refusal(railway.manager, closing_as_seen(railway))
+    expect refusal(railway.manager, railway.closing_as_seen())
       == "Spring can't close with 1 day still to record."
     record(railway.clerk, railway.jenny, "03-06", :canceled)
-    expect refusal(railway.manager, closing_as_seen(railway))
+    expect refusal(railway.manager, railway.closing_as_seen())
       == "Spring runs until 31 May 2027. To end it early, change its last day."
-    expect refusal(railway.clerk, closing_as_seen(railway)) == "Only a manager can do that."
+    expect refusal(railway.clerk, railway.closing_as_seen()) == "Only a manager can do that."
   })
 }
 
 test "a season isn't closed on a total that the manager hasn't seen" {
   play(() => {
     railway = railway_ready_to_close()
-    as_it_was = closing_as_seen(railway)
+    as_it_was = railway.closing_as_seen()
     record(railway.clerk, railway.jenny, "02-13", :fault, "Frozen")
     expect railway.manager.send(as_it_was) fails e and e.code == "changed_elsewhere"
   })
@@ -84,7 +78,7 @@ test "a closed season refuses every change" {
     railway = railway_ready_to_close()
     (manager, ann, jenny) = (railway.manager, railway.ann, railway.jenny)
     proposal = propose(manager, jenny, Terms { ..usual_terms, daily_fee: 900 })
-    (seen, closing) = (seen_day(ann, jenny, "02-07"), closing_as_seen(railway))
+    (seen, closing) = (seen_day(ann, jenny, "02-07"), railway.closing_as_seen())
     manager.send(closing)
 
     closed = "Spring is closed, so it can't be changed."
@@ -107,7 +101,7 @@ test "if a challenge races the closing, one of them is refused" {
     railway = railway_ready_to_close()
     seen = seen_day(railway.ann, railway.jenny, "02-07")
     attempts = [
-      railway.manager.new_call(closing_as_seen(railway)),
+      railway.manager.new_call(railway.closing_as_seen()),
       railway.ann.new_call(Server.challenges.raise(seen, :worked, "Just in time")),
     ]
 

@@ -1,7 +1,7 @@
 // What the scenes share. A scene starts on Monday 1 March 2027.
 import calls { Edit, Seen }
 import time { Date }
-import server/scenarios { TestClient }
+import server/scenarios { TestClient, move_clock }
 import ../share/hire_id { HireId }
 import ../share/pay { Status, Terms }
 import ./account { signed_in }
@@ -11,6 +11,7 @@ import ./log { Day }
 import ./people { invited }
 import ./proposals { Proposal }
 import ./seasons { SeasonDetails }
+import ./closing
 import ./hires
 import ./overview
 
@@ -48,6 +49,33 @@ pub fn open_railway() -> Railway {
   season_id = manager.send(Server.seasons.add(season_details("Spring", "01-02", "05-31")))
   jenny = hire_engine(manager, season_id, engine_details("Jenny", ann_id), usual_terms)
   Railway { manager, clerk, ann, bo, ann_id, bo_id, season_id, jenny }
+}
+
+// Moves the clock on to a date. A session lasts for a month, so everyone who can signs in again.
+pub fn Railway.skip_to(edit self, month_and_day: Str) {
+  today = @manager.send(Server.overview.season(none)).today
+  move_clock(24h * time.days_between(today, date_of(month_and_day)))
+  (@manager, @clerk) = (signed_in("admin"), signed_in("cy"))
+  for person in @manager.send(Server.people.list()) {
+    if person.id == @ann_id and not person.is_disabled { @ann = signed_in("ann") }
+    if person.id == @bo_id and not person.is_disabled { @bo = signed_in("bo") }
+  }
+}
+
+// What the manager's screen would show of Spring now.
+pub fn Railway.checklist(self) -> closing.Checklist {
+  @manager.send(Server.closing.checklists()).first_where(it => it.season.id == @season_id)
+    else panic("a season is never removed")
+}
+
+pub fn Railway.closing_as_seen(self) -> calls.ExportCall<()> {
+  Server.closing.close(Seen.of(@checklist()))
+}
+
+// Gives Spring this name and these dates.
+pub fn Railway.edit_season(self, name: Str, first: Str, last: Str) {
+  change = Edit.of(@checklist().season.details, season_details(name, first, last))
+  _ = @manager.send(Server.seasons.update(@season_id, change))
 }
 
 pub fn hire_engine(

@@ -8,7 +8,7 @@ import ./people
 with scenarios
 
 // The first line of each mail that someone has been sent.
-fn news_for(name: Str, since: Checkpoint) -> List<Text> {
+pub fn news_for(name: Str, since: Checkpoint) -> List<Text> {
   wait(30s)
   since.outgoing_calls("MAIL {name}@example.com")
     .map(sent => Text(last_as_reply([sent]).body.lines()[0]))

@@ -1,0 +1,143 @@
+// The week that owners get to challenge the log, before a season can close.
+import time
+import server/scenarios { checkpoint }
+import ../share/hire_id { HireId }
+import ../share/pay { Terms }
+import ./challenges
+import ./helpers {
+  Railway, book, challenge, date_of, engine_details, hire_engine, open_railway, record, refusal,
+  removal, season_details, usual_terms,
+}
+import ./hires
+import ./main { play }
+import ./notices { news_for }
+import ./people
+import ./log
+import ./seasons
+
+with scenarios
+
+fn too_early(date: Str) -> Text {
+  "Spring can't close before {date} 2027, since owners get a week to challenge the log."
+}
+
+fn why_not_close(railway: Railway) -> Text { refusal(railway.manager, railway.closing_as_seen()) }
+
+// The season is refused on the day before this one, and closes on it.
+fn expect_first_closing(edit railway: Railway, day: Int, month: Int) {
+  name = "{day} {time.month_names[month - 1]}"
+  railway.skip_to("{month.zero_pad(2)}-{(day - 1).zero_pad(2)}")
+  expect why_not_close(railway) == too_early(name)
+  railway.skip_to("{month.zero_pad(2)}-{day.zero_pad(2)}")
+  railway.manager.send(railway.closing_as_seen())
+}
+
+fn set_disabled(railway: Railway, id: Str, is_disabled: Bool) {
+  railway.clerk.send(Server.people.set_disabled(id, is_disabled))
+}
+
+test "a season closes once seven whole days have passed since its last" {
+  play(() => {
+    var railway = open_railway()
+    railway.skip_to("05-31")
+    expect why_not_close(railway) == too_early("8 June")
+    expect_first_closing(edit railway, day: 8, month: 6)
+  })
+}
+
+test "an owner is heard before faults take her guarantee, and only an upheld challenge adds a week" {
+  is_upheld = each(false, true)
+  play(() => {
+    var railway = open_railway()
+    jenny = copy railway.jenny
+    railway.manager.send(removal(railway.manager, jenny))
+    terms = Terms { daily_fee: 600, minimum_days: 30, maximum_days: 40 }
+    railway.manager.send(Server.hires.add(jenny.season_id, jenny.engine_id, terms))
+    expect railway.checklist().total == 18_000
+
+    january = date_of("01-02").through(date_of("01-31"))
+    railway.clerk.send(Server.log.book(jenny, january, ""))
+    for date in january {
+      record(railway.clerk, jenny, "01-{date.day.zero_pad(2)}", :fault, "Cold")
+    }
+
+    railway.edit_season("Spring", "01-02", "03-01")
+    expect why_not_close(railway) == too_early("9 March")
+
+    railway.skip_to("03-08")
+    id = challenge(railway.ann, jenny, "01-15", :canceled)
+    railway.clerk.send(Server.challenges.answer(id, is_upheld, "We've looked."))
+    expect_first_closing(edit railway, day: if is_upheld { 16 } else { 9 }, month: 3)
+    expect railway.checklist().total == if is_upheld { 600 } else { 0 }
+  })
+}
+
+// Bo's engine worked on 6 February.
+fn hire_bess(railway: Railway) -> HireId {
+  engine = engine_details("Bess", railway.bo_id)
+  bess = hire_engine(railway.manager, railway.season_id, engine, usual_terms)
+  book(railway.clerk, bess, ["02-06"])
+  record(railway.clerk, bess, "02-06", :worked)
+  bess
+}
+
+test "a change to just a note restarts the wait" {
+  play(() => {
+    var railway = open_railway()
+    bess = hire_bess(railway)
+    railway.skip_to("06-05")
+    record(railway.clerk, bess, "02-06", :worked, "Smith drove.")
+    expect_first_closing(edit railway, day: 13, month: 6)
+  })
+}
+
+test "a change to either date restarts the wait, and a new name neither restarts nor ends it" {
+  (first, last) = each(("01-03", "05-31"), ("01-02", "04-30"))
+  play(() => {
+    var railway = open_railway()
+    railway.skip_to("06-05")
+    railway.edit_season("Springtime", first, last)
+    railway.skip_to("06-07")
+    railway.edit_season("Spring", first, last)
+    expect_first_closing(edit railway, day: 13, month: 6)
+  })
+}
+
+test "a disabled owner is still mailed, and has her week once she's enabled" {
+  play(() => {
+    var railway = open_railway()
+    book(railway.clerk, railway.jenny, ["05-22"])
+    railway.skip_to("05-20")
+    set_disabled(railway, railway.ann_id, true)
+    railway.skip_to("05-25")
+    since = checkpoint()
+    record(railway.clerk, railway.jenny, "05-22", :fault, "Tubes")
+    expect news_for("ann", since)
+      == ["Jenny: Sat 22 May is now logged as “Lost to an engine fault”."]
+
+    railway.skip_to("06-10")
+    expect why_not_close(railway) == "Spring can't close while an owner is disabled. Enable ann."
+    set_disabled(railway, railway.ann_id, false)
+    expect_first_closing(edit railway, day: 18, month: 6)
+  })
+}
+
+test "nothing is held up by someone who has no hire in the season, or who wasn't disabled" {
+  is_enabled_again = each(false, true)
+  play(() => {
+    var railway = open_railway()
+    summer = railway.manager.send(Server.seasons.add(season_details("Summer", "06-01", "08-31")))
+    bess = hire_engine(railway.manager, summer, engine_details("Bess", railway.bo_id), usual_terms)
+    railway.skip_to("06-05")
+    set_disabled(railway, railway.ann_id, false)
+    set_disabled(railway, railway.bo_id, true)
+    if is_enabled_again {
+      set_disabled(railway, railway.bo_id, false)
+
+      // He had no hire in Spring when he was enabled, and a new hire has nothing to challenge.
+      railway.manager.send(Server.hires.add(railway.season_id, bess.engine_id, usual_terms))
+    }
+
+    expect_first_closing(edit railway, day: 8, month: 6)
+  })
+}

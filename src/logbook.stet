@@ -22,16 +22,30 @@ pub spec fn State.saved_log(self, hire: HireKey) -> List<(DayKey, Entry)> {
 }
 
 pub fn State.history_lines(self, hire: VisibleHire) -> List<(DayRowKey, Change)> {
-  claim result == @saved_history(hire.key)
+  @lines_under(hire.key)
+}
 
-  found = @history.all().under(hire.key).to_list()
-  prove every (key, _) in found { key.0 == hire.key }
+fn State.lines_under(self, hire: HireKey) -> List<(DayRowKey, Change)> {
+  claim result == @saved_history(hire)
+
+  found = @history.all().under(hire).to_list()
+  prove every (key, _) in found { key.0 == hire }
   prove every (key, line) in found { identical(@history.row(key), some(line)) }
   prove every it in found { @history.entries().has(it) }
-  prove every it in found { @saved_history(hire.key).has(it) }
-  prove every it in @saved_history(hire.key) { found.has(it) }
-  proof same_members_sorted(found, @saved_history(hire.key), (a, b) => a.0 < b.0)
+  prove every it in found { @saved_history(hire).has(it) }
+  prove every it in @saved_history(hire) { found.has(it) }
+  proof same_members_sorted(found, @saved_history(hire), (a, b) => a.0 < b.0)
   found
+}
+
+// The rule about closing shares this with the code that it checks, so it has its own claims.
+fn State.last_written_at(self, hire: HireKey) -> Moment? {
+  claim every (_, line) in @saved_history(hire) { result is some(at) and line.at <= at }
+  claim if result is some(at) {
+    any (_, line) in @saved_history(hire) { line.at == at }
+  }
+
+  @lines_under(hire).map(((_, line)) => line.at).max()
 }
 
 pub spec fn State.saved_history(self, hire: HireKey) -> List<(DayRowKey, Change)> {

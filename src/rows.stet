@@ -16,7 +16,13 @@ pub type Note = Text where it.char_count() <= 500, "Keep it to 500 characters."
 
 // ## Seasons
 
-pub data Season { name: Name, first_day: Date, last_day: Date, closed_on: Date? = none }
+pub data Season {
+  name: Name,
+  first_day: Date,
+  last_day: Date,
+  dates_changed_on: Date? = none,
+  closed_on: Date? = none,
+}
 
 pub fn Season.is_closed(self) -> Bool { @closed_on is not none }
 
@@ -66,6 +72,9 @@ pub HireIndexes is store.Indexes<HireKey, Private<Hire>> {
     @season.add(key.season_id)
   }
 }
+
+// The last time that someone was enabled after being disabled, and the hires that they had then.
+pub data Enabling { on: Date, hires: List<HireKey> }
 
 // ## The log
 

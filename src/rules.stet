@@ -48,7 +48,6 @@ fn closed_seasons_are_final(before: State, after: State) -> Bool {
     and after.challenges.all_changes(before.challenges, (key, _, _) => is_open(before, key.0))
 }
 
-// Closing early would take away the owners' time to challenge.
 fn seasons_close_after_their_end(before: State, after: State, now: Moment) -> Bool {
   after.seasons.all_changes(before.seasons, (_, _, changed) => {
     season = changed else return true
@@ -59,6 +58,51 @@ fn seasons_close_after_their_end(before: State, after: State, now: Moment) -> Bo
 
 fn is_open(db: State, hire: HireKey) -> Bool {
   db.seasons.get(hire.season_id) is some(season) and season.closed_on is none
+}
+
+// ## The week before closing
+
+// This shares none of its counting with last_week.stet, so that it would notice a mistake there.
+fn owners_get_their_week(before: State, after: State, accounts: members.Members) -> Bool {
+  after.seasons.all_changes(before.seasons, (id, _, changed) => {
+    season = changed else return true
+    closed_on = season.closed_on else return true
+    leaves_a_week(season.last_day, closed_on)
+      and leaves_a_week(season.dates_changed_on, closed_on)
+      and after.hires.all_with_key(it => it.season, id).keys().all(key => {
+        owner_id = after.hires.get(key)?.owner else return true
+        accounts.get(owner_id)?.disabled != true
+          and leaves_a_week(after.enabled_on(owner_id, key), closed_on)
+          and leaves_a_week(after.last_written_at(key).map(at => today(at)), closed_on)
+      })
+  })
+}
+
+// Whether there are seven whole days between something, if it happened, and the closing.
+fn leaves_a_week(happened_on: Date?, closed_on: Date) -> Bool {
+  date = happened_on else return true
+  date.day_number() + 7 < closed_on.day_number()
+}
+
+fn date_changes_are_dated(before: State, after: State, now: Moment) -> Bool {
+  after.seasons.all_changes(before.seasons, (_, old_season, changed) => {
+    season = changed else return true
+    was = old_season else return season.dates_changed_on is none
+    if has_same_dates(was, season) {
+      season.dates_changed_on == was.dates_changed_on
+    } else {
+      season.dates_changed_on == today(now)
+    }
+  })
+}
+
+fn enablings_are_true(before: State, after: State, rank: Int, now: Moment) -> Bool {
+  after.enablings.all_changes(before.enablings, (owner_id, _, changed) => {
+    enabling = changed else return false
+    roles.is_staff(rank)
+      and enabling.on == today(now)
+      and enabling.hires == after.hires.all_with_key(it => it.owner, owner_id).keys()
+  })
 }
 
 // ## Hires

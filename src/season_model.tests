@@ -5,6 +5,9 @@ import ../share/stage { Stage }
 
 pub const last_day = 5
 
+// The whole days that an owner gets before the season closes.
+pub const week = 7
+
 pub type Move =
   | book(List<Int>)
   | record(Int, Status)
@@ -23,6 +26,14 @@ pub data ModelHire {
   open: Map<Int, Status> = Map(),  // What each open challenge asks for.
   raised: List<Int> = [],          // The day of every challenge that there has been.
   rejected: Set<Int> = Set(),      // Days that haven't changed since a challenge was rejected.
+  days_to_wait: Int = 0,           // How many more midnights have to pass before closing.
+}
+
+// The rest of today isn't a whole day.
+pub fn ModelHire.restart_wait(edit self) { @days_to_wait = week + 1 }
+
+pub fn ModelHire.pass_midnight(edit self, new_day: Int) {
+  if new_day <= last_day { @restart_wait() } else if @days_to_wait > 0 { @days_to_wait -= 1 }
 }
 
 pub fn ModelHire.count(self, status: Status) -> Int { @log.count((_, it) => it == status) }
@@ -81,6 +92,7 @@ fn ModelHire.try_move(edit self, move: Move, today: Int) -> Bool {
 fn ModelHire.set(edit self, day: Int, status: Status?) {
   if status is some(it) { @log[day] = it } else { _ = @log.swap_remove(day) }
   @history.push((day, status))
+  @restart_wait()
   _ = @rejected.swap_remove(day)
 }
 

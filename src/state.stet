@@ -12,7 +12,7 @@ import ./access { VisibleHire }
 import ./owed
 import ./roles { Role }
 import ./rows {
-  Challenge, ChallengeIndexes, Change, DayKey, DayRowKey, Engine, EngineIndexes, Entry,
+  Challenge, ChallengeIndexes, Change, DayKey, DayRowKey, Enabling, Engine, EngineIndexes, Entry,
   EntryIndexes, Hire, HireIndexes, HireKey, ReplacedTerms, Season, UserName,
 }
 import ./today { today }
@@ -22,6 +22,7 @@ pub type State {
   pub seasons: store.Table<Text, Season> = store.Table(),
   pub engines: store.Table<Text, Engine, store.InMemory, EngineIndexes> = store.Table(),
   pub hires: store.Table<HireKey, Private<Hire>, store.InMemory, HireIndexes> = store.Table(),
+  pub enablings: store.Table<Text, Enabling> = store.Table(),  // by user id
 
   // These two are private. Other modules reach them through logbook.stet, which asks who is
   // looking.
@@ -40,6 +41,12 @@ pub fn State.is_challenged(self, day: DayKey) -> Bool {
 
 pub fn State.open_challenges(self, season_id: Str) -> Int {
   @challenges.count_by(it => it.open_in_season, season_id)
+}
+
+// When this owner was last enabled, if they had this hire then.
+pub fn State.enabled_on(self, owner_id: Str, hire: HireKey) -> Date? {
+  enabling = try @enablings.get(owner_id)
+  if enabling.hires.has(hire) { enabling.on } else { none }
 }
 
 // Another season that would overlap the one that has this id, if it had these dates.
@@ -74,7 +81,7 @@ pub State is saved_state.Stored {
   // `proved require` has `stet prove` show that no mutation can break the rule above it.
   fn rules(before: State, after: State, edit tx: saved_state.Tx) {
     // A new table won't compile until it's listed here, as a reminder to give it rules.
-    State { names, seasons, engines, hires: _, days, history, challenges: _ } = after
+    State { names, seasons, engines, hires: _, enablings: _, days, history, challenges: _ } = after
 
     only_own_name = names.all_changes(before.names, (member_id, _, _) => member_id == tx.user_id)
     tx.guard_rule(
@@ -216,6 +223,19 @@ pub State is saved_state.Stored {
       seasons_close_after_their_end(before, after, tx.now),
     )
     proved require kept_until_end
+
+    kept_last_week = tx.keeps_rule(
+      "a season can't close until each owner has had seven whole days with the final log",
+      owners_get_their_week(before, after, tx.members),
+    )
+    proved require kept_last_week
+
+    kept_restarts = tx.keeps_rule(
+      "a change of dates or an enabling is saved with its true date",
+      date_changes_are_dated(before, after, tx.now)
+        and enablings_are_true(before, after, tx.role, tx.now),
+    )
+    proved require kept_restarts
   }
 
   // These are checked at every change too, and a new release checks them on all the saved rows.

@@ -8,6 +8,11 @@ fn season(first: Str, last: Str) -> Season {
   Season { name: "A season", first_day: date_of(first), last_day: date_of(last) }
 }
 
+// A season whose dates were changed today.
+fn moved(first: Str, last: Str) -> Season {
+  Season { ..season(first, last), dates_changed_on: date_of("03-01") }
+}
+
 fn closed(was: Season) -> Season { Season { ..was, closed_on: date_of("03-01") } }
 
 const jenny = HireKey { season_id: "spring", engine_id: "jenny" }
@@ -138,9 +143,9 @@ test "a season can't be stretched over another, or swallow one" {
   expect broken_rule(
     :manager,
     start: copy start,
-    db => db.seasons.put("spring", season("01-02", "06-30")),
+    db => db.seasons.put("spring", moved("01-02", "06-30")),
   ) is none
-  stretched = season("01-02", each("07-01", "08-31"))
+  stretched = moved("01-02", each("07-01", "08-31"))
   expect broken_rule(:manager, start: start, db => db.seasons.put("spring", stretched))
     == "no two seasons share a day"
 }
@@ -264,7 +269,7 @@ test "only staff write in the log, and only in season" {
 
   rule = "every entry is in a hire's season"
   expect broken_rule(:clerk, db => write_day(edit db, each("01-01", "06-01"), :booked)) == rule
-  expect broken_rule(:manager, db => db.seasons.put("spring", season("01-02", "03-05"))) == rule
+  expect broken_rule(:manager, db => db.seasons.put("spring", moved("01-02", "03-05"))) == rule
 }
 
 test "a day isn't worked before it comes, or removed afterward" {
@@ -433,14 +438,29 @@ test "a challenged entry changes just when the challenge is upheld" {
   }
 }
 
+// The last day that leaves seven whole days before 1 March.
+const in_time = "02-21"
+
+// Spring has ended, and Jenny's owner has had just long enough with her log.
+fn ready_to_close() -> State {
+  var sample = with_one_challenge(:rejected)
+  sample.seasons.put("spring", season("01-02", in_time))
+  put_entry(edit sample, "03-06", none)
+  sample.history.clear()
+  add_line(edit sample, "02-07", Change { ..line(:fault), at: date_of(in_time).start_of_day() })
+  sample
+}
+
+fn close_spring(edit db: State) {
+  db.seasons.put("spring", closed(db.seasons.get("spring") else panic("it's in the sample")))
+}
+
 test "a season can't close with a challenge open, or a day still to record" {
   (is_answered, is_recorded) = (each(true, false), each(true, false))
-  broken = broken_rule(:manager, db => {
-    if is_answered { put_challenge(edit db, "open", :rejected) }
-    if is_recorded { write_day(edit db, "03-06", none, by: "manager") }
-    db.seasons.put("spring", closed(season("01-02", "03-01")))
-  })
-
+  var start = ready_to_close()
+  if not is_answered { put_challenge(edit start, "open", :open) }
+  if not is_recorded { put_entry(edit start, "02-06", :booked) }
+  broken = broken_rule(:manager, start: start, close_spring)
   match (is_answered, is_recorded) {
     (false, _) => expect broken == "a season can't close with a challenge open"
     (true, false) => expect broken == "a season can't close with a day still to record"
@@ -452,13 +472,67 @@ test "a season can't close before its last day" {
   rule = "a season can't close before its last day"
   var start = State {}
   start.seasons.insert("gala", season("02-28", "03-02"))
-  expect broken_rule(
-    :manager,
-    start: copy start,
-    db => db.seasons.put("gala", closed(season("02-28", "03-01"))),
-  ) is none
   early = Season { ..season("02-28", "03-02"), closed_on: date_of(each("03-01", "03-02")) }
   expect broken_rule(:manager, start: start, db => db.seasons.put("gala", early)) == rule
+}
+
+const a_week = "a season can't close until each owner has had seven whole days with the final log"
+
+test "a season can't close within a week of its last day, a change or an enabling" {
+  (what, date) = (each("last day", "dates", "log", "enabling"), each(in_time, "02-22", "03-01"))
+  var start = ready_to_close()
+  match what {
+    "last day" => start.seasons.put("spring", season("01-02", date))
+    "dates" => start.seasons.put("spring", Season {
+      ..season("01-02", in_time),
+      dates_changed_on: date_of(date),
+    })
+    "log" =>
+      add_line(edit start, "02-06", Change { ..line(:worked), at: date_of(date).start_of_day() })
+    else => start.enablings.put("owner", Enabling { on: date_of(date), hires: [jenny] })
+  }
+
+  broken = broken_rule(:manager, start: start, close_spring)
+  if date == in_time { expect broken is none } else { expect broken == a_week }
+}
+
+test "a season can't close while one of its owners is disabled" {
+  var before = ready_to_close(), tx = saved_state.fake_tx("manager", now(), Role.manager.rank())
+  owner = members.add_account(edit tx, "ann", members.no_password(), database)
+  members.disable(edit tx, owner.id, members.allowed_by_app(), database)
+  before.hires.put(jenny, hire(owner.id, "01-01"))
+  var after = copy before
+  close_spring(edit after)
+  saved_state.run_rules(before, after, edit tx)
+  expect tx.broken_rule.map(error => "{error.text()}") == a_week
+}
+
+const truly_dated = "a change of dates or an enabling is saved with its true date"
+
+test "a change of dates is saved with its true date, which a new name leaves alone" {
+  var start = sample_state()
+  was = Season { ..season("01-02", "05-31"), dates_changed_on: date_of("02-01") }
+  start.seasons.put("spring", was)
+  true_one = each(moved("01-03", "05-31"), Season { ..was, name: "Renamed" })
+  expect broken_rule(:manager, start: copy start, db => db.seasons.put("spring", true_one)) is none
+  untrue = each(
+    Season { ..was, last_day: date_of("04-30") },
+    season("01-02", "05-31"),
+    moved("01-02", "05-31"),
+  )
+  expect broken_rule(:manager, start: start, db => db.seasons.put("spring", untrue)) == truly_dated
+}
+
+test "an enabling is saved by staff, with its true date and all of the owner's hires" {
+  enabling = Enabling { on: date_of("03-01"), hires: [jenny] }
+  expect broken_rule(:clerk, db => db.enablings.put("owner", enabling)) is none
+  expect broken_rule(:owner, db => db.enablings.put("owner", enabling)) == truly_dated
+  untrue = each(Enabling { ..enabling, on: date_of("02-01") }, Enabling { ..enabling, hires: [] })
+  expect broken_rule(:clerk, db => db.enablings.put("owner", untrue)) == truly_dated
+
+  var start = sample_state()
+  start.enablings.put("owner", enabling)
+  expect broken_rule(:manager, start: start, db => db.enablings.remove("owner")) == truly_dated
 }
 
 test "nothing in a closed season changes" {

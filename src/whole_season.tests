@@ -7,6 +7,7 @@ import server/scenarios { TestClient, kill, start, wait }
 import ../share/hire_id { HireId }
 import ../share/pay { Pounds, Status, Terms }
 import ../share/stage { Stage }
+import ./account { signed_in }
 import ./challenges
 import ./closing
 import ./helpers {
@@ -17,8 +18,9 @@ import ./hires
 import ./log
 import ./main { play }
 import ./overview { HirePage }
+import ./people { id_of }
 import ./proposals { Proposal }
-import ./season_model { Figures, ModelHire, Move, last_day }
+import ./season_model { Figures, ModelHire, Move, last_day, week }
 import ./seasons
 
 with scenarios
@@ -36,7 +38,7 @@ fn date_on(day: Int) -> Date {
   date_of("02-26").plus_days(day) else panic("that's in range")
 }
 
-data Hired { id: HireId, owner: TestClient, model: ModelHire }
+data Hired { id: HireId, owner: TestClient, name: Text, model: ModelHire }
 
 data Run { railway: Railway, fleet: List<Hired>, today: Int = 3, is_closed: Bool = false }
 
@@ -78,34 +80,40 @@ test "whatever an owner does alone, staff have at most four challenges a day to 
 fn open_season() -> Run {
   railway = open_railway()
   (manager, season_id) = (railway.manager, railway.season_id)
-  dates =
-    Edit.of(season_details("Spring", "01-02", "05-31"), season_details("Spring", "02-26", "03-03"))
-  _ = manager.send(Server.seasons.update(season_id, dates))
-  winter = manager.send(Server.seasons.add(season_details("Winter", "01-01", "02-25")))
+  railway.edit_season("Spring", "02-26", "03-03")
+  winter = manager.send(Server.seasons.add(season_details("Winter", "01-01", "02-24")))
   manager.send(Server.hires.add(winter, railway.jenny.engine_id, offers[1]))
   in_winter = HireId { ..railway.jenny, season_id: winter }
-  book(manager, in_winter, ["02-25"])
-  record(manager, in_winter, "02-25", :fault, "Frozen")
+  book(manager, in_winter, ["02-24"])
+  record(manager, in_winter, "02-24", :fault, "Frozen")
 
   bess = hire_engine(manager, season_id, engine_details("Bess", railway.bo_id), offers[0])
-  fleet: List<Hired> = [
-    Hired { id: bess, owner: railway.bo, model: ModelHire { terms: offers[0] } },
-    Hired { id: railway.jenny, owner: railway.ann, model: ModelHire { terms: usual_terms } },
+  var fleet: List<Hired> = [
+    Hired { id: bess, owner: railway.bo, name: "bo", model: ModelHire { terms: offers[0] } },
+    Hired {
+      id: railway.jenny,
+      owner: railway.ann,
+      name: "ann",
+      model: ModelHire { terms: usual_terms },
+    },
   ]
 
+  for edit hired in fleet { hired.model.restart_wait() }
   Run { railway, fleet }
 }
 
 fn pick<T: Copy>(choices: [T], edit rng: random.Rng) -> T { choices[rng.below(choices.size)] }
 
 fn Run.take_any_step(edit self, edit rng: random.Rng) {
-  match rng.below(30) {
+  match rng.below(34) {
     0 => @pass_a_day()
     1 | 2 => @try_closing()
     3 => {
       kill()
       start([])
     }
+    4 | 5 => @edit_season(first_day: pick(["02-25", "02-26"], edit rng))
+    6 | 7 => @enable(rng.below(@fleet.size), is_disabled_first: rng.below(2) == 0)
     else => {
       engine = rng.below(@fleet.size)
       @make_move(engine, any_move(@fleet[engine].model, edit rng))
@@ -132,9 +140,11 @@ fn any_move(model: ModelHire, edit rng: random.Rng) -> Move {
   }
 }
 
-// Ends every challenge and records every day, in a drawn way, until the season closes.
+// Ends every challenge and records every day, in a drawn way, until the season closes. Until its
+// first wait would be over, anything else may happen too.
 fn Run.wind_up(edit self, edit rng: random.Rng) {
   while not @is_closed {
+    for _ in 0..if @today <= last_day + week + 1 { 2 } else { 0 } { @take_any_step(edit rng) }
     for engine in 0..@fleet.size {
       for day in @fleet[engine].model.open.keys() {
         @make_move(engine, :end_challenge(day, pick([Stage.upheld, :rejected], edit rng)))
@@ -155,20 +165,41 @@ fn Run.wind_up(edit self, edit rng: random.Rng) {
 fn Run.pass_a_day(edit self) {
   wait(24h)
   @today += 1
+  for edit hired in @fleet { hired.model.pass_midnight(@today) }
+  @compare()
+}
+
+// The first day may stay as it is, and then at most the name changes.
+fn Run.edit_season(edit self, first_day: Str) {
+  if @is_closed { return }
+  if @railway.checklist().season.details.first_day != date_of(first_day) {
+    for edit hired in @fleet { hired.model.restart_wait() }
+  }
+
+  @railway.edit_season("Spring {@today}", first_day, "03-03")
+  @compare()
+}
+
+fn Run.enable(edit self, engine: Int, is_disabled_first: Bool) {
+  (clerk, name) = (copy @railway.clerk, copy @fleet[engine].name)
+  if is_disabled_first {
+    clerk.send(Server.people.set_disabled(id_of(clerk, name), true))
+    expect @railway.manager.post_call(@railway.closing_as_seen()).status() == 400
+    @fleet[engine].model.restart_wait()
+  }
+
+  clerk.send(Server.people.set_disabled(id_of(clerk, name), false))
+  if is_disabled_first { @fleet[engine].owner = signed_in(name) }
   @compare()
 }
 
 fn Run.try_closing(edit self) {
   is_ready = @fleet.all(it => it.model.open.is_empty() and it.model.count(:booked) == 0)
-  may_close = is_ready and @today >= last_day and not @is_closed
-  closing = Server.closing.close(Seen.of(@checklist()))
-  expect @railway.manager.post_call(closing).status() == if may_close { 200 } else { 400 }
+  may_close = is_ready and @fleet.all(it => it.model.days_to_wait == 0) and not @is_closed
+  expect @railway.manager.post_call(@railway.closing_as_seen()).status()
+    == if may_close { 200 } else { 400 }
   if may_close { @is_closed = true }
   @compare()
-}
-
-fn Run.checklist(self) -> closing.Checklist {
-  @railway.manager.send(Server.closing.checklists())[0]
 }
 
 fn Run.make_move(edit self, engine: Int, move: Move) {
@@ -185,7 +216,7 @@ fn note_for(status: Status) -> Text {
 }
 
 fn Run.send(self, hired: Hired, move: Move) -> scenarios.Reply {
-  Hired { id, owner, model } = hired
+  Hired { id, owner, model, .. } = hired
   (clerk, page) = (@railway.clerk, owner.send(Server.overview.hire(id)))
   offer =
     Seen.of(Proposal { hire: id, current: model.terms, proposed: model.proposed else model.terms })
@@ -228,7 +259,7 @@ fn Run.compare(self) {
     total += hired.model.figures().fees + hired.model.figures().top_up
   }
 
-  checklist = @checklist()
+  checklist = @railway.checklist()
   expect checklist.total == total
   expect checklist.open_challenges == @fleet.sum(it => it.model.open.size)
   expect checklist.booked_days == @fleet.sum(it => it.model.count(:booked))

@@ -2,10 +2,6 @@
 
 ## Open questions for the owner of the spec
 
-3. **Should owners get a set time to challenge before a season closes?** They don't. The manager may
-   close a season from its last day on, and it can't be reopened. So in one sitting, staff can log
-   faults that take a guarantee to £0, move the last day to today, and close. A clerk can also disable
-   the owner first, who then gets no mail. The alternative is to wait a week after the last change.
 9. **Should dropping a hire need the owner's consent?** It doesn't in the first week, so that a slip
    can be put right, and the owner isn't told. So a manager can hire the engine again on worse terms,
    even ones that the owner declined, or drop an idle engine just after a short gala. Each new hire
@@ -60,7 +56,11 @@
 - Nobody is both an owner and one of the staff. A volunteer who is both needs two accounts.
 - A hire and its pay stay with the owner who it was made with, even if the engine is sold or the
   account was chosen by mistake. A new owner gets the hires that are made afterward.
-- A season can't close before its last day, or while a booked day is still to be recorded.
+- A season can't close while a booked day is still to be recorded.
+- No season closes until every owner in it has had seven whole days to challenge the log as it finally
+  stands. They run from the latest of its last day, any change to any of its logs, a change to its
+  dates, and the enabling of a disabled owner who has a hire in it. Nothing else restarts them, and it
+  can't close while such an owner is disabled.
 - The terms, log, history and challenges of a closed season never change.
 
 ## Other rules that a user would notice
@@ -85,6 +85,11 @@
 - Accepted terms apply to the whole season, and the earlier ones stay on the statement. A proposal
   that's still waiting lapses when the season closes.
 - An owner is mailed when a day is recorded as a fault, a worked day is recorded as something else,
-  a challenge is answered or terms are proposed. The mail has a link, and no figures.
+  a challenge is answered or terms are proposed. The mail has a link, and no figures. A disabled
+  owner still gets it.
+- The closing checklist gives the earliest date and its reason, and names any disabled owner. A refusal
+  for being too early gives the date.
+- An enabling counts only for the hires that the owner had at the time. Changes of dates and enablings
+  from before the server saved those don't count.
 - Seasons and engines can be edited. An invitation can't be withdrawn once that person has an engine.
 - The app works out what's due. It doesn't make or record payments.

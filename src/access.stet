@@ -91,6 +91,7 @@ pub fn hire_to_negotiate(db: State, user: User, id: HireId) -> VisibleHire {
 
 pub fn hires_in(db: State, user: User, season_id: Str) -> List<VisibleHire> {
   claim every found in result { owed.is_as_saved(db, found) }
+  claim every found in result { db.hires.row(found.key)?.owner == found.owner_id }
   claim result.map(found => found.key) == visible_keys(db, user, season_id)
 
   claim result.map(found => found.key)

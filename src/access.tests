@@ -173,7 +173,8 @@ const for_staff: List<Text> = [
 const only_for_managers = """
   /_calls/* except /_calls/session /_calls/sign_out /_calls/account/* /_calls/reset/*
   /_calls/people/list /_calls/people/invite /_calls/people/withdraw /_calls/people/set_disabled
-  /_calls/closing/checklists /_calls/engines/list /_calls/log/* /_calls/overview/*
+  /_calls/closing/checklists /_calls/closing/disabled_owners
+  /_calls/engines/list /_calls/log/* /_calls/overview/*
   /_calls/challenges/answer /_calls/challenges/list /_calls/challenges/open_count
   """
 
@@ -214,7 +215,8 @@ fn close_an_old_season(manager: TestClient, name: Str) {
 fn run_a_hire(manager: TestClient, owner: TestClient, name: Str) {
   season_id = copy manager.send(Server.closing.checklists())[0].season.id
   hire = hire_engine(manager, season_id, engine_details(name, id_of(manager, name)), usual_terms)
-  book(manager, hire, ["02-06", "02-07", "03-06", "03-07"], duty: name)
+  book(manager, hire, ["02-06", "02-07", "03-06", "03-07", "03-13"], duty: name)
+  manager.send(Server.log.unbook(seen_day(manager, hire, "03-13")))
   record(manager, hire, "02-06", :fault, note: name)
   record(manager, hire, "02-07", :canceled, note: name)
   manager.send(

@@ -1,9 +1,13 @@
 // The week that owners get to challenge the log, before a season can close.
-import time
-import server/scenarios { checkpoint }
+import calls { Seen }
+import test_tabs { css }
+import time { Date }
+import server/scenarios { becomes_true, checkpoint, move_clock }
 import ../share/hire_id { HireId }
 import ../share/pay { Terms }
+import ./account { signed_in }
 import ./challenges
+import ./closing
 import ./helpers {
   Railway, book, challenge, date_of, engine_details, hire_engine, open_railway, record, refusal,
   removal, season_details, usual_terms,
@@ -13,7 +17,7 @@ import ./main { play }
 import ./notices { news_for }
 import ./people
 import ./log
-import ./seasons
+import ./seasons { SeasonDetails }
 
 with scenarios
 
@@ -139,5 +143,77 @@ test "nothing is held up by someone who has no hire in the season, or who wasn't
     }
 
     expect_first_closing(edit railway, day: 8, month: 6)
+  })
+}
+
+fn checklist_lines(railway: Railway) -> List<Text> {
+  railway.clerk.open_tab("/seasons").texts(css(".checklist li"))
+}
+
+test "the checklist gives the earliest date and its reason, and names each disabled owner once"
+    with test_tabs {
+  set_time_limit(2m)
+  play(() => {
+    var railway = open_railway()
+    bess = hire_bess(railway)
+    clara = engine_details("Clara", railway.ann_id)
+    _ = hire_engine(railway.manager, railway.season_id, clara, usual_terms)
+    expect checklist_lines(railway)[0]
+      == "The earliest closing is 8 June 2027, seven whole days after its last day, 31 May 2027"
+
+    railway.skip_to("06-05")
+    record(railway.clerk, bess, "02-06", :worked, "Smith drove.")
+    expect checklist_lines(railway)[0]
+      == "The earliest closing is 13 June 2027, seven whole days after the log of Bess changed on 5 June 2027"
+
+    railway.skip_to("06-06")
+    railway.edit_season("Spring", "01-03", "05-31")
+    expect checklist_lines(railway)[0]
+      == "The earliest closing is 14 June 2027, seven whole days after its dates changed on 6 June 2027"
+
+    railway.skip_to("06-14")
+    tab = railway.manager.open_tab("/seasons")
+    expect tab.is_enabled("Close Spring")
+    for id in [railway.ann_id, railway.bo_id] { set_disabled(railway, id, true) }
+    expect becomes_true(15s, () => tab.is_visible("bo is disabled, and can't challenge"))
+    expect tab.is_disabled("Close Spring")
+      and tab.texts(css(".checklist li"))[1..] == [
+        "ann is disabled, and can't challenge",
+        "bo is disabled, and can't challenge",
+        "Every day is recorded",
+        "No challenge is open",
+      ]
+
+    set_disabled(railway, railway.ann_id, false)
+    expect checklist_lines(railway)[..2] == [
+      "The earliest closing is 22 June 2027, seven whole days after ann was enabled on 14 June 2027",
+      "bo is disabled, and can't challenge",
+    ]
+  })
+}
+
+test "the week is counted in London's days" {
+  play(() => {
+    var railway = open_railway()
+    bess = hire_bess(railway)
+    railway.skip_to("06-04")
+    move_clock(14h + 30m)  // It's half past midnight on 5 June, and still 4 June in UTC.
+    record(railway.clerk, bess, "02-06", :worked, "Smith drove.")
+    expect_first_closing(edit railway, day: 13, month: 6)
+  })
+}
+
+test "a season that runs to the last date there is can be shown, and can't close" with test_tabs {
+  play(() => {
+    (manager, last_day) = (signed_in("admin"), Date { year: 9999, month: 12, day: 31 })
+    _ = manager.send(Server.seasons.add(SeasonDetails {
+      name: "Far",
+      first_day: last_day,
+      last_day,
+    }))
+
+    expect manager.open_tab("/seasons").has_text(css(".checklist"), "closing is the year 10000")
+    closing = Server.closing.close(Seen.of(manager.send(Server.closing.checklists())[0]))
+    expect refusal(manager, closing).starts_with("Far can't close before the year 10000")
   })
 }

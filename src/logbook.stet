@@ -38,16 +38,6 @@ fn State.lines_under(self, hire: HireKey) -> List<(DayRowKey, Change)> {
   found
 }
 
-// The rule about closing shares this with the code that it checks, so it has its own claims.
-fn State.last_written_at(self, hire: HireKey) -> Moment? {
-  claim every (_, line) in @saved_history(hire) { result is some(at) and line.at <= at }
-  claim if result is some(at) {
-    any (_, line) in @saved_history(hire) { line.at == at }
-  }
-
-  @lines_under(hire).map(((_, line)) => line.at).max()
-}
-
 pub spec fn State.saved_history(self, hire: HireKey) -> List<(DayRowKey, Change)> {
   @history.entries().filter(((key, _)) => key.0 == hire)
 }

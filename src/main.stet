@@ -31,6 +31,9 @@ claim never uses private_rows.read_as except [
 // an owner one of the staff.
 claim never uses members.set_role except [people.give_role]
 
+// Nor can a rule see someone being enabled, so that goes through the function that saves the date.
+claim never uses members.enable except [people.enable]
+
 fn main() {
   system.private_file_modes()  // so that this machine's other users can't read what it saves
   host = settings.host("HOST") else "127.0.0.1"

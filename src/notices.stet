@@ -45,9 +45,9 @@ pub fn send_all() {
   )
 }
 
+// A disabled owner is mailed too, or staff could change their log unseen.
 fn send(mailer: Mailer, site_url: Href, notice: Notice, key: Str) {
   owner = database.members().get(notice.owner_id) else return
-  if owner.disabled { return }
   address =
     smtp.Address.parse_international(owner.name) else fail jobs.give_up(error.other("bad address"))
   message = smtp.Mail {

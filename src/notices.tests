@@ -35,7 +35,7 @@ test "an owner is mailed when a day could cost them money, and not for the rest"
   })
 }
 
-test "an owner is mailed an answer or a proposal, until their account is disabled" {
+test "an owner is mailed an answer or a proposal, even if their account is disabled" {
   play(() => {
     railway = open_railway()
     (manager, jenny, since) = (railway.manager, railway.jenny, checkpoint())
@@ -49,6 +49,6 @@ test "an owner is mailed an answer or a proposal, until their account is disable
 
     manager.send(Server.people.set_disabled(railway.ann_id, true))
     _ = propose(manager, jenny, Terms { ..usual_terms, daily_fee: 500 })
-    expect news_for("ann", since).size == 2
+    expect news_for("ann", since).size == 3
   })
 }

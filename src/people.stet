@@ -15,6 +15,7 @@ import ./roles
 import ./roles { Role }
 import ./rows
 import ./state { database, State }
+import ./today { today }
 
 // If the role went to whoever joined first, a stranger could take over a new server. If no manager
 // can sign in, a new ADMIN_EMAIL adds another, who can then disable the old ones.
@@ -107,7 +108,7 @@ spec fn owns_anything(db: State, id: Str) -> Bool {
 // For someone who has left. They're signed out and can't sign in, and their rows stay.
 export mutation set_disabled(
   staff: Staff,
-  edit _db: State,
+  edit db: State,
   edit tx: Tx,
   id: Text,
   is_disabled: Bool,
@@ -115,6 +116,25 @@ export mutation set_disabled(
   if is_disabled {
     members.disable(edit tx, id, members.as_staff(staff), database)
   } else {
-    members.enable(edit tx, id, members.as_staff(staff), database)
+    enable(staff, edit db, edit tx, id)
   }
+}
+
+// An owner couldn't challenge anything while they were disabled, so their week starts again.
+pub fn enable(staff: Staff, edit db: State, edit tx: Tx, id: Str) {
+  spec was_disabled = (old tx).members.get(id)?.disabled == true
+  claim if succeeds and was_disabled {
+    every key: rows.HireKey {
+      if db.hires.row(key)?.owner == id { db.enabled_on(id, key) == today(tx.now) }
+    }
+  }
+
+  claim if not was_disabled { identical(db.enablings, (old db).enablings) }
+
+  if tx.members.get(id)?.disabled == true {
+    hires = db.hires.all_with_key(it => it.owner, id).keys()
+    db.enablings.put(id, rows.Enabling { on: today(tx.now), hires })
+  }
+
+  members.enable(edit tx, id, members.as_staff(staff), database)
 }

@@ -62,20 +62,31 @@ fn is_open(db: State, hire: HireKey) -> Bool {
 
 // ## The week before closing
 
-// This shares none of its counting with last_week.stet, so that it would notice a mistake there.
+// This shares no code with the wait that `closing.close` works out, so it would notice a slip
+// there.
 fn owners_get_their_week(before: State, after: State, accounts: members.Members) -> Bool {
   after.seasons.all_changes(before.seasons, (id, _, changed) => {
     season = changed else return true
     closed_on = season.closed_on else return true
     leaves_a_week(season.last_day, closed_on)
       and leaves_a_week(season.dates_changed_on, closed_on)
-      and after.hires.all_with_key(it => it.season, id).keys().all(key => {
-        owner_id = after.hires.get(key)?.owner else return true
-        accounts.get(owner_id)?.disabled != true
-          and leaves_a_week(after.enabled_on(owner_id, key), closed_on)
-          and leaves_a_week(after.last_written_at(key).map(at => today(at)), closed_on)
-      })
+      and all_have_had_a_week(after, accounts, id, closed_on)
   })
+}
+
+fn all_have_had_a_week(db: State, accounts: members.Members, season_id: Str, date: Date) -> Bool {
+  claim result == last_week.have_owners_waited(db, accounts, season_id, date)
+
+  db.hires.all_with_key(it => it.season, season_id).to_list().all(((key, stored)) => {
+    accounts.get(stored.owner)?.disabled != true and has_had_a_week(db, key, stored.owner, date)
+  })
+}
+
+fn has_had_a_week(db: State, hire: HireKey, owner_id: Str, date: Date) -> Bool {
+  claim result == last_week.has_hire_waited(db, hire, owner_id, date)
+
+  leaves_a_week(db.enabled_on(owner_id, hire), date)
+    and db.lines_under(hire).all(((_, line)) => leaves_a_week(today(line.at), date))
 }
 
 // Whether there are seven whole days between something, if it happened, and the closing.

@@ -6,6 +6,7 @@ import ../share/wording
 import ./access
 import ./rows { Name }
 import ./state { State }
+import ./today { today }
 
 pub data SeasonDetails { name: Name, first_day: Date, last_day: Date }
 pub data Season { key id: Text, details: SeasonDetails, closed_on: Date? }
@@ -33,12 +34,16 @@ export mutation add(staff: Staff, edit db: State, edit tx: Tx, details: SeasonDe
 export mutation update(
   staff: Staff,
   edit db: State,
+  edit tx: Tx,
   id: Text,
   change: Edit<SeasonDetails>,
 ) -> SeasonDetails {
   access.check_manager(staff)
-  details = change.over(details_of(access.open_season(db, id)))
-  db.seasons.put(id, checked(db, staff, id, details))
+  was = access.open_season(db, id)
+  details = change.over(details_of(was))
+  is_moved = details.first_day != was.first_day or details.last_day != was.last_day
+  dates_changed_on = if is_moved { today(tx.now) } else { was.dates_changed_on }
+  db.seasons.put(id, rows.Season { ..checked(db, staff, id, details), dates_changed_on })
   details
 }
 

@@ -9,6 +9,7 @@ import server/saved_state
 import server/store
 import ../share/stage { withdrawable_per_day }
 import ./access { VisibleHire }
+import ./last_week
 import ./owed
 import ./roles { Role }
 import ./rows {

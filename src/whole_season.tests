@@ -9,7 +9,6 @@ import ../share/pay { Pounds, Status, Terms }
 import ../share/stage { Stage }
 import ./account { signed_in }
 import ./challenges
-import ./closing
 import ./helpers {
   Railway, book, date_of, engine_details, hire_engine, open_railway, record, season_details,
   usual_terms,

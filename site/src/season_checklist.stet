@@ -2,14 +2,28 @@
 import calls
 import icons { Icon }
 import widgets/dialog
+import ../../share/wait { Wait }
 import ../../share/wording
 import ../../src/closing { Checklist }
 
-pub view SeasonChecklist(checklist: Checklist, may_close: Bool) {
+fn reason_for(wait: Wait) -> Text {
+  date = wording.full_date(wait.since)
+  match wait.cause {
+    :last_day => "its last day, {date}"
+    :log_changed(engine) => "the log of {engine} changed on {date}"
+    :dates_changed => "its dates changed on {date}"
+    :owner_enabled(name) => "{name} was enabled on {date}"
+  }
+}
+
+pub view SeasonChecklist(checklist: Checklist, wait: Wait, may_close: Bool) {
   live season = checklist.season
   live decision = calls.deciding_on(checklist)
-  live is_ready =
-    checklist.has_ended and checklist.booked_days == 0 and checklist.open_challenges == 0
+  live disabled = Server.closing.disabled_owners(checklist.season.id)
+  live is_ready = checklist.has_waited
+    and checklist.booked_days == 0
+    and checklist.open_challenges == 0
+    and @disabled?.is_empty() == true
 
   action close() {
     skip if running
@@ -27,9 +41,12 @@ pub view SeasonChecklist(checklist: Checklist, may_close: Bool) {
   <h3 class="checklist-title">"Is it ready to close?"</h3>
   <div class="row spread">
     <ul class="checklist">
-      <Step is_done={checklist.has_ended}>
-        if checklist.has_ended { "Its last day has come" } else { "Its last day is still to come" }
+      <Step is_done={checklist.has_waited}>
+        "The earliest closing is {wait.end_in_words()}, seven whole days after {reason_for(wait)}"
       </Step>
+      for i, name in @disabled else [] key i {
+        <Step is_done={false}><a href="/people">"{name} is disabled, and can't challenge"</a></Step>
+      }
       <Step is_done={checklist.booked_days == 0}>
         if checklist.booked_days == 0 {
           "Every day is recorded"

@@ -54,8 +54,8 @@ view SeasonCard(checklist: Checklist, is_manager: Bool) {
       <strong>{wording.money(checklist.total)}</strong>
       " due for {checklist.hire_count.with_noun("engine", "engines")}"
     </p>
-    if @season.closed_on is none {
-      <SeasonChecklist checklist={checklist} may_close={is_manager}/>
+    if checklist.wait is some(wait) {
+      <SeasonChecklist checklist={checklist} wait={wait} may_close={is_manager}/>
     }
     if @is_editing {
       <SeasonDialog season={@season} on.close={@is_editing = false}/>

@@ -1,0 +1,80 @@
+// What the week before a season's closing runs from, and who can't use it.
+import time { Date }
+import server/members
+import ../share/wait { Wait }
+import ./access { VisibleHire }
+import ./account
+import ./rows { HireKey, Season }
+import ./state { State }
+import ./today { today }
+
+// ## The rule, for the claims here and in rules.stet
+
+spec fn is_long_before(happened_on: Date?, closing: Date) -> Bool {
+  if happened_on is some(date) { closing.day_number() >= date.day_number() + 8 }
+}
+
+pub spec fn has_season_waited(season: Season, closing: Date) -> Bool {
+  is_long_before(season.last_day, closing) and is_long_before(season.dates_changed_on, closing)
+}
+
+pub spec fn has_hire_waited(db: State, hire: HireKey, owner_id: Str, closing: Date) -> Bool {
+  is_long_before(db.enabled_on(owner_id, hire), closing)
+    and every (_, line) in db.saved_history(hire) { is_long_before(today(line.at), closing) }
+}
+
+pub spec fn have_owners_waited(
+  db: State,
+  accounts: members.Members,
+  season_id: Str,
+  closing: Date,
+) -> Bool {
+  every key: HireKey {
+    if key.season_id == season_id and db.hires.row(key) is some(stored) {
+      accounts.get(stored.owner)?.disabled != true
+        and has_hire_waited(db, key, stored.owner, closing)
+    }
+  }
+}
+
+// ## The waits
+
+pub fn wait_for_season(db: State, season: Season, hires: [VisibleHire]) -> Wait {
+  claim every date: Date {
+    result.is_over(date)
+      == (has_season_waited(season, date)
+        and every hire in hires { has_hire_waited(db, hire.key, hire.owner_id, date) })
+  }
+
+  waits = hires.map(hire => wait_for_hire(db, season, hire))
+  waits.max_by(wait => wait.since) else wait_with_no_hires(season)
+}
+
+// This is as if the hire were the season's only one, so that its owner may see it.
+pub fn wait_for_hire(db: State, season: Season, hire: VisibleHire) -> Wait {
+  claim every date: Date {
+    result.is_over(date)
+      == (has_season_waited(season, date) and has_hire_waited(db, hire.key, hire.owner_id, date))
+  }
+
+  var wait = wait_with_no_hires(season)
+  changed_on = db.history_lines(hire).map(((_, line)) => today(line.at)).max()
+  wait.restart(changed_on, :log_changed(access.engine_of(db, hire).name))
+  enabled_on = db.enabled_on(hire.owner_id, hire.key)
+  wait.restart(enabled_on, :owner_enabled(account.name_of(db, hire.owner_id)))
+  wait
+}
+
+fn wait_with_no_hires(season: Season) -> Wait {
+  var wait = Wait { since: season.last_day, cause: :last_day }
+  wait.restart(season.dates_changed_on, :dates_changed)
+  wait
+}
+
+// The names of these hires' owners who can't sign in, and so can't challenge anything.
+pub fn disabled_owners(db: State, accounts: members.Members, hires: [VisibleHire]) -> List<Text> {
+  claim result.is_empty() == every hire in hires { accounts.get(hire.owner_id)?.disabled != true }
+
+  ids = hires.map(hire => hire.owner_id).filter(id => accounts.get(id)?.disabled == true)
+  Set.of(ids).keys().map(id => account.name_of(db, id))
+}

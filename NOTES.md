@@ -36,6 +36,7 @@
 
 ### Added here
 
+- An owner's pages, including the earliest closing, give away nothing about another owner.
 - Nobody is paid twice for a day. Seasons never overlap, an engine has one hire in a season, and a
   hire has one entry for a date.
 - Only staff write in the log, and only within the season's dates.
@@ -89,6 +90,8 @@
   owner still gets it.
 - The closing checklist gives the earliest date and its reason, and names any disabled owner. A refusal
   for being too early gives the date.
+- In an open season, a hire's page gives the date that the season won't close before, as if that hire
+  were its only one.
 - An enabling counts only for the hires that the owner had at the time. Changes of dates and enablings
   from before the server saved those don't count.
 - Seasons and engines can be edited. An invitation can't be withdrawn once that person has an engine.

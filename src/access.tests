@@ -145,6 +145,21 @@ test "an owner can't tell that another's engine had a fault" with scenarios {
   })
 }
 
+test "an owner can't tell that another's week has started again" with scenarios {
+  set_time_limit(5m)
+  two_worlds.run(play, worlds => {
+    railway = railway_with_two_owners()
+    railway.edit_season("Spring", "01-02", "02-28")
+    scenarios.move_clock(16h)  // past midnight
+    seen = seen_day(railway.clerk, railway.jenny, "02-07")
+    _ = worlds.secretly(
+      owner: railway.ann,
+      outsiders: [copy railway.bo],
+      () => railway.clerk.post_call(Server.log.record(seen, :canceled, "Snow")),
+    )
+  })
+}
+
 // Each seed takes about half a minute. For a longer search, use request_search.Seed, which has 128.
 type SearchSeed = u8 where it < 12
 

@@ -1,8 +1,8 @@
 // The week that owners get to challenge the log, before a season can close.
-import calls { Seen }
+import calls { Edit, Seen }
 import test_tabs { css }
 import time { Date }
-import server/scenarios { becomes_true, checkpoint, move_clock }
+import server/scenarios { TestClient, becomes_true, checkpoint, move_clock }
 import ../share/hire_id { HireId }
 import ../share/pay { Terms }
 import ./account { signed_in }
@@ -18,6 +18,8 @@ import ./notices { news_for }
 import ./people
 import ./log
 import ./seasons { SeasonDetails }
+import ./overview
+import ./engines
 
 with scenarios
 
@@ -189,6 +191,49 @@ test "the checklist gives the earliest date and its reason, and names each disab
       "The earliest closing is 22 June 2027, seven whole days after ann was enabled on 14 June 2027",
       "bo is disabled, and can't challenge",
     ]
+  })
+}
+
+fn promise_to(owner: TestClient, hire: HireId) -> List<Text> {
+  lines = owner.open_tab("{hire.address()}").texts(css(".masthead p"))
+  lines.filter(line => line.contains("close before"))
+}
+
+test "a hire's page gives its own date, and nothing that happens to another owner changes it"
+    with test_tabs {
+  is_note = each(true, false)
+  play(() => {
+    var railway = open_railway()
+    bess = hire_bess(railway)
+    railway.skip_to("06-05")
+    anns_page = railway.ann.send(Server.overview.hire(railway.jenny))
+    if is_note {
+      record(railway.clerk, bess, "02-06", :worked, "Smith drove.")
+    } else {
+      for is_disabled in [true, false] { set_disabled(railway, railway.bo_id, is_disabled) }
+    }
+
+    expect promise_to(signed_in("bo"), bess) == ["This season won't close before 13 June 2027."]
+    expect promise_to(railway.ann, railway.jenny) == ["This season won't close before 8 June 2027."]
+    expect railway.ann.send(Server.overview.hire(railway.jenny)) == anns_page
+
+    expect_first_closing(edit railway, day: 13, month: 6)
+    expect promise_to(railway.ann, railway.jenny).is_empty()
+  })
+}
+
+test "whoever is hired in another owner's place can't tell when they were enabled" {
+  play(() => {
+    var railway = open_railway()
+    railway.skip_to("06-05")
+    engine = engine_details("Bess", railway.bo_id)
+    bess = hire_engine(railway.manager, railway.season_id, engine, usual_terms)
+    for is_disabled in [true, false] { set_disabled(railway, railway.bo_id, is_disabled) }
+    railway.manager.send(removal(railway.manager, bess))
+    sale = Edit.of(engine, engine_details("Bess", railway.ann_id))
+    _ = railway.manager.send(Server.engines.update(bess.engine_id, sale))
+    railway.manager.send(Server.hires.add(bess.season_id, bess.engine_id, usual_terms))
+    expect railway.ann.send(Server.overview.hire(bess)).wait?.cause == some(:last_day)
   })
 }
 

@@ -3,10 +3,12 @@ import time { Date }
 import server/backend { Now, Staff, User }
 import ../share/hire_id { HireId }
 import ../share/pay { Outlook, Pay, Tally, Terms }
+import ../share/wait { Wait }
 import ./access { Permissions, VisibleHire }
 import ./account
 import ./challenges { Challenge }
 import ./engines { Nameplate }
+import ./last_week
 import ./log { Change, Day }
 import ./owed
 import ./proposals { EarlierTerms, Proposal }
@@ -115,6 +117,7 @@ fn current(newest_first: [Season], date: Date) -> Season? {
 pub data HirePage {
   today: Date,
   season: Season,
+  wait: Wait?,  // It's none once the season is closed.
   hire: HireSummary,
   history: List<Change>,
   challenges: List<Challenge>,
@@ -125,9 +128,11 @@ export query hire(user: User, db: State, now: Now, id: HireId) -> HirePage {
   claim if succeeds { result.hire.id == id and owed.is_true(db, result.hire) }
 
   found = access.hire(db, user, id)
+  saved = access.season_of(db, found)
   HirePage {
     today: today(now),
-    season: seasons.shown(id.season_id, access.season_of(db, found)),
+    season: seasons.shown(id.season_id, saved),
+    wait: if saved.is_closed() { none } else { last_week.wait_for_hire(db, saved, found) },
     hire: summarize(db, found),
     history: log.history_of(db, found),
     challenges: challenges.challenges_of(db, user, found),

@@ -33,6 +33,9 @@ spec fn have_same_railway(a: State, b: State) -> Bool {
 
 spec fn have_same_hire(a: State, b: State, hire: HireKey) -> Bool {
   identical(a.hires.row(hire), b.hires.row(hire))
+    and (if a.hires.row(hire) is some(stored) {
+      a.enabled_on(stored.owner, hire) == b.enabled_on(stored.owner, hire)
+    })
     and a.has_same_log(b, hire)
     and have_same_challenges(a, b, hire)
 }
@@ -107,6 +110,13 @@ pub fn set_challenge(edit db: State, user: User, key: rows.DayRowKey, row: Priva
   }
 }
 
+pub fn set_enabling(edit db: State, user: User, owner_id: Text, enabling: rows.Enabling) {
+  proved require user.role == 0 and owner_id != user.id
+  claim look_alike(old db, db, user)
+
+  db.enablings.put(owner_id, enabling)
+}
+
 // ## States that look alike give the same reply, or the same refusal
 
 type Outcome<T, E> = replied(T) | refused(E)
@@ -134,6 +144,7 @@ pub fn hire_pages_agree(a: State, b: State, user: User, now: Now, id: HireId) ->
 
   prove (one is :replied(_)) == (other is :replied(_))
   prove if one is :replied(x) and other is :replied(y) { x.may == y.may }
+  prove if one is :replied(x) and other is :replied(y) { x.wait == y.wait }
   prove if one is :replied(x) and other is :replied(y) { x.history == y.history }
   prove if one is :replied(x) and other is :replied(y) { x.challenges == y.challenges }
   prove if one is :replied(x) and other is :replied(y) { x.hire == y.hire }

@@ -267,6 +267,8 @@ fn Run.compare(self) {
 
 fn compare_page(page: HirePage, model: ModelHire, is_closed: Bool) {
   hire = page.hire
+  expect page.wait.map(wait => wait.is_over(page.today))
+    == if is_closed { none } else { some(model.days_to_wait == 0) }
   expect hire.terms == model.terms
   expect hire.proposal?.proposed == if is_closed { none } else { model.proposed }
   expect hire.days.map(day => (day.date, day.status))

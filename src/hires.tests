@@ -68,3 +68,19 @@ test "the railway can't get out of terms that the owner has accepted" with scena
     expect page.hire.due.total == 4500 and not page.may.remove
   })
 }
+
+test "the week for dropping runs from the first hire, and not from the one that replaced it"
+    with scenarios {
+  date = each("03-08", "03-09")
+  play(() => {
+    var railway = open_railway()
+    jenny = copy railway.jenny
+    railway.skip_to("03-06")
+    railway.manager.send(removal(railway.manager, jenny))
+    railway.manager.send(Server.hires.add(jenny.season_id, jenny.engine_id, usual_terms))
+    railway.skip_to(date)
+    expect railway.manager.send(Server.overview.hire(jenny)).may.remove == (date == "03-08")
+    expect railway.manager.post_call(removal(railway.manager, jenny)).status()
+      == if date == "03-08" { 200 } else { 400 }
+  })
+}

@@ -1,7 +1,8 @@
 import server/scenarios { Checkpoint, checkpoint, last_as_reply, wait }
 import ../share/pay { Terms }
 import ./challenges
-import ./helpers { book, challenge, open_railway, propose, record, usual_terms }
+import ./helpers { book, challenge, open_railway, propose, record, removal, usual_terms }
+import ./hires
 import ./main { play }
 import ./people
 
@@ -50,5 +51,30 @@ test "an owner is mailed an answer or a proposal, even if their account is disab
     manager.send(Server.people.set_disabled(railway.ann_id, true))
     _ = propose(manager, jenny, Terms { ..usual_terms, daily_fee: 500 })
     expect news_for("ann", since).size == 3
+  })
+}
+
+test "an owner is mailed when a hire is made or dropped" {
+  play(() => {
+    since = checkpoint()
+    var railway = open_railway()
+    jenny = copy railway.jenny
+    railway.skip_to("03-06")
+    railway.manager.send(removal(railway.manager, jenny))
+    wait(30s)
+    expect last_as_reply(since.outgoing_calls("MAIL ann")).body.lines()[2]
+      == "To see the details, open https://app.example/"
+
+    cheaper = Terms { ..usual_terms, daily_fee: 1 }
+    railway.manager.send(Server.hires.add(jenny.season_id, jenny.engine_id, cheaper))
+
+    // Her first mail was her invitation.
+    expect news_for("ann", since)[1..] == [
+      "Jenny: the railway has made a hire for Spring.",
+      "Jenny: the railway has dropped its hire for Spring.",
+      "Jenny: the railway has made a hire for Spring.",
+    ]
+    expect last_as_reply(since.outgoing_calls("MAIL ann")).body.lines()[2]
+      == "To see the details, open https://app.example{jenny.address()}"
   })
 }

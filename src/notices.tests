@@ -1,9 +1,16 @@
-import server/scenarios { Checkpoint, checkpoint, last_as_reply, wait }
+import calls { Edit }
+import random
+import server/scenarios { Checkpoint, TestClient, checkpoint, last_as_reply, wait }
+import ../share/hire_id { HireId }
 import ../share/pay { Terms }
 import ./challenges
-import ./helpers { book, challenge, open_railway, propose, record, removal, usual_terms }
+import ./engines { EngineDetails }
+import ./helpers {
+  Railway, book, challenge, engine_details, open_railway, propose, record, removal, usual_terms,
+}
 import ./hires
 import ./main { play }
+import ./overview
 import ./people
 
 with scenarios
@@ -76,5 +83,57 @@ test "an owner is mailed when a hire is made or dropped" {
     ]
     expect last_as_reply(since.outgoing_calls("MAIL ann")).body.lines()[2]
       == "To see the details, open https://app.example{jenny.address()}"
+  })
+}
+
+// The hires that an owner's first screen shows.
+fn deal_of(owner: TestClient) -> List<HireId> {
+  owner.send(Server.overview.season(none)).hires.map(hire => hire.id)
+}
+
+// Hires, drops or sells one of the engines. The server may refuse.
+fn meddle(railway: Railway, edit rng: random.Rng) {
+  manager = railway.manager
+  engines = manager.send(Server.engines.list())
+  engine = engines[rng.below(engines.size)]
+  id = HireId { season_id: railway.season_id, engine_id: engine.id }
+  match rng.below(3) {
+    0 => {
+      owner_id = if engine.details.owner_id == railway.ann_id {
+        railway.bo_id
+      } else {
+        railway.ann_id
+      }
+
+      sale = Edit.of(engine.details, EngineDetails { ..engine.details, owner_id })
+      _ = manager.send(Server.engines.update(engine.id, sale))
+    }
+    1 if deal_of(manager).has(id) => manager.send(removal(manager, id))
+    else => _ = manager.post_call(Server.hires.add(id.season_id, id.engine_id, usual_terms))
+  }
+}
+
+test "whatever a manager does, an owner gets one mail just when their deal changes" (seed: u8) {
+  set_time_limit(5m)
+  play(() => {
+    railway = open_railway()
+    for name in ["Bess", "Clara"] {
+      _ = railway.manager.send(Server.engines.add(engine_details(name, railway.ann_id)))
+    }
+
+    wait(30s)
+    var rng = random.new(seed)
+    owners = [("ann", railway.ann), ("bo", railway.bo)]
+    for _ in 0..20 {
+      (since, deals) = (checkpoint(), owners.map(((_, owner)) => deal_of(owner)))
+      meddle(railway, edit rng)
+      for i, (name, owner) in owners {
+        news = news_for(name, since)
+        expect news.size == if deal_of(owner) == deals[i] { 0 } else { 1 }
+
+        // No name here has a digit, so one could only be a fee or a number of days.
+        expect not news.any(line => line.bytes.any(byte => byte.is_digit()))
+      }
+    }
   })
 }

@@ -54,7 +54,7 @@ pub HireKey is Ordered
 // A hire is saved as a Private row, whose owner is whoever owned the engine when it was made.
 pub data Hire {
   terms: Terms,
-  made_on: Date,
+  made_on: Date,  // A hire that's dropped and made again keeps the date of the first.
   proposed: Terms? = none,
   earlier: List<ReplacedTerms> = [],
 }

@@ -159,14 +159,29 @@ fn terms_change_by_agreement(before: State, after: State, user_id: Str) -> Bool 
 // A hire dated in the future could be dropped at any time, since it would stay recent. One that has
 // earlier terms can't be dropped at all, since they'd go with it.
 fn hires_are_recorded_truly(before: State, after: State, now: Moment) -> Bool {
-  after.hires.all_changes(before.hires, (_, old_row, new_row) => {
+  after.hires.all_changes(before.hires, (key, old_row, new_row) => {
     row = new_row else return old_row is not some(removed) or inside(removed).earlier.is_empty()
     hire = inside(row)
-    was = inside(old_row else return hire.made_on == today(now) and hire.earlier.is_empty())
+    first_day = before.dropped_hires.get(key) else today(now)
+    was = inside(old_row else return hire.made_on == first_day and hire.earlier.is_empty())
     replaced = ReplacedTerms { terms: was.terms, replaced_on: today(now) }
     hire.earlier == was.earlier + [replaced]
       or (hire.earlier == was.earlier and hire.terms == was.terms)
   })
+}
+
+fn first_dates_stay(before: State, after: State) -> Bool {
+  after.hires.all_changes(before.hires, (key, _, _) => {
+    first_hired_on(before, key) is none or first_hired_on(after, key) == first_hired_on(before, key)
+  })
+    and after.dropped_hires.all_changes(
+      before.dropped_hires,
+      (key, _, _) => first_hired_on(after, key) == first_hired_on(before, key),
+    )
+}
+
+fn first_hired_on(db: State, key: HireKey) -> Date? {
+  if db.hires.get(key) is some(stored) { inside(stored).made_on } else { db.dropped_hires.get(key) }
 }
 
 // ## The log

@@ -23,7 +23,8 @@ pub type State {
   pub seasons: store.Table<Text, Season> = store.Table(),
   pub engines: store.Table<Text, Engine, store.InMemory, EngineIndexes> = store.Table(),
   pub hires: store.Table<HireKey, Private<Hire>, store.InMemory, HireIndexes> = store.Table(),
-  pub enablings: store.Table<Text, Enabling> = store.Table(),  // by user id
+  pub dropped_hires: store.Table<HireKey, Date> = store.Table(),  // Each has its `made_on`.
+  pub enablings: store.Table<Text, Enabling> = store.Table(),     // by user id
 
   // These two are private. Other modules reach them through logbook.stet, which asks who is
   // looking.
@@ -82,7 +83,17 @@ pub State is saved_state.Stored {
   // `proved require` has `stet prove` show that no mutation can break the rule above it.
   fn rules(before: State, after: State, edit tx: saved_state.Tx) {
     // A new table won't compile until it's listed here, as a reminder to give it rules.
-    State { names, seasons, engines, hires: _, enablings: _, days, history, challenges: _ } = after
+    State {
+      names,
+      seasons,
+      engines,
+      hires: _,
+      dropped_hires: _,
+      enablings: _,
+      days,
+      history,
+      challenges: _,
+    } = after
 
     only_own_name = names.all_changes(before.names, (member_id, _, _) => member_id == tx.user_id)
     tx.guard_rule(
@@ -135,6 +146,12 @@ pub State is saved_state.Stored {
       hires_are_recorded_truly(before, after, tx.now),
     )
     proved require kept_true_hires
+
+    kept_first_dates = tx.keeps_rule(
+      "hiring an engine again never gives the railway longer to drop it",
+      first_dates_stay(before, after),
+    )
+    proved require kept_first_dates
 
     // ## The log
 

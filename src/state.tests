@@ -167,13 +167,17 @@ test "every hire has its season and its engine, which are never removed" {
   expect broken_rule(:manager, db => db.seasons.remove("spring")) == rule
 }
 
+fn drop_bess(edit db: State) {
+  db.dropped_hires.put(bess, first_hired_on(db, bess) else panic("she's on hire"))
+  db.hires.remove(bess)
+}
+
 test "a hire isn't removed from under its log" {
   var start = sample_state()
   start.hires.put(bess, hire("owner", "03-01"))
-  expect broken_rule(:manager, start: copy start, db => db.hires.remove(bess)) is none
+  expect broken_rule(:manager, start: copy start, drop_bess) is none
   start.days.put((bess, date_of("02-06")), Entry { status: :canceled, duty: "", note: "" })
-  expect broken_rule(:manager, start: start, db => db.hires.remove(bess))
-    == "every entry is in a hire's season"
+  expect broken_rule(:manager, start: start, drop_bess) == "every entry is in a hire's season"
 }
 
 test "only a manager keeps the engines" {
@@ -205,7 +209,7 @@ test "a hire can be dropped only for a week, and only if it has never had a day 
     start.history.insert((bess, date_of("03-06"), "0"), line(none))
   }
 
-  broken = broken_rule(:manager, start: start, db => db.hires.remove(bess))
+  broken = broken_rule(:manager, start: start, drop_bess)
   if made_on == "02-22" and not was_booked {
     expect broken is none
   } else {
@@ -247,6 +251,25 @@ test "a hire has its true date, and keeps the terms that were replaced" {
   ) == rule
 }
 
+test "hiring an engine again never gives the railway longer to drop it" {
+  rule = "hiring an engine again never gives the railway longer to drop it"
+  var start = sample_state()
+  start.hires.put(bess, hire("owner", "02-25"))
+  expect broken_rule(:manager, start: copy start, db => db.hires.remove(bess)) == rule
+
+  drop_bess(edit start)
+  expect broken_rule(:manager, start: copy start, db => db.dropped_hires.remove(bess)) == rule
+  expect broken_rule(
+    :manager,
+    start: copy start,
+    db => db.dropped_hires.put(bess, date_of("03-01")),
+  ) == rule
+  expect broken_rule(:manager, start: copy start, db => db.hires.put(bess, hire("owner", "02-25")))
+    is none
+  expect broken_rule(:manager, start: start, db => db.hires.put(bess, hire("owner", "03-01")))
+    == "a hire has its true date, and keeps the terms that were replaced"
+}
+
 test "accepted terms aren't lost by removing their hire" {
   var start = sample_state()
   earlier: List<ReplacedTerms> = [
@@ -258,7 +281,7 @@ test "accepted terms aren't lost by removing their hire" {
     earlier,
   }))
 
-  expect broken_rule(:manager, start: start, db => db.hires.remove(bess))
+  expect broken_rule(:manager, start: start, drop_bess)
     == "a hire has its true date, and keeps the terms that were replaced"
 }
 

@@ -2,10 +2,6 @@
 
 ## Open questions for the owner of the spec
 
-9. **Should dropping a hire need the owner's consent?** It doesn't in the first week, so that a slip
-   can be put right, and the owner isn't told. So a manager can hire the engine again on worse terms,
-   even ones that the owner declined, or drop an idle engine just after a short gala. Each new hire
-   starts another week. The alternative is for owners to accept every hire, which then binds.
 10. **Should changing a season's dates need the owners' consent?** It doesn't, and they aren't told.
     A manager can stretch five months to twelve, with the same guarantee.
 11. **Should a rejection stand if it was made before the day came?** It does. So if a day is logged
@@ -51,8 +47,9 @@
 - An entry has one open challenge at most, and a rejected one can't be repeated until the entry
   changes. A withdrawn one can, but only a day's first three challenges can be withdrawn.
 - Terms change only when the owner accepts what the manager has proposed, and the old ones are kept.
-- The railway can't drop a hire that's over a week old, that has ever had a day booked, or whose
-  owner has accepted a proposal.
+- The railway can't drop a hire over a week after the engine's first hire for that season, so hiring
+  it again never gives the railway longer. Nor can it drop one that has ever had a day booked, or
+  whose owner has accepted a proposal.
 - No season or engine is ever deleted.
 - Nobody is both an owner and one of the staff. A volunteer who is both needs two accounts.
 - A hire and its pay stay with the owner who it was made with, even if the engine is sold or the
@@ -88,6 +85,8 @@
 - An owner is mailed when a day is recorded as a fault, a worked day is recorded as something else,
   a challenge is answered or terms are proposed. The mail has a link, and no figures. A disabled
   owner still gets it.
+- An owner is also mailed when a hire is made or dropped, which doesn't need their consent. The mail
+  for a drop links to their first screen.
 - The closing checklist gives the earliest date and its reason, and names any disabled owner. A refusal
   for being too early gives the date.
 - In an open season, a hire's page gives the date that the season won't close before, as if that hire

@@ -175,7 +175,7 @@ pub spec fn saved_challenges(db: State, hire: HireKey) -> List<(DayRowKey, Priva
 // Returns none if a manager may remove the hire.
 pub fn why_hire_stays(db: State, found: VisibleHire, today: Date) -> Text? {
   if not found.saved.is_recent(today) {
-    return "This hire is over a week old, so the railway is held to it."
+    return "This engine was first hired for the season over a week ago, so the railway is held to it."
   }
 
   if not found.saved.earlier.is_empty() {

@@ -2,8 +2,10 @@
 import calls { Seen }
 import server/backend { Staff, Tx, User }
 import server/private_rows { Private }
+import ../share/hire_id { HireId }
 import ../share/pay { Terms }
 import ./access
+import ./notices
 import ./overview { HireSummary }
 import ./rows { Hire }
 import ./state { State }
@@ -26,7 +28,10 @@ export mutation add(
     fail calls.invalid("{engine.name} is already hired for {season.name}.", field: "engine_id")
   }
 
-  db.hires.insert(key, Private(engine.owner_id, Hire { terms, made_on: today(tx.now) }))
+  made_on = db.dropped_hires.get(key) else today(tx.now)
+  db.hires.insert(key, Private(engine.owner_id, Hire { terms, made_on }))
+  hire = access.hire(db, User.of_staff(staff), HireId { season_id, engine_id })
+  notices.tell_owner(db, edit tx, hire, "the railway has made a hire for {season.name}")
 }
 
 // This is for a hire that was entered by mistake. Its id alone wouldn't do, since a hire that's
@@ -37,4 +42,6 @@ export mutation remove(staff: Staff, edit db: State, edit tx: Tx, seen: Seen<Hir
   if access.why_hire_stays(db, hire, today(tx.now)) is some(reason) { fail calls.invalid(reason) }
   seen.check_unchanged(overview.summarize(db, hire))
   db.hires.remove(hire.key)
+  db.dropped_hires.put(hire.key, hire.saved.made_on)
+  notices.tell_of_drop(db, edit tx, hire)
 }

@@ -49,7 +49,7 @@ test "after a week the railway can't drop an idle engine" with scenarios {
     railway = open_railway()
     move_clock(day * 8)
     expect refusal(railway.manager, removal(railway.manager, railway.jenny))
-      == "This hire is over a week old, so the railway is held to it."
+      == "This engine was first hired for the season over a week ago, so the railway is held to it."
   })
 }
 

@@ -11,7 +11,14 @@ import ./access { VisibleHire }
 import ./mail_settings { Mailer }
 import ./state { database, State }
 
-data Notice { owner_id: Text, season_id: Text, engine_id: Text, day: Date?, subject: Text }
+// With no engine, it links to the owner's first screen.
+data Notice {
+  owner_id: Text,
+  season_id: Text,
+  engine_id: Text? = none,
+  day: Date? = none,
+  subject: Text,
+}
 
 Notice is Json { is_saved = true }
 
@@ -30,6 +37,18 @@ pub fn tell_owner(db: State, edit tx: Tx, hire: VisibleHire, news: Str, day: Dat
     engine_id: hire.key.engine_id,
     day,
     subject: "{access.engine_of(db, hire).name}: {news}",
+  }
+
+  Notices {}.add(edit tx, hire.owner_id, notice)
+}
+
+// The hire's page has gone with it.
+pub fn tell_of_drop(db: State, edit tx: Tx, hire: VisibleHire) {
+  (engine, season) = (access.engine_of(db, hire), access.season_of(db, hire))
+  notice = Notice {
+    owner_id: hire.owner_id,
+    season_id: hire.key.season_id,
+    subject: "{engine.name}: the railway has dropped its hire for {season.name}",
   }
 
   Notices {}.add(edit tx, hire.owner_id, notice)
@@ -61,6 +80,7 @@ fn send(mailer: Mailer, site_url: Href, notice: Notice, key: Str) {
 }
 
 fn link(site_url: Href, notice: Notice) -> Href {
-  hire: Href = "{site_url}/hires/{notice.season_id}/{notice.engine_id}"
+  engine_id = notice.engine_id else return "{site_url}/"
+  hire: Href = "{site_url}/hires/{notice.season_id}/{engine_id}"
   if notice.day is some(day) { "{hire}?day={day}" } else { hire }
 }

@@ -6,7 +6,8 @@ import ../share/pay { Terms }
 import ./challenges
 import ./engines { EngineDetails }
 import ./helpers {
-  Railway, book, challenge, engine_details, open_railway, propose, record, removal, usual_terms,
+  Railway, book, challenge, engine_details, hire_engine, open_railway, propose, record, removal,
+  usual_terms,
 }
 import ./hires
 import ./main { play }
@@ -83,6 +84,24 @@ test "an owner is mailed when a hire is made or dropped" {
     ]
     expect last_as_reply(since.outgoing_calls("MAIL ann")).body.lines()[2]
       == "To see the details, open https://app.example{jenny.address()}"
+  })
+}
+
+test "a change of dates sends one mail to each owner in the season, and a new name sends none" {
+  play(() => {
+    railway = open_railway()
+    wait(30s)
+    since = checkpoint()
+    clara = engine_details("Clara", railway.ann_id)
+    _ = hire_engine(railway.manager, railway.season_id, clara, usual_terms)
+    expect news_for("ann", since) == ["Clara: the railway has made a hire for Spring."]
+
+    railway.edit_season("Spring", "01-02", "06-30")
+    expect news_for("ann", since)[1..] == ["Spring: the railway has changed the season's dates."]
+    expect last_as_reply(since.outgoing_calls("MAIL ann")).body.lines()[2]
+      == "To see the details, open https://app.example/?season={railway.season_id}"
+    railway.edit_season("Springtime", "01-02", "06-30")
+    expect news_for("ann", since).size == 2 and news_for("bo", since).is_empty()
   })
 }
 

@@ -1,5 +1,6 @@
 import calls { Edit }
 import random
+import time { Date }
 import server/scenarios { Checkpoint, TestClient, checkpoint, last_as_reply, wait }
 import ../share/hire_id { HireId }
 import ../share/pay { Terms }
@@ -105,18 +106,20 @@ test "a change of dates sends one mail to each owner in the season, and a new na
   })
 }
 
-// The hires that an owner's first screen shows.
-fn deal_of(owner: TestClient) -> List<HireId> {
-  owner.send(Server.overview.season(none)).hires.map(hire => hire.id)
+// The hires that someone's first screen shows, and the dates of their season.
+fn deal_of(client: TestClient) -> (List<HireId>, (Date, Date)?) {
+  shown = client.send(Server.overview.season(none))
+  dates = shown.season.map(it => (it.details.first_day, it.details.last_day))
+  (shown.hires.map(hire => hire.id), dates)
 }
 
-// Hires, drops or sells one of the engines. The server may refuse.
+// Hires, drops or sells one of the engines, or edits the season. The server may refuse.
 fn meddle(railway: Railway, edit rng: random.Rng) {
   manager = railway.manager
   engines = manager.send(Server.engines.list())
   engine = engines[rng.below(engines.size)]
   id = HireId { season_id: railway.season_id, engine_id: engine.id }
-  match rng.below(3) {
+  match rng.below(5) {
     0 => {
       owner_id = if engine.details.owner_id == railway.ann_id {
         railway.bo_id
@@ -127,7 +130,11 @@ fn meddle(railway: Railway, edit rng: random.Rng) {
       sale = Edit.of(engine.details, EngineDetails { ..engine.details, owner_id })
       _ = manager.send(Server.engines.update(engine.id, sale))
     }
-    1 if deal_of(manager).has(id) => manager.send(removal(manager, id))
+    1 if deal_of(manager).0.has(id) => manager.send(removal(manager, id))
+    2 | 3 => {
+      name = ["Spring", "Été", "Two\r\nlines"][rng.below(3)]
+      railway.edit_season(name, ["01-02", "01-03"][rng.below(2)], ["05-31", "12-31"][rng.below(2)])
+    }
     else => _ = manager.post_call(Server.hires.add(id.season_id, id.engine_id, usual_terms))
   }
 }

@@ -2,8 +2,6 @@
 
 ## Open questions for the owner of the spec
 
-10. **Should changing a season's dates need the owners' consent?** It doesn't, and they aren't told.
-    A manager can stretch five months to twelve, with the same guarantee.
 11. **Should a rejection stand if it was made before the day came?** It does. So if a day is logged
     as a fault ahead of time, a challenge is rejected, and the engine then runs after all, the owner
     has to ask the clerk. The alternative is one more challenge once the day has come.
@@ -87,6 +85,8 @@
   owner still gets it.
 - An owner is also mailed when a hire is made or dropped, which doesn't need their consent. The mail
   for a drop links to their first screen.
+- When a season's dates change, each owner who has a hire in it gets one mail. Their consent isn't
+  needed, and a new name sends nothing.
 - The closing checklist gives the earliest date and its reason, and names any disabled owner. A refusal
   for being too early gives the date.
 - In an open season, a hire's page gives the date that the season won't close before, as if that hire

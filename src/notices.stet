@@ -4,17 +4,17 @@ import error
 import json { Json }
 import smtp
 import time { Date }
-import server/backend { Tx }
+import server/backend { Staff, Tx, User }
 import server/jobs
 import server/mail
 import ./access { VisibleHire }
 import ./mail_settings { Mailer }
 import ./state { database, State }
 
-// With no engine, it links to the owner's first screen.
+// It links to the day, the hire or the season that it names, or else to the owner's first screen.
 data Notice {
   owner_id: Text,
-  season_id: Text,
+  season_id: Text? = none,
   engine_id: Text? = none,
   day: Date? = none,
   subject: Text,
@@ -47,11 +47,19 @@ pub fn tell_of_drop(db: State, edit tx: Tx, hire: VisibleHire) {
   (engine, season) = (access.engine_of(db, hire), access.season_of(db, hire))
   notice = Notice {
     owner_id: hire.owner_id,
-    season_id: hire.key.season_id,
     subject: "{engine.name}: the railway has dropped its hire for {season.name}",
   }
 
   Notices {}.add(edit tx, hire.owner_id, notice)
+}
+
+// An owner gets just one, however many hires they have.
+pub fn tell_of_new_dates(db: State, edit tx: Tx, staff: Staff, season_id: Str, name: Str) {
+  hires = access.hires_in(db, User.of_staff(staff), season_id)
+  subject = "{name}: the railway has changed the season's dates"
+  for owner_id in Set.of(hires.map(hire => hire.owner_id)) {
+    Notices {}.add(edit tx, owner_id, Notice { owner_id, season_id, subject })
+  }
 }
 
 // Runs until the server stops. `account_mail.send_links` logs what's wrong with the settings.
@@ -80,7 +88,8 @@ fn send(mailer: Mailer, site_url: Href, notice: Notice, key: Str) {
 }
 
 fn link(site_url: Href, notice: Notice) -> Href {
-  engine_id = notice.engine_id else return "{site_url}/"
-  hire: Href = "{site_url}/hires/{notice.season_id}/{engine_id}"
+  season_id = notice.season_id else return "{site_url}/"
+  engine_id = notice.engine_id else return "{site_url}/?season={season_id}"
+  hire: Href = "{site_url}/hires/{season_id}/{engine_id}"
   if notice.day is some(day) { "{hire}?day={day}" } else { hire }
 }

@@ -49,6 +49,33 @@ test "a rejection needs a reason, and stands until the entry is changed" {
   })
 }
 
+test "a rejection that was made before its day stands only until that day comes" with test_tabs {
+  play(() => {
+    var railway = busy_railway()
+    jenny = copy railway.jenny
+    address = "{jenny.address()}?day=2027-03-06"
+    record(railway.clerk, jenny, "03-06", :fault, "Tubes")
+    first = challenge(railway.ann, jenny, "03-06", :canceled)
+    railway.clerk.send(Server.challenges.answer(first, false, "She's in bits."))
+
+    railway.skip_to("03-05")
+    again = Server.challenges.raise(seen_day(railway.ann, jenny, "03-06"), :canceled, "Again")
+    expect refusal(railway.ann, again).starts_with("The railway has already answered a challenge")
+    expect not railway.ann.open_tab(address).is_visible("Challenge this entry")
+
+    railway.skip_to("03-06")
+    second = challenge(railway.ann, jenny, "03-06", :worked, "She ran after all.")
+    railway.clerk.send(Server.challenges.answer(second, false, "That was another engine."))
+
+    railway.skip_to("03-07")
+    third = Server.challenges.raise(seen_day(railway.ann, jenny, "03-06"), :worked, "Again")
+    expect refusal(railway.ann, third)
+      == "The railway has already answered a challenge to this entry."
+    record(railway.clerk, jenny, "03-06", :fault, "Tubes, and a spring")
+    _ = challenge(railway.ann, jenny, "03-06", :worked)
+  })
+}
+
 test "a challenged entry is left alone until the challenge ends" {
   play(() => {
     railway = busy_railway()

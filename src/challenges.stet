@@ -76,7 +76,7 @@ export mutation raise(
 ) {
   hire = access.own_hire(db, user, seen.value.hire)
   (date, entry) = (seen.value.date, log.entry_as_seen(db, hire, seen))
-  check_can_challenge(db, hire, date)
+  check_can_challenge(db, hire, date, today(tx.now))
   if claimed is :booked or claimed == entry.status {
     fail calls.invalid("Choose what the entry should say instead.")
   }
@@ -88,7 +88,17 @@ export mutation raise(
 }
 
 // If a rejected challenge could be repeated, one owner could keep a season open for ever.
-fn check_can_challenge(db: State, hire: VisibleHire, date: Date) {
+fn check_can_challenge(db: State, hire: VisibleHire, date: Date, date_today: Date) {
+  // The rules would hold if no challenge could ever be raised, so this says that an owner is heard
+  // unless one is open or a rejection still stands.
+  claim succeeds or db.is_challenged((hire.key, date)) or any id: Text {
+    db.challenges.row((hire.key, date, id)) is some(row)
+      and row.read(private_rows.read_as(row.owner)) is some(it)
+      and it.stage is :rejected
+      and it.revision == db.revision(hire, date)
+      and (date_today < date or not (it.ending is some(ending) and today(ending.at) < date))
+  }
+
   match log.standing(db, hire, date) {
     :unchallenged => {}
     :challenged => fail calls.invalid("You've already challenged {wording.day(date)}.")

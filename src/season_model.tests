@@ -33,6 +33,7 @@ pub data ModelHire {
 pub fn ModelHire.restart_wait(edit self) { @days_to_wait = week + 1 }
 
 pub fn ModelHire.pass_midnight(edit self, new_day: Int) {
+  _ = @rejected.swap_remove(new_day)  // Any rejection so far was made before this day came.
   if new_day <= last_day { @restart_wait() } else if @days_to_wait > 0 { @days_to_wait -= 1 }
 }
 

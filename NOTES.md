@@ -2,9 +2,6 @@
 
 ## Open questions for the owner of the spec
 
-11. **Should a rejection stand if it was made before the day came?** It does. So if a day is logged
-    as a fault ahead of time, a challenge is rejected, and the engine then runs after all, the owner
-    has to ask the clerk. The alternative is one more challenge once the day has come.
 12. **Should two engines be allowed the same name and number?** They are, and count as two. So one
     that's added twice can be hired and paid twice, and the copy can't be deleted.
 
@@ -43,7 +40,8 @@
 - An entry that's under challenge changes only by that challenge being upheld.
 - A challenge that has been answered or withdrawn never changes.
 - An entry has one open challenge at most, and a rejected one can't be repeated until the entry
-  changes. A withdrawn one can, but only a day's first three challenges can be withdrawn.
+  changes, or until its day comes if it was rejected before then. A withdrawn one can, but only a
+  day's first three challenges can be withdrawn.
 - Terms change only when the owner accepts what the manager has proposed, and the old ones are kept.
 - The railway can't drop a hire over a week after the engine's first hire for that season, so hiring
   it again never gives the railway longer. Nor can it drop one that has ever had a day booked, or

@@ -91,19 +91,45 @@ export mutation raise(
 fn check_can_challenge(db: State, hire: VisibleHire, date: Date, date_today: Date) {
   // The rules would hold if no challenge could ever be raised, so this says that an owner is heard
   // unless one is open or a rejection still stands.
-  claim succeeds or db.is_challenged((hire.key, date)) or any id: Text {
-    db.challenges.row((hire.key, date, id)) is some(row)
-      and row.read(private_rows.read_as(row.owner)) is some(it)
-      and it.stage is :rejected
-      and it.revision == db.revision(hire, date)
-      and (date_today < date or not (it.ending is some(ending) and today(ending.at) < date))
+  claim succeeds
+    or db.is_challenged((hire.key, date))
+    or any key: rows.DayRowKey { is_standing_rejection(db, hire, date, date_today, key) }
+
+  spec entry = (hire.key, date, db.revision(hire, date))
+  prove if db.challenges.rows_with(it => it.rejected, entry).keys().first() is some(key) {
+    is_standing_rejection(db, hire, date, date_today, key)
+  }
+
+  prove if date_today < date
+      and db.challenges.rows_with(it => it.rejected_early, entry).keys().first() is some(key) {
+    is_standing_rejection(db, hire, date, date_today, key)
   }
 
   match log.standing(db, hire, date) {
     :unchallenged => {}
     :challenged => fail calls.invalid("You've already challenged {wording.day(date)}.")
     :confirmed => fail calls.invalid("The railway has already answered a challenge to this entry.")
+    :confirmed_until_its_day => if date_today < date {
+      fail calls.invalid(
+        "The railway has already answered a challenge to this entry, so it stands until {wording.day(date)}."
+      )
+    }
   }
+}
+
+spec fn is_standing_rejection(
+  db: State,
+  hire: VisibleHire,
+  date: Date,
+  date_today: Date,
+  key: rows.DayRowKey,
+) -> Bool {
+  stored = db.challenges.row(key) else return false
+  it = stored.read(private_rows.read_as(stored.owner)) else return false
+  has_lapsed = it.ending is some(ending) and today(ending.at) < date <= date_today
+  (key.0, key.1, it.revision) == (hire.key, date, db.revision(hire, date))
+    and it.stage is :rejected
+    and not has_lapsed
 }
 
 // An open challenge never changes, and nor does its entry, so these two need only its id.

@@ -60,10 +60,12 @@ test "a rejection that was made before its day stands only until that day comes"
 
     railway.skip_to("03-05")
     again = Server.challenges.raise(seen_day(railway.ann, jenny, "03-06"), :canceled, "Again")
-    expect refusal(railway.ann, again).starts_with("The railway has already answered a challenge")
+    expect refusal(railway.ann, again)
+      == "The railway has already answered a challenge to this entry, so it stands until Sat 6 Mar."
     expect not railway.ann.open_tab(address).is_visible("Challenge this entry")
 
     railway.skip_to("03-06")
+    expect railway.ann.open_tab(address).is_visible("Challenge this entry")
     second = challenge(railway.ann, jenny, "03-06", :worked, "She ran after all.")
     railway.clerk.send(Server.challenges.answer(second, false, "That was another engine."))
 

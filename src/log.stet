@@ -25,13 +25,19 @@ pub data Day {
   standing: Standing,
 }
 
-// An entry is confirmed if a challenge to it was rejected, and it hasn't been changed since.
-pub type Standing = unchallenged | challenged | confirmed
+// An entry is confirmed if a challenge to it was rejected, and it hasn't been changed since. If
+// that was before its day, it's only confirmed until the day comes.
+pub type Standing = unchallenged | challenged | confirmed | confirmed_until_its_day
 
 pub fn standing(db: State, hire: VisibleHire, date: Date) -> Standing {
   if db.is_challenged((hire.key, date)) { return :challenged }
   this_entry = (hire.key, date, db.revision(hire, date))
-  if db.challenges.count_by(it => it.rejected, this_entry) > 0 { :confirmed } else { :unchallenged }
+  if db.challenges.count_by(it => it.rejected, this_entry) > 0 { return :confirmed }
+  if db.challenges.count_by(it => it.rejected_early, this_entry) > 0 {
+    return :confirmed_until_its_day
+  }
+
+  :unchallenged
 }
 
 fn shown(db: State, hire: VisibleHire, date: Date, entry: Entry) -> Day {

@@ -62,8 +62,11 @@ spec fn open_on(db: State, hire: HireKey, date: Date) -> Int {
   db.challenges.rows_with(it => it.open_on_day, (hire, date)).size()
 }
 
-spec fn rejections(db: State, hire: HireKey, date: Date, revision: Int) -> Int {
-  db.challenges.rows_with(it => it.rejected, (hire, date, revision)).size()
+spec fn rejections(db: State, hire: HireKey, date: Date, revision: Int) -> (Int, Int) {
+  (
+    db.challenges.rows_with(it => it.rejected, (hire, date, revision)).size(),
+    db.challenges.rows_with(it => it.rejected_early, (hire, date, revision)).size(),
+  )
 }
 
 // ## Each of these secrets leaves the state looking alike

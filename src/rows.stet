@@ -5,6 +5,7 @@ import server/store
 import ../share/livery { Livery }
 import ../share/pay { Status, Terms }
 import ../share/stage { Stage }
+import ./today { today }
 
 pub type UserName = Text
   where not it.is_blank() and it.char_count() <= 100, "Enter a name of up to 100 characters."
@@ -126,13 +127,21 @@ pub data Challenge {
   ending: Ending? = none,
 }
 
+// A rejection from before the day came can't have known what would happen on it.
+fn Challenge.ended_before(self, day: Date) -> Bool {
+  @ending is some(ending) and today(ending.at) < day
+}
+
 // Who answered or withdrew a challenge, and what they said.
 pub data Ending { reply: Note, by: Text, at: Moment }
 
 pub data ChallengeIndexes {
   open_in_season: store.Index<Text>,
   open_on_day: store.Index<DayKey>,
-  rejected: store.Index<(HireKey, Date, Int)>,  // The number is the entry's revision.
+
+  // The number is the entry's revision. An early rejection was made before its day.
+  rejected: store.Index<(HireKey, Date, Int)>,
+  rejected_early: store.Index<(HireKey, Date, Int)>,
 }
 
 pub ChallengeIndexes is store.Indexes<DayRowKey, Private<Challenge>> {
@@ -141,8 +150,13 @@ pub ChallengeIndexes is store.Indexes<DayRowKey, Private<Challenge>> {
       @open_in_season.has(key.0.season_id) and @open_on_day.has((key.0, key.1))
     }
 
-    claim if stored.read_for_index(@rejected).stage is :rejected {
-      @rejected.has((key.0, key.1, stored.read_for_index(@rejected).revision))
+    spec saved = stored.read_for_index(old @rejected)
+    claim if saved.stage is :rejected {
+      if saved.ending is some(ending) and today(ending.at) < key.1 {
+        @rejected_early.has((key.0, key.1, saved.revision))
+      } else {
+        @rejected.has((key.0, key.1, saved.revision))
+      }
     }
 
     challenge = stored.read_for_index(@open_in_season)
@@ -151,6 +165,9 @@ pub ChallengeIndexes is store.Indexes<DayRowKey, Private<Challenge>> {
       @open_on_day.add((key.0, key.1))
     }
 
-    if challenge.stage is :rejected { @rejected.add((key.0, key.1, challenge.revision)) }
+    if challenge.stage is :rejected {
+      entry = (key.0, key.1, challenge.revision)
+      if challenge.ended_before(key.1) { @rejected_early.add(entry) } else { @rejected.add(entry) }
+    }
   }
 }

@@ -284,16 +284,26 @@ fn challenges_take_their_course(before: State, after: State, user_id: Str, rank:
 }
 
 // If a rejected challenge could be repeated, one owner could keep a season open for ever.
-fn challenges_are_fresh(before: State, after: State) -> Bool {
+fn challenges_are_fresh(before: State, after: State, now: Moment) -> Bool {
   after.challenges.all_changes(before.challenges, (key, old_row, new_row) => {
     (none, some(row)) = (old_row, new_row) else return true
     challenge = inside(row)
     day = (key.0, key.1)
+    entry = (key.0, key.1, challenge.revision)
     after.days.get(day)?.status == challenge.logged
       and challenge.claimed != challenge.logged
       and challenge.revision == after.history.count_under(day)
       and after.challenges.count_by(it => it.open_on_day, day) == 1
-      and before.challenges.count_by(it => it.rejected, (key.0, key.1, challenge.revision)) == 0
+      and before.challenges.count_by(it => it.rejected, entry) == 0
+      and (key.1 <= today(now) or before.challenges.count_by(it => it.rejected_early, entry) == 0)
+  })
+}
+
+// A rejection's time decides how long it stands.
+fn rejections_are_dated(before: State, after: State, now: Moment) -> Bool {
+  after.challenges.all_changes(before.challenges, (_, _, new_row) => {
+    row = new_row else return true
+    inside(row).stage is not :rejected or inside(row).ending?.at == now
   })
 }
 

@@ -45,7 +45,10 @@ export mutation update(
   is_moved = details.first_day != was.first_day or details.last_day != was.last_day
   dates_changed_on = if is_moved { today(tx.now) } else { was.dates_changed_on }
   db.seasons.put(id, rows.Season { ..checked(db, staff, id, details), dates_changed_on })
-  if is_moved { notices.tell_of_new_dates(db, edit tx, staff, id, details.name) }
+  if is_moved {
+    notices.tell_of_new_dates(db, edit tx, staff, id, details.name)
+  }
+
   details
 }
 

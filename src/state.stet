@@ -199,9 +199,13 @@ pub State is saved_state.Stored {
 
     kept_fresh = tx.keeps_rule(
       "a challenge is to the entry as it stands, and isn't a repeat",
-      challenges_are_fresh(before, after),
+      challenges_are_fresh(before, after, tx.now),
     )
     proved require kept_fresh
+
+    kept_rejection_times =
+      tx.keeps_rule("a rejection has its true time", rejections_are_dated(before, after, tx.now))
+    proved require kept_rejection_times
 
     kept_few = tx.keeps_rule(
       "only a day's first few challenges end without an answer",

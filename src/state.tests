@@ -64,6 +64,8 @@ const snow = Challenge {
   raised_at: Moment.epoch(),
 }
 
+fn ending_at(at: Moment) -> rows.Ending { rows.Ending { reply: "", by: "clerk", at } }
+
 fn put_challenge(
   edit db: State,
   id: Str,
@@ -71,7 +73,8 @@ fn put_challenge(
   owner_id: Str = "owner",
   reason: Str = "Snow",
 ) {
-  challenge = Challenge { ..snow, reason, stage }
+  ending = if stage is :open { none } else { some(ending_at(now())) }
+  challenge = Challenge { ..snow, reason, stage, ending }
   db.challenges.put((jenny, date_of("02-07"), id), Private(owner_id, challenge))
 }
 
@@ -407,6 +410,34 @@ test "a challenge is to the entry as it stands, and isn't a repeat" {
   ) == rule
   start.days.remove((jenny, date_of("02-07")))
   expect broken_rule(:owner, start: start, db => put_challenge(edit db, "new", :open)) == rule
+}
+
+test "a rejection from before its day stands until that day, and a later one for good" {
+  (date, rejected_on) = each(("03-02", "02-28"), ("03-01", "02-28"), ("03-01", "03-01"))
+  var start = with_bookings([date])
+  write_day(edit start, date, :fault)
+  raised = Challenge { ..snow, revision: 2 }
+  ending = ending_at(date_of(rejected_on).start_of_day())
+  rejected = Challenge { ..raised, stage: :rejected, ending }
+  start.challenges.put((jenny, date_of(date), "first"), Private("owner", rejected))
+  broken = broken_rule(
+    :owner,
+    start: start,
+    db => db.challenges.put((jenny, date_of(date), "second"), Private("owner", raised)),
+  )
+
+  if date == "03-01" and rejected_on == "02-28" {
+    expect broken is none
+  } else {
+    expect broken == "a challenge is to the entry as it stands, and isn't a repeat"
+  }
+}
+
+test "a rejection has its true time" {
+  ending = each(none, some(ending_at(now() + 24h)), some(ending_at(now() - 24h)))
+  untrue = Private("owner", Challenge { ..snow, stage: :rejected, ending })
+  expect broken_rule(:clerk, db => db.challenges.put((jenny, date_of("02-07"), "open"), untrue))
+    == "a rejection has its true time"
 }
 
 test "an owner raises or withdraws a challenge, staff answer it, and that's final" {

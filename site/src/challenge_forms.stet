@@ -15,6 +15,10 @@ pub view RaiseChallenge(page: HirePage, day: Day) {
 
   if day.standing is :confirmed {
     <p class="muted">"The railway has answered a challenge to this entry, so it stands."</p>
+  } else if day.standing is :confirmed_until_its_day and page.today < day.date {
+    <p class="muted">
+      "The railway has answered a challenge to this entry, so it stands until the day comes."
+    </p>
   } else if @is_writing {
     <ChallengeForm page={page} day={day} on.cancel={@is_writing = false}/>
   } else {

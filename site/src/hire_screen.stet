@@ -33,7 +33,9 @@ view HireScreen(
       <h1><EngineName plate={@hire.plate}/></h1>
       <p>"Hired from {@hire.owner_name} at {wording.terms(@hire.terms)}"</p>
       <p>{season_words.heading(@page.season)}</p>
-      if @page.wait is some(wait) { <p>"This season won't close before {wait.end_in_words()}."</p> }
+      if @page.wait is some(wait) {
+        <p>"This season won't close before {wait.end_in_words()}."</p>
+      }
     </hgroup>
     <HireActions page={@page}/>
   </header>

@@ -1,3 +1,4 @@
+import calls { Edit }
 import test_tabs { css }
 import server/scenarios
 import ./account { signed_in }
@@ -47,5 +48,23 @@ test "an engine always has an owner with an account" with scenarios {
     ann_id = id_of(manager, "ann")
     _ = manager.send(Server.engines.add(engine_details("Jenny", ann_id)))
     expect refusal(manager, Server.people.withdraw(ann_id)).starts_with("They have an engine here")
+  })
+}
+
+fn manor(number: Str, name: Str, owner_id: Str) -> EngineDetails {
+  EngineDetails { number, name, owner_id }
+}
+
+test "an engine can't be added twice, or be changed into another" with scenarios {
+  play(() => {
+    (manager, (_, ann)) = (signed_in("admin"), invited("ann"))
+    taken = "There's already an engine 7820 Dinmore Manor."
+    _ = manager.send(Server.engines.add(manor("7820", "Dinmore Manor", ann)))
+    expect refusal(manager, Server.engines.add(manor("7820", " dinmore MANOR ", ann))) == taken
+
+    other = manor("7821", "Dinmore Manor", ann)
+    id = manager.send(Server.engines.add(other))
+    renumbering = Edit.of(other, manor("7820", "Dinmore Manor", ann))
+    expect refusal(manager, Server.engines.update(id, renumbering)) == taken
   })
 }

@@ -1,5 +1,6 @@
 // The rows that the server saves. A form shows the message that follows each `where`.
 import time { Date }
+import unicode
 import server/private_rows { Private }
 import server/store
 import ../share/livery { Livery }
@@ -40,10 +41,19 @@ pub type EngineNumber = Text
 
 pub data Engine { number: EngineNumber, name: Name, livery: Livery, owner_id: Text }
 
-pub data EngineIndexes { owner: store.Index<Text> }
+// Two engines are the same if these are, which ignore capitals and spaces at either end.
+pub fn Engine.identity(self) -> (Text, Text) { (unicode.name_key(@number), unicode.name_key(@name)) }
+
+// An identity isn't unique, since copies were once accepted.
+pub data EngineIndexes { owner: store.Index<Text>, identity: store.Index<(Text, Text)> }
 
 pub EngineIndexes is store.Indexes<Text, Engine> {
-  fn add_keys(edit self, _id: Text, engine: Engine) { @owner.add(engine.owner_id) }
+  fn add_keys(edit self, _id: Text, engine: Engine) {
+    claim @identity.has(engine.identity())
+
+    @owner.add(engine.owner_id)
+    @identity.add(engine.identity())
+  }
 }
 
 // ## Hires

@@ -123,6 +123,14 @@ pub State is saved_state.Stored {
     kept_from_staff = tx.keeps_rule("no engine is given to one of the staff", owned_by_owners)
     proved require kept_from_staff
 
+    are_distinct = engines.all_new_values(
+      before.engines,
+      engine => engine.identity(),
+      identity => engines.count_by(it => it.identity, identity) <= 1,
+    )
+    kept_distinct = tx.keeps_rule("no engine comes to match another", are_distinct)
+    proved require kept_distinct
+
     // ## Hires
 
     kept_hired_by_managers = tx.keeps_rule(

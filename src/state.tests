@@ -190,6 +190,18 @@ test "only a manager keeps the engines" {
     == "only a manager keeps the seasons and engines"
 }
 
+test "no engine comes to match another, but a copy that's already saved can be edited" {
+  name = each("jenny", " JENNY\u{a0}")
+  twin = Engine { number: each("1", " 1"), name, livery: :blue, owner_id: "owner" }
+  expect broken_rule(:manager, db => db.engines.put(each("new", "bess"), twin))
+    == "no engine comes to match another"
+  expect broken_rule(:manager, db => db.engines.put("new", Engine { ..twin, number: "2" })) is none
+
+  var start = sample_state()
+  start.engines.put("copy", Engine { ..twin, livery: :green })
+  expect broken_rule(:manager, start: start, db => db.engines.put("copy", twin)) is none
+}
+
 test "only a manager hires an engine, and from its owner" {
   rule = "only a manager hires an engine, from its owner, or proposes terms"
   expect broken_rule(:manager, db => db.hires.put(bess, hire("owner", "03-01"))) is none

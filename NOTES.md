@@ -2,8 +2,7 @@
 
 ## Open questions for the owner of the spec
 
-12. **Should two engines be allowed the same name and number?** They are, and count as two. So one
-    that's added twice can be hired and paid twice, and the copy can't be deleted.
+There are none.
 
 ## Rules that must always hold
 
@@ -46,6 +45,9 @@
 - The railway can't drop a hire over a week after the engine's first hire for that season, so hiring
   it again never gives the railway longer. Nor can it drop one that has ever had a day booked, or
   whose owner has accepted a proposal.
+- No engine is added or changed so that its number and name both come to match another's, ignoring
+  capitals and spaces at either end. Copies that are already saved stay, count as two engines, and
+  can still be edited.
 - No season or engine is ever deleted.
 - Nobody is both an owner and one of the staff. A volunteer who is both needs two accounts.
 - A hire and its pay stay with the owner who it was made with, even if the engine is sold or the

@@ -62,5 +62,16 @@ fn save(edit db: State, tx: Tx, id: Str, details: EngineDetails) {
     fail calls.invalid(access.staff_cannot_own, field: "owner_id")
   }
 
-  db.engines.put(id, rows.Engine { number, name, livery, owner_id })
+  engine = rows.Engine { number, name, livery, owner_id }
+  check_is_no_copy(db, id, engine)
+  db.engines.put(id, engine)
+}
+
+// A copy could be hired and paid as well. One that's already saved can still be edited.
+fn check_is_no_copy(db: State, id: Str, engine: rows.Engine) {
+  identity = engine.identity()
+  if db.engines.get(id)?.identity() == identity { return }
+  if db.engines.all_with_key(it => it.identity, identity).values().first() is some(other) {
+    fail calls.invalid("There's already an engine {other.number} {other.name}.", field: "number")
+  }
 }

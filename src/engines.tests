@@ -1,5 +1,7 @@
 import calls { Edit }
 import test_tabs { css }
+import server/members
+import server/saved_state
 import server/scenarios
 import ./account { signed_in }
 import ./helpers { engine_details, refusal }
@@ -67,4 +69,14 @@ test "an engine can't be added twice, or be changed into another" with scenarios
     renumbering = Edit.of(other, manor("7820", "Dinmore Manor", ann))
     expect refusal(manager, Server.engines.update(id, renumbering)) == taken
   })
+}
+
+test "either of two copies that are already saved can have its livery changed" {
+  var db = state.sample_state(), tx = saved_state.fake_tx("manager", Moment.epoch())
+  ann = members.add_account(edit tx, "ann", members.no_password(), state.database).id
+  saved = rows.Engine { number: "7820", name: "Dinmore Manor", livery: :green, owner_id: ann }
+  for id in ["one", "other"] { db.engines.insert(id, saved) }
+  id = each("one", "other")
+  save(edit db, tx, id, EngineDetails { ..details_of(saved), livery: :blue })
+  expect db.engines.get(id)?.livery == some(:blue)
 }

@@ -38,7 +38,7 @@ fn accepted_hire(terms: Terms) -> Private<Hire> {
 }
 
 // The user "owner" has two engines, and Jenny has been on hire since January.
-fn sample_state() -> State {
+pub fn sample_state() -> State {
   var sample = State {}
   sample.seasons.insert("spring", season("01-02", "05-31"))
   for name in ["jenny", "bess"] {

@@ -5,6 +5,7 @@ import server/scenarios
 import ./engines
 import ./helpers { Railway, book, challenge, engine_details, open_railway, record }
 import ./main { play }
+import ./challenges
 
 with scenarios, test_tabs
 
@@ -44,5 +45,42 @@ test "a long name and a challenged fault fit on a phone, where the calendars com
     expect tab.texts(css("main h2")) == ["How it's worked out", "The log", "The season"]
     tops = tab.bounding_boxes(css("main h2")).map(box => box.y)
     expect tops[0] < tops[1] < tops[2]
+  })
+}
+
+test "no screen runs off a phone, whatever is in its names and notes" {
+  set_time_limit(3m)
+  play(() => {
+    var railway = railway_with_long_name()
+    (clerk, jenny) = (copy railway.clerk, copy railway.jenny)
+    railway.edit_season("W".repeat(40), "01-02", "05-31")
+    book(clerk, jenny, ["02-13", "02-14"], duty: "W".repeat(60))
+    record(clerk, jenny, "02-13", :fault, "W".repeat(500))
+    railway.clerk.send(
+      Server.challenges.answer(challenge(railway.ann, jenny, "02-13", :worked), false, "No.")
+    )
+    railway.skip_to("06-05")
+    record(railway.clerk, jenny, "02-06", :worked, "Late")
+
+    hire = "{jenny.address()}"
+    shared: List<Text> = [
+      "/",
+      "/challenges",
+      hire,
+      "{hire}?day=2027-02-07",
+      "{hire}?day=2027-02-13",
+    ]
+    for_staff = shared + ["/roster", "/engines", "/seasons"]
+    var too_wide = List<Text>()
+    for (client, addresses) in [(railway.ann, shared), (railway.manager, for_staff)] {
+      tab = client.open_tab("/")
+      tab.resize(phone_width, 800)
+      for address in addresses {
+        tab.visit(address)
+        if tab.overflows_horizontally(css("html, dialog, .card")) { too_wide.push(address) }
+      }
+    }
+
+    expect too_wide == []
   })
 }

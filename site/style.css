@@ -23,6 +23,7 @@ h3 { font-size: 1.15rem }
 h2, h3, .brand { font-family: var(--font-heading) }
 .brand { font-size: 1.2rem }
 blockquote { margin: 0; padding: 0; color: inherit; font-style: italic; white-space: pre-line; overflow-wrap: anywhere }
+hgroup, .engine-name, .checklist, .entry, .to-record small { overflow-wrap: anywhere }
 a.quiet { color: inherit; text-decoration: none }
 a.quiet:hover { text-decoration: underline }
 .shell > header { border-bottom: 3px double var(--brass) }
@@ -135,6 +136,7 @@ button.date:hover { filter: brightness(.92) }
 
 @media (width < 36rem) {
   .stats .total:last-child { grid-column: 1 / -1 }
+  .log-entry { flex-wrap: wrap }
   .roster td:first-child { min-width: 8.5rem; white-space: normal }
   .roster .date { width: 2.2rem }
 }

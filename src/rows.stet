@@ -42,7 +42,9 @@ pub type EngineNumber = Text
 pub data Engine { number: EngineNumber, name: Name, livery: Livery, owner_id: Text }
 
 // Two engines are the same if these are, which ignore capitals and spaces at either end.
-pub fn Engine.identity(self) -> (Text, Text) { (unicode.name_key(@number), unicode.name_key(@name)) }
+pub fn Engine.identity(self) -> (Text, Text) {
+  (unicode.name_key(@number), unicode.name_key(@name))
+}
 
 // An identity isn't unique, since copies were once accepted.
 pub data EngineIndexes { owner: store.Index<Text>, identity: store.Index<(Text, Text)> }

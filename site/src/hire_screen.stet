@@ -1,5 +1,6 @@
 // One engine's season, as its owner and the staff both see it.
 import time { Date }
+import viewport
 import widgets/tabs
 import ../../share/hire_id { HireId }
 import ../../share/wording
@@ -26,6 +27,9 @@ view HireScreen(
   live hire = @page.hire
   live is_closed = @page.season.closed_on is not none
 
+  // A phone has the calendars last. A style could move them, but not for a screen reader.
+  live is_phone = viewport.width < 576  // the 36rem of style.css
+
   <title>"{@hire.plate.name}, {@page.season.details.name}"</title>
   <header class="masthead">
     <Locomotive livery={@hire.plate.livery}/>
@@ -43,15 +47,18 @@ view HireScreen(
   <PayFigures hire={@hire} is_closed={@is_closed}/>
   <GaugeWithKey hire={@hire}/>
   <div class="season-columns">
-    <section>
-      <h2>"The season"</h2><SeasonCalendar page={@page} on.open={@day = value}/>
-    </section>
+    if not @is_phone { <CalendarSection page={@page} on.open={@day = value}/> }
     <section><h2>"How it's worked out"</h2><Statement hire={@hire}/></section>
   </div>
   <LogSection page={@page} on.open={@day = value}/>
+  if @is_phone { <CalendarSection page={@page} on.open={@day = value}/> }
   if @day is some(date) {
     <DayDialog key={date} id={@hire.id} date={date} on.close={@day = none}/>
   }
+}
+
+view CalendarSection(page: HirePage, on.open: Date) {
+  <section><h2>"The season"</h2><SeasonCalendar page={page} on.open={on.open(value)}/></section>
 }
 
 table LogTab | label: Str {

@@ -50,7 +50,7 @@ pub view LogTable(hire: HireSummary, on.open: Date) {
         "date" => <button class="link row-link" on.click={on.open(row.date)}>
           {wording.day(row.date)}
         </button>
-        "status" => <span class="row">
+        "status" => <span class="row log-entry">
           <StatusBadge status={row.status}/> if row.is_challenged { <ChallengedBadge/> }
         </span>
         "fee" => if row.fee is some(fee) { "{wording.money(fee)}" }

@@ -94,5 +94,7 @@ There are none.
 - An enabling counts only for the hires that the owner had at the time. Changes of dates and enablings
   from before the server saved those don't count.
 - Seasons and engines can be edited. An invitation can't be withdrawn once that person has an engine.
+- The log's search finds whatever a row shows. A day and its month, such as "7 Feb", are looked for
+  together.
 - On a phone, a hire's page has the sums and the log before the calendars.
 - The app works out what's due. It doesn't make or record payments.

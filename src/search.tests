@@ -63,7 +63,7 @@ test "whatever a cell shows, searching for it finds its row" {
     columns = tab.count(css("tbody td")) / rows.size
     var missed = List<Text>()
     for at, cell in tab.texts(css("tbody td")) {
-      _ = found(tab, cell.replace("Challenged", " Challenged"))  // It's a badge of its own.
+      _ = found(tab, cell)
       if not tab.texts(css("tbody tr")).has(rows[at / columns]) { missed.push(cell) }
     }
 

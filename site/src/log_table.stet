@@ -4,28 +4,36 @@ import time { Date }
 import extra/data_table { FilterOption, Query }
 import ../../share/pay { Pounds, Status }
 import ../../share/wording
+import ../../src/log { Day }
 import ../../src/overview { HireSummary }
 import ./calendar { ChallengedBadge, StatusBadge }
+import ./day_search
 
-data Row { date: Date, status: Status, duty: Text, note: Text, fee: Pounds?, is_challenged: Bool }
+data Row {
+  date: Date,
+  status: Status,
+  duty: Text,
+  note: Text,
+  fee: Pounds?,
+  is_challenged: Bool,
+  words: Text,  // What the cells show that the search wouldn't otherwise see.
+}
 
 Row is fields.Fields
 
-fn rows_of(hire: HireSummary) -> List<Row> {
-  hire.days.map(day => Row {
-    date: day.date,
-    status: day.status,
-    duty: day.duty,
-    note: day.note,
-    fee: if day.status is :worked { hire.terms.daily_fee } else { none },
-    is_challenged: day.standing is :challenged,
-  })
+fn row_of(day: Day, hire: HireSummary) -> Row {
+  Day { date, status, duty, note, .. } = day
+  fee: Pounds? = if status is :worked { hire.terms.daily_fee } else { none }
+  is_challenged = day.standing is :challenged
+  badge = if is_challenged { "Challenged" } else { "" }
+  words = "{wording.day(date)} {badge} {fee.map(it => wording.money(it)) else ""}"
+  Row { date, status, duty, note, fee, is_challenged, words }
 }
 
 pub view LogTable(hire: HireSummary, on.open: Date) {
   live statuses = Status.all.map(status => FilterOption { value: status.name, label: status.label })
   live columns = [
-    data_table.column("date", "Day"),
+    data_table.column("date", "Day", also_shows: ["words"]),
     data_table.column("status", "Entry", options: @statuses),
     data_table.column("duty", "Duty"),
     data_table.column("note", "Note", sortable: false, cell_class: "wrap"),
@@ -34,7 +42,9 @@ pub view LogTable(hire: HireSummary, on.open: Date) {
 
   // The longest season fits on one page of this size, and so on a printout.
   var query = Query { page_size: 366 }
-  live rows = rows_of(hire)
+  live rows = hire.days
+    .map(day => row_of(day, hire))
+    .filter(row => day_search.has_dates("{row.words} {row.duty} {row.note}", @query.search))
   live table = data_table.table(
     @rows,
     row => "{row.date}",

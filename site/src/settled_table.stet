@@ -5,7 +5,7 @@ import extra/data_table
 import ../../share/wording
 import ../../src/challenges { ChallengeId, ListedChallenge }
 
-data Row { id: Text, date: Date, engine: Text, claimed: Text, result: Text, reply: Text }
+data Row { id: Text, date: Date, day: Text, engine: Text, claimed: Text, result: Text, reply: Text }
 
 Row is fields.Fields
 
@@ -14,6 +14,7 @@ fn row_of(item: ListedChallenge) -> Row {
   Row {
     id: challenge.id.id,
     date: challenge.id.date,
+    day: wording.full_date(challenge.id.date),
     engine: item.plate.name,
     claimed: challenge.claimed.label,
     result: challenge.stage.label,
@@ -23,7 +24,7 @@ fn row_of(item: ListedChallenge) -> Row {
 
 pub view SettledTable(settled: [ListedChallenge], on.open: ChallengeId) {
   live columns = [
-    data_table.column("date", "Day"),
+    data_table.column("date", "Day", also_shows: ["day"]),
     data_table.column("engine", "Engine", filter: true),
     data_table.column("claimed", "Asked for"),
     data_table.column("result", "Result", filter: true),
@@ -36,7 +37,7 @@ pub view SettledTable(settled: [ListedChallenge], on.open: ChallengeId) {
     view cell(row, field) {
       if field == "date" and settled.first_where(it => it.challenge.id.id == row.id) is some(item) {
         <button class="link row-link" on.click={on.open(item.challenge.id)}>
-          {wording.full_date(row.date)}
+          {row.day}
         </button>
       } else {
         "{@table.cell_text(row, field)}"

@@ -22,6 +22,8 @@ pub spec fn State.saved_log(self, hire: HireKey) -> List<(DayKey, Entry)> {
 }
 
 pub fn State.history_lines(self, hire: VisibleHire) -> List<(DayRowKey, Change)> {
+  claim result == @saved_history(hire.key)
+
   @lines_under(hire.key)
 }
 

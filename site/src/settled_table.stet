@@ -36,9 +36,7 @@ pub view SettledTable(settled: [ListedChallenge], on.open: ChallengeId) {
   <data_table.DataTable table={@table} label="Settled challenges">
     view cell(row, field) {
       if field == "date" and settled.first_where(it => it.challenge.id.id == row.id) is some(item) {
-        <button class="link row-link" on.click={on.open(item.challenge.id)}>
-          {row.day}
-        </button>
+        <button class="link row-link" on.click={on.open(item.challenge.id)}>{row.day}</button>
       } else {
         "{@table.cell_text(row, field)}"
       }

@@ -1,6 +1,6 @@
 # My Engine's Season
 
-A heritage railway's portal for the steam engines that it hires. Owners follow each day that their engine worked, see what the guaranteed minimum will pay them, and challenge an entry that looks wrong. The roster clerk books and records the days, and sees which engines the railway is paying for without using. The manager agrees terms and closes the season. NOTES.md has the rules, and the questions that the brief left open.
+A heritage railway's portal for the steam engines that it hires. Owners follow each day that their engine worked, see what the guaranteed minimum will pay them, and challenge an entry that looks wrong. The roster clerk books and records the days, and sees which engines the railway is paying for without using. The manager agrees terms, and closes the season once the owners have had a week with its final log. NOTES.md has the rules.
 
 ## Starting it
 
@@ -29,36 +29,40 @@ That doesn't say that a reply is always sent, and it trusts the server library t
 
 **That no mutation can break these rules** (src/state.stet). Each is checked on every change as well:
 - An engine's booked and worked days never exceed its maximum. That's counted just as the owner's statement counts them.
-- A season can't close with a challenge open, with a day still booked, or before its last day. After that its dates, hires, entries, history and challenges never change.
+- A season can't close with a challenge open, with a day still booked, or while one of its owners is disabled. After that its dates, hires, entries, history and challenges never change.
+- Nor can it close until seven whole days have passed since its last day, every change to its logs, the last change to its dates, and the last enabling of an owner who had one of its hires.
 - Only staff write in the log or its history. Every entry begins as a booking, and a fault has a note.
 - Each change to an entry adds a line to its history, with the new status and note, the writer and the time. No line is added otherwise, and none is ever changed. The order that they're shown in is only tested.
 - A day isn't recorded as worked before it comes, or removed once it has. Working out the railway's date is only tested.
-- Only a hire's owner raises or withdraws a challenge, only staff answer it, and it never changes after that. Its entry changes just when it's upheld, and to what was asked for. The names and times that it shows are only tested.
-- A challenge is to an entry as it stands. None is raised while another is open, or once one has been rejected and the entry hasn't changed. Only a day's first three can be withdrawn.
-- Only a manager keeps seasons and engines, hires an engine or proposes terms. Terms change only when the owner accepts the proposal, and the old ones are kept. A hire is dropped only in its first week, and only if no day was ever booked and no proposal accepted.
-- No engine is given to one of the staff.
+- Only a hire's owner raises or withdraws a challenge, only staff answer it, and it never changes after that. Its entry changes just when it's upheld, and to what was asked for. The names and times that it shows are only tested, apart from a rejection's saved time.
+- A challenge is to an entry as it stands. None is raised while another is open, or while a rejection stands, which is until the entry changes, or until its day if it was rejected before then. Only a day's first three can be withdrawn.
+- Only a manager keeps seasons and engines, hires an engine or proposes terms. Terms change only when the owner accepts the proposal, and the old ones are kept. A hire is dropped only within a week of the engine's first hire for that season, and only if no day was ever booked and no proposal accepted.
+- No engine is given to one of the staff, or comes to have another's number and name. That those are compared without capitals or outer spaces is only tested.
 - Seasons never overlap or run for over 366 days, every entry lies in its hire's season, and no season or engine is removed. So an engine has just one entry for a date, in all of its hires, and no log is too long for the sums (src/soundness.stet).
 
-Those rules still leave the railway some room. A manager may move a season's last day, or drop a new hire and make it again on other terms. Staff may book a day that has passed, and an engine that's added twice counts as two. NOTES.md asks about each.
+Those rules still leave the railway some room. A manager may move a season's dates, or drop a new hire and make it again on other terms, and the owner is only told. Staff may book a day that has passed. An engine that was saved twice before copies were refused, or that's added again under another spelling, counts as two.
 
-No rule covers a change of role. But only one function may make one, and it's proved not to promote anyone who has an engine or a hire.
+No rule covers a change of role. But only one function may make one, and it's proved not to promote anyone who has an engine or a hire. In the same way, only one function may enable someone, and it's proved to save the date for each of their hires if they were disabled.
 
-All of those say what can't happen, and not that the right things can. They're about this build's changes. When a new release starts, it checks the rows that are already saved against just the first rule and the last. That only staff set someone else's name is checked on every change, and isn't proved.
+The rules say what can't happen, and not that the right things can. Two checks are also proved not to refuse too much: nothing but what's listed above makes a season wait (src/last_week.stet), and a challenge is turned away as a repeat only if one is open or a rejection stands. The date and the reason that a screen gives for the wait are only tested.
 
-**That an owner sees only their own hires** (src/privacy.stet). Adding, changing or removing someone else's hire, with its terms, proposal, log, history or challenges, makes no difference to an owner's reply or refusal. That's proved of the four queries and four mutations about hires that an owner may call. It trusts sign-in to say who is calling, and says nothing of timing, panics or mail, or of the ids that new challenges are given. Nor does it stop a mutation from copying something out of one hire into another.
+The rules are about this build's changes. When a new release starts, it checks the rows that are already saved against just the first rule and the last. That only staff set someone else's name is checked on every change, and isn't proved.
+
+**That an owner sees only their own hires** (src/privacy.stet). Adding, changing or removing someone else's hire, with its terms, proposal, log, history or challenges, makes no difference to an owner's reply or refusal, including the date that their season won't close before. Nor does the date on which another owner was enabled. That's proved of the four queries and four mutations about hires that an owner may call. It trusts sign-in to say who is calling, and says nothing of timing, panics or mail, or of the ids that new challenges are given. Nor does it stop a mutation from copying something out of one hire into another. The day that a season really closes is shown to all of its owners, and may be late because of any of them.
 
 An export that's added later needs its own proof. Even without one, the compiler lets it open a hire or a challenge only by one function, which is proved to do so just for the owner or for staff, and reach a log or its history only with a hire that src/access.stet has opened, or as one of the staff. It could still count hires and challenges.
 
 ## What's only tested
 
-- That the right requests are accepted. Drawn runs take two hires through a whole season, with challenges, new terms, restarts and the closing. At each step the server has to accept, refuse and show just what a plain model does (src/whole_season.tests).
-- That the whole server keeps owners apart, including sign-in and the routes for staff. Tests call every route as another owner, and compare the replies when just the terms, a proposal, its acceptance, a fault or an answer differs.
-- The mail, the spreadsheet and everything on the page. The page tests read back each figure, and try old screens, text that's too long, races, lost replies and crashes.
+- That the right requests are accepted. Drawn runs take two hires through a whole season, with challenges, new terms, new dates, disabled owners, restarts and the closing. At each step the server has to accept, refuse and show just what a plain model does (src/whole_season.tests).
+- That the whole server keeps owners apart, including sign-in and the routes for staff. Tests call every route as another owner, and compare the replies when just the terms, a proposal, its acceptance, a fault, a late correction or an answer differs.
+- The mail. Drawn runs hire, drop and sell engines and edit the season, and each owner has to get one mail just when their hires or their dates change.
+- The spreadsheet and everything on the page. The page tests read back each figure, and try old screens, text that's too long, searches, races, lost replies and crashes. Those for a phone's layout need Chromium (src/phone.tests).
 
 ## Finding your way
 
 - share/ has what both sides use. Start with pay.stet.
-- src/ is the server. rows.stet and state.stet have the data, rules.stet the rules, logbook.stet the way to the log, and access.stet who may see what. owed.stet, privacy.stet and soundness.stet are only for proofs. The other files export what the page calls.
+- src/ is the server. rows.stet and state.stet have the data, rules.stet the rules, logbook.stet the way to the log, last_week.stet the wait before closing, and access.stet who may see what. owed.stet, privacy.stet and soundness.stet are only for proofs. The other files export what the page calls.
 - site/ is the page, which starts in site/src/app.stet.
 
 Every table is Stet's data_table, including the roster, and the dialogs, menus, tabs, toasts and icons are Stet's too. Two of its parts were left. Owners and engines are picked from a plain select and not a combobox, since a railway has few. There are no tooltips, since a key explains each mark and many people will be on a phone. Stet has no calendar or chart, so the months and the gauge are drawn here.

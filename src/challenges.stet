@@ -84,7 +84,12 @@ export mutation raise(
   log.check_has_come(claimed, date, today(tx.now))
   revision = db.revision(hire, date)
   challenge = rows.Challenge { logged: entry.status, revision, claimed, reason, raised_at: tx.now }
-  db.challenges.insert((hire.key, date, tx.new_id()), Private(user.id, challenge))
+  key = (hire.key, date, tx.new_id())
+  db.challenges.insert(key, Private(user.id, challenge))
+
+  // The rules about challenges are only proved reliably with this step.
+  prove db.challenges.row(key) is some(row)
+    and row.read(private_rows.read_as(row.owner))?.stage == some(:open)
 }
 
 // If a rejected challenge could be repeated, one owner could keep a season open for ever.

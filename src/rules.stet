@@ -9,6 +9,36 @@ fn inside<T>(stored: Private<T>) -> read T {
   stored.read(private_rows.read_as(stored.owner)) else panic("that's its owner")
 }
 
+// Each part has its own claim, which keeps the proof of a start short.
+fn has_only_sound_rows(db: State) -> Bool {
+  claim if result { is_sound(db) }
+
+  has_no_overlaps(db)
+    and has_no_long_season(db)
+    and has_no_stray_hire(db)
+    and has_no_stray_entry(db)
+}
+
+fn has_no_long_season(db: State) -> Bool {
+  claim if result { has_short_seasons(db) }
+
+  db.seasons.all().to_list().all(((_, it)) => time.days_between(it.first_day, it.last_day) < 366)
+}
+
+fn has_no_stray_hire(db: State) -> Bool {
+  claim if result { has_whole_hires(db) }
+
+  db.hires.all().keys().all(key => db.seasons.has(key.season_id) and db.engines.has(key.engine_id))
+}
+
+fn has_no_stray_entry(db: State) -> Bool {
+  claim if result { has_entries_in_season(db) }
+
+  db.days.all().keys().all(((hire, date)) => {
+    db.hires.has(hire) and db.seasons.get(hire.season_id)?.includes(date) == true
+  })
+}
+
 // ## Seasons
 
 fn seasons_are_apart(before: State, after: State) -> Bool {
@@ -77,7 +107,12 @@ fn owners_get_their_week(before: State, after: State, accounts: members.Members)
 fn all_have_had_a_week(db: State, accounts: members.Members, season_id: Str, date: Date) -> Bool {
   claim result == last_week.have_owners_waited(db, accounts, season_id, date)
 
-  db.hires.all_with_key(it => it.season, season_id).to_list().all(((key, stored)) => {
+  hires = db.hires.all_with_key(it => it.season, season_id).to_list()
+  prove every (key, stored) in hires {
+    key.season_id == season_id and db.hires.row(key)?.owner == stored.owner
+  }
+
+  hires.all(((key, stored)) => {
     accounts.get(stored.owner)?.disabled != true and has_had_a_week(db, key, stored.owner, date)
   })
 }

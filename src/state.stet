@@ -293,10 +293,10 @@ pub State is saved_state.Stored {
       checks.keeps_rule("a season runs for 1 to 366 days", seasons_fit_in_a_year(before, after))
     proved require kept_short
 
-    // At a start, the proof below needs a test of all the seasons at once.
+    // At a start, the proof below needs a test of all the rows at once.
     checks.guard_rule(
-      "no two seasons share a day",
-      before.seasons.size() > 0 or has_no_overlaps(after),
+      "the saved seasons, hires and entries fit together",
+      before.seasons.size() > 0 or has_only_sound_rows(after),
     )
 
     // Those rules look only at what changed. This proves that they miss nothing, a part at a time.

@@ -11,9 +11,9 @@ There are none.
 | Who | Sees | Does |
 |-|-|-|
 | A visitor | Nothing | Joins, or signs in |
-| An owner | The terms, log, pay and challenges of their own hires | Challenges an entry, withdraws a challenge, and accepts or declines new terms |
+| An owner | The terms, log, pay, payments and challenges of their own hires | Challenges an entry, withdraws a challenge, and accepts or declines new terms |
 | A roster clerk | Every hire | Books days, records them, answers challenges, and invites or disables owners |
-| A manager | Every hire | All that a clerk does. Also keeps the seasons, engines and hires, closes a season, and gives roles |
+| A manager | Every hire | All that a clerk does. Also keeps the seasons, engines and hires, closes a season, records and voids payments and refunds, and gives roles |
 
 ### From the brief
 
@@ -59,6 +59,23 @@ There are none.
   can't close while such an owner is disabled.
 - The terms, log, history and challenges of a closed season never change.
 
+### Payments
+
+- What's payable on a hire is its fees earned while its season is open, and its whole total once that
+  has closed. What's paid is its payments less its refunds, leaving out void ones.
+- No payment takes what's paid above what's payable at that moment, even if two managers act at once.
+  No refund is for more than is paid ahead or overpaid, and what's paid is never below £0.
+- What's paid is always the sum of the records shown. None is ever lost, counted twice or changed,
+  except by being voided, once. Each says who recorded it and when, and a void says who, when and why.
+- Only a manager records or voids one, and none is dated later than the day it's recorded.
+- What's been paid never stops a correction to the log, an upheld challenge, new terms or a closing.
+- Payments, refunds and voids go on after a season closes. They change nothing else, and never restart
+  the week before closing.
+- They stay with the hire's owner, even if the engine is sold or the owner is disabled. An owner learns
+  nothing of another owner's payments or balance.
+- A pay run pays each of its hires all that it's owed. If any of those amounts has changed since the
+  manager saw it, nothing is recorded.
+
 ## Other rules that a user would notice
 
 - Fees are in pounds, with no tax, and a day ends at midnight in London (share/railway.stet).
@@ -96,5 +113,21 @@ There are none.
 - Seasons and engines can be edited. An invitation can't be withdrawn once that person has an engine.
 - The log's search finds whatever a row shows. A day and its month, such as "7 Feb", are looked for
   together.
-- On a phone, a hire's page has the sums and the log before the calendars.
-- The app works out what's due. It doesn't make or record payments.
+- On a phone, a hire's page has the sums, the payments and the log before the calendars.
+- The app records payments, but moves no money.
+- A hire's balance is "Owed" or "Settled", or, if more is paid than is payable, "Paid ahead" in an open
+  season and "Overpaid" in a closed one. It's on the hire's page and its owner's first screen.
+- A payment or refund is above £0, in whole pence, and may have a reference of up to 60 characters. Its
+  date may be before its season. A refusal for being too much gives the most that's allowed.
+- A void needs a reason of up to 500 characters, which the owner sees. Voiding a refund may leave a hire
+  paid ahead or overpaid.
+- Payments and refunds are listed by date, newest first, and within a date the last recorded comes
+  first. Void ones stay in the lists. A hire's spreadsheet ends with the others, in the same order and
+  with refunds as negative amounts, and then has what's paid and the balance.
+- The Payments screen covers all seasons. It lists each hire that isn't settled, by owner, and then
+  every payment and refund, which is searched as the log is. What's owed has one total, and what's
+  paid ahead or overpaid has another. They're never netted, even for one owner.
+- A pay run has one date and one reference. If a picked hire's amount changes while the screen is open,
+  the next press is refused, and the one after that pays the new total.
+- Each payment, refund or void mails the owner a link to the hire, with no amount, reference or reason.
+  A pay run sends each of its owners just one mail, which links to the Payments screen.

@@ -115,6 +115,49 @@ pub fn outlook(terms: Terms, days: Tally) -> Outlook {
   }
 }
 
+// ## What's been paid
+
+pub type Amount = Pounds where it > 0, "Enter an amount above 0."
+
+// A payment goes to the owner, and a refund comes back from them.
+pub table Kind | label: Str {
+  payment      | "Payment"
+  refund       | "Refund"
+}
+
+// What a payment or a refund adds to what's paid.
+pub fn signed(kind: Kind, amount: Pounds) -> Pounds {
+  if kind is :payment { amount } else { -amount }
+}
+
+// Where a hire stands. It's final once its season has closed.
+pub data Balance { payable: Pounds, paid: Pounds, is_final: Bool }
+
+// The top-up has to wait for the closing, since a fault could still lower it.
+pub fn balance(due: Pay, paid: Pounds, is_final: Bool) -> Balance {
+  Balance { payable: if is_final { due.total } else { due.fees }, paid, is_final }
+}
+
+pub fn Balance.owed(self) -> Pounds {
+  claim result.units == max(0, @payable.units - @paid.units)
+
+  if @payable > @paid { @payable - @paid } else { 0 }
+}
+
+// What's paid ahead, or overpaid.
+pub fn Balance.excess(self) -> Pounds {
+  claim result.units == max(0, @paid.units - @payable.units)
+
+  if @paid > @payable { @paid - @payable } else { 0 }
+}
+
+pub fn Balance.is_settled(self) -> Bool { @paid == @payable }
+
+// The largest payment or refund that may be recorded.
+pub fn Balance.most(self, kind: Kind) -> Pounds {
+  if kind is :payment { @owed() } else { @excess() }
+}
+
 // ## What one more day in the log does
 
 pub proof fn a_fault_lowers_the_guarantee_by_one(terms: Terms, log: [Status]) {

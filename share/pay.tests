@@ -39,3 +39,10 @@ test "the total matches paying day by day" (drawn: List<Status>) {
   for _ in 0..vouchers { paid += terms.daily_fee }
   expect pay_due(terms, tally(log)).total == paid
 }
+
+test "only the fees are payable until the season closes" {
+  due = pay_due(terms, Tally { worked: 4, booked: 2 })
+  (open, closed) = (balance(due, 2000, false), balance(due, 2000, true))
+  expect (open.payable, open.most(:payment), open.most(:refund)) == (1802, 0, 198)
+  expect (closed.payable, closed.most(:payment), closed.most(:refund)) == (4505, 2505, 0)
+}

@@ -1,6 +1,6 @@
 // How dates and money are written, so that the screens and the server's refusals agree.
 import time { Date, YearMonth }
-import ./pay { Pounds, Terms }
+import ./pay { Balance, Pounds, Terms }
 import ./railway
 
 pub const weekday_names: [Str; 7] = ["Mon", "Tue", "Wed", "Thu", "Fri", "Sat", "Sun"]
@@ -35,6 +35,22 @@ pub fn terms(agreed: Terms) -> Text {
 pub fn effect_on_total(total: Pounds, changed: Pounds) -> Text {
   if changed == total { return "The total due would stay at {money(total)}." }
   "The total due would go from {money(total)} to {money(changed)}."
+}
+
+// What a balance is called, and how much it is.
+pub fn standing(balance: Balance) -> (Text, Pounds) {
+  if balance.is_settled() { return ("Settled", 0) }
+  if balance.owed() > 0 { return ("Owed", balance.owed()) }
+  (if balance.is_final { "Overpaid" } else { "Paid ahead" }, balance.excess())
+}
+
+test standing {
+  Balance { payable: 800, paid: 799.99, is_final: false } => ("Owed", 0.01)
+  Balance { payable: 800, paid: 0, is_final: true }       => ("Owed", 800)
+  Balance { payable: 800, paid: 800, is_final: false }    => ("Settled", 0)
+  Balance { payable: 0, paid: 0, is_final: true }         => ("Settled", 0)
+  Balance { payable: 200, paid: 800, is_final: false }    => ("Paid ahead", 600)
+  Balance { payable: 500, paid: 800, is_final: true }     => ("Overpaid", 300)
 }
 
 test "money has pence only where there are some" {

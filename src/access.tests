@@ -7,8 +7,8 @@ import server/two_worlds
 import ../share/pay { DailyFee, Terms }
 import ./account { joined, signed_in }
 import ./helpers {
-  Railway, refusal, seen_day, book, challenge, engine_details, hire_engine, open_railway, propose,
-  record, season_details, usual_terms,
+  Railway, refusal, seen_day, book, challenge, engine_details, hire_engine, open_railway, paying, propose,
+  record, season_details, usual_terms, work,
 }
 import ./main { play }
 import ./people { id_of, invited }
@@ -182,6 +182,7 @@ const for_staff: List<Text> = [
   "/_calls/log/book",
   "/_calls/log/record",
   "/_calls/log/unbook",
+  "/_calls/payments/record",
 ]
 
 // What a clerk may use is listed after `except`, so that a route that's added later is refused too.
@@ -226,7 +227,7 @@ fn close_an_old_season(manager: TestClient, name: Str) {
   manager.send(Server.closing.close(Seen.of(seen)))
 }
 
-// Gives the owner a hire that has a log, a proposal, and a challenge at each stage but upheld.
+// Gives the owner a hire that has a log, a proposal, payments, and a challenge at each stage but upheld.
 fn run_a_hire(manager: TestClient, owner: TestClient, name: Str) {
   season_id = copy manager.send(Server.closing.checklists())[0].season.id
   hire = hire_engine(manager, season_id, engine_details(name, id_of(manager, name)), usual_terms)
@@ -240,6 +241,8 @@ fn run_a_hire(manager: TestClient, owner: TestClient, name: Str) {
   owner.send(Server.challenges.withdraw(challenge(owner, hire, "02-06", :worked, name)))
   _ = challenge(owner, hire, "02-06", :canceled, name)
   _ = propose(manager, hire, Terms { ..usual_terms, maximum_days: 12 })
+  work(manager, hire, ["02-13", "02-14"])
+  manager.send(paying(hire, 100, reference: name))
 }
 
 fn play_in_a_season(scene: fn()) {

@@ -1,9 +1,10 @@
 // What the scenes share. A scene starts on Monday 1 March 2027.
 import calls { Edit, Seen }
 import time { Date }
-import server/scenarios { TestClient, move_clock }
+import server/scenarios { TestClient, move_clock, wait }
 import ../share/hire_id { HireId }
-import ../share/pay { Status, Terms }
+import ../share/pay { Amount, Status, Terms }
+import ../share/wording
 import ./account { signed_in }
 import ./challenges { ChallengeId }
 import ./engines { EngineDetails }
@@ -14,6 +15,7 @@ import ./seasons { SeasonDetails }
 import ./closing
 import ./hires
 import ./overview
+import ./payments
 
 // A date in 2027, from its month and day, as in "03-01".
 pub fn date_of(month_and_day: Str) -> Date {
@@ -72,6 +74,12 @@ pub fn Railway.closing_as_seen(self) -> calls.ExportCall<()> {
   Server.closing.close(Seen.of(@checklist()))
 }
 
+pub fn Railway.close_on(edit self, month_and_day: Str) {
+  @skip_to(month_and_day)
+  @manager.send(@closing_as_seen())
+  wait(30s)  // so that any mail has gone
+}
+
 // Gives Spring this name and these dates.
 pub fn Railway.edit_season(self, name: Str, first: Str, last: Str) {
   change = Edit.of(@checklist().season.details, season_details(name, first, last))
@@ -123,6 +131,34 @@ pub fn busy_railway() -> Railway {
   record(clerk, jenny, "02-13", :canceled, "Snow")
   record(clerk, jenny, "02-14", :canceled, "Snow")
   railway
+}
+
+pub fn work(clerk: TestClient, hire: HireId, dates: [Str]) {
+  book(clerk, hire, dates)
+  for date in dates { record(clerk, hire, date, :worked) }
+}
+
+// Jenny has worked two days, so £2,000 is due, and £800 is payable and owed.
+pub fn worked_railway() -> Railway {
+  railway = open_railway()
+  work(railway.clerk, railway.jenny, ["02-06", "02-07"])
+  wait(30s)  // so that the mail about her hire has gone
+  railway
+}
+
+pub fn paying(hire: HireId, amount: Amount, date: Str = "03-01", reference: Str = "") -> calls.ExportCall<()> {
+  Server.payments.record(hire, :payment, amount, date_of(date), reference)
+}
+
+pub fn refunding(hire: HireId, amount: Amount) -> calls.ExportCall<()> {
+  Server.payments.record(hire, :refund, amount, date_of("03-01"), "")
+}
+
+// As in "£800 payable, £500 paid, Owed £300".
+pub fn balance(client: TestClient, hire: HireId) -> Text {
+  shown = client.send(Server.overview.hire(hire)).hire.balance
+  (label, amount) = wording.standing(shown)
+  "{wording.money(shown.payable)} payable, {wording.money(shown.paid)} paid, {label} {wording.money(amount)}"
 }
 
 pub fn challenge(

@@ -2,7 +2,7 @@
 import time { Date }
 import server/backend { Now, Staff, User }
 import ../share/hire_id { HireId }
-import ../share/pay { Outlook, Pay, Tally, Terms }
+import ../share/pay { Balance, Outlook, Pay, Tally, Terms }
 import ../share/wait { Wait }
 import ./access { Permissions, VisibleHire }
 import ./account
@@ -11,6 +11,7 @@ import ./engines { Nameplate }
 import ./last_week
 import ./log { Change, Day }
 import ./owed
+import ./payments { Payment }
 import ./proposals { EarlierTerms, Proposal }
 import ./seasons { Season }
 import ./state { State }
@@ -27,6 +28,7 @@ pub data HireSummary {
   tally: Tally,
   due: Pay,
   outlook: Outlook,
+  balance: Balance,
 }
 
 pub fn summarize(db: State, hire: VisibleHire) -> HireSummary {
@@ -39,6 +41,7 @@ pub fn summarize(db: State, hire: VisibleHire) -> HireSummary {
   prove tally.worked == owed.days_logged(db, hire.key, :worked)
   prove tally.canceled == owed.days_logged(db, hire.key, :canceled)
   prove tally.faults == owed.days_logged(db, hire.key, :fault)
+  due = pay.pay_due(terms, tally)
   HireSummary {
     id: hire.id(),
     plate: engines.plate_of(access.engine_of(db, hire)),
@@ -48,8 +51,9 @@ pub fn summarize(db: State, hire: VisibleHire) -> HireSummary {
     earlier_terms: proposals.earlier_terms(hire),
     days,
     tally,
-    due: pay.pay_due(terms, tally),
+    due,
     outlook: pay.outlook(terms, tally),
+    balance: payments.balance_given(db, hire, due),
   }
 }
 
@@ -121,6 +125,7 @@ pub data HirePage {
   hire: HireSummary,
   history: List<Change>,
   challenges: List<Challenge>,
+  payments: List<Payment>,
   may: Permissions,
 }
 
@@ -136,6 +141,7 @@ export query hire(user: User, db: State, now: Now, id: HireId) -> HirePage {
     hire: summarize(db, found),
     history: log.history_of(db, found),
     challenges: challenges.challenges_of(db, user, found),
+    payments: payments.listed_for(db, found),
     may: access.permissions(db, user, found, today(now)),
   }
 }

@@ -10,6 +10,7 @@ import ./hires
 import ./log
 import ./notices
 import ./overview
+import ./payments
 import ./people
 import ./proposals
 import ./reset
@@ -32,6 +33,7 @@ pub fn add(edit router: backend.Router) {
   hires.add_routes(edit router)
   log.add_routes(edit router)
   overview.add_routes(edit router)
+  payments.add_routes(edit router)
   people.add_routes(edit router)
   proposals.add_routes(edit router)
   reset.add_routes(edit router)

@@ -4,7 +4,7 @@ import unicode
 import server/private_rows { Private }
 import server/store
 import ../share/livery { Livery }
-import ../share/pay { Status, Terms }
+import ../share/pay { Amount, Kind, Status, Terms }
 import ../share/stage { Stage }
 import ./today { today }
 
@@ -183,3 +183,13 @@ pub ChallengeIndexes is store.Indexes<DayRowKey, Private<Challenge>> {
     }
   }
 }
+
+// ## Payments
+
+// A hire's key, and then an id that sorts its payments in the order that they were recorded.
+pub type PaymentKey = (HireKey, Text)
+
+pub type Reference = Text where it.char_count() <= 60, "Keep the reference to 60 characters."
+
+// This is a refund too. `date` is when the money moved, and `at` is when `by` recorded that.
+pub data Payment { kind: Kind, amount: Amount, date: Date, reference: Reference, by: Text, at: Moment }

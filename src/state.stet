@@ -1,5 +1,5 @@
 // What the server saves, and the rules that every change has to follow.
-part logbook, rules, soundness
+part cashbook, logbook, rules, soundness
 
 import time { Date }
 import server/backend { Staff, Tx }
@@ -14,7 +14,7 @@ import ./owed
 import ./roles { Role }
 import ./rows {
   Challenge, ChallengeIndexes, Change, DayKey, DayRowKey, Enabling, Engine, EngineIndexes, Entry,
-  EntryIndexes, Hire, HireIndexes, HireKey, ReplacedTerms, Season, UserName,
+  EntryIndexes, Hire, HireIndexes, HireKey, Payment, PaymentKey, ReplacedTerms, Season, UserName,
 }
 import ./today { today }
 
@@ -33,6 +33,9 @@ pub type State {
 
   pub challenges: store.Table<DayRowKey, Private<Challenge>, store.InMemory, ChallengeIndexes> =
     store.Table(),
+
+  // This is private in the same way, behind cashbook.stet.
+  payments: store.Table<PaymentKey, Payment> = store.Table(),
 }
 
 pub State is store.Tables
@@ -93,6 +96,7 @@ pub State is saved_state.Stored {
       days,
       history,
       challenges: _,
+      payments: _,
     } = after
 
     only_own_name = names.all_changes(before.names, (member_id, _, _) => member_id == tx.user_id)

@@ -1,0 +1,12 @@
+// The only way for another module to reach the payments and refunds. As with the log, each of these
+// takes a hire that the caller may see.
+part of state
+
+// These are in the order that they were recorded.
+pub fn State.payments_of(self, hire: VisibleHire) -> List<(PaymentKey, Payment)> {
+  @payments.all().under(hire.key).to_list()
+}
+
+pub fn State.add_payment(edit self, edit tx: Tx, hire: VisibleHire, payment: Payment) {
+  @payments.insert((hire.key, tx.new_id()), payment)
+}

@@ -1,0 +1,82 @@
+// Recording what's been paid on a hire. No money moves here.
+import calls
+import time { Date }
+import server/backend { Staff, Tx, User }
+import ../share/hire_id { HireId }
+import ../share/pay { Amount, Balance, Kind, Pay }
+import ../share/wording
+import ./access { VisibleHire }
+import ./account
+import ./notices
+import ./rows { Reference }
+import ./state { State }
+import ./today { today }
+
+pub data PaymentId { hire: HireId, id: Text }
+
+// A payment or a refund, as a screen shows it.
+pub data Payment {
+  key id: PaymentId,
+  kind: Kind,
+  amount: Amount,
+  date: Date,
+  reference: Text,
+  by: Text,
+  at: Moment,
+}
+
+// A hire's payments and refunds. The newest date comes first, and then the last to be recorded.
+pub fn listed_for(db: State, hire: VisibleHire) -> List<Payment> {
+  shown = db.payments_of(hire).map(((key, saved)) => Payment {
+    id: PaymentId { hire: hire.id(), id: key.1 },
+    kind: saved.kind,
+    amount: saved.amount,
+    date: saved.date,
+    reference: saved.reference,
+    by: account.name_of(db, saved.by),
+    at: saved.at,
+  })
+
+  shown.sorted_by(it => it.date).reversed()
+}
+
+pub fn balance_given(db: State, hire: VisibleHire, due: Pay) -> Balance {
+  paid = db.payments_of(hire).sum(((_, it)) => pay.signed(it.kind, it.amount))
+  pay.balance(due, paid, access.season_of(db, hire).is_closed())
+}
+
+fn balance_of(db: State, hire: VisibleHire) -> Balance {
+  tally = pay.tally(db.entries(hire).map(((_, entry)) => entry.status))
+  balance_given(db, hire, pay.pay_due(hire.saved.terms, tally))
+}
+
+// The season may have closed.
+export mutation record(
+  staff: Staff,
+  edit db: State,
+  edit tx: Tx,
+  id: HireId,
+  kind: Kind,
+  amount: Amount,
+  date: Date,
+  reference: Reference = "",
+) {
+  access.check_manager(staff)
+  hire = access.hire(db, User.of_staff(staff), id)
+  check_date(date, today(tx.now))
+  most = balance_of(db, hire).most(kind)
+  if amount > most {
+    verb = if kind is :payment { "paid" } else { "refunded" }
+    fail calls.invalid("The most that can be {verb} is {wording.money(most)}.", field: "amount")
+  }
+
+  payment = rows.Payment { kind, amount, date, reference, by: tx.user_id, at: tx.now }
+  db.add_payment(edit tx, hire, payment)
+  notices.tell_owner(db, edit tx, hire, "the railway has recorded a {kind.name}")
+}
+
+fn check_date(date: Date, date_today: Date) {
+  if date > date_today {
+    fail calls.invalid("The date can't be later than today.", field: "date")
+  }
+}

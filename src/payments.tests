@@ -1,0 +1,130 @@
+import tasks
+import server/scenarios { checkpoint, kill, last_as_reply, start, wait }
+import ../share/pay { Terms }
+import ./helpers {
+  balance, challenge, date_of, paying, propose, record, refunding, refusal, usual_terms,
+  worked_railway,
+}
+import ./main { play }
+import ./notices { news_for }
+import ./people { invited }
+import ./challenges
+import ./overview
+import ./proposals
+
+with scenarios
+
+test "a manager pays a hire in two parts, and its owner is mailed no figure" {
+  play(() => {
+    railway = worked_railway()
+    (manager, ann, jenny) = (railway.manager, railway.ann, railway.jenny)
+    expect balance(ann, jenny) == "£800 payable, £0 paid, Owed £800"
+    since = checkpoint()
+    manager.send(paying(jenny, 500, "02-28", "BACS 0228"))
+    expect balance(ann, jenny) == "£800 payable, £500 paid, Owed £300"
+    expect news_for("ann", since).size == 1 and news_for("bo", since).is_empty()
+    expect last_as_reply(since.outgoing_calls("MAIL ann")).body.lines() == [
+      "Jenny: the railway has recorded a payment.",
+      "",
+      "To see the details, open https://app.example{jenny.address()}",
+    ]
+
+    expect refusal(manager, paying(jenny, 300.01)) == "The most that can be paid is £300."
+    expect refusal(manager, paying(jenny, 1, "03-02")) == "The date can't be later than today."
+    expect refusal(manager, refunding(jenny, 0.01)) == "The most that can be refunded is £0."
+    expect refusal(railway.clerk, paying(jenny, 1)) == "Only a manager can do that."
+    expect ann.post_call(paying(jenny, 1)).status() == 403
+    expect news_for("ann", since).size == 1
+
+    manager.send(paying(jenny, 300))
+    expect balance(ann, jenny) == "£800 payable, £800 paid, Settled £0"
+  })
+}
+
+test "if two managers each pay most of what's owed at once, one is refused" {
+  play(() => {
+    railway = worked_railway()
+    managers = [copy railway.manager, invited("di", :manager).0]
+    attempts = managers.map(manager => manager.new_call(paying(railway.jenny, 500)))
+    simulate(only: [], () => {
+      expect tasks.map_index(2, i => attempts[i].send().status()).sorted() == [200, 400]
+      expect balance(railway.ann, railway.jenny) == "£800 payable, £500 paid, Owed £300"
+    })
+  })
+}
+
+test "a payment that's sent again is saved once, even after a restart" {
+  play(() => {
+    railway = worked_railway()
+    railway.manager.send(paying(railway.jenny, 500))
+
+    // A page sends each try of a call with the same key.
+    manager = railway.manager.with_header("idempotency-key", "6f1c0d52-8a7e-4b39-9d14-2c5e7a90b3f8")
+    attempt = manager.new_call(paying(railway.jenny, 100))
+    for _ in 0..2 {
+      for _ in 0..2 { expect attempt.send().status() == 200 }
+      kill()
+      start([])
+      expect balance(railway.ann, railway.jenny) == "£800 payable, £600 paid, Owed £200"
+    }
+  })
+}
+
+test "a correction leaves a hire paid ahead, and its top-up is paid after the closing" {
+  is_challenged = each(true, false)
+  play(() => {
+    var railway = worked_railway()
+    jenny = copy railway.jenny
+    railway.manager.send(paying(jenny, 800))
+    if is_challenged {
+      id = challenge(railway.ann, jenny, "02-07", :fault)
+      railway.clerk.send(Server.challenges.answer(id, true, "Tubes"))
+    } else {
+      record(railway.clerk, jenny, "02-07", :fault, "Tubes")
+    }
+
+    expect balance(railway.ann, jenny) == "£400 payable, £800 paid, Paid ahead £400"
+    expect refusal(railway.manager, paying(jenny, 0.01)) == "The most that can be paid is £0."
+
+    railway.close_on("06-08")
+    expect balance(railway.ann, jenny) == "£1,600 payable, £800 paid, Owed £800"
+    railway.skip_to("06-09")
+    checklist = railway.checklist()
+    railway.manager.send(paying(jenny, 800, "06-09"))
+    expect balance(railway.ann, jenny) == "£1,600 payable, £1,600 paid, Settled £0"
+    expect railway.checklist() == checklist and checklist.total == 1600
+  })
+}
+
+test "cheaper terms leave a hire overpaid, until the owner refunds it" {
+  play(() => {
+    var railway = worked_railway()
+    jenny = copy railway.jenny
+    railway.manager.send(paying(jenny, 800))
+    cheaper = propose(railway.manager, jenny, Terms { ..usual_terms, daily_fee: 100 })
+    expect balance(railway.ann, jenny) == "£800 payable, £800 paid, Settled £0"
+    railway.ann.send(Server.proposals.accept(cheaper))
+    expect balance(railway.ann, jenny) == "£200 payable, £800 paid, Paid ahead £600"
+
+    railway.close_on("06-08")
+    expect balance(railway.ann, jenny) == "£500 payable, £800 paid, Overpaid £300"
+    expect refusal(railway.manager, refunding(jenny, 300.01))
+      == "The most that can be refunded is £300."
+    since = checkpoint()
+    railway.manager.send(refunding(jenny, 300))
+    expect balance(railway.ann, jenny) == "£500 payable, £500 paid, Settled £0"
+    expect news_for("ann", since) == ["Jenny: the railway has recorded a refund."]
+  })
+}
+
+test "payments go by date, newest first, and then the last recorded comes first" {
+  play(() => {
+    railway = worked_railway()
+    for (date, reference) in [("02-20", "a"), ("03-01", "b"), ("01-01", "c"), ("02-20", "d")] {
+      railway.manager.send(paying(railway.jenny, 1, date, reference))
+    }
+
+    page = railway.ann.send(Server.overview.hire(railway.jenny))
+    expect page.payments.map(it => it.reference) == ["b", "d", "a", "c"]
+  })
+}

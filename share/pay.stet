@@ -126,7 +126,8 @@ pub table Kind | label: Str {
 }
 
 // What a payment or a refund adds to what's paid.
-pub fn signed(kind: Kind, amount: Pounds) -> Pounds {
+pub fn counted(kind: Kind, amount: Pounds, is_void: Bool) -> Pounds {
+  if is_void { return 0 }
   if kind is :payment { amount } else { -amount }
 }
 

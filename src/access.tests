@@ -8,7 +8,7 @@ import ../share/pay { DailyFee, Terms }
 import ./account { joined, signed_in }
 import ./helpers {
   Railway, refusal, seen_day, book, challenge, engine_details, hire_engine, open_railway, paying, propose,
-  record, season_details, usual_terms, work,
+  record, season_details, usual_terms, voiding, work,
 }
 import ./main { play }
 import ./people { id_of, invited }
@@ -183,6 +183,7 @@ const for_staff: List<Text> = [
   "/_calls/log/record",
   "/_calls/log/unbook",
   "/_calls/payments/record",
+  "/_calls/payments/void",
 ]
 
 // What a clerk may use is listed after `except`, so that a route that's added later is refused too.
@@ -242,7 +243,8 @@ fn run_a_hire(manager: TestClient, owner: TestClient, name: Str) {
   _ = challenge(owner, hire, "02-06", :canceled, name)
   _ = propose(manager, hire, Terms { ..usual_terms, maximum_days: 12 })
   work(manager, hire, ["02-13", "02-14"])
-  manager.send(paying(hire, 100, reference: name))
+  for _ in 0..2 { manager.send(paying(hire, 100, reference: name)) }
+  manager.send(voiding(manager, hire, reason: name))
 }
 
 fn play_in_a_season(scene: fn()) {

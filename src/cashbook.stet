@@ -7,6 +7,13 @@ pub fn State.payments_of(self, hire: VisibleHire) -> List<(PaymentKey, Payment)>
   @payments.all().under(hire.key).to_list()
 }
 
+pub fn State.payment(self, hire: VisibleHire, id: Str) -> Payment? { @payments.get((hire.key, id)) }
+
 pub fn State.add_payment(edit self, edit tx: Tx, hire: VisibleHire, payment: Payment) {
   @payments.insert((hire.key, tx.new_id()), payment)
+}
+
+pub fn State.void_payment(edit self, hire: VisibleHire, id: Str, voiding: rows.Voiding) {
+  payment = @payment(hire, id) else panic("the caller has found it")
+  @payments.put((hire.key, id), Payment { ..payment, voiding })
 }

@@ -154,6 +154,11 @@ pub fn refunding(hire: HireId, amount: Amount) -> calls.ExportCall<()> {
   Server.payments.record(hire, :refund, amount, date_of("03-01"), "")
 }
 
+// The call that voids the payment or refund at this place in a hire's list.
+pub fn voiding(client: TestClient, hire: HireId, place: Int = 0, reason: Str = "A mistake") -> calls.ExportCall<()> {
+  Server.payments.void(client.send(Server.overview.hire(hire)).payments[place].id, reason)
+}
+
 // As in "£800 payable, £500 paid, Owed £300".
 pub fn balance(client: TestClient, hire: HireId) -> Text {
   shown = client.send(Server.overview.hire(hire)).hire.balance

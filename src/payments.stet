@@ -3,16 +3,17 @@ import calls
 import time { Date }
 import server/backend { Staff, Tx, User }
 import ../share/hire_id { HireId }
-import ../share/pay { Amount, Balance, Kind, Pay }
+import ../share/pay { Amount, Balance, Kind, Pay, Pounds }
 import ../share/wording
 import ./access { VisibleHire }
 import ./account
 import ./notices
-import ./rows { Reference }
+import ./rows { Reference, VoidReason }
 import ./state { State }
 import ./today { today }
 
 pub data PaymentId { hire: HireId, id: Text }
+pub data Voiding { reason: Text, by: Text, at: Moment }
 
 // A payment or a refund, as a screen shows it.
 pub data Payment {
@@ -23,6 +24,7 @@ pub data Payment {
   reference: Text,
   by: Text,
   at: Moment,
+  voiding: Voiding?,
 }
 
 // A hire's payments and refunds. The newest date comes first, and then the last to be recorded.
@@ -35,14 +37,26 @@ pub fn listed_for(db: State, hire: VisibleHire) -> List<Payment> {
     reference: saved.reference,
     by: account.name_of(db, saved.by),
     at: saved.at,
+    voiding: saved.voiding.map(it => Voiding {
+      reason: it.reason,
+      by: account.name_of(db, it.by),
+      at: it.at,
+    }),
   })
 
   shown.sorted_by(it => it.date).reversed()
 }
 
+fn counted(payment: rows.Payment) -> Pounds {
+  pay.counted(payment.kind, payment.amount, payment.voiding is not none)
+}
+
+fn paid_on(db: State, hire: VisibleHire) -> Pounds {
+  db.payments_of(hire).sum(((_, payment)) => counted(payment))
+}
+
 pub fn balance_given(db: State, hire: VisibleHire, due: Pay) -> Balance {
-  paid = db.payments_of(hire).sum(((_, it)) => pay.signed(it.kind, it.amount))
-  pay.balance(due, paid, access.season_of(db, hire).is_closed())
+  pay.balance(due, paid_on(db, hire), access.season_of(db, hire).is_closed())
 }
 
 fn balance_of(db: State, hire: VisibleHire) -> Balance {
@@ -73,6 +87,23 @@ export mutation record(
   payment = rows.Payment { kind, amount, date, reference, by: tx.user_id, at: tx.now }
   db.add_payment(edit tx, hire, payment)
   notices.tell_owner(db, edit tx, hire, "the railway has recorded a {kind.name}")
+}
+
+// Nothing else about a payment ever changes, so this needs only its id.
+export mutation void(staff: Staff, edit db: State, edit tx: Tx, id: PaymentId, reason: VoidReason) {
+  access.check_manager(staff)
+  hire = access.hire(db, User.of_staff(staff), id.hire)
+  payment = db.payment(hire, id.id) else fail calls.not_found("There's no such payment.")
+  if payment.voiding is not none {
+    fail calls.invalid("That {payment.kind.name} is already void.")
+  }
+
+  if counted(payment) > paid_on(db, hire) {
+    fail calls.invalid("That would take what's paid below {wording.money(0)}. Void a refund first.")
+  }
+
+  db.void_payment(hire, id.id, rows.Voiding { reason, by: tx.user_id, at: tx.now })
+  notices.tell_owner(db, edit tx, hire, "the railway has voided a {payment.kind.name}")
 }
 
 fn check_date(date: Date, date_today: Date) {

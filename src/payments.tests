@@ -1,8 +1,8 @@
 import tasks
-import server/scenarios { checkpoint, kill, last_as_reply, start, wait }
+import server/scenarios { checkpoint, kill, last_as_reply, start }
 import ../share/pay { Terms }
 import ./helpers {
-  balance, challenge, date_of, paying, propose, record, refunding, refusal, usual_terms,
+  balance, challenge, paying, propose, record, refunding, refusal, usual_terms, voiding,
   worked_railway,
 }
 import ./main { play }
@@ -96,7 +96,7 @@ test "a correction leaves a hire paid ahead, and its top-up is paid after the cl
   })
 }
 
-test "cheaper terms leave a hire overpaid, until the owner refunds it" {
+test "cheaper terms leave a hire overpaid, and a refund has to be voided before its payment" {
   play(() => {
     var railway = worked_railway()
     jenny = copy railway.jenny
@@ -114,6 +114,57 @@ test "cheaper terms leave a hire overpaid, until the owner refunds it" {
     railway.manager.send(refunding(jenny, 300))
     expect balance(railway.ann, jenny) == "£500 payable, £500 paid, Settled £0"
     expect news_for("ann", since) == ["Jenny: the railway has recorded a refund."]
+
+    (refund, payment) = (voiding(railway.manager, jenny, 0), voiding(railway.manager, jenny, 1))
+    expect refusal(railway.manager, payment)
+      == "That would take what's paid below £0. Void a refund first."
+    railway.manager.send(refund)
+    expect balance(railway.ann, jenny) == "£500 payable, £800 paid, Overpaid £300"
+    railway.manager.send(payment)
+    expect balance(railway.ann, jenny) == "£500 payable, £0 paid, Owed £500"
+    expect news_for("ann", since)[1..]
+      == ["Jenny: the railway has voided a refund.", "Jenny: the railway has voided a payment."]
+  })
+}
+
+test "a payment is voided once, by a manager, and neither restarts the week" {
+  play(() => {
+    var railway = worked_railway()
+    (jenny, since) = (copy railway.jenny, checkpoint())
+    railway.skip_to("06-05")
+    railway.manager.send(paying(jenny, 500, "06-05"))
+    mistake = voiding(railway.manager, jenny, reason: "Wrong engine")
+    expect refusal(railway.clerk, mistake) == "Only a manager can do that."
+    expect railway.ann.post_call(mistake).status() == 403
+    railway.manager.send(mistake)
+    expect balance(railway.ann, jenny) == "£800 payable, £0 paid, Owed £800"
+    expect refusal(railway.manager, mistake) == "That payment is already void."
+    expect news_for("ann", since)
+      == ["Jenny: the railway has recorded a payment.", "Jenny: the railway has voided a payment."]
+
+    railway.close_on("06-08")
+    expect balance(railway.ann, jenny) == "£2,000 payable, £0 paid, Owed £2,000"
+  })
+}
+
+test "if two voids and a refund race, what's paid doesn't go below nothing" {
+  play(() => {
+    railway = worked_railway()
+    (manager, jenny) = (railway.manager, railway.jenny)
+    manager.send(paying(jenny, 800))
+    record(railway.clerk, jenny, "02-07", :canceled)
+    attempts = [
+      manager.new_call(refunding(jenny, 400)),
+      manager.new_call(voiding(manager, jenny)),
+      invited("di", :manager).0.new_call(voiding(manager, jenny)),
+    ]
+
+    simulate(only: [], () => {
+      replies = tasks.map_index(3, i => attempts[i].send().status())
+      expect replies.sorted() == [200, 400, 400]
+      expect railway.ann.send(Server.overview.hire(jenny)).hire.balance.paid
+        == if replies[0] == 200 { 400 } else { 0 }
+    })
   })
 }
 

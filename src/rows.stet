@@ -191,5 +191,18 @@ pub type PaymentKey = (HireKey, Text)
 
 pub type Reference = Text where it.char_count() <= 60, "Keep the reference to 60 characters."
 
+pub type VoidReason = Text
+  where not it.is_blank() and it.char_count() <= 500, "Give a reason, in up to 500 characters."
+
 // This is a refund too. `date` is when the money moved, and `at` is when `by` recorded that.
-pub data Payment { kind: Kind, amount: Amount, date: Date, reference: Reference, by: Text, at: Moment }
+pub data Payment {
+  kind: Kind,
+  amount: Amount,
+  date: Date,
+  reference: Reference,
+  by: Text,
+  at: Moment,
+  voiding: Voiding? = none,
+}
+
+pub data Voiding { reason: VoidReason, by: Text, at: Moment }

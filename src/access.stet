@@ -186,6 +186,8 @@ pub fn why_hire_stays(db: State, found: VisibleHire, today: Date) -> Text? {
     return "Days have been booked under this hire, so it has to stay."
   }
 
+  if db.has_payments(found) { return "Payments have been recorded on this hire, so it has to stay." }
+
   none
 }
 

@@ -4,8 +4,14 @@ part of state
 
 // These are in the order that they were recorded.
 pub fn State.payments_of(self, hire: VisibleHire) -> List<(PaymentKey, Payment)> {
-  @payments.all().under(hire.key).to_list()
+  @payments_under(hire.key)
 }
+
+fn State.payments_under(self, hire: HireKey) -> List<(PaymentKey, Payment)> {
+  @payments.all().under(hire).to_list()
+}
+
+pub fn State.has_payments(self, hire: VisibleHire) -> Bool { @payments.count_under(hire.key) > 0 }
 
 pub fn State.payment(self, hire: VisibleHire, id: Str) -> Payment? { @payments.get((hire.key, id)) }
 

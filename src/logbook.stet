@@ -11,8 +11,14 @@ pub fn State.entry(self, hire: VisibleHire, date: Date) -> Entry? { @days.get((h
 pub fn State.entries(self, hire: VisibleHire) -> List<(DayKey, Entry)> {
   claim result == @saved_log(hire.key)
 
-  found = @days.all().under(hire.key).to_list()
-  proof same_members_sorted(found, @saved_log(hire.key), (a, b) => a.0 < b.0)
+  @entries_under(hire.key)
+}
+
+fn State.entries_under(self, hire: HireKey) -> List<(DayKey, Entry)> {
+  claim result == @saved_log(hire)
+
+  found = @days.all().under(hire).to_list()
+  proof same_members_sorted(found, @saved_log(hire), (a, b) => a.0 < b.0)
   found
 }
 

@@ -364,3 +364,73 @@ fn challenged_entries_wait(before: State, after: State) -> Bool {
       }
     })
 }
+
+// ## Payments
+
+fn payments_take_their_course(
+  before: State,
+  after: State,
+  user_id: Str,
+  rank: Int,
+  now: Moment,
+) -> Bool {
+  after.payments.all_changes(before.payments, (_, old_row, new_row) => {
+    payment = new_row else return false
+    roles.is_manager(rank) and match (old_row, payment.voiding) {
+      (none, none) => payment.by == user_id and payment.at == now and payment.date <= today(now)
+      (some(was), some(voiding)) =>
+        was == Payment { ..payment, voiding: none } and voiding.by == user_id and voiding.at == now
+      else => false
+    }
+  })
+}
+
+// A void is left out, since voiding a refund may well leave a hire overpaid.
+fn payments_stop_at_payable(before: State, after: State) -> Bool {
+  after.payments.all_changes(before.payments, (key, old_row, new_row) => {
+    (none, some(payment)) = (old_row, new_row) else return true
+    (paid, payable) = (pence_paid(after, key.0), pence_payable(after, key.0))
+    if payment.kind is :payment { paid <= payable } else { paid >= payable }
+  })
+}
+
+fn nothing_is_paid_below_zero(before: State, after: State) -> Bool {
+  after.payments.all_changes(before.payments, (key, _, _) => pence_paid(after, key.0) >= 0)
+}
+
+// These two share no sums with the mutations, so they would notice a slip there.
+fn pence_paid(db: State, hire: HireKey) -> Int {
+  db.payments_under(hire).sum(((_, payment)) => match (payment.kind, payment.voiding) {
+    (:payment, none) => payment.amount.units
+    (:refund, none) => -payment.amount.units
+    else => 0
+  })
+}
+
+fn pence_payable(db: State, hire: HireKey) -> Int {
+  terms = inside(db.hires.get(hire) else return 0).terms
+  statuses = db.entries_under(hire).map(((_, entry)) => entry.status)
+  worked: Int = statuses.count(it => it == :worked)
+  guaranteed = terms.minimum_days - statuses.count(it => it == :fault)
+  terms.daily_fee.units * if is_open(db, hire) { worked } else { max(worked, guaranteed) }
+}
+
+// A hire keeps its owner, so its payments do too.
+fn payments_have_their_hires(before: State, after: State) -> Bool {
+  after.payments.all_changes(before.payments, (key, _, _) => after.hires.has(key.0))
+    and after.hires.all_changes(
+      before.hires,
+      (key, _, hire) => hire is not none or after.payments.count_under(key) == 0,
+    )
+}
+
+// So it can't restart the week before closing, which runs from what's in these tables.
+fn payments_change_nothing_else(before: State, after: State) -> Bool {
+  after.payments.all_changes(before.payments, (_, _, _) => false)
+    or (after.seasons.all_changes(before.seasons, (_, _, _) => false)
+      and after.hires.all_changes(before.hires, (_, _, _) => false)
+      and after.enablings.all_changes(before.enablings, (_, _, _) => false)
+      and after.days.all_changes(before.days, (_, _, _) => false)
+      and after.history.all_changes(before.history, (_, _, _) => false)
+      and after.challenges.all_changes(before.challenges, (_, _, _) => false))
+}

@@ -270,6 +270,32 @@ pub State is saved_state.Stored {
         and enablings_are_true(before, after, tx.role, tx.now),
     )
     proved require kept_restarts
+
+    // ## Payments
+
+    kept_payments = tx.keeps_rule(
+      "a manager records a payment truly, and it changes only by being voided once",
+      payments_take_their_course(before, after, tx.user_id, tx.role, tx.now),
+    )
+    proved require kept_payments
+
+    kept_payable = tx.keeps_rule(
+      "a payment is for no more than is owed, and a refund for no more than is paid over",
+      payments_stop_at_payable(before, after),
+    )
+    proved require kept_payable
+
+    kept_above_nothing =
+      tx.keeps_rule("what's paid is never below nothing", nothing_is_paid_below_zero(before, after))
+    proved require kept_above_nothing
+
+    kept_with_hires =
+      tx.keeps_rule("a payment stays with its hire", payments_have_their_hires(before, after))
+    proved require kept_with_hires
+
+    kept_apart_from_seasons =
+      tx.keeps_rule("a payment changes nothing else", payments_change_nothing_else(before, after))
+    proved require kept_apart_from_seasons
   }
 
   // These are checked at every change too, and a new release checks them on all the saved rows.

@@ -1,6 +1,6 @@
 // These tests break each rule on purpose. The mutations never do, so nothing else would notice if a
 // rule were weakened or removed.
-import ../share/pay { Status, Terms }
+import ../share/pay { Amount, Kind, Status, Terms }
 import ../share/stage { Stage }
 import ./helpers { date_of, usual_terms }
 
@@ -613,4 +613,111 @@ test "nothing in a closed season changes" {
   expect broken_rule(:clerk, start: copy ended, db => add_line(edit db, "02-06", line(:worked)))
     == rule
   expect broken_rule(:owner, start: ended, db => put_challenge(edit db, "new", :open)) == rule
+}
+
+fn payment(kind: Kind, amount: Amount) -> Payment {
+  Payment { kind, amount, date: date_of("03-01"), reference: "", by: "manager", at: now() }
+}
+
+fn voided(was: Payment, by: Str = "manager", at: Moment? = none) -> Payment {
+  Payment { ..was, voiding: rows.Voiding { reason: "A mistake", by, at: at else now() } }
+}
+
+// The sample, in which £400 is payable on Jenny, with these saved under the ids "0", "1" and so on.
+fn with_payments(payments: [Payment]) -> State {
+  var sample = sample_state()
+  for id, it in payments { sample.payments.insert((jenny, "{id}"), it) }
+  sample
+}
+
+const truly_paid = "a manager records a payment truly, and it changes only by being voided once"
+
+test "only a manager records a payment, with their name, the time and a date that has come" {
+  paid = payment(:payment, 100)
+  expect broken_rule(:manager, db => db.payments.put((jenny, "0"), paid)) is none
+  role = each(Role.owner, Role.clerk)
+  expect broken_rule(role, db => db.payments.put((jenny, "0"), Payment { ..paid, by: role.name }))
+    == truly_paid
+  untrue = each(
+    Payment { ..paid, by: "clerk" },
+    Payment { ..paid, at: now() - 1h },
+    Payment { ..paid, date: date_of("03-02") },
+    voided(paid),
+  )
+  expect broken_rule(:manager, db => db.payments.put((jenny, "0"), untrue)) == truly_paid
+}
+
+test "a payment is never removed, and changes only by a manager's voiding it once" {
+  paid = payment(:payment, 100)
+  start = with_payments([paid, voided(paid, by: "another manager")])
+  expect broken_rule(:manager, start: copy start, db => db.payments.put((jenny, "0"), voided(paid)))
+    is none
+  expect broken_rule(
+    :clerk,
+    start: copy start,
+    db => db.payments.put((jenny, "0"), voided(paid, by: "clerk")),
+  ) == truly_paid
+  (id, changed) = each(
+    ("0", payment(:payment, 99)),
+    ("0", voided(payment(:payment, 99))),
+    ("0", voided(paid, by: "clerk")),
+    ("0", voided(paid, at: now() - 1h)),
+    ("1", paid),
+    ("1", voided(paid)),
+  )
+  expect broken_rule(:manager, start: copy start, db => db.payments.put((jenny, id), changed))
+    == truly_paid
+  expect broken_rule(:manager, start: start, db => db.payments.remove((jenny, id))) == truly_paid
+}
+
+test "a payment or a refund can settle a hire, but not go a penny further" {
+  (is_closed, paid, kind, most) = each(
+    (false, Amount(100), Kind.payment, Amount(300)),
+    (false, Amount(500), Kind.refund, Amount(100)),
+    (true, Amount(500), Kind.payment, Amount(1100)),
+    (true, Amount(1800), Kind.refund, Amount(200)),
+  )
+  var start = with_payments([payment(:payment, paid), voided(payment(:payment, 7))])
+  if is_closed { close_spring(edit start) }
+  expect broken_rule(
+    :manager,
+    start: copy start,
+    db => db.payments.put((jenny, "new"), payment(kind, most)),
+  ) is none
+  expect broken_rule(
+    :manager,
+    start: start,
+    db => db.payments.put((jenny, "new"), payment(kind, most + 0.01)),
+  ) == "a payment is for no more than is owed, and a refund for no more than is paid over"
+}
+
+test "what's paid is never below nothing" {
+  (paid, refunded) = (payment(:payment, 800), payment(:refund, 0.01))
+  start = with_payments([paid, refunded])
+  expect broken_rule(
+    :manager,
+    start: copy start,
+    db => db.payments.put((jenny, "1"), voided(refunded)),
+  ) is none
+  expect broken_rule(:manager, start: start, db => db.payments.put((jenny, "0"), voided(paid)))
+    == "what's paid is never below nothing"
+}
+
+test "a hire isn't removed from under its payments" {
+  var start = sample_state()
+  start.hires.put(bess, hire("owner", "03-01"))
+  start.payments.put((bess, "0"), voided(payment(:payment, 1)))
+  expect broken_rule(:manager, start: start, drop_bess) == "a payment stays with its hire"
+}
+
+test "a payment changes nothing else" {
+  what = each("log", "dates", "terms")
+  expect broken_rule(:manager, db => {
+    db.payments.put((jenny, "0"), payment(:payment, 100))
+    match what {
+      "log" => write_day(edit db, "02-20", :booked, by: "manager")
+      "dates" => db.seasons.put("spring", moved("01-02", "06-30"))
+      else => db.hires.put(jenny, hire("owner", "01-01", proposed: none))
+    }
+  }) == "a payment changes nothing else"
 }

@@ -179,6 +179,8 @@ test "an owner downloads their log, with amounts that add up to the total" with 
       "2027-03-06|Booked|Green timetable||",
       "|Guarantee top-up||3 days short of the 4 guaranteed|1200.00",
       "|Total so far|||1600.00",
+      "|Paid|||0.00",
+      "|Owed||£400 is payable|400.00",
     ]
   })
 }

@@ -36,15 +36,15 @@ test "a long name and a challenged fault fit on a phone, where the calendars com
   play(() => {
     railway = railway_with_long_name()
     tab = railway.ann.open_tab("{railway.jenny.address()}")
-    expect tab.texts(css("main h2")) == ["The season", "How it's worked out", "The log"]
+    expect tab.texts(css("main h2")) == ["The season", "How it's worked out", "Payments", "The log"]
     tab.resize(phone_width, 800)
     expect tab.has_text(css("h1"), long_name) and is_on_screen(tab, css("h1 .engine-name"))
     expect tab.texts(css("tbody .badge")) == ["Worked", "Lost to an engine fault", "Challenged"]
     expect is_on_screen(tab, css("tbody .badge"))
     expect not tab.overflows_horizontally(css("html, tbody td"))
-    expect tab.texts(css("main h2")) == ["How it's worked out", "The log", "The season"]
+    expect tab.texts(css("main h2")) == ["How it's worked out", "Payments", "The log", "The season"]
     tops = tab.bounding_boxes(css("main h2")).map(box => box.y)
-    expect tops[0] < tops[1] < tops[2]
+    expect tops[0] < tops[1] < tops[2] < tops[3]
   })
 }
 

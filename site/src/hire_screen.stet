@@ -8,6 +8,7 @@ import ../../src/overview { HirePage }
 import ./day_dialog { DayDialog }
 import ./gauge { GaugeWithKey }
 import ./hire_actions { HireActions }
+import ./hire_payments { HirePayments }
 import ./history_table { HistoryTable }
 import ./layout { Shell }
 import ./locomotive { EngineName, Locomotive }
@@ -50,6 +51,7 @@ view HireScreen(
     if not @is_phone { <CalendarSection page={@page} on.open={@day = value}/> }
     <section><h2>"How it's worked out"</h2><Statement hire={@hire}/></section>
   </div>
+  <HirePayments page={@page}/>
   <LogSection page={@page} on.open={@day = value}/>
   if @is_phone { <CalendarSection page={@page} on.open={@day = value}/> }
   if @day is some(date) {

@@ -1,5 +1,6 @@
-// An engine's log and pay as a CSV file, for an owner's accounts or the railway's.
+// An engine's log, pay and payments as a CSV file, for an owner's accounts or the railway's.
 import csv
+import ../../share/pay
 import ../../share/railway
 import ../../share/wording
 import ../../src/overview { HirePage }
@@ -19,6 +20,17 @@ pub fn text(page: HirePage) -> Text {
   sheet.write_row(["", "Guarantee top-up", "", shortfall, "{due.top_up}"])
   total_label = if page.season.closed_on is none { "Total so far" } else { "Final total" }
   sheet.write_row(["", total_label, "", "", "{due.total}"])
+
+  for payment in page.payments {
+    if payment.voiding is not none { continue }
+    amount = pay.counted(payment.kind, payment.amount, false)
+    sheet.write_row(["{payment.date}", payment.kind.label, "", payment.reference, "{amount}"])
+  }
+
+  sheet.write_row(["", "Paid", "", "", "{hire.balance.paid}"])
+  (standing, difference) = wording.standing(hire.balance)
+  payable = "{wording.money(hire.balance.payable)} is payable"
+  sheet.write_row(["", standing, "", payable, "{difference}"])
 
   // Excel needs this mark to read the file as UTF-8.
   "\u{feff}{sheet.take_text()}"

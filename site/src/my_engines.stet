@@ -1,6 +1,7 @@
 // An owner's first screen, with a card for each of their engines in a season.
 import ../../share/wording
 import ../../src/overview { HireSummary, Overview }
+import ./balance { BalanceLine }
 import ./gauge { GaugeWithKey }
 import ./locomotive { EngineName, Locomotive }
 import ./season_picker { SeasonPicker }
@@ -44,6 +45,7 @@ view EngineCard(hire: HireSummary, shown: Overview) {
       </div>
     }
     <PayFigures hire={hire} is_closed={@is_closed}/>
+    <BalanceLine balance={hire.balance}/>
     <GaugeWithKey hire={hire}/>
     <div class="row">
       if @next is some(day) {

@@ -186,13 +186,15 @@ pub fn why_hire_stays(db: State, found: VisibleHire, today: Date) -> Text? {
     return "Days have been booked under this hire, so it has to stay."
   }
 
-  if db.has_payments(found) { return "Payments have been recorded on this hire, so it has to stay." }
+  if db.has_payments(found) {
+    return "Payments have been recorded on this hire, so it has to stay."
+  }
 
   none
 }
 
 // What a screen should offer someone for a hire.
-pub data Permissions { write_log: Bool, manage: Bool, remove: Bool, act_as_owner: Bool }
+pub data Permissions { write_log: Bool, manage: Bool, remove: Bool, act_as_owner: Bool, pay: Bool }
 
 pub fn permissions(db: State, user: User, found: VisibleHire, today: Date) -> Permissions {
   is_open = not season_of(db, found).is_closed()
@@ -202,5 +204,6 @@ pub fn permissions(db: State, user: User, found: VisibleHire, today: Date) -> Pe
     manage,
     remove: manage and why_hire_stays(db, found, today) is none,
     act_as_owner: is_open and found.owner_id == user.id,
+    pay: roles.is_manager(user.role),
   }
 }

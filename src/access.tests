@@ -7,8 +7,8 @@ import server/two_worlds
 import ../share/pay { DailyFee, Terms }
 import ./account { joined, signed_in }
 import ./helpers {
-  Railway, refusal, seen_day, book, challenge, engine_details, hire_engine, open_railway, paying, propose,
-  record, season_details, usual_terms, voiding, work,
+  Railway, refusal, seen_day, book, challenge, engine_details, hire_engine, open_railway, paying,
+  propose, record, season_details, usual_terms, voiding, work,
 }
 import ./main { play }
 import ./people { id_of, invited }
@@ -228,7 +228,8 @@ fn close_an_old_season(manager: TestClient, name: Str) {
   manager.send(Server.closing.close(Seen.of(seen)))
 }
 
-// Gives the owner a hire that has a log, a proposal, payments, and a challenge at each stage but upheld.
+// Gives the owner a hire that has a log, a proposal, payments, and a challenge at each stage but
+// upheld.
 fn run_a_hire(manager: TestClient, owner: TestClient, name: Str) {
   season_id = copy manager.send(Server.closing.checklists())[0].season.id
   hire = hire_engine(manager, season_id, engine_details(name, id_of(manager, name)), usual_terms)

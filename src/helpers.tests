@@ -146,7 +146,12 @@ pub fn worked_railway() -> Railway {
   railway
 }
 
-pub fn paying(hire: HireId, amount: Amount, date: Str = "03-01", reference: Str = "") -> calls.ExportCall<()> {
+pub fn paying(
+  hire: HireId,
+  amount: Amount,
+  date: Str = "03-01",
+  reference: Str = "",
+) -> calls.ExportCall<()> {
   Server.payments.record(hire, :payment, amount, date_of(date), reference)
 }
 
@@ -155,7 +160,12 @@ pub fn refunding(hire: HireId, amount: Amount) -> calls.ExportCall<()> {
 }
 
 // The call that voids the payment or refund at this place in a hire's list.
-pub fn voiding(client: TestClient, hire: HireId, place: Int = 0, reason: Str = "A mistake") -> calls.ExportCall<()> {
+pub fn voiding(
+  client: TestClient,
+  hire: HireId,
+  place: Int = 0,
+  reason: Str = "A mistake",
+) -> calls.ExportCall<()> {
   Server.payments.void(client.send(Server.overview.hire(hire)).payments[place].id, reason)
 }
 

@@ -1,10 +1,10 @@
 // The payments on a hire's page, and its balance on its owner's first screen.
 import csv
 import test_tabs { BrowserTab, css }
-import server/scenarios { becomes_true, wait }
+import server/scenarios { kill, start, wait }
 import ../share/pay { Terms }
 import ./helpers {
-  Railway, date_of, paying, propose, record, refunding, usual_terms, voiding, worked_railway,
+  Railway, balance, date_of, paying, propose, refunding, usual_terms, voiding, worked_railway,
 }
 import ./main { play }
 import ./people { invited }
@@ -92,5 +92,95 @@ test "the spreadsheet ends with what isn't void, what's paid and the balance" {
       "|Paid|||699.50",
       "|Paid ahead||£200 is payable|499.50",
     ]
+  })
+}
+
+test "a manager records a payment, after each wrong amount and date is refused" {
+  play(() => {
+    railway = worked_railway()
+    tab = railway.manager.open_tab("{railway.jenny.address()}")
+    expect not tab.is_visible("Record a refund")
+    tab.click("Record a payment")
+    expect tab.value("Date") == "2027-03-01"
+    tab.type("Reference, if there is one", "é".repeat(60))
+    for (amount, date, message) in [
+      ("800.01", "2027-02-28", "The most that can be paid is £800."),
+      ("0", "2027-02-28", "Enter an amount above 0."),
+      ("-5", "2027-02-28", "Enter an amount above 0."),
+      ("1.005", "2027-02-28", "Enter a plain number such as 1.50, with at most 2 decimal places."),
+      ("500", "2027-03-02", "The date can't be later than today."),
+    ] {
+      tab.type("Amount (£)", amount)
+      tab.type("Date", date)
+      tab.click("Record the payment")
+      expect tab.texts(css(".field-error")) == [message]
+    }
+
+    tab.type("Date", "2027-02-28")
+    tab.click("Record the payment")
+    expect listed(tab) == ["28 February 2027|Payment|£500|{"é".repeat(60)}"]
+    expect figures(tab) == "Payable £800 Paid £500 Owed £300" and tab.count(css("dialog")) == 0
+
+    for client in [railway.clerk, railway.ann] {
+      other = client.open_tab("{railway.jenny.address()}")
+      expect listed(other) == listed(tab)
+      expect other.count(css(".payments .actions")) == 0
+        and tab.count(css(".payments .actions")) == 2
+    }
+  })
+}
+
+test "a payment is saved once, whatever the network does" {
+  play(() => {
+    railway = worked_railway()
+    tab = railway.manager.open_tab("{railway.jenny.address()}")
+    tab.click("Record a payment")
+    tab.type("Amount (£)", "100")
+    tab.set_network(each(:lost_request(1), :lost_reply(1), :repeat(5s)))
+    tab.click("Record the payment")
+    if each(false, true) {
+      kill()
+      start([])
+    }
+
+    wait(45s)
+    expect balance(railway.ann, railway.jenny) == "£800 payable, £100 paid, Owed £700"
+    expect tab.count(css("dialog")) == 0
+  })
+}
+
+test "a refund and its payment are voided, and stay on the page but not in the spreadsheet" {
+  play(() => {
+    var railway = paid_ahead_railway()
+    railway.close_on("06-08")
+    tab = railway.manager.open_tab("{railway.jenny.address()}")
+    expect not tab.is_visible("Record a payment")
+    tab.click("Record a refund")
+    tab.type("Amount (£)", "300")
+    tab.click("Record the refund")
+    expect figures(tab) == "Payable £500 Paid £500 Settled £0"
+
+    tab.click("Void the refund of £300 on 8 June 2027")
+    for reason in [" ", "é".repeat(501)] {
+      tab.type("Reason, for the owner", reason)
+      tab.click("Void it")
+      expect tab.texts(css(".field-error")) == ["Give a reason, in up to 500 characters."]
+    }
+
+    tab.type("Reason, for the owner", "It bounced")
+    tab.click("Void it")
+    tab.click("Void the payment of £800 on 28 February 2027")
+    tab.type("Reason, for the owner", "Wrong engine")
+    tab.click("Void it")
+    expect tab.count(css(".payments td button")) == 0
+
+    owner = railway.ann.open_tab("{railway.jenny.address()}")
+    expect figures(owner) == "Payable £500 Paid £0 Owed £500"
+    expect listed(owner) == [
+      "8 June 2027|Refund Void It bounced Voided by Railway manager, 8 Jun 2027, 09:01|£300|",
+      "28 February 2027|Payment Void Wrong engine Voided by Railway manager, 8 Jun 2027, 09:01|£800|BACS 0228",
+    ]
+    expect spreadsheet(owner)[4..]
+      == ["|Final total|||500.00", "|Paid|||0.00", "|Owed||£500 is payable|500.00"]
   })
 }

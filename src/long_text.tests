@@ -1,21 +1,23 @@
 // Someone can paste anything into a field, so each form has to say when it's too long.
 import test_tabs { BrowserTab, css }
 import server/scenarios
-import ./helpers { Railway, busy_railway, challenge }
+import ./helpers { Railway, busy_railway, challenge, paying }
 import ./main { play }
 
 with scenarios
 
-type Form = record | raise | answer | book | engine | season | invite
+type Form = record | raise | answer | book | engine | season | invite | payment | void
 
 table Form.button(self) -> Str {
-  :record => "Record it"
-  :raise  => "Send the challenge"
-  :answer => "Reject"
-  :book   => "Book 1 day"
-  :engine => "Save engine"
-  :season => "Save season"
-  :invite => "Invite"
+  :record  => "Record it"
+  :raise   => "Send the challenge"
+  :answer  => "Reject"
+  :book    => "Book 1 day"
+  :engine  => "Save engine"
+  :season  => "Save season"
+  :invite  => "Invite"
+  :payment => "Record the payment"
+  :void    => "Void it"
 }
 
 fn text_fields(form: Form) -> List<Text> {
@@ -27,6 +29,8 @@ fn text_fields(form: Form) -> List<Text> {
     :engine => ["Name or class", "Number"]
     :season => ["Name"]
     :invite => ["Their name"]
+    :payment => ["Reference, if there is one"]
+    :void => ["Reason, for the owner"]
   }
 }
 
@@ -55,6 +59,15 @@ fn open(railway: Railway, form: Form) -> BrowserTab {
       tab.click("Invite someone")
       tab.type("Their email", "di@example.com")
     }
+    :payment => {
+      tab.click("Record a payment")
+      tab.type("Amount (£)", "1")
+    }
+    :void => {
+      railway.manager.send(paying(railway.jenny, 1))
+      tab.reload()
+      tab.click("Void the payment of £1 on 1 March 2027")
+    }
   }
 
   tab
@@ -68,7 +81,7 @@ test "each field that has too much in it gives its limit, and keeps what was typ
       (open(busy_railway(), form), text_fields(form), "Too long. ".repeat(200))
 
     // A field that's added to one of these forms has to be listed too.
-    expect tab.count(css("dialog textarea, dialog input:not([type])")) == fields.size
+    expect tab.count(css("dialog textarea, dialog input:not([type], [inputmode])")) == fields.size
     for field in fields { tab.type(field, pasted) }
     tab.click(form.button())
     expect tab.texts(css(".field-error")).count(message => message.contains("characters"))

@@ -41,6 +41,31 @@ test "a manager pays a hire in two parts, and its owner is mailed no figure" {
   })
 }
 
+test "the server refuses what a form would, if it's sent anyway" {
+  play(() => {
+    railway = worked_railway()
+    (manager, jenny) = (railway.manager, railway.jenny)
+    manager.send(paying(jenny, 500))
+    payment = manager.new_call(paying(jenny, 7.77, reference: "REF"))
+    mistake = manager.new_call(voiding(manager, jenny, reason: "WHY"))
+    for (call, sent, forged) in [
+      (payment, "7.77", "0"),
+      (payment, "7.77", "-1"),
+      (payment, "7.77", "1.005"),
+      (payment, "7.77", "92233720368547758.07"),
+      (payment, "REF", "x".repeat(61)),
+      (mistake, "WHY", " "),
+      (mistake, "WHY", "x".repeat(501)),
+    ] {
+      expect (forged, manager.post(call.path, call.body.replace(sent, forged)).status())
+        == (forged, 400)
+    }
+
+    expect balance(manager, jenny) == "£800 payable, £500 paid, Owed £300"
+    for call in [payment, mistake] { expect manager.post(call.path, call.body).status() == 200 }
+  })
+}
+
 test "if two managers each pay most of what's owed at once, one is refused" {
   play(() => {
     railway = worked_railway()

@@ -6,6 +6,7 @@ import extra/data_table
 import ../../share/pay { Pounds }
 import ../../share/wording
 import ../../src/payments { Payment }
+import ./payment_forms
 
 data Row {
   id: Text,
@@ -36,21 +37,42 @@ fn row_of(payment: Payment) -> Row {
   }
 }
 
-pub view HirePaymentsTable(listed: [Payment]) {
+pub view HirePaymentsTable(listed: [Payment], may_void: Bool, on.void: Payment) {
+  live buttons: List<data_table.Column> = if may_void {
+    [data_table.actions_column("Void", width: 80)]
+  } else {
+    []
+  }
+
   live columns = [
     data_table.column("date", "Date"),
     data_table.column("kind", "Entry", cell_class: "wrap"),
     data_table.column("amount", "Amount"),
     data_table.column("reference", "Reference", cell_class: "wrap"),
     data_table.column("at", "Recorded by", cell_class: "wrap"),
-  ]
+  ] + @buttons
   live rows = listed.map(payment => row_of(payment))
   live table = data_table.table(@rows, row => row.id, @columns)
 
   <data_table.Table table={@table} label="Payments and refunds">
-    view cell(row, field) { <Cell row={row} field={field}/> }
+    view cell(row, field) {
+      if field != "actions" {
+        <Cell row={row} field={field}/>
+      } else if row.voided is none
+          and listed.first_where(it => it.id.id == row.id) is some(payment) {
+        <button
+          class="ghost small actions"
+          aria-label="Void the {payment_forms.describe(payment)}"
+          on.click={on.void(payment)}
+        >
+          "Void…"
+        </button>
+      }
+    }
   </data_table.Table>
-  if @table.page_count > 1 { <data_table.Footer table={@table} label="Pages of payments"/> }
+  if @table.page_count > 1 {
+    <data_table.Footer table={@table} label="Pages of payments"/>
+  }
 }
 
 view Cell(row: Row, field: Str) {

@@ -127,6 +127,8 @@ There are none.
 - The Payments screen covers all seasons. It lists each hire that isn't settled, by owner, and then
   every payment and refund, which is searched as the log is. What's owed has one total, and what's
   paid ahead or overpaid has another. They're never netted, even for one owner.
+- A search of several words that's the whole of a reference, such as "Cheque 104", finds just the
+  payments that have that reference.
 - A pay run has one date and one reference. If a picked hire's amount changes while the screen is open,
   the next press is refused, and the one after that pays the new total.
 - Each payment, refund or void mails the owner a link to the hire, with no amount, reference or reason.

@@ -159,6 +159,16 @@ pub fn Balance.most(self, kind: Kind) -> Pounds {
   if kind is :payment { @owed() } else { @excess() }
 }
 
+// The two are never netted, since what's paid ahead on one hire doesn't settle another.
+pub data Totals { owed: Pounds, excess: Pounds }
+
+pub fn totals(balances: [Balance]) -> Totals {
+  claim result.owed.units == balances.sum(it => max(0, it.payable.units - it.paid.units))
+  claim result.excess.units == balances.sum(it => max(0, it.paid.units - it.payable.units))
+
+  Totals { owed: balances.sum(it => it.owed()), excess: balances.sum(it => it.excess()) }
+}
+
 // ## What one more day in the log does
 
 pub proof fn a_fault_lowers_the_guarantee_by_one(terms: Terms, log: [Status]) {

@@ -44,6 +44,21 @@ pub fn standing(balance: Balance) -> (Text, Pounds) {
   (if balance.is_final { "Overpaid" } else { "Paid ahead" }, balance.excess())
 }
 
+// What to call the total of what's paid over on these hires.
+pub fn excess(balances: [Balance]) -> Str {
+  over = balances.filter(it => it.excess() > 0)
+  if over.all(it => it.is_final) { return "overpaid" }
+  if over.any(it => it.is_final) { "paid ahead or overpaid" } else { "paid ahead" }
+}
+
+test "a total is named for just the hires that are in it" {
+  ahead = Balance { payable: 1, paid: 2, is_final: false }
+  over = Balance { ..ahead, is_final: true }
+  expect excess([ahead, Balance { ..over, paid: 0 }]) == "paid ahead"
+  expect excess([over, Balance { ..ahead, paid: 0 }]) == "overpaid"
+  expect excess([ahead, over]) == "paid ahead or overpaid"
+}
+
 test standing {
   Balance { payable: 800, paid: 799.99, is_final: false } => ("Owed", 0.01)
   Balance { payable: 800, paid: 0, is_final: true }       => ("Owed", 800)

@@ -146,6 +146,27 @@ pub fn worked_railway() -> Railway {
   railway
 }
 
+// Ann's Clara is also owed £250.50 for one day, and Bo's Bess £1,800 for three. They come in that
+// order, after the railway.
+pub fn three_hires() -> (Railway, HireId, HireId) {
+  railway = worked_railway()
+  Railway { manager, clerk, season_id, ann_id, bo_id, .. } = railway
+  clara = hire_engine(manager, season_id, engine_details("Clara", ann_id), Terms {
+    ..usual_terms,
+    daily_fee: 250.50,
+  })
+
+  bess = hire_engine(manager, season_id, engine_details("Bess", bo_id), Terms {
+    ..usual_terms,
+    daily_fee: 600,
+  })
+
+  work(clerk, clara, ["02-06"])
+  work(clerk, bess, ["02-06", "02-07", "02-13"])
+  wait(30s)
+  (railway, clara, bess)
+}
+
 pub fn paying(
   hire: HireId,
   amount: Amount,

@@ -1,12 +1,13 @@
 // Recording what's been paid on a hire. No money moves here.
 import calls
 import time { Date }
-import server/backend { Staff, Tx, User }
+import server/backend { Now, Staff, Tx, User }
 import ../share/hire_id { HireId }
 import ../share/pay { Amount, Balance, Kind, Pay, Pounds }
 import ../share/wording
 import ./access { VisibleHire }
 import ./account
+import ./engines { Nameplate }
 import ./notices
 import ./rows { Reference, VoidReason }
 import ./state { State }
@@ -62,6 +63,38 @@ pub fn balance_given(db: State, hire: VisibleHire, due: Pay) -> Balance {
 fn balance_of(db: State, hire: VisibleHire) -> Balance {
   tally = pay.tally(db.entries(hire).map(((_, entry)) => entry.status))
   balance_given(db, hire, pay.pay_due(hire.saved.terms, tally))
+}
+
+pub data HireAccount {
+  key id: HireId,
+  plate: Nameplate,
+  season_name: Text,
+  season_began: Date,
+  owner_id: Text,
+  owner_name: Text,
+  balance: Balance,
+  payments: List<Payment>,
+}
+
+fn account_of(db: State, hire: VisibleHire) -> HireAccount {
+  season = access.season_of(db, hire)
+  HireAccount {
+    id: hire.id(),
+    plate: engines.plate_of(access.engine_of(db, hire)),
+    season_name: season.name,
+    season_began: season.first_day,
+    owner_id: hire.owner_id,
+    owner_name: account.name_of(db, hire.owner_id),
+    balance: balance_of(db, hire),
+    payments: listed_for(db, hire),
+  }
+}
+
+// Every hire that the user may see, in all seasons.
+pub data Books { today: Date, hires: List<HireAccount> }
+
+export query books(user: User, db: State, now: Now) -> Books {
+  Books { today: today(now), hires: access.all_hires(db, user).map(hire => account_of(db, hire)) }
 }
 
 // The season may have closed.

@@ -1,7 +1,9 @@
 // The search boxes above the tables.
 import test_tabs { BrowserTab, css }
 import server/scenarios { wait }
-import ./helpers { book, busy_railway, challenge, open_railway, record }
+import ./helpers {
+  book, busy_railway, challenge, open_railway, paying, record, three_hires, voiding,
+}
 import ./main { play }
 import ./challenges
 
@@ -49,15 +51,23 @@ test "a day and its month find just that day, or a note that names it" {
 
 test "whatever a cell shows, searching for it finds its row" {
   set_time_limit(3m)
-  table = each("Day by day", "Latest changes", "Settled challenges")
+  table = each("Day by day", "Latest changes", "Settled challenges", "Payments")
   play(() => {
     railway = busy_railway()
     (ann, jenny) = (railway.ann, railway.jenny)
     ann.send(Server.challenges.withdraw(challenge(ann, jenny, "02-13", :worked)))
     _ = challenge(ann, jenny, "02-07", :worked)
-    is_log = table != "Settled challenges"
-    tab = ann.open_tab(if is_log { "{jenny.address()}" } else { "/challenges" })
-    if is_log { tab.click(table) }
+    tab = ann.open_tab("{jenny.address()}")
+    match table {
+      "Settled challenges" => tab.visit("/challenges")
+      "Payments" => {
+        railway.manager.send(paying(jenny, 12.50, "02-08", "Cheque of 7 Feb"))
+        railway.manager.send(voiding(railway.manager, jenny, reason: "Sent on 9 Feb"))
+        railway.manager.send(paying(jenny, 400, "02-20", "BACS 0220"))
+        tab.visit("/payments")
+      }
+      else => tab.click(table)
+    }
 
     rows = tab.texts(css("tbody tr"))
     columns = tab.count(css("tbody td")) / rows.size
@@ -68,5 +78,28 @@ test "whatever a cell shows, searching for it finds its row" {
     }
 
     expect missed == []
+  })
+}
+
+test "a payment is found by what a bank statement says of it" {
+  play(() => {
+    (railway, _, bess) = three_hires()
+    manager = railway.manager
+    manager.send(paying(railway.jenny, 500, "02-07", "Cheque 104"))
+    manager.send(paying(railway.jenny, 104, "02-17", "Cheque 105"))
+    manager.send(paying(bess, 1600, "01-27", "Cheque 1040"))
+    tab = railway.clerk.open_tab("/payments")
+    for (search, references) in [
+      ("Cheque 104", "Cheque 104"),
+      (" cheque 104", "Cheque 104"),
+      ("104", "Cheque 105|Cheque 104|Cheque 1040"),
+      ("7 Feb", "Cheque 104"),
+      ("500 Feb", "Cheque 104"),
+      ("1,600", "Cheque 1040"),
+      ("1600.00", "Cheque 1040"),
+      ("Bess", "Cheque 1040"),
+    ] {
+      expect (search, found(tab, search, column: 5).join("|")) == (search, references)
+    }
   })
 }

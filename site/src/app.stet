@@ -8,6 +8,7 @@ import ./hire_screen
 import ./layout { Layout }
 import ./account_screen
 import ./home_screen
+import ./payments_screen
 import ./people_screen
 import ./reset_screens
 import ./roster_screen

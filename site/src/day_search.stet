@@ -14,6 +14,7 @@ fn dates_in(text: Str) -> List<(Int, Text)> {
   var dates = List<(Int, Text)>()
   for i in 1..words.size {
     day = words[i - 1].to_int() else continue
+    if day > 31 { continue }  // "500 Janet" is an amount and a name.
     month = Text(words[i].first_bytes(3))
     if time.month_names.any(name => name.first_bytes(3).lower_ascii() == month) {
       dates.push((day, month))

@@ -58,6 +58,7 @@ view Navigation(me: Me) {
         <span class="badge warning">"{count}"</span>
       }
     </NavLink>
+    <NavLink href="/payments" section="payments" icon={icons.banknote}>"Payments"</NavLink>
     if me.is_staff {
       <NavLink href="/engines" section="engines" icon={icons.train_front}>"Engines"</NavLink>
       <NavLink href="/seasons" section="seasons" icon={icons.book_open}>"Seasons"</NavLink>

@@ -2,10 +2,12 @@
 import fields
 import locale
 import time { Date }
-import extra/data_table
+import extra/data_table { Query }
+import ../../share/hire_id { HireId }
 import ../../share/pay { Pounds }
 import ../../share/wording
-import ../../src/payments { Payment }
+import ../../src/payments { HireAccount, Payment }
+import ./day_search
 import ./payment_forms
 
 data Row {
@@ -18,12 +20,20 @@ data Row {
   recorded: Text,
   reason: Text,
   voided: Text?,
+  words: Text,  // What the cells show that the search wouldn't otherwise see.
+
+  // These are only for the list of every hire's payments.
+  hire: HireId,
+  engine: Text = "",
+  whose: Text = "",
 }
 
 Row is fields.Fields
 
 fn row_of(payment: Payment) -> Row {
   Payment { date, amount, reference, by, at, voiding, .. } = payment
+  recorded = "{by}, {locale.date_time(at)}"
+  voided = voiding.map(it => "Voided by {it.by}, {locale.date_time(it.at)}")
   Row {
     id: payment.id.id,
     date,
@@ -31,9 +41,11 @@ fn row_of(payment: Payment) -> Row {
     amount,
     reference,
     at,
-    recorded: "{by}, {locale.date_time(at)}",
+    recorded,
     reason: voiding?.reason else "",
-    voided: voiding.map(it => "{it.by}, {locale.date_time(it.at)}"),
+    voided,
+    words: "{wording.full_date(date)} {wording.money(amount)} {recorded} {voided else ""}",
+    hire: payment.id.hire,
   }
 }
 
@@ -75,14 +87,65 @@ pub view HirePaymentsTable(listed: [Payment], may_void: Bool, on.void: Payment) 
   }
 }
 
+// A later id was recorded later, whichever hire it's on.
+fn all_rows_of(hires: [HireAccount]) -> List<Row> {
+  rows = hires.flat_map(hire => hire.payments.map(payment => Row {
+    ..row_of(payment),
+    engine: "{hire.plate.number} {hire.plate.name}",
+    whose: "{hire.owner_name}, {hire.season_name}",
+  }))
+
+  rows.sorted_by(row => (row.date, copy row.id)).reversed()
+}
+
+// The table looks for each word by itself, so "Cheque 104" would also find cheque 1040, and any
+// other cheque for £104.
+fn narrowed(rows: [Row], search: Str) -> List<Row> {
+  phrase = search.trim()
+  with_reference = rows.filter(row => row.reference.trim().equals_no_case_ascii(phrase))
+  if phrase.has(' ') and not with_reference.is_empty() { return with_reference }
+  rows.filter(
+    row => day_search.has_dates(
+      "{row.words} {row.engine} {row.whose} {row.reference} {row.reason}",
+      search,
+    )
+  )
+}
+
+pub view AllPaymentsTable(hires: [HireAccount]) {
+  live columns = [
+    data_table.column("date", "Date", also_shows: ["words"]),
+    data_table.column("engine", "Hire", cell_class: "wrap", also_shows: ["whose"]),
+    data_table.column("kind", "Entry", cell_class: "wrap", also_shows: ["reason"]),
+    data_table.column("amount", "Amount"),
+    data_table.column("reference", "Reference", cell_class: "wrap"),
+    data_table.column("at", "Recorded by", cell_class: "wrap"),
+  ]
+  var query = Query {}
+  live all_rows = all_rows_of(hires)
+  live rows = narrowed(@all_rows, @query.search)
+  live table = data_table.table(@rows, row => row.id, @columns, @query, on.query: @query = value)
+
+  <data_table.DataTable
+    table={@table}
+    label="All payments and refunds"
+    empty="No payments have been recorded."
+  >
+    view cell(row, field) { <Cell row={row} field={field}/> }
+  </data_table.DataTable>
+}
+
 view Cell(row: Row, field: Str) {
   match field {
     "date" => "{wording.full_date(row.date)}"
+    "engine" => <span>
+      <a href={row.hire.address()}>{row.engine}</a> " " <small class="owner">{row.whose}</small>
+    </span>
     "kind" => <span>
       {row.kind}
       if row.voided is some(voided) {
         " " <span class="badge danger">"Void"</span> " {row.reason} "
-        <small class="owner">"Voided by {voided}"</small>
+        <small class="owner">{voided}</small>
       }
     </span>
     "amount" => if row.voided is none {

@@ -7,8 +7,8 @@ import server/two_worlds
 import ../share/pay { DailyFee, Terms }
 import ./account { joined, signed_in }
 import ./helpers {
-  Railway, refusal, seen_day, book, challenge, engine_details, hire_engine, open_railway, paying,
-  propose, record, season_details, usual_terms, voiding, work,
+  Railway, refusal, seen_day, book, challenge, engine_details, hire_engine, open_railway, pay_run,
+  paying, propose, record, season_details, usual_terms, voiding, work,
 }
 import ./main { play }
 import ./people { id_of, invited }
@@ -183,6 +183,7 @@ const for_staff: List<Text> = [
   "/_calls/log/record",
   "/_calls/log/unbook",
   "/_calls/payments/record",
+  "/_calls/payments/run",
   "/_calls/payments/void",
 ]
 
@@ -243,7 +244,9 @@ fn run_a_hire(manager: TestClient, owner: TestClient, name: Str) {
   owner.send(Server.challenges.withdraw(challenge(owner, hire, "02-06", :worked, name)))
   _ = challenge(owner, hire, "02-06", :canceled, name)
   _ = propose(manager, hire, Terms { ..usual_terms, maximum_days: 12 })
-  work(manager, hire, ["02-13", "02-14"])
+  work(manager, hire, ["02-13"])
+  manager.send(pay_run([(hire, 400)]))
+  work(manager, hire, ["02-14"])
   for _ in 0..2 { manager.send(paying(hire, 100, reference: name)) }
   manager.send(voiding(manager, hire, reason: name))
 }

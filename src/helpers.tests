@@ -3,7 +3,7 @@ import calls { Edit, Seen }
 import time { Date }
 import server/scenarios { TestClient, move_clock, wait }
 import ../share/hire_id { HireId }
-import ../share/pay { Amount, Status, Terms }
+import ../share/pay { Amount, Pounds, Status, Terms }
 import ../share/wording
 import ./account { signed_in }
 import ./challenges { ChallengeId }
@@ -15,7 +15,7 @@ import ./seasons { SeasonDetails }
 import ./closing
 import ./hires
 import ./overview
-import ./payments
+import ./payments { Owing }
 
 // A date in 2027, from its month and day, as in "03-01".
 pub fn date_of(month_and_day: Str) -> Date {
@@ -178,6 +178,12 @@ pub fn paying(
 
 pub fn refunding(hire: HireId, amount: Amount) -> calls.ExportCall<()> {
   Server.payments.record(hire, :refund, amount, date_of("03-01"), "")
+}
+
+// A run of these hires, for which the manager saw these amounts.
+pub fn pay_run(lines: [(HireId, Pounds)], date: Str = "03-01") -> calls.ExportCall<()> {
+  owings = lines.map(((hire, amount)) => Owing { hire, amount })
+  Server.payments.run(Seen.of(owings), date_of(date), "")
 }
 
 // The call that voids the payment or refund at this place in a hire's list.

@@ -12,11 +12,13 @@ import ./mail_settings { Mailer }
 import ./state { database, State }
 
 // It links to the day, the hire or the season that it names, or else to the owner's first screen.
+// A pay run's links to the Payments screen.
 data Notice {
   owner_id: Text,
   season_id: Text? = none,
   engine_id: Text? = none,
   day: Date? = none,
+  is_pay_run: Bool = false,
   subject: Text,
 }
 
@@ -62,6 +64,14 @@ pub fn tell_of_new_dates(db: State, edit tx: Tx, staff: Staff, season_id: Str, n
   }
 }
 
+// So does an owner who has several hires in a pay run.
+pub fn tell_of_pay_run(edit tx: Tx, hires: [VisibleHire]) {
+  subject = "The railway has recorded a pay run that includes you"
+  for owner_id in Set.of(hires.map(hire => hire.owner_id)) {
+    Notices {}.add(edit tx, owner_id, Notice { owner_id, is_pay_run: true, subject })
+  }
+}
+
 // Runs until the server stops. `account_mail.send_links` logs what's wrong with the settings.
 pub fn send_all() {
   (mailer, site_url) = (mail_settings.mailer(), mail_settings.site_url()) catch _ { return }
@@ -88,6 +98,7 @@ fn send(mailer: Mailer, site_url: Href, notice: Notice, key: Str) {
 }
 
 fn link(site_url: Href, notice: Notice) -> Href {
+  if notice.is_pay_run { return "{site_url}/payments" }
   season_id = notice.season_id else return "{site_url}/"
   engine_id = notice.engine_id else return "{site_url}/?season={season_id}"
   hire: Href = "{site_url}/hires/{season_id}/{engine_id}"

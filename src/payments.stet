@@ -1,5 +1,5 @@
 // Recording what's been paid on a hire. No money moves here.
-import calls
+import calls { Seen }
 import time { Date }
 import server/backend { Now, Staff, Tx, User }
 import ../share/hire_id { HireId }
@@ -110,7 +110,54 @@ export mutation record(
 ) {
   access.check_manager(staff)
   hire = access.hire(db, User.of_staff(staff), id)
-  check_date(date, today(tx.now))
+  save(edit db, edit tx, hire, kind, amount, date, reference)
+  notices.tell_owner(db, edit tx, hire, "the railway has recorded a {kind.name}")
+}
+
+// A line of a pay run.
+pub data Owing { hire: HireId, amount: Pounds }
+
+// Pays each of the hires all that it's owed, or else none of them.
+export mutation run(
+  staff: Staff,
+  edit db: State,
+  edit tx: Tx,
+  seen: Seen<List<Owing>>,
+  date: Date,
+  reference: Reference = "",
+) {
+  access.check_manager(staff)
+  if seen.value.is_empty() { fail calls.invalid("Pick at least one hire.") }
+  hires = seen.value.map(it => access.hire(db, User.of_staff(staff), it.hire))
+  owings = hires.map(hire => Owing { hire: hire.id(), amount: balance_of(db, hire).owed() })
+  seen.check_unchanged(
+    owings,
+    message: "What's owed has changed since you saw it, so nothing was recorded. Check the new total.",
+  )
+
+  for i, hire in hires {
+    amount = Amount.of(owings[i].amount)
+      else fail calls.invalid("Only a hire that's owed something can be paid.")
+    save(edit db, edit tx, hire, :payment, amount, date, reference)
+  }
+
+  notices.tell_of_pay_run(edit tx, hires)
+}
+
+// Every payment and refund is saved by this function, which keeps to what's payable.
+fn save(
+  edit db: State,
+  edit tx: Tx,
+  hire: VisibleHire,
+  kind: Kind,
+  amount: Amount,
+  date: Date,
+  reference: Reference,
+) {
+  if date > today(tx.now) {
+    fail calls.invalid("The date can't be later than today.", field: "date")
+  }
+
   most = balance_of(db, hire).most(kind)
   if amount > most {
     verb = if kind is :payment { "paid" } else { "refunded" }
@@ -119,7 +166,6 @@ export mutation record(
 
   payment = rows.Payment { kind, amount, date, reference, by: tx.user_id, at: tx.now }
   db.add_payment(edit tx, hire, payment)
-  notices.tell_owner(db, edit tx, hire, "the railway has recorded a {kind.name}")
 }
 
 // Nothing else about a payment ever changes, so this needs only its id.
@@ -137,10 +183,4 @@ export mutation void(staff: Staff, edit db: State, edit tx: Tx, id: PaymentId, r
 
   db.void_payment(hire, id.id, rows.Voiding { reason, by: tx.user_id, at: tx.now })
   notices.tell_owner(db, edit tx, hire, "the railway has voided a {payment.kind.name}")
-}
-
-fn check_date(date: Date, date_today: Date) {
-  if date > date_today {
-    fail calls.invalid("The date can't be later than today.", field: "date")
-  }
 }

@@ -1,4 +1,5 @@
 // What's still to settle in every season, by owner, and then every payment and refund.
+import ../../share/hire_id { HireId }
 import ../../share/pay
 import ../../share/wording
 import ../../src/account
@@ -6,12 +7,14 @@ import ../../src/payments { HireAccount }
 import ./balance { BalanceBadge }
 import ./layout { Shell }
 import ./locomotive { EngineName }
+import ./pay_run { PayRun }
 import ./payments_table { AllPaymentsTable }
 
 view PaymentsScreen() at "/payments" in Shell {
   live me = await Server.account.me()
   live books = await Server.payments.books()
   live unsettled = @books.hires.filter(hire => not hire.balance.is_settled())
+  var picked: List<HireId> = []
 
   <title>"Payments"</title>
   <header>
@@ -24,8 +27,13 @@ view PaymentsScreen() at "/payments" in Shell {
   } else {
     if @me.is_staff { <Totals hires={@unsettled} class="stats everyone"/> }
     <div class="cards">
-      for hires in by_owner(@unsettled) key hires[0].owner_id { <OwnerCard hires={hires}/> }
+      for hires in by_owner(@unsettled) key hires[0].owner_id {
+        <OwnerCard hires={hires} may_pay={@me.is_manager} picked={edit @picked}/>
+      }
     </div>
+  }
+  if @me.is_manager {
+    <PayRun hires={@unsettled} today={@books.today} picked={edit @picked}/>
   }
   <section><h2>"All payments and refunds"</h2><AllPaymentsTable hires={@books.hires}/></section>
 }
@@ -40,13 +48,23 @@ fn by_owner(hires: [HireAccount]) -> List<List<HireAccount>> {
   groups.values().sorted_by(group => group[0].owner_name.lower_ascii())
 }
 
-view OwnerCard(hires: [HireAccount]) {
+view OwnerCard(hires: [HireAccount], may_pay: Bool, edit picked: List<HireId>) {
   <article class="card stack owner-balances">
     <h2>{hires[0].owner_name}</h2>
     <Totals hires={hires} class="stats"/>
     <ul class="list">
       for hire in hires {
         <li>
+          if may_pay and hire.balance.owed() > 0 {
+            <input
+              type="checkbox"
+              aria-label="Pay {hire.plate.number} {hire.plate.name} for {hire.season_name}"
+              checked={@picked.has(hire.id)}
+              on.change={
+                if checked { @picked.push(hire.id) } else { @picked.retain(id => id != hire.id) }
+              }
+            />
+          }
           <div>
             <a class="quiet" href={hire.id.address()}><EngineName plate={hire.plate}/></a>
             <small>{hire.season_name}</small>

@@ -102,7 +102,7 @@ test "a manager records a payment, after each wrong amount and date is refused" 
     expect not tab.is_visible("Record a refund")
     tab.click("Record a payment")
     expect tab.value("Date") == "2027-03-01"
-    tab.type("Reference, if there is one", "é".repeat(60))
+    tab.type("Reference, if any", "é".repeat(60))
     for (amount, date, message) in [
       ("800.01", "2027-02-28", "The most that can be paid is £800."),
       ("0", "2027-02-28", "Enter an amount above 0."),

@@ -29,7 +29,7 @@ fn text_fields(form: Form) -> List<Text> {
     :engine => ["Name or class", "Number"]
     :season => ["Name"]
     :invite => ["Their name"]
-    :payment => ["Reference, if there is one"]
+    :payment => ["Reference, if any"]
     :void => ["Reason, for the owner"]
   }
 }

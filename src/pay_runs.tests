@@ -32,7 +32,7 @@ test "a run is refused if an amount has changed, and a fresh one pays all three"
     }
 
     tab.type(css("input[type=date]"), "2027-02-28")
-    tab.type("Reference, if there is one", "BACS 0228")
+    tab.type("Reference, if any", "BACS 0228")
     since = checkpoint()
     if seen_when == "never" { tab.hide() }
     work(railway.clerk, bess, ["02-14"])

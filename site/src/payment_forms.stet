@@ -41,7 +41,7 @@ pub view PaymentDialog(page: HirePage, kind: Kind, on.close) {
 
 pub view DateAndReference(today: Date) {
   <Field label="Date" name="date" type="date" value="{today}" required/>
-  <Field label="Reference, if there is one" name="reference"/>
+  <Field label="Reference, if any" name="reference"/>
 }
 
 pub view VoidDialog(payment: Payment, on.close) {

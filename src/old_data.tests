@@ -1,0 +1,36 @@
+// old_data/ is the folder that a scene saved with the last build from before payments. It has
+// `busy_railway`, whose season closed on 8 June 2027 with a final total of £1,600 for Jenny.
+import test_tabs { css }
+import server/scenarios { move_clock, wait }
+import ./account { signed_in }
+import ./main { play }
+
+with scenarios, test_tabs
+
+const saved_files = embed "old_data/"
+
+test "a season that closed before there were payments is owed in full, and can be settled" {
+  set_time_limit(2m)
+  files = saved_files.map(((name, bytes)) => ("data/{name}", bytes))
+  play(files: files.map(((name, bytes)) => (name[..], bytes[..])), () => {
+    move_clock(24h * 100)
+    tab = signed_in("admin").open_tab("/payments")
+    expect tab.texts(css(".everyone dd")) == ["£1,600"]
+    expect tab.is_visible("No payments have been recorded.")
+    tab.click(css(".owner-balances a"))
+    tab.click("Record a payment")
+    tab.type("Amount (£)", "1600")
+    tab.type("Date", "2026-12-31")
+    tab.type("Reference, if any", "Cheque 104")
+    tab.click("Record the payment")
+
+    tab.visit("/payments")
+    tab.resize(390, 800)
+    expect tab.is_visible("Every hire is settled.")
+    tab.type(css("input[type=search]"), "Cheque 104")
+    wait(1s)
+    expect tab.texts(css("td:nth-child(-n+5)"))
+      == ["31 December 2026", "7802 Jenny ann, Spring", "Payment", "£1,600", "Cheque 104"]
+    expect not tab.overflows_horizontally(css("html, td"))
+  })
+}

@@ -58,6 +58,7 @@ fieldset[name=code] { display: contents }
 /* Engines and their pay */
 .my-engine { --gap: 1.5rem }
 .my-engine h2 { font-size: 1.7rem }
+.stats dd { overflow-wrap: break-word }
 .stats .total dd:first-of-type { color: var(--primary-text) }
 .amount strong { font: 700 1.6rem var(--font-heading) }
 .owner { display: block; color: var(--muted-foreground) }
@@ -125,6 +126,15 @@ button.date:hover { filter: brightness(.92) }
 .versions { display: grid; grid-template-columns: auto 1fr; align-items: center; gap: .4rem 1rem }
 .versions > * { margin: 0 }
 
+/* Payments */
+:is(.payments, .owner-balances) .stats, .everyone { display: flex; flex-wrap: wrap }
+:is(.payments, .owner-balances) .stats > div, .everyone > div { flex: 1 1 8rem; min-width: min-content }
+.owner-balances { --gap: .5rem }
+.owner-balances h2 { font-size: 1.2rem; overflow-wrap: anywhere }
+.owner-balances dd { font-size: 1.25rem }
+.owner-balances li { flex-wrap: wrap }
+.owner-balances li > div { flex: 1 1 9rem }
+
 /* Seasons */
 .checklist-title { margin-bottom: -.75rem; padding-top: .75rem; border-top: 1px solid var(--border); font-size: 1rem }
 .checklist { display: flex; flex-wrap: wrap; gap: .5rem 1.75rem; margin: 0; padding: .4rem 0; list-style: none }
@@ -132,6 +142,12 @@ button.date:hover { filter: brightness(.92) }
 
 @media (width >= 56rem) {
   .season-columns { grid-template-columns: minmax(0, 1fr) 21rem }
+}
+
+/* The staff's six links need the room. */
+@media (48rem <= width < 72rem) {
+  .shell nav svg, .shell > header .wide-only { display: none }
+  .brand { font-size: 1rem; line-height: 1 }
 }
 
 @media (width < 36rem) {

@@ -1,11 +1,17 @@
 // The screens on a phone, which need a real browser's layout.
 import calls { Edit }
 import test_tabs { BrowserTab, css }
+import time
 import server/scenarios
-import ./engines
-import ./helpers { Railway, book, challenge, engine_details, open_railway, record }
+import ../share/pay { Terms }
+import ./engines { EngineDetails }
+import ./helpers {
+  Railway, book, challenge, engine_details, hire_engine, open_railway, paying, record, voiding,
+}
 import ./main { play }
 import ./challenges
+import ./people
+import ./seasons { SeasonDetails }
 
 with scenarios, test_tabs
 
@@ -61,11 +67,17 @@ test "no screen runs off a phone, whatever is in its names and notes" {
     )
     railway.skip_to("06-05")
     record(railway.clerk, jenny, "02-06", :worked, "Late")
+    for _ in 0..2 {
+      railway.manager.send(paying(jenny, 100, reference: "W".repeat(60)))
+    }
+
+    railway.manager.send(voiding(railway.manager, jenny, reason: "W".repeat(500)))
 
     hire = "{jenny.address()}"
     shared: List<Text> = [
       "/",
       "/challenges",
+      "/payments",
       hire,
       "{hire}?day=2027-02-07",
       "{hire}?day=2027-02-13",
@@ -82,5 +94,59 @@ test "no screen runs off a phone, whatever is in its names and notes" {
     }
 
     expect too_wide == []
+  })
+}
+
+test "the longest names and the largest sums fit on the Payments screen, and so do its forms" {
+  set_time_limit(3m)
+  play(() => {
+    var railway = railway_with_long_name()
+    manager = copy railway.manager
+    manager.send(Server.people.invite("W".repeat(100), "di@example.com", :owner))
+    di = manager.send(Server.people.list()).first_where(it => it.email == "di@example.com")
+      else panic("she was just invited")
+
+    // Her hire was in a season that has closed, so all of its guarantee is owed.
+    day = time.Date { year: 2026, month: 6, day: 1 }
+    gala = manager.send(Server.seasons.add(SeasonDetails {
+      name: "W".repeat(40),
+      first_day: day,
+      last_day: day,
+    }))
+
+    engine = EngineDetails { number: "W".repeat(8), name: "W".repeat(40), owner_id: di.id }
+    dearest = Terms { daily_fee: 99_999.99, minimum_days: 366, maximum_days: 366 }
+    hire = hire_engine(manager, gala, engine, dearest)
+    railway.season_id = gala
+    manager.send(railway.closing_as_seen())
+    manager.send(paying(hire, 11_111_111.11, reference: "W".repeat(60)))
+    manager.send(paying(railway.jenny, 400))
+    record(manager, railway.jenny, "02-06", :canceled)
+
+    tab = manager.open_tab("/payments")
+    tab.resize(phone_width, 800)
+    tab.click("Pick all that are owed")
+    expect tab.texts(css(".everyone dd")) == ["£25,488,885.23", "£400"]
+    expect not tab.overflows_horizontally(css("html, nav, .card, .panel, dd, td"))
+    expect is_on_screen(tab, css("nav a, .owner-balances :is(input, .badge), .pay-run button"))
+
+    tab.visit("{hire.address()}")
+    expect not tab.overflows_horizontally(css("html, .payments :is(dd, td)"))
+    tab.click("Record a payment")
+    expect not tab.overflows_horizontally(css("dialog"))
+    tab.click("Cancel")
+    tab.click("Void the payment of £11,111,111.11 on 1 March 2027")
+    expect not tab.overflows_horizontally(css("dialog"))
+  })
+}
+
+test "the staff's links fit in the header at every width" {
+  set_time_limit(2m)
+  play(() => {
+    tab = railway_with_long_name().manager.open_tab("/payments")
+    for width in [360, 700, 767, 768, 800, 1024, 1151, 1152] {
+      tab.resize(width, 800)
+      expect (width, tab.overflows_horizontally(css("html, nav"))) == (width, false)
+    }
   })
 }

@@ -64,7 +64,8 @@ pub view HirePaymentsTable(listed: [Payment], may_void: Bool, on.void: Payment) 
     data_table.column("at", "Recorded by", cell_class: "wrap"),
   ] + @buttons
   live rows = listed.map(payment => row_of(payment))
-  live table = data_table.table(@rows, row => row.id, @columns)
+  var query = Query { page_size: 366 }  // A printout has just the first page.
+  live table = data_table.table(@rows, row => row.id, @columns, @query, on.query: @query = value)
 
   <data_table.Table table={@table} label="Payments and refunds">
     view cell(row, field) {

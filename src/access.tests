@@ -8,7 +8,7 @@ import ../share/pay { DailyFee, Terms }
 import ./account { joined, signed_in }
 import ./helpers {
   Railway, refusal, seen_day, book, challenge, engine_details, hire_engine, open_railway, pay_run,
-  paying, propose, record, season_details, usual_terms, voiding, work,
+  paying, propose, record, refunding, season_details, usual_terms, voiding, work,
 }
 import ./main { play }
 import ./people { id_of, invited }
@@ -145,6 +145,28 @@ test "an owner can't tell that another's engine had a fault" with scenarios {
   })
 }
 
+test "an owner can't tell that another has been paid, or that a payment was voided" with scenarios {
+  set_time_limit(5m)
+  what = each("payment", "run", "void")
+  two_worlds.run(play, worlds => {
+    railway = railway_with_two_owners()
+    (manager, jenny) = (railway.manager, railway.jenny)
+    record(railway.clerk, jenny, "02-07", :worked)
+    manager.send(paying(jenny, 100))
+    secret = match what {
+      "payment" => paying(jenny, 50, reference: "BACS 0228")
+      "run" => pay_run([(jenny, 300)])
+      else => voiding(manager, jenny)
+    }
+
+    _ = worlds.secretly(
+      owner: railway.ann,
+      outsiders: [copy railway.bo, anonymous()],
+      () => manager.post_call(secret),
+    )
+  })
+}
+
 test "an owner can't tell that another's week has started again" with scenarios {
   set_time_limit(5m)
   two_worlds.run(play, worlds => {
@@ -160,7 +182,7 @@ test "an owner can't tell that another's week has started again" with scenarios 
   })
 }
 
-// Each seed takes about half a minute. For a longer search, use request_search.Seed, which has 128.
+// Each seed takes about a minute. For a longer search, use request_search.Seed, which has 128.
 type SearchSeed = u8 where it < 12
 
 // This sends generated requests, moves the clock and restarts the server. A mutation that lacks a
@@ -249,6 +271,9 @@ fn run_a_hire(manager: TestClient, owner: TestClient, name: Str) {
   work(manager, hire, ["02-14"])
   for _ in 0..2 { manager.send(paying(hire, 100, reference: name)) }
   manager.send(voiding(manager, hire, reason: name))
+  record(manager, hire, "02-14", :canceled)
+  manager.send(refunding(hire, 50))
+  record(manager, hire, "02-14", :worked)
 }
 
 fn play_in_a_season(scene: fn()) {

@@ -1,6 +1,6 @@
 // A plain model of one hire, written from SPEC.md and NOTES.md. It shares no code with the server.
 // Days are numbers, and the season runs from day 0 to `last_day`.
-import ../share/pay { Pounds, Status, Terms }
+import ../share/pay { Kind, Pounds, Status, Terms }
 import ../share/stage { Stage }
 
 pub const last_day = 5
@@ -23,11 +23,14 @@ pub data ModelHire {
   proposed: Terms? = none,
   log: Map<Int, Status> = Map(),
   history: List<(Int, Status?)> = [],
-  open: Map<Int, Status> = Map(),  // What each open challenge asks for.
-  raised: List<Int> = [],          // The day of every challenge that there has been.
-  rejected: Set<Int> = Set(),      // Days that haven't changed since a challenge was rejected.
-  days_to_wait: Int = 0,           // How many more midnights have to pass before closing.
+  open: Map<Int, Status> = Map(),     // What each open challenge asks for.
+  raised: List<Int> = [],             // The day of every challenge that there has been.
+  rejected: Set<Int> = Set(),         // Days that haven't changed since a challenge was rejected.
+  days_to_wait: Int = 0,              // How many more midnights have to pass before closing.
+  payments: List<ModelPayment> = [],  // in the order that they were recorded
 }
+
+pub data ModelPayment { kind: Kind, amount: Pounds, day: Int, is_void: Bool = false }
 
 // The rest of today isn't a whole day.
 pub fn ModelHire.restart_wait(edit self) { @days_to_wait = week + 1 }
@@ -114,4 +117,39 @@ pub fn ModelHire.figures(self) -> Figures {
   }
 
   figures
+}
+
+pub fn ModelHire.payable(self, is_closed: Bool) -> Pounds {
+  if is_closed { @figures().fees + @figures().top_up } else { @figures().fees }
+}
+
+pub fn ModelHire.paid(self) -> Pounds {
+  live_ones = @payments.filter(it => not it.is_void)
+  live_ones.filter(it => it.kind is :payment).sum(it => it.amount)
+    - live_ones.filter(it => it.kind is :refund).sum(it => it.amount)
+}
+
+// These two return false, and change nothing, if it has to be refused.
+pub fn ModelHire.try_paying(edit self, payment: ModelPayment, today: Int, is_closed: Bool) -> Bool {
+  is_too_much = match payment.kind {
+    :payment => @paid() + payment.amount > @payable(is_closed)
+    :refund => @paid() - payment.amount < @payable(is_closed)
+  }
+
+  if is_too_much or payment.day > today { return false }
+  @payments.push(payment)
+  true
+}
+
+pub fn ModelHire.try_voiding(edit self, index: Int) -> Bool {
+  var next = copy self
+  next.payments[index].is_void = true
+  if @payments[index].is_void or next.paid() < 0 { return false }
+  self = next
+  true
+}
+
+// The places of the payments in the order that they're listed.
+pub fn ModelHire.listed_order(self) -> List<Int> {
+  List.filled_by(@payments.size, i => Int(i)).sorted_by(i => (-@payments[i].day, -i))
 }

@@ -5,21 +5,22 @@ import random
 import time { Date }
 import server/scenarios { TestClient, kill, start, wait }
 import ../share/hire_id { HireId }
-import ../share/pay { Pounds, Status, Terms }
+import ../share/pay { Amount, Balance, Kind, Pounds, Status, Terms }
 import ../share/stage { Stage }
 import ./account { signed_in }
 import ./challenges
 import ./helpers {
   Railway, book, date_of, engine_details, hire_engine, open_railway, record, season_details,
-  usual_terms,
+  usual_terms, voiding,
 }
 import ./hires
 import ./log
 import ./main { play }
 import ./overview { HirePage }
+import ./payments { Owing }
 import ./people { id_of }
 import ./proposals { Proposal }
-import ./season_model { Figures, ModelHire, Move, last_day, week }
+import ./season_model { Figures, ModelHire, ModelPayment, Move, last_day, week }
 import ./seasons
 
 with scenarios
@@ -45,9 +46,9 @@ test "a whole season agrees with a plain model" (seed: u16) {
   set_time_limit(5m)
   play(() => {
     var run = open_season(), rng = random.new(seed)
-    for _ in 0..60 { run.take_any_step(edit rng) }
+    for _ in 0..80 { run.take_any_step(edit rng) }
     run.wind_up(edit rng)
-    for _ in 0..10 { run.take_any_step(edit rng) }
+    for _ in 0..14 { run.take_any_step(edit rng) }
   })
 }
 
@@ -104,7 +105,7 @@ fn open_season() -> Run {
 fn pick<T: Copy>(choices: [T], edit rng: random.Rng) -> T { choices[rng.below(choices.size)] }
 
 fn Run.take_any_step(edit self, edit rng: random.Rng) {
-  match rng.below(34) {
+  match rng.below(45) {
     0 => @pass_a_day()
     1 | 2 => @try_closing()
     3 => {
@@ -113,6 +114,9 @@ fn Run.take_any_step(edit self, edit rng: random.Rng) {
     }
     4 | 5 => @edit_season(first_day: pick(["02-25", "02-26"], edit rng))
     6 | 7 => @enable(rng.below(@fleet.size), is_disabled_first: rng.below(2) == 0)
+    8..=14 => @pay(rng.below(@fleet.size), edit rng)
+    15..=17 => @void(rng.below(@fleet.size), edit rng)
+    18 => @pay_everyone(error: pick([Pounds.units(0), 0, 0.01], edit rng))
     else => {
       engine = rng.below(@fleet.size)
       @make_move(engine, any_move(@fleet[engine].model, edit rng))
@@ -192,6 +196,51 @@ fn Run.enable(edit self, engine: Int, is_disabled_first: Bool) {
   @compare()
 }
 
+// The amount is at or near the difference, and the kind is usually the one that would settle it.
+fn Run.pay(edit self, engine: Int, edit rng: random.Rng) {
+  gap = @fleet[engine].model.payable(@is_closed) - @fleet[engine].model.paid()
+  kind = pick([if gap < 0 { Kind.refund } else { :payment }, pick(Kind.all, edit rng)], edit rng)
+  amounts = [gap.abs(), gap.abs(), gap.abs() + 0.01, gap.abs() - 0.01, 0.01]
+  amount = pick(amounts.filter_map(it => Amount.of(it)), edit rng)
+  day = @today + pick([-400, -1, 0, 0, 0, 1], edit rng)
+  is_allowed =
+    @fleet[engine].model.try_paying(ModelPayment { kind, amount, day }, @today, @is_closed)
+  @expect_of_manager(
+    Server.payments.record(@fleet[engine].id, kind, amount, date_on(day), ""),
+    is_allowed,
+  )
+}
+
+fn Run.void(edit self, engine: Int, edit rng: random.Rng) {
+  order = @fleet[engine].model.listed_order()
+  if order.is_empty() { return }
+  place = rng.below(order.size)
+  is_allowed = @fleet[engine].model.try_voiding(order[place])
+  @expect_of_manager(voiding(@railway.manager, @fleet[engine].id, place), is_allowed)
+}
+
+// `error` is how far out the last amount is that the manager saw.
+fn Run.pay_everyone(edit self, error: Pounds) {
+  var seen = List<Owing>()
+  for edit hired in @fleet {
+    amount = hired.model.payable(@is_closed) - hired.model.paid()
+    if amount <= 0 { continue }
+    seen.push(Owing { hire: hired.id, amount })
+    if error == 0 {
+      hired.model.payments.push(ModelPayment { kind: :payment, amount, day: @today })
+    }
+  }
+
+  if seen.is_empty() { return }
+  seen[seen.size - 1].amount += error
+  @expect_of_manager(Server.payments.run(Seen.of(seen), date_on(@today), ""), error == 0)
+}
+
+fn Run.expect_of_manager(self, call: calls.ExportCall<()>, is_allowed: Bool) {
+  expect @railway.manager.post_call(call).status() == if is_allowed { 200 } else { 400 }
+  @compare()
+}
+
 fn Run.try_closing(edit self) {
   is_ready = @fleet.all(it => it.model.open.is_empty() and it.model.count(:booked) == 0)
   may_close = is_ready and @fleet.all(it => it.model.days_to_wait == 0) and not @is_closed
@@ -249,12 +298,15 @@ fn seen_on(page: HirePage, day: Int) -> Seen<log.Day> {
 fn Run.compare(self) {
   roster = @railway.clerk.send(Server.overview.roster(@railway.season_id)).hires
   expect roster.size == @fleet.size
+  books = @railway.clerk.send(Server.payments.books()).hires
   var total: Pounds = 0
   for index, hired in @fleet {
     page = hired.owner.send(Server.overview.hire(hired.id))
     compare_page(page, hired.model, @is_closed)
     expect roster[index] == page.hire
     expect hired.owner.send(Server.overview.season(@railway.season_id)).hires == [page.hire]
+    expect books.filter(it => it.id == hired.id).map(it => (it.balance, it.payments))
+      == [(page.hire.balance, page.payments)]
     total += hired.model.figures().fees + hired.model.figures().top_up
   }
 
@@ -285,4 +337,12 @@ fn compare_page(page: HirePage, model: ModelHire, is_closed: Bool) {
   } == model.figures()
 
   expect hire.due.total == hire.due.fees + hire.due.top_up
+  expect hire.balance
+    == Balance { payable: model.payable(is_closed), paid: model.paid(), is_final: is_closed }
+  expect page.payments.map(it => ModelPayment {
+    kind: it.kind,
+    amount: it.amount,
+    day: time.days_between(date_on(0), it.date),
+    is_void: it.voiding is not none,
+  }) == model.listed_order().map(index => model.payments[index])
 }

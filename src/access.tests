@@ -8,7 +8,7 @@ import ../share/pay { DailyFee, Terms }
 import ./account { joined, signed_in }
 import ./helpers {
   Railway, refusal, seen_day, book, challenge, engine_details, hire_engine, open_railway, pay_run,
-  paying, propose, record, refunding, season_details, usual_terms, voiding, work,
+  paying, propose, record, refunding, removal, season_details, usual_terms, voiding, work,
 }
 import ./main { play }
 import ./people { id_of, invited }
@@ -266,6 +266,8 @@ fn run_a_hire(manager: TestClient, owner: TestClient, name: Str) {
   owner.send(Server.challenges.withdraw(challenge(owner, hire, "02-06", :worked, name)))
   _ = challenge(owner, hire, "02-06", :canceled, name)
   _ = propose(manager, hire, Terms { ..usual_terms, maximum_days: 12 })
+  spare = engine_details("Spare {name}", id_of(manager, name))
+  manager.send(removal(manager, hire_engine(manager, season_id, spare, usual_terms)))
   work(manager, hire, ["02-13"])
   manager.send(pay_run([(hire, 400)]))
   work(manager, hire, ["02-14"])

@@ -130,6 +130,8 @@ fn hire_keys(db: State, season_id: Str) -> List<HireKey> {
 
 pub fn all_hires(db: State, user: User) -> List<VisibleHire> {
   claim result.map(found => found.key) == all_visible_keys(db, user)
+  claim every found in result { owed.is_as_saved(db, found) }
+  claim every found in result { db.hires.row(found.key)?.owner == found.owner_id }
 
   db.hires.all().keys().filter_map(key => visible_hire(db, user, key))
 }

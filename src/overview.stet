@@ -131,6 +131,9 @@ pub data HirePage {
 
 export query hire(user: User, db: State, now: Now, id: HireId) -> HirePage {
   claim if succeeds { result.hire.id == id and owed.is_true(db, result.hire) }
+  claim if succeeds {
+    owed.are_true_payments(db, owed.key_for(id), result.payments)
+  }
 
   found = access.hire(db, user, id)
   saved = access.season_of(db, found)

@@ -1,11 +1,14 @@
 // What the railway owes, as the brief puts it, worked out straight from the saved rows. None of
 // this runs. The queries that send figures claim to agree with it, so it finds the rows and works
 // out the totals without their code.
+import time { Date }
 import server/backend { User }
 import server/private_rows
-import ../share/pay { Status, Terms }
+import ../share/hire_id { HireId }
+import ../share/pay { Balance, Kind, Pounds, Status, Terms }
 import ./access { VisibleHire }
 import ./overview { HireSummary, Overview }
+import ./payments { Books, HireAccount, Payment }
 import ./rows { HireKey }
 import ./state { State }
 
@@ -31,6 +34,79 @@ pub spec fn pence_for_hire(db: State, hire: HireKey) -> Int {
   terms = agreed_terms(db, hire) else return 0
   guaranteed = terms.minimum_days - days_logged(db, hire, :fault)
   terms.daily_fee.units * max(days_logged(db, hire, :worked), guaranteed)
+}
+
+spec fn has_closed(db: State, hire: HireKey) -> Bool {
+  db.seasons.row(hire.season_id)?.closed_on is not none
+}
+
+pub spec fn pence_payable(db: State, hire: HireKey) -> Int {
+  if has_closed(db, hire) { return pence_for_hire(db, hire) }
+  terms = agreed_terms(db, hire) else return 0
+  terms.daily_fee.units * days_logged(db, hire, :worked)
+}
+
+pub spec fn pence_in(payment: rows.Payment) -> Int {
+  if payment.voiding is not none { return 0 }
+  if payment.kind is :refund { -payment.amount.units } else { payment.amount.units }
+}
+
+pub spec fn pence_paid(db: State, hire: HireKey) -> Int {
+  db.saved_payments(hire).sum(((_, payment)) => pence_in(payment))
+}
+
+// It's below zero if the hire is paid ahead or overpaid.
+pub spec fn pence_to_pay(db: State, hire: HireKey) -> Int {
+  pence_payable(db, hire) - pence_paid(db, hire)
+}
+
+pub spec fn is_true_balance(db: State, hire: HireKey, balance: Balance) -> Bool {
+  balance.payable.units == pence_payable(db, hire)
+    and balance.paid.units == pence_paid(db, hire)
+    and balance.is_final == has_closed(db, hire)
+}
+
+// Whether a list has each of a hire's saved payments just once, as it was saved, and they add up to
+// what's paid.
+pub spec fn are_true_payments(db: State, hire: HireKey, listed: [Payment]) -> Bool {
+  is_permutation(
+    listed.map(it => facts_shown(it)),
+    db.saved_payments(hire).map(((key, it)) => facts_saved(key, it)),
+  ) and listed.sum(it => pence_shown(it)) == pence_paid(db, hire)
+}
+
+pub data Facts { id: Text, kind: Kind, amount: Pounds, date: Date, reference: Text, is_void: Bool }
+
+pub spec fn facts_saved(key: rows.PaymentKey, payment: rows.Payment) -> Facts {
+  rows.Payment { kind, amount, date, reference, voiding, .. } = payment
+  Facts { id: key.1, kind, amount, date, reference, is_void: voiding is not none }
+}
+
+pub spec fn facts_shown(payment: Payment) -> Facts {
+  Payment { id, kind, amount, date, reference, voiding, .. } = payment
+  Facts { id: id.id, kind, amount, date, reference, is_void: voiding is not none }
+}
+
+pub spec fn pence_shown(payment: Payment) -> Int {
+  if payment.voiding is not none { return 0 }
+  if payment.kind is :refund { -payment.amount.units } else { payment.amount.units }
+}
+
+pub spec fn key_for(id: HireId) -> HireKey {
+  HireKey { season_id: id.season_id, engine_id: id.engine_id }
+}
+
+// Whether the books have each hire that the user may see, just once, with its true balance.
+pub spec fn are_true_books(db: State, user: User, books: Books) -> Bool {
+  books.hires.map(it => key_for(it.id)) == access.all_visible_keys(db, user)
+    and every it in books.hires { is_true_account(db, it) }
+}
+
+pub spec fn is_true_account(db: State, account: HireAccount) -> Bool {
+  hire = key_for(account.id)
+  db.hires.row(hire)?.owner == account.owner_id
+    and is_true_balance(db, hire, account.balance)
+    and are_true_payments(db, hire, account.payments)
 }
 
 pub spec fn hire_keys(db: State, season_id: Str) -> List<HireKey> {
@@ -59,6 +135,7 @@ pub spec fn is_true(db: State, summary: HireSummary) -> Bool {
     and due == pay.pay_due(terms, tally)
     and outlook == pay.outlook(terms, tally)
     and due.total.units == pence_for_hire(db, hire)
+    and is_true_balance(db, hire, summary.balance)
 }
 
 // Whether an overview has each of its season's hires that the user may see, just once, and no

@@ -9,6 +9,7 @@ import ./access { VisibleHire }
 import ./account
 import ./engines { Nameplate }
 import ./notices
+import ./owed
 import ./rows { Reference, VoidReason }
 import ./state { State }
 import ./today { today }
@@ -30,6 +31,8 @@ pub data Payment {
 
 // A hire's payments and refunds. The newest date comes first, and then the last to be recorded.
 pub fn listed_for(db: State, hire: VisibleHire) -> List<Payment> {
+  claim owed.are_true_payments(db, hire.key, result)
+
   shown = db.payments_of(hire).map(((key, saved)) => Payment {
     id: PaymentId { hire: hire.id(), id: key.1 },
     kind: saved.kind,
@@ -45,7 +48,14 @@ pub fn listed_for(db: State, hire: VisibleHire) -> List<Payment> {
     }),
   })
 
-  shown.sorted_by(it => it.date).reversed()
+  spec saved = db.saved_payments(hire.key)
+  prove shown.map(it => owed.facts_shown(it)) == saved.map(((key, it)) => owed.facts_saved(key, it))
+  prove shown.map(it => owed.pence_shown(it)) == saved.map(((_, it)) => owed.pence_in(it))
+  prove shown.sum(it => owed.pence_shown(it)) == owed.pence_paid(db, hire.key)
+  spec unsorted = shown
+  listed = shown.sorted_by(it => it.date).reversed()
+  prove is_permutation(listed, unsorted)
+  listed
 }
 
 fn counted(payment: rows.Payment) -> Pounds {
@@ -53,6 +63,8 @@ fn counted(payment: rows.Payment) -> Pounds {
 }
 
 fn paid_on(db: State, hire: VisibleHire) -> Pounds {
+  claim result.units == owed.pence_paid(db, hire.key)
+
   db.payments_of(hire).sum(((_, payment)) => counted(payment))
 }
 
@@ -61,6 +73,9 @@ pub fn balance_given(db: State, hire: VisibleHire, due: Pay) -> Balance {
 }
 
 fn balance_of(db: State, hire: VisibleHire) -> Balance {
+  proved require owed.is_as_saved(db, hire)
+  claim owed.is_true_balance(db, hire.key, result)
+
   tally = pay.tally(db.entries(hire).map(((_, entry)) => entry.status))
   balance_given(db, hire, pay.pay_due(hire.saved.terms, tally))
 }
@@ -76,7 +91,10 @@ pub data HireAccount {
   payments: List<Payment>,
 }
 
-fn account_of(db: State, hire: VisibleHire) -> HireAccount {
+pub fn account_of(db: State, hire: VisibleHire) -> HireAccount {
+  proved require owed.is_as_saved(db, hire) and db.hires.row(hire.key)?.owner == hire.owner_id
+  claim result.id == hire.id() and owed.is_true_account(db, result)
+
   season = access.season_of(db, hire)
   HireAccount {
     id: hire.id(),
@@ -94,6 +112,8 @@ fn account_of(db: State, hire: VisibleHire) -> HireAccount {
 pub data Books { today: Date, hires: List<HireAccount> }
 
 export query books(user: User, db: State, now: Now) -> Books {
+  claim if succeeds { owed.are_true_books(db, user, result) }
+
   Books { today: today(now), hires: access.all_hires(db, user).map(hire => account_of(db, hire)) }
 }
 
@@ -108,6 +128,9 @@ export mutation record(
   date: Date,
   reference: Reference = "",
 ) {
+  spec pence = if kind is :payment { amount.units } else { -amount.units }
+  claim if succeeds { state.has_paid_just(old db, db, owed.key_for(id), pence) }
+
   access.check_manager(staff)
   hire = access.hire(db, User.of_staff(staff), id)
   save(edit db, edit tx, hire, kind, amount, date, reference)
@@ -126,6 +149,20 @@ export mutation run(
   date: Date,
   reference: Reference = "",
 ) {
+  // Each hire was owed just what the manager saw, and is now settled. No other is paid anything.
+  claim if succeeds {
+    every line in seen.value {
+      owed.pence_to_pay(old db, owed.key_for(line.hire)) == line.amount.units
+        and owed.pence_to_pay(db, owed.key_for(line.hire)) == 0
+    }
+  }
+
+  claim if succeeds {
+    every key: rows.HireKey {
+      seen.value.any(line => owed.key_for(line.hire) == key) or db.has_same_payments(old db, key)
+    }
+  }
+
   access.check_manager(staff)
   if seen.value.is_empty() { fail calls.invalid("Pick at least one hire.") }
   hires = seen.value.map(it => access.hire(db, User.of_staff(staff), it.hire))
@@ -136,6 +173,9 @@ export mutation run(
   )
 
   for i, hire in hires {
+    invariant state.has_only_settled(old db, db)
+    invariant every done in 0..i { owed.pence_to_pay(db, hires[done].key) == 0 }
+
     amount = Amount.of(owings[i].amount)
       else fail calls.invalid("Only a hire that's owed something can be paid.")
     save(edit db, edit tx, hire, :payment, amount, date, reference)
@@ -154,6 +194,14 @@ fn save(
   date: Date,
   reference: Reference,
 ) {
+  proved require owed.is_as_saved(db, hire)
+
+  // The rules would hold if nothing could ever be paid, so this says just when it can.
+  spec pence = if kind is :payment { amount.units } else { -amount.units }
+  spec to_pay = owed.pence_to_pay(old db, hire.key)
+  claim succeeds == (date <= today(tx.now) and (0 < pence <= to_pay or to_pay <= pence < 0))
+  claim if succeeds { state.has_paid_just(old db, db, hire.key, pence) }
+
   if date > today(tx.now) {
     fail calls.invalid("The date can't be later than today.", field: "date")
   }

@@ -9,9 +9,11 @@ import ../share/hire_id { HireId }
 import ../share/pay { Status }
 import ./access { VisibleHire }
 import ./challenges { ChallengeId }
+import ./last_week
 import ./log { Day }
 import ./overview
 import ./owed
+import ./payments
 import ./proposals { Proposal }
 import ./rows { Challenge, Entry, Hire, HireKey, Reason }
 import ./state { State }
@@ -38,6 +40,7 @@ spec fn have_same_hire(a: State, b: State, hire: HireKey) -> Bool {
     })
     and a.has_same_log(b, hire)
     and have_same_challenges(a, b, hire)
+    and a.has_same_payments(b, hire)
 }
 
 spec fn have_same_challenges(a: State, b: State, hire: HireKey) -> Bool {
@@ -113,6 +116,26 @@ pub fn set_challenge(edit db: State, user: User, key: rows.DayRowKey, row: Priva
   }
 }
 
+pub fn add_payment(
+  edit db: State,
+  edit tx: Tx,
+  user: User,
+  hire: VisibleHire,
+  payment: rows.Payment,
+) {
+  proved require is_outsider(db, user, hire.key)
+  claim look_alike(old db, db, user)
+
+  db.add_payment(edit tx, hire, payment)
+}
+
+pub fn void_payment(edit db: State, user: User, hire: VisibleHire, id: Str, voiding: rows.Voiding) {
+  proved require is_outsider(db, user, hire.key)
+  claim look_alike(old db, db, user)
+
+  db.void_payment(hire, id, voiding)
+}
+
 pub fn set_enabling(edit db: State, user: User, owner_id: Text, enabling: rows.Enabling) {
   proved require user.role == 0 and owner_id != user.id
   claim look_alike(old db, db, user)
@@ -142,6 +165,8 @@ pub fn hire_pages_agree(a: State, b: State, user: User, now: Now, id: HireId) ->
       same_summary(a, b, hire)
       same_history(a, b, hire)
       same_challenges(a, b, user, hire)
+      same_payments(a, b, hire)
+      if a.seasons.row(id.season_id) is some(season) { same_wait(a, b, season, hire) }
     }
   }
 
@@ -150,6 +175,7 @@ pub fn hire_pages_agree(a: State, b: State, user: User, now: Now, id: HireId) ->
   prove if one is :replied(x) and other is :replied(y) { x.wait == y.wait }
   prove if one is :replied(x) and other is :replied(y) { x.history == y.history }
   prove if one is :replied(x) and other is :replied(y) { x.challenges == y.challenges }
+  prove if one is :replied(x) and other is :replied(y) { x.payments == y.payments }
   prove if one is :replied(x) and other is :replied(y) { x.hire == y.hire }
   proof_only(identical(one, other))
 }
@@ -215,6 +241,34 @@ pub fn open_counts_agree(a: State, b: State, user: User) -> ProofOnly<Bool> fail
   one = outcome(() => challenges.open_count(user, a))
   other = outcome(() => challenges.open_count(user, b))
   proof same_hires(a, b, user)
+  spec hires = access.all_hires(a, user)
+  prove identical(hires, access.all_hires(b, user))
+  prove every hire in hires { have_same_hire(a, b, hire.key) }
+  prove every hire in hires {
+    identical(access.saved_challenges(a, hire.key), access.saved_challenges(b, hire.key))
+  }
+
+  proof_only(identical(one, other))
+}
+
+pub fn books_agree(a: State, b: State, user: User, now: Now) -> ProofOnly<Bool> fails nothing {
+  proved require look_alike(a, b, user)
+  claim result
+
+  one = outcome(() => payments.books(user, a, now))
+  other = outcome(() => payments.books(user, b, now))
+  proof same_hires(a, b, user)
+  proof {
+    if access.all_hires(a, user) returns hires and one is :replied(x) and other is :replied(y) {
+      prove every hire in hires { have_same_hire(a, b, hire.key) }
+      prove every i in 0..hires.size { identical(x.hires[i], y.hires[i]) } by {
+        same_account(a, b, hires[i])
+      }
+
+      prove identical(x.hires, y.hires)
+    }
+  }
+
   proof_only(identical(one, other))
 }
 
@@ -317,6 +371,32 @@ proof fn same_challenges(a: State, b: State, user: User, hire: VisibleHire) {
       and challenges.challenges_of(b, user, hire) returns y {
     x == y
   }
+}
+
+proof fn same_wait(a: State, b: State, season: rows.Season, hire: VisibleHire) {
+  require have_same_railway(a, b) and have_same_hire(a, b, hire.key)
+  require a.hires.row(hire.key)?.owner == hire.owner_id
+  claim if last_week.wait_for_hire(a, season, hire) returns x
+      and last_week.wait_for_hire(b, season, hire) returns y {
+    identical(x, y)
+  }
+}
+
+proof fn same_payments(a: State, b: State, hire: VisibleHire) {
+  require have_same_railway(a, b) and have_same_hire(a, b, hire.key)
+  claim if payments.listed_for(a, hire) returns x and payments.listed_for(b, hire) returns y {
+    identical(x, y)
+  }
+}
+
+proof fn same_account(a: State, b: State, hire: VisibleHire) {
+  require have_same_railway(a, b) and have_same_hire(a, b, hire.key)
+  require owed.is_as_saved(a, hire) and a.hires.row(hire.key)?.owner == hire.owner_id
+  claim if payments.account_of(a, hire) returns x and payments.account_of(b, hire) returns y {
+    identical(x, y)
+  }
+
+  same_payments(a, b, hire)
 }
 
 proof fn same_summary(a: State, b: State, hire: VisibleHire) {

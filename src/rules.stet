@@ -394,12 +394,18 @@ fn payments_stop_at_payable(before: State, after: State) -> Bool {
   })
 }
 
+// A proof starts from any rows at all. Every hire really starts with nothing paid.
 fn nothing_is_paid_below_zero(before: State, after: State) -> Bool {
-  after.payments.all_changes(before.payments, (key, _, _) => pence_paid(after, key.0) >= 0)
+  after.payments.all_changes(before.payments, (key, _, _) => {
+    paid = pence_paid(after, key.0)
+    paid >= 0 or paid >= pence_paid(before, key.0)
+  })
 }
 
 // These two share no sums with the mutations, so they would notice a slip there.
 fn pence_paid(db: State, hire: HireKey) -> Int {
+  claim result == owed.pence_paid(db, hire)
+
   db.payments_under(hire).sum(((_, payment)) => match (payment.kind, payment.voiding) {
     (:payment, none) => payment.amount.units
     (:refund, none) => -payment.amount.units
@@ -408,11 +414,14 @@ fn pence_paid(db: State, hire: HireKey) -> Int {
 }
 
 fn pence_payable(db: State, hire: HireKey) -> Int {
+  claim result == owed.pence_payable(db, hire)
+
   terms = inside(db.hires.get(hire) else return 0).terms
   statuses = db.entries_under(hire).map(((_, entry)) => entry.status)
   worked: Int = statuses.count(it => it == :worked)
   guaranteed = terms.minimum_days - statuses.count(it => it == :fault)
-  terms.daily_fee.units * if is_open(db, hire) { worked } else { max(worked, guaranteed) }
+  is_closed = db.seasons.get(hire.season_id)?.closed_on is not none
+  terms.daily_fee.units * if is_closed { max(worked, guaranteed) } else { worked }
 }
 
 // A hire keeps its owner, so its payments do too.

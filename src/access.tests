@@ -182,13 +182,13 @@ test "an owner can't tell that another's week has started again" with scenarios 
   })
 }
 
-// Each seed takes about a minute. For a longer search, use request_search.Seed, which has 128.
+// Each seed takes a minute or two. For a longer search, use request_search.Seed, which has 128.
 type SearchSeed = u8 where it < 12
 
 // This sends generated requests, moves the clock and restarts the server. A mutation that lacks a
 // refusal would reach a rule or a panic, and answer with a 500.
 test "no request breaks a rule" (seed: SearchSeed) with scenarios {
-  set_time_limit(5m)
+  set_time_limit(20m)
   request_search.run(play_in_a_season, seed, set_up_users)
 }
 
@@ -255,6 +255,8 @@ fn close_an_old_season(manager: TestClient, name: Str) {
 // upheld.
 fn run_a_hire(manager: TestClient, owner: TestClient, name: Str) {
   season_id = copy manager.send(Server.closing.checklists())[0].season.id
+  spare = engine_details("Spare {name}", id_of(manager, name))
+  manager.send(removal(manager, hire_engine(manager, season_id, spare, usual_terms)))
   hire = hire_engine(manager, season_id, engine_details(name, id_of(manager, name)), usual_terms)
   book(manager, hire, ["02-06", "02-07", "03-06", "03-07", "03-13"], duty: name)
   manager.send(Server.log.unbook(seen_day(manager, hire, "03-13")))
@@ -265,9 +267,8 @@ fn run_a_hire(manager: TestClient, owner: TestClient, name: Str) {
   )
   owner.send(Server.challenges.withdraw(challenge(owner, hire, "02-06", :worked, name)))
   _ = challenge(owner, hire, "02-06", :canceled, name)
+  _ = challenge(owner, hire, "03-07", :fault, name)
   _ = propose(manager, hire, Terms { ..usual_terms, maximum_days: 12 })
-  spare = engine_details("Spare {name}", id_of(manager, name))
-  manager.send(removal(manager, hire_engine(manager, season_id, spare, usual_terms)))
   work(manager, hire, ["02-13"])
   manager.send(pay_run([(hire, 400)]))
   work(manager, hire, ["02-14"])

@@ -2,7 +2,10 @@
 
 ## Open questions for the owner of the spec
 
-There are none.
+- May an owner be told that a day moved to or from another owner's engine? The ticket has each history
+  name the other engine, but an owner's pages must give away nothing about another owner. So for now
+  only staff, and an owner who has both hires, read "Moved to 4566 Clara". Any other owner reads
+  "Booking removed" or "Booked". The move is saved in full, so this can be opened up later.
 
 ## Rules that must always hold
 
@@ -12,7 +15,7 @@ There are none.
 |-|-|-|
 | A visitor | Nothing | Joins, or signs in |
 | An owner | The terms, log, pay, payments and challenges of their own hires | Challenges an entry, withdraws a challenge, and accepts or declines new terms |
-| A roster clerk | Every hire | Books days, records them, answers challenges, and invites or disables owners |
+| A roster clerk | Every hire | Books days, moves and records them, answers challenges, and invites or disables owners |
 | A manager | Every hire | All that a clerk does. Also keeps the seasons, engines and hires, closes a season, records and voids payments and refunds, and gives roles |
 
 ### From the brief
@@ -59,6 +62,15 @@ There are none.
   can't close while such an owner is disabled.
 - The terms, log, history and challenges of a closed season never change.
 
+### Moving a day
+
+- Only staff move a day, and only a booking that's after today and isn't under challenge. It goes to
+  another hire in the same season, which has no entry on that date and isn't at its maximum.
+- A move takes the day from one engine and gives it to just one other, with the same duty and no note,
+  or else changes nothing, even if two people act at once.
+- Each of the two histories gets just one line for it.
+- A move never changes what's due, payable or paid on any hire.
+
 ### Payments
 
 - What's payable on a hire is its fees earned while its season is open, and its whole total once that
@@ -87,10 +99,17 @@ There are none.
 - A day that's missing from the log can't be challenged. The owner has to ask the clerk, who can book
   a day that has passed.
 - What's "due" counts only the days that are recorded. A booked day earns nothing until it's worked.
-- An engine is "paid for but unused" for each guaranteed day that's neither worked nor booked.
+- An engine is "guaranteed but unused" for each guaranteed day that's neither worked nor booked.
 - A season runs for at most 366 days. Its dates can be changed, as long as they include every entry.
 - A daily fee is above £0 and at most £100,000. The minimum may be 0 days, and the maximum is at least 1.
 - Booking several days books all of them or none.
+- A day is moved from where its booking can be removed. The choices are the season's other hires that
+  have no entry on that date, with the most unused days first and then by name. One that's at its
+  maximum is listed, but can't be picked. If there's none to pick, the screen says so.
+- A move is refused, with the reason, if the entry has changed since it was seen, or the other engine
+  now has an entry on that date. It sends no mail.
+- A move's lines read "Moved to 4566 Clara" and "Moved from 7802 Jenny", with the number and name that
+  the other engine has now.
 - A day can be canceled or lost to a fault before it comes, and booked again until it has passed.
 - Rejecting a challenge needs a reason.
 - A challenge says what the entry should be instead. If it's upheld, the entry becomes that, and the

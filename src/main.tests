@@ -3,7 +3,11 @@ import server/scenarios
 import ./account { joined }  // so that stet eval has it
 
 // Starts the server and runs a scene. Put any settings that the server needs here, as in "LIMIT=5".
-pub fn play(files: [(Str, [u8])] = [], scene: fn()) {
+// `stet eval` uses this only while the scene is its one parameter, and otherwise has no settings.
+pub fn play(scene: fn()) { play_with_files([], scene) }
+
+// The same, on a disk that already has these files.
+pub fn play_with_files(files: [(Str, [u8])], scene: fn()) {
   settings: [Str] = [
     "ADMIN_EMAIL=admin@example.com",
     "ADMIN_PASSWORD=a-password",

@@ -3,7 +3,7 @@
 import test_tabs { css }
 import server/scenarios { move_clock, wait }
 import ./account { signed_in }
-import ./main { play }
+import ./main { play_with_files }
 
 with scenarios, test_tabs
 
@@ -12,7 +12,7 @@ const saved_files = embed "old_data/"
 test "a season that closed before there were payments is owed in full, and can be settled" {
   set_time_limit(2m)
   files = saved_files.map(((name, bytes)) => ("data/{name}", bytes))
-  play(files: files.map(((name, bytes)) => (name[..], bytes[..])), () => {
+  play_with_files(files.map(((name, bytes)) => (name[..], bytes[..])), () => {
     move_clock(24h * 100)
     tab = signed_in("admin").open_tab("/payments")
     expect tab.texts(css(".everyone dd")) == ["£1,600"]

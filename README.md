@@ -19,7 +19,7 @@ Anyone can join, and sees nothing until an engine is hired from them. To allow o
 **The sums,** for any terms and any log of up to 366 days (share/pay.stet):
 - The fees are the daily fee for each day worked, and the top-up makes up just the shortfall against the guarantee.
 - A fault lowers the guarantee by one, down to zero. A cancellation changes nothing that's due, and a worked day never lowers it.
-- The days that are paid for but unused are the guaranteed ones that are neither worked nor booked.
+- The unused days are the guaranteed ones that are neither worked nor booked.
 - In a total of balances, what's owed is added up apart from what's paid ahead or overpaid.
 
 **That the server sends those sums for the right rows** (src/owed.stet):

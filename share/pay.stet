@@ -93,7 +93,7 @@ pub fn pay_due(terms: Terms, days: Tally) -> Pay {
 
 // How the season will end if every booked day is worked.
 pub data Outlook {
-  unused_days: DayCount,  // These are paid for, but neither worked nor booked.
+  unused_days: DayCount,  // These are guaranteed, but neither worked nor booked.
   unused_cost: Pounds,
   total: Pounds,
   days_left: Int,  // This many more can be booked before the maximum.

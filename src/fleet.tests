@@ -40,6 +40,25 @@ test "staff see what the season costs, and the most wasteful engine first" with 
   })
 }
 
+test "no screen says that an unused day has been paid, even in a closed season" with test_tabs {
+  is_closed = each(false, true)
+  play(() => {
+    var railway = open_railway()
+    if is_closed { railway.close_on("06-08") }
+    card = railway.ann.open_tab("/")
+    expect card.has_text(css(".my-engine"), "£0 paid")
+    expect card.is_visible("5 guaranteed but unused")
+    expect card.attribute(css(".gauge"), "aria-label")
+      == "0 worked, 0 booked, 5 guaranteed but unused, 3 spare"
+
+    overview = railway.clerk.open_tab("/")
+    expect overview.texts(css(".stats dt")).last() == "Guaranteed but unused"
+    expect overview.texts(css(".unused-engines h2"))
+      == [if is_closed { "Guaranteed but unused" } else { "Paying for without using" }]
+    expect not overview.screen().lower_ascii().contains("paid")
+  })
+}
+
 test "a manager hires an engine, after a mistake in its terms" with test_tabs {
   play(() => {
     railway = open_railway()

@@ -25,7 +25,7 @@ test "an owner sees what their engine has earned, and what the guarantee adds" w
       "Due if the season ended now", "£1,600",
     ]
     expect tab.texts(css("figcaption span"))
-      == ["1 worked", "1 booked", "2 paid but unused", "4 spare", "4 days guaranteed"]
+      == ["1 worked", "1 booked", "2 guaranteed but unused", "4 spare", "4 days guaranteed"]
     expect tab.count(css(".gauge .cell")) == 8 and tab.count(css(".gauge .unused")) == 2
     expect (tab.attribute(css(".gauge .post"), "style") else "").contains("50")
     expect tab.is_visible("Next out on Sat 6 Mar")

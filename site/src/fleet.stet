@@ -1,4 +1,4 @@
-// The staff's first screen: what a season costs, and which engines are paid for but not used.
+// The staff's first screen: what a season costs, and which engines have unused days.
 import ../../share/wording
 import ../../src/overview { HireSummary, Overview }
 import ./fleet_table { FleetTable }
@@ -62,7 +62,7 @@ view FleetFigures(hires: [HireSummary], is_closed: Bool) {
       }
     </div>
     <div>
-      <dt>"Paid for but unused"</dt>
+      <dt>"Guaranteed but unused"</dt>
       <dd>{wording.money(hires.sum(hire => hire.outlook.unused_cost))}</dd>
       <dd>
         "{wording.days(hires.sum(hire => hire.outlook.unused_days))} neither worked nor booked"
@@ -80,7 +80,7 @@ view UnusedEngines(hires: [HireSummary], is_closed: Bool) {
   <section class="unused-engines">
     <hgroup>
       <h2>
-        if is_closed { "Paid for without using" } else { "Paying for without using" }
+        if is_closed { "Guaranteed but unused" } else { "Paying for without using" }
       </h2>
       <p>
         if @unused.is_empty() {

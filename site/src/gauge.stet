@@ -5,7 +5,7 @@ import ../../src/overview { HireSummary }
 table Cell | label: Str {
   worked   | "worked"
   booked   | "booked"
-  unused   | "paid but unused"
+  unused   | "guaranteed but unused"
   spare    | "spare"
 }
 

@@ -7,8 +7,8 @@ import server/two_worlds
 import ../share/pay { DailyFee, Terms }
 import ./account { joined, signed_in }
 import ./helpers {
-  Railway, refusal, seen_day, book, challenge, engine_details, hire_engine, open_railway, pay_run,
-  paying, propose, record, refunding, removal, season_details, usual_terms, voiding, work,
+  Railway, refusal, seen_day, book, challenge, engine_details, hire_engine, moving, open_railway,
+  pay_run, paying, propose, record, refunding, removal, season_details, usual_terms, voiding, work,
 }
 import ./main { play }
 import ./people { id_of, invited }
@@ -202,6 +202,7 @@ const for_staff: List<Text> = [
   "/_calls/challenges/answer",
   "/_calls/proposals/propose",
   "/_calls/log/book",
+  "/_calls/log/move",
   "/_calls/log/record",
   "/_calls/log/unbook",
   "/_calls/payments/record",
@@ -259,7 +260,14 @@ fn run_a_hire(manager: TestClient, owner: TestClient, name: Str) {
   manager.send(removal(manager, hire_engine(manager, season_id, spare, usual_terms)))
   hire = hire_engine(manager, season_id, engine_details(name, id_of(manager, name)), usual_terms)
   book(manager, hire, ["02-06", "02-07", "03-06", "03-07", "03-13"], duty: name)
-  manager.send(Server.log.unbook(seen_day(manager, hire, "03-13")))
+  relief = hire_engine(
+    manager,
+    season_id,
+    engine_details("Relief {name}", id_of(manager, name)),
+    usual_terms,
+  )
+  manager.send(moving(manager, hire, "03-13", relief))
+  manager.send(Server.log.unbook(seen_day(manager, relief, "03-13")))
   record(manager, hire, "02-06", :fault, note: name)
   record(manager, hire, "02-07", :canceled, note: name)
   manager.send(

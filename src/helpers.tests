@@ -167,6 +167,29 @@ pub fn three_hires() -> (Railway, HireId, HireId) {
   (railway, clara, bess)
 }
 
+// Jenny has worked four days, and has three booked. Ann's 4566 Clara, who is returned after the
+// railway, has nothing in her log.
+pub fn uneven_railway() -> (Railway, HireId) {
+  railway = open_railway()
+  work(railway.clerk, railway.jenny, ["02-06", "02-07", "02-13", "02-14"])
+  book(railway.clerk, railway.jenny, ["03-06", "03-07", "03-13"], duty: "Red timetable")
+  engine = EngineDetails { number: "4566", name: "Clara", owner_id: railway.ann_id }
+  terms = Terms { ..usual_terms, daily_fee: 250 }
+  clara = hire_engine(railway.manager, railway.season_id, engine, terms)
+  wait(30s)  // so that the mail about the hires has gone
+  (railway, clara)
+}
+
+// Hires another of Ann's engines for Spring.
+pub fn Railway.hire_from_ann(self, name: Str, terms: Terms = usual_terms) -> HireId {
+  hire_engine(@manager, @season_id, engine_details(name, @ann_id), terms)
+}
+
+// The call that moves a day, as someone's screen would show it now.
+pub fn moving(client: TestClient, from: HireId, date: Str, to: HireId) -> calls.ExportCall<()> {
+  Server.log.move(seen_day(client, from, date), to)
+}
+
 pub fn paying(
   hire: HireId,
   amount: Amount,

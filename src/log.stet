@@ -1,4 +1,4 @@
-// Writing the log: booking days, and recording what became of them.
+// Writing the log: booking days, moving them, and recording what became of them.
 import calls { Seen }
 import time { Date }
 import server/backend { Staff, Tx, User }
@@ -9,7 +9,7 @@ import ./access { VisibleHire }
 import ./account
 import ./notices
 import ./owed
-import ./rows { Entry, Note, Season }
+import ./rows { Entry, HireKey, Note, Season }
 import ./state { State }
 import ./today { today }
 
@@ -140,12 +140,36 @@ export mutation unbook(staff: Staff, edit db: State, edit tx: Tx, seen: Seen<Day
   db.set_entry(edit tx, hire, date, none)
 }
 
+// Gives a booking to another of its season's hires.
+export mutation move(staff: Staff, edit db: State, edit tx: Tx, seen: Seen<Day>, to: HireId) {
+  giver = access.hire_to_change(db, User.of_staff(staff), seen.value.hire)
+  (date, entry) = (seen.value.date, entry_as_seen(db, giver, seen))
+  if entry.status is not :booked or date <= today(tx.now) {
+    fail calls.invalid("Only a booking that's still to come can be moved.")
+  }
+
+  check_not_challenged(db, giver, date)
+  taker = access.hire(db, User.of_staff(staff), to)
+  if taker.key == giver.key or taker.key.season_id != giver.key.season_id {
+    fail calls.invalid("Choose another engine that's hired for the same season.")
+  }
+
+  if db.entry(taker, date) is not none {
+    name = access.engine_of(db, taker).name
+    fail calls.invalid("{name} now has an entry on {wording.day(date)}, so the day wasn't moved.")
+  }
+
+  db.set_entry(edit tx, giver, date, none, other_hire: taker.key)
+  booking = Entry { status: :booked, duty: entry.duty, note: "" }
+  write(edit db, edit tx, taker, date, booking, other_hire: giver.key)
+}
+
 // Every entry is saved by this function, which keeps to the maximum and adds to the history.
-pub fn write(edit db: State, edit tx: Tx, hire: VisibleHire, date: Date, entry: Entry) {
+pub fn write(edit db: State, edit tx: Tx, hire: VisibleHire, date: Date, entry: Entry, other_hire: HireKey? = none) {
   if db.entry(hire, date) == entry { return }
   check_has_come(entry.status, date, today(tx.now))
   check_not_challenged(db, hire, date)
-  db.set_entry(edit tx, hire, date, entry)
+  db.set_entry(edit tx, hire, date, entry, other_hire: other_hire)
   check_room(db, hire, 0)
 }
 

@@ -64,7 +64,7 @@ pub fn State.revision(self, hire: VisibleHire, date: Date) -> Int {
 }
 
 // Saves an entry or removes it, and adds that to the history. `log.write` makes the checks.
-pub fn State.set_entry(edit self, edit tx: Tx, hire: VisibleHire, date: Date, entry: Entry?) {
+pub fn State.set_entry(edit self, edit tx: Tx, hire: VisibleHire, date: Date, entry: Entry?, other_hire: HireKey? = none) {
   claim @has_one_more_line(old self, (hire.key, date))
   claim every other: HireKey { other == hire.key or @has_same_log(old self, other) }
 
@@ -73,7 +73,8 @@ pub fn State.set_entry(edit self, edit tx: Tx, hire: VisibleHire, date: Date, en
     none => @days.remove((hire.key, date))
   }
 
-  line = Change { status: entry?.status, note: entry?.note else "", by: tx.user_id, at: tx.now }
+  note = entry?.note else ""
+  line = Change { status: entry?.status, note, by: tx.user_id, at: tx.now, other_hire }
   key = (hire.key, date, tx.new_id())
   @history.insert(key, line)
   prove every other: HireKey {

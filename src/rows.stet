@@ -119,8 +119,9 @@ pub EntryIndexes is store.Indexes<DayKey, Entry> {
 // A day's key, and then an id that sorts the day's rows in the order that they were made.
 pub type DayRowKey = (HireKey, Date, Text)
 
-// One change to an entry. `status` is none if its booking was removed.
-pub data Change { status: Status?, note: Note, by: Text, at: Moment }
+// One change to an entry. `status` is none if its booking was removed. If the change was half of a
+// move, `other_hire` is the one that took the day or gave it.
+pub data Change { status: Status?, note: Note, by: Text, at: Moment, other_hire: HireKey? = none }
 
 // ## Challenges
 

@@ -7,8 +7,9 @@ import server/two_worlds
 import ../share/pay { DailyFee, Terms }
 import ./account { joined, signed_in }
 import ./helpers {
-  Railway, refusal, seen_day, book, challenge, engine_details, hire_engine, moving, open_railway,
-  pay_run, paying, propose, record, refunding, removal, season_details, usual_terms, voiding, work,
+  Railway, refusal, seen_day, book, booking, challenge, engine_details, hire_engine, moving,
+  open_railway, pay_run, paying, propose, record, refunding, removal, season_details, usual_terms,
+  voiding, work,
 }
 import ./main { play }
 import ./people { id_of, invited }
@@ -20,6 +21,7 @@ import ./challenges
 import ./closing
 import ./seasons { SeasonDetails }
 import ./log
+import ./overview
 
 // This fails if a user can see or change what's another's, or use what's only for staff. It finds
 // each export by itself.
@@ -142,6 +144,27 @@ test "an owner can't tell that another's engine had a fault" with scenarios {
     )
     expect refusal(railway.bo, Server.challenges.raise(seen, :worked, "A guess"))
       == "There's no such hire."
+  })
+}
+
+test "an owner can't tell that a day went to another owner's engine, or came from one"
+    with scenarios {
+  set_time_limit(5m)
+  is_taken_from_bo = each(true, false)
+  two_worlds.run(play, worlds => {
+    railway = railway_with_two_owners()
+    (clerk, jenny) = (railway.clerk, railway.jenny)
+    bess = copy railway.bo.send(Server.overview.season(none)).hires[0].id
+    (giver, taker) = if is_taken_from_bo { (bess, jenny) } else { (jenny, bess) }
+    book(clerk, giver, ["03-06"])
+    seen = seen_day(clerk, giver, "03-06")
+    plain = if is_taken_from_bo { Server.log.unbook(seen) } else { booking(bess, ["03-06"]) }
+    _ = worlds.secretly_either(
+      owner: railway.ann,
+      outsiders: [copy railway.bo],
+      () => clerk.post_call(Server.log.move(seen, taker)),
+      () => clerk.post_call(plain),
+    )
   })
 }
 

@@ -7,6 +7,7 @@ import ../share/pay { Status }
 import ../share/wording
 import ./access { VisibleHire }
 import ./account
+import ./engines { Nameplate }
 import ./notices
 import ./owed
 import ./rows { Entry, HireKey, Note, Season }
@@ -54,19 +55,27 @@ pub fn days_of(db: State, hire: VisibleHire) -> List<Day> {
   db.entries(hire).map(((key, entry)) => shown(db, hire, key.1, entry))
 }
 
-// A line of a log's history. `status` is none if a booking was removed.
-pub data Change { date: Date, status: Status?, note: Text, by: Text, at: Moment }
+// A line of a log's history. `status` is none if a booking was removed. If that or a new booking was
+// half of a move, `other_engine` is the one that took the day or gave it.
+pub data Change { date: Date, status: Status?, other_engine: Nameplate?, note: Text, by: Text, at: Moment }
 
 // Every change to a hire's log, in the order that they were made.
-pub fn history_of(db: State, hire: VisibleHire) -> List<Change> {
+pub fn history_of(db: State, user: User, hire: VisibleHire) -> List<Change> {
   saved = db.history_lines(hire).sorted_by(((key, _)) => copy key.2)
-  saved.map(((key, change)) => Change {
-    date: key.1,
-    status: change.status,
-    note: change.note,
-    by: account.name_of(db, change.by),
-    at: change.at,
-  })
+  saved.map(((key, line)) => shown_line(db, user, key.1, line))
+}
+
+// To someone who may not see the other hire, a move reads as any other booking or removal does.
+pub fn shown_line(db: State, user: User, date: Date, line: rows.Change) -> Change {
+  other = if line.other_hire is some(key) { access.visible_hire(db, user, key) } else { none }
+  Change {
+    date,
+    status: line.status,
+    other_engine: other.map(hire => engines.plate_of(access.engine_of(db, hire))),
+    note: line.note,
+    by: account.name_of(db, line.by),
+    at: line.at,
+  }
 }
 
 // Returns the entry that someone is deciding on, unless it has changed since they saw it.

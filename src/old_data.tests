@@ -9,11 +9,29 @@ with scenarios, test_tabs
 
 const saved_files = embed "old_data/"
 
-test "a season that closed before there were payments is owed in full, and can be settled" {
-  set_time_limit(2m)
+fn play_on_old_data(scene: fn()) {
   files = saved_files.map(((name, bytes)) => ("data/{name}", bytes))
   play_with_files(files.map(((name, bytes)) => (name[..], bytes[..])), () => {
     move_clock(24h * 100)
+    scene()
+  })
+}
+
+test "a history from before there were moves reads as it did" {
+  play_on_old_data(() => {
+    tab = signed_in("ann").open_tab("/")
+    tab.click("Open the log of Jenny")
+    tab.click("Latest changes")
+    lines = tab.texts(css("tbody td:nth-child(3)"))
+    expect lines[..3] == List.filled(3, Text("Canceled by the railway"))
+    expect lines[3..5] == ["Lost to an engine fault", "Worked"]
+    expect lines[5..] == List.filled(5, Text("Booked"))
+  })
+}
+
+test "a season that closed before there were payments is owed in full, and can be settled" {
+  set_time_limit(2m)
+  play_on_old_data(() => {
     tab = signed_in("admin").open_tab("/payments")
     expect tab.texts(css(".everyone dd")) == ["£1,600"]
     expect tab.is_visible("No payments have been recorded.")

@@ -142,7 +142,7 @@ export query hire(user: User, db: State, now: Now, id: HireId) -> HirePage {
     season: seasons.shown(id.season_id, saved),
     wait: if saved.is_closed() { none } else { last_week.wait_for_hire(db, saved, found) },
     hire: summarize(db, found),
-    history: log.history_of(db, found),
+    history: log.history_of(db, user, found),
     challenges: challenges.challenges_of(db, user, found),
     payments: payments.listed_for(db, found),
     may: access.permissions(db, user, found, today(now)),

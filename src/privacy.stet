@@ -163,7 +163,7 @@ pub fn hire_pages_agree(a: State, b: State, user: User, now: Now, id: HireId) ->
   proof {
     if access.visible_hire(a, user, key) is some(hire) {
       same_summary(a, b, hire)
-      same_history(a, b, hire)
+      same_history(a, b, user, hire)
       same_challenges(a, b, user, hire)
       same_payments(a, b, hire)
       if a.seasons.row(id.season_id) is some(season) { same_wait(a, b, season, hire) }
@@ -360,9 +360,9 @@ proof fn same_days(a: State, b: State, hire: VisibleHire) {
   claim if log.days_of(a, hire) returns x and log.days_of(b, hire) returns y { x == y }
 }
 
-proof fn same_history(a: State, b: State, hire: VisibleHire) {
-  require have_same_railway(a, b) and have_same_hire(a, b, hire.key)
-  claim if log.history_of(a, hire) returns x and log.history_of(b, hire) returns y { x == y }
+proof fn same_history(a: State, b: State, user: User, hire: VisibleHire) {
+  require look_alike(a, b, user) and have_same_hire(a, b, hire.key)
+  claim if log.history_of(a, user, hire) returns x and log.history_of(b, user, hire) returns y { x == y }
 }
 
 proof fn same_challenges(a: State, b: State, user: User, hire: VisibleHire) {

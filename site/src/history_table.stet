@@ -28,13 +28,13 @@ pub view HistoryTable(changes: [Change]) {
   live columns = [
     data_table.column("at", "When"),
     data_table.column("date", "Day", also_shows: ["words"]),
-    data_table.column("change", "Change", filter: true),
+    data_table.column("change", "Change", filter: true, cell_class: "wrap"),
     data_table.column("note", "Note", sortable: false, cell_class: "wrap"),
     data_table.column("by", "By"),
   ]
   var query = Query {}
   live all_rows = rows_of(changes)
-  live rows = @all_rows.filter(row => day_search.has_dates("{row.words} {row.note}", @query.search))
+  live rows = @all_rows.filter(row => day_search.has_dates("{row.words} {row.change} {row.note}", @query.search))
   live table =
     data_table.table(@rows, row => "{row.number}", @columns, @query, on.query: @query = value)
 

@@ -7,7 +7,10 @@ import ../../src/overview { HirePage }
 
 data Event { title: Text, words: Text, by: Text, at: Moment }
 
-pub fn describe(change: Change) -> Str { change.status?.label else "Booking removed" }
+pub fn describe(change: Change) -> Text {
+  other = change.other_engine else return change.status?.label else "Booking removed"
+  "Moved {if change.status is none { "to" } else { "from" }} {other.number} {other.name}"
+}
 
 fn events_of(challenge: Challenge, owner_name: Str) -> List<Event> {
   title = "Challenged, asking for “{challenge.claimed.label}”"

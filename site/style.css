@@ -23,7 +23,7 @@ h3 { font-size: 1.15rem }
 h2, h3, .brand { font-family: var(--font-heading) }
 .brand { font-size: 1.2rem }
 blockquote { margin: 0; padding: 0; color: inherit; font-style: italic; white-space: pre-line; overflow-wrap: anywhere }
-hgroup, .engine-name, .checklist, .entry, .to-record small { overflow-wrap: anywhere }
+hgroup, .engine-name, .checklist, .entry, .to-record small, [data-kind=success] { overflow-wrap: anywhere }
 a.quiet { color: inherit; text-decoration: none }
 a.quiet:hover { text-decoration: underline }
 .shell > header { border-bottom: 3px double var(--brass) }

@@ -7,7 +7,7 @@ import server/two_worlds
 import ../share/pay { DailyFee, Terms }
 import ./account { joined, signed_in }
 import ./helpers {
-  Railway, refusal, seen_day, book, booking, challenge, engine_details, hire_engine, moving,
+  Railway, refusal, seen_day, book, booking, challenge, date_of, engine_details, hire_engine, moving,
   open_railway, pay_run, paying, propose, record, refunding, removal, season_details, usual_terms,
   voiding, work,
 }
@@ -221,6 +221,7 @@ const for_staff: List<Text> = [
   "/_calls/closing/*",
   "/_calls/engines/*",
   "/_calls/hires/*",
+  "/_calls/overview/destinations",
   "/_calls/overview/roster",
   "/_calls/challenges/answer",
   "/_calls/proposals/propose",
@@ -289,6 +290,7 @@ fn run_a_hire(manager: TestClient, owner: TestClient, name: Str) {
     engine_details("Relief {name}", id_of(manager, name)),
     usual_terms,
   )
+  _ = manager.send(Server.overview.destinations(hire, date_of("03-13")))
   manager.send(moving(manager, hire, "03-13", relief))
   manager.send(Server.log.unbook(seen_day(manager, relief, "03-13")))
   record(manager, hire, "02-06", :fault, note: name)

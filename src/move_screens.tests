@@ -1,11 +1,12 @@
 // What the screens offer and show of a move.
 import calls { Edit }
 import test_tabs { BrowserTab, css }
-import server/scenarios { TestClient, kill, start, wait }
+import server/scenarios { TestClient, becomes_true, kill, start, wait }
 import ../share/hire_id { HireId }
+import ../share/pay { Terms }
 import ./engines { EngineDetails }
 import ./helpers {
-  Railway, engine_details, hire_engine, moving, statuses, uneven_railway, usual_terms,
+  Railway, book, record, engine_details, hire_engine, moving, statuses, uneven_railway, usual_terms,
 }
 import ./main { play }
 
@@ -18,6 +19,125 @@ fn open_day(client: TestClient, hire: HireId, date: Str = "03-06") -> BrowserTab
 // The titles in a day's history, with the oldest first.
 fn lines_of(client: TestClient, hire: HireId, date: Str = "03-06") -> List<Text> {
   open_day(client, hire, date).texts(css(".timeline strong"))
+}
+
+const offer = "Move to another engine"
+const clara_choice = "4566 Clara · 5 unused days"
+const no_engine = "There's no engine to move it to."
+
+fn choices(tab: BrowserTab) -> List<Text> { tab.texts(css(".move-form label")) }
+
+test "a clerk moves a day from the roster, once, whatever the network does" {
+  play(() => {
+    (railway, clara) = uneven_railway()
+    tab = railway.clerk.open_tab("/roster")
+    tab.click("Jenny on Sun 7 Mar: Booked")
+    tab.click(offer)
+    expect tab.is_focused(css(".move-form fieldset")) and tab.is_disabled("Move it")
+    tab.click(clara_choice)
+    tab.set_network(each(:ok, :lost_request(1), :lost_reply(1), :repeat(5s)))
+    tab.click("Move it")
+    wait(45s)
+    expect tab.count(css("dialog")) == 0
+    expect tab.is_visible("Clara on Sun 7 Mar: Booked")
+    expect tab.is_visible("Book Jenny on Sun 7 Mar")
+    expect tab.is_visible("4 unused · 7 left to book")
+    expect lines_of(railway.ann, railway.jenny, "03-07") == ["Booked", "Moved to 4566 Clara"]
+    expect lines_of(railway.ann, clara, "03-07") == ["Moved from 7802 Jenny"]
+  })
+}
+
+test "the choices have no entry that day, and go by their unused days and then by name" {
+  play(() => {
+    (railway, _) = uneven_railway()
+    _ = railway.hire_from_ann("Alice", Terms { ..usual_terms, minimum_days: 2 })
+    (daisy, edith) = (railway.hire_from_ann("Daisy"), railway.hire_from_ann("Edith"))
+    book(railway.clerk, edith, ["03-06"])
+    record(railway.clerk, edith, "03-06", :canceled)
+    tab = open_day(railway.clerk, railway.jenny)
+    tab.click(offer)
+    expect choices(tab)
+      == [clara_choice, "7802 Daisy · 5 unused days", "7802 Alice · 2 unused days"]
+
+    // She's hired last, and has a small letter and a higher number than Clara.
+    _ = railway.hire_from_ann("bella")
+    book(railway.clerk, daisy, ["04-01", "04-02", "04-03", "04-04"])
+    expect becomes_true(
+      15s,
+      () => choices(tab) == [
+        "7802 bella · 5 unused days",
+        clara_choice,
+        "7802 Alice · 2 unused days",
+        "7802 Daisy · 1 unused day",
+      ],
+    )
+  })
+}
+
+test "a move is offered only to staff, and only for a booking that's after today" {
+  play(() => {
+    (railway, _) = uneven_railway()
+    Railway { clerk, jenny, .. } = railway
+    book(clerk, jenny, ["03-01"])
+    record(clerk, jenny, "03-07", :canceled)
+    for date in ["02-06", "03-01", "03-07"] {
+      tab = open_day(clerk, jenny, date)
+      expect tab.is_visible("Record it") and not tab.is_visible(offer)
+    }
+
+    expect not open_day(railway.ann, jenny).is_visible(offer)
+    expect open_day(railway.manager, jenny).is_visible(offer)
+  })
+}
+
+test "an engine at its maximum can't be picked" {
+  play(() => {
+    (railway, clara) = uneven_railway()
+    book(railway.clerk, clara, List.filled_by(8, i => "04-1{i}").map(it => it[..]))
+    tab = open_day(railway.clerk, railway.jenny)
+    tab.click(offer)
+    expect tab.is_disabled("4566 Clara · 0 unused days · At its maximum")
+    expect tab.is_visible(no_engine)
+    tab.click("Cancel")
+    expect tab.is_visible("Booked by mistake")
+  })
+}
+
+test "if the picked engine is booked first, the move is refused, and there's then none to pick" {
+  reaches_screen = each(true, false)
+  play(() => {
+    (railway, clara) = uneven_railway()
+    tab = open_day(railway.clerk, railway.jenny)
+    tab.click(offer)
+    tab.click(clara_choice)
+    if not reaches_screen { tab.hide() }
+    book(railway.manager, clara, ["03-06"])
+    if reaches_screen { wait(15s) } else { tab.show() }
+    tab.click("Move it")
+    expect tab.is_visible("Clara now has an entry on Sat 6 Mar, so the day wasn't moved.")
+    expect tab.is_visible(no_engine) and choices(tab).is_empty() and tab.is_disabled("Move it")
+    expect lines_of(railway.clerk, railway.jenny) == ["Booked"]
+    expect lines_of(railway.clerk, clara) == ["Booked"]
+
+    tab.click("Cancel")
+    tab.click(offer)
+    expect tab.is_visible(no_engine)
+  })
+}
+
+test "if the entry changes while its dialog is open, a move is refused until it's pressed again" {
+  play(() => {
+    (railway, clara) = uneven_railway()
+    tab = open_day(railway.clerk, railway.jenny)
+    tab.click(offer)
+    tab.click(clara_choice)
+    record(railway.manager, railway.jenny, "03-06", :booked, "A driver asked for her")
+    expect becomes_true(15s, () => tab.is_visible("A driver asked for her"))
+    tab.click("Move it")
+    expect tab.has_text(css(".move-form"), "changed") and statuses(railway.ann, clara).is_empty()
+    tab.click("Move it")
+    expect statuses(railway.ann, clara) == [:booked]
+  })
 }
 
 test "each history names the other engine, with who moved the day and when, even after a restart" {

@@ -6,7 +6,8 @@ import server/scenarios
 import ../share/pay { Terms }
 import ./engines { EngineDetails }
 import ./helpers {
-  Railway, book, challenge, engine_details, hire_engine, open_railway, paying, record, voiding,
+  Railway, book, challenge, engine_details, hire_engine, open_railway, paying, record,
+  uneven_railway, usual_terms, voiding,
 }
 import ./main { play }
 import ./challenges
@@ -94,6 +95,33 @@ test "no screen runs off a phone, whatever is in its names and notes" {
     }
 
     expect too_wide == []
+  })
+}
+
+test "a day can be moved on a phone, and the longest name fits in the choices and the history" {
+  set_time_limit(2m)
+  play(() => {
+    (railway, _) = uneven_railway()
+    engine = EngineDetails { number: "W".repeat(8), name: "W".repeat(40), owner_id: railway.ann_id }
+    _ = hire_engine(railway.manager, railway.season_id, engine, usual_terms)
+    (address, name) = ("{railway.jenny.address()}", "{engine.number} {engine.name}")
+    tab = railway.clerk.open_tab("{address}?day=2027-03-06")
+    tab.resize(phone_width, 800)
+    expect is_on_screen(tab, css("dialog button")) and not tab.overflows_horizontally(css("dialog"))
+    tab.click("Move to another engine")
+    tab.click("{name} · 5 unused days")
+    expect is_on_screen(tab, css(".move-form :is(input, .engine-name, button)"))
+    expect not tab.overflows_horizontally(css("html, dialog, .move-form"))
+    tab.click("Move it")
+    expect is_on_screen(tab, css("[data-kind=success]"))
+    expect not tab.overflows_horizontally(css("[data-kind=success]"))
+
+    tab.click("Latest changes")
+    expect tab.texts(css("tbody td:nth-child(3)")).first() == "Moved to {name}"
+    expect not tab.overflows_horizontally(css("html, tbody td"))
+    tab.visit("{address}?day=2027-03-06")
+    expect tab.texts(css(".timeline strong")).last() == "Moved to {name}"
+    expect not tab.overflows_horizontally(css("html, dialog"))
   })
 }
 

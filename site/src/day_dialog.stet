@@ -9,6 +9,7 @@ import ../../src/overview { HirePage }
 import ./calendar { StatusBadge }
 import ./challenge_forms { OpenChallenge, RaiseChallenge }
 import ./locomotive { EngineName }
+import ./move_form { MoveForm }
 import ./record_form { RecordForm }
 import ./timeline { Timeline }
 
@@ -38,12 +39,16 @@ pub view DayDialog(id: HireId, date: Date, on.close) {
 }
 
 view Entry(page: HirePage, day: Day, on.done) {
+  var is_moving = false
+
   <p class="row entry"><StatusBadge status={day.status}/><span>{day.duty}</span></p>
   if not day.note.is_blank() { <blockquote>{day.note}</blockquote> }
   if page.challenges.first_where(it => it.id.date == day.date and it.stage is :open) is some(open) {
     <OpenChallenge key={open.id} page={page} day={day} challenge={open}/>
+  } else if page.may.write_log and @is_moving {
+    <MoveForm day={day} on.cancel={@is_moving = false} on.done={on.done()}/>
   } else if page.may.write_log {
-    <RecordForm page={page} day={day} on.done={on.done()}/>
+    <RecordForm page={page} day={day} on.move={@is_moving = true} on.done={on.done()}/>
   } else if page.may.act_as_owner {
     <RaiseChallenge page={page} day={day}/>
   }

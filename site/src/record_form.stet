@@ -6,7 +6,7 @@ import ../../share/wording
 import ../../src/log { Day }
 import ../../src/overview { HirePage, HireSummary }
 
-pub view RecordForm(page: HirePage, day: Day, on.done) {
+pub view RecordForm(page: HirePage, day: Day, on.move, on.done) {
   live decision = calls.deciding_on(day)
   live choices = Status.all.filter(it => it == day.status or it.is_possible(day.date, page.today))
 
@@ -40,6 +40,7 @@ pub view RecordForm(page: HirePage, day: Day, on.done) {
         "Record it"
       </button>
       if day.status is :booked and day.date > page.today {
+        <button type="button" on.click={on.move()}>"Move to another engine"</button>
         <button
           type="button"
           class="ghost"

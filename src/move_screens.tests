@@ -110,9 +110,8 @@ test "if the picked engine is booked first, the move is refused, and there's the
     tab = open_day(railway.clerk, railway.jenny)
     tab.click(offer)
     tab.click(clara_choice)
-    if not reaches_screen { tab.hide() }
     book(railway.manager, clara, ["03-06"])
-    if reaches_screen { wait(15s) } else { tab.show() }
+    if reaches_screen { wait(15s) }
     tab.click("Move it")
     expect tab.is_visible("Clara now has an entry on Sat 6 Mar, so the day wasn't moved.")
     expect tab.is_visible(no_engine) and choices(tab).is_empty() and tab.is_disabled("Move it")
@@ -122,6 +121,21 @@ test "if the picked engine is booked first, the move is refused, and there's the
     tab.click("Cancel")
     tab.click(offer)
     expect tab.is_visible(no_engine)
+  })
+}
+
+test "a clerk whose move is overtaken by another is told why, and where the day went" {
+  play(() => {
+    (railway, clara) = uneven_railway()
+    daisy = railway.hire_from_ann("Daisy")
+    tab = open_day(railway.clerk, railway.jenny)
+    tab.click(offer)
+    tab.click(clara_choice)
+    railway.manager.send(moving(railway.manager, railway.jenny, "03-06", daisy))
+    tab.click("Move it")
+    expect tab.has_text(css("[role=alert]"), "Sat 6 Mar is no longer in the log.")
+    expect tab.texts(css(".timeline strong")) == ["Booked", "Moved to 7802 Daisy"]
+    expect statuses(railway.ann, clara).is_empty()
   })
 }
 

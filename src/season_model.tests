@@ -23,6 +23,7 @@ pub data ModelHire {
   proposed: Terms? = none,
   log: Map<Int, Status> = Map(),
   history: List<(Int, Status?)> = [],
+  moved_lines: List<Int> = [],        // The places in the history of the lines that are for a move.
   open: Map<Int, Status> = Map(),     // What each open challenge asks for.
   raised: List<Int> = [],             // The day of every challenge that there has been.
   rejected: Set<Int> = Set(),         // Days that haven't changed since a challenge was rejected.
@@ -47,6 +48,15 @@ pub fn ModelHire.after(self, move: Move, today: Int) -> ModelHire? {
   var next = copy self
   is_allowed = next.try_move(move, today)
   if is_allowed and next.fits(next.terms) { next } else { none }
+}
+
+// The day leaves one log as a removed booking does, and is booked in the other. Returns none if
+// either half has to be refused.
+pub fn after_moving(giver: ModelHire, taker: ModelHire, day: Int, today: Int) -> (ModelHire, ModelHire)? {
+  var gave = try giver.after(:unbook(day), today), took = try taker.after(:book([day]), today)
+  gave.moved_lines.push(giver.history.size)
+  took.moved_lines.push(taker.history.size)
+  (gave, took)
 }
 
 fn ModelHire.fits(self, terms: Terms) -> Bool {

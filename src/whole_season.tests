@@ -20,7 +20,7 @@ import ./overview { HirePage }
 import ./payments { Owing }
 import ./people { id_of }
 import ./proposals { Proposal }
-import ./season_model { Figures, ModelHire, ModelPayment, Move, last_day, week }
+import ./season_model { Figures, ModelHire, ModelPayment, Move, after_moving, last_day, week }
 import ./seasons
 
 with scenarios
@@ -49,6 +49,19 @@ test "a whole season agrees with a plain model" (seed: u16) {
     for _ in 0..80 { run.take_any_step(edit rng) }
     run.wind_up(edit rng)
     for _ in 0..14 { run.take_any_step(edit rng) }
+  })
+}
+
+// The runs above soon pass the last day that could be moved.
+test "days that are moved to and fro, among other steps, agree with the model" (seed: u8) {
+  set_time_limit(5m)
+  play(() => {
+    var run = open_season(), rng = random.new(seed)
+    run.make_move(1, :book([4, 5]))
+    for _ in 0..15 {
+      run.move_a_day(rng.below(run.fleet.size), edit rng)
+      run.take_any_step(edit rng)
+    }
   })
 }
 
@@ -105,7 +118,7 @@ fn open_season() -> Run {
 fn pick<T: Copy>(choices: [T], edit rng: random.Rng) -> T { choices[rng.below(choices.size)] }
 
 fn Run.take_any_step(edit self, edit rng: random.Rng) {
-  match rng.below(45) {
+  match rng.below(48) {
     0 => @pass_a_day()
     1 | 2 => @try_closing()
     3 => {
@@ -117,6 +130,7 @@ fn Run.take_any_step(edit self, edit rng: random.Rng) {
     8..=14 => @pay(rng.below(@fleet.size), edit rng)
     15..=17 => @void(rng.below(@fleet.size), edit rng)
     18 => @pay_everyone(error: pick([Pounds.units(0), 0, 0.01], edit rng))
+    19..=21 => @move_a_day(rng.below(@fleet.size), edit rng)
     else => {
       engine = rng.below(@fleet.size)
       @make_move(engine, any_move(@fleet[engine].model, edit rng))
@@ -194,6 +208,33 @@ fn Run.enable(edit self, engine: Int, is_disabled_first: Bool) {
   clerk.send(Server.people.set_disabled(id_of(clerk, name), false))
   if is_disabled_first { @fleet[engine].owner = signed_in(name) }
   @compare()
+}
+
+// Tries to give one of an engine's days to the other.
+fn Run.move_a_day(edit self, engine: Int, edit rng: random.Rng) {
+  (giver, taker) = (copy @fleet[engine], copy @fleet[1 - engine])
+  if giver.model.log.is_empty() { return }
+  (day, clerk) = (pick(giver.model.log.keys(), edit rng), copy @railway.clerk)
+  expect clerk.send(Server.overview.destinations(giver.id, date_on(day))).map(it => it.id)
+    == [copy taker.id].filter(_ => not taker.model.log.has(day))
+
+  next = if @is_closed { none } else { after_moving(giver.model, taker.model, day, @today) }
+  seen = seen_on(clerk.send(Server.overview.hire(giver.id)), day)
+  expect clerk.post_call(Server.log.move(seen, taker.id)).status()
+    == if next is none { 400 } else { 200 }
+  if next is some((gave, took)) {
+    @fleet[engine].model = gave
+    @fleet[1 - engine].model = took
+  }
+
+  @compare()
+  for index, hired in @fleet {
+    other = if index == 0 { "Jenny" } else { "Bess" }
+    for place, line in clerk.send(Server.overview.hire(hired.id)).history {
+      expect line.other_engine?.name
+        == if hired.model.moved_lines.has(place) { some(Text(other)) } else { none }
+    }
+  }
 }
 
 // The amount is at or near the difference, and the kind is usually the one that would settle it.
@@ -327,6 +368,9 @@ fn compare_page(page: HirePage, model: ModelHire, is_closed: Bool) {
     == model.log.map((day, status) => (date_on(day), status)).sorted_by(it => it.0)
   expect page.history.map(line => (line.date, line.status))
     == model.history.map(((day, status)) => (date_on(day), status))
+
+  // The other engine isn't this owner's.
+  expect page.history.all(line => line.other_engine is none)
   expect page.challenges.filter(it => it.stage is :open).map(it => (it.id.date, it.claimed))
     == model.open.map((day, status) => (date_on(day), status)).sorted_by(it => it.0)
 

@@ -64,7 +64,14 @@ pub fn State.revision(self, hire: VisibleHire, date: Date) -> Int {
 }
 
 // Saves an entry or removes it, and adds that to the history. `log.write` makes the checks.
-pub fn State.set_entry(edit self, edit tx: Tx, hire: VisibleHire, date: Date, entry: Entry?, other_hire: HireKey? = none) {
+pub fn State.set_entry(
+  edit self,
+  edit tx: Tx,
+  hire: VisibleHire,
+  date: Date,
+  entry: Entry?,
+  other_hire: HireKey? = none,
+) {
   claim @has_one_more_line(old self, (hire.key, date))
   claim every other: HireKey { other == hire.key or @has_same_log(old self, other) }
 
@@ -183,6 +190,7 @@ pub spec fn has_only_added_lines(before: State, after: State, user_id: Str, now:
         and after.history.row(key) is some(line)
         and line.status == some(:booked)
         and line.note == ""
+        and line.other_hire is none
         and line.by == user_id
         and line.at == now)
   }

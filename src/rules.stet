@@ -262,6 +262,38 @@ fn history_is_true(before: State, after: State, now: Moment) -> Bool {
   })
 }
 
+// A line that names another hire is half of a move, so the other half has to be there too.
+fn moves_are_whole(before: State, after: State) -> Bool {
+  after.history.all_changes(before.history, (key, _, new_line) => {
+    line = new_line else return true
+    other = line.other_hire else return true
+    if line.status is none {
+      is_one_move(before, after, key.0, other, key.1)
+    } else {
+      is_one_move(before, after, other, key.0, key.1)
+    }
+  })
+}
+
+// Every change to an entry has its line, so if these are the only lines, no other entry has
+// changed.
+fn is_one_move(before: State, after: State, giver: HireKey, taker: HireKey, date: Date) -> Bool {
+  given = (giver, date)
+  taken = (taker, date)
+  booking = before.days.get(given) else return false
+  booking.status is :booked
+    and giver.season_id == taker.season_id
+    and after.days.get(given) is none
+    and before.days.get(taken) is none
+    and after.days.get(taken) == Entry { status: :booked, duty: booking.duty, note: "" }
+    and after.history.count_under(given) == before.history.count_under(given) + 1
+    and after.history.count_under(taken) == before.history.count_under(taken) + 1
+    and after.history.all_changes(before.history, (key, _, line) => {
+      ((key.0, key.1) == given and line?.other_hire == taker)
+        or ((key.0, key.1) == taken and line?.other_hire == giver)
+    })
+}
+
 // A maximum could be broken by a change to the log, or by one to the terms.
 fn maximums_are_respected(before: State, after: State) -> Bool {
   after.days.all_changes(

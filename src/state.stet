@@ -201,6 +201,12 @@ pub State is saved_state.Stored {
     )
     proved require kept_true_history
 
+    kept_whole_moves = tx.keeps_rule(
+      "a move takes a booking from one engine and gives it to just one other",
+      moves_are_whole(before, after),
+    )
+    proved require kept_whole_moves
+
     // ## Challenges
 
     kept_challenges = tx.keeps_rule(

@@ -349,6 +349,66 @@ test "a line of history says just what became of its entry, and when" {
   }) == rule
 }
 
+// Writes half of a move of 6 March, with none of a mutation's checks.
+fn write_half(edit db: State, key: HireKey, entry: Entry?, other_hire: HireKey?) {
+  day = date_of("03-06")
+  match entry {
+    some(it) => db.days.put((key, day), it)
+    none => db.days.remove((key, day))
+  }
+
+  change = Change { ..line(entry?.status), note: entry?.note else "", other_hire }
+  db.history.insert((key, day, "{db.history.size()}"), change)
+}
+
+test "a move takes a booking from one engine and gives it to just one other" {
+  slip = each(
+    "none",
+    "kept",
+    "lost",
+    "shared",
+    "duty",
+    "note",
+    "canceled",
+    "taken",
+    "unnamed",
+    "two lines",
+    "another day",
+  )
+  vera = HireKey { season_id: "spring", engine_id: "vera" }
+  var start = sample_state()
+  start.engines.put("vera", Engine { number: "2", name: "Vera", livery: :blue, owner_id: "owner" })
+  for key in [copy bess, copy vera] { start.hires.put(key, hire("owner", "01-01")) }
+  booking = Entry { status: :booked, duty: "", note: "" }
+  if slip == "canceled" { write_day(edit start, "03-06", :canceled) }
+  if slip == "taken" {
+    write_half(edit start, bess, Entry { ..booking, status: :canceled }, none)
+  }
+
+  given = match slip {
+    "duty" => Entry { ..booking, duty: "Dining" }
+    "note" => Entry { ..booking, note: "Was Jenny's" }
+    else => booking
+  }
+
+  broken = broken_rule(:clerk, start: start, db => {
+    if slip != "kept" { write_half(edit db, jenny, none, bess) }
+    if slip != "lost" {
+      write_half(edit db, bess, given, if slip == "unnamed" { none } else { jenny })
+    }
+
+    if slip == "shared" { write_half(edit db, vera, given, jenny) }
+    if slip == "two lines" { write_half(edit db, bess, given, jenny) }
+    if slip == "another day" { write_day(edit db, "02-06", :canceled) }
+  })
+
+  if slip == "none" {
+    expect broken is none
+  } else {
+    expect broken == "a move takes a booking from one engine and gives it to just one other"
+  }
+}
+
 test "a fault says what it was" {
   note = each("", " ", "Tubes")
   broken = broken_rule(:clerk, db => {

@@ -7,9 +7,9 @@ import server/two_worlds
 import ../share/pay { DailyFee, Terms }
 import ./account { joined, signed_in }
 import ./helpers {
-  Railway, refusal, seen_day, book, booking, challenge, date_of, engine_details, hire_engine, moving,
-  open_railway, pay_run, paying, propose, record, refunding, removal, season_details, usual_terms,
-  voiding, work,
+  Railway, refusal, seen_day, book, booking, challenge, date_of, engine_details, hire_engine,
+  moving, open_railway, pay_run, paying, propose, record, refunding, removal, season_details,
+  usual_terms, voiding, work,
 }
 import ./main { play }
 import ./people { id_of, invited }

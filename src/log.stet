@@ -55,9 +55,16 @@ pub fn days_of(db: State, hire: VisibleHire) -> List<Day> {
   db.entries(hire).map(((key, entry)) => shown(db, hire, key.1, entry))
 }
 
-// A line of a log's history. `status` is none if a booking was removed. If that or a new booking was
-// half of a move, `other_engine` is the one that took the day or gave it.
-pub data Change { date: Date, status: Status?, other_engine: Nameplate?, note: Text, by: Text, at: Moment }
+// A line of a log's history. `status` is none if a booking was removed. If that or a new booking
+// was half of a move, `other_engine` is the one that took the day or gave it.
+pub data Change {
+  date: Date,
+  status: Status?,
+  other_engine: Nameplate?,
+  note: Text,
+  by: Text,
+  at: Moment,
+}
 
 // Every change to a hire's log, in the order that they were made.
 pub fn history_of(db: State, user: User, hire: VisibleHire) -> List<Change> {
@@ -151,6 +158,14 @@ export mutation unbook(staff: Staff, edit db: State, edit tx: Tx, seen: Seen<Day
 
 // Gives a booking to another of its season's hires.
 export mutation move(staff: Staff, edit db: State, edit tx: Tx, seen: Seen<Day>, to: HireId) {
+  claim if succeeds {
+    state.has_moved(old db, db, owed.key_for(seen.value.hire), owed.key_for(to), seen.value.date)
+  }
+
+  claim if succeeds {
+    every hire: HireKey { owed.has_same_pay(old db, db, hire) }
+  }
+
   giver = access.hire_to_change(db, User.of_staff(staff), seen.value.hire)
   (date, entry) = (seen.value.date, entry_as_seen(db, giver, seen))
   if entry.status is not :booked or date <= today(tx.now) {
@@ -163,6 +178,7 @@ export mutation move(staff: Staff, edit db: State, edit tx: Tx, seen: Seen<Day>,
     fail calls.invalid("Choose another engine that's hired for the same season.")
   }
 
+  check_in_season(access.season_of(db, taker), date)
   if db.entry(taker, date) is not none {
     name = access.engine_of(db, taker).name
     fail calls.invalid("{name} now has an entry on {wording.day(date)}, so the day wasn't moved.")
@@ -174,7 +190,14 @@ export mutation move(staff: Staff, edit db: State, edit tx: Tx, seen: Seen<Day>,
 }
 
 // Every entry is saved by this function, which keeps to the maximum and adds to the history.
-pub fn write(edit db: State, edit tx: Tx, hire: VisibleHire, date: Date, entry: Entry, other_hire: HireKey? = none) {
+pub fn write(
+  edit db: State,
+  edit tx: Tx,
+  hire: VisibleHire,
+  date: Date,
+  entry: Entry,
+  other_hire: HireKey? = none,
+) {
   if db.entry(hire, date) == entry { return }
   check_has_come(entry.status, date, today(tx.now))
   check_not_challenged(db, hire, date)
@@ -211,11 +234,14 @@ fn check_room(db: State, hire: VisibleHire, more_days: Size) {
   }
 }
 
-fn check_is_free(db: State, hire: VisibleHire, season: Season, date: Date) {
+fn check_in_season(season: Season, date: Date) {
   if not season.includes(date) {
     fail calls.invalid("{wording.full_date(date)} is outside {season.name}.")
   }
+}
 
+fn check_is_free(db: State, hire: VisibleHire, season: Season, date: Date) {
+  check_in_season(season, date)
   if db.entry(hire, date) is not none {
     fail calls.invalid("{wording.day(date)} is already in this engine's log.")
   }

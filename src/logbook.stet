@@ -74,6 +74,9 @@ pub fn State.set_entry(
 ) {
   claim @has_one_more_line(old self, (hire.key, date))
   claim every other: HireKey { other == hire.key or @has_same_log(old self, other) }
+  claim if is_free_or_booked((old self).entry(hire, date)) and is_free_or_booked(entry) {
+    every any_hire: HireKey { owed.has_same_pay(old self, self, any_hire) }
+  }
 
   match entry {
     some(new_entry) => @days.put((hire.key, date), new_entry)
@@ -88,6 +91,14 @@ pub fn State.set_entry(
     if other != hire.key { @has_same_log(old self, other) }
   } by {
     other_logs_stay(old self, self, key, other)
+  }
+
+  prove every any_hire: HireKey {
+    if is_free_or_booked((old self).entry(hire, date)) and is_free_or_booked(entry) {
+      owed.has_same_pay(old self, self, any_hire)
+    }
+  } by {
+    bookings_change_no_pay(old self, self, (hire.key, date), any_hire)
   }
 }
 
@@ -147,6 +158,64 @@ proof fn other_logs_stay(before: State, after: State, key: DayRowKey, hire: Hire
   prove every date: Date {
     after.history.count_in(:under((hire, date))) == before.history.count_in(:under((hire, date)))
   }
+}
+
+// ## What `log.move` claims
+
+pub spec fn has_moved(
+  before: State,
+  after: State,
+  giver: HireKey,
+  taker: HireKey,
+  date: Date,
+) -> Bool {
+  booking = before.days.row((giver, date)) else return false
+  after.days.row((giver, date)) is none
+    and after.days.row((taker, date)) == Entry { status: :booked, duty: booking.duty, note: "" }
+    and has_new_line(before, after, (giver, date), taker)
+    and has_new_line(before, after, (taker, date), giver)
+}
+
+spec fn has_new_line(before: State, after: State, day: DayKey, other_hire: HireKey?) -> Bool {
+  any id: Text {
+    before.history.row((day.0, day.1, id)) is none
+      and after.history.row((day.0, day.1, id)) is some(line)
+      and line.other_hire == other_hire
+  }
+}
+
+spec fn is_free_or_booked(entry: Entry?) -> Bool { entry?.status is none | some(:booked) }
+
+proof fn bookings_change_no_pay(before: State, after: State, day: DayKey, hire: HireKey) {
+  require after.days.differs_only_at(before.days, day)
+  require identical(after.hires, before.hires) and identical(after.seasons, before.seasons)
+  require identical(after.payments, before.payments)
+  require is_free_or_booked(before.days.row(day)) and is_free_or_booked(after.days.row(day))
+  claim owed.has_same_pay(before, after, hire)
+
+  count_stays(before, after, day, hire, :worked)
+  count_stays(before, after, day, hire, :fault)
+}
+
+proof fn count_stays(before: State, after: State, day: DayKey, hire: HireKey, status: Status) {
+  require after.days.differs_only_at(before.days, day)
+  require before.days.row(day)?.status != status and after.days.row(day)?.status != status
+  claim owed.days_logged(after, hire, status) == owed.days_logged(before, hire, status)
+
+  prove owed.days_logged(before, hire, status)
+    == before.days.entries().count(((key, it)) => key.0 == hire and it.status == status)
+  prove owed.days_logged(after, hire, status)
+    == after.days.entries().count(((key, it)) => key.0 == hire and it.status == status)
+
+  had = before.days.entries().filter(((key, it)) => key.0 == hire and it.status == status)
+  has = after.days.entries().filter(((key, it)) => key.0 == hire and it.status == status)
+  prove every (key, entry) in had { identical(after.days.row(key), some(entry)) }
+  prove every (key, entry) in has { identical(before.days.row(key), some(entry)) }
+  prove every it in had { after.days.entries().has(it) }
+  prove every it in has { before.days.entries().has(it) }
+  prove every it in had { has.has(it) }
+  prove every it in has { had.has(it) }
+  same_members_sorted(had, has, (a, b) => a.0 < b.0)
 }
 
 // ## What the proof of the rules needs to know of `log.book`'s loop

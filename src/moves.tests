@@ -10,7 +10,6 @@ import ./helpers {
 import ./main { play }
 import ./notices { news_for }
 import ./overview { HirePage }
-import ./challenges
 import ./hires
 import ./seasons
 

@@ -121,8 +121,8 @@ fn current(newest_first: [Season], date: Date) -> Season? {
 // A hire that a day could be moved to. It's full if it's at its maximum.
 pub data Destination { key id: HireId, plate: Nameplate, unused_days: Int, is_full: Bool }
 
-// The season's other hires that have no entry on a date. Those with the most unused days come first,
-// and the sort is stable, so ties stay in order of name.
+// The season's other hires that have no entry on a date. Those with the most unused days come
+// first, and the sort is stable, so ties stay in order of name.
 export query destinations(staff: Staff, db: State, id: HireId, date: Date) -> List<Destination> {
   summaries_in(db, User.of_staff(staff), id.season_id)
     .filter(it => it.id != id and not it.days.any(day => day.date == date))

@@ -60,6 +60,13 @@ pub spec fn pence_to_pay(db: State, hire: HireKey) -> Int {
   pence_payable(db, hire) - pence_paid(db, hire)
 }
 
+// Whether a hire has the same total due, the same amount payable and the same amount paid in both.
+pub spec fn has_same_pay(a: State, b: State, hire: HireKey) -> Bool {
+  pence_for_hire(a, hire) == pence_for_hire(b, hire)
+    and pence_payable(a, hire) == pence_payable(b, hire)
+    and pence_paid(a, hire) == pence_paid(b, hire)
+}
+
 pub spec fn is_true_balance(db: State, hire: HireKey, balance: Balance) -> Bool {
   balance.payable.units == pence_payable(db, hire)
     and balance.paid.units == pence_paid(db, hire)

@@ -97,11 +97,12 @@ pub fn set_entry(
   hire: VisibleHire,
   date: Date,
   entry: Entry?,
+  other_hire: HireKey?,
 ) {
   proved require is_outsider(db, user, hire.key)
   claim look_alike(old db, db, user)
 
-  db.set_entry(edit tx, hire, date, entry)
+  db.set_entry(edit tx, hire, date, entry, other_hire: other_hire)
 }
 
 pub fn set_challenge(edit db: State, user: User, key: rows.DayRowKey, row: Private<Challenge>) {
@@ -141,6 +142,16 @@ pub fn set_enabling(edit db: State, user: User, owner_id: Text, enabling: rows.E
   claim look_alike(old db, db, user)
 
   db.enablings.put(owner_id, enabling)
+}
+
+// ## A move to or from someone else's hire reads as a plain removal or booking
+
+pub proof fn moves_stay_secret(db: State, user: User, date: Date, line: rows.Change) {
+  require line.other_hire is some(other) and is_outsider(db, user, other)
+  claim if log.shown_line(db, user, date, line) returns x
+      and log.shown_line(db, user, date, rows.Change { ..line, other_hire: none }) returns y {
+    identical(x, y)
+  }
 }
 
 // ## States that look alike give the same reply, or the same refusal
@@ -362,7 +373,9 @@ proof fn same_days(a: State, b: State, hire: VisibleHire) {
 
 proof fn same_history(a: State, b: State, user: User, hire: VisibleHire) {
   require look_alike(a, b, user) and have_same_hire(a, b, hire.key)
-  claim if log.history_of(a, user, hire) returns x and log.history_of(b, user, hire) returns y { x == y }
+  claim if log.history_of(a, user, hire) returns x and log.history_of(b, user, hire) returns y {
+    x == y
+  }
 }
 
 proof fn same_challenges(a: State, b: State, user: User, hire: VisibleHire) {

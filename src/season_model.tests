@@ -52,7 +52,12 @@ pub fn ModelHire.after(self, move: Move, today: Int) -> ModelHire? {
 
 // The day leaves one log as a removed booking does, and is booked in the other. Returns none if
 // either half has to be refused.
-pub fn after_moving(giver: ModelHire, taker: ModelHire, day: Int, today: Int) -> (ModelHire, ModelHire)? {
+pub fn after_moving(
+  giver: ModelHire,
+  taker: ModelHire,
+  day: Int,
+  today: Int,
+) -> (ModelHire, ModelHire)? {
   var gave = try giver.after(:unbook(day), today), took = try taker.after(:book([day]), today)
   gave.moved_lines.push(giver.history.size)
   took.moved_lines.push(taker.history.size)

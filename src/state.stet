@@ -7,6 +7,7 @@ import server/members
 import server/private_rows { Private }
 import server/saved_state
 import server/store
+import ../share/pay { Status }
 import ../share/stage { withdrawable_per_day }
 import ./access { VisibleHire }
 import ./last_week

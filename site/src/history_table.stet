@@ -34,7 +34,9 @@ pub view HistoryTable(changes: [Change]) {
   ]
   var query = Query {}
   live all_rows = rows_of(changes)
-  live rows = @all_rows.filter(row => day_search.has_dates("{row.words} {row.change} {row.note}", @query.search))
+  live rows = @all_rows.filter(
+    row => day_search.has_dates("{row.words} {row.change} {row.note}", @query.search)
+  )
   live table =
     data_table.table(@rows, row => "{row.number}", @columns, @query, on.query: @query = value)
 

@@ -14,7 +14,11 @@ pub view MoveForm(day: Day, on.cancel, on.done) {
   free = @loaded else return
 
   // If a colleague books the picked engine, it stays on the list until the server has said so.
-  choices = if @picked is some(it) and not free.any(other => other.id == it.id) { free + [it] } else { free }
+  choices = if @picked is some(it) and not free.any(other => other.id == it.id) {
+    free + [it]
+  } else {
+    free
+  }
 
   <form
     class="panel move-form"

@@ -1,6 +1,6 @@
 # My Engine's Season
 
-A heritage railway's portal for the steam engines that it hires. Owners follow each day that their engine worked, see what the guaranteed minimum will pay them, and challenge an entry that looks wrong. The roster clerk books and records the days, and sees which engines the railway is paying for without using. The manager agrees terms, records what's been paid, and closes the season once the owners have had a week with its final log. A Payments screen shows what's still owed, though the app moves no money. NOTES.md has the rules.
+A heritage railway's portal for the steam engines that it hires. Owners follow each day that their engine worked, see what the guaranteed minimum will pay them, and challenge an entry that looks wrong. The roster clerk books and records the days, sees which engines the railway is paying for without using, and moves booked days to them. The manager agrees terms, records what's been paid, and closes the season once the owners have had a week with its final log. A Payments screen shows what's still owed, though the app moves no money. NOTES.md has the rules.
 
 ## Starting it
 
@@ -36,6 +36,7 @@ That doesn't say that a reply is always sent, and it trusts the server library t
 - Nor can it close until seven whole days have passed since its last day, every change to its logs, the last change to its dates, and the last enabling of an owner who had one of its hires.
 - Only staff write in the log or its history. Every entry begins as a booking, and a fault has a note.
 - Each change to an entry adds a line to its history, with the new status and note, the writer and the time. No line is added otherwise, and none is ever changed. The order that they're shown in is only tested.
+- A move takes a booking from one hire, and gives it to just one other in the same season that had no entry on that date, with the same duty and no note. Each history gets just one line, which names the other hire, and no other entry changes.
 - A day isn't recorded as worked before it comes, or removed once it has. Working out the railway's date is only tested.
 - Only a hire's owner raises or withdraws a challenge, only staff answer it, and it never changes after that. Its entry changes just when it's upheld, and to what was asked for. The names and times that it shows are only tested, apart from a rejection's saved time.
 - A challenge is to an entry as it stands. None is raised while another is open, or while a rejection stands, which is until the entry changes, or until its day if it was rejected before then. Only a day's first three can be withdrawn.
@@ -54,18 +55,21 @@ The rules say what can't happen, and not that the right things can. Two checks a
 
 Three more things are proved of payments (src/payments.stet). The check that each goes through refuses it only for a date that hasn't come, or for being more than the balance allows. One that's recorded changes what's paid on its own hire by just its amount. A pay run succeeds only if each of its hires is owed just what the manager saw, and then settles them and pays no other. That a void is accepted whenever it should be, that a refused run saves nothing, that a request which is sent twice is saved once, and that what's been paid never stops a correction or a closing are only tested.
 
+Two more are proved of a move that succeeds (src/log.stet). The day has gone to the hire that was asked for, with a line for the move in each history. And no hire's total due, amount payable or amount paid has changed. That a move is accepted whenever it should be, that it's refused from an old screen, that a refused one saves nothing, that one which is sent twice is saved once, and that it sends no mail are only tested. So are the choices that are offered, their order, and the name that a line shows.
+
 The rules are about this build's changes. When a new release starts, it checks the rows that are already saved against just the first rule and the last. That only staff set someone else's name is checked on every change, and isn't proved.
 
-**That an owner sees only their own hires** (src/privacy.stet). Adding, changing or removing someone else's hire, with its terms, proposal, log, history or challenges, or recording or voiding a payment on it, makes no difference to an owner's reply or refusal, including the date that their season won't close before. Nor does the date on which another owner was enabled. That's proved of the five queries and four mutations about hires that an owner may call. It trusts sign-in to say who is calling, and says nothing of timing, panics or mail, or of the ids that new challenges and payments are given. Nor does it stop a mutation from copying something out of one hire into another. The day that a season really closes is shown to all of its owners, and may be late because of any of them.
+**That an owner sees only their own hires** (src/privacy.stet). Adding, changing or removing someone else's hire, with its terms, proposal, log, history or challenges, or recording or voiding a payment on it, makes no difference to an owner's reply or refusal, including the date that their season won't close before. Nor does the date on which another owner was enabled. That's proved of the five queries and four mutations about hires that an owner may call. A line for a move to or from someone else's hire is sent to an owner just as a plain removal or booking would be. All of this trusts sign-in to say who is calling, and says nothing of timing, panics or mail, or of the ids that new challenges and payments are given. Nor does it stop a mutation from copying something out of one hire into another, as a move does with the duty. The day that a season really closes is shown to all of its owners, and may be late because of any of them.
 
 An export that's added later needs its own proof. Even without one, the compiler lets it open a hire or a challenge only by one function, which is proved to do so just for the owner or for staff, and reach a log, its history or a payment only with a hire that src/access.stet has opened, or as one of the staff. It could still count hires and challenges.
 
 ## What's only tested
 
-- That the right requests are accepted. Drawn runs take two hires through a whole season, with challenges, new terms, new dates, payments, refunds, voids, pay runs, disabled owners, restarts and the closing. At each step the server has to accept, refuse and show just what a plain model does (src/whole_season.tests).
-- That the whole server keeps owners apart, including sign-in and the routes for staff. Tests call every route as another owner, and compare the replies when just the terms, a proposal, its acceptance, a fault, a late correction, an answer, a payment, a pay run or a void differs.
+- That the right requests are accepted. Drawn runs take two hires through a whole season, with moves, challenges, new terms, new dates, payments, refunds, voids, pay runs, disabled owners, restarts and the closing. At each step the server has to accept, refuse and show just what a plain model does (src/whole_season.tests).
+- That the whole server keeps owners apart, including sign-in and the routes for staff. Tests call every route as another owner, and compare the replies when just the terms, a proposal, its acceptance, a fault, a late correction, a move, an answer, a payment, a pay run or a void differs.
 - The mail. Drawn runs hire, drop and sell engines and edit the season, and each owner has to get one mail just when their hires or their dates change. Scenes read the mail for a payment, a refund, a void and a pay run.
-- That data from before there were payments opens with nothing paid (src/old_data.tests).
+- That data from before there were payments opens with nothing paid, and that its history reads as it did (src/old_data.tests).
+- That a scene which is tried with `stet eval` starts with a manager (test/by_hand.sh).
 - The spreadsheet and everything on the page. The page tests read back each figure, and try old screens, text that's too long, searches, races, lost replies and crashes. Those for a phone's layout need Chromium (src/phone.tests).
 
 ## Finding your way
@@ -74,7 +78,7 @@ An export that's added later needs its own proof. Even without one, the compiler
 - src/ is the server. rows.stet and state.stet have the data, rules.stet the rules, logbook.stet the way to the log, cashbook.stet the way to the payments, last_week.stet the wait before closing, and access.stet who may see what. owed.stet, privacy.stet and soundness.stet are only for proofs. The other files export what the page calls.
 - site/ is the page, which starts in site/src/app.stet.
 
-Every table is Stet's data_table, including the roster, and the dialogs, menus, tabs, toasts and icons are Stet's too. Three of its parts were left. Owners and engines are picked from a plain select and not a combobox, since a railway has few. There are no tooltips, since a key explains each mark and many people will be on a phone. The unsettled hires are a list for each owner and not a grouped table, since that groups by the text in a column, and two owners may have the same name. Stet has no calendar or chart, so the months and the gauge are drawn here.
+Every table is Stet's data_table, including the roster, and the dialogs, menus, tabs, toasts and icons are Stet's too. Three of its parts were left. Owners and engines are picked from a plain select, or for a move from a list that shows their unused days side by side, and not from a combobox, since a railway has few. There are no tooltips, since a key explains each mark and many people will be on a phone. The unsettled hires are a list for each owner and not a grouped table, since that groups by the text in a column, and two owners may have the same name. Stet has no calendar or chart, so the months and the gauge are drawn here.
 
 ## Putting it online
 Stet's pages are experimental.

@@ -178,6 +178,7 @@ export mutation move(staff: Staff, edit db: State, edit tx: Tx, seen: Seen<Day>,
     fail calls.invalid("Choose another engine that's hired for the same season.")
   }
 
+  // Every saved entry is in its season, but the proof of the rules starts from any rows at all.
   check_in_season(access.season_of(db, taker), date)
   if db.entry(taker, date) is not none {
     name = access.engine_of(db, taker).name

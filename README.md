@@ -16,52 +16,86 @@ Anyone can join, and sees nothing until an engine is hired from them. To allow o
 
 ## What's proved
 
-**The sums,** for any terms and any log of up to 366 days (share/pay.stet):
+### The sums
+
+These hold for any terms, and any log of up to 366 days (share/pay.stet).
 - The fees are the daily fee for each day worked, and the top-up makes up just the shortfall against the guarantee.
-- A fault lowers the guarantee by one, down to zero. A cancellation changes nothing that's due, and a worked day never lowers it.
+- Each fault lowers the guarantee by one, down to zero, and a cancellation never does.
+- Canceling a booked day changes nothing that's due, and working one never lowers it. Correcting a worked day to anything else can.
 - The unused days are the guaranteed ones that are neither worked nor booked.
 - In a total of balances, what's owed is added up apart from what's paid ahead or overpaid.
 
-**That the server sends those sums for the right rows** (src/owed.stet):
-- On a hire's page, the first screen and the roster, each hire's days, tally and pay come from all of its own saved log and from its agreed terms, never from a proposal. A season's list has each hire that the user may see, just once.
-- A season's total is the sum of what's due on all of its hires, and it closes only if that's the total that the manager saw.
-- Each balance that's sent has the hire's fees as payable while its season is open, and its whole total after that. What's paid is its saved payments less its refunds, leaving out void ones.
-- A hire's page and the Payments screen are sent each of a hire's payments and refunds just once, with the amount, date and reference that were saved, and those that aren't void add up to what's paid. The Payments screen is sent each hire that the user may see, just once, with its owner.
+### The figures that the server sends
 
-That doesn't say that a reply is always sent, and it trusts the server library to let only staff ask for the totals. Which season a screen opens on, the page's own sums for the fleet, grouping the balances by owner, the order of the payments and the names on them, and drawing the figures are only tested.
+These are in src/owed.stet.
+- A hire's page, the first screen and the roster get each hire's dates, statuses and pay from all of its own log and its agreed terms, never from a proposal.
+- A season's list and the Payments screen get each hire that the user may see, just once. The Payments screen gets its true owner too.
+- A season's total is the sum of what's due on all of its hires. It closes only if that's the total that the manager confirmed.
+- In each balance, what's payable is the hire's fees while its season is open, and its whole total after that. What's paid is its payments less its refunds, leaving out void ones.
+- A hire's page and the Payments screen get each payment and refund just once, with its saved amount, date and reference. Those that aren't void add up to what's paid.
 
-**That no mutation can break these rules** (src/state.stet). Each is checked on every change as well:
-- An engine's booked and worked days never exceed its maximum. That's counted just as the owner's statement counts them.
-- A season can't close with a challenge open, with a day still booked, or while one of its owners is disabled. After that its dates, hires, entries, history and challenges never change.
-- Nor can it close until seven whole days have passed since its last day, every change to its logs, the last change to its dates, and the last enabling of an owner who had one of its hires.
+The rest of what a screen shows is only tested. That includes the history, the challenges, duties, notes, names, the order of a list, the choices for a move, which season is opened, the earliest closing date, the fleet's totals and the grouping of balances by owner. Nor is it proved that a reply is always sent. The server library is trusted to let only staff ask for the totals.
+
+### The rules for what's saved
+
+No change can break these (src/state.stet). Each is checked on every change as well.
+
+**Seasons, engines and hires**
+- Only a manager adds or edits a season or an engine, hires an engine or proposes terms. No season or engine is removed.
+- Seasons never overlap or run for over 366 days, and every entry lies in its hire's season. So an engine has just one entry for a date, and no log is too long for the sums (src/soundness.stet).
+- No engine is given to one of the staff, or comes to have another's number and name.
+- A hire's terms change only by its owner's own request, and only to what a manager has proposed. The old ones are kept.
+- A hire is dropped only within a week of the engine's first hire for that season, and only if no day was ever booked and no proposal accepted.
+
+**The log**
+- An engine's booked and worked days never exceed its maximum, counted just as the owner's statement counts them.
 - Only staff write in the log or its history. Every entry begins as a booking, and a fault has a note.
-- Each change to an entry adds a line to its history, with the new status and note, the writer and the time. No line is added otherwise, and none is ever changed. The order that they're shown in is only tested.
-- A move takes a booking from one hire, and gives it to just one other in the same season that had no entry on that date, with the same duty and no note. Each history gets just one line, which names the other hire, and no other entry changes.
-- A day isn't recorded as worked before it comes, or removed once it has. Working out the railway's date is only tested.
-- Only a hire's owner raises or withdraws a challenge, only staff answer it, and it never changes after that. Its entry changes just when it's upheld, and to what was asked for. The names and times that it shows are only tested, apart from a rejection's saved time.
-- A challenge is to an entry as it stands. None is raised while another is open, or while a rejection stands, which is until the entry changes, or until its day if it was rejected before then. Only a day's first three can be withdrawn.
-- Only a manager keeps seasons and engines, hires an engine or proposes terms. Terms change only when the owner accepts the proposal, and the old ones are kept. A hire is dropped only within a week of the engine's first hire for that season, and only if no day was ever booked and no proposal accepted.
-- No engine is given to one of the staff, or comes to have another's number and name. That those are compared without capitals or outer spaces is only tested.
-- Seasons never overlap or run for over 366 days, every entry lies in its hire's season, and no season or engine is removed. So an engine has just one entry for a date, in all of its hires, and no log is too long for the sums (src/soundness.stet).
+- A day isn't recorded as worked before it comes, or removed once it has.
+- Each change to an entry adds a line to its history, with the new status and note, the writer and the time. No line is added otherwise, and none is ever changed.
+- A move takes a booking from one hire, and gives it to just one other in the same season that had no entry on that date. It keeps its duty and has no note. Each history gets just one line, which names the other hire, and no other entry changes.
+
+**Challenges**
+- Only a hire's owner raises or withdraws a challenge, only staff answer it, and it never changes after that. Only a day's first three can be withdrawn.
+- A challenge is to the entry as it stands. That entry then changes just when the challenge is upheld, and to what was asked for.
+- An entry can't be challenged while another challenge to it is open, or while a rejection stands. A rejection stands until the entry changes. One that was made before its day also lapses when that day comes.
+
+**Closing**
+- A season can't close with a challenge open, with a day still booked, or while one of its owners is disabled.
+- Nor can it close until seven whole days have passed since its last day, the last change to its logs or its dates, and the last enabling of an owner who had one of its hires.
+- Once it has closed, its dates, hires, entries, history and challenges never change.
+
+**Payments and refunds**
 - No payment takes what's paid on a hire above what's payable at that moment, no refund takes it below that, and nothing takes it below £0. A correction, new terms or voiding a refund can still leave a hire paid ahead or overpaid.
-- Only a manager records a payment or a refund, with their name, the time and a date that has come. It's never removed, and changes only by a manager's voiding it once. Its hire is never dropped and keeps its owner.
+- Only a manager records one, with their name, the time and a date that has come. It's never removed, and changes only when a manager voids it, once. Its hire is never dropped and keeps its owner.
 - Recording or voiding one changes no season, hire, log, challenge or enabling, so it can't restart the week before closing.
 
-Those rules still leave the railway some room. A manager may move a season's dates, or drop a new hire and make it again on other terms, and the owner is only told. Staff may book a day that has passed. An engine that was saved twice before copies were refused, or that's added again under another spelling, counts as two.
+**Where these rules stop**
+- They say who may make a change, but not that it's the change that person asked for. The next section proves that of a few requests. Otherwise it's only tested: for example, that a day gets the status that the clerk chose, that terms change on Accept and not on Decline, and that the right payment is voided.
+- They take four things from the code that they check, so a slip in one would go unnoticed by the proofs: the railway's date, the length of the week for dropping a hire, the limit of three withdrawals, and comparing engines without capitals or outer spaces. Those are only tested.
+- The names and times that are saved on a challenge are only tested, apart from a rejection's time. That only staff set someone else's name is checked on every change, and isn't proved.
+- They cover this build's changes. At a new release, older data is checked only for the maximum, the seasons' dates, and that each entry and hire belongs to a season and an engine.
+- They leave the railway some room. A manager may move a season's dates, or drop a new hire and make it again on other terms, and the owner is only told. Staff may book a day that has passed, and record it as a fault. An engine that was saved twice before copies were refused, or that's added again under another spelling, counts as two. An owner whose invitation has expired can't sign in, but doesn't hold up a closing.
 
-No rule covers a change of role. But only one function may make one, and it's proved not to promote anyone who has an engine or a hire. In the same way, only one function may enable someone, and it's proved to save the date for each of their hires if they were disabled.
+### What some requests do
 
-The rules say what can't happen, and not that the right things can. Two checks are also proved not to refuse too much: nothing but what's listed above makes a season wait (src/last_week.stet), and a challenge is turned away as a repeat only if one is open or a rejection stands. The date and the reason that a screen gives for the wait are only tested.
+- A move that succeeds gives the day to the hire that was asked for, with a line for the move in each history. It changes no hire's total due, amount payable or amount paid (src/log.stet).
+- A payment or a refund changes what's paid on its own hire by just its amount. Its check against the balance refuses only one that's too much, or whose date hasn't come (src/payments.stet).
+- A pay run succeeds only if each of its hires is owed just what the manager confirmed. It then settles them, and pays no other.
+- Nothing but what's listed under Closing makes a season wait (src/last_week.stet).
+- A challenge is turned away as a repeat only if one is open or a rejection stands.
+- Nobody who has an engine or a hire is made one of the staff. Enabling a disabled owner saves the date for each of their hires (src/people.stet).
 
-Three more things are proved of payments (src/payments.stet). The check that each goes through refuses it only for a date that hasn't come, or for being more than the balance allows. One that's recorded changes what's paid on its own hire by just its amount. A pay run succeeds only if each of its hires is owed just what the manager saw, and then settles them and pays no other. That a void is accepted whenever it should be, that a refused run saves nothing, that a request which is sent twice is saved once, and that what's been paid never stops a correction or a closing are only tested.
+It's only tested that requests are otherwise accepted when they should be, that a refused one saves nothing, and that one which is sent twice is saved once. Refusing a request from an out-of-date screen is only tested too, except for the amounts in a closing or a pay run.
 
-Two more are proved of a move that succeeds (src/log.stet). The day has gone to the hire that was asked for, with a line for the move in each history. And no hire's total due, amount payable or amount paid has changed. That a move is accepted whenever it should be, that it's refused from an old screen, that a refused one saves nothing, that one which is sent twice is saved once, and that it sends no mail are only tested. So are the choices that are offered, their order, and the name that a line shows.
+### That an owner sees only their own hires
 
-The rules are about this build's changes. When a new release starts, it checks the rows that are already saved against just the first rule and the last. That only staff set someone else's name is checked on every change, and isn't proved.
+These are in src/privacy.stet, and cover all nine requests about hires that an owner may make.
+- Nothing about someone else's hire changes the reply or the refusal that an owner gets. That goes for its terms, proposal, log, history, challenges and payments, when its owner was enabled, and whether it's there at all.
+- A line for a move to or from someone else's hire is sent to an owner just as a plain removal or booking would be.
 
-**That an owner sees only their own hires** (src/privacy.stet). Adding, changing or removing someone else's hire, with its terms, proposal, log, history or challenges, or recording or voiding a payment on it, makes no difference to an owner's reply or refusal, including the date that their season won't close before. Nor does the date on which another owner was enabled. That's proved of the five queries and four mutations about hires that an owner may call. A line for a move to or from someone else's hire is sent to an owner just as a plain removal or booking would be. All of this trusts sign-in to say who is calling, and says nothing of timing, panics or mail, or of the ids that new challenges and payments are given. Nor does it stop a mutation from copying something out of one hire into another, as a move does with the duty. The day that a season really closes is shown to all of its owners, and may be late because of any of them.
+That trusts sign-in to say who is calling. It says nothing of timing, panics or mail, or of the ids that new challenges and payments are given. It doesn't stop staff from copying something into an owner's hire, as a move does with the duty. And the day that a season really closes is shown to all of its owners, and may be late because of any of them.
 
-An export that's added later needs its own proof. Even without one, the compiler lets it open a hire or a challenge only by one function, which is proved to do so just for the owner or for staff, and reach a log, its history or a payment only with a hire that src/access.stet has opened, or as one of the staff. It could still count hires and challenges.
+A request that's added later needs its own proof. Even without one, the compiler lets it read terms, challenges, logs, history and payments only for their owner or for staff. It could still tell who has which hire, and which days are challenged.
 
 ## What's only tested
 

@@ -45,6 +45,8 @@
   changes, or until its day comes if it was rejected before then. A withdrawn one can, but only a
   day's first three challenges can be withdrawn.
 - Terms change only when the owner accepts what the manager has proposed, and the old ones are kept.
+- Nobody decides on an offer or a challenge that has replaced another on their open screen without
+  first being told.
 - The railway can't drop a hire over a week after the engine's first hire for that season, so hiring
   it again never gives the railway longer. Nor can it drop one that has ever had a day booked, or
   whose owner has accepted a proposal.
@@ -116,6 +118,10 @@
   answer becomes its note. Staff can still correct the entry later, and it can be challenged again.
 - Accepted terms apply to the whole season, and the earlier ones stay on the statement. A proposal
   that's still waiting lapses when the season closes.
+- Once a screen has shown a hire's offer or a day's challenge, and a different one takes its place, the
+  first press that accepts, declines, takes back, upholds, rejects or withdraws it is refused as changed.
+  That lasts until the person leaves the screen, even if they close the day or had decided on the first
+  one. It doesn't apply to a replacement that they made on that screen.
 - An owner is mailed when a day is recorded as a fault, a worked day is recorded as something else,
   a challenge is answered or terms are proposed. The mail has a link, and no figures. A disabled
   owner still gets it.

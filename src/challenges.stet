@@ -197,6 +197,11 @@ fn end(
   challenge =
     access.read_private(user, stored) else fail calls.not_found("There's no such challenge.")
   if challenge.stage is not :open {
+    // If another has taken its place, the person has to hear that this isn't the one they saw.
+    if db.is_challenged((hire.key, id.date)) {
+      Seen.of(Stage.open).check_unchanged(challenge.stage)
+    }
+
     fail calls.invalid("That challenge has already been {challenge.stage.name}.")
   }
 

@@ -15,8 +15,9 @@ with scenarios, test_tabs
 
 fn at_fee(daily_fee: DailyFee) -> Terms { Terms { ..usual_terms, daily_fee } }
 
+// The page and the server each have their own words around these.
 fn says_changed(tab: BrowserTab) -> Bool {
-  tab.screen().contains("That wasn't saved, because this has changed since you opened it.")
+  tab.screen().contains("because this has changed since you")
 }
 
 test "an offer that replaces one that was taken back isn't accepted at the first press" {
@@ -33,6 +34,7 @@ test "an offer that replaces one that was taken back isn't accepted at the first
       _ = propose(manager, jenny, at_fee(90))
       wait(1s)
       tab.click("Accept")
+      expect tab.is_focused("Accept")
       expect says_changed(tab) and tab.texts(css(".total dd")) == ["£2,000"]
     }
 
@@ -189,28 +191,36 @@ test "the list's card counts as having shown a challenge" {
   })
 }
 
-test "doing something else doesn't count as having read a new offer, and nor does a double click" {
-  what = each("saves during the swap", "decides much later", "double click")
+test "a double click is one press" {
+  press = each(Press.accept, Press.withdraw, Press.uphold)
+  play(() => {
+    railway = busy_railway()
+    put(railway, press, true)
+    tab = open_screen(railway, press)
+    if not press.is_on_offer { open_day(tab, press) }
+    swap(railway, press, gap: 3s)
+    tab.double_click(press.label)
+    expect says_changed(tab) and is_undecided(railway)
+  })
+}
+
+test "doing something else doesn't count as having read a new offer" {
+  what = each("saves during the swap", "decides much later")
   play(() => {
     railway = busy_railway()
     put(railway, :accept, true)
     tab = open_screen(railway, :accept)
     if what != "saves during the swap" { swap(railway, :accept, gap: 11m) }
-    if what == "double click" {
-      tab.double_click("Accept")
-    } else {
-      open_day(tab, :accept)
-      tab.click("Challenge this entry")
-      tab.type("What happened?", "She ran.")
-      tab.set_network(:late_request(5s))
-      tab.click("Send the challenge")
-      if what == "saves during the swap" { swap(railway, :accept) }
-      wait(10s)
-      tab.click("Withdraw it")
-      tab.click("Close")
-      tab.click("Accept")
-    }
-
+    open_day(tab, :accept)
+    tab.click("Challenge this entry")
+    tab.type("What happened?", "She ran.")
+    tab.set_network(:late_request(5s))
+    tab.click("Send the challenge")
+    if what == "saves during the swap" { swap(railway, :accept) }
+    wait(10s)
+    tab.click("Withdraw it")
+    tab.click("Close")
+    tab.click("Accept")
     expect says_changed(tab) and is_undecided(railway)
     wait(1s)
     tab.click("Accept")

@@ -7,10 +7,12 @@ import ../../share/stage { withdrawable_per_day }
 import ../../src/challenges { Challenge }
 import ../../src/log { Day }
 import ../../src/overview { HirePage }
+import ../../src/rows { Note }
 import ./layout { FormButtons }
 import ./record_form { Effect, StatusChoice }
+import ./swaps
 
-pub view RaiseChallenge(page: HirePage, day: Day) {
+pub view RaiseChallenge(page: HirePage, day: Day, memory: swaps.memory) {
   var is_writing = false
 
   if day.standing is :confirmed {
@@ -20,7 +22,7 @@ pub view RaiseChallenge(page: HirePage, day: Day) {
       "The railway has answered a challenge to this entry, so it stands until the day comes."
     </p>
   } else if @is_writing {
-    <ChallengeForm page={page} day={day} on.cancel={@is_writing = false}/>
+    <ChallengeForm page={page} day={day} memory={memory} on.cancel={@is_writing = false}/>
   } else {
     <div>
       <button on.click={@is_writing = true}><Icon name={icons.flag}/>"Challenge this entry"</button>
@@ -39,12 +41,18 @@ fn challenge_count(page: HirePage, day: Day) -> Int {
   page.challenges.count(it => it.id.date == day.date)
 }
 
-view ChallengeForm(page: HirePage, day: Day, on.cancel) {
+view ChallengeForm(page: HirePage, day: Day, memory: swaps.memory, on.cancel) {
   live decision = calls.deciding_on(day)
   live choices = alternatives(day, page)
   var claimed = alternatives(day, page)[0]
 
-  <form class="panel" on.submit={await Server.challenges.raise(@decision.seen, @claimed, form)}>
+  <form
+    class="panel"
+    on.submit={
+      await Server.challenges.raise(@decision.seen, @claimed, form)
+      memory.start_over((day.hire, day.date))
+    }
+  >
     <StatusChoice
       legend="What should the entry say?"
       choices={@choices}
@@ -62,35 +70,50 @@ view ChallengeForm(page: HirePage, day: Day, on.cancel) {
   </form>
 }
 
-pub view OpenChallenge(page: HirePage, day: Day, challenge: Challenge) {
+pub view OpenChallenge(page: HirePage, day: Day, challenge: Challenge, memory: swaps.memory) {
+  fn withdraw() {
+    await memory.decide(
+      :challenge(challenge.id),
+      () => await Server.challenges.withdraw(challenge.id),
+    )
+  }
+
+  <swaps.Shown matter={:challenge(challenge.id)} memory={memory}/>
   <div class="panel stack open-challenge">
     <h3>"Challenged: should be “{challenge.claimed.label}”"</h3>
     <blockquote>{challenge.reason}</blockquote>
     <Effect hire={page.hire} day={day} status={challenge.claimed}/>
     if page.may.write_log {
-      <AnswerForm challenge={challenge}/>
+      <AnswerForm challenge={challenge} memory={memory}/>
     } else {
       <div class="row spread">
         <p class="muted">"The season can't close until this is answered."</p>
         if challenge_count(page, day) <= withdrawable_per_day {
-          <button on.click={await Server.challenges.withdraw(challenge.id)}>"Withdraw it"</button>
+          <swaps.Button memory={memory} on.press={await withdraw()}>"Withdraw it"</swaps.Button>
         }
       </div>
     }
   </div>
 }
 
-view AnswerForm(challenge: Challenge) {
+view AnswerForm(challenge: Challenge, memory: swaps.memory) {
+  fn answer(is_upheld: Bool, reply: Note) {
+    id = challenge.id
+    await memory.decide(:challenge(id), () => await Server.challenges.answer(id, is_upheld, reply))
+  }
+
   <form
     on.submit={
-      await Server.challenges.answer(challenge.id, form)
+      await answer(form)
       toasts.show("Your answer is saved.", kind: :success)
     }
   >
     <div><label>"Your answer to the owner" <textarea name="reply"></textarea></label></div>
     <footer>
-      <button name="is_upheld" value="true" class="primary">"Uphold and correct the entry"</button>
-      <button name="is_upheld" value="false">"Reject"</button>
+      <swaps.Button memory={memory} name="is_upheld" value="true" class="primary">
+        "Uphold and correct the entry"
+      </swaps.Button>
+      <swaps.Button memory={memory} name="is_upheld" value="false">"Reject"</swaps.Button>
     </footer>
   </form>
 }

@@ -8,12 +8,14 @@ import ./day_dialog { DayDialog }
 import ./layout { Shell }
 import ./locomotive { EngineName }
 import ./settled_table { SettledTable }
+import ./swaps
 
 view ChallengesScreen() at "/challenges" in Shell {
   live me = await Server.account.me()
   live listed = await Server.challenges.list()
   live waiting = @listed.filter(it => it.challenge.stage is :open)
   live settled = @listed.filter(it => it.challenge.stage is not :open).reversed()
+  live memory = swaps.memory()
   var opened: ChallengeId? = none
 
   <title>"Challenges"</title>
@@ -32,6 +34,7 @@ view ChallengesScreen() at "/challenges" in Shell {
   } else {
     <div class="cards">
       for item in @waiting key item.challenge.id {
+        <swaps.Shown matter={:challenge(item.challenge.id)} memory={@memory}/>
         <WaitingCard
           item={item}
           verb={if @me.is_staff { "Answer" } else { "Open" }}
@@ -46,7 +49,7 @@ view ChallengesScreen() at "/challenges" in Shell {
     </section>
   }
   if @opened is some(id) {
-    <DayDialog id={id.hire} date={id.date} on.close={@opened = none}/>
+    <DayDialog id={id.hire} date={id.date} memory={@memory} on.close={@opened = none}/>
   }
 }
 

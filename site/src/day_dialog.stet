@@ -11,9 +11,10 @@ import ./challenge_forms { OpenChallenge, RaiseChallenge }
 import ./locomotive { EngineName }
 import ./move_form { MoveForm }
 import ./record_form { RecordForm }
+import ./swaps
 import ./timeline { Timeline }
 
-pub view DayDialog(id: HireId, date: Date, on.close) {
+pub view DayDialog(id: HireId, date: Date, memory: swaps.memory, on.close) {
   live loaded = Server.overview.hire(id)
 
   page = @loaded else return
@@ -29,7 +30,7 @@ pub view DayDialog(id: HireId, date: Date, on.close) {
         </button>
       </header>
       if page.hire.days.first_where(it => it.date == date) is some(day) {
-        <Entry page={page} day={day} on.done={on.close()}/>
+        <Entry page={page} day={day} memory={memory} on.done={on.close()}/>
       } else {
         <p>"This day isn't in the log."</p>
       }
@@ -38,18 +39,18 @@ pub view DayDialog(id: HireId, date: Date, on.close) {
   </dialog.Dialog>
 }
 
-view Entry(page: HirePage, day: Day, on.done) {
+view Entry(page: HirePage, day: Day, memory: swaps.memory, on.done) {
   var is_moving = false
 
   <p class="row entry"><StatusBadge status={day.status}/><span>{day.duty}</span></p>
   if not day.note.is_blank() { <blockquote>{day.note}</blockquote> }
   if page.challenges.first_where(it => it.id.date == day.date and it.stage is :open) is some(open) {
-    <OpenChallenge key={open.id} page={page} day={day} challenge={open}/>
+    <OpenChallenge key={open.id} page={page} day={day} challenge={open} memory={memory}/>
   } else if page.may.write_log and @is_moving {
     <MoveForm day={day} on.cancel={@is_moving = false} on.done={on.done()}/>
   } else if page.may.write_log {
     <RecordForm page={page} day={day} on.move={@is_moving = true} on.done={on.done()}/>
   } else if page.may.act_as_owner {
-    <RaiseChallenge page={page} day={day}/>
+    <RaiseChallenge page={page} day={day} memory={memory}/>
   }
 }

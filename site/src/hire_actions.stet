@@ -10,8 +10,9 @@ import ../../src/overview { HirePage }
 import ./booking_dialog { BookingDialog }
 import ./log_file
 import ./proposal { ProposeDialog }
+import ./swaps
 
-pub view HireActions(page: HirePage) {
+pub view HireActions(page: HirePage, memory: swaps.memory) {
   live decision = calls.deciding_on(page.hire)
   var is_booking = false
   var is_proposing = false
@@ -49,7 +50,7 @@ pub view HireActions(page: HirePage) {
     }
   </div>
   if @is_proposing {
-    <ProposeDialog hire={page.hire} on.close={@is_proposing = false}/>
+    <ProposeDialog hire={page.hire} memory={memory} on.close={@is_proposing = false}/>
   }
   if @is_booking {
     <BookingDialog

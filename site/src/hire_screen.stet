@@ -18,6 +18,7 @@ import ./proposal { ProposalNotice }
 import ./season_calendar { SeasonCalendar }
 import ./season_words
 import ./statement { Statement }
+import ./swaps
 
 view HireScreen(
   season_id: Text,
@@ -27,6 +28,7 @@ view HireScreen(
   live page = await Server.overview.hire(HireId { season_id, engine_id })
   live hire = @page.hire
   live is_closed = @page.season.closed_on is not none
+  live memory = swaps.memory()
 
   // A phone has the calendars last. A style could move them, but not for a screen reader.
   live is_phone = viewport.width < 576  // the 36rem of style.css
@@ -42,9 +44,11 @@ view HireScreen(
         <p>"This season won't close before {wait.end_in_words()}."</p>
       }
     </hgroup>
-    <HireActions page={@page}/>
+    <HireActions page={@page} memory={@memory}/>
   </header>
-  if @hire.proposal is some(proposed) { <ProposalNotice page={@page} proposal={proposed}/> }
+  if @hire.proposal is some(proposed) {
+    <ProposalNotice page={@page} proposal={proposed} memory={@memory}/>
+  }
   <PayFigures hire={@hire} is_closed={@is_closed}/>
   <GaugeWithKey hire={@hire}/>
   <div class="season-columns">
@@ -55,7 +59,7 @@ view HireScreen(
   <LogSection page={@page} on.open={@day = value}/>
   if @is_phone { <CalendarSection page={@page} on.open={@day = value}/> }
   if @day is some(date) {
-    <DayDialog key={date} id={@hire.id} date={date} on.close={@day = none}/>
+    <DayDialog key={date} id={@hire.id} date={date} memory={@memory} on.close={@day = none}/>
   }
 }
 

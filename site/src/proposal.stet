@@ -1,5 +1,5 @@
 // New terms: the manager's dialog that proposes them, and the notice that asks the owner.
-import calls
+import calls { Seen }
 import editing { Draft }
 import widgets/dialog
 import ../../share/pay
@@ -8,8 +8,9 @@ import ../../src/overview { HirePage, HireSummary }
 import ../../src/proposals { Proposal }
 import ./hire_form { TermsFields }
 import ./layout { FormButtons }
+import ./swaps
 
-pub view ProposeDialog(hire: HireSummary, on.close) {
+pub view ProposeDialog(hire: HireSummary, memory: swaps.memory, on.close) {
   var draft = Draft.of(hire.proposal?.proposed else hire.terms)
 
   <dialog.Dialog aria-label="Propose new terms" on.close={on.close()}>
@@ -18,6 +19,7 @@ pub view ProposeDialog(hire: HireSummary, on.close) {
       key={hire.id}
       on.submit={
         await Server.proposals.propose(hire.id, form)
+        memory.start_over((hire.id, none))
         on.close()
       }
     >
@@ -29,10 +31,21 @@ pub view ProposeDialog(hire: HireSummary, on.close) {
   </dialog.Dialog>
 }
 
-pub view ProposalNotice(page: HirePage, proposal: Proposal) {
-  live decision = calls.deciding_on(proposal)
+pub view ProposalNotice(page: HirePage, proposal: Proposal, memory: swaps.memory) {
   live new_total = pay.pay_due(proposal.proposed, page.hire.tally).total
 
+  // allow(unchecked-edit): The screen's memory stops a decision on an offer that has changed.
+  live seen = Seen.of(proposal)
+
+  fn accept() {
+    await memory.decide(:offer(proposal), () => await Server.proposals.accept(@seen))
+  }
+
+  fn drop() {
+    await memory.decide(:offer(proposal), () => await Server.proposals.drop(@seen))
+  }
+
+  <swaps.Shown matter={:offer(proposal)} memory={memory}/>
   <div class="panel row spread proposal">
     <div>
       <h2>"The railway has proposed new terms"</h2>
@@ -46,12 +59,12 @@ pub view ProposalNotice(page: HirePage, proposal: Proposal) {
     </div>
     <div class="row">
       if page.may.act_as_owner {
-        <button class="primary" on.click={await Server.proposals.accept(@decision.seen)}>
+        <swaps.Button memory={memory} class="primary" on.press={await accept()}>
           "Accept"
-        </button>
-        <button on.click={await Server.proposals.drop(@decision.seen)}>"Decline"</button>
+        </swaps.Button>
+        <swaps.Button memory={memory} on.press={await drop()}>"Decline"</swaps.Button>
       } else if page.may.manage {
-        <button on.click={await Server.proposals.drop(@decision.seen)}>"Take them back"</button>
+        <swaps.Button memory={memory} on.press={await drop()}>"Take them back"</swaps.Button>
       }
     </div>
   </div>

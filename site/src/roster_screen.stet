@@ -11,6 +11,7 @@ import ./month_picker { MonthPicker }
 import ./roster_grid { RosterGrid, Slot }
 import ./season_picker { NoSeasons, SeasonPicker }
 import ./season_words
+import ./swaps
 
 view RosterScreen(edit season: Text? = none, edit month: YearMonth? = none) at "/roster" in Shell {
   live shown = await Server.overview.roster(@season)
@@ -40,6 +41,7 @@ view RosterScreen(edit season: Text? = none, edit month: YearMonth? = none) at "
 }
 
 view Roster(shown: Overview, season: Season, month: YearMonth, on.pick_month: YearMonth) {
+  live memory = swaps.memory()
   var opened: Slot? = none
   var booking: Slot? = none
 
@@ -59,7 +61,7 @@ view Roster(shown: Overview, season: Season, month: YearMonth, on.pick_month: Ye
     <DaysToRecord hires={shown.hires} today={shown.today} on.open={@opened = value}/>
   }
   if @opened is some(slot) {
-    <DayDialog id={slot.hire} date={slot.date} on.close={@opened = none}/>
+    <DayDialog id={slot.hire} date={slot.date} memory={@memory} on.close={@opened = none}/>
   }
   if @booking is some(slot) and shown.hires.first_where(it => it.id == slot.hire) is some(hire) {
     <BookingDialog

@@ -2,10 +2,10 @@
 import calls { Edit, Seen }
 import test_tabs { css }
 import time { Date }
-import server/scenarios { TestClient, becomes_true, checkpoint, move_clock }
+import server/scenarios { TestClient, anonymous, becomes_true, checkpoint, kill, move_clock, start }
 import ../share/hire_id { HireId }
 import ../share/pay { Terms }
-import ./account { signed_in }
+import ./account { mailed_code, signed_in }
 import ./challenges
 import ./closing
 import ./helpers {
@@ -15,7 +15,8 @@ import ./helpers {
 import ./hires
 import ./main { play }
 import ./notices { news_for }
-import ./people
+import ./people { id_of }
+import ./reset
 import ./log
 import ./seasons { SeasonDetails }
 import ./overview
@@ -260,5 +261,83 @@ test "a season that runs to the last date there is can be shown, and can't close
     expect manager.open_tab("/seasons").has_text(css(".checklist"), "closing is the year 10000")
     closing = Server.closing.close(Seen.of(manager.send(Server.closing.checklists())[0]))
     expect refusal(manager, closing).starts_with("Far can't close before the year 10000")
+  })
+}
+
+// ## An owner who has never chosen a password
+
+fn invite_di(railway: Railway) {
+  railway.clerk.send(Server.people.invite("di", "di@example.com", :owner))
+}
+
+// Five faults have taken Di's Daisy, who is returned after the railway, from £2,000 to £0. Di was
+// invited on 1 March and again on 20 May, and it's now 8 June.
+fn railway_without_di() -> (Railway, HireId) {
+  var railway = open_railway()
+  invite_di(railway)
+  engine = engine_details("Daisy", id_of(railway.clerk, "di"))
+  daisy = hire_engine(railway.manager, railway.season_id, engine, usual_terms)
+  dates = ["02-06", "02-07", "02-13", "02-14", "02-20"]
+  book(railway.clerk, daisy, dates)
+  for date in dates { record(railway.clerk, daisy, date, :fault, "Tubes") }
+  railway.skip_to("05-20")
+  invite_di(railway)
+  railway.skip_to("06-08")
+  (railway, daisy)
+}
+
+fn invite_again(date: Str) -> Text {
+  "di has never chosen a password, so invite them again on or after {date} 2027"
+}
+
+fn held_up_by_di(date: Str) -> Text {
+  "Spring can't close while an owner can't sign in. {invite_again(date)}."
+}
+
+test "an owner with no password holds up the closing, until a week after she's invited again"
+    with test_tabs {
+  play(() => {
+    var railway = railway_without_di().0
+    expect why_not_close(railway) == held_up_by_di("31 May")
+    tab = railway.manager.open_tab("/seasons")
+    expect tab.is_visible(invite_again("31 May")) and tab.is_disabled("Close Spring")
+    anns_page = railway.ann.send(Server.overview.hire(railway.jenny))
+
+    invite_di(railway)
+    kill()
+    start([])
+    expect checklist_lines(railway) == [
+      "The earliest closing is 16 June 2027, seven whole days after di was invited again on 8 June 2027",
+      "Every day is recorded",
+      "No challenge is open",
+    ]
+    expect promise_to(railway.ann, railway.jenny) == ["This season won't close before 8 June 2027."]
+    expect railway.ann.send(Server.overview.hire(railway.jenny)) == anns_page
+    expect_first_closing(edit railway, day: 16, month: 6)
+  })
+}
+
+test "a later correction needs another invitation, unless she has chosen a password" {
+  has_chosen = each(true, false)
+  play(() => {
+    (opened, daisy) = railway_without_di()
+    var railway = copy opened
+    since = checkpoint()
+    invite_di(railway)
+    code = mailed_code("di", since)
+    railway.skip_to("06-09")
+    if has_chosen {
+      anonymous().send(Server.reset.set_password(code, "a-password"))
+    }
+
+    railway.skip_to("06-10")
+    record(railway.clerk, daisy, "02-06", :canceled)
+    if not has_chosen {
+      railway.skip_to("06-18")
+      expect why_not_close(railway) == held_up_by_di("10 June")
+      invite_di(railway)
+    }
+
+    expect_first_closing(edit railway, day: if has_chosen { 18 } else { 26 }, month: 6)
   })
 }

@@ -20,6 +20,7 @@ pub spec fn has_season_waited(season: Season, closing: Date) -> Bool {
 
 pub spec fn has_hire_waited(db: State, hire: HireKey, owner_id: Str, closing: Date) -> Bool {
   is_long_before(db.enabled_on(owner_id, hire), closing)
+    and is_long_before(db.invited_on(owner_id, hire), closing)
     and every (_, line) in db.saved_history(hire) { is_long_before(today(line.at), closing) }
 }
 
@@ -33,6 +34,38 @@ pub spec fn have_owners_waited(
     if key.season_id == season_id and db.hires.row(key) is some(stored) {
       accounts.get(stored.owner)?.disabled != true
         and has_hire_waited(db, key, stored.owner, closing)
+    }
+  }
+}
+
+spec fn is_no_later(happened_on: Date?, limit: Date) -> Bool {
+  if happened_on is some(date) { date <= limit }
+}
+
+// Whether a hire's week would run from this date or earlier, if its owner hadn't been invited again.
+spec fn is_quiet_after(db: State, season: Season, hire: HireKey, owner_id: Str, date: Date) -> Bool {
+  season.last_day <= date
+    and is_no_later(season.dates_changed_on, date)
+    and is_no_later(db.enabled_on(owner_id, hire), date)
+    and every (_, line) in db.saved_history(hire) { today(line.at) <= date }
+}
+
+pub spec fn was_invited_in_time(db: State, season: Season, hire: HireKey, owner_id: Str) -> Bool {
+  db.invitations.row(owner_id) is some(invitation)
+    and is_quiet_after(db, season, hire, owner_id, invitation.on)
+}
+
+// An account is `invited` until it has a password.
+pub spec fn can_owners_get_in(
+  db: State,
+  accounts: members.Members,
+  season_id: Str,
+  season: Season,
+) -> Bool {
+  every key: HireKey {
+    if key.season_id == season_id and db.hires.row(key) is some(stored) {
+      accounts.get(stored.owner)?.invited != true
+        or was_invited_in_time(db, season, key, stored.owner)
     }
   }
 }

@@ -89,6 +89,9 @@ pub HireIndexes is store.Indexes<HireKey, Private<Hire>> {
 // The last time that someone was enabled after being disabled, and the hires that they had then.
 pub data Enabling { on: Date, hires: List<HireKey> }
 
+// The same for the last time that someone was invited again. A first invitation isn't saved.
+pub data Reinvitation { on: Date, hires: List<HireKey> }
+
 // ## The log
 
 pub type DayKey = (HireKey, Date)

@@ -121,6 +121,7 @@ fn has_had_a_week(db: State, hire: HireKey, owner_id: Str, date: Date) -> Bool {
   claim result == last_week.has_hire_waited(db, hire, owner_id, date)
 
   leaves_a_week(db.enabled_on(owner_id, hire), date)
+    and leaves_a_week(db.invited_on(owner_id, hire), date)
     and db.lines_under(hire).all(((_, line)) => leaves_a_week(today(line.at), date))
 }
 
@@ -128,6 +129,37 @@ fn has_had_a_week(db: State, hire: HireKey, owner_id: Str, date: Date) -> Bool {
 fn leaves_a_week(happened_on: Date?, closed_on: Date) -> Bool {
   date = happened_on else return true
   date.day_number() + 7 < closed_on.day_number()
+}
+
+fn owners_had_a_way_in(before: State, after: State, accounts: members.Members) -> Bool {
+  after.seasons.all_changes(before.seasons, (id, _, changed) => {
+    season = changed else return true
+    season.closed_on is none or all_have_a_way_in(after, accounts, id, season)
+  })
+}
+
+fn all_have_a_way_in(db: State, accounts: members.Members, season_id: Str, season: Season) -> Bool {
+  claim result == last_week.can_owners_get_in(db, accounts, season_id, season)
+
+  hires = db.hires.all_with_key(it => it.season, season_id).to_list()
+  prove every (key, stored) in hires {
+    key.season_id == season_id and db.hires.row(key)?.owner == stored.owner
+  }
+
+  hires.all(((key, stored)) => {
+    accounts.get(stored.owner)?.invited != true or was_invited_last(db, season, key, stored.owner)
+  })
+}
+
+// Whether nothing that starts a hire's week is later than its owner's invitation.
+fn was_invited_last(db: State, season: Season, hire: HireKey, owner_id: Str) -> Bool {
+  claim result == last_week.was_invited_in_time(db, season, hire, owner_id)
+
+  date = db.invitations.get(owner_id)?.on else return false
+  season.last_day <= date
+    and (season.dates_changed_on else date) <= date
+    and (db.enabled_on(owner_id, hire) else date) <= date
+    and db.lines_under(hire).all(((_, line)) => today(line.at) <= date)
 }
 
 fn date_changes_are_dated(before: State, after: State, now: Moment) -> Bool {
@@ -148,6 +180,16 @@ fn enablings_are_true(before: State, after: State, rank: Int, now: Moment) -> Bo
     roles.is_staff(rank)
       and enabling.on == today(now)
       and enabling.hires == after.hires.all_with_key(it => it.owner, owner_id).keys()
+  })
+}
+
+fn invitations_are_true(before: State, after: State, rank: Int, now: Moment) -> Bool {
+  after.invitations.all_changes(before.invitations, (owner_id, _, changed) => {
+    roles.is_staff(rank) and match changed {
+      some(invitation) => invitation.on == today(now)
+        and invitation.hires == after.hires.all_with_key(it => it.owner, owner_id).keys()
+      none => after.enablings.get(owner_id)?.on == today(now)
+    }
   })
 }
 
@@ -471,6 +513,7 @@ fn payments_change_nothing_else(before: State, after: State) -> Bool {
     or (after.seasons.all_changes(before.seasons, (_, _, _) => false)
       and after.hires.all_changes(before.hires, (_, _, _) => false)
       and after.enablings.all_changes(before.enablings, (_, _, _) => false)
+      and after.invitations.all_changes(before.invitations, (_, _, _) => false)
       and after.days.all_changes(before.days, (_, _, _) => false)
       and after.history.all_changes(before.history, (_, _, _) => false)
       and after.challenges.all_changes(before.challenges, (_, _, _) => false))

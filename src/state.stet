@@ -15,7 +15,8 @@ import ./owed
 import ./roles { Role }
 import ./rows {
   Challenge, ChallengeIndexes, Change, DayKey, DayRowKey, Enabling, Engine, EngineIndexes, Entry,
-  EntryIndexes, Hire, HireIndexes, HireKey, Payment, PaymentKey, ReplacedTerms, Season, UserName,
+  EntryIndexes, Hire, HireIndexes, HireKey, Reinvitation, Payment, PaymentKey, ReplacedTerms,
+  Season, UserName,
 }
 import ./today { today }
 
@@ -24,8 +25,9 @@ pub type State {
   pub seasons: store.Table<Text, Season> = store.Table(),
   pub engines: store.Table<Text, Engine, store.InMemory, EngineIndexes> = store.Table(),
   pub hires: store.Table<HireKey, Private<Hire>, store.InMemory, HireIndexes> = store.Table(),
-  pub dropped_hires: store.Table<HireKey, Date> = store.Table(),  // Each has its `made_on`.
-  pub enablings: store.Table<Text, Enabling> = store.Table(),     // by user id
+  pub dropped_hires: store.Table<HireKey, Date> = store.Table(),     // Each has its `made_on`.
+  pub enablings: store.Table<Text, Enabling> = store.Table(),        // by user id
+  pub invitations: store.Table<Text, Reinvitation> = store.Table(),  // by user id
 
   // These two are private. Other modules reach them through logbook.stet, which asks who is
   // looking.
@@ -53,6 +55,12 @@ pub fn State.open_challenges(self, season_id: Str) -> Int {
 pub fn State.enabled_on(self, owner_id: Str, hire: HireKey) -> Date? {
   enabling = try @enablings.get(owner_id)
   if enabling.hires.has(hire) { enabling.on } else { none }
+}
+
+// When this owner was last invited again, if they had this hire then.
+pub fn State.invited_on(self, owner_id: Str, hire: HireKey) -> Date? {
+  invitation = try @invitations.get(owner_id)
+  if invitation.hires.has(hire) { invitation.on } else { none }
 }
 
 // Another season that would overlap the one that has this id, if it had these dates.
@@ -94,6 +102,7 @@ pub State is saved_state.Stored {
       hires: _,
       dropped_hires: _,
       enablings: _,
+      invitations: _,
       days,
       history,
       challenges: _,
@@ -271,12 +280,24 @@ pub State is saved_state.Stored {
     )
     proved require kept_last_week
 
+    kept_way_in = tx.keeps_rule(
+      "a season can't close on an owner with no password, unless they were invited for their week",
+      owners_had_a_way_in(before, after, tx.members),
+    )
+    proved require kept_way_in
+
     kept_restarts = tx.keeps_rule(
       "a change of dates or an enabling is saved with its true date",
       date_changes_are_dated(before, after, tx.now)
         and enablings_are_true(before, after, tx.role, tx.now),
     )
     proved require kept_restarts
+
+    kept_invitations = tx.keeps_rule(
+      "an invitation is saved with its true date, and stays until an enabling takes its place",
+      invitations_are_true(before, after, tx.role, tx.now),
+    )
+    proved require kept_invitations
 
     // ## Payments
 

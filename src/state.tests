@@ -604,8 +604,9 @@ test "a season can't close before its last day" {
 
 const a_week = "a season can't close until each owner has had seven whole days with the final log"
 
-test "a season can't close within a week of its last day, a change or an enabling" {
-  (what, date) = (each("last day", "dates", "log", "enabling"), each(in_time, "02-22", "03-01"))
+test "a season can't close within a week of its last day, a change, an enabling or an invitation" {
+  (what, date) =
+    (each("last day", "dates", "log", "enabling", "invitation"), each(in_time, "02-22", "03-01"))
   var start = ready_to_close()
   match what {
     "last day" => start.seasons.put("spring", season("01-02", date))
@@ -615,6 +616,8 @@ test "a season can't close within a week of its last day, a change or an enablin
     })
     "log" =>
       add_line(edit start, "02-06", Change { ..line(:worked), at: date_of(date).start_of_day() })
+    "invitation" =>
+      start.invitations.put("owner", Reinvitation { on: date_of(date), hires: [jenny] })
     else => start.enablings.put("owner", Enabling { on: date_of(date), hires: [jenny] })
   }
 
@@ -631,6 +634,54 @@ test "a season can't close while one of its owners is disabled" {
   close_spring(edit after)
   saved_state.run_rules(before, after, edit tx)
   expect tx.broken_rule.map(error => "{error.text()}") == a_week
+}
+
+test "a season can't close on an owner with no password, unless they were invited for their week" {
+  (what, invited_on) =
+    (each("last day", "dates", "log", "enabling"), each(none, some("02-20"), some(in_time)))
+  var before = ready_to_close(), tx = saved_state.fake_tx("manager", now(), Role.manager.rank())
+  id = copy members.add_account(edit tx, "di", members.no_password(), database).id
+  before.hires.put(jenny, hire(id, "01-01"))
+
+  // Just one thing is as late as 21 February.
+  var spring = season("01-02", if what == "last day" { in_time } else { "02-20" })
+  if what == "dates" { spring.dates_changed_on = date_of(in_time) }
+  before.seasons.put("spring", spring)
+  if what != "log" { before.history.clear() }
+  if what == "enabling" {
+    before.enablings.put(id, Enabling { on: date_of(in_time), hires: [jenny] })
+  }
+
+  if invited_on is some(date) {
+    before.invitations.put(id, Reinvitation { on: date_of(date), hires: [jenny] })
+  }
+
+  var after = copy before
+  close_spring(edit after)
+  saved_state.run_rules(before, after, edit tx)
+  if invited_on == in_time {
+    expect tx.broken_rule is none
+  } else {
+    expect tx.broken_rule.map(error => "{error.text()}")
+      == "a season can't close on an owner with no password, unless they were invited for their week"
+  }
+}
+
+test "an invitation is saved with its true date, and stays until an enabling takes its place" {
+  rule = "an invitation is saved with its true date, and stays until an enabling takes its place"
+  saved = Reinvitation { on: date_of("03-01"), hires: [jenny] }
+  expect broken_rule(:clerk, db => db.invitations.put("owner", saved)) is none
+  expect broken_rule(:owner, db => db.invitations.put("owner", saved)) == rule
+  untrue = each(Reinvitation { ..saved, on: date_of("06-01") }, Reinvitation { ..saved, hires: [] })
+  expect broken_rule(:clerk, db => db.invitations.put("owner", untrue)) == rule
+
+  var start = sample_state()
+  start.invitations.put("owner", saved)
+  expect broken_rule(:clerk, start: copy start, db => db.invitations.remove("owner")) == rule
+  expect broken_rule(:clerk, start: start, db => {
+    db.invitations.remove("owner")
+    db.enablings.put("owner", Enabling { on: date_of("03-01"), hires: [jenny] })
+  }) is none
 }
 
 const truly_dated = "a change of dates or an enabling is saved with its true date"

@@ -60,8 +60,11 @@
 - A season can't close while a booked day is still to be recorded.
 - No season closes until every owner in it has had seven whole days to challenge the log as it finally
   stands. They run from the latest of its last day, any change to any of its logs, a change to its
-  dates, and the enabling of a disabled owner who has a hire in it. Nothing else restarts them, and it
-  can't close while such an owner is disabled.
+  dates, and the enabling or inviting again of an owner who has a hire in it. Nothing else restarts
+  them, and it can't close while such an owner is disabled.
+- No season closes on an owner who had no way to sign in during her week, and staff can always get it
+  closed without her. An owner who has never chosen a password holds it up, unless she was invited
+  again on or after the day that the week would otherwise run from if her hires were its only ones.
 - The terms, log, history and challenges of a closed season never change.
 
 ### Moving a day
@@ -131,10 +134,15 @@
   needed, and a new name sends nothing.
 - The closing checklist gives the earliest date and its reason, and names any disabled owner. A refusal
   for being too early gives the date.
+- While an owner with no password holds up a closing, the checklist and every refusal name her, and say
+  to invite her again, and from what date that counts. Her menu on the People screen does that.
 - In an open season, a hire's page gives the date that the season won't close before, as if that hire
   were its only one.
-- An enabling counts only for the hires that the owner had at the time. Changes of dates and enablings
-  from before the server saved those don't count.
+- An enabling or an invitation restarts the week only for the hires that the owner had at the time, and
+  whether or not she uses the link. A first invitation doesn't count. Nor do changes of dates, enablings
+  and invitations from before the server saved those.
+- Disabling an owner ends her link. So once she's enabled she has to be invited again, even if her last
+  invitation was earlier that day.
 - Seasons and engines can be edited. An invitation can't be withdrawn once that person has an engine.
 - The log's search finds whatever a row shows. A day and its month, such as "7 Feb", are looked for
   together.

@@ -238,7 +238,7 @@ const for_staff: List<Text> = [
 const only_for_managers = """
   /_calls/* except /_calls/session /_calls/sign_out /_calls/account/* /_calls/reset/*
   /_calls/people/list /_calls/people/invite /_calls/people/withdraw /_calls/people/set_disabled
-  /_calls/closing/checklists /_calls/closing/disabled_owners
+  /_calls/closing/checklists /_calls/closing/disabled_owners /_calls/closing/owners_to_invite
   /_calls/engines/list /_calls/log/* /_calls/overview/* /_calls/payments/books
   /_calls/challenges/answer /_calls/challenges/list /_calls/challenges/open_count
   """

@@ -4,7 +4,7 @@ import time { Date }
 import server/backend { Now, Staff, Tx, User }
 import server/members
 import ../share/pay { Pounds }
-import ../share/wait { Wait }
+import ../share/wait { OwnerToInvite, Wait }
 import ../share/wording
 import ./access { VisibleHire }
 import ./last_week
@@ -59,10 +59,16 @@ export query checklists(staff: Staff, db: State, now: Now) -> List<Checklist> {
   seasons.newest_first(db).map(season => checklist(db, staff, now, season))
 }
 
-// This isn't part of a checklist, since a query that takes the store can't read the accounts.
+// These two aren't part of a checklist, since a query that takes the store can't read the accounts.
 export query disabled_owners(staff: Staff, season_id: Text) -> List<Text> {
   db = database.state()
   last_week.disabled_owners(db, database.members(), hires_in(db, staff, season_id))
+}
+
+export query owners_to_invite(staff: Staff, season_id: Text) -> List<OwnerToInvite> {
+  db = database.state()
+  season = db.seasons.get(season_id) else return []
+  last_week.owners_to_invite(db, database.members(), season, hires_in(db, staff, season_id))
 }
 
 fn hires_in(db: State, staff: Staff, season_id: Str) -> List<VisibleHire> {
@@ -100,8 +106,10 @@ export mutation close(staff: Staff, edit db: State, edit tx: Tx, seen: Seen<Chec
   seen.check_unchanged(checklist(db, staff, tx.now, seasons.shown(id, season)))
   db.seasons.put(id, rows.Season { ..season, closed_on: today(tx.now) })
 
-  // The rule about the owners' week is only proved with this step.
+  // The rules about the owners' week are only proved with these steps.
   prove last_week.have_owners_waited(db, tx.members, id, today(tx.now))
+  prove db.seasons.row(id) is some(closed)
+    and last_week.can_owners_get_in(db, tx.members, id, closed)
 }
 
 fn check_can_close(
@@ -121,25 +129,36 @@ fn check_can_close(
       and every hire in hires {
         last_week.has_hire_waited(db, hire.key, hire.owner_id, date)
           and accounts.get(hire.owner_id)?.disabled != true
+          and (accounts.get(hire.owner_id)?.invited != true
+            or last_week.was_invited_in_time(db, season, hire.key, hire.owner_id))
       })
 
+  // Every refusal names them, since each will need another week.
+  to_invite = last_week.owners_to_invite(db, accounts, season, hires)
+  advice = to_invite.map(owner => " {owner.advice()}.").join("")
   open = db.open_challenges(id)
   if open > 0 {
     fail calls.invalid(
-      "{season.name} can't close with {open.with_noun("challenge", "challenges")} open."
+      "{season.name} can't close with {open.with_noun("challenge", "challenges")} open.{advice}"
     )
   }
 
   booked = db.booked_days(staff, id)
   if booked > 0 {
-    fail calls.invalid("{season.name} can't close with {wording.days(booked)} still to record.")
+    fail calls.invalid(
+      "{season.name} can't close with {wording.days(booked)} still to record.{advice}"
+    )
   }
 
   disabled = last_week.disabled_owners(db, accounts, hires)
   if not disabled.is_empty() {
     fail calls.invalid(
-      "{season.name} can't close while an owner is disabled. Enable {disabled.join(", ")}."
+      "{season.name} can't close while an owner is disabled. Enable {disabled.join(", ")}.{advice}"
     )
+  }
+
+  if not to_invite.is_empty() {
+    fail calls.invalid("{season.name} can't close while an owner can't sign in.{advice}")
   }
 
   wait = last_week.wait_for_season(db, season, hires)

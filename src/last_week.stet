@@ -1,7 +1,7 @@
 // What the week before a season's closing runs from, and who can't use it.
 import time { Date }
 import server/members
-import ../share/wait { Wait }
+import ../share/wait { OwnerToInvite, Wait }
 import ./access { VisibleHire }
 import ./account
 import ./rows { HireKey, Season }
@@ -42,8 +42,15 @@ spec fn is_no_later(happened_on: Date?, limit: Date) -> Bool {
   if happened_on is some(date) { date <= limit }
 }
 
-// Whether a hire's week would run from this date or earlier, if its owner hadn't been invited again.
-spec fn is_quiet_after(db: State, season: Season, hire: HireKey, owner_id: Str, date: Date) -> Bool {
+// Whether a hire's week would run from this date or earlier, if its owner hadn't been invited
+// again.
+spec fn is_quiet_after(
+  db: State,
+  season: Season,
+  hire: HireKey,
+  owner_id: Str,
+  date: Date,
+) -> Bool {
   season.last_day <= date
     and is_no_later(season.dates_changed_on, date)
     and is_no_later(db.enabled_on(owner_id, hire), date)
@@ -90,11 +97,18 @@ pub fn wait_for_hire(db: State, season: Season, hire: VisibleHire) -> Wait {
       == (has_season_waited(season, date) and has_hire_waited(db, hire.key, hire.owner_id, date))
   }
 
+  claim every date: Date {
+    (result.since <= date)
+      == (is_quiet_after(db, season, hire.key, hire.owner_id, date)
+        and is_no_later(db.invited_on(hire.owner_id, hire.key), date))
+  }
+
   var wait = wait_with_no_hires(season)
   changed_on = db.history_lines(hire).map(((_, line)) => today(line.at)).max()
   wait.restart(changed_on, :log_changed(access.engine_of(db, hire).name))
-  enabled_on = db.enabled_on(hire.owner_id, hire.key)
-  wait.restart(enabled_on, :owner_enabled(account.name_of(db, hire.owner_id)))
+  name = account.name_of(db, hire.owner_id)
+  wait.restart(db.enabled_on(hire.owner_id, hire.key), :owner_enabled(name))
+  wait.restart(db.invited_on(hire.owner_id, hire.key), :owner_invited(name))
   wait
 }
 
@@ -110,4 +124,40 @@ pub fn disabled_owners(db: State, accounts: members.Members, hires: [VisibleHire
 
   ids = hires.map(hire => hire.owner_id).filter(id => accounts.get(id)?.disabled == true)
   Set.of(ids).keys().map(id => account.name_of(db, id))
+}
+
+// Those of these hires' owners who have no password, and haven't been sent a link for their week.
+pub fn owners_to_invite(
+  db: State,
+  accounts: members.Members,
+  season: Season,
+  hires: [VisibleHire],
+) -> List<OwnerToInvite> {
+  claim result.is_empty() == every hire in hires {
+    accounts.get(hire.owner_id)?.invited != true
+      or was_invited_in_time(db, season, hire.key, hire.owner_id)
+  }
+
+  ids = hires
+    .filter(hire => needs_invitation(db, accounts, season, hire))
+    .map(hire => hire.owner_id)
+  Set.of(ids).keys().map(id => OwnerToInvite {
+    name: account.name_of(db, id),
+    since: wait_for_season(db, season, hires.filter(hire => hire.owner_id == id)).since,
+  })
+}
+
+fn needs_invitation(
+  db: State,
+  accounts: members.Members,
+  season: Season,
+  hire: VisibleHire,
+) -> Bool {
+  claim result
+    == (accounts.get(hire.owner_id)?.invited == true
+      and not was_invited_in_time(db, season, hire.key, hire.owner_id))
+
+  if accounts.get(hire.owner_id)?.invited != true { return false }
+  invitation = db.invitations.get(hire.owner_id) else return true
+  invitation.on < wait_for_hire(db, season, hire).since
 }

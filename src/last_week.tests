@@ -303,7 +303,9 @@ test "an owner with no password holds up the closing, until a week after she's i
     expect tab.is_visible(invite_again("31 May")) and tab.is_disabled("Close Spring")
     anns_page = railway.ann.send(Server.overview.hire(railway.jenny))
 
-    invite_di(railway)
+    tab.click(invite_again("31 May"))
+    tab.click("Change di@example.com")
+    tab.click("Invite again")
     kill()
     start([])
     expect checklist_lines(railway) == [
@@ -339,5 +341,36 @@ test "a later correction needs another invitation, unless she has chosen a passw
     }
 
     expect_first_closing(edit railway, day: if has_chosen { 18 } else { 26 }, month: 6)
+  })
+}
+
+test "whatever else holds up a closing, the refusal says whom to invite" {
+  play(() => {
+    railway = railway_without_di().0
+    set_disabled(railway, id_of(railway.clerk, "di"), true)
+    advice = "{invite_again("31 May")}."
+    expect why_not_close(railway)
+      == "Spring can't close while an owner is disabled. Enable di. {advice}"
+    book(railway.clerk, railway.jenny, ["02-06"])
+    expect why_not_close(railway) == "Spring can't close with 1 day still to record. {advice}"
+    _ = challenge(railway.ann, railway.jenny, "02-06", :worked)
+    expect why_not_close(railway) == "Spring can't close with 1 challenge open. {advice}"
+  })
+}
+
+test "a first invitation doesn't count, and a second restarts no week for a later hire" {
+  is_invited_again = each(true, false)
+  play(() => {
+    var railway = open_railway()
+    railway.skip_to("06-05")
+    invite_di(railway)
+    if is_invited_again { invite_di(railway) }
+    engine = engine_details("Daisy", id_of(railway.clerk, "di"))
+    _ = hire_engine(railway.manager, railway.season_id, engine, usual_terms)
+    if is_invited_again {
+      expect_first_closing(edit railway, day: 8, month: 6)
+    } else {
+      expect why_not_close(railway) == held_up_by_di("31 May")
+    }
   })
 }

@@ -11,6 +11,7 @@ import server/config
 import server/earlier_pages
 import server/http
 import server/members
+import server/password_reset
 import server/private_rows
 import server/saved_state
 import ./access
@@ -31,8 +32,10 @@ claim never uses private_rows.read_as except [
 // an owner one of the staff.
 claim never uses members.set_role except [people.give_role]
 
-// Nor can a rule see someone being enabled, so that goes through the function that saves the date.
+// Nor can a rule see someone being enabled or invited, so those go through the functions that save
+// the date.
 claim never uses members.enable except [people.enable]
+claim never uses password_reset.invite except [people.send_invitation]
 
 fn main() {
   system.private_file_modes()  // so that this machine's other users can't read what it saves

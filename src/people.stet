@@ -67,10 +67,28 @@ data Invitation { name: UserName, email: Text, role: Role }
 Invitation is backend.Change {
   fn save(self, staff: Staff, edit db: State, edit tx: Tx) {
     if @role is not :owner { access.check_manager(staff) }
-    member = password_reset.invite(edit tx, @email, members.as_staff(staff), database)
-    give_role(staff, db, edit tx, member.id, @role)
-    db.names.put(member.id, @name)
+    id = send_invitation(staff, edit db, edit tx, @email)
+    give_role(staff, db, edit tx, id, @role)
+    db.names.put(id, @name)
   }
+}
+
+// Returns the account's id. An owner who's invited again may have had no way to sign in, so their
+// week starts again. They already have a name, which someone who is new doesn't.
+pub fn send_invitation(staff: Staff, edit db: State, edit tx: Tx, email: Str) -> Text {
+  claim if succeeds and db.names.has(result) {
+    every key: rows.HireKey {
+      if db.hires.row(key)?.owner == result { db.invited_on(result, key) == today(tx.now) }
+    }
+  }
+
+  id = copy password_reset.invite(edit tx, email, members.as_staff(staff), database).id
+  if db.names.has(id) {
+    hires = db.hires.all_with_key(it => it.owner, id).keys()
+    db.invitations.put(id, rows.Reinvitation { on: today(tx.now), hires })
+  }
+
+  id
 }
 
 // Removes someone who hasn't accepted, which ends their link and frees their address.
@@ -129,11 +147,17 @@ pub fn enable(staff: Staff, edit db: State, edit tx: Tx, id: Str) {
     }
   }
 
-  claim if not was_disabled { identical(db.enablings, (old db).enablings) }
+  claim if succeeds and was_disabled { not db.invitations.has(id) }
+  claim if not was_disabled {
+    identical(db.enablings, (old db).enablings) and identical(db.invitations, (old db).invitations)
+  }
 
   if tx.members.get(id)?.disabled == true {
     hires = db.hires.all_with_key(it => it.owner, id).keys()
     db.enablings.put(id, rows.Enabling { on: today(tx.now), hires })
+
+    // Disabling them ended any link, so even an invitation from earlier today no longer counts.
+    db.invitations.remove(id)
   }
 
   members.enable(edit tx, id, members.as_staff(staff), database)

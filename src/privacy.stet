@@ -37,6 +37,7 @@ spec fn have_same_hire(a: State, b: State, hire: HireKey) -> Bool {
   identical(a.hires.row(hire), b.hires.row(hire))
     and (if a.hires.row(hire) is some(stored) {
       a.enabled_on(stored.owner, hire) == b.enabled_on(stored.owner, hire)
+        and a.invited_on(stored.owner, hire) == b.invited_on(stored.owner, hire)
     })
     and a.has_same_log(b, hire)
     and have_same_challenges(a, b, hire)
@@ -142,6 +143,16 @@ pub fn set_enabling(edit db: State, user: User, owner_id: Text, enabling: rows.E
   claim look_alike(old db, db, user)
 
   db.enablings.put(owner_id, enabling)
+}
+
+pub fn set_invitation(edit db: State, user: User, owner_id: Text, invitation: rows.Reinvitation?) {
+  proved require user.role == 0 and owner_id != user.id
+  claim look_alike(old db, db, user)
+
+  match invitation {
+    some(row) => db.invitations.put(owner_id, row)
+    none => db.invitations.remove(owner_id)
+  }
 }
 
 // ## A move to or from someone else's hire reads as a plain removal or booking

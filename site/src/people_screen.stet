@@ -70,6 +70,16 @@ view PersonMenu(person: Person, is_manager: Bool) {
     <menus.MenuItem on.click={await Server.people.set_disabled(person.id, not person.is_disabled)}>
       if person.is_disabled { "Enable" } else { "Disable" }
     </menus.MenuItem>
+    if person.is_invited and not person.is_disabled {
+      <menus.MenuItem
+        on.click={
+          await Server.people.invite(person.name, person.email, person.role)
+          toasts.show("Their invitation is on its way.", kind: :success)
+        }
+      >
+        "Invite again"
+      </menus.MenuItem>
+    }
     if person.is_invited {
       <menus.MenuItem on.click={await Server.people.withdraw(person.id)}>
         "Withdraw the invitation"

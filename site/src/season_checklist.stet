@@ -13,6 +13,7 @@ fn reason_for(wait: Wait) -> Text {
     :log_changed(engine) => "the log of {engine} changed on {date}"
     :dates_changed => "its dates changed on {date}"
     :owner_enabled(name) => "{name} was enabled on {date}"
+    :owner_invited(name) => "{name} was invited again on {date}"
   }
 }
 
@@ -20,10 +21,12 @@ pub view SeasonChecklist(checklist: Checklist, wait: Wait, may_close: Bool) {
   live season = checklist.season
   live decision = calls.deciding_on(checklist)
   live disabled = Server.closing.disabled_owners(checklist.season.id)
+  live to_invite = Server.closing.owners_to_invite(checklist.season.id)
   live is_ready = checklist.has_waited
     and checklist.booked_days == 0
     and checklist.open_challenges == 0
     and @disabled?.is_empty() == true
+    and @to_invite?.is_empty() == true
 
   action close() {
     skip if running
@@ -46,6 +49,9 @@ pub view SeasonChecklist(checklist: Checklist, wait: Wait, may_close: Bool) {
       </Step>
       for i, name in @disabled else [] key i {
         <Step is_done={false}><a href="/people">"{name} is disabled, and can't challenge"</a></Step>
+      }
+      for i, owner in @to_invite else [] key i {
+        <Step is_done={false}><a href="/people">{owner.advice()}</a></Step>
       }
       <Step is_done={checklist.booked_days == 0}>
         if checklist.booked_days == 0 {

@@ -1,7 +1,11 @@
 // Challenges, through the page.
 import test_tabs { css }
 import server/scenarios { becomes_true }
-import ./helpers { book, busy_railway, challenge, engine_details, hire_engine, usual_terms }
+import ../share/pay { Status }
+import ./helpers {
+  book, busy_railway, challenge, engine_details, hire_engine, open_railway, record, refusal,
+  seen_day, usual_terms,
+}
 import ./main { play }
 import ./challenges
 
@@ -100,5 +104,44 @@ test "staff see every challenge, and an owner only their own" with test_tabs {
     expect clerk.texts(css("nav .badge")) == ["1"]
     expect clerk.texts(css("tbody td")).chunks(5).map(row => row.join("|"))
       == ["13 February 2027|Jenny|Worked|Withdrawn|", "20 February 2027|Bess|Worked|Upheld|Sorry."]
+  })
+}
+
+test "a rejection leaves an owner free to ask for something else, until nothing is left"
+    with test_tabs {
+  is_upheld = each(true, false)
+  play(() => {
+    var railway = open_railway()
+    (ann, clerk, jenny) = (copy railway.ann, copy railway.clerk, copy railway.jenny)
+    book(clerk, jenny, ["02-07"])
+    record(clerk, jenny, "02-07", :fault, "Tubes")
+    first = challenge(ann, jenny, "02-07", :worked)
+    clerk.send(
+      Server.challenges.answer(first, false, "We called it off before the fault was found")
+    )
+    answered = "The railway has already answered a challenge to this entry."
+    expect refusal(ann, Server.challenges.raise(seen_day(ann, jenny, "02-07"), :worked, "Again"))
+      == answered
+
+    tab = ann.open_tab("{jenny.address()}?day=2027-02-07")
+    tab.click("Challenge this entry")
+    expect tab.texts(css("dialog fieldset label")) == ["Canceled by the railway"]
+    tab.type("What happened?", "Then you canceled it.")
+    tab.click("Send the challenge")
+    second = copy clerk.send(Server.challenges.list())[1].challenge.id
+    clerk.send(Server.challenges.answer(second, is_upheld, "We've looked."))
+    tab.reload()
+    expect tab.texts(css(".total dd")) == if is_upheld { ["£2,000"] } else { ["£1,600"] }
+    if is_upheld { return }
+
+    expect tab.is_visible("The railway has answered a challenge to this entry, so it stands.")
+    expect not tab.is_visible("Challenge this entry")
+    for claimed in [Status.worked, :canceled] {
+      expect refusal(ann, Server.challenges.raise(seen_day(ann, jenny, "02-07"), claimed, "Again"))
+        == answered
+    }
+
+    railway.close_on("06-08")
+    expect railway.checklist().total == 1600
   })
 }

@@ -76,7 +76,7 @@ export mutation raise(
 ) {
   hire = access.own_hire(db, user, seen.value.hire)
   (date, entry) = (seen.value.date, log.entry_as_seen(db, hire, seen))
-  check_can_challenge(db, hire, date, today(tx.now))
+  check_can_challenge(db, hire, date, claimed, today(tx.now))
   if claimed is :booked or claimed == entry.status {
     fail calls.invalid("Choose what the entry should say instead.")
   }
@@ -93,21 +93,21 @@ export mutation raise(
 }
 
 // If a rejected challenge could be repeated, one owner could keep a season open for ever.
-fn check_can_challenge(db: State, hire: VisibleHire, date: Date, date_today: Date) {
+fn check_can_challenge(db: State, hire: VisibleHire, date: Date, claimed: Status, date_today: Date) {
   // The rules would hold if no challenge could ever be raised, so this says that an owner is heard
-  // unless one is open or a rejection still stands.
+  // unless one is open or a rejection of the same thing still stands.
   claim succeeds
     or db.is_challenged((hire.key, date))
-    or any key: rows.DayRowKey { is_standing_rejection(db, hire, date, date_today, key) }
+    or any key: rows.DayRowKey { is_standing_rejection(db, hire, date, claimed, date_today, key) }
 
   spec entry = (hire.key, date, db.revision(hire, date))
   prove if db.challenges.rows_with(it => it.rejected, entry).keys().first() is some(key) {
-    is_standing_rejection(db, hire, date, date_today, key)
+    is_standing_rejection(db, hire, date, claimed, date_today, key)
   }
 
   prove if date_today < date
       and db.challenges.rows_with(it => it.rejected_early, entry).keys().first() is some(key) {
-    is_standing_rejection(db, hire, date, date_today, key)
+    is_standing_rejection(db, hire, date, claimed, date_today, key)
   }
 
   match log.standing(db, hire, date) {
@@ -126,6 +126,7 @@ spec fn is_standing_rejection(
   db: State,
   hire: VisibleHire,
   date: Date,
+  claimed: Status,
   date_today: Date,
   key: rows.DayRowKey,
 ) -> Bool {
@@ -133,6 +134,7 @@ spec fn is_standing_rejection(
   it = stored.read(private_rows.read_as(stored.owner)) else return false
   has_lapsed = it.ending is some(ending) and today(ending.at) < date <= date_today
   (key.0, key.1, it.revision) == (hire.key, date, db.revision(hire, date))
+    and it.claimed == claimed
     and it.stage is :rejected
     and not has_lapsed
 }

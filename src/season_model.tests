@@ -26,7 +26,7 @@ pub data ModelHire {
   moved_lines: List<Int> = [],        // The places in the history of the lines that are for a move.
   open: Map<Int, Status> = Map(),     // What each open challenge asks for.
   raised: List<Int> = [],             // The day of every challenge that there has been.
-  rejected: Set<Int> = Set(),         // Days that haven't changed since a challenge was rejected.
+  rejected: List<(Int, Status)> = [],  // What's been refused for a day since it last changed.
   days_to_wait: Int = 0,              // How many more midnights have to pass before closing.
   payments: List<ModelPayment> = [],  // in the order that they were recorded
 }
@@ -37,7 +37,7 @@ pub data ModelPayment { kind: Kind, amount: Pounds, day: Int, is_void: Bool = fa
 pub fn ModelHire.restart_wait(edit self) { @days_to_wait = week + 1 }
 
 pub fn ModelHire.pass_midnight(edit self, new_day: Int) {
-  _ = @rejected.swap_remove(new_day)  // Any rejection so far was made before this day came.
+  @rejected.retain(it => it.0 != new_day)  // Any so far was made before this day came.
   if new_day <= last_day { @restart_wait() } else if @days_to_wait > 0 { @days_to_wait -= 1 }
 }
 
@@ -85,7 +85,7 @@ fn ModelHire.try_move(edit self, move: Move, today: Int) -> Bool {
       @set(day, none)
     }
     :challenge(day, status) => {
-      if @open.has(day) or @rejected.has(day) { return false }
+      if @open.has(day) or @rejected.has((day, status)) { return false }
       if status is :booked or @log.get(day) == status { return false }
       if status is :worked and day > today { return false }
       @open[day] = status
@@ -95,7 +95,7 @@ fn ModelHire.try_move(edit self, move: Move, today: Int) -> Bool {
       claimed = @open.swap_remove(day) else return false
       if stage is :withdrawn and @raised.count(it => it == day) > 3 { return false }
       if stage is :upheld { @set(day, claimed) }
-      if stage is :rejected { @rejected.add(day) }
+      if stage is :rejected { @rejected.push((day, claimed)) }
     }
     :propose(terms) => {
       if terms == @terms or not @fits(terms) { return false }
@@ -112,7 +112,7 @@ fn ModelHire.set(edit self, day: Int, status: Status?) {
   if status is some(it) { @log[day] = it } else { _ = @log.swap_remove(day) }
   @history.push((day, status))
   @restart_wait()
-  _ = @rejected.swap_remove(day)
+  @rejected.retain(it => it.0 != day)
 }
 
 pub data Figures { fees: Pounds = 0, top_up: Pounds = 0, unused_cost: Pounds = 0 }

@@ -65,6 +65,25 @@ test "days that are moved to and fro, among other steps, agree with the model" (
   })
 }
 
+// The first runs seldom challenge one entry twice.
+test "challenges that are rejected and raised again agree with the model" (seed: u8) {
+  set_time_limit(5m)
+  play(() => {
+    var run = open_season(), rng = random.new(seed)
+    run.make_move(0, :book([0, 4]))
+    for _ in 0..20 {
+      (day, status) = (pick([0, 4], edit rng), pick(Status.all, edit rng))
+      match rng.below(10) {
+        0 => run.pass_a_day()
+        1 => run.make_move(0, :record(day, status))
+        else => run.make_move(0, :challenge(day, status))
+      }
+
+      if run.fleet[0].model.open.has(day) { run.make_move(0, :end_challenge(day, :rejected)) }
+    }
+  })
+}
+
 test "whatever an owner does alone, staff have at most four challenges a day to load" (seed: u8) {
   set_time_limit(5m)
   play(() => {

@@ -41,9 +41,9 @@
 - Only an engine's owner can challenge its entry or withdraw the challenge, and only staff can answer.
 - An entry that's under challenge changes only by that challenge being upheld.
 - A challenge that has been answered or withdrawn never changes.
-- An entry has one open challenge at most, and a rejected one can't be repeated until the entry
-  changes, or until its day comes if it was rejected before then. A withdrawn one can, but only a
-  day's first three challenges can be withdrawn.
+- An entry has one open challenge at most. A rejection stops only a challenge that asks for the same
+  thing, until the entry changes, or until its day comes if it was rejected before then. A withdrawn
+  one can be repeated, but only a day's first three challenges can be withdrawn.
 - Terms change only when the owner accepts what the manager has proposed, and the old ones are kept.
 - Nobody decides on an offer or a challenge that has replaced another on their open screen without
   first being told.
@@ -116,7 +116,8 @@
 - A move's lines read "Moved to 4566 Clara" and "Moved from 7802 Jenny", with the number and name that
   the other engine has now.
 - A day can be canceled or lost to a fault before it comes, and booked again until it has passed.
-- Rejecting a challenge needs a reason.
+- Rejecting a challenge needs a reason. The owner's form then offers just what's left to ask for, and if
+  nothing is, the screen says that the entry stands.
 - A challenge says what the entry should be instead. If it's upheld, the entry becomes that, and the
   answer becomes its note. Staff can still correct the entry later, and it can be challenged again.
 - Accepted terms apply to the whole season, and the earlier ones stay on the statement. A proposal

@@ -55,7 +55,8 @@ test "a rejected challenge shows its reason, and can't be raised again" with tes
 
     owner = railway.ann.open_tab(address)
     expect owner.is_visible("Challenge rejected: She never left the shed.")
-    expect not owner.is_visible("Challenge this entry")
+    owner.click("Challenge this entry")
+    expect owner.texts(css("dialog fieldset label")) == ["Canceled by the railway"]
   })
 }
 

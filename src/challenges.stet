@@ -93,32 +93,42 @@ export mutation raise(
 }
 
 // If a rejected challenge could be repeated, one owner could keep a season open for ever.
-fn check_can_challenge(db: State, hire: VisibleHire, date: Date, claimed: Status, date_today: Date) {
+fn check_can_challenge(
+  db: State,
+  hire: VisibleHire,
+  date: Date,
+  claimed: Status,
+  date_today: Date,
+) {
   // The rules would hold if no challenge could ever be raised, so this says that an owner is heard
   // unless one is open or a rejection of the same thing still stands.
-  claim succeeds
-    or db.is_challenged((hire.key, date))
-    or any key: rows.DayRowKey { is_standing_rejection(db, hire, date, claimed, date_today, key) }
+  claim succeeds or db.is_challenged((hire.key, date)) or any key: rows.DayRowKey {
+    is_standing_rejection(db, hire, date, claimed, date_today, key)
+  }
 
-  spec entry = (hire.key, date, db.revision(hire, date))
-  prove if db.challenges.rows_with(it => it.rejected, entry).keys().first() is some(key) {
+  spec request = (hire.key, date, db.revision(hire, date), Int(claimed))
+  prove if db.challenges.rows_with(it => it.rejected, request).keys().first() is some(key) {
     is_standing_rejection(db, hire, date, claimed, date_today, key)
   }
 
   prove if date_today < date
-      and db.challenges.rows_with(it => it.rejected_early, entry).keys().first() is some(key) {
+      and db.challenges.rows_with(it => it.rejected_early, request).keys().first() is some(key) {
     is_standing_rejection(db, hire, date, claimed, date_today, key)
   }
 
-  match log.standing(db, hire, date) {
-    :unchallenged => {}
-    :challenged => fail calls.invalid("You've already challenged {wording.day(date)}.")
-    :confirmed => fail calls.invalid("The railway has already answered a challenge to this entry.")
-    :confirmed_until_its_day => if date_today < date {
-      fail calls.invalid(
-        "The railway has already answered a challenge to this entry, so it stands until {wording.day(date)}."
-      )
-    }
+  if db.is_challenged((hire.key, date)) {
+    fail calls.invalid("You've already challenged {wording.day(date)}.")
+  }
+
+  rejection = log.rejection(db, hire, date, claimed) else return
+  if not rejection.is_early {
+    fail calls.invalid("The railway has already answered a challenge to this entry.")
+  }
+
+  if date_today < date {
+    fail calls.invalid(
+      "The railway has already answered a challenge to this entry, so it stands until {wording.day(date)}."
+    )
   }
 }
 

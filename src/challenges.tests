@@ -1,5 +1,5 @@
 import tasks
-import test_tabs
+import test_tabs { css }
 import server/scenarios
 import ./helpers { book, busy_railway, challenge, record, refusal, seen_day, statuses }
 import ./main { play }
@@ -62,10 +62,14 @@ test "a rejection that was made before its day stands only until that day comes"
     again = Server.challenges.raise(seen_day(railway.ann, jenny, "03-06"), :canceled, "Again")
     expect refusal(railway.ann, again)
       == "The railway has already answered a challenge to this entry, so it stands until Sat 6 Mar."
-    expect not railway.ann.open_tab(address).is_visible("Challenge this entry")
+    early = railway.ann.open_tab(address)
+    expect not early.is_visible("Challenge this entry")
+    expect early.has_text(css("dialog"), "so it stands until the day comes.")
 
     railway.skip_to("03-06")
-    expect railway.ann.open_tab(address).is_visible("Challenge this entry")
+    on_the_day = railway.ann.open_tab(address)
+    on_the_day.click("Challenge this entry")
+    expect on_the_day.texts(css("dialog fieldset label")) == ["Worked", "Canceled by the railway"]
     second = challenge(railway.ann, jenny, "03-06", :worked, "She ran after all.")
     railway.clerk.send(Server.challenges.answer(second, false, "That was another engine."))
 

@@ -23,28 +23,44 @@ pub data Day {
   duty: Text,
   note: Text,
   revision: Int,
-  standing: Standing,
+  is_challenged: Bool,
+  rejections: List<Rejection>,
 }
 
-// An entry is confirmed if a challenge to it was rejected, and it hasn't been changed since. If
-// that was before its day, it's only confirmed until the day comes.
-pub type Standing = unchallenged | challenged | confirmed | confirmed_until_its_day
+// Something that a challenge asked for in vain, since the entry last changed. An early rejection
+// was made before its day, and only stands until the day comes.
+pub data Rejection { claimed: Status, is_early: Bool }
 
-pub fn standing(db: State, hire: VisibleHire, date: Date) -> Standing {
-  if db.is_challenged((hire.key, date)) { return :challenged }
-  this_entry = (hire.key, date, db.revision(hire, date))
-  if db.challenges.count_by(it => it.rejected, this_entry) > 0 { return :confirmed }
-  if db.challenges.count_by(it => it.rejected_early, this_entry) > 0 {
-    return :confirmed_until_its_day
+pub fn rejection(db: State, hire: VisibleHire, date: Date, claimed: Status) -> Rejection? {
+  request = (hire.key, date, db.revision(hire, date), Int(claimed))
+  if db.challenges.count_by(it => it.rejected, request) > 0 {
+    return Rejection { claimed, is_early: false }
   }
 
-  :unchallenged
+  if db.challenges.count_by(it => it.rejected_early, request) > 0 {
+    return Rejection { claimed, is_early: true }
+  }
+
+  none
 }
 
-fn shown(db: State, hire: VisibleHire, date: Date, entry: Entry) -> Day {
+fn rejections(db: State, hire: VisibleHire, date: Date) -> List<Rejection> {
+  if db.challenges.count_under((hire.key, date)) == 0 { return [] }  // as for nearly every day
+  Status.all.filter_map(claimed => rejection(db, hire, date, claimed))
+}
+
+pub fn shown(db: State, hire: VisibleHire, date: Date, entry: Entry) -> Day {
   Entry { status, duty, note } = entry
-  revision = db.revision(hire, date)
-  Day { hire: hire.id(), date, status, duty, note, revision, standing: standing(db, hire, date) }
+  Day {
+    hire: hire.id(),
+    date,
+    status,
+    duty,
+    note,
+    revision: db.revision(hire, date),
+    is_challenged: db.is_challenged((hire.key, date)),
+    rejections: rejections(db, hire, date),
+  }
 }
 
 // A hire's log, in order of date.

@@ -1,5 +1,9 @@
 // old_data/ is the folder that a scene saved with the last build from before payments. It has
 // `busy_railway`, whose season closed on 8 June 2027 with a final total of £1,600 for Jenny.
+//
+// old_season/ is from the last build before invitations were saved, and its Spring is still open.
+// Ann asked in vain for Jenny's fault on 7 February to be "Worked". Di has Daisy and no password,
+// and was invited again on 1 June.
 import test_tabs { css }
 import server/scenarios { move_clock, wait }
 import ./account { signed_in }
@@ -7,9 +11,10 @@ import ./main { play_with_files }
 
 with scenarios, test_tabs
 
-const saved_files = embed "old_data/"
+const old_data = embed "old_data/"
+const old_season = embed "old_season/"
 
-fn play_on_old_data(scene: fn()) {
+fn play_on(saved_files: [(Str, [u8])], scene: fn()) {
   files = saved_files.map(((name, bytes)) => ("data/{name}", bytes))
   play_with_files(files.map(((name, bytes)) => (name[..], bytes[..])), () => {
     move_clock(24h * 100)
@@ -18,7 +23,7 @@ fn play_on_old_data(scene: fn()) {
 }
 
 test "a history from before there were moves reads as it did" {
-  play_on_old_data(() => {
+  play_on(old_data, () => {
     tab = signed_in("ann").open_tab("/")
     tab.click("Open the log of Jenny")
     tab.click("Latest changes")
@@ -31,7 +36,7 @@ test "a history from before there were moves reads as it did" {
 
 test "a season that closed before there were payments is owed in full, and can be settled" {
   set_time_limit(2m)
-  play_on_old_data(() => {
+  play_on(old_data, () => {
     tab = signed_in("admin").open_tab("/payments")
     expect tab.texts(css(".everyone dd")) == ["£1,600"]
     expect tab.is_visible("No payments have been recorded.")
@@ -50,5 +55,24 @@ test "a season that closed before there were payments is owed in full, and can b
     expect tab.texts(css("td:nth-child(-n+5)"))
       == ["31 December 2026", "7802 Jenny ann, Spring", "Payment", "£1,600", "Cheque 104"]
     expect not tab.overflows_horizontally(css("html, td"))
+  })
+}
+
+test "a saved rejection stops only what it was for" {
+  play_on(old_season, () => {
+    tab = signed_in("ann").open_tab("/")
+    tab.click("Open the log of Jenny")
+    tab.click("Sun 7 Feb: Lost to an engine fault")
+    tab.click("Challenge this entry")
+    expect tab.texts(css("dialog fieldset label")) == ["Canceled by the railway"]
+  })
+}
+
+test "an invitation from before they were saved doesn't count" {
+  play_on(old_season, () => {
+    expect signed_in("admin").open_tab("/seasons").texts(css(".checklist li"))[..2] == [
+      "The earliest closing is 8 June 2027, seven whole days after its last day, 31 May 2027",
+      "di has never chosen a password, so invite them again on or after 31 May 2027",
+    ]
   })
 }

@@ -51,10 +51,8 @@ spec fn have_same_challenges(a: State, b: State, hire: HireKey) -> Bool {
     })
     and (every date: Date { raised_on(a, hire, date) == raised_on(b, hire, date) })
     and (every date: Date { open_on(a, hire, date) == open_on(b, hire, date) })
-    and every date: Date {
-      every revision: Int {
-        rejections(a, hire, date, revision) == rejections(b, hire, date, revision)
-      }
+    and every request: rows.Request {
+      request.0 != hire or rejections(a, request) == rejections(b, request)
     }
 }
 
@@ -66,10 +64,10 @@ spec fn open_on(db: State, hire: HireKey, date: Date) -> Int {
   db.challenges.rows_with(it => it.open_on_day, (hire, date)).size()
 }
 
-spec fn rejections(db: State, hire: HireKey, date: Date, revision: Int) -> (Int, Int) {
+spec fn rejections(db: State, request: rows.Request) -> (Int, Int) {
   (
-    db.challenges.rows_with(it => it.rejected, (hire, date, revision)).size(),
-    db.challenges.rows_with(it => it.rejected_early, (hire, date, revision)).size(),
+    db.challenges.rows_with(it => it.rejected, request).size(),
+    db.challenges.rows_with(it => it.rejected_early, request).size(),
   )
 }
 
@@ -308,6 +306,20 @@ pub fn raisings_agree(
 
   spec key = HireKey { season_id: seen.value.hire.season_id, engine_id: seen.value.hire.engine_id }
   prove identical(access.visible_hire(a, user, key), access.visible_hire(b, user, key))
+  proof {
+    if access.visible_hire(a, user, key) is some(hire) {
+      date = seen.value.date
+      prove have_same_hire(a, b, hire.key)
+      prove identical(a.entry(hire, date), b.entry(hire, date))
+      prove if log.rejection(a, hire, date, claimed) returns x
+          and log.rejection(b, hire, date, claimed) returns y {
+        identical(x, y)
+      }
+
+      if a.entry(hire, date) is some(entry) { same_day(a, b, hire, date, entry) }
+    }
+  }
+
   one = outcome(() => challenges.raise(user, edit a, edit tx, seen, claimed, reason))
   other = outcome(() => challenges.raise(user, edit b, edit tx, seen, claimed, reason))
   proof_only(identical(one, other))
@@ -370,16 +382,35 @@ proof fn other_challenges_stay(before: State, after: State, key: rows.DayRowKey,
   }
 
   prove every date: Date { open_on(before, hire, date) == open_on(after, hire, date) }
-  prove every date: Date {
-    every revision: Int {
-      rejections(before, hire, date, revision) == rejections(after, hire, date, revision)
-    }
+  prove every request: rows.Request {
+    request.0 != hire or rejections(before, request) == rejections(after, request)
   }
+}
+
+proof fn same_day(a: State, b: State, hire: VisibleHire, date: Date, entry: Entry) {
+  require have_same_hire(a, b, hire.key)
+  claim if log.shown(a, hire, date, entry) returns x and log.shown(b, hire, date, entry) returns y {
+    identical(x, y)
+  }
+
+  prove every claimed: Status {
+    log.rejection(a, hire, date, claimed) == log.rejection(b, hire, date, claimed)
+  }
+
+  prove raised_on(a, hire.key, date) == raised_on(b, hire.key, date)
 }
 
 proof fn same_days(a: State, b: State, hire: VisibleHire) {
   require have_same_railway(a, b) and have_same_hire(a, b, hire.key)
   claim if log.days_of(a, hire) returns x and log.days_of(b, hire) returns y { x == y }
+
+  prove every (key, entry) in a.saved_log(hire.key) {
+    if log.shown(a, hire, key.1, entry) returns x and log.shown(b, hire, key.1, entry) returns y {
+      identical(x, y)
+    }
+  } by {
+    same_day(a, b, hire, key.1, entry)
+  }
 }
 
 proof fn same_history(a: State, b: State, user: User, hire: VisibleHire) {

@@ -151,13 +151,16 @@ fn Challenge.ended_before(self, day: Date) -> Bool {
 // Who answered or withdrew a challenge, and what they said.
 pub data Ending { reply: Note, by: Text, at: Moment }
 
+// What a challenge asks for: an entry, by its day and its revision, and the number of a status.
+pub type Request = (HireKey, Date, Int, Int)
+
 pub data ChallengeIndexes {
   open_in_season: store.Index<Text>,
   open_on_day: store.Index<DayKey>,
 
-  // The number is the entry's revision. An early rejection was made before its day.
-  rejected: store.Index<(HireKey, Date, Int)>,
-  rejected_early: store.Index<(HireKey, Date, Int)>,
+  // An early rejection was made before its day.
+  rejected: store.Index<Request>,
+  rejected_early: store.Index<Request>,
 }
 
 pub ChallengeIndexes is store.Indexes<DayRowKey, Private<Challenge>> {
@@ -169,9 +172,9 @@ pub ChallengeIndexes is store.Indexes<DayRowKey, Private<Challenge>> {
     spec saved = stored.read_for_index(old @rejected)
     claim if saved.stage is :rejected {
       if saved.ending is some(ending) and today(ending.at) < key.1 {
-        @rejected_early.has((key.0, key.1, saved.revision))
+        @rejected_early.has((key.0, key.1, saved.revision, Int(saved.claimed)))
       } else {
-        @rejected.has((key.0, key.1, saved.revision))
+        @rejected.has((key.0, key.1, saved.revision, Int(saved.claimed)))
       }
     }
 
@@ -182,8 +185,12 @@ pub ChallengeIndexes is store.Indexes<DayRowKey, Private<Challenge>> {
     }
 
     if challenge.stage is :rejected {
-      entry = (key.0, key.1, challenge.revision)
-      if challenge.ended_before(key.1) { @rejected_early.add(entry) } else { @rejected.add(entry) }
+      request = (key.0, key.1, challenge.revision, Int(challenge.claimed))
+      if challenge.ended_before(key.1) {
+        @rejected_early.add(request)
+      } else {
+        @rejected.add(request)
+      }
     }
   }
 }

@@ -398,13 +398,13 @@ fn challenges_are_fresh(before: State, after: State, now: Moment) -> Bool {
     (none, some(row)) = (old_row, new_row) else return true
     challenge = inside(row)
     day = (key.0, key.1)
-    entry = (key.0, key.1, challenge.revision)
+    request = (key.0, key.1, challenge.revision, Int(challenge.claimed))
     after.days.get(day)?.status == challenge.logged
       and challenge.claimed != challenge.logged
       and challenge.revision == after.history.count_under(day)
       and after.challenges.count_by(it => it.open_on_day, day) == 1
-      and before.challenges.count_by(it => it.rejected, entry) == 0
-      and (key.1 <= today(now) or before.challenges.count_by(it => it.rejected_early, entry) == 0)
+      and before.challenges.count_by(it => it.rejected, request) == 0
+      and (key.1 <= today(now) or before.challenges.count_by(it => it.rejected_early, request) == 0)
   })
 }
 

@@ -23,11 +23,11 @@ pub data ModelHire {
   proposed: Terms? = none,
   log: Map<Int, Status> = Map(),
   history: List<(Int, Status?)> = [],
-  moved_lines: List<Int> = [],        // The places in the history of the lines that are for a move.
-  open: Map<Int, Status> = Map(),     // What each open challenge asks for.
-  raised: List<Int> = [],             // The day of every challenge that there has been.
+  moved_lines: List<Int> = [],  // The places in the history of the lines that are for a move.
+  open: Map<Int, Status> = Map(),  // What each open challenge asks for.
+  raised: List<Int> = [],  // The day of every challenge that there has been.
   rejected: List<(Int, Status)> = [],  // What's been refused for a day since it last changed.
-  days_to_wait: Int = 0,              // How many more midnights have to pass before closing.
+  days_to_wait: Int = 0,  // How many more midnights have to pass before closing.
   payments: List<ModelPayment> = [],  // in the order that they were recorded
 }
 

@@ -468,6 +468,13 @@ test "a challenge is to the entry as it stands, and isn't a repeat" {
     db => put_challenge(edit db, "new", :open),
   ) == rule
 
+  different = Private("owner", Challenge { ..snow, claimed: :worked })
+  expect broken_rule(
+    :owner,
+    start: with_one_challenge(:rejected),
+    db => db.challenges.put((jenny, date_of("02-07"), "new"), different),
+  ) is none
+
   // Naming another revision doesn't get a repeat through.
   var start = with_one_challenge(:withdrawn)
   untrue = each(

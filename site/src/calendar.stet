@@ -24,7 +24,7 @@ pub table icon_of(status: Status) -> icons.Drawing {
 
 // What a screen reader says of a marked date.
 pub fn describe(day: Day) -> Text {
-  if day.standing is :challenged { "{day.status.label}, challenged" } else { day.status.label }
+  if day.is_challenged { "{day.status.label}, challenged" } else { day.status.label }
 }
 
 pub view ChallengedBadge() {

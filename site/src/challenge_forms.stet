@@ -15,12 +15,9 @@ import ./swaps
 pub view RaiseChallenge(page: HirePage, day: Day, memory: swaps.memory) {
   var is_writing = false
 
-  if day.standing is :confirmed {
-    <p class="muted">"The railway has answered a challenge to this entry, so it stands."</p>
-  } else if day.standing is :confirmed_until_its_day and page.today < day.date {
-    <p class="muted">
-      "The railway has answered a challenge to this entry, so it stands until the day comes."
-    </p>
+  if alternatives(day, page).is_empty() {
+    until = if page.today < day.date { " until the day comes" } else { "" }
+    <p class="muted">"The railway has answered a challenge to this entry, so it stands{until}."</p>
   } else if @is_writing {
     <ChallengeForm page={page} day={day} memory={memory} on.cancel={@is_writing = false}/>
   } else {
@@ -30,11 +27,12 @@ pub view RaiseChallenge(page: HirePage, day: Day, memory: swaps.memory) {
   }
 }
 
-// What an owner can ask for a day to say instead. There's always something.
+// What an owner can ask for a day to say instead. Only rejections can leave nothing.
 fn alternatives(day: Day, page: HirePage) -> List<Status> {
-  Status.all.filter(
-    it => it != day.status and it != :booked and it.is_possible(day.date, page.today)
-  )
+  standing = day.rejections.filter(it => not it.is_early or page.today < day.date)
+  Status.all
+    .filter(it => it != day.status and it != :booked and it.is_possible(day.date, page.today))
+    .filter(status => not standing.any(it => it.claimed == status))
 }
 
 fn challenge_count(page: HirePage, day: Day) -> Int {

@@ -31,7 +31,7 @@ view DayRow(hire: HireSummary, day: Day, on.open) {
   <li>
     <strong class="when">{wording.day(day.date)}</strong>
     <div><EngineName plate={hire.plate}/><small>{day.duty}</small></div>
-    if day.standing is :challenged {
+    if day.is_challenged {
       <button aria-label="Answer the challenge: {@name}" on.click={on.open()}>
         "Answer its challenge…"
       </button>

@@ -22,9 +22,8 @@ data Row {
 Row is fields.Fields
 
 fn row_of(day: Day, hire: HireSummary) -> Row {
-  Day { date, status, duty, note, .. } = day
+  Day { date, status, duty, note, is_challenged, .. } = day
   fee: Pounds? = if status is :worked { hire.terms.daily_fee } else { none }
-  is_challenged = day.standing is :challenged
   badge = if is_challenged { "Challenged" } else { "" }
   words = "{wording.day(date)} {badge} {fee.map(it => wording.money(it)) else ""}"
   Row { date, status, duty, note, fee, is_challenged, words }

@@ -94,7 +94,7 @@ view SlotButton(hire: HireSummary, date: Date, may_book: Bool, on.open, on.book)
   if hire.days.first_where(it => it.date == date) is some(day) {
     <button
       class="plain date mark is-{day.status.name}"
-      class.challenged={day.standing is :challenged}
+      class.challenged={day.is_challenged}
       aria-label="{@name}: {calendar.describe(day)}"
       on.click={on.open()}
     >

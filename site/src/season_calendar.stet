@@ -17,7 +17,7 @@ pub view SeasonCalendar(page: HirePage, on.open: Date) {
             if page.hire.days.first_where(it => it.date == date) is some(day) {
               <button
                 class="plain date mark is-{day.status.name}"
-                class.challenged={day.standing is :challenged}
+                class.challenged={day.is_challenged}
                 class.today={date == page.today}
                 aria-label="{wording.day(date)}: {calendar.describe(day)}"
                 on.click={on.open(date)}

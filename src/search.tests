@@ -2,7 +2,7 @@
 import test_tabs { BrowserTab, css }
 import server/scenarios { wait }
 import ./helpers {
-  book, busy_railway, challenge, open_railway, paying, record, three_hires, voiding,
+  book, busy_railway, challenge, open_railway, paying, record, three_hires, voiding, work,
 }
 import ./main { play }
 import ./challenges
@@ -101,5 +101,40 @@ test "a payment is found by what a bank statement says of it" {
     ] {
       expect (search, found(tab, search, column: 5).join("|")) == (search, references)
     }
+  })
+}
+
+test "a payment is found by the words of its row, and by a date in brackets" {
+  play(() => {
+    railway = open_railway()
+    mayflower = railway.hire_from_ann("Mayflower")
+    work(railway.clerk, mayflower, ["02-06", "02-13"])
+    railway.manager.send(paying(mayflower, 400, "02-20", "Invoice 3"))
+    railway.manager.send(paying(mayflower, 100, "02-17", "BACS (7 Feb)"))
+    tab = railway.ann.open_tab("/payments")
+    expect found(tab, "Invoice 3 Mayflower", column: 5) == ["Invoice 3"]
+    for search in ["7 Feb", "Feb 7", "BACS 7 Feb"] {
+      expect (search, found(tab, search, column: 5)) == (search, ["BACS (7 Feb)"])
+    }
+  })
+}
+
+// Ann's page for Jenny, who has five days on "Diagram 2".
+fn diagram_log() -> BrowserTab {
+  railway = open_railway()
+  (clerk, jenny) = (railway.clerk, railway.jenny)
+  book(clerk, jenny, ["02-06", "02-07", "02-17", "02-20", "02-21"], duty: "Diagram 2")
+  record(clerk, jenny, "02-06", :canceled, "Flooding at the junction")
+  record(clerk, jenny, "02-20", :canceled, "Gala moved (12 Feb)")
+  record(clerk, jenny, "02-21", :canceled, "Gala moved to 13-14 Feb")
+  railway.ann.open_tab("{jenny.address()}")
+}
+
+test "a day is found by the words of its row, and by a date after a bracket or a dash" {
+  play(() => {
+    tab = diagram_log()
+    expect found(tab, "Diagram 2 junction") == ["Sat 6 Feb"]
+    expect found(tab, "12 Feb") == ["Sat 20 Feb"]
+    expect found(tab, "14 Feb") == ["Sun 21 Feb"]
   })
 }

@@ -138,3 +138,36 @@ test "a day is found by the words of its row, and by a date after a bracket or a
     expect found(tab, "14 Feb") == ["Sun 21 Feb"]
   })
 }
+
+test "a date finds just its day in the log and its changes, however it's written" {
+  play(() => {
+    tab = diagram_log()
+    searches = ["7 Feb", "Feb 7", "7 February"]
+    for search in searches {
+      expect (search, found(tab, search)) == (search, ["Sun 7 Feb"])
+    }
+
+    tab.click("Latest changes")
+    for search in searches {
+      expect (search, found(tab, search, column: 2)) == (search, ["Sun 7 Feb"])
+    }
+  })
+}
+
+test "a date finds just its day in the settled challenges" {
+  play(() => {
+    railway = open_railway()
+    (ann, jenny, dates) = (railway.ann, railway.jenny, ["02-06", "02-07", "02-17"])
+    work(railway.clerk, jenny, dates)
+    for date in dates {
+      ann.send(Server.challenges.withdraw(challenge(ann, jenny, date, :canceled)))
+    }
+
+    tab = ann.open_tab("/challenges")
+    for search in ["7 February 2027", "Feb 7"] {
+      expect (search, found(tab, search)) == (search, ["7 February 2027"])
+    }
+
+    expect found(tab, "February").size == 3
+  })
+}

@@ -1,8 +1,10 @@
 // The search boxes above the tables.
+import random
 import test_tabs { BrowserTab, css }
+import time { Date }
 import server/scenarios { wait }
 import ./helpers {
-  book, busy_railway, challenge, open_railway, paying, record, three_hires, voiding, work,
+  book, busy_railway, challenge, date_of, open_railway, paying, record, three_hires, voiding, work,
 }
 import ./main { play }
 import ./challenges
@@ -169,5 +171,71 @@ test "a date finds just its day in the settled challenges" {
     }
 
     expect found(tab, "February").size == 3
+  })
+}
+
+// ## Drawn dates, in every table that can be searched
+
+fn pick<T: Copy>(choices: [T], edit rng: random.Rng) -> T { choices[rng.below(choices.size)] }
+
+// A date as someone might write it, with whatever is around it.
+fn spelling(date: Date, edit rng: random.Rng) -> Text {
+  name = time.month_names[date.month - 1]
+  short = name.first_bytes(3 + rng.below(name.size - 2))
+  month = pick([Text(short), short.lower_ascii(), short.upper_ascii()], edit rng)
+  (open, close) = pick(
+    [("", ""), ("", ""), ("(", ")"), ("“", "”,"), ("–", "."), ("[", "]:"), ("/", "!")],
+    edit rng,
+  )
+  pick(["{open}{date.day} {month}{close}", "{open}{month} {date.day}{close}"], edit rng)
+}
+
+// Each of these days' numbers is in another's, or in the year.
+const alike_days = ["01-07", "01-17", "02-01", "02-02", "02-07", "02-17", "02-20", "02-27"]
+
+// Words that are no dates, though they have a number beside something like a month.
+const decoys = ["7 janitors", "2 febrile", "£7 Feb", "A2 Feb", "Feb 1,700", "09:17 Jan", "Fe 7"]
+
+// A row has its own date, and a text that names another and is told from the rest by its tag.
+data DrawnRow { tag: Text, date: Date, named: Date, text: Text }
+
+fn tags_found(tab: BrowserTab, table: Str, search: Str, rows: [DrawnRow]) -> List<Text> {
+  _ = found(tab, search)
+  shown = tab.texts(css("[aria-label='{table}'] tbody td")).join(" ")
+  rows.map(row => row.tag).filter(tag => shown.contains(tag))
+}
+
+test "a date finds just the rows that show it, and a row is found by its words" (seed: u8) {
+  set_time_limit(5m)
+  play(() => {
+    railway = open_railway()
+    (clerk, jenny) = (railway.clerk, railway.jenny)
+    var rng = random.new(seed), rows = List<DrawnRow>()
+    for place, day in alike_days {
+      (tag, named) = ("row{Char('a' + u8(place))}", date_of(pick(alike_days, edit rng)))
+      text = "{spelling(named, edit rng)} {tag} {pick(decoys, edit rng)}"
+      book(clerk, jenny, [day])
+      record(clerk, jenny, day, :worked, text)
+      clerk.send(Server.challenges.answer(challenge(railway.ann, jenny, day, :fault), false, text))
+      railway.manager.send(paying(jenny, 17, day, text))
+      rows.push(DrawnRow { tag, date: date_of(day), named, text })
+    }
+
+    tab = railway.ann.open_tab("{jenny.address()}")
+    for (link, table) in [
+      ("Day by day", "The log"),
+      ("Latest changes", "Changes"),
+      ("Challenges", "Settled challenges"),
+      ("Payments", "All payments and refunds"),
+    ] {
+      tab.click(link)
+      for row in rows {
+        search = spelling(row.date, edit rng)
+        showing = rows.filter(it => it.date == row.date or it.named == row.date).map(it => it.tag)
+        expect (table, search, tags_found(tab, table, search, rows)) == (table, search, showing)
+        words = pick([copy row.text, "{row.tag} {search}"], edit rng)
+        expect (table, words, tags_found(tab, table, words, rows)) == (table, words, [copy row.tag])
+      }
+    }
   })
 }

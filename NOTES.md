@@ -66,6 +66,7 @@
   closed without her. An owner who has never chosen a password holds it up, unless she was invited
   again on or after the day that the week would otherwise run from if her hires were its only ones.
 - The terms, log, history and challenges of a closed season never change.
+- A search finds whatever a row shows, and a date finds no other day. README.md says what a date is.
 
 ### Moving a day
 
@@ -145,8 +146,6 @@
 - Disabling an owner ends her link. So once she's enabled she has to be invited again, even if her last
   invitation was earlier that day.
 - Seasons and engines can be edited. An invitation can't be withdrawn once that person has an engine.
-- The log's search finds whatever a row shows. A day and its month, such as "7 Feb", are looked for
-  together.
 - On a phone, a hire's page has the sums, the payments and the log before the calendars.
 - The app records payments, but moves no money.
 - A hire's balance is "Owed" or "Settled", or, if more is paid than is payable, "Paid ahead" in an open
@@ -159,10 +158,10 @@
   first. Void ones stay in the lists. A hire's spreadsheet ends with the others, in the same order and
   with refunds as negative amounts, and then has what's paid and the balance.
 - The Payments screen covers all seasons. It lists each hire that isn't settled, by owner, and then
-  every payment and refund, which is searched as the log is. What's owed has one total, and what's
-  paid ahead or overpaid has another. They're never netted, even for one owner.
+  every payment and refund. What's owed has one total, and what's paid ahead or overpaid has
+  another. They're never netted, even for one owner.
 - A search of several words that's the whole of a reference, such as "Cheque 104", finds just the
-  payments that have that reference.
+  payments that have that reference, unless it's only a date.
 - A pay run has one date and one reference. If a picked hire's amount changes while the screen is open,
   the next press is refused, and the one after that pays the new total.
 - Each payment, refund or void mails the owner a link to the hire, with no amount, reference or reason.

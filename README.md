@@ -14,6 +14,12 @@ Anyone can join, and sees nothing until an engine is hired from them. To allow o
     stet prove     # proves the claims
     stet accept    # records the saved types, after they change
 
+## Searching
+
+The log, its latest changes, the settled challenges and the Payments screen share one rule. A date is a day's number next to a month's name, in either order, as in "7 February" or "Feb 7". The name may be cut short, to three letters or more. A date finds just the rows that show that date, in any cell and whatever punctuation is around it. Every other word, including a year, has to be somewhere in the row, and may be part of a longer one.
+
+"7th Feb", "07-Feb" and "7Feb" are dates too. "3 Mayflower", "£7 Feb" and "A4 March" aren't, and "13-14 Feb" shows only the 14th.
+
 ## What's proved
 
 ### The sums

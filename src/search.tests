@@ -5,6 +5,7 @@ import time { Date }
 import server/scenarios { wait }
 import ./helpers {
   book, busy_railway, challenge, date_of, open_railway, paying, record, three_hires, voiding, work,
+  worked_railway,
 }
 import ./main { play }
 import ./challenges
@@ -171,6 +172,16 @@ test "a date finds just its day in the settled challenges" {
     }
 
     expect found(tab, "February").size == 3
+  })
+}
+
+test "a date finds each payment that shows it, even if it's the whole of one's reference" {
+  play(() => {
+    railway = worked_railway()
+    railway.manager.send(paying(railway.jenny, 100, "02-07", "Cheque 104"))
+    railway.manager.send(paying(railway.jenny, 100, "02-17", "7 Feb"))
+    tab = railway.ann.open_tab("/payments")
+    expect found(tab, "7 Feb", column: 5) == ["7 Feb", "Cheque 104"]
   })
 }
 

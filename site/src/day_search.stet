@@ -1,25 +1,137 @@
-// A table looks for each word of a search by itself, so "7 Feb" would find 17 Feb, and all of
-// February 2027. This keeps a day's number and its month together.
+// The rule for dates in a search, which README.md gives. A table looks for each word by itself, so
+// "7 Feb" would find 17 Feb and miss 7 February. So each table keeps just the rows that show the
+// dates, and adds those to each row as they were typed, where its own search then finds them.
+import text_search
 import time
+import ../../share/railway
 
-// Whether a row's text has each date that a search names.
-pub fn has_dates(text: Str, search: Str) -> Bool {
-  wanted = dates_in(search)
-  wanted.is_empty() or wanted.all(date => dates_in(text).has(date))
-}
+// `typed` is the search, split at its spaces.
+pub type Search { typed: List<Text>, words: List<Word> }
 
-// Each is a day's number and the start of its month, as in (7, "feb").
-fn dates_in(text: Str) -> List<(Int, Text)> {
-  words = text.lower_ascii().words().list().map(word => Text(word))
-  var dates = List<(Int, Text)>()
-  for i in 1..words.size {
-    day = words[i - 1].to_int() else continue
-    if day > 31 { continue }  // "500 Janet" is an amount and a name.
-    month = Text(words[i].first_bytes(3))
-    if time.month_names.any(name => name.first_bytes(3).lower_ascii() == month) {
-      dates.push((day, month))
+pub fn Search.new(text: Str) -> Search { Search { typed: split(text), words: words_in(text) } }
+
+// Returns the search's dates as they were typed, or none if a row with these cells lacks one.
+pub fn Search.dates_found_in(self, cells: [Text]) -> Text? {
+  if not @has_date() { return "" }
+  shown = cells.flat_map(cell => words_in(cell))
+  var used = List<Int>()
+  for i, word in @words {
+    date = word.begins else continue
+    if used.has(i) { continue }
+    if shown.any(it => it.begins == date) {
+      used.extend([i, i + 1])
+    } else if @words[i + 1].begins is none or not shown.any(it => it.text == word.text) {
+      // Only a row that shows the 3 gets to read "Invoice 3 Feb 7" as 7 February.
+      return none
     }
   }
 
-  dates
+  // The table won't look for what's joined to a date, such as the 13 of "13-14 Feb".
+  places = used.map(i => @words[i].place)
+  for i, word in @words {
+    if used.has(i) or not places.has(word.place) { continue }
+    if not shown.any(it => it.text.contains(word.text)) { return none }
+  }
+
+  places.map(place => @typed[place]).join(" ")
+}
+
+fn Search.has_date(self) -> Bool { @words.any(word => word.begins is not none) }
+
+// Whether it has a date and no other word, apart from numbers such as a year.
+pub fn Search.is_just_a_date(self) -> Bool {
+  @has_date()
+    and @words.all(it => (day_of(it) else month_of(it.text) else it.text.to_int()) is not none)
+}
+
+// ## Reading dates
+
+data DayOfYear { day: Int, month: Int }
+
+data Word {
+  text: Text,
+  gap: Text,                  // The spaces and punctuation before it.
+  place: Int,                 // How many spaces come before it.
+  begins: DayOfYear? = none,  // The date that it makes with the next word.
+}
+
+fn split(text: Str) -> List<Text> {
+  text_search.fold(text).replace("\u{a0}", " ").words().list().map(word => Text(word))
+}
+
+fn words_in(text: Str) -> List<Word> {
+  var words = undated_words_in(split(text).join(" "))
+  for i in 1..words.size {
+    if words[i].gap == " " { words[i - 1].begins = date_of(words[i - 1], words[i]) }
+  }
+
+  // These only join words that are in no other date, so "6 Feb-7 Mar" doesn't show 7 February.
+  for i in 1..words.size {
+    is_taken = words[i].begins is not none or (i > 1 and words[i - 2].begins is not none)
+    if words[i].gap is "" | "-" | "/" | "." | ". " and not is_taken {
+      words[i - 1].begins = date_of(words[i - 1], words[i])
+    }
+  }
+
+  words
+}
+
+const digits = ascii_set_where(c => c is '0'..='9')
+const letters = ascii_set_where(c => c is 'a'..='z')
+
+fn undated_words_in(text: Str) -> List<Word> {
+  var words = List<Word>(), gap_start = 0, at = 0, place = 0
+  while at < text.size {
+    end = max(text.bytes.skip(at, digits), text.bytes.skip(at, letters))
+    if end == at {
+      if text[at] == ' ' { place += 1 }
+      at += 1
+      continue
+    }
+
+    word = Word { text: text[at..end], gap: text[gap_start..at], place }
+    if words.last() is some(last) and continues(last.text, word) {
+      words[words.size - 1].text.add(text[gap_start..end])
+    } else {
+      words.push(word)
+    }
+
+    (gap_start, at) = (end, end)
+  }
+
+  words
+}
+
+// "A4", "7th", "09:15", "12.50" and "1,600" are one word each, and "7Feb" is two.
+fn continues(last: Str, next: Word) -> Bool {
+  are_numbers = last[last.size - 1].is_digit() and next.text[0].is_digit()
+  match next.gap {
+    "" => month_of(last) is none and month_of(next.text) is none
+    ":" | "." => are_numbers and next.text.size == 2
+    "," => are_numbers and next.text.size == 3
+    else => false
+  }
+}
+
+fn date_of(first: Word, second: Word) -> DayOfYear? {
+  DayOfYear {
+    day: try (day_of(first) else day_of(second)),
+    month: try (month_of(first.text) else month_of(second.text)),
+  }
+}
+
+fn day_of(word: Word) -> Int? {
+  size = word.text.bytes.skip(0, digits)
+  is_day = size <= 2 and word.text[size..] is "" | "st" | "nd" | "rd" | "th"
+  day = try word.text[..size].to_int()
+  if is_day and 1 <= day <= 31 and not word.gap.ends_with(railway.currency_sign) {
+    day
+  } else {
+    none
+  }
+}
+
+fn month_of(word: Str) -> Int? {
+  if word.size < 3 { return none }
+  time.month_names.find_where(name => name.first_bytes(word.size).equals_no_case_ascii(word))
 }

@@ -8,8 +8,17 @@ import ../../src/log { Change }
 import ./day_search
 import ./timeline
 
-// `words` is what the cells show that the search wouldn't otherwise see.
-data Row { number: Int, at: Moment, date: Date, change: Text, note: Text, by: Text, words: Text }
+data Row {
+  number: Int,
+  at: Moment,
+  date: Date,
+  change: Text,
+  note: Text,
+  by: Text,
+  when: Text,  // These two are `at` and `date` as the cells show them.
+  day: Text,
+  typed_dates: Text = "",  // See day_search.stet.
+}
 
 Row is fields.Fields
 
@@ -17,26 +26,28 @@ fn rows_of(changes: [Change]) -> List<Row> {
   var rows = List<Row>()
   for number, change in reverse changes {
     Change { date, note, by, at, .. } = change
-    words = "{locale.date_time(at)} {wording.day(date)}"
-    rows.push(Row { number, at, date, change: timeline.describe(change), note, by, words })
+    (when, day) = (locale.date_time(at), wording.day(date))
+    rows.push(Row { number, at, date, change: timeline.describe(change), note, by, when, day })
   }
 
   rows
 }
 
+fn Row.texts(self) -> List<Text> { [@when, @day, @change, @note, @by] }
+
 pub view HistoryTable(changes: [Change]) {
   live columns = [
     data_table.column("at", "When"),
-    data_table.column("date", "Day", also_shows: ["words"]),
+    data_table.column("date", "Day", also_shows: ["when", "day", "typed_dates"]),
     data_table.column("change", "Change", filter: true, cell_class: "wrap"),
     data_table.column("note", "Note", sortable: false, cell_class: "wrap"),
     data_table.column("by", "By"),
   ]
   var query = Query {}
   live all_rows = rows_of(changes)
-  live rows = @all_rows.filter(
-    row => day_search.has_dates("{row.words} {row.change} {row.note}", @query.search)
-  )
+  live search = day_search.Search(@query.search)
+  live rows =
+    @all_rows.filter_map(row => Row { ..row, typed_dates: try @search.dates_found_in(row.texts()) })
   live table =
     data_table.table(@rows, row => "{row.number}", @columns, @query, on.query: @query = value)
 
@@ -47,8 +58,8 @@ pub view HistoryTable(changes: [Change]) {
   >
     view cell(row, field) {
       match field {
-        "at" => "{locale.date_time(row.at)}"
-        "date" => "{wording.day(row.date)}"
+        "at" => "{row.when}"
+        "date" => "{row.day}"
         else => "{@table.cell_text(row, field)}"
       }
     }

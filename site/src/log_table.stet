@@ -16,7 +16,8 @@ data Row {
   note: Text,
   fee: Pounds?,
   is_challenged: Bool,
-  words: Text,  // What the cells show that the search wouldn't otherwise see.
+  words: Text,             // What the cells show that the search wouldn't otherwise see.
+  typed_dates: Text = "",  // See day_search.stet.
 }
 
 Row is fields.Fields
@@ -29,10 +30,13 @@ fn row_of(day: Day, hire: HireSummary) -> Row {
   Row { date, status, duty, note, fee, is_challenged, words }
 }
 
+// The other cells never show a date.
+fn Row.texts(self) -> List<Text> { [wording.day(@date), @duty, @note] }
+
 pub view LogTable(hire: HireSummary, on.open: Date) {
   live statuses = Status.all.map(status => FilterOption { value: status.name, label: status.label })
   live columns = [
-    data_table.column("date", "Day", also_shows: ["words"]),
+    data_table.column("date", "Day", also_shows: ["words", "typed_dates"]),
     data_table.column("status", "Entry", options: @statuses),
     data_table.column("duty", "Duty"),
     data_table.column("note", "Note", sortable: false, cell_class: "wrap"),
@@ -41,9 +45,10 @@ pub view LogTable(hire: HireSummary, on.open: Date) {
 
   // The longest season fits on one page of this size, and so on a printout.
   var query = Query { page_size: 366 }
+  live search = day_search.Search(@query.search)
   live rows = hire.days
     .map(day => row_of(day, hire))
-    .filter(row => day_search.has_dates("{row.words} {row.duty} {row.note}", @query.search))
+    .filter_map(row => Row { ..row, typed_dates: try @search.dates_found_in(row.texts()) })
   live table = data_table.table(
     @rows,
     row => "{row.date}",

@@ -26,6 +26,7 @@ data Row {
   hire: HireId,
   engine: Text = "",
   whose: Text = "",
+  typed_dates: Text = "",  // See day_search.stet.
 }
 
 Row is fields.Fields
@@ -99,23 +100,32 @@ fn all_rows_of(hires: [HireAccount]) -> List<Row> {
   rows.sorted_by(row => (row.date, copy row.id)).reversed()
 }
 
+// The amount never shows a date.
+fn Row.texts(self) -> List<Text> {
+  [
+    wording.full_date(@date),
+    "{@engine} {@whose}",
+    "{@reason} {@voided else ""}",
+    @reference,
+    @recorded,
+  ]
+}
+
 // The table looks for each word by itself, so "Cheque 104" would also find cheque 1040, and any
-// other cheque for £104.
-fn narrowed(rows: [Row], search: Str) -> List<Row> {
-  phrase = search.trim()
+// other cheque for £104. But "7 Feb" is a date, even if it's also the whole of a reference.
+fn narrowed(rows: [Row], typed: Str) -> List<Row> {
+  (phrase, search) = (typed.trim(), day_search.Search(typed))
   with_reference = rows.filter(row => row.reference.trim().equals_no_case_ascii(phrase))
-  if phrase.has(' ') and not with_reference.is_empty() { return with_reference }
-  rows.filter(
-    row => day_search.has_dates(
-      "{row.words} {row.engine} {row.whose} {row.reference} {row.reason}",
-      search,
-    )
-  )
+  if phrase.has(' ') and not with_reference.is_empty() and not search.is_just_a_date() {
+    return with_reference
+  }
+
+  rows.filter_map(row => Row { ..row, typed_dates: try search.dates_found_in(row.texts()) })
 }
 
 pub view AllPaymentsTable(hires: [HireAccount]) {
   live columns = [
-    data_table.column("date", "Date", also_shows: ["words"]),
+    data_table.column("date", "Date", also_shows: ["words", "typed_dates"]),
     data_table.column("engine", "Hire", cell_class: "wrap", also_shows: ["whose"]),
     data_table.column("kind", "Entry", cell_class: "wrap", also_shows: ["reason"]),
     data_table.column("amount", "Amount"),

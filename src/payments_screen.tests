@@ -1,9 +1,10 @@
 // The screen of what's still to settle, and of every payment.
 import calls { Edit }
 import test_tabs { BrowserTab, css }
-import server/scenarios { checkpoint, wait }
+import server/scenarios { anonymous, checkpoint, wait }
 import ../share/hire_id { HireId }
 import ../share/pay { Terms }
+import ./account { mailed_code }
 import ./helpers {
   balance, engine_details, hire_engine, open_railway, paying, record, refusal, season_details,
   three_hires, usual_terms, voiding, work,
@@ -14,6 +15,7 @@ import ./people { invited }
 import ./engines
 import ./hires
 import ./overview
+import ./reset
 import ./seasons
 
 with scenarios, test_tabs
@@ -91,7 +93,9 @@ test "every season is covered, and two owners with one name have their own total
   play(() => {
     var railway = open_railway()
     (manager, jenny) = (copy railway.manager, copy railway.jenny)
+    since = checkpoint()
     manager.send(Server.people.invite("ann", "other@example.com", :owner))
+    anonymous().send(Server.reset.set_password(mailed_code("other", since), "a-password"))
     namesake = manager.send(Server.people.list()).first_where(it => it.email == "other@example.com")
       else panic("she was just invited")
     _ = hire_engine(manager, railway.season_id, engine_details("Clara", namesake.id), usual_terms)

@@ -2,10 +2,9 @@
 
 ## Open questions for the owner of the spec
 
-- May an owner be told that a day moved to or from another owner's engine? The ticket has each history
-  name the other engine, but an owner's pages must give away nothing about another owner. So for now
-  only staff, and an owner who has both hires, read "Moved to 4566 Clara". Any other owner reads
-  "Booking removed" or "Booked". The move is saved in full, so this can be opened up later.
+- Should an invitation count if its owner is disabled and enabled later that same day? By its date it
+  would, but the disabling ends her link, and she'd have no way to sign in during her week. So for now
+  it doesn't, and staff invite her once more.
 
 ## Rules that must always hold
 
@@ -75,6 +74,8 @@
 - A move takes the day from one engine and gives it to just one other, with the same duty and no note,
   or else changes nothing, even if two people act at once.
 - Each of the two histories gets just one line for it.
+- An owner is never told that a day moved to or from another owner's engine. Her line reads "Booking
+  removed" or "Booked". Only staff, and an owner who has both hires, are told of the other engine.
 - A move never changes what's due, payable or paid on any hire.
 
 ### Payments
@@ -143,8 +144,6 @@
 - An enabling or an invitation restarts the week only for the hires that the owner had at the time, and
   whether or not she uses the link. A first invitation doesn't count. Nor do changes of dates, enablings
   and invitations from before the server saved those.
-- Disabling an owner ends her link. So once she's enabled she has to be invited again, even if her last
-  invitation was earlier that day.
 - Seasons and engines can be edited. An invitation can't be withdrawn once that person has an engine.
 - On a phone, a hire's page has the sums, the payments and the log before the calendars.
 - The app records payments, but moves no money.

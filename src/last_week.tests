@@ -1,5 +1,6 @@
 // The week that owners get to challenge the log, before a season can close.
 import calls { Edit, Seen }
+import tasks
 import test_tabs { css }
 import time { Date }
 import server/scenarios { TestClient, anonymous, becomes_true, checkpoint, kill, move_clock, start }
@@ -372,5 +373,24 @@ test "a first invitation doesn't count, and a second restarts no week for a late
     } else {
       expect why_not_close(railway) == held_up_by_di("31 May")
     }
+  })
+}
+
+test "if an invitation races the closing, the season closes only if that came first" {
+  play(() => {
+    var railway = railway_without_di().0
+    invite_di(railway)
+    railway.skip_to("06-16")
+    attempts = [
+      railway.manager.new_call(railway.closing_as_seen()),
+      railway.clerk.new_call(Server.people.invite("di", "di@example.com", :owner)),
+    ]
+
+    simulate(only: [], () => {
+      replies = tasks.map_index(2, i => attempts[i].send().status())
+      wait = railway.checklist().wait
+      expect replies == if wait is none { [200, 200] } else { [400, 200] }
+      expect wait is none or wait?.since == date_of("06-16")
+    })
   })
 }

@@ -46,10 +46,12 @@ pub helper memory() {
     _ = @swapped.swap_remove(place)
   }
 
+  // A refusal counts as having been read once the person presses afresh.
   pub fn begin_press() {
     if @just_refused.take() is some(place) { _ = @swapped.swap_remove(place) }
   }
 
+  // Call this from a `Button`, or from the form that one sends.
   pub fn decide(matter: Matter, send: fn() fails CallError) {
     place = matter.place()
     if @swapped.has(place) {

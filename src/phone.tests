@@ -2,8 +2,9 @@
 import calls { Edit }
 import test_tabs { BrowserTab, css }
 import time
-import server/scenarios
+import server/scenarios { anonymous, checkpoint }
 import ../share/pay { Terms }
+import ./account { mailed_code }
 import ./engines { EngineDetails }
 import ./helpers {
   Railway, book, challenge, engine_details, hire_engine, open_railway, paying, record,
@@ -12,6 +13,7 @@ import ./helpers {
 import ./main { play }
 import ./challenges
 import ./people
+import ./reset
 import ./seasons { SeasonDetails }
 
 with scenarios, test_tabs
@@ -130,7 +132,9 @@ test "the longest names and the largest sums fit on the Payments screen, and so 
   play(() => {
     var railway = railway_with_long_name()
     manager = copy railway.manager
+    since = checkpoint()
     manager.send(Server.people.invite("W".repeat(100), "di@example.com", :owner))
+    code = mailed_code("di", since)
     di = manager.send(Server.people.list()).first_where(it => it.email == "di@example.com")
       else panic("she was just invited")
 
@@ -145,6 +149,11 @@ test "the longest names and the largest sums fit on the Payments screen, and so 
     engine = EngineDetails { number: "W".repeat(8), name: "W".repeat(40), owner_id: di.id }
     dearest = Terms { daily_fee: 99_999.99, minimum_days: 366, maximum_days: 366 }
     hire = hire_engine(manager, gala, engine, dearest)
+    checklists = manager.open_tab("/seasons")
+    checklists.resize(phone_width, 800)
+    expect checklists.screen().contains("has never chosen a password")
+    expect not checklists.overflows_horizontally(css("html, .checklist"))
+    anonymous().send(Server.reset.set_password(code, "a-password"))
     railway.season_id = gala
     manager.send(railway.closing_as_seen())
     manager.send(paying(hire, 11_111_111.11, reference: "W".repeat(60)))

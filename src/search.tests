@@ -216,7 +216,10 @@ fn tags_found(tab: BrowserTab, table: Str, search: Str, rows: [DrawnRow]) -> Lis
   rows.map(row => row.tag).filter(tag => shown.contains(tag))
 }
 
-test "a date finds just the rows that show it, and a row is found by its words" (seed: u8) {
+// Each seed makes 64 searches, and takes several seconds.
+type Seed = u8 where it < 12
+
+test "a date finds just the rows that show it, and a row is found by its words" (seed: Seed) {
   set_time_limit(5m)
   play(() => {
     railway = open_railway()

@@ -124,6 +124,8 @@ A request that's added later needs its own proof. Even without one, the compiler
 - Mail, the spreadsheet and the settled challenges give an engine's name without its number, so two of one class look the same there. Two seasons of one name look the same in a pay run and in the season picker.
 - Every manager who is added by ADMIN_EMAIL is called "Railway manager", so a payment or a line of history doesn't show which one made it.
 - The closing checklist doesn't mention an offer that's waiting, so it can lapse before its owner has read it.
+- Changes of dates, enablings and invitations from before the server saved those don't restart the week before closing.
+- Copies of an engine that were saved before copies were refused stay, count as two engines, and can still be edited.
 
 ## Finding your way
 

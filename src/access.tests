@@ -5,23 +5,22 @@ import server/request_search
 import server/scenarios { TestClient, anonymous }
 import server/two_worlds
 import ../share/pay { DailyFee, Terms }
-import ./account { joined, signed_in }
-import ./helpers {
-  Railway, refusal, seen_day, book, booking, challenge, date_of, engine_details, hire_engine,
-  moving, open_railway, pay_run, paying, propose, record, refunding, removal, season_details,
-  usual_terms, voiding, work,
-}
-import ./main { play }
-import ./people { id_of, invited }
-import ./proposals { Proposal }
-import ./roles { Role }
-import ./engines
-import ./hires
 import ./challenges
 import ./closing
-import ./seasons { SeasonDetails }
+import ./engines
+import ./helpers {
+  Railway, book, booking, challenge, date_of, engine_details, hire_engine, id_of, invited, joined,
+  moving, open_railway, pay_run, paying, propose, record, refunding, refusal, removal,
+  season_details, seen_day, signed_in, usual_terms, voiding, work,
+}
+import ./hires
 import ./log
+import ./main { play }
 import ./overview
+import ./people
+import ./proposals { Proposal }
+import ./roles { Role }
+import ./seasons { SeasonDetails }
 
 // This fails if a user can see or change what's another's, or use what's only for staff. It finds
 // each export by itself.

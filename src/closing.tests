@@ -1,12 +1,11 @@
-import calls { Edit }
 import tasks
 import test_tabs { css }
-import server/scenarios { becomes_true }
+import server/scenarios
 import ../share/pay { Terms }
 import ./challenges
 import ./helpers {
-  Railway, booking, busy_railway, challenge, propose, record, refusal, removal, season_details,
-  seen_day, usual_terms,
+  Railway, booking, busy_railway, challenge, propose, record, refusal, removal, seen_day,
+  usual_terms,
 }
 import ./hires
 import ./log

@@ -3,10 +3,9 @@ import test_tabs { css }
 import server/members
 import server/saved_state
 import server/scenarios
-import ./account { signed_in }
-import ./helpers { engine_details, refusal }
+import ./helpers { engine_details, id_of, invited, refusal, signed_in }
 import ./main { play }
-import ./people { id_of, invited }
+import ./people
 
 test "a manager adds an engine, and later gives it a new owner" with scenarios, test_tabs {
   play(() => {

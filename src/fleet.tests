@@ -2,9 +2,10 @@
 import test_tabs { css }
 import server/scenarios
 import ../share/pay { Terms }
-import ./account { signed_in }
 import ./engines
-import ./helpers { book, busy_railway, engine_details, hire_engine, open_railway, record }
+import ./helpers {
+  book, busy_railway, engine_details, hire_engine, open_railway, record, signed_in,
+}
 import ./main { play }
 
 with scenarios

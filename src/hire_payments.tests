@@ -4,10 +4,10 @@ import test_tabs { BrowserTab, css }
 import server/scenarios { kill, start, wait }
 import ../share/pay { Terms }
 import ./helpers {
-  Railway, balance, date_of, paying, propose, refunding, usual_terms, voiding, worked_railway,
+  Railway, balance, date_of, invited, paying, propose, refunding, usual_terms, voiding,
+  worked_railway,
 }
 import ./main { play }
-import ./people { invited }
 import ./payments
 import ./proposals
 

@@ -3,11 +3,12 @@ import csv
 import test_tabs { css }
 import server/scenarios { becomes_true, wait }
 import ../share/pay { Status, Terms }
-import ./helpers { book, busy_railway, open_railway, record, removal, statuses, usual_terms }
+import ./helpers {
+  book, busy_railway, invited, open_railway, record, removal, statuses, usual_terms,
+}
 import ./hires
 import ./main { play }
 import ./overview
-import ./people { invited }
 
 with scenarios
 

@@ -3,12 +3,12 @@
 import random
 import server/scenarios { anonymous, checkpoint, kill, start, wait }
 import ../share/hire_id { HireId }
-import ./account { mailed_code }
 import ./helpers {
-  Railway, date_of, engine_details, hire_engine, open_railway, record, refusal, usual_terms, work,
+  Railway, date_of, engine_details, hire_engine, id_of, mailed_code, open_railway, record, refusal,
+  usual_terms, work,
 }
 import ./main { play }
-import ./people { id_of }
+import ./people
 import ./reset
 
 with scenarios

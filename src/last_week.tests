@@ -6,22 +6,20 @@ import time { Date }
 import server/scenarios { TestClient, anonymous, becomes_true, checkpoint, kill, move_clock, start }
 import ../share/hire_id { HireId }
 import ../share/pay { Terms }
-import ./account { mailed_code, signed_in }
 import ./challenges
 import ./closing
+import ./engines
 import ./helpers {
-  Railway, book, challenge, date_of, engine_details, hire_engine, open_railway, record, refusal,
-  removal, season_details, usual_terms,
+  Railway, book, challenge, date_of, engine_details, hire_engine, id_of, mailed_code, news_for,
+  open_railway, record, refusal, removal, season_details, signed_in, usual_terms,
 }
 import ./hires
-import ./main { play }
-import ./notices { news_for }
-import ./people { id_of }
-import ./reset
 import ./log
-import ./seasons { SeasonDetails }
+import ./main { play }
 import ./overview
-import ./engines
+import ./people
+import ./reset
+import ./seasons { SeasonDetails }
 
 with scenarios
 

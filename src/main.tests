@@ -1,6 +1,6 @@
 // Scenes run the real main on a simulated network, disk and clock.
 import server/scenarios
-import ./account { joined }  // so that stet eval has it
+import ./helpers { joined }  // so that stet eval has the helpers
 
 // Starts the server and runs a scene. Put any settings that the server needs here, as in "LIMIT=5".
 // `stet eval` uses this only while the scene is its one parameter, and otherwise has no settings.

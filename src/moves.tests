@@ -4,13 +4,12 @@ import server/scenarios { checkpoint, kill, start }
 import ../share/hire_id { HireId }
 import ../share/pay { Tally, Terms }
 import ./helpers {
-  Railway, balance, book, challenge, date_of, moving, paying, record, refusal, season_details,
+  Railway, balance, book, challenge, date_of, moving, news_for, record, refusal, season_details,
   uneven_railway, usual_terms,
 }
-import ./main { play }
-import ./notices { news_for }
-import ./overview { HirePage }
 import ./hires
+import ./main { play }
+import ./overview { HirePage }
 import ./seasons
 
 with scenarios

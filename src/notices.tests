@@ -1,14 +1,14 @@
 import calls { Edit }
 import random
 import time { Date }
-import server/scenarios { Checkpoint, TestClient, checkpoint, last_as_reply, wait }
+import server/scenarios { TestClient, checkpoint, last_as_reply, wait }
 import ../share/hire_id { HireId }
 import ../share/pay { Terms }
 import ./challenges
 import ./engines { EngineDetails }
 import ./helpers {
-  Railway, book, challenge, engine_details, hire_engine, open_railway, propose, record, removal,
-  usual_terms,
+  Railway, book, challenge, engine_details, hire_engine, news_for, open_railway, propose, record,
+  removal, usual_terms,
 }
 import ./hires
 import ./main { play }
@@ -16,13 +16,6 @@ import ./overview
 import ./people
 
 with scenarios
-
-// The first line of each mail that someone has been sent.
-pub fn news_for(name: Str, since: Checkpoint) -> List<Text> {
-  wait(30s)
-  since.outgoing_calls("MAIL {name}@example.com")
-    .map(sent => Text(last_as_reply([sent]).body.lines()[0]))
-}
 
 test "an owner is mailed when a day could cost them money, and not for the rest" {
   play(() => {

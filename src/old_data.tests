@@ -6,7 +6,7 @@
 // and was invited again on 1 June.
 import test_tabs { css }
 import server/scenarios { move_clock, wait }
-import ./account { signed_in }
+import ./helpers { signed_in }
 import ./main { play_with_files }
 
 with scenarios, test_tabs

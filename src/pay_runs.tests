@@ -1,13 +1,12 @@
 // Paying several hires at once.
-import calls { Seen }
 import tasks
 import test_tabs { BrowserTab, css }
 import server/scenarios { becomes_true, checkpoint, last_as_reply, wait }
 import ../share/hire_id { HireId }
-import ./helpers { Railway, balance, pay_run, paying, refusal, three_hires, work }
+import ./helpers {
+  Railway, balance, invited, news_for, pay_run, paying, refusal, three_hires, work,
+}
 import ./main { play }
-import ./notices { news_for }
-import ./people { invited }
 import ./payments
 
 with scenarios

@@ -1,14 +1,12 @@
 import tasks
 import server/scenarios { checkpoint, kill, last_as_reply, start }
 import ../share/pay { Terms }
+import ./challenges
 import ./helpers {
-  balance, challenge, paying, propose, record, refunding, refusal, usual_terms, voiding,
-  worked_railway,
+  balance, challenge, invited, news_for, paying, propose, record, refunding, refusal, usual_terms,
+  voiding, worked_railway,
 }
 import ./main { play }
-import ./notices { news_for }
-import ./people { invited }
-import ./challenges
 import ./overview
 import ./proposals
 

@@ -4,17 +4,15 @@ import test_tabs { BrowserTab, css }
 import server/scenarios { anonymous, checkpoint, wait }
 import ../share/hire_id { HireId }
 import ../share/pay { Terms }
-import ./account { mailed_code }
-import ./helpers {
-  balance, engine_details, hire_engine, open_railway, paying, record, refusal, season_details,
-  three_hires, usual_terms, voiding, work,
-}
-import ./main { play }
-import ./notices { news_for }
-import ./people { invited }
 import ./engines
+import ./helpers {
+  balance, engine_details, hire_engine, mailed_code, news_for, open_railway, paying, record,
+  refusal, season_details, three_hires, usual_terms, voiding, work,
+}
 import ./hires
+import ./main { play }
 import ./overview
+import ./people
 import ./reset
 import ./seasons
 

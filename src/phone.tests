@@ -4,14 +4,13 @@ import test_tabs { BrowserTab, css }
 import time
 import server/scenarios { anonymous, checkpoint }
 import ../share/pay { Terms }
-import ./account { mailed_code }
+import ./challenges
 import ./engines { EngineDetails }
 import ./helpers {
-  Railway, book, challenge, engine_details, hire_engine, open_railway, paying, record,
+  Railway, book, challenge, engine_details, hire_engine, mailed_code, open_railway, paying, record,
   uneven_railway, usual_terms, voiding,
 }
 import ./main { play }
-import ./challenges
 import ./people
 import ./reset
 import ./seasons { SeasonDetails }

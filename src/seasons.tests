@@ -1,9 +1,7 @@
 import test_tabs { css }
 import server/scenarios
-import ./account { joined, signed_in }
-import ./helpers { refusal, season_details }
+import ./helpers { invited, joined, refusal, season_details, signed_in }
 import ./main { play }
-import ./people { invited }
 
 test "a manager adds seasons and edits one, and the newest is listed first"
     with scenarios, test_tabs {

@@ -7,18 +7,17 @@ import server/scenarios { TestClient, kill, start, wait }
 import ../share/hire_id { HireId }
 import ../share/pay { Amount, Balance, Kind, Pounds, Status, Terms }
 import ../share/stage { Stage }
-import ./account { signed_in }
 import ./challenges
 import ./helpers {
-  Railway, book, date_of, engine_details, hire_engine, open_railway, record, season_details,
-  usual_terms, voiding,
+  Railway, book, date_of, engine_details, hire_engine, id_of, open_railway, record, season_details,
+  signed_in, usual_terms, voiding,
 }
 import ./hires
 import ./log
 import ./main { play }
 import ./overview { HirePage }
 import ./payments { Owing }
-import ./people { id_of }
+import ./people
 import ./proposals { Proposal }
 import ./season_model { Figures, ModelHire, ModelPayment, Move, after_moving, last_day, week }
 import ./seasons

@@ -82,7 +82,7 @@ const dearer_terms = Terms { daily_fee: 900, minimum_days: 6, maximum_days: 9 }
 fn railway_with_two_owners() -> Railway {
   railway = open_railway()
   (manager, bo) = (railway.manager, railway.bo)
-  bess = hire_engine(manager, railway.season_id, engine_details("Bess", railway.bo_id), usual_terms)
+  bess = railway.hire_bess()
   for hire in [copy railway.jenny, copy bess] { book(railway.clerk, hire, ["02-06", "02-07"]) }
   bo.send(Server.challenges.withdraw(challenge(bo, bess, "02-06", :worked)))
   for fee in [DailyFee(410), DailyFee(420)] {

@@ -2,12 +2,11 @@
 import test_tabs { css }
 import server/scenarios { becomes_true }
 import ../share/pay { Status }
+import ./challenges
 import ./helpers {
-  book, busy_railway, challenge, engine_details, hire_engine, open_railway, record, refusal,
-  seen_day, usual_terms,
+  book, busy_railway, challenge, day_address, open_day, open_railway, record, refusal, seen_day,
 }
 import ./main { play }
-import ./challenges
 
 with scenarios
 
@@ -46,7 +45,7 @@ test "a rejected challenge shows its reason, and can't be raised again" with tes
   play(() => {
     railway = busy_railway()
     _ = challenge(railway.ann, railway.jenny, "02-07", :worked)
-    address = "{railway.jenny.address()}?day=2027-02-07"
+    address = day_address(railway.jenny, "02-07")
     clerk = railway.clerk.open_tab(address)
     clerk.click("Reject")
     expect clerk.is_visible("Tell the owner why the entry stands.")
@@ -64,7 +63,7 @@ test "an answer that arrives after a withdrawal is refused, and says so" with te
   play(() => {
     railway = busy_railway()
     _ = challenge(railway.ann, railway.jenny, "02-07", :worked)
-    address = "{railway.jenny.address()}?day=2027-02-07"
+    address = day_address(railway.jenny, "02-07")
     (clerk, owner) = (railway.clerk.open_tab(address), railway.ann.open_tab(address))
     clerk.set_network(:late_request(2s))
     clerk.click("Uphold and correct the entry")
@@ -77,12 +76,7 @@ test "an answer that arrives after a withdrawal is refused, and says so" with te
 test "staff see every challenge, and an owner only their own" with test_tabs {
   play(() => {
     railway = busy_railway()
-    bess = hire_engine(
-      railway.manager,
-      railway.season_id,
-      engine_details("Bess", railway.bo_id),
-      usual_terms,
-    )
+    bess = railway.hire_bess()
     book(railway.clerk, bess, ["02-20"])
     _ = challenge(railway.ann, railway.jenny, "02-07", :canceled)
     _ = challenge(railway.bo, bess, "02-20", :worked)
@@ -124,7 +118,7 @@ test "a rejection leaves an owner free to ask for something else, until nothing 
     expect refusal(ann, Server.challenges.raise(seen_day(ann, jenny, "02-07"), :worked, "Again"))
       == answered
 
-    tab = ann.open_tab("{jenny.address()}?day=2027-02-07")
+    tab = open_day(ann, jenny, "02-07")
     tab.click("Challenge this entry")
     expect tab.texts(css("dialog fieldset label")) == ["Canceled by the railway"]
     tab.type("What happened?", "Then you canceled it.")

@@ -1,7 +1,7 @@
 import tasks
 import test_tabs { css }
 import server/scenarios
-import ./helpers { book, busy_railway, challenge, record, refusal, seen_day, statuses }
+import ./helpers { book, busy_railway, challenge, open_day, record, refusal, seen_day, statuses }
 import ./main { play }
 import ./overview
 
@@ -53,7 +53,6 @@ test "a rejection that was made before its day stands only until that day comes"
   play(() => {
     var railway = busy_railway()
     jenny = copy railway.jenny
-    address = "{jenny.address()}?day=2027-03-06"
     record(railway.clerk, jenny, "03-06", :fault, "Tubes")
     first = challenge(railway.ann, jenny, "03-06", :canceled)
     railway.clerk.send(Server.challenges.answer(first, false, "She's in bits."))
@@ -62,12 +61,12 @@ test "a rejection that was made before its day stands only until that day comes"
     again = Server.challenges.raise(seen_day(railway.ann, jenny, "03-06"), :canceled, "Again")
     expect refusal(railway.ann, again)
       == "The railway has already answered a challenge to this entry, so it stands until Sat 6 Mar."
-    early = railway.ann.open_tab(address)
+    early = open_day(railway.ann, jenny, "03-06")
     expect not early.is_visible("Challenge this entry")
     expect early.has_text(css("dialog"), "so it stands until the day comes.")
 
     railway.skip_to("03-06")
-    on_the_day = railway.ann.open_tab(address)
+    on_the_day = open_day(railway.ann, jenny, "03-06")
     on_the_day.click("Challenge this entry")
     expect on_the_day.texts(css("dialog fieldset label")) == ["Worked", "Canceled by the railway"]
     second = challenge(railway.ann, jenny, "03-06", :worked, "She ran after all.")
@@ -165,7 +164,7 @@ test "a day's fourth challenge can't be withdrawn, so staff get to answer it" wi
       ann.send(Server.challenges.withdraw(challenge(ann, jenny, "02-07", :worked)))
     }
 
-    tab = ann.open_tab("{jenny.address()}?day=2027-02-07")
+    tab = open_day(ann, jenny, "02-07")
     tab.click("Challenge this entry")
     expect tab.is_visible("This day has had several challenges, so this one can't be withdrawn.")
     id = challenge(ann, jenny, "02-07", :worked)

@@ -4,7 +4,7 @@ import server/scenarios
 import ../share/pay { Terms }
 import ./challenges
 import ./helpers {
-  Railway, booking, busy_railway, challenge, propose, record, refusal, removal, seen_day,
+  Railway, booking, busy_railway, challenge, open_day, propose, record, refusal, removal, seen_day,
   usual_terms,
 }
 import ./hires
@@ -49,7 +49,7 @@ test "a season closes once its challenge is answered, and its total is then fina
     tab.click("Close it for good")
     expect tab.is_visible("Closed on 17 March 2027")
 
-    owner = railway.ann.open_tab("{railway.jenny.address()}?day=2027-02-13")
+    owner = open_day(railway.ann, railway.jenny, "02-13")
     expect not owner.is_visible("Challenge this entry")
     owner.click("Close")
     expect owner.texts(css(".total dt, .total dd")) == ["Final total", "£2,000"]

@@ -17,7 +17,7 @@ test "staff see what the season costs, and the most wasteful engine first" with 
 
     // Bess is short of her guarantee, but her bookings cover it. Vera has a single dear day unused.
     bess_terms = Terms { daily_fee: 250.50, minimum_days: 3, maximum_days: 9 }
-    bess = hire_engine(manager, season_id, engine_details("Bess", railway.bo_id), bess_terms)
+    bess = railway.hire_bess(bess_terms)
     book(clerk, bess, ["02-06", "02-07", "03-06", "03-07", "03-13"])
     for date in ["02-06", "02-07"] { record(clerk, bess, date, :worked) }
     vera_terms = Terms { daily_fee: 1000, minimum_days: 1, maximum_days: 2 }

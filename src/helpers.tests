@@ -4,7 +4,9 @@
 // `Server.FILE.NAME(…)` makes the call that the page would. A client's `send` sends it and returns
 // the result, or fails as it would on the page. `post_call` returns the whole reply.
 import calls { Edit, Seen }
-import test_tabs { BrowserTab }
+import csv
+import random
+import test_tabs { BrowserTab, css }
 import time { Date }
 import server/scenarios {
   Checkpoint, Reply, TestClient, anonymous, as_user, becomes_true, checkpoint, last_as_reply,
@@ -32,6 +34,8 @@ import ./seasons { SeasonDetails }
 pub fn date_of(month_and_day: Str) -> Date {
   Date.parse("2027-{month_and_day}") else panic("that isn't a date")
 }
+
+pub fn pick<T: Copy>(choices: [T], edit rng: random.Rng) -> T { choices[rng.below(choices.size)] }
 
 // Returns what a client is told when the server refuses their call.
 pub fn refusal<T: Owned>(client: TestClient, call: calls.ExportCall<T>) -> Text {
@@ -143,19 +147,10 @@ pub fn worked_railway() -> Railway {
 // order, after the railway.
 pub fn three_hires() -> (Railway, HireId, HireId) {
   railway = worked_railway()
-  Railway { manager, clerk, season_id, ann_id, bo_id, .. } = railway
-  clara = hire_engine(manager, season_id, engine_details("Clara", ann_id), Terms {
-    ..usual_terms,
-    daily_fee: 250.50,
-  })
-
-  bess = hire_engine(manager, season_id, engine_details("Bess", bo_id), Terms {
-    ..usual_terms,
-    daily_fee: 600,
-  })
-
-  work(clerk, clara, ["02-06"])
-  work(clerk, bess, ["02-06", "02-07", "02-13"])
+  clara = railway.hire_from_ann("Clara", Terms { ..usual_terms, daily_fee: 250.50 })
+  bess = railway.hire_bess(Terms { ..usual_terms, daily_fee: 600 })
+  work(railway.clerk, clara, ["02-06"])
+  work(railway.clerk, bess, ["02-06", "02-07", "02-13"])
   wait(30s)
   (railway, clara, bess)
 }
@@ -232,6 +227,11 @@ pub fn hire_engine(
 // Hires another of Ann's engines for Spring.
 pub fn Railway.hire_from_ann(self, name: Str, terms: Terms = usual_terms) -> HireId {
   hire_engine(@manager, @season_id, engine_details(name, @ann_id), terms)
+}
+
+// Hires Bo's Bess for Spring.
+pub fn Railway.hire_bess(self, terms: Terms = usual_terms) -> HireId {
+  hire_engine(@manager, @season_id, engine_details("Bess", @bo_id), terms)
 }
 
 // The call that removes a hire, as someone's screen would show it now.
@@ -330,6 +330,30 @@ pub fn balance(client: TestClient, hire: HireId) -> Text {
   shown = client.send(Server.overview.hire(hire)).hire.balance
   (label, amount) = wording.standing(shown)
   "{wording.money(shown.payable)} payable, {wording.money(shown.paid)} paid, {label} {wording.money(amount)}"
+}
+
+// ## Screens
+
+pub fn day_address(hire: HireId, date: Str) -> Text { "{hire.address()}?day={date_of(date)}" }
+
+// Opens a hire's page, with one day's dialog over it.
+pub fn open_day(client: TestClient, hire: HireId, date: Str) -> BrowserTab {
+  client.open_tab(day_address(hire, date))
+}
+
+// Searches the table on a screen, and returns one column of the rows that are left.
+pub fn search_table(tab: BrowserTab, search: Str, column: Int = 1) -> List<Text> {
+  tab.type(css("input[type=search]"), search)
+  wait(1s)
+  tab.texts(css("tbody td:nth-child({column})"))
+}
+
+// Downloads the spreadsheet from a hire's page, and returns its rows with bars between the cells.
+pub fn spreadsheet(tab: BrowserTab) -> List<Text> {
+  tab.click("More")
+  tab.click("Download as a spreadsheet")
+  file = tab.downloads().last() else panic("nothing was downloaded")
+  csv.rows(file.text(), ',').map(row => row.join("|"))
 }
 
 // ## Mail

@@ -1,10 +1,9 @@
 // The payments on a hire's page, and its balance on its owner's first screen.
-import csv
 import test_tabs { BrowserTab, css }
 import server/scenarios { kill, start, wait }
 import ../share/pay { Terms }
 import ./helpers {
-  Railway, balance, date_of, invited, paying, propose, refunding, usual_terms, voiding,
+  Railway, balance, date_of, invited, paying, propose, refunding, spreadsheet, usual_terms, voiding,
   worked_railway,
 }
 import ./main { play }
@@ -19,13 +18,6 @@ fn figures(tab: BrowserTab) -> Text {
 
 fn listed(tab: BrowserTab) -> List<Text> {
   tab.texts(css(".payments td:nth-child(-n+4)")).chunks(4).map(row => row.join("|"))
-}
-
-fn spreadsheet(tab: BrowserTab) -> List<Text> {
-  tab.click("More")
-  tab.click("Download as a spreadsheet")
-  file = tab.downloads().last() else panic("nothing was downloaded")
-  csv.rows(file.text(), ',').map(row => row.join("|"))
 }
 
 // Jenny was paid £800, and then Ann accepted £100 a day.

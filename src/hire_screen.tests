@@ -1,10 +1,10 @@
 // The screen for one engine's season.
-import csv
 import test_tabs { css }
 import server/scenarios { becomes_true, wait }
 import ../share/pay { Status, Terms }
 import ./helpers {
-  book, busy_railway, invited, open_railway, record, removal, statuses, usual_terms,
+  book, busy_railway, invited, open_day, open_railway, record, removal, spreadsheet, statuses,
+  usual_terms,
 }
 import ./hires
 import ./main { play }
@@ -71,7 +71,7 @@ test "a clerk corrects a day, seeing what it costs, and the owner can trace it" 
     tab.click("Record it")
     expect tab.texts(css(".total dd")) == ["£1,200"] and tab.count(css("dialog")) == 0
 
-    owner = railway.ann.open_tab("{railway.jenny.address()}?day=2027-02-13")
+    owner = open_day(railway.ann, railway.jenny, "02-13")
     expect owner.texts(css(".timeline p"))
       == ["Booked", "Canceled by the railway: Snow", "Lost to an engine fault: Frozen injector"]
     expect not owner.is_visible("Record it")
@@ -81,7 +81,7 @@ test "a clerk corrects a day, seeing what it costs, and the owner can trace it" 
 test "a clerk whose note is too long is told the limit, and can shorten it" with test_tabs {
   play(() => {
     railway = busy_railway()
-    tab = railway.clerk.open_tab("{railway.jenny.address()}?day=2027-02-13")
+    tab = open_day(railway.clerk, railway.jenny, "02-13")
     tab.click(css("input[value=fault]"))
     tab.type("What was the fault?", "é".repeat(501))
     tab.click("Record it")
@@ -95,7 +95,7 @@ test "a clerk whose note is too long is told the limit, and can shorten it" with
 test "a booking that's removed stays in the owner's list of changes" with test_tabs {
   play(() => {
     railway = busy_railway()
-    tab = railway.clerk.open_tab("{railway.jenny.address()}?day=2027-03-06")
+    tab = open_day(railway.clerk, railway.jenny, "03-06")
     tab.click("Booked by mistake")
     tab.click("Remove it")
     expect statuses(railway.ann, railway.jenny) == [:worked, :fault, :canceled, :canceled]
@@ -112,7 +112,7 @@ test "a booking that's removed stays in the owner's list of changes" with test_t
 test "a clerk is stopped once if a colleague has just recorded the same day" with test_tabs {
   play(() => {
     railway = busy_railway()
-    tab = railway.clerk.open_tab("{railway.jenny.address()}?day=2027-03-06")
+    tab = open_day(railway.clerk, railway.jenny, "03-06")
     tab.click(css("input[value=canceled]"))
     tab.hide()
     record(railway.manager, railway.jenny, "03-06", :fault, "Hot axle box")
@@ -126,7 +126,7 @@ test "a clerk is stopped once if a colleague has just recorded the same day" wit
 test "adding a note doesn't undo a colleague's correction" with test_tabs {
   play(() => {
     railway = busy_railway()
-    tab = railway.clerk.open_tab("{railway.jenny.address()}?day=2027-02-13")
+    tab = open_day(railway.clerk, railway.jenny, "02-13")
     record(railway.manager, railway.jenny, "02-13", :worked)
     expect becomes_true(15s, () => tab.texts(css("dialog .entry .badge")) == ["Worked"])
     tab.type("Note for the owner", "Smith drove.")
@@ -150,7 +150,7 @@ test "whatever happens under an open form, a status changes only to one that was
     // Today can have any status.
     book(manager, jenny, ["03-01"])
     record(manager, jenny, "03-01", opened_on, "First")
-    tab = railway.clerk.open_tab("{jenny.address()}?day=2027-03-01")
+    tab = open_day(railway.clerk, jenny, "03-01")
     record(manager, jenny, "03-01", corrected, "Second")
     expect becomes_true(15s, () => tab.texts(css("dialog blockquote")) == ["Second"])
     wait(1s)
@@ -168,10 +168,8 @@ test "an owner downloads their log, with amounts that add up to the total" with 
     tab = railway.ann.open_tab("{railway.jenny.address()}")
     tab.click("More")
     expect not tab.is_visible("Propose new terms")
-    tab.click("Download as a spreadsheet")
-    file = copy tab.downloads()[0]
-    expect file.name == "Jenny, Spring.csv"
-    expect csv.rows(file.text(), ',').map(row => row.join("|")) == [
+    tab.press("escape")
+    expect spreadsheet(tab) == [
       "Date|Entry|Duty|Note|Amount (£)",
       "2027-02-06|Worked|Green timetable||400.00",
       "2027-02-07|Lost to an engine fault|Green timetable|Leaking tubes|",
@@ -183,6 +181,7 @@ test "an owner downloads their log, with amounts that add up to the total" with 
       "|Paid|||0.00",
       "|Owed||£400 is payable|400.00",
     ]
+    expect tab.downloads()[0].name == "Jenny, Spring.csv"
   })
 }
 

@@ -4,8 +4,8 @@ import random
 import server/scenarios { anonymous, checkpoint, kill, start, wait }
 import ../share/hire_id { HireId }
 import ./helpers {
-  Railway, date_of, engine_details, hire_engine, id_of, mailed_code, open_railway, record, refusal,
-  usual_terms, work,
+  Railway, date_of, engine_details, hire_engine, id_of, mailed_code, open_railway, pick, record,
+  refusal, usual_terms, work,
 }
 import ./main { play }
 import ./people
@@ -120,7 +120,7 @@ test "no season closes on an owner who had no way in, and staff can always close
     var run = open_run(), rng = random.new(seed)
     steps = Step.all[..] + [Step.pass_a_day, :pass_a_week, :invite]
     for number in 0..16 {
-      run.take_step(steps[rng.below(steps.size)], number)
+      run.take_step(pick(steps, edit rng), number)
       if run.try_closing() { return }
     }
 

@@ -11,7 +11,7 @@ import ./closing
 import ./engines
 import ./helpers {
   Railway, book, challenge, date_of, engine_details, hire_engine, id_of, mailed_code, news_for,
-  open_railway, record, refusal, removal, season_details, signed_in, usual_terms,
+  open_railway, record, refusal, removal, season_details, signed_in, usual_terms, work,
 }
 import ./hires
 import ./log
@@ -78,19 +78,17 @@ test "an owner is heard before faults take her guarantee, and only an upheld cha
   })
 }
 
-// Bo's engine worked on 6 February.
-fn hire_bess(railway: Railway) -> HireId {
-  engine = engine_details("Bess", railway.bo_id)
-  bess = hire_engine(railway.manager, railway.season_id, engine, usual_terms)
-  book(railway.clerk, bess, ["02-06"])
-  record(railway.clerk, bess, "02-06", :worked)
+// Bo's Bess, who worked on 6 February.
+fn worked_bess(railway: Railway) -> HireId {
+  bess = railway.hire_bess()
+  work(railway.clerk, bess, ["02-06"])
   bess
 }
 
 test "a change to just a note restarts the wait" {
   play(() => {
     var railway = open_railway()
-    bess = hire_bess(railway)
+    bess = worked_bess(railway)
     railway.skip_to("06-05")
     record(railway.clerk, bess, "02-06", :worked, "Smith drove.")
     expect_first_closing(edit railway, day: 13, month: 6)
@@ -157,9 +155,8 @@ test "the checklist gives the earliest date and its reason, and names each disab
   set_time_limit(2m)
   play(() => {
     var railway = open_railway()
-    bess = hire_bess(railway)
-    clara = engine_details("Clara", railway.ann_id)
-    _ = hire_engine(railway.manager, railway.season_id, clara, usual_terms)
+    bess = worked_bess(railway)
+    _ = railway.hire_from_ann("Clara")
     expect checklist_lines(railway)[0]
       == "The earliest closing is 8 June 2027, seven whole days after its last day, 31 May 2027"
 
@@ -204,7 +201,7 @@ test "a hire's page gives its own date, and nothing that happens to another owne
   is_note = each(true, false)
   play(() => {
     var railway = open_railway()
-    bess = hire_bess(railway)
+    bess = worked_bess(railway)
     railway.skip_to("06-05")
     anns_page = railway.ann.send(Server.overview.hire(railway.jenny))
     if is_note {
@@ -226,11 +223,10 @@ test "whoever is hired in another owner's place can't tell when they were enable
   play(() => {
     var railway = open_railway()
     railway.skip_to("06-05")
-    engine = engine_details("Bess", railway.bo_id)
-    bess = hire_engine(railway.manager, railway.season_id, engine, usual_terms)
+    bess = railway.hire_bess()
     for is_disabled in [true, false] { set_disabled(railway, railway.bo_id, is_disabled) }
     railway.manager.send(removal(railway.manager, bess))
-    sale = Edit.of(engine, engine_details("Bess", railway.ann_id))
+    sale = Edit.of(engine_details("Bess", railway.bo_id), engine_details("Bess", railway.ann_id))
     _ = railway.manager.send(Server.engines.update(bess.engine_id, sale))
     railway.manager.send(Server.hires.add(bess.season_id, bess.engine_id, usual_terms))
     expect railway.ann.send(Server.overview.hire(bess)).wait?.cause == some(:last_day)
@@ -240,7 +236,7 @@ test "whoever is hired in another owner's place can't tell when they were enable
 test "the week is counted in London's days" {
   play(() => {
     var railway = open_railway()
-    bess = hire_bess(railway)
+    bess = worked_bess(railway)
     railway.skip_to("06-04")
     move_clock(14h + 30m)  // It's half past midnight on 5 June, and still 4 June in UTC.
     record(railway.clerk, bess, "02-06", :worked, "Smith drove.")

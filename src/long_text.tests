@@ -1,7 +1,7 @@
 // Someone can paste anything into a field, so each form has to say when it's too long.
 import test_tabs { BrowserTab, css }
 import server/scenarios
-import ./helpers { Railway, busy_railway, challenge, paying }
+import ./helpers { Railway, busy_railway, challenge, day_address, paying }
 import ./main { play }
 
 with scenarios
@@ -43,7 +43,7 @@ fn open(railway: Railway, form: Form) -> BrowserTab {
     :raise => for target in ["Sat 6 Feb: Worked", "Challenge this entry"] { tab.click(target) }
     :answer => {
       _ = challenge(railway.ann, railway.jenny, "02-07", :worked)
-      tab.visit("{railway.jenny.address()}?day=2027-02-07")
+      tab.visit(day_address(railway.jenny, "02-07"))
     }
     :book => for target in ["Book days", "Sat 27 Mar"] { tab.click(target) }
     :engine => {

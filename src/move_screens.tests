@@ -6,15 +6,12 @@ import ../share/hire_id { HireId }
 import ../share/pay { Terms }
 import ./engines { EngineDetails }
 import ./helpers {
-  Railway, book, record, engine_details, hire_engine, moving, statuses, uneven_railway, usual_terms,
+  Railway, book, engine_details, hire_engine, moving, open_day, record, search_table, statuses,
+  uneven_railway, usual_terms,
 }
 import ./main { play }
 
 with scenarios, test_tabs
-
-fn open_day(client: TestClient, hire: HireId, date: Str = "03-06") -> BrowserTab {
-  client.open_tab("{hire.address()}?day=2027-{date}")
-}
 
 // The titles in a day's history, with the oldest first.
 fn lines_of(client: TestClient, hire: HireId, date: Str = "03-06") -> List<Text> {
@@ -54,7 +51,7 @@ test "the choices have no entry that day, and go by their unused days and then b
     (daisy, edith) = (railway.hire_from_ann("Daisy"), railway.hire_from_ann("Edith"))
     book(railway.clerk, edith, ["03-06"])
     record(railway.clerk, edith, "03-06", :canceled)
-    tab = open_day(railway.clerk, railway.jenny)
+    tab = open_day(railway.clerk, railway.jenny, "03-06")
     tab.click(offer)
     expect choices(tab)
       == [clara_choice, "7802 Daisy · 5 unused days", "7802 Alice · 2 unused days"]
@@ -85,8 +82,8 @@ test "a move is offered only to staff, and only for a booking that's after today
       expect tab.is_visible("Record it") and not tab.is_visible(offer)
     }
 
-    expect not open_day(railway.ann, jenny).is_visible(offer)
-    expect open_day(railway.manager, jenny).is_visible(offer)
+    expect not open_day(railway.ann, jenny, "03-06").is_visible(offer)
+    expect open_day(railway.manager, jenny, "03-06").is_visible(offer)
   })
 }
 
@@ -94,7 +91,7 @@ test "an engine at its maximum can't be picked" {
   play(() => {
     (railway, clara) = uneven_railway()
     book(railway.clerk, clara, List.filled_by(8, i => "04-1{i}").map(it => it[..]))
-    tab = open_day(railway.clerk, railway.jenny)
+    tab = open_day(railway.clerk, railway.jenny, "03-06")
     tab.click(offer)
     expect tab.is_disabled("4566 Clara · 0 unused days · At its maximum")
     expect tab.is_visible(no_engine)
@@ -107,7 +104,7 @@ test "if the picked engine is booked first, the move is refused, and there's the
   reaches_screen = each(true, false)
   play(() => {
     (railway, clara) = uneven_railway()
-    tab = open_day(railway.clerk, railway.jenny)
+    tab = open_day(railway.clerk, railway.jenny, "03-06")
     tab.click(offer)
     tab.click(clara_choice)
     book(railway.manager, clara, ["03-06"])
@@ -128,7 +125,7 @@ test "a clerk whose move is overtaken by another is told why, and where the day 
   play(() => {
     (railway, clara) = uneven_railway()
     daisy = railway.hire_from_ann("Daisy")
-    tab = open_day(railway.clerk, railway.jenny)
+    tab = open_day(railway.clerk, railway.jenny, "03-06")
     tab.click(offer)
     tab.click(clara_choice)
     railway.manager.send(moving(railway.manager, railway.jenny, "03-06", daisy))
@@ -142,7 +139,7 @@ test "a clerk whose move is overtaken by another is told why, and where the day 
 test "if the entry changes while its dialog is open, a move is refused until it's pressed again" {
   play(() => {
     (railway, clara) = uneven_railway()
-    tab = open_day(railway.clerk, railway.jenny)
+    tab = open_day(railway.clerk, railway.jenny, "03-06")
     tab.click(offer)
     tab.click(clara_choice)
     record(railway.manager, railway.jenny, "03-06", :booked, "A driver asked for her")
@@ -178,7 +175,7 @@ test "each history names the other engine, with who moved the day and when, even
       expect lines_of(client, clara) == ["Moved from 7802 Jenny", "Moved to 7802 Jenny"]
     }
 
-    expect open_day(ann, clara).texts(css(".timeline small"))
+    expect open_day(ann, clara, "03-06").texts(css(".timeline small"))
       == ["cy, 1 Mar 2027, 10:00", "Railway manager, 1 Mar 2027, 10:00"]
   })
 }
@@ -187,10 +184,9 @@ test "only staff read of a move between two owners, even if one of them then buy
   play(() => {
     (railway, _) = uneven_railway()
     Railway { manager, clerk, ann, bo, jenny, .. } = railway
-    details = engine_details("Bess", railway.bo_id)
-    bess = hire_engine(manager, railway.season_id, details, usual_terms)
+    bess = railway.hire_bess()
     clerk.send(moving(clerk, jenny, "03-06", bess))
-    sale = Edit.of(details, EngineDetails { ..details, owner_id: railway.ann_id })
+    sale = Edit.of(engine_details("Bess", railway.bo_id), engine_details("Bess", railway.ann_id))
     if each(false, true) {
       _ = manager.send(Server.engines.update(bess.engine_id, sale))
     }
@@ -210,8 +206,6 @@ test "a move is found by the other engine, even one whose number and name look l
     railway.clerk.send(moving(railway.clerk, railway.jenny, "03-13", mayflower))
     tab = railway.clerk.open_tab("{railway.jenny.address()}")
     tab.click("Latest changes")
-    tab.type(css("input[type=search]"), "Moved to 7 Mayflower")
-    wait(1s)
-    expect tab.texts(css("tbody td:nth-child(2)")) == ["Sat 13 Mar"]
+    expect search_table(tab, "Moved to 7 Mayflower", column: 2) == ["Sat 13 Mar"]
   })
 }

@@ -7,8 +7,8 @@ import ../share/pay { Terms }
 import ./challenges
 import ./engines { EngineDetails }
 import ./helpers {
-  Railway, book, challenge, engine_details, hire_engine, news_for, open_railway, propose, record,
-  removal, usual_terms,
+  Railway, book, challenge, day_address, engine_details, news_for, open_railway, pick, propose,
+  record, removal, usual_terms,
 }
 import ./hires
 import ./main { play }
@@ -30,7 +30,7 @@ test "an owner is mailed when a day could cost them money, and not for the rest"
     expect news_for("ann", since)
       == ["Jenny: Sun 7 Feb is now logged as “Lost to an engine fault”."]
     expect last_as_reply(since.outgoing_calls("MAIL ann"))
-      .contains("https://app.example{jenny.address()}?day=2027-02-07")
+      .contains("https://app.example{day_address(jenny, "02-07")}")
     record(clerk, jenny, "02-06", :canceled)
     expect news_for("ann", since)[1]
       == "Jenny: Sat 6 Feb is now logged as “Canceled by the railway”."
@@ -86,8 +86,7 @@ test "a change of dates sends one mail to each owner in the season, and a new na
     railway = open_railway()
     wait(30s)
     since = checkpoint()
-    clara = engine_details("Clara", railway.ann_id)
-    _ = hire_engine(railway.manager, railway.season_id, clara, usual_terms)
+    _ = railway.hire_from_ann("Clara")
     expect news_for("ann", since) == ["Clara: the railway has made a hire for Spring."]
 
     railway.edit_season("Spring", "01-02", "06-30")
@@ -109,8 +108,7 @@ fn deal_of(client: TestClient) -> (List<HireId>, (Date, Date)?) {
 // Hires, drops or sells one of the engines, or edits the season. The server may refuse.
 fn meddle(railway: Railway, edit rng: random.Rng) {
   manager = railway.manager
-  engines = manager.send(Server.engines.list())
-  engine = engines[rng.below(engines.size)]
+  engine = pick(manager.send(Server.engines.list()), edit rng)
   id = HireId { season_id: railway.season_id, engine_id: engine.id }
   match rng.below(5) {
     0 => {
@@ -125,8 +123,12 @@ fn meddle(railway: Railway, edit rng: random.Rng) {
     }
     1 if deal_of(manager).0.has(id) => manager.send(removal(manager, id))
     2 | 3 => {
-      name = ["Spring", "Été", "Two\r\nlines"][rng.below(3)]
-      railway.edit_season(name, ["01-02", "01-03"][rng.below(2)], ["05-31", "12-31"][rng.below(2)])
+      name = pick(["Spring", "Été", "Two\r\nlines"], edit rng)
+      railway.edit_season(
+        name,
+        pick(["01-02", "01-03"], edit rng),
+        pick(["05-31", "12-31"], edit rng),
+      )
     }
     else => _ = manager.post_call(Server.hires.add(id.season_id, id.engine_id, usual_terms))
   }

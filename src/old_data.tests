@@ -5,8 +5,8 @@
 // Ann asked in vain for Jenny's fault on 7 February to be "Worked". Di has Daisy and no password,
 // and was invited again on 1 June.
 import test_tabs { css }
-import server/scenarios { move_clock, wait }
-import ./helpers { signed_in }
+import server/scenarios { move_clock }
+import ./helpers { search_table, signed_in }
 import ./main { play_with_files }
 
 with scenarios, test_tabs
@@ -50,8 +50,7 @@ test "a season that closed before there were payments is owed in full, and can b
     tab.visit("/payments")
     tab.resize(390, 800)
     expect tab.is_visible("Every hire is settled.")
-    tab.type(css("input[type=search]"), "Cheque 104")
-    wait(1s)
+    _ = search_table(tab, "Cheque 104")
     expect tab.texts(css("td:nth-child(-n+5)"))
       == ["31 December 2026", "7802 Jenny ann, Spring", "Payment", "£1,600", "Cheque 104"]
     expect not tab.overflows_horizontally(css("html, td"))

@@ -58,7 +58,7 @@ test "an owner sees only their own hires, and picks among those seasons" with te
     manager = railway.manager
     summer = manager.send(Server.seasons.add(season_details("Summer", "06-01", "08-31")))
     _ = manager.send(Server.seasons.add(season_details("Autumn", "09-01", "10-31")))
-    _ = hire_engine(manager, railway.season_id, engine_details("Bess", railway.bo_id), usual_terms)
+    _ = railway.hire_bess()
     _ = hire_engine(manager, summer, engine_details("Clara", railway.ann_id), usual_terms)
     tab = railway.ann.open_tab("/")
     expect tab.texts(css("h2")) == ["7802 Jenny"]

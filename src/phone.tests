@@ -7,8 +7,8 @@ import ../share/pay { Terms }
 import ./challenges
 import ./engines { EngineDetails }
 import ./helpers {
-  Railway, book, challenge, engine_details, hire_engine, mailed_code, open_railway, paying, record,
-  uneven_railway, usual_terms, voiding,
+  Railway, book, challenge, day_address, engine_details, hire_engine, mailed_code, open_day,
+  open_railway, paying, record, uneven_railway, usual_terms, voiding,
 }
 import ./main { play }
 import ./people
@@ -75,14 +75,13 @@ test "no screen runs off a phone, whatever is in its names and notes" {
 
     railway.manager.send(voiding(railway.manager, jenny, reason: "W".repeat(500)))
 
-    hire = "{jenny.address()}"
     shared: List<Text> = [
       "/",
       "/challenges",
       "/payments",
-      hire,
-      "{hire}?day=2027-02-07",
-      "{hire}?day=2027-02-13",
+      "{jenny.address()}",
+      day_address(jenny, "02-07"),
+      day_address(jenny, "02-13"),
     ]
     for_staff = shared + ["/roster", "/engines", "/seasons"]
     var too_wide = List<Text>()
@@ -105,8 +104,8 @@ test "a day can be moved on a phone, and the longest name fits in the choices an
     (railway, _) = uneven_railway()
     engine = EngineDetails { number: "W".repeat(8), name: "W".repeat(40), owner_id: railway.ann_id }
     _ = hire_engine(railway.manager, railway.season_id, engine, usual_terms)
-    (address, name) = ("{railway.jenny.address()}", "{engine.number} {engine.name}")
-    tab = railway.clerk.open_tab("{address}?day=2027-03-06")
+    name = "{engine.number} {engine.name}"
+    tab = open_day(railway.clerk, railway.jenny, "03-06")
     tab.resize(phone_width, 800)
     expect is_on_screen(tab, css("dialog button")) and not tab.overflows_horizontally(css("dialog"))
     tab.click("Move to another engine")
@@ -120,7 +119,7 @@ test "a day can be moved on a phone, and the longest name fits in the choices an
     tab.click("Latest changes")
     expect tab.texts(css("tbody td:nth-child(3)")).first() == "Moved to {name}"
     expect not tab.overflows_horizontally(css("html, tbody td"))
-    tab.visit("{address}?day=2027-03-06")
+    tab.visit(day_address(railway.jenny, "03-06"))
     expect tab.texts(css(".timeline strong")).last() == "Moved to {name}"
     expect not tab.overflows_horizontally(css("html, dialog"))
   })

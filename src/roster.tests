@@ -1,9 +1,7 @@
 // The clerk's roster.
 import test_tabs { css }
 import server/scenarios
-import ./helpers {
-  book, busy_railway, engine_details, hire_engine, open_railway, statuses, usual_terms,
-}
+import ./helpers { book, busy_railway, open_railway, statuses }
 import ./main { play }
 import ./overview
 
@@ -30,12 +28,7 @@ test "the roster shows each engine's days on their dates, and books a free one" 
 test "a clerk records the days that have come, oldest first" with test_tabs {
   play(() => {
     railway = open_railway()
-    bess = hire_engine(
-      railway.manager,
-      railway.season_id,
-      engine_details("Bess", railway.bo_id),
-      usual_terms,
-    )
+    bess = railway.hire_bess()
     book(railway.clerk, bess, ["03-01", "03-02"])
     book(railway.clerk, railway.jenny, ["02-28"])
     tab = railway.clerk.open_tab("/roster")

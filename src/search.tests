@@ -2,22 +2,15 @@
 import random
 import test_tabs { BrowserTab, css }
 import time { Date }
-import server/scenarios { wait }
+import server/scenarios
+import ./challenges
 import ./helpers {
-  book, busy_railway, challenge, date_of, open_railway, paying, record, three_hires, voiding, work,
-  worked_railway,
+  book, busy_railway, challenge, date_of, open_railway, paying, pick, record, search_table,
+  three_hires, voiding, work, worked_railway,
 }
 import ./main { play }
-import ./challenges
 
 with scenarios, test_tabs
-
-// The cells in one column of the rows that a search leaves.
-fn found(tab: BrowserTab, search: Str, column: Int = 1) -> List<Text> {
-  tab.type(css("input[type=search]"), search)
-  wait(1s)
-  tab.texts(css("tbody td:nth-child({column})"))
-}
 
 test "a day is found as it's written in the log" {
   play(() => {
@@ -29,7 +22,7 @@ test "a day is found as it's written in the log" {
     _ = challenge(railway.ann, jenny, "02-07", :worked)
     tab = railway.ann.open_tab("{jenny.address()}")
     for search in ["Sun", "7 Feb", "sun 7 feb", "2027-02-07"] {
-      expect (search, found(tab, search)) == (search, ["Sun 7 Feb"])
+      expect (search, search_table(tab, search)) == (search, ["Sun 7 Feb"])
     }
   })
 }
@@ -42,13 +35,13 @@ test "a day and its month find just that day, or a note that names it" {
     record(clerk, jenny, "02-20", :worked, "4 trips, for £400")
     record(clerk, jenny, "02-21", :canceled, "Ran on 4 February instead.")
     tab = railway.ann.open_tab("{jenny.address()}")
-    expect found(tab, "4 Feb") == ["Thu 4 Feb", "Sun 21 Feb"]
-    expect found(tab, "Feb trips") == ["Sat 20 Feb"]
-    _ = found(tab, "5 Feb")
+    expect search_table(tab, "4 Feb") == ["Thu 4 Feb", "Sun 21 Feb"]
+    expect search_table(tab, "Feb trips") == ["Sat 20 Feb"]
+    _ = search_table(tab, "5 Feb")
     expect tab.count(css("tbody .row-link")) == 0
     expect not tab.is_visible("No days have been booked yet.")
     tab.click("Latest changes")
-    expect found(tab, "4 Feb", column: 2) == ["Sun 21 Feb", "Thu 4 Feb"]
+    expect search_table(tab, "4 Feb", column: 2) == ["Sun 21 Feb", "Thu 4 Feb"]
   })
 }
 
@@ -76,7 +69,7 @@ test "whatever a cell shows, searching for it finds its row" {
     columns = tab.count(css("tbody td")) / rows.size
     var missed = List<Text>()
     for at, cell in tab.texts(css("tbody td")) {
-      _ = found(tab, cell)
+      _ = search_table(tab, cell)
       if not tab.texts(css("tbody tr")).has(rows[at / columns]) { missed.push(cell) }
     }
 
@@ -102,7 +95,7 @@ test "a payment is found by what a bank statement says of it" {
       ("1600.00", "Cheque 1040"),
       ("Bess", "Cheque 1040"),
     ] {
-      expect (search, found(tab, search, column: 5).join("|")) == (search, references)
+      expect (search, search_table(tab, search, column: 5).join("|")) == (search, references)
     }
   })
 }
@@ -115,9 +108,9 @@ test "a payment is found by the words of its row, and by a date in brackets" {
     railway.manager.send(paying(mayflower, 400, "02-20", "Invoice 3"))
     railway.manager.send(paying(mayflower, 100, "02-17", "BACS (7 Feb)"))
     tab = railway.ann.open_tab("/payments")
-    expect found(tab, "Invoice 3 Mayflower", column: 5) == ["Invoice 3"]
+    expect search_table(tab, "Invoice 3 Mayflower", column: 5) == ["Invoice 3"]
     for search in ["7 Feb", "Feb 7", "BACS 7 Feb"] {
-      expect (search, found(tab, search, column: 5)) == (search, ["BACS (7 Feb)"])
+      expect (search, search_table(tab, search, column: 5)) == (search, ["BACS (7 Feb)"])
     }
   })
 }
@@ -136,9 +129,9 @@ fn diagram_log() -> BrowserTab {
 test "a day is found by the words of its row, and by a date after a bracket or a dash" {
   play(() => {
     tab = diagram_log()
-    expect found(tab, "Diagram 2 junction") == ["Sat 6 Feb"]
-    expect found(tab, "12 Feb") == ["Sat 20 Feb"]
-    expect found(tab, "14 Feb") == ["Sun 21 Feb"]
+    expect search_table(tab, "Diagram 2 junction") == ["Sat 6 Feb"]
+    expect search_table(tab, "12 Feb") == ["Sat 20 Feb"]
+    expect search_table(tab, "14 Feb") == ["Sun 21 Feb"]
   })
 }
 
@@ -147,12 +140,12 @@ test "a date finds just its day in the log and its changes, however it's written
     tab = diagram_log()
     searches = ["7 Feb", "Feb 7", "7 February"]
     for search in searches {
-      expect (search, found(tab, search)) == (search, ["Sun 7 Feb"])
+      expect (search, search_table(tab, search)) == (search, ["Sun 7 Feb"])
     }
 
     tab.click("Latest changes")
     for search in searches {
-      expect (search, found(tab, search, column: 2)) == (search, ["Sun 7 Feb"])
+      expect (search, search_table(tab, search, column: 2)) == (search, ["Sun 7 Feb"])
     }
   })
 }
@@ -168,10 +161,10 @@ test "a date finds just its day in the settled challenges" {
 
     tab = ann.open_tab("/challenges")
     for search in ["7 February 2027", "Feb 7"] {
-      expect (search, found(tab, search)) == (search, ["7 February 2027"])
+      expect (search, search_table(tab, search)) == (search, ["7 February 2027"])
     }
 
-    expect found(tab, "February").size == 3
+    expect search_table(tab, "February").size == 3
   })
 }
 
@@ -181,13 +174,11 @@ test "a date finds each payment that shows it, even if it's the whole of one's r
     railway.manager.send(paying(railway.jenny, 100, "02-07", "Cheque 104"))
     railway.manager.send(paying(railway.jenny, 100, "02-17", "7 Feb"))
     tab = railway.ann.open_tab("/payments")
-    expect found(tab, "7 Feb", column: 5) == ["7 Feb", "Cheque 104"]
+    expect search_table(tab, "7 Feb", column: 5) == ["7 Feb", "Cheque 104"]
   })
 }
 
 // ## Drawn dates, in every table that can be searched
-
-fn pick<T: Copy>(choices: [T], edit rng: random.Rng) -> T { choices[rng.below(choices.size)] }
 
 // A date as someone might write it, with whatever is around it.
 fn spelling(date: Date, edit rng: random.Rng) -> Text {
@@ -211,7 +202,7 @@ const decoys = ["7 janitors", "2 febrile", "£7 Feb", "A2 Feb", "Feb 1,700", "09
 data DrawnRow { tag: Text, date: Date, named: Date, text: Text }
 
 fn tags_found(tab: BrowserTab, table: Str, search: Str, rows: [DrawnRow]) -> List<Text> {
-  _ = found(tab, search)
+  _ = search_table(tab, search)
   shown = tab.texts(css("[aria-label='{table}'] tbody td")).join(" ")
   rows.map(row => row.tag).filter(tag => shown.contains(tag))
 }

@@ -5,7 +5,8 @@ import server/scenarios { wait }
 import ../share/pay { DailyFee, Terms }
 import ./challenges
 import ./helpers {
-  Railway, book, busy_railway, challenge, open_railway, propose, record, statuses, usual_terms,
+  Railway, book, busy_railway, challenge, open_day, open_railway, propose, record, statuses,
+  usual_terms,
 }
 import ./main { play }
 import ./overview
@@ -50,7 +51,7 @@ test "a challenge that replaces one that was withdrawn isn't upheld at the first
     book(clerk, jenny, ["02-07"])
     record(clerk, jenny, "02-07", :fault, "Tubes")
     first = challenge(ann, jenny, "02-07", :canceled)
-    tab = clerk.open_tab("{jenny.address()}?day=2027-02-07")
+    tab = open_day(clerk, jenny, "02-07")
     ann.send(Server.challenges.withdraw(first))
     _ = challenge(ann, jenny, "02-07", :worked)
     wait(1s)
@@ -127,7 +128,7 @@ fn open_screen(railway: Railway, press: Press) -> BrowserTab {
 }
 
 // Opens 7 February, unless it's open already.
-fn open_day(tab: BrowserTab, press: Press) {
+fn click_the_day(tab: BrowserTab, press: Press) {
   if tab.count(css(".day-dialog")) > 0 { return }
   tab.click(match press {
     :on_roster => css("button[aria-label^='Jenny on Sun 7 Feb']")
@@ -144,7 +145,7 @@ test "a press is refused just when it's the first on something that has replaced
     if story is not :arrives { put(railway, press, true) }
     tab = open_screen(railway, press)
     if story is :arrives { swap(railway, press) }
-    if not press.is_on_offer or story is :dialog_was_closed { open_day(tab, press) }
+    if not press.is_on_offer or story is :dialog_was_closed { click_the_day(tab, press) }
     match story {
       :left_alone | :arrives | :press_is_late => {}
       :replaced_at_once => swap(railway, press, gap: 0s)
@@ -163,7 +164,7 @@ test "a press is refused just when it's the first on something that has replaced
     }
 
     wait(1s)
-    if not press.is_on_offer { open_day(tab, press) }
+    if not press.is_on_offer { click_the_day(tab, press) }
     if press is :from_list { tab.type("Your answer to the owner", "No.") }
     if story.is_swap {
       if story is :press_is_late { tab.set_network(:late_request(5s)) }
@@ -185,7 +186,7 @@ test "the list's card counts as having shown a challenge" {
     put(railway, :from_list, true)
     tab = open_screen(railway, :from_list)
     swap(railway, :from_list)
-    open_day(tab, :from_list)
+    click_the_day(tab, :from_list)
     tab.click("Uphold and correct the entry")
     expect says_changed(tab) and is_undecided(railway)
   })
@@ -197,7 +198,7 @@ test "a double click is one press" {
     railway = busy_railway()
     put(railway, press, true)
     tab = open_screen(railway, press)
-    if not press.is_on_offer { open_day(tab, press) }
+    if not press.is_on_offer { click_the_day(tab, press) }
     swap(railway, press, gap: 3s)
     tab.double_click(press.label)
     expect says_changed(tab) and is_undecided(railway)
@@ -211,7 +212,7 @@ test "doing something else doesn't count as having read a new offer" {
     put(railway, :accept, true)
     tab = open_screen(railway, :accept)
     if what != "saves during the swap" { swap(railway, :accept, gap: 11m) }
-    open_day(tab, :accept)
+    click_the_day(tab, :accept)
     tab.click("Challenge this entry")
     tab.type("What happened?", "She ran.")
     tab.set_network(:late_request(5s))
@@ -240,7 +241,7 @@ test "nobody is stopped by a replacement that they made on that screen" {
       tab.type("Daily fee (£)", "90")
       tab.click("Propose them")
     } else {
-      open_day(tab, press)
+      click_the_day(tab, press)
       tab.click("Withdraw it")
       tab.click("Challenge this entry")
       tab.type("What happened?", "She ran.")

@@ -9,8 +9,8 @@ import ../share/pay { Amount, Balance, Kind, Pounds, Status, Terms }
 import ../share/stage { Stage }
 import ./challenges
 import ./helpers {
-  Railway, book, date_of, engine_details, hire_engine, id_of, open_railway, record, season_details,
-  signed_in, usual_terms, voiding,
+  Railway, book, date_of, id_of, open_railway, pick, record, season_details, signed_in, usual_terms,
+  voiding,
 }
 import ./hires
 import ./log
@@ -110,7 +110,7 @@ test "whatever an owner does alone, staff have at most four challenges a day to 
 // Jenny also has a day in an earlier season, which mustn't count in this one.
 fn open_season() -> Run {
   railway = open_railway()
-  (manager, season_id) = (railway.manager, railway.season_id)
+  manager = railway.manager
   railway.edit_season("Spring", "02-26", "03-03")
   winter = manager.send(Server.seasons.add(season_details("Winter", "01-01", "02-24")))
   manager.send(Server.hires.add(winter, railway.jenny.engine_id, offers[1]))
@@ -118,7 +118,7 @@ fn open_season() -> Run {
   book(manager, in_winter, ["02-24"])
   record(manager, in_winter, "02-24", :fault, "Frozen")
 
-  bess = hire_engine(manager, season_id, engine_details("Bess", railway.bo_id), offers[0])
+  bess = railway.hire_bess(offers[0])
   var fleet: List<Hired> = [
     Hired { id: bess, owner: railway.bo, name: "bo", model: ModelHire { terms: offers[0] } },
     Hired {
@@ -132,8 +132,6 @@ fn open_season() -> Run {
   for edit hired in fleet { hired.model.restart_wait() }
   Run { railway, fleet }
 }
-
-fn pick<T: Copy>(choices: [T], edit rng: random.Rng) -> T { choices[rng.below(choices.size)] }
 
 fn Run.take_any_step(edit self, edit rng: random.Rng) {
   match rng.below(48) {

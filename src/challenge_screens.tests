@@ -4,7 +4,8 @@ import server/scenarios { becomes_true }
 import ../share/pay { Status }
 import ./challenges
 import ./helpers {
-  book, busy_railway, challenge, day_address, open_day, open_railway, record, refusal, seen_day,
+  book, busy_railway, challenge, date_of, day_address, open_day, open_railway, record, refusal,
+  seen_day,
 }
 import ./main { play }
 
@@ -136,7 +137,7 @@ test "a rejection leaves an owner free to ask for something else, until nothing 
         == answered
     }
 
-    railway.close_on("06-08")
+    railway.close_on(date_of("06-08"))
     expect railway.checklist().total == 1600
   })
 }

@@ -1,7 +1,9 @@
 import tasks
 import test_tabs { css }
 import server/scenarios
-import ./helpers { book, busy_railway, challenge, open_day, record, refusal, seen_day, statuses }
+import ./helpers {
+  book, busy_railway, challenge, date_of, open_day, record, refusal, seen_day, statuses,
+}
 import ./main { play }
 import ./overview
 
@@ -57,7 +59,7 @@ test "a rejection that was made before its day stands only until that day comes"
     first = challenge(railway.ann, jenny, "03-06", :canceled)
     railway.clerk.send(Server.challenges.answer(first, false, "She's in bits."))
 
-    railway.skip_to("03-05")
+    railway.skip_to(date_of("03-05"))
     again = Server.challenges.raise(seen_day(railway.ann, jenny, "03-06"), :canceled, "Again")
     expect refusal(railway.ann, again)
       == "The railway has already answered a challenge to this entry, so it stands until Sat 6 Mar."
@@ -65,14 +67,14 @@ test "a rejection that was made before its day stands only until that day comes"
     expect not early.is_visible("Challenge this entry")
     expect early.has_text(css("dialog"), "so it stands until the day comes.")
 
-    railway.skip_to("03-06")
+    railway.skip_to(date_of("03-06"))
     on_the_day = open_day(railway.ann, jenny, "03-06")
     on_the_day.click("Challenge this entry")
     expect on_the_day.texts(css("dialog fieldset label")) == ["Worked", "Canceled by the railway"]
     second = challenge(railway.ann, jenny, "03-06", :worked, "She ran after all.")
     railway.clerk.send(Server.challenges.answer(second, false, "That was another engine."))
 
-    railway.skip_to("03-07")
+    railway.skip_to(date_of("03-07"))
     third = Server.challenges.raise(seen_day(railway.ann, jenny, "03-06"), :worked, "Again")
     expect refusal(railway.ann, third)
       == "The railway has already answered a challenge to this entry."

@@ -4,8 +4,8 @@ import server/scenarios
 import ../share/pay { Terms }
 import ./challenges
 import ./helpers {
-  Railway, booking, busy_railway, challenge, open_day, propose, record, refusal, removal, seen_day,
-  usual_terms,
+  Railway, booking, busy_railway, challenge, date_of, open_day, propose, record, refusal, removal,
+  seen_day, usual_terms,
 }
 import ./hires
 import ./log
@@ -20,7 +20,7 @@ fn railway_ready_to_close() -> Railway {
   var railway = busy_railway()
   railway.clerk.send(Server.log.unbook(seen_day(railway.clerk, railway.jenny, "03-06")))
   railway.edit_season("Spring", "01-02", "03-01")
-  railway.skip_to("03-09")
+  railway.skip_to(date_of("03-09"))
   railway
 }
 
@@ -42,7 +42,7 @@ test "a season closes once its challenge is answered, and its total is then fina
     railway.clerk.send(Server.challenges.answer(id, true, ""))
     tab.reload()
     expect tab.is_disabled("Close Spring")
-    railway.skip_to("03-17")
+    railway.skip_to(date_of("03-17"))
     tab.reload()
     tab.click("Close Spring")
     expect tab.has_text(css("dialog"), "The owners will be due £2,000 in all.")
@@ -125,7 +125,7 @@ test "an old screen can't close a season whose log has changed since, even a wee
     var railway = railway_ready_to_close()
     as_it_was = railway.closing_as_seen()
     record(railway.clerk, railway.jenny, "02-13", :fault, "Frozen")
-    railway.skip_to("03-17")
+    railway.skip_to(date_of("03-17"))
     expect railway.manager.send(as_it_was) fails e and e.code == "changed_elsewhere"
   })
 }

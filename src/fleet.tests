@@ -4,7 +4,7 @@ import server/scenarios
 import ../share/pay { Terms }
 import ./engines
 import ./helpers {
-  book, busy_railway, engine_details, hire_engine, open_railway, record, signed_in,
+  book, busy_railway, date_of, engine_details, hire_engine, open_railway, record, signed_in,
 }
 import ./main { play }
 
@@ -45,7 +45,7 @@ test "no screen says that an unused day has been paid, even in a closed season" 
   is_closed = each(false, true)
   play(() => {
     var railway = open_railway()
-    if is_closed { railway.close_on("06-08") }
+    if is_closed { railway.close_on(date_of("06-08")) }
     card = railway.ann.open_tab("/")
     expect card.has_text(css(".my-engine"), "£0 paid")
     expect card.is_visible("5 guaranteed but unused")

@@ -175,9 +175,9 @@ pub fn season_details(name: Str, first: Str, last: Str) -> SeasonDetails {
 }
 
 // Moves the clock on to a date. A session lasts for a month, so everyone who can signs in again.
-pub fn Railway.skip_to(edit self, month_and_day: Str) {
+pub fn Railway.skip_to(edit self, date: Date) {
   today = @manager.send(Server.overview.season(none)).today
-  move_clock(24h * time.days_between(today, date_of(month_and_day)))
+  move_clock(24h * time.days_between(today, date))
   (@manager, @clerk) = (signed_in("admin"), signed_in("cy"))
   for person in @manager.send(Server.people.list()) {
     if person.id == @ann_id and not person.is_disabled { @ann = signed_in("ann") }
@@ -195,8 +195,8 @@ pub fn Railway.closing_as_seen(self) -> calls.ExportCall<()> {
   Server.closing.close(Seen.of(@checklist()))
 }
 
-pub fn Railway.close_on(edit self, month_and_day: Str) {
-  @skip_to(month_and_day)
+pub fn Railway.close_on(edit self, date: Date) {
+  @skip_to(date)
   @manager.send(@closing_as_seen())
   wait(30s)  // so that any mail has gone
 }

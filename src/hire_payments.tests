@@ -62,7 +62,7 @@ test "what's paid ahead is overpaid once the season closes" {
     tab.click("Open the log of Jenny")
     expect figures(tab) == "Payable £200 Paid £800 Paid ahead £600"
 
-    railway.close_on("06-08")
+    railway.close_on(date_of("06-08"))
     later = railway.ann.open_tab("/", browser: "later")
     expect later.texts(css(".balance .badge")) == ["Overpaid £300"]
     later.click("Open the log of Jenny")
@@ -144,7 +144,7 @@ test "a payment is saved once, whatever the network does" {
 test "a refund and its payment are voided, and stay on the page but not in the spreadsheet" {
   play(() => {
     var railway = paid_ahead_railway()
-    railway.close_on("06-08")
+    railway.close_on(date_of("06-08"))
     tab = railway.manager.open_tab("{railway.jenny.address()}")
     expect not tab.is_visible("Record a payment")
     tab.click("Record a refund")

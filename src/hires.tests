@@ -1,5 +1,5 @@
 import server/scenarios { day, move_clock }
-import ./helpers { open_railway, propose, refusal, removal, usual_terms }
+import ./helpers { date_of, open_railway, propose, refusal, removal, usual_terms }
 import ./main { play }
 import ./overview
 import ./proposals
@@ -75,10 +75,10 @@ test "the week for dropping runs from the first hire, and not from the one that 
   play(() => {
     var railway = open_railway()
     jenny = copy railway.jenny
-    railway.skip_to("03-06")
+    railway.skip_to(date_of("03-06"))
     railway.manager.send(removal(railway.manager, jenny))
     railway.manager.send(Server.hires.add(jenny.season_id, jenny.engine_id, usual_terms))
-    railway.skip_to(date)
+    railway.skip_to(date_of(date))
     expect railway.manager.send(Server.overview.hire(jenny)).may.remove == (date == "03-08")
     expect railway.manager.post_call(removal(railway.manager, jenny)).status()
       == if date == "03-08" { 200 } else { 400 }

@@ -56,8 +56,7 @@ fn Run.restart_her_week(edit self) {
 
 fn Run.pass(edit self, days: Int) {
   @today += days
-  date = date_of("03-01").plus_days(@today) else panic("that's in range")
-  @railway.skip_to("{date.month.zero_pad(2)}-{date.day.zero_pad(2)}")
+  @railway.skip_to(date_of("03-01").plus_days(@today) else panic("that's in range"))
 }
 
 fn Run.take_step(edit self, step: Step, number: Int) {

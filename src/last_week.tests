@@ -32,9 +32,9 @@ fn why_not_close(railway: Railway) -> Text { refusal(railway.manager, railway.cl
 // The season is refused on the day before this one, and closes on it.
 fn expect_first_closing(edit railway: Railway, day: Int, month: Int) {
   name = "{day} {time.month_names[month - 1]}"
-  railway.skip_to("{month.zero_pad(2)}-{(day - 1).zero_pad(2)}")
+  railway.skip_to(Date { year: 2027, month, day: day - 1 })
   expect why_not_close(railway) == too_early(name)
-  railway.skip_to("{month.zero_pad(2)}-{day.zero_pad(2)}")
+  railway.skip_to(Date { year: 2027, month, day })
   railway.manager.send(railway.closing_as_seen())
 }
 
@@ -45,7 +45,7 @@ fn set_disabled(railway: Railway, id: Str, is_disabled: Bool) {
 test "a season closes once seven whole days have passed since its last" {
   play(() => {
     var railway = open_railway()
-    railway.skip_to("05-31")
+    railway.skip_to(date_of("05-31"))
     expect why_not_close(railway) == too_early("8 June")
     expect_first_closing(edit railway, day: 8, month: 6)
   })
@@ -70,7 +70,7 @@ test "an owner is heard before faults take her guarantee, and only an upheld cha
     railway.edit_season("Spring", "01-02", "03-01")
     expect why_not_close(railway) == too_early("9 March")
 
-    railway.skip_to("03-08")
+    railway.skip_to(date_of("03-08"))
     id = challenge(railway.ann, jenny, "01-15", :canceled)
     railway.clerk.send(Server.challenges.answer(id, is_upheld, "We've looked."))
     expect_first_closing(edit railway, day: if is_upheld { 16 } else { 9 }, month: 3)
@@ -89,7 +89,7 @@ test "a change to just a note restarts the wait" {
   play(() => {
     var railway = open_railway()
     bess = worked_bess(railway)
-    railway.skip_to("06-05")
+    railway.skip_to(date_of("06-05"))
     record(railway.clerk, bess, "02-06", :worked, "Smith drove.")
     expect_first_closing(edit railway, day: 13, month: 6)
   })
@@ -99,9 +99,9 @@ test "a change to either date restarts the wait, and a new name neither restarts
   (first, last) = each(("01-03", "05-31"), ("01-02", "04-30"))
   play(() => {
     var railway = open_railway()
-    railway.skip_to("06-05")
+    railway.skip_to(date_of("06-05"))
     railway.edit_season("Springtime", first, last)
-    railway.skip_to("06-07")
+    railway.skip_to(date_of("06-07"))
     railway.edit_season("Spring", first, last)
     expect_first_closing(edit railway, day: 13, month: 6)
   })
@@ -111,15 +111,15 @@ test "a disabled owner is still mailed, and has her week once she's enabled" {
   play(() => {
     var railway = open_railway()
     book(railway.clerk, railway.jenny, ["05-22"])
-    railway.skip_to("05-20")
+    railway.skip_to(date_of("05-20"))
     set_disabled(railway, railway.ann_id, true)
-    railway.skip_to("05-25")
+    railway.skip_to(date_of("05-25"))
     since = checkpoint()
     record(railway.clerk, railway.jenny, "05-22", :fault, "Tubes")
     expect news_for("ann", since)
       == ["Jenny: Sat 22 May is now logged as “Lost to an engine fault”."]
 
-    railway.skip_to("06-10")
+    railway.skip_to(date_of("06-10"))
     expect why_not_close(railway) == "Spring can't close while an owner is disabled. Enable ann."
     set_disabled(railway, railway.ann_id, false)
     expect_first_closing(edit railway, day: 18, month: 6)
@@ -132,7 +132,7 @@ test "nothing is held up by someone who has no hire in the season, or who wasn't
     var railway = open_railway()
     summer = railway.manager.send(Server.seasons.add(season_details("Summer", "06-01", "08-31")))
     bess = hire_engine(railway.manager, summer, engine_details("Bess", railway.bo_id), usual_terms)
-    railway.skip_to("06-05")
+    railway.skip_to(date_of("06-05"))
     set_disabled(railway, railway.ann_id, false)
     set_disabled(railway, railway.bo_id, true)
     if is_enabled_again {
@@ -160,17 +160,17 @@ test "the checklist gives the earliest date and its reason, and names each disab
     expect checklist_lines(railway)[0]
       == "The earliest closing is 8 June 2027, seven whole days after its last day, 31 May 2027"
 
-    railway.skip_to("06-05")
+    railway.skip_to(date_of("06-05"))
     record(railway.clerk, bess, "02-06", :worked, "Smith drove.")
     expect checklist_lines(railway)[0]
       == "The earliest closing is 13 June 2027, seven whole days after the log of Bess changed on 5 June 2027"
 
-    railway.skip_to("06-06")
+    railway.skip_to(date_of("06-06"))
     railway.edit_season("Spring", "01-03", "05-31")
     expect checklist_lines(railway)[0]
       == "The earliest closing is 14 June 2027, seven whole days after its dates changed on 6 June 2027"
 
-    railway.skip_to("06-14")
+    railway.skip_to(date_of("06-14"))
     tab = railway.manager.open_tab("/seasons")
     expect tab.is_enabled("Close Spring")
     for id in [railway.ann_id, railway.bo_id] { set_disabled(railway, id, true) }
@@ -202,7 +202,7 @@ test "a hire's page gives its own date, and nothing that happens to another owne
   play(() => {
     var railway = open_railway()
     bess = worked_bess(railway)
-    railway.skip_to("06-05")
+    railway.skip_to(date_of("06-05"))
     anns_page = railway.ann.send(Server.overview.hire(railway.jenny))
     if is_note {
       record(railway.clerk, bess, "02-06", :worked, "Smith drove.")
@@ -222,7 +222,7 @@ test "a hire's page gives its own date, and nothing that happens to another owne
 test "whoever is hired in another owner's place can't tell when they were enabled" {
   play(() => {
     var railway = open_railway()
-    railway.skip_to("06-05")
+    railway.skip_to(date_of("06-05"))
     bess = railway.hire_bess()
     for is_disabled in [true, false] { set_disabled(railway, railway.bo_id, is_disabled) }
     railway.manager.send(removal(railway.manager, bess))
@@ -237,7 +237,7 @@ test "the week is counted in London's days" {
   play(() => {
     var railway = open_railway()
     bess = worked_bess(railway)
-    railway.skip_to("06-04")
+    railway.skip_to(date_of("06-04"))
     move_clock(14h + 30m)  // It's half past midnight on 5 June, and still 4 June in UTC.
     record(railway.clerk, bess, "02-06", :worked, "Smith drove.")
     expect_first_closing(edit railway, day: 13, month: 6)
@@ -275,9 +275,9 @@ fn railway_without_di() -> (Railway, HireId) {
   dates = ["02-06", "02-07", "02-13", "02-14", "02-20"]
   book(railway.clerk, daisy, dates)
   for date in dates { record(railway.clerk, daisy, date, :fault, "Tubes") }
-  railway.skip_to("05-20")
+  railway.skip_to(date_of("05-20"))
   invite_di(railway)
-  railway.skip_to("06-08")
+  railway.skip_to(date_of("06-08"))
   (railway, daisy)
 }
 
@@ -322,15 +322,15 @@ test "a later correction needs another invitation, unless she has chosen a passw
     since = checkpoint()
     invite_di(railway)
     code = mailed_code("di", since)
-    railway.skip_to("06-09")
+    railway.skip_to(date_of("06-09"))
     if has_chosen {
       anonymous().send(Server.reset.set_password(code, "a-password"))
     }
 
-    railway.skip_to("06-10")
+    railway.skip_to(date_of("06-10"))
     record(railway.clerk, daisy, "02-06", :canceled)
     if not has_chosen {
-      railway.skip_to("06-18")
+      railway.skip_to(date_of("06-18"))
       expect why_not_close(railway) == held_up_by_di("10 June")
       invite_di(railway)
     }
@@ -357,7 +357,7 @@ test "a first invitation doesn't count, and a second restarts no week for a late
   is_invited_again = each(true, false)
   play(() => {
     var railway = open_railway()
-    railway.skip_to("06-05")
+    railway.skip_to(date_of("06-05"))
     invite_di(railway)
     if is_invited_again { invite_di(railway) }
     engine = engine_details("Daisy", id_of(railway.clerk, "di"))
@@ -374,7 +374,7 @@ test "if an invitation races the closing, the season closes only if that came fi
   play(() => {
     var railway = railway_without_di().0
     invite_di(railway)
-    railway.skip_to("06-16")
+    railway.skip_to(date_of("06-16"))
     attempts = [
       railway.manager.new_call(railway.closing_as_seen()),
       railway.clerk.new_call(Server.people.invite("di", "di@example.com", :owner)),

@@ -7,8 +7,8 @@ import ../share/pay { Terms }
 import ./challenges
 import ./engines { EngineDetails }
 import ./helpers {
-  Railway, book, challenge, day_address, engine_details, news_for, open_railway, pick, propose,
-  record, removal, usual_terms,
+  Railway, book, challenge, date_of, day_address, engine_details, news_for, open_railway, pick,
+  propose, record, removal, usual_terms,
 }
 import ./hires
 import ./main { play }
@@ -61,7 +61,7 @@ test "an owner is mailed when a hire is made or dropped" {
     since = checkpoint()
     var railway = open_railway()
     jenny = copy railway.jenny
-    railway.skip_to("03-06")
+    railway.skip_to(date_of("03-06"))
     railway.manager.send(removal(railway.manager, jenny))
     wait(30s)
     expect last_as_reply(since.outgoing_calls("MAIL ann")).body.lines()[2]

@@ -1,9 +1,4 @@
-// old_data/ is the folder that a scene saved with the last build from before payments. It has
-// `busy_railway`, whose season closed on 8 June 2027 with a final total of £1,600 for Jenny.
-//
-// old_season/ is from the last build before invitations were saved, and its Spring is still open.
-// Ann asked in vain for Jenny's fault on 7 February to be "Worked". Di has Daisy and no password,
-// and was invited again on 1 June.
+// The data folders in old_data/, each of which a scene saved with an earlier build.
 import test_tabs { css }
 import server/scenarios { move_clock }
 import ./helpers { search_table, signed_in }
@@ -11,8 +6,14 @@ import ./main { play_with_files }
 
 with scenarios, test_tabs
 
-const old_data = embed "old_data/"
-const old_season = embed "old_season/"
+// This is from the last build before there were payments. It has `busy_railway`, whose season
+// closed on 8 June 2027 with a final total of £1,600 for Jenny.
+const closed_before_payments = embed "old_data/closed_before_payments/"
+
+// This is from the last build that didn't save an invitation's date, and its Spring is still open.
+// Ann asked in vain for Jenny's fault on 7 February to be "Worked". Di has Daisy and no password,
+// and was invited again on 1 June.
+const open_before_reinvitations = embed "old_data/open_before_reinvitations/"
 
 fn play_on(saved_files: [(Str, [u8])], scene: fn()) {
   files = saved_files.map(((name, bytes)) => ("data/{name}", bytes))
@@ -23,7 +24,7 @@ fn play_on(saved_files: [(Str, [u8])], scene: fn()) {
 }
 
 test "a history from before there were moves reads as it did" {
-  play_on(old_data, () => {
+  play_on(closed_before_payments, () => {
     tab = signed_in("ann").open_tab("/")
     tab.click("Open the log of Jenny")
     tab.click("Latest changes")
@@ -36,7 +37,7 @@ test "a history from before there were moves reads as it did" {
 
 test "a season that closed before there were payments is owed in full, and can be settled" {
   set_time_limit(2m)
-  play_on(old_data, () => {
+  play_on(closed_before_payments, () => {
     tab = signed_in("admin").open_tab("/payments")
     expect tab.texts(css(".everyone dd")) == ["£1,600"]
     expect tab.is_visible("No payments have been recorded.")
@@ -58,7 +59,7 @@ test "a season that closed before there were payments is owed in full, and can b
 }
 
 test "a saved rejection stops only what it was for" {
-  play_on(old_season, () => {
+  play_on(open_before_reinvitations, () => {
     tab = signed_in("ann").open_tab("/")
     tab.click("Open the log of Jenny")
     tab.click("Sun 7 Feb: Lost to an engine fault")
@@ -68,7 +69,7 @@ test "a saved rejection stops only what it was for" {
 }
 
 test "an invitation from before they were saved doesn't count" {
-  play_on(old_season, () => {
+  play_on(open_before_reinvitations, () => {
     expect signed_in("admin").open_tab("/seasons").texts(css(".checklist li"))[..2] == [
       "The earliest closing is 8 June 2027, seven whole days after its last day, 31 May 2027",
       "di has never chosen a password, so invite them again on or after 31 May 2027",

@@ -3,8 +3,8 @@ import server/scenarios { checkpoint, kill, last_as_reply, start }
 import ../share/pay { Terms }
 import ./challenges
 import ./helpers {
-  balance, challenge, invited, news_for, paying, propose, record, refunding, refusal, usual_terms,
-  voiding, worked_railway,
+  balance, challenge, date_of, invited, news_for, paying, propose, record, refunding, refusal,
+  usual_terms, voiding, worked_railway,
 }
 import ./main { play }
 import ./overview
@@ -109,9 +109,9 @@ test "a correction leaves a hire paid ahead, and its top-up is paid after the cl
     expect balance(railway.ann, jenny) == "£400 payable, £800 paid, Paid ahead £400"
     expect refusal(railway.manager, paying(jenny, 0.01)) == "The most that can be paid is £0."
 
-    railway.close_on("06-08")
+    railway.close_on(date_of("06-08"))
     expect balance(railway.ann, jenny) == "£1,600 payable, £800 paid, Owed £800"
-    railway.skip_to("06-09")
+    railway.skip_to(date_of("06-09"))
     checklist = railway.checklist()
     railway.manager.send(paying(jenny, 800, "06-09"))
     expect balance(railway.ann, jenny) == "£1,600 payable, £1,600 paid, Settled £0"
@@ -129,7 +129,7 @@ test "cheaper terms leave a hire overpaid, and a refund has to be voided before 
     railway.ann.send(Server.proposals.accept(cheaper))
     expect balance(railway.ann, jenny) == "£200 payable, £800 paid, Paid ahead £600"
 
-    railway.close_on("06-08")
+    railway.close_on(date_of("06-08"))
     expect balance(railway.ann, jenny) == "£500 payable, £800 paid, Overpaid £300"
     expect refusal(railway.manager, refunding(jenny, 300.01))
       == "The most that can be refunded is £300."
@@ -154,7 +154,7 @@ test "a payment is voided once, by a manager, and neither restarts the week" {
   play(() => {
     var railway = worked_railway()
     (jenny, since) = (copy railway.jenny, checkpoint())
-    railway.skip_to("06-05")
+    railway.skip_to(date_of("06-05"))
     railway.manager.send(paying(jenny, 500, "06-05"))
     mistake = voiding(railway.manager, jenny, reason: "Wrong engine")
     expect refusal(railway.clerk, mistake) == "Only a manager can do that."
@@ -165,7 +165,7 @@ test "a payment is voided once, by a manager, and neither restarts the week" {
     expect news_for("ann", since)
       == ["Jenny: the railway has recorded a payment.", "Jenny: the railway has voided a payment."]
 
-    railway.close_on("06-08")
+    railway.close_on(date_of("06-08"))
     expect balance(railway.ann, jenny) == "£2,000 payable, £0 paid, Owed £2,000"
   })
 }

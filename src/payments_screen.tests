@@ -6,8 +6,8 @@ import ../share/hire_id { HireId }
 import ../share/pay { Terms }
 import ./engines
 import ./helpers {
-  balance, engine_details, hire_engine, mailed_code, news_for, open_railway, paying, record,
-  refusal, season_details, three_hires, usual_terms, voiding, work,
+  balance, date_of, engine_details, hire_engine, mailed_code, news_for, open_railway, paying,
+  record, refusal, season_details, three_hires, usual_terms, voiding, work,
 }
 import ./hires
 import ./main { play }
@@ -99,7 +99,7 @@ test "every season is covered, and two owners with one name have their own total
     _ = hire_engine(manager, railway.season_id, engine_details("Clara", namesake.id), usual_terms)
     summer = manager.send(Server.seasons.add(season_details("Summer", "06-01", "08-31")))
     manager.send(Server.hires.add(summer, jenny.engine_id, Terms { ..usual_terms, daily_fee: 10 }))
-    railway.close_on("06-08")
+    railway.close_on(date_of("06-08"))
     work(railway.clerk, HireId { ..jenny, season_id: summer }, ["06-05"])
 
     tab = railway.clerk.open_tab("/payments")

@@ -7,8 +7,8 @@ import ../share/pay { Terms }
 import ./challenges
 import ./engines { EngineDetails }
 import ./helpers {
-  Railway, book, challenge, day_address, engine_details, hire_engine, mailed_code, open_day,
-  open_railway, paying, record, uneven_railway, usual_terms, voiding,
+  Railway, book, challenge, date_of, day_address, engine_details, hire_engine, mailed_code,
+  open_day, open_railway, paying, record, uneven_railway, usual_terms, voiding,
 }
 import ./main { play }
 import ./people
@@ -67,7 +67,7 @@ test "no screen runs off a phone, whatever is in its names and notes" {
     railway.clerk.send(
       Server.challenges.answer(challenge(railway.ann, jenny, "02-13", :worked), false, "No.")
     )
-    railway.skip_to("06-05")
+    railway.skip_to(date_of("06-05"))
     record(railway.clerk, jenny, "02-06", :worked, "Late")
     for _ in 0..2 {
       railway.manager.send(paying(jenny, 100, reference: "W".repeat(60)))

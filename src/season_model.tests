@@ -8,7 +8,8 @@ pub const last_day = 5
 // The whole days that an owner gets before the season closes.
 pub const week = 7
 
-pub type Move =
+// Something that is asked of one hire.
+pub type Step =
   | book(List<Int>)
   | record(Int, Status)
   | unbook(Int)
@@ -43,10 +44,10 @@ pub fn ModelHire.pass_midnight(edit self, new_day: Int) {
 
 pub fn ModelHire.count(self, status: Status) -> Int { @log.count((_, it) => it == status) }
 
-// Returns none if the move has to be refused.
-pub fn ModelHire.after(self, move: Move, today: Int) -> ModelHire? {
+// Returns none if the step has to be refused.
+pub fn ModelHire.after(self, step: Step, today: Int) -> ModelHire? {
   var next = copy self
-  is_allowed = next.try_move(move, today)
+  is_allowed = next.try_step(step, today)
   if is_allowed and next.fits(next.terms) { next } else { none }
 }
 
@@ -68,8 +69,8 @@ fn ModelHire.fits(self, terms: Terms) -> Bool {
   @count(:booked) + @count(:worked) <= terms.maximum_days
 }
 
-fn ModelHire.try_move(edit self, move: Move, today: Int) -> Bool {
-  match move {
+fn ModelHire.try_step(edit self, step: Step, today: Int) -> Bool {
+  match step {
     :book(days) => for day in days {
       if day > last_day or @log.has(day) { return false }
       @set(day, :booked)

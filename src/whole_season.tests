@@ -19,7 +19,7 @@ import ./overview { HirePage }
 import ./payments { Owing }
 import ./people
 import ./proposals { Proposal }
-import ./season_model { Figures, ModelHire, ModelPayment, Move, after_moving, last_day, week }
+import ./season_model { Figures, ModelHire, ModelPayment, Step, after_moving, last_day, week }
 import ./seasons
 
 with scenarios
@@ -56,7 +56,7 @@ test "days that are moved to and fro, among other steps, agree with the model" (
   set_time_limit(5m)
   play(() => {
     var run = open_season(), rng = random.new(seed)
-    run.make_move(1, :book([4, 5]))
+    run.take_step(1, :book([4, 5]))
     for _ in 0..15 {
       run.move_a_day(rng.below(run.fleet.size), edit rng)
       run.take_any_step(edit rng)
@@ -69,16 +69,16 @@ test "challenges that are rejected and raised again agree with the model" (seed:
   set_time_limit(5m)
   play(() => {
     var run = open_season(), rng = random.new(seed)
-    run.make_move(0, :book([0, 4]))
+    run.take_step(0, :book([0, 4]))
     for _ in 0..20 {
       (day, status) = (pick([0, 4], edit rng), pick(Status.all, edit rng))
       match rng.below(10) {
         0 => run.pass_a_day()
-        1 => run.make_move(0, :record(day, status))
-        else => run.make_move(0, :challenge(day, status))
+        1 => run.take_step(0, :record(day, status))
+        else => run.take_step(0, :challenge(day, status))
       }
 
-      if run.fleet[0].model.open.has(day) { run.make_move(0, :end_challenge(day, :rejected)) }
+      if run.fleet[0].model.open.has(day) { run.take_step(0, :end_challenge(day, :rejected)) }
     }
   })
 }
@@ -87,7 +87,7 @@ test "whatever an owner does alone, staff have at most four challenges a day to 
   set_time_limit(5m)
   play(() => {
     var run = open_season(), rng = random.new(seed)
-    run.make_move(0, :book([0, 5]))
+    run.take_step(0, :book([0, 5]))
     (id, owner) = (copy run.fleet[0].id, copy run.fleet[0].owner)
     for _ in 0..40 {
       page = owner.send(Server.overview.hire(id))
@@ -149,14 +149,14 @@ fn Run.take_any_step(edit self, edit rng: random.Rng) {
     19..=21 => @move_a_day(rng.below(@fleet.size), edit rng)
     else => {
       engine = rng.below(@fleet.size)
-      @make_move(engine, any_move(@fleet[engine].model, edit rng))
+      @take_step(engine, draw_step(@fleet[engine].model, edit rng))
     }
   }
 }
 
-// A move may have to be refused, but it's always about an entry or a challenge that's there.
-fn any_move(model: ModelHire, edit rng: random.Rng) -> Move {
-  booking = Move.book(List.filled_by(1 + rng.below(2), _ => rng.below(last_day + 2)))
+// A step may have to be refused, but it's always about an entry or a challenge that's there.
+fn draw_step(model: ModelHire, edit rng: random.Rng) -> Step {
+  booking = Step.book(List.filled_by(1 + rng.below(2), _ => rng.below(last_day + 2)))
   if model.log.is_empty() { return booking }
   (day, status) = (pick(model.log.keys(), edit rng), pick(Status.all, edit rng))
   match rng.below(14) {
@@ -164,7 +164,7 @@ fn any_move(model: ModelHire, edit rng: random.Rng) -> Move {
     3..=5 => :record(day, status)
     6 => :unbook(day)
     7 => :propose(pick(offers, edit rng))
-    8 => pick([Move.accept, :accept, :decline], edit rng)
+    8 => pick([Step.accept, :accept, :decline], edit rng)
     9..=11 if not model.open.is_empty() => :end_challenge(
       pick(model.open.keys(), edit rng),
       pick([Stage.upheld, :rejected, :withdrawn], edit rng),
@@ -180,12 +180,12 @@ fn Run.wind_up(edit self, edit rng: random.Rng) {
     for _ in 0..if @today <= last_day + week + 1 { 2 } else { 0 } { @take_any_step(edit rng) }
     for engine in 0..@fleet.size {
       for day in @fleet[engine].model.open.keys() {
-        @make_move(engine, :end_challenge(day, pick([Stage.upheld, :rejected], edit rng)))
+        @take_step(engine, :end_challenge(day, pick([Stage.upheld, :rejected], edit rng)))
       }
 
       for day, status in copy @fleet[engine].model.log {
         if status is :booked {
-          @make_move(engine, :record(day, pick([Status.worked, :canceled, :fault], edit rng)))
+          @take_step(engine, :record(day, pick([Status.worked, :canceled, :fault], edit rng)))
         }
       }
     }
@@ -307,10 +307,10 @@ fn Run.try_closing(edit self) {
   @compare()
 }
 
-fn Run.make_move(edit self, engine: Int, move: Move) {
-  next = if @is_closed { none } else { @fleet[engine].model.after(move, @today) }
-  expect (move, @send(@fleet[engine], move).status())
-    == (move, if next is none { 400 } else { 200 })
+fn Run.take_step(edit self, engine: Int, step: Step) {
+  next = if @is_closed { none } else { @fleet[engine].model.after(step, @today) }
+  expect (step, @send(@fleet[engine], step).status())
+    == (step, if next is none { 400 } else { 200 })
   if next is some(model) { @fleet[engine].model = model }
   @compare()
 }
@@ -320,12 +320,12 @@ fn note_for(status: Status) -> Text {
   if status is :booked { "" } else { status.name }
 }
 
-fn Run.send(self, hired: Hired, move: Move) -> scenarios.Reply {
+fn Run.send(self, hired: Hired, step: Step) -> scenarios.Reply {
   Hired { id, owner, model, .. } = hired
   (clerk, page) = (@railway.clerk, owner.send(Server.overview.hire(id)))
   offer =
     Seen.of(Proposal { hire: id, current: model.terms, proposed: model.proposed else model.terms })
-  match move {
+  match step {
     :book(days) => clerk.post_call(Server.log.book(id, days.map(day => date_on(day)), ""))
     :record(day, status) =>
       clerk.post_call(Server.log.record(seen_on(page, day), status, note_for(status)))

@@ -4,8 +4,8 @@ import server/scenarios { becomes_true }
 import ../share/pay { Status }
 import ./challenges
 import ./helpers {
-  book, busy_railway, challenge, date_of, day_address, open_day, open_railway, record, refusal,
-  seen_day,
+  Railway, book, busy_railway, challenge, date_of, day_address, open_day, open_railway, record,
+  refusal, seen_day,
 }
 import ./main { play }
 
@@ -139,5 +139,35 @@ test "a rejection leaves an owner free to ask for something else, until nothing 
 
     railway.close_on(date_of("06-08"))
     expect railway.checklist().total == 1600
+  })
+}
+
+fn choices_offered(railway: Railway, date: Str) -> List<Text> {
+  tab = open_day(railway.ann, railway.jenny, date)
+  tab.click("Challenge this entry")
+  tab.texts(css("dialog fieldset label"))
+}
+
+fn ask_in_vain(railway: Railway, date: Str, claimed: Status) {
+  id = challenge(railway.ann, railway.jenny, date, claimed)
+  railway.clerk.send(Server.challenges.answer(id, false, "No."))
+}
+
+test "all of a day's early rejections lapse when it comes, and a later one doesn't bring them back"
+    with test_tabs {
+  play(() => {
+    var railway = open_railway()
+    book(railway.clerk, railway.jenny, ["03-06"])
+    for claimed in [Status.fault, :canceled] { ask_in_vain(railway, "03-06", claimed) }
+    expect open_day(railway.ann, railway.jenny, "03-06").is_visible(
+      "The railway has answered a challenge to this entry, so it stands until the day comes."
+    )
+
+    railway.skip_to(date_of("03-06"))
+    expect choices_offered(railway, "03-06")
+      == ["Worked", "Canceled by the railway", "Lost to an engine fault"]
+    ask_in_vain(railway, "03-06", :worked)
+    expect choices_offered(railway, "03-06")
+      == ["Canceled by the railway", "Lost to an engine fault"]
   })
 }

@@ -59,6 +59,11 @@ pub fn invited(name: Str, role: Role = :owner) -> (TestClient, Text) {
   (signed_in(name), id_of(admin, name))
 }
 
+// The clerk invites an owner, for the first time or again.
+pub fn Railway.invite(self, name: Str) {
+  @clerk.send(Server.people.invite(name, "{name}@example.com", :owner))
+}
+
 pub fn id_of(staff: TestClient, name: Str) -> Text {
   everyone = staff.send(Server.people.list())
   copy (everyone.first_where(it => it.email == "{name}@example.com") else panic("not listed")).id
@@ -232,6 +237,12 @@ pub fn Railway.hire_from_ann(self, name: Str, terms: Terms = usual_terms) -> Hir
 // Hires Bo's Bess for Spring.
 pub fn Railway.hire_bess(self, terms: Terms = usual_terms) -> HireId {
   hire_engine(@manager, @season_id, engine_details("Bess", @bo_id), terms)
+}
+
+// Hires an engine for Spring from someone who is invited for it, and doesn't use their link.
+pub fn Railway.hire_from_invitee(self, owner: Str, name: Str) -> HireId {
+  @invite(owner)
+  hire_engine(@manager, @season_id, engine_details(name, id_of(@clerk, owner)), usual_terms)
 }
 
 // The call that removes a hire, as someone's screen would show it now.

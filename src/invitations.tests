@@ -38,7 +38,7 @@ data Run {
 fn open_run() -> Run {
   (railway, since) = (open_railway(), checkpoint())
   railway.edit_season("Spring", "01-02", "03-03")
-  railway.clerk.send(Server.people.invite("di", "di@example.com", :owner))
+  railway.invite("di")
   code = mailed_code("di", since)
   hers = ["Daisy", "Dora"].map(name => {
     engine = engine_details(name, id_of(railway.clerk, "di"))
@@ -67,7 +67,7 @@ fn Run.take_step(edit self, step: Step, number: Int) {
     :invite => if not @has_password {
       wait(30s)  // so that any other mail has gone
       since = checkpoint()
-      clerk.send(Server.people.invite("di", "di@example.com", :owner))
+      @railway.invite("di")
       (@code, @link_from) = (mailed_code("di", since), @today)
       @restart_her_week()
     }

@@ -261,28 +261,22 @@ test "a season that runs to the last date there is can be shown, and can't close
 
 // ## An owner who has never chosen a password
 
-fn invite_di(railway: Railway) {
-  railway.clerk.send(Server.people.invite("di", "di@example.com", :owner))
-}
-
 // Five faults have taken Di's Daisy, who is returned after the railway, from £2,000 to £0. Di was
 // invited on 1 March and again on 20 May, and it's now 8 June.
 fn railway_without_di() -> (Railway, HireId) {
   var railway = open_railway()
-  invite_di(railway)
-  engine = engine_details("Daisy", id_of(railway.clerk, "di"))
-  daisy = hire_engine(railway.manager, railway.season_id, engine, usual_terms)
+  daisy = railway.hire_from_invitee("di", "Daisy")
   dates = ["02-06", "02-07", "02-13", "02-14", "02-20"]
   book(railway.clerk, daisy, dates)
   for date in dates { record(railway.clerk, daisy, date, :fault, "Tubes") }
   railway.skip_to(date_of("05-20"))
-  invite_di(railway)
+  railway.invite("di")
   railway.skip_to(date_of("06-08"))
   (railway, daisy)
 }
 
-fn invite_again(date: Str) -> Text {
-  "di has never chosen a password, so invite them again on or after {date} 2027"
+fn invite_again(date: Str, name: Str = "di") -> Text {
+  "{name} has never chosen a password, so invite them again on or after {date} 2027"
 }
 
 fn held_up_by_di(date: Str) -> Text {
@@ -320,7 +314,7 @@ test "a later correction needs another invitation, unless she has chosen a passw
     (opened, daisy) = railway_without_di()
     var railway = copy opened
     since = checkpoint()
-    invite_di(railway)
+    railway.invite("di")
     code = mailed_code("di", since)
     railway.skip_to(date_of("06-09"))
     if has_chosen {
@@ -332,7 +326,7 @@ test "a later correction needs another invitation, unless she has chosen a passw
     if not has_chosen {
       railway.skip_to(date_of("06-18"))
       expect why_not_close(railway) == held_up_by_di("10 June")
-      invite_di(railway)
+      railway.invite("di")
     }
 
     expect_first_closing(edit railway, day: if has_chosen { 18 } else { 26 }, month: 6)
@@ -358,8 +352,8 @@ test "a first invitation doesn't count, and a second restarts no week for a late
   play(() => {
     var railway = open_railway()
     railway.skip_to(date_of("06-05"))
-    invite_di(railway)
-    if is_invited_again { invite_di(railway) }
+    railway.invite("di")
+    if is_invited_again { railway.invite("di") }
     engine = engine_details("Daisy", id_of(railway.clerk, "di"))
     _ = hire_engine(railway.manager, railway.season_id, engine, usual_terms)
     if is_invited_again {
@@ -370,10 +364,79 @@ test "a first invitation doesn't count, and a second restarts no week for a late
   })
 }
 
+test "each owner with no password is named with their own date, until they're invited again"
+    with test_tabs {
+  play(() => {
+    var railway = open_railway()
+    _ = railway.hire_from_invitee("di", "Daisy")
+    edith = railway.hire_from_invitee("ed", "Edith")
+    work(railway.clerk, edith, ["02-06"])
+    railway.skip_to(date_of("06-03"))
+    record(railway.clerk, edith, "02-06", :canceled)
+
+    railway.skip_to(date_of("06-12"))
+    (di, ed) = (invite_again("31 May"), invite_again("3 June", name: "ed"))
+    expect checklist_lines(railway)[1..]
+      == [di, ed, "Every day is recorded", "No challenge is open"]
+    expect why_not_close(railway) == "Spring can't close while an owner can't sign in. {di}. {ed}."
+    railway.invite("di")
+    expect why_not_close(railway) == "Spring can't close while an owner can't sign in. {ed}."
+
+    railway.skip_to(date_of("06-14"))
+    railway.invite("ed")
+    expect_first_closing(edit railway, day: 22, month: 6)
+    expect railway.checklist().total == 6000
+  })
+}
+
+// The closing dates and the invitations that the checklists ask for, with the latest season first.
+fn dates_and_invitations(railway: Railway) -> List<Text> {
+  checklist_lines(railway)
+    .filter(line => line != "Every day is recorded" and line != "No challenge is open")
+    .map(line => Text(line.cut(',').0.strip_prefix("The earliest closing is ") else line))
+}
+
+test "one invitation can count for one season, and be too early for the next" with test_tabs {
+  play(() => {
+    var railway = open_railway()
+    daisy = railway.hire_from_invitee("di", "Daisy")
+    summer = railway.manager.send(Server.seasons.add(season_details("Summer", "06-01", "06-05")))
+    railway.manager.send(Server.hires.add(summer, daisy.engine_id, usual_terms))
+
+    railway.skip_to(date_of("06-03"))
+    railway.invite("di")
+    expect dates_and_invitations(railway)
+      == ["13 June 2027", invite_again("5 June"), "11 June 2027"]
+    railway.skip_to(date_of("06-05"))
+    railway.invite("di")
+    expect dates_and_invitations(railway) == ["13 June 2027", "13 June 2027"]
+  })
+}
+
+test "an open screen closes the season at the first press, once an owner has chosen a password"
+    with test_tabs {
+  play(() => {
+    var railway = open_railway()
+    railway.skip_to(date_of("06-08"))
+    since = checkpoint()
+    railway.invite("di")
+    code = mailed_code("di", since)
+    engine = engine_details("Daisy", id_of(railway.clerk, "di"))
+    _ = hire_engine(railway.manager, railway.season_id, engine, usual_terms)
+    tab = railway.manager.open_tab("/seasons")
+    expect tab.is_disabled("Close Spring")
+    anonymous().send(Server.reset.set_password(code, "a-password"))
+    expect becomes_true(15s, () => tab.is_enabled("Close Spring"))
+    tab.click("Close Spring")
+    tab.click("Close it for good")
+    expect tab.is_visible("Closed on 8 June 2027")
+  })
+}
+
 test "if an invitation races the closing, the season closes only if that came first" {
   play(() => {
     var railway = railway_without_di().0
-    invite_di(railway)
+    railway.invite("di")
     railway.skip_to(date_of("06-16"))
     attempts = [
       railway.manager.new_call(railway.closing_as_seen()),

@@ -1,6 +1,6 @@
-import test_tabs { open_tab }
+import test_tabs { css, open_tab }
 import server/scenarios { anonymous, checkpoint }
-import ./helpers { id_of, invited, mailed_code, signed_in }
+import ./helpers { id_of, invited, join_by_form, mailed_code, open_railway, signed_in }
 import ./main { play }
 import ./people
 import ./reset
@@ -46,5 +46,30 @@ test "a manager can disable another, even the first, but not themselves" with sc
     ann.send(Server.people.set_disabled(id_of(ann, "admin"), true))
     expect first.send(Server.people.list()) fails e and e.kind is :signed_out
     expect ann.send(Server.people.set_disabled(ann_id, true)) fails e and e.kind is :forbidden
+  })
+}
+
+test "withdrawing an invitation ends its link, and a visitor can still join"
+    with scenarios, test_tabs {
+  play(() => {
+    (railway, since) = (open_railway(), checkpoint())
+    railway.invite("di")
+    code = mailed_code("di", since)
+    office = railway.clerk.open_tab("/people")
+    office.click("Change di@example.com")
+    office.click("Withdraw the invitation")
+    expect office.texts(css("tbody td:first-child")) == ["ann", "bo", "cy", "Railway manager"]
+
+    dis = open_tab("/reset#{code}", browser: "Di's")
+    dis.type("Password", "a-password")
+    dis.click("Set password")
+    expect dis.is_visible("This link has been used or has expired.")
+
+    eds = open_tab("/", browser: "Ed's")
+    join_by_form(eds, "ed")
+    expect eds.texts(css("h1, .empty p")) == [
+      "My engines",
+      "Your engines will be here once the railway's manager has hired them for a season.",
+    ]
   })
 }

@@ -1,7 +1,7 @@
 // The clerk's roster.
 import test_tabs { css }
 import server/scenarios
-import ./helpers { book, busy_railway, open_railway, statuses }
+import ./helpers { book, busy_railway, date_of, open_railway, statuses, worked_railway }
 import ./main { play }
 import ./overview
 
@@ -52,5 +52,20 @@ test "an engine at its maximum has no day to book, and an owner has no roster" w
     tab = railway.clerk.open_tab("/roster")
     expect tab.is_visible("At its maximum") and tab.count(css(".free")) == 0
     expect railway.ann.send(Server.overview.roster(none)) fails e and e.kind is :forbidden
+  })
+}
+
+test "a closed season's roster can be read, and offers nothing to change" with test_tabs {
+  play(() => {
+    var railway = worked_railway()
+    railway.close_on(date_of("06-08"))
+    tab = railway.clerk.open_tab("/roster?month=2027-02")
+    expect tab.is_visible("Spring · closed on 8 June 2027") and not tab.is_visible("To record")
+    expect tab.count(css(".roster td button")) == 2 and tab.is_visible("Jenny on Sun 7 Feb: Worked")
+
+    tab.click("Jenny on Sat 6 Feb: Worked")
+    expect tab.texts(css(".timeline strong")) == ["Booked", "Worked"]
+    expect tab.count(css("dialog :is(a, button, input, textarea)")) == 1
+    tab.click("Close")
   })
 }

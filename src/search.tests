@@ -178,6 +178,30 @@ test "a date finds each payment that shows it, even if it's the whole of one's r
   })
 }
 
+test "a date finds the rows that were recorded, changed or voided on it, if they show that" {
+  play(() => {
+    var railway = worked_railway()
+    jenny = copy railway.jenny
+    railway.manager.send(paying(jenny, 100, "02-07", "A"))
+    railway.manager.send(paying(jenny, 100, "02-17", "B"))
+    railway.skip_to(date_of("03-09"))
+    record(railway.clerk, jenny, "02-06", :canceled)
+    railway.manager.send(voiding(railway.manager, jenny))
+
+    tab = railway.ann.open_tab("{jenny.address()}")
+    _ = search_table(tab, "9 Mar")
+    expect tab.count(css("tbody .row-link")) == 0
+    tab.click("Latest changes")
+    _ = search_table(tab, "9 Mar")
+    expect tab.texts(css("[aria-label=Changes] td:nth-child(3)")) == ["Canceled by the railway"]
+
+    tab.click("Payments")
+    expect search_table(tab, "9 Mar", column: 5) == ["B"]
+    expect search_table(tab, "1 Mar", column: 5) == ["B", "A"]
+    expect search_table(tab, "7 Feb", column: 5) == ["A"]
+  })
+}
+
 // ## Drawn dates, in every table that can be searched
 
 // A date as someone might write it, with whatever is around it.

@@ -192,6 +192,32 @@ test "the list's card counts as having shown a challenge" {
   })
 }
 
+test "deciding on one day's challenge doesn't count as having read another day's new one" {
+  play(() => {
+    railway = open_railway()
+    (ann, clerk, jenny) = (railway.ann, railway.clerk, railway.jenny)
+    book(clerk, jenny, ["02-07", "02-13"])
+    record(clerk, jenny, "02-07", :fault, "Tubes")
+    record(clerk, jenny, "02-13", :canceled)
+    first = challenge(ann, jenny, "02-07", :canceled)
+    _ = challenge(ann, jenny, "02-13", :worked)
+    tab = clerk.open_tab("/challenges")
+    ann.send(Server.challenges.withdraw(first))
+    _ = challenge(ann, jenny, "02-07", :worked)
+    wait(1s)
+
+    tab.click("Answer Jenny on Sat 13 Feb")
+    tab.click("Uphold and correct the entry")
+    expect statuses(ann, jenny) == [:fault, :worked]
+    tab.click("Close")
+    tab.click("Answer Jenny on Sun 7 Feb")
+    tab.click("Uphold and correct the entry")
+    expect says_changed(tab) and statuses(ann, jenny) == [:fault, :worked]
+    tab.click("Uphold and correct the entry")
+    expect statuses(ann, jenny) == [:worked, :worked]
+  })
+}
+
 test "a double click is one press" {
   press = each(Press.accept, Press.withdraw, Press.uphold)
   play(() => {

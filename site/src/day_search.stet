@@ -1,47 +1,67 @@
-// The rule for dates in a search, which README.md gives. A table looks for each word by itself, so
-// "7 Feb" would find 17 Feb and miss 7 February. So each table keeps just the rows that show the
-// dates, and adds those to each row as they were typed, where its own search then finds them.
+// Reads the dates in a search and in a row, by the rule that README.md gives.
 import text_search
 import time
 import ../../share/railway
 
-// `typed` is the search, split at its spaces.
-pub type Search { typed: List<Text>, words: List<Word> }
+// `pieces` is the text, split at its spaces.
+pub type Search { text: Text, pieces: List<Text>, words: List<Word> }
 
-pub fn Search.new(text: Str) -> Search { Search { typed: split(text), words: words_in(text) } }
+pub fn Search.new(text: Str) -> Search {
+  Search { text, pieces: split(text), words: words_in(text) }
+}
 
-// Returns the search's dates as they were typed, or none if a row with these cells lacks one.
-pub fn Search.dates_found_in(self, cells: [Text]) -> Text? {
-  if not @has_date() { return "" }
-  shown = cells.flat_map(cell => words_in(cell))
-  var used = List<Int>()
+// The words in a row's cells. No date runs from one cell into the next.
+pub type Shown { words: List<Word> }
+
+pub fn Shown.new(cells: [Text]) -> Shown { Shown { words: cells.flat_map(cell => words_in(cell)) } }
+
+pub fn Search.has_date(self) -> Bool { @words.any(word => word.begins is not none) }
+
+// The whole search, if it has several words and isn't just a date and numbers, such as a year.
+pub fn Search.phrase(self) -> Text? {
+  is_just_a_date = @has_date()
+    and @words.all(it => (day_of(it) else month_of(it.text) else it.text.to_int()) is not none)
+  if @text.trim().has(' ') and not is_just_a_date { @text.trim() } else { none }
+}
+
+// Whether a row shows all of the search's dates.
+pub fn Search.has_its_dates_in(self, shown: Shown) -> Bool {
+  matched = @matched_in(shown)
   for i, word in @words {
-    date = word.begins else continue
-    if used.has(i) { continue }
-    if shown.any(it => it.begins == date) {
-      used.extend([i, i + 1])
-    } else if @words[i + 1].begins is none or not shown.any(it => it.text == word.text) {
-      // Only a row that shows the 3 gets to read "Invoice 3 Feb 7" as 7 February.
-      return none
+    if matched.has(i) { continue }
+
+    // Only a row that shows the 3 gets to read "Invoice 3 Feb 7" as 7 February.
+    if word.begins is not none
+        and (@words[i + 1].begins is none or not shown.words.any(it => it.text == word.text)) {
+      return false
+    }
+
+    // The table won't look for what's joined to a date, such as the 13 of "13-14 Feb".
+    if matched.any(other => @words[other].place == word.place)
+        and not shown.words.any(it => it.text.contains(word.text)) {
+      return false
     }
   }
 
-  // The table won't look for what's joined to a date, such as the 13 of "13-14 Feb".
-  places = used.map(i => @words[i].place)
-  for i, word in @words {
-    if used.has(i) or not places.has(word.place) { continue }
-    if not shown.any(it => it.text.contains(word.text)) { return none }
-  }
-
-  places.map(place => @typed[place]).join(" ")
+  true
 }
 
-fn Search.has_date(self) -> Bool { @words.any(word => word.begins is not none) }
+// The pieces of the search that make the dates which a row shows.
+pub fn Search.dates_as_typed(self, shown: Shown) -> Text {
+  @matched_in(shown).map(i => @pieces[@words[i].place]).join(" ")
+}
 
-// Whether it has a date and no other word, apart from numbers such as a year.
-pub fn Search.is_just_a_date(self) -> Bool {
-  @has_date()
-    and @words.all(it => (day_of(it) else month_of(it.text) else it.text.to_int()) is not none)
+// The positions of the search's words that make a date which a row shows.
+fn Search.matched_in(self, shown: Shown) -> List<Int> {
+  var matched = List<Int>()
+  for i, word in @words {
+    date = word.begins else continue
+    if not matched.has(i) and shown.words.any(it => it.begins == date) {
+      matched.extend([i, i + 1])
+    }
+  }
+
+  matched
 }
 
 // ## Reading dates

@@ -30,7 +30,7 @@ test dates_in {
 
 // The cells are separated by bars.
 fn has_dates(cells: Str, search: Str) -> Bool {
-  Search(search).dates_found_in(cells.split('|').list().map(cell => Text(cell))) is not none
+  Search(search).has_its_dates_in(Shown(cells.split('|').list().map(cell => Text(cell))))
 }
 
 test has_dates {
@@ -42,6 +42,15 @@ test has_dates {
   "13 Feb|14 trips|1 Mar", "13 Feb 14 Mar" => false
   "13-14 Feb", "13-14 Feb"                 => true
   "14 Feb", "13-14 Feb"                    => false
+}
+
+fn phrase_of(search: Str) -> Text { Search(search).phrase() else "" }
+
+test phrase_of {
+  " Cheque 104 "    => "Cheque 104"
+  "BACS 7 Feb"      => "BACS 7 Feb"
+  "104"             => ""
+  "7 February 2027" => ""
 }
 
 test "whatever a cell shows finds it" (picks: List<u8>) {

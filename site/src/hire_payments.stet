@@ -3,8 +3,8 @@ import ../../share/pay { Kind }
 import ../../src/overview { HirePage }
 import ../../src/payments { Payment }
 import ./balance { BalanceFigures }
+import ./hire_payments_table { HirePaymentsTable }
 import ./payment_forms { PaymentDialog, VoidDialog }
-import ./payments_table { HirePaymentsTable }
 
 pub view HirePayments(page: HirePage) {
   var recording: Kind? = none

@@ -4,11 +4,11 @@ import ../../share/pay
 import ../../share/wording
 import ../../src/account
 import ../../src/payments { HireAccount }
+import ./all_payments_table { AllPaymentsTable }
 import ./balance { BalanceBadge }
 import ./layout { Shell }
 import ./locomotive { EngineName }
 import ./pay_run { PayRun }
-import ./payments_table { AllPaymentsTable }
 
 view PaymentsScreen() at "/payments" in Shell {
   live me = await Server.account.me()

@@ -19,8 +19,8 @@ pub spec fn has_season_waited(season: Season, closing: Date) -> Bool {
 }
 
 pub spec fn has_hire_waited(db: State, hire: HireKey, owner_id: Str, closing: Date) -> Bool {
-  is_long_before(db.enabled_on(owner_id, hire), closing)
-    and is_long_before(db.invited_on(owner_id, hire), closing)
+  is_long_before(db.enablings.get(owner_id)?.date_for(hire), closing)
+    and is_long_before(db.reinvitations.get(owner_id)?.date_for(hire), closing)
     and every (_, line) in db.saved_history(hire) { is_long_before(today(line.at), closing) }
 }
 
@@ -53,12 +53,12 @@ spec fn is_quiet_after(
 ) -> Bool {
   season.last_day <= date
     and is_no_later(season.dates_changed_on, date)
-    and is_no_later(db.enabled_on(owner_id, hire), date)
+    and is_no_later(db.enablings.get(owner_id)?.date_for(hire), date)
     and every (_, line) in db.saved_history(hire) { today(line.at) <= date }
 }
 
 pub spec fn was_invited_in_time(db: State, season: Season, hire: HireKey, owner_id: Str) -> Bool {
-  db.invitations.row(owner_id) is some(invitation)
+  db.reinvitations.row(owner_id) is some(invitation)
     and is_quiet_after(db, season, hire, owner_id, invitation.on)
 }
 
@@ -100,15 +100,15 @@ pub fn wait_for_hire(db: State, season: Season, hire: VisibleHire) -> Wait {
   claim every date: Date {
     (result.since <= date)
       == (is_quiet_after(db, season, hire.key, hire.owner_id, date)
-        and is_no_later(db.invited_on(hire.owner_id, hire.key), date))
+        and is_no_later(db.reinvitations.get(hire.owner_id)?.date_for(hire.key), date))
   }
 
   var wait = wait_with_no_hires(season)
   changed_on = db.history_lines(hire).map(((_, line)) => today(line.at)).max()
   wait.restart(changed_on, :log_changed(access.engine_of(db, hire).name))
   name = account.name_of(db, hire.owner_id)
-  wait.restart(db.enabled_on(hire.owner_id, hire.key), :owner_enabled(name))
-  wait.restart(db.invited_on(hire.owner_id, hire.key), :owner_invited(name))
+  wait.restart(db.enablings.get(hire.owner_id)?.date_for(hire.key), :owner_enabled(name))
+  wait.restart(db.reinvitations.get(hire.owner_id)?.date_for(hire.key), :owner_invited(name))
   wait
 }
 
@@ -158,6 +158,6 @@ fn needs_invitation(
       and not was_invited_in_time(db, season, hire.key, hire.owner_id))
 
   if accounts.get(hire.owner_id)?.invited != true { return false }
-  invitation = db.invitations.get(hire.owner_id) else return true
+  invitation = db.reinvitations.get(hire.owner_id) else return true
   invitation.on < wait_for_hire(db, season, hire).since
 }

@@ -78,17 +78,19 @@ Invitation is backend.Change {
 pub fn send_invitation(staff: Staff, edit db: State, edit tx: Tx, email: Str) -> Text {
   claim if succeeds and db.names.has(result) {
     every key: rows.HireKey {
-      if db.hires.row(key)?.owner == result { db.invited_on(result, key) == today(tx.now) }
+      if db.hires.row(key)?.owner == result {
+        db.reinvitations.get(result)?.date_for(key) == today(tx.now)
+      }
     }
   }
 
   id = copy password_reset.invite(edit tx, email, members.as_staff(staff), database).id
-  if db.names.has(id) {
-    hires = db.hires.all_with_key(it => it.owner, id).keys()
-    db.invitations.put(id, rows.Reinvitation { on: today(tx.now), hires })
-  }
-
+  if db.names.has(id) { db.reinvitations.put(id, week_restart(db, id, tx.now)) }
   id
+}
+
+fn week_restart(db: State, owner_id: Str, now: Moment) -> rows.WeekRestart {
+  rows.WeekRestart { on: today(now), hires: db.hires.all_with_key(it => it.owner, owner_id).keys() }
 }
 
 // Removes someone who hasn't accepted, which ends their link and frees their address.
@@ -143,21 +145,21 @@ pub fn enable(staff: Staff, edit db: State, edit tx: Tx, id: Str) {
   spec was_disabled = (old tx).members.get(id)?.disabled == true
   claim if succeeds and was_disabled {
     every key: rows.HireKey {
-      if db.hires.row(key)?.owner == id { db.enabled_on(id, key) == today(tx.now) }
+      if db.hires.row(key)?.owner == id { db.enablings.get(id)?.date_for(key) == today(tx.now) }
     }
   }
 
-  claim if succeeds and was_disabled { not db.invitations.has(id) }
+  claim if succeeds and was_disabled { not db.reinvitations.has(id) }
   claim if not was_disabled {
-    identical(db.enablings, (old db).enablings) and identical(db.invitations, (old db).invitations)
+    identical(db.enablings, (old db).enablings)
+      and identical(db.reinvitations, (old db).reinvitations)
   }
 
   if tx.members.get(id)?.disabled == true {
-    hires = db.hires.all_with_key(it => it.owner, id).keys()
-    db.enablings.put(id, rows.Enabling { on: today(tx.now), hires })
+    db.enablings.put(id, week_restart(db, id, tx.now))
 
     // Disabling them ended any link, so even an invitation from earlier today no longer counts.
-    db.invitations.remove(id)
+    db.reinvitations.remove(id)
   }
 
   members.enable(edit tx, id, members.as_staff(staff), database)

@@ -36,8 +36,9 @@ spec fn have_same_railway(a: State, b: State) -> Bool {
 spec fn have_same_hire(a: State, b: State, hire: HireKey) -> Bool {
   identical(a.hires.row(hire), b.hires.row(hire))
     and (if a.hires.row(hire) is some(stored) {
-      a.enabled_on(stored.owner, hire) == b.enabled_on(stored.owner, hire)
-        and a.invited_on(stored.owner, hire) == b.invited_on(stored.owner, hire)
+      a.enablings.get(stored.owner)?.date_for(hire) == b.enablings.get(stored.owner)?.date_for(hire)
+        and a.reinvitations.get(stored.owner)?.date_for(hire)
+          == b.reinvitations.get(stored.owner)?.date_for(hire)
     })
     and a.has_same_log(b, hire)
     and have_same_challenges(a, b, hire)
@@ -136,20 +137,20 @@ pub fn void_payment(edit db: State, user: User, hire: VisibleHire, id: Str, void
   db.void_payment(hire, id, voiding)
 }
 
-pub fn set_enabling(edit db: State, user: User, owner_id: Text, enabling: rows.Enabling) {
+pub fn set_enabling(edit db: State, user: User, owner_id: Text, enabling: rows.WeekRestart) {
   proved require user.role == 0 and owner_id != user.id
   claim look_alike(old db, db, user)
 
   db.enablings.put(owner_id, enabling)
 }
 
-pub fn set_invitation(edit db: State, user: User, owner_id: Text, invitation: rows.Reinvitation?) {
+pub fn set_reinvitation(edit db: State, user: User, owner_id: Text, invitation: rows.WeekRestart?) {
   proved require user.role == 0 and owner_id != user.id
   claim look_alike(old db, db, user)
 
   match invitation {
-    some(row) => db.invitations.put(owner_id, row)
-    none => db.invitations.remove(owner_id)
+    some(row) => db.reinvitations.put(owner_id, row)
+    none => db.reinvitations.remove(owner_id)
   }
 }
 

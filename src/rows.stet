@@ -86,11 +86,13 @@ pub HireIndexes is store.Indexes<HireKey, Private<Hire>> {
   }
 }
 
-// The last time that someone was enabled after being disabled, and the hires that they had then.
-pub data Enabling { on: Date, hires: List<HireKey> }
+// The last time that an owner was enabled, or the last time that they were invited again. Either
+// restarts the week before closing, for just the hires that they had then.
+pub data WeekRestart { on: Date, hires: List<HireKey> }
 
-// The same for the last time that someone was invited again. A first invitation isn't saved.
-pub data Reinvitation { on: Date, hires: List<HireKey> }
+pub fn WeekRestart.date_for(self, hire: HireKey) -> Date? {
+  if @hires.has(hire) { @on } else { none }
+}
 
 // ## The log
 

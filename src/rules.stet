@@ -120,8 +120,8 @@ fn all_have_had_a_week(db: State, accounts: members.Members, season_id: Str, dat
 fn has_had_a_week(db: State, hire: HireKey, owner_id: Str, date: Date) -> Bool {
   claim result == last_week.has_hire_waited(db, hire, owner_id, date)
 
-  leaves_a_week(db.enabled_on(owner_id, hire), date)
-    and leaves_a_week(db.invited_on(owner_id, hire), date)
+  leaves_a_week(db.enablings.get(owner_id)?.date_for(hire), date)
+    and leaves_a_week(db.reinvitations.get(owner_id)?.date_for(hire), date)
     and db.lines_under(hire).all(((_, line)) => leaves_a_week(today(line.at), date))
 }
 
@@ -155,10 +155,10 @@ fn all_have_a_way_in(db: State, accounts: members.Members, season_id: Str, seaso
 fn was_invited_last(db: State, season: Season, hire: HireKey, owner_id: Str) -> Bool {
   claim result == last_week.was_invited_in_time(db, season, hire, owner_id)
 
-  date = db.invitations.get(owner_id)?.on else return false
+  date = db.reinvitations.get(owner_id)?.on else return false
   season.last_day <= date
     and (season.dates_changed_on else date) <= date
-    and (db.enabled_on(owner_id, hire) else date) <= date
+    and (db.enablings.get(owner_id)?.date_for(hire) else date) <= date
     and db.lines_under(hire).all(((_, line)) => today(line.at) <= date)
 }
 
@@ -177,20 +177,22 @@ fn date_changes_are_dated(before: State, after: State, now: Moment) -> Bool {
 fn enablings_are_true(before: State, after: State, rank: Int, now: Moment) -> Bool {
   after.enablings.all_changes(before.enablings, (owner_id, _, changed) => {
     enabling = changed else return false
-    roles.is_staff(rank)
-      and enabling.on == today(now)
-      and enabling.hires == after.hires.all_with_key(it => it.owner, owner_id).keys()
+    roles.is_staff(rank) and is_true_restart(after, owner_id, enabling, now)
   })
 }
 
-fn invitations_are_true(before: State, after: State, rank: Int, now: Moment) -> Bool {
-  after.invitations.all_changes(before.invitations, (owner_id, _, changed) => {
+fn reinvitations_are_true(before: State, after: State, rank: Int, now: Moment) -> Bool {
+  after.reinvitations.all_changes(before.reinvitations, (owner_id, _, changed) => {
     roles.is_staff(rank) and match changed {
-      some(invitation) => invitation.on == today(now)
-        and invitation.hires == after.hires.all_with_key(it => it.owner, owner_id).keys()
+      some(invitation) => is_true_restart(after, owner_id, invitation, now)
       none => after.enablings.get(owner_id)?.on == today(now)
     }
   })
+}
+
+fn is_true_restart(db: State, owner_id: Str, restart: WeekRestart, now: Moment) -> Bool {
+  restart.on == today(now)
+    and restart.hires == db.hires.all_with_key(it => it.owner, owner_id).keys()
 }
 
 // ## Hires
@@ -513,7 +515,7 @@ fn payments_change_nothing_else(before: State, after: State) -> Bool {
     or (after.seasons.all_changes(before.seasons, (_, _, _) => false)
       and after.hires.all_changes(before.hires, (_, _, _) => false)
       and after.enablings.all_changes(before.enablings, (_, _, _) => false)
-      and after.invitations.all_changes(before.invitations, (_, _, _) => false)
+      and after.reinvitations.all_changes(before.reinvitations, (_, _, _) => false)
       and after.days.all_changes(before.days, (_, _, _) => false)
       and after.history.all_changes(before.history, (_, _, _) => false)
       and after.challenges.all_changes(before.challenges, (_, _, _) => false))

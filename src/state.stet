@@ -14,9 +14,9 @@ import ./last_week
 import ./owed
 import ./roles { Role }
 import ./rows {
-  Challenge, ChallengeIndexes, Change, DayKey, DayRowKey, Enabling, Engine, EngineIndexes, Entry,
-  EntryIndexes, Hire, HireIndexes, HireKey, Reinvitation, Payment, PaymentKey, ReplacedTerms,
-  Season, UserName,
+  Challenge, ChallengeIndexes, Change, DayKey, DayRowKey, Engine, EngineIndexes, Entry,
+  EntryIndexes, Hire, HireIndexes, HireKey, Payment, PaymentKey, ReplacedTerms, Season, UserName,
+  WeekRestart,
 }
 import ./today { today }
 
@@ -25,9 +25,11 @@ pub type State {
   pub seasons: store.Table<Text, Season> = store.Table(),
   pub engines: store.Table<Text, Engine, store.InMemory, EngineIndexes> = store.Table(),
   pub hires: store.Table<HireKey, Private<Hire>, store.InMemory, HireIndexes> = store.Table(),
-  pub dropped_hires: store.Table<HireKey, Date> = store.Table(),     // Each has its `made_on`.
-  pub enablings: store.Table<Text, Enabling> = store.Table(),        // by user id
-  pub invitations: store.Table<Text, Reinvitation> = store.Table(),  // by user id
+  pub dropped_hires: store.Table<HireKey, Date> = store.Table(),  // Each has its `made_on`.
+
+  // These two are by user id. A first invitation isn't saved.
+  pub enablings: store.Table<Text, WeekRestart> = store.Table(),
+  pub reinvitations: store.Table<Text, WeekRestart> = store.Table(),
 
   // These two are private. Other modules reach them through logbook.stet, which asks who is
   // looking.
@@ -41,7 +43,7 @@ pub type State {
   payments: store.Table<PaymentKey, Payment> = store.Table(),
 }
 
-pub State is store.Tables
+pub State is store.Tables { reinvitations as "invitations" }
 
 pub fn State.is_challenged(self, day: DayKey) -> Bool {
   @challenges.count_by(it => it.open_on_day, day) > 0
@@ -49,18 +51,6 @@ pub fn State.is_challenged(self, day: DayKey) -> Bool {
 
 pub fn State.open_challenges(self, season_id: Str) -> Int {
   @challenges.count_by(it => it.open_in_season, season_id)
-}
-
-// When this owner was last enabled, if they had this hire then.
-pub fn State.enabled_on(self, owner_id: Str, hire: HireKey) -> Date? {
-  enabling = try @enablings.get(owner_id)
-  if enabling.hires.has(hire) { enabling.on } else { none }
-}
-
-// When this owner was last invited again, if they had this hire then.
-pub fn State.invited_on(self, owner_id: Str, hire: HireKey) -> Date? {
-  invitation = try @invitations.get(owner_id)
-  if invitation.hires.has(hire) { invitation.on } else { none }
 }
 
 // Another season that would overlap the one that has this id, if it had these dates.
@@ -102,7 +92,7 @@ pub State is saved_state.Stored {
       hires: _,
       dropped_hires: _,
       enablings: _,
-      invitations: _,
+      reinvitations: _,
       days,
       history,
       challenges: _,
@@ -295,7 +285,7 @@ pub State is saved_state.Stored {
 
     kept_invitations = tx.keeps_rule(
       "an invitation is saved with its true date, and stays until an enabling takes its place",
-      invitations_are_true(before, after, tx.role, tx.now),
+      reinvitations_are_true(before, after, tx.role, tx.now),
     )
     proved require kept_invitations
 

@@ -624,8 +624,8 @@ test "a season can't close within a week of its last day, a change, an enabling 
     "log" =>
       add_line(edit start, "02-06", Change { ..line(:worked), at: date_of(date).start_of_day() })
     "invitation" =>
-      start.invitations.put("owner", Reinvitation { on: date_of(date), hires: [jenny] })
-    else => start.enablings.put("owner", Enabling { on: date_of(date), hires: [jenny] })
+      start.reinvitations.put("owner", WeekRestart { on: date_of(date), hires: [jenny] })
+    else => start.enablings.put("owner", WeekRestart { on: date_of(date), hires: [jenny] })
   }
 
   broken = broken_rule(:manager, start: start, close_spring)
@@ -656,11 +656,11 @@ test "a season can't close on an owner with no password, unless they were invite
   before.seasons.put("spring", spring)
   if what != "log" { before.history.clear() }
   if what == "enabling" {
-    before.enablings.put(id, Enabling { on: date_of(in_time), hires: [jenny] })
+    before.enablings.put(id, WeekRestart { on: date_of(in_time), hires: [jenny] })
   }
 
   if invited_on is some(date) {
-    before.invitations.put(id, Reinvitation { on: date_of(date), hires: [jenny] })
+    before.reinvitations.put(id, WeekRestart { on: date_of(date), hires: [jenny] })
   }
 
   var after = copy before
@@ -676,18 +676,18 @@ test "a season can't close on an owner with no password, unless they were invite
 
 test "an invitation is saved with its true date, and stays until an enabling takes its place" {
   rule = "an invitation is saved with its true date, and stays until an enabling takes its place"
-  saved = Reinvitation { on: date_of("03-01"), hires: [jenny] }
-  expect broken_rule(:clerk, db => db.invitations.put("owner", saved)) is none
-  expect broken_rule(:owner, db => db.invitations.put("owner", saved)) == rule
-  untrue = each(Reinvitation { ..saved, on: date_of("06-01") }, Reinvitation { ..saved, hires: [] })
-  expect broken_rule(:clerk, db => db.invitations.put("owner", untrue)) == rule
+  saved = WeekRestart { on: date_of("03-01"), hires: [jenny] }
+  expect broken_rule(:clerk, db => db.reinvitations.put("owner", saved)) is none
+  expect broken_rule(:owner, db => db.reinvitations.put("owner", saved)) == rule
+  untrue = each(WeekRestart { ..saved, on: date_of("06-01") }, WeekRestart { ..saved, hires: [] })
+  expect broken_rule(:clerk, db => db.reinvitations.put("owner", untrue)) == rule
 
   var start = sample_state()
-  start.invitations.put("owner", saved)
-  expect broken_rule(:clerk, start: copy start, db => db.invitations.remove("owner")) == rule
+  start.reinvitations.put("owner", saved)
+  expect broken_rule(:clerk, start: copy start, db => db.reinvitations.remove("owner")) == rule
   expect broken_rule(:clerk, start: start, db => {
-    db.invitations.remove("owner")
-    db.enablings.put("owner", Enabling { on: date_of("03-01"), hires: [jenny] })
+    db.reinvitations.remove("owner")
+    db.enablings.put("owner", WeekRestart { on: date_of("03-01"), hires: [jenny] })
   }) is none
 }
 
@@ -708,10 +708,11 @@ test "a change of dates is saved with its true date, which a new name leaves alo
 }
 
 test "an enabling is saved by staff, with its true date and all of the owner's hires" {
-  enabling = Enabling { on: date_of("03-01"), hires: [jenny] }
+  enabling = WeekRestart { on: date_of("03-01"), hires: [jenny] }
   expect broken_rule(:clerk, db => db.enablings.put("owner", enabling)) is none
   expect broken_rule(:owner, db => db.enablings.put("owner", enabling)) == truly_dated
-  untrue = each(Enabling { ..enabling, on: date_of("02-01") }, Enabling { ..enabling, hires: [] })
+  untrue =
+    each(WeekRestart { ..enabling, on: date_of("02-01") }, WeekRestart { ..enabling, hires: [] })
   expect broken_rule(:clerk, db => db.enablings.put("owner", untrue)) == truly_dated
 
   var start = sample_state()

@@ -11,7 +11,7 @@ import ./engines
 import ./helpers {
   Railway, book, booking, challenge, date_of, engine_details, hire_engine, id_of, invited, joined,
   moving, open_railway, pay_run, paying, propose, record, refunding, refusal, removal,
-  season_details, seen_day, signed_in, usual_terms, voiding, work,
+  season_details, season_summary, seen_day, signed_in, usual_terms, voiding, work,
 }
 import ./hires
 import ./log
@@ -237,9 +237,9 @@ const for_staff: List<Text> = [
 const only_for_managers = """
   /_calls/* except /_calls/session /_calls/sign_out /_calls/account/* /_calls/reset/*
   /_calls/people/list /_calls/people/invite /_calls/people/withdraw /_calls/people/set_disabled
-  /_calls/closing/checklists /_calls/closing/disabled_owners /_calls/closing/owners_to_invite
-  /_calls/engines/list /_calls/log/* /_calls/overview/* /_calls/payments/books
-  /_calls/challenges/answer /_calls/challenges/list /_calls/challenges/open_count
+  /_calls/closing/checklists /_calls/engines/list /_calls/log/* /_calls/overview/*
+  /_calls/payments/books /_calls/challenges/answer /_calls/challenges/list
+  /_calls/challenges/open_count
   """
 
 // This is called for each of two owners, on one server.
@@ -270,15 +270,13 @@ fn close_an_old_season(manager: TestClient, name: Str) {
     last_day: day,
   }))
 
-  checklists = manager.send(Server.closing.checklists())
-  seen = checklists.first_where(it => it.season.id == id) else panic("it was just added")
-  manager.send(Server.closing.close(Seen.of(seen)))
+  manager.send(Server.closing.close(Seen.of(season_summary(manager, id))))
 }
 
 // Gives the owner a hire that has a log, a proposal, payments, and a challenge at each stage but
 // upheld.
 fn run_a_hire(manager: TestClient, owner: TestClient, name: Str) {
-  season_id = copy manager.send(Server.closing.checklists())[0].season.id
+  season_id = copy manager.send(Server.closing.checklists())[0].summary.season.id
   spare = engine_details("Spare {name}", id_of(manager, name))
   manager.send(removal(manager, hire_engine(manager, season_id, spare, usual_terms)))
   hire = hire_engine(manager, season_id, engine_details(name, id_of(manager, name)), usual_terms)

@@ -138,7 +138,7 @@ test "a rejection leaves an owner free to ask for something else, until nothing 
     }
 
     railway.close_on(date_of("06-08"))
-    expect railway.checklist().total == 1600
+    expect railway.summary().total == 1600
   })
 }
 

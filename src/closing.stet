@@ -1,8 +1,8 @@
 // Closing a season, which makes its figures final.
 import calls { Seen }
 import time { Date }
-import server/backend { Now, Staff, Tx, User }
-import server/members
+import server/backend { Now, Request, Staff, Tx, User }
+import server/members { Members }
 import ../share/pay { Pounds }
 import ../share/wait { OwnerToInvite, Wait }
 import ../share/wording
@@ -16,9 +16,9 @@ import ./seasons { Season }
 import ./state { database, State }
 import ./today { today }
 
-// What a manager looks at before closing a season. They pass it back, so that they can't fix a
-// total that they haven't seen.
-pub data Checklist {
+// The part of a checklist that a manager passes back, so that they can't fix a total that they
+// haven't seen.
+pub data Summary {
   season: Season,
   wait: Wait?,  // It's none once the season is closed.
   has_waited: Bool,
@@ -28,50 +28,102 @@ pub data Checklist {
   total: Pounds,
 }
 
-fn checklist(db: State, staff: Staff, now: Moment, season: Season) -> Checklist {
-  claim result.season == season
-  claim if roles.is_staff(staff.role) { result.total.units == owed.pence_for_season(db, season.id) }
+// All that holds up a closing. The owners aren't in the summary, since a manager needn't look again
+// just because one has chosen a password.
+pub data Checklist {
+  summary: Summary,
+  disabled_owners: List<Text>,
+  owners_to_invite: List<OwnerToInvite>,
+  holdup: Text?,  // Why an open season can't close, as in "with 1 challenge open".
+}
 
-  hires = overview.summaries_in(db, User.of_staff(staff), season.id)
-  saved = db.seasons.get(season.id) else panic("a season is never removed")
-  wait: Wait? = if saved.is_closed() {
-    none
-  } else {
-    last_week.wait_for_season(db, saved, hires_in(db, staff, season.id))
+// A query that takes the store can't read the accounts, so this reads both for itself.
+export query checklists(staff: Staff, request: Request, now: Now) -> List<Checklist> {
+  claim if succeeds { all_checklists returned result }
+
+  accounts = database.members()
+  database.read(request, db => all_checklists(db, accounts, staff, today(now)))
+}
+
+fn all_checklists(db: State, accounts: Members, staff: Staff, date: Date) -> List<Checklist> {
+  claim if roles.is_staff(staff.role) {
+    every it in result {
+      it.summary.total.units == owed.pence_for_season(db, it.summary.season.id)
+    }
   }
 
-  Checklist {
-    season,
+  seasons.newest_first(db).map(season => {
+    saved = db.seasons.get(season.id) else panic("it was just listed")
+    checklist(db, accounts, staff, season.id, saved, date)
+  })
+}
+
+fn checklist(
+  db: State,
+  accounts: Members,
+  staff: Staff,
+  id: Str,
+  season: rows.Season,
+  date: Date,
+) -> Checklist {
+  claim result.summary.season.id == id
+  claim if roles.is_staff(staff.role) {
+    result.summary.total.units == owed.pence_for_season(db, id)
+  }
+
+  // The rules would hold if no season could ever close, so this says just when one can.
+  claim if roles.is_staff(staff.role) and not season.is_closed() {
+    (result.holdup is none)
+      == (db.open_challenges(id) == 0
+        and db.booked_days(staff, id) == 0
+        and last_week.has_season_waited(season, date)
+        and last_week.have_owners_waited(db, accounts, id, date)
+        and last_week.can_owners_get_in(db, accounts, id, season))
+  }
+
+  figures = overview.summaries_in(db, User.of_staff(staff), id)
+  hires: List<VisibleHire> = if season.is_closed() { [] } else { hires_in(db, staff, id) }
+  wait: Wait? = if season.is_closed() { none } else { last_week.wait_for_season(db, season, hires) }
+  summary = Summary {
+    season: seasons.shown(id, season),
     wait,
-    has_waited: wait?.is_over(today(now)) else true,
-    booked_days: db.booked_days(staff, season.id),
-    open_challenges: db.open_challenges(season.id),
-    hire_count: hires.size,
-    total: hires.sum(hire => hire.due.total),
-  }
-}
-
-export query checklists(staff: Staff, db: State, now: Now) -> List<Checklist> {
-  claim if succeeds and roles.is_staff(staff.role) {
-    every it in result { it.total.units == owed.pence_for_season(db, it.season.id) }
+    has_waited: wait?.is_over(date) else true,
+    booked_days: db.booked_days(staff, id),
+    open_challenges: db.open_challenges(id),
+    hire_count: figures.size,
+    total: figures.sum(hire => hire.due.total),
   }
 
-  seasons.newest_first(db).map(season => checklist(db, staff, now, season))
+  disabled_owners = last_week.disabled_owners(db, accounts, hires)
+  owners_to_invite = last_week.owners_to_invite(db, accounts, season, hires)
+  holdup = first_holdup(summary, disabled_owners, owners_to_invite)
+  Checklist { summary, disabled_owners, owners_to_invite, holdup }
 }
 
-// These two aren't part of a checklist, since a query that takes the store can't read the accounts.
-export query disabled_owners(staff: Staff, season_id: Text) -> List<Text> {
-  db = database.state()
-  last_week.disabled_owners(db, database.members(), hires_in(db, staff, season_id))
-}
+fn first_holdup(summary: Summary, disabled: [Text], to_invite: [OwnerToInvite]) -> Text? {
+  Summary { open_challenges, booked_days, has_waited, .. } = summary
+  if open_challenges > 0 {
+    return "with {open_challenges.with_noun("challenge", "challenges")} open"
+  }
 
-export query owners_to_invite(staff: Staff, season_id: Text) -> List<OwnerToInvite> {
-  db = database.state()
-  season = db.seasons.get(season_id) else return []
-  last_week.owners_to_invite(db, database.members(), season, hires_in(db, staff, season_id))
+  if booked_days > 0 { return "with {wording.days(booked_days)} still to record" }
+  if not disabled.is_empty() {
+    return "while an owner is disabled. Enable {disabled.join(", ")}"
+  }
+
+  if not to_invite.is_empty() { return "while an owner can't sign in" }
+  if summary.wait is some(wait) and not has_waited {
+    return "before {wait.end_in_words()}, since owners get a week to challenge the log"
+  }
+
+  none
 }
 
 fn hires_in(db: State, staff: Staff, season_id: Str) -> List<VisibleHire> {
+  claim every hire in result {
+    hire.key.season_id == season_id and db.hires.row(hire.key)?.owner == hire.owner_id
+  }
+
   claim if roles.is_staff(staff.role) {
     every key: rows.HireKey {
       if key.season_id == season_id and db.hires.row(key) is some(stored) {
@@ -94,7 +146,7 @@ fn hires_in(db: State, staff: Staff, season_id: Str) -> List<VisibleHire> {
   hires
 }
 
-export mutation close(staff: Staff, edit db: State, edit tx: Tx, seen: Seen<Checklist>) {
+export mutation close(staff: Staff, edit db: State, edit tx: Tx, seen: Seen<Summary>) {
   claim if succeeds {
     seen.value.total.units == owed.pence_for_season(db, seen.value.season.id)
   }
@@ -102,8 +154,9 @@ export mutation close(staff: Staff, edit db: State, edit tx: Tx, seen: Seen<Chec
   access.check_manager(staff)
   id = seen.value.season.id
   season = access.open_season(db, id)
-  check_can_close(db, tx.members, staff, id, season, hires_in(db, staff, id), today(tx.now))
-  seen.check_unchanged(checklist(db, staff, tx.now, seasons.shown(id, season)))
+  current = checklist(db, tx.members, staff, id, season, today(tx.now))
+  check_can_close(current)
+  seen.check_unchanged(current.summary)
   db.seasons.put(id, rows.Season { ..season, closed_on: today(tx.now) })
 
   // The rules about the owners' week are only proved with these steps.
@@ -112,59 +165,12 @@ export mutation close(staff: Staff, edit db: State, edit tx: Tx, seen: Seen<Chec
     and last_week.can_owners_get_in(db, tx.members, id, closed)
 }
 
-fn check_can_close(
-  db: State,
-  accounts: members.Members,
-  staff: Staff,
-  id: Str,
-  season: rows.Season,
-  hires: [VisibleHire],
-  date: Date,
-) {
-  // The rules would hold if no season could ever close, so this says just when one can.
-  claim succeeds
-    == (db.open_challenges(id) == 0
-      and db.booked_days(staff, id) == 0
-      and last_week.has_season_waited(season, date)
-      and every hire in hires {
-        last_week.has_hire_waited(db, hire.key, hire.owner_id, date)
-          and accounts.get(hire.owner_id)?.disabled != true
-          and (accounts.get(hire.owner_id)?.invited != true
-            or last_week.was_invited_in_time(db, season, hire.key, hire.owner_id))
-      })
+fn check_can_close(current: Checklist) {
+  claim succeeds == (current.holdup is none)
 
-  // Every refusal names them, since each will need another week.
-  to_invite = last_week.owners_to_invite(db, accounts, season, hires)
-  advice = to_invite.map(owner => " {owner.advice()}.").join("")
-  open = db.open_challenges(id)
-  if open > 0 {
-    fail calls.invalid(
-      "{season.name} can't close with {open.with_noun("challenge", "challenges")} open.{advice}"
-    )
-  }
+  holdup = current.holdup else return
 
-  booked = db.booked_days(staff, id)
-  if booked > 0 {
-    fail calls.invalid(
-      "{season.name} can't close with {wording.days(booked)} still to record.{advice}"
-    )
-  }
-
-  disabled = last_week.disabled_owners(db, accounts, hires)
-  if not disabled.is_empty() {
-    fail calls.invalid(
-      "{season.name} can't close while an owner is disabled. Enable {disabled.join(", ")}.{advice}"
-    )
-  }
-
-  if not to_invite.is_empty() {
-    fail calls.invalid("{season.name} can't close while an owner can't sign in.{advice}")
-  }
-
-  wait = last_week.wait_for_season(db, season, hires)
-  if not wait.is_over(date) {
-    fail calls.invalid(
-      "{season.name} can't close before {wait.end_in_words()}, since owners get a week to challenge the log."
-    )
-  }
+  // Whatever the holdup is, the refusal says whom to invite, since each will need another week.
+  advice = current.owners_to_invite.map(owner => " {owner.advice()}.").join("")
+  fail calls.invalid("{current.summary.season.details.name} can't close {holdup}.{advice}")
 }

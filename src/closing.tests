@@ -114,7 +114,7 @@ test "if a challenge races the closing, one of them is refused" {
 
     simulate(only: [], () => {
       expect tasks.map_index(2, i => attempts[i].send().status()).sorted() == [200, 400]
-      after = copy railway.manager.send(Server.closing.checklists())[0]
+      after = railway.summary()
       expect after.open_challenges == if after.season.closed_on is none { 1 } else { 0 }
     })
   })
@@ -144,10 +144,10 @@ test "if a correction or a disabling races the closing, the season closes only i
 
     simulate(only: [], () => {
       replies = tasks.map_index(2, i => attempts[i].send().status())
-      is_closed = railway.checklist().season.closed_on is not none
+      is_closed = railway.summary().season.closed_on is not none
       expect replies[0] == if is_closed { 200 } else { 400 }
       expect replies[1] == if is_closed and is_correction { 400 } else { 200 }
-      expect railway.checklist().total == if is_correction and not is_closed { 1200 } else { 1600 }
+      expect railway.summary().total == if is_correction and not is_closed { 1200 } else { 1600 }
     })
   })
 }

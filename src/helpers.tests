@@ -190,14 +190,16 @@ pub fn Railway.skip_to(edit self, date: Date) {
   }
 }
 
-// What the manager's screen would show of Spring now.
-pub fn Railway.checklist(self) -> closing.Checklist {
-  @manager.send(Server.closing.checklists()).first_where(it => it.season.id == @season_id)
-    else panic("a season is never removed")
+// What the manager's screen would show of a season now.
+pub fn season_summary(manager: TestClient, season_id: Str) -> closing.Summary {
+  summaries = manager.send(Server.closing.checklists()).map(it => it.summary)
+  summaries.first_where(it => it.season.id == season_id) else panic("a season is never removed")
 }
 
+pub fn Railway.summary(self) -> closing.Summary { season_summary(@manager, @season_id) }
+
 pub fn Railway.closing_as_seen(self) -> calls.ExportCall<()> {
-  Server.closing.close(Seen.of(@checklist()))
+  Server.closing.close(Seen.of(@summary()))
 }
 
 pub fn Railway.close_on(edit self, date: Date) {
@@ -208,7 +210,7 @@ pub fn Railway.close_on(edit self, date: Date) {
 
 // Gives Spring this name and these dates.
 pub fn Railway.edit_season(self, name: Str, first: Str, last: Str) {
-  change = Edit.of(@checklist().season.details, season_details(name, first, last))
+  change = Edit.of(@summary().season.details, season_details(name, first, last))
   _ = @manager.send(Server.seasons.update(@season_id, change))
 }
 

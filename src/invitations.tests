@@ -107,7 +107,7 @@ fn Run.take_step(edit self, step: Step, number: Int) {
 fn Run.try_closing(self) -> Bool {
   has_way_in = @has_password or (@link_from is some(day) and day >= @her_week_from)
   said = refusal(@railway.manager, @railway.closing_as_seen())
-  is_closed = @railway.checklist().season.closed_on is not none
+  is_closed = @railway.summary().season.closed_on is not none
   expect is_closed == (has_way_in and @today > @week_from + 7)
   expect said.contains("di has never chosen a password, so invite them again") == not has_way_in
   is_closed

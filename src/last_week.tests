@@ -59,7 +59,7 @@ test "an owner is heard before faults take her guarantee, and only an upheld cha
     railway.manager.send(removal(railway.manager, jenny))
     terms = Terms { daily_fee: 600, minimum_days: 30, maximum_days: 40 }
     railway.manager.send(Server.hires.add(jenny.season_id, jenny.engine_id, terms))
-    expect railway.checklist().total == 18_000
+    expect railway.summary().total == 18_000
 
     january = date_of("01-02").through(date_of("01-31"))
     railway.clerk.send(Server.log.book(jenny, january, ""))
@@ -74,7 +74,7 @@ test "an owner is heard before faults take her guarantee, and only an upheld cha
     id = challenge(railway.ann, jenny, "01-15", :canceled)
     railway.clerk.send(Server.challenges.answer(id, is_upheld, "We've looked."))
     expect_first_closing(edit railway, day: if is_upheld { 16 } else { 9 }, month: 3)
-    expect railway.checklist().total == if is_upheld { 600 } else { 0 }
+    expect railway.summary().total == if is_upheld { 600 } else { 0 }
   })
 }
 
@@ -254,7 +254,7 @@ test "a season that runs to the last date there is can be shown, and can't close
     }))
 
     expect manager.open_tab("/seasons").has_text(css(".checklist"), "closing is the year 10000")
-    closing = Server.closing.close(Seen.of(manager.send(Server.closing.checklists())[0]))
+    closing = Server.closing.close(Seen.of(manager.send(Server.closing.checklists())[0].summary))
     expect refusal(manager, closing).starts_with("Far can't close before the year 10000")
   })
 }
@@ -385,7 +385,7 @@ test "each owner with no password is named with their own date, until they're in
     railway.skip_to(date_of("06-14"))
     railway.invite("ed")
     expect_first_closing(edit railway, day: 22, month: 6)
-    expect railway.checklist().total == 6000
+    expect railway.summary().total == 6000
   })
 }
 
@@ -445,7 +445,7 @@ test "if an invitation races the closing, the season closes only if that came fi
 
     simulate(only: [], () => {
       replies = tasks.map_index(2, i => attempts[i].send().status())
-      wait = railway.checklist().wait
+      wait = railway.summary().wait
       expect replies == if wait is none { [200, 200] } else { [400, 200] }
       expect wait is none or wait?.since == date_of("06-16")
     })

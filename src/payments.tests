@@ -112,10 +112,10 @@ test "a correction leaves a hire paid ahead, and its top-up is paid after the cl
     railway.close_on(date_of("06-08"))
     expect balance(railway.ann, jenny) == "£1,600 payable, £800 paid, Owed £800"
     railway.skip_to(date_of("06-09"))
-    checklist = railway.checklist()
+    checklist = railway.summary()
     railway.manager.send(paying(jenny, 800, "06-09"))
     expect balance(railway.ann, jenny) == "£1,600 payable, £1,600 paid, Settled £0"
-    expect railway.checklist() == checklist and checklist.total == 1600
+    expect railway.summary() == checklist and checklist.total == 1600
   })
 }
 

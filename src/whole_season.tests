@@ -205,7 +205,7 @@ fn Run.pass_a_day(edit self) {
 // The first day may stay as it is, and then at most the name changes.
 fn Run.edit_season(edit self, first_day: Str) {
   if @is_closed { return }
-  if @railway.checklist().season.details.first_day != date_of(first_day) {
+  if @railway.summary().season.details.first_day != date_of(first_day) {
     for edit hired in @fleet { hired.model.restart_wait() }
   }
 
@@ -367,11 +367,11 @@ fn Run.compare(self) {
     total += hired.model.figures().fees + hired.model.figures().top_up
   }
 
-  checklist = @railway.checklist()
-  expect checklist.total == total
-  expect checklist.open_challenges == @fleet.sum(it => it.model.open.size)
-  expect checklist.booked_days == @fleet.sum(it => it.model.count(:booked))
-  expect (checklist.season.closed_on is not none) == @is_closed
+  summary = @railway.summary()
+  expect summary.total == total
+  expect summary.open_challenges == @fleet.sum(it => it.model.open.size)
+  expect summary.booked_days == @fleet.sum(it => it.model.count(:booked))
+  expect (summary.season.closed_on is not none) == @is_closed
 }
 
 fn compare_page(page: HirePage, model: ModelHire, is_closed: Bool) {

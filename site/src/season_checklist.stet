@@ -18,20 +18,14 @@ fn reason_for(wait: Wait) -> Text {
 }
 
 pub view SeasonChecklist(checklist: Checklist, wait: Wait, may_close: Bool) {
-  live season = checklist.season
-  live decision = calls.deciding_on(checklist)
-  live disabled = Server.closing.disabled_owners(checklist.season.id)
-  live to_invite = Server.closing.owners_to_invite(checklist.season.id)
-  live is_ready = checklist.has_waited
-    and checklist.booked_days == 0
-    and checklist.open_challenges == 0
-    and @disabled?.is_empty() == true
-    and @to_invite?.is_empty() == true
+  live summary = checklist.summary
+  live season = @summary.season
+  live decision = calls.deciding_on(@summary)
 
   action close() {
     skip if running
 
-    detail = "The owners will be due {wording.money(checklist.total)} in all. Nothing in the season can be changed or challenged afterward."
+    detail = "The owners will be due {wording.money(@summary.total)} in all. Nothing in the season can be changed or challenged afterward."
     if await dialog.confirm(
       "Close {@season.details.name}?",
       detail: detail,
@@ -44,36 +38,40 @@ pub view SeasonChecklist(checklist: Checklist, wait: Wait, may_close: Bool) {
   <h3 class="checklist-title">"Is it ready to close?"</h3>
   <div class="row spread">
     <ul class="checklist">
-      <Step is_done={checklist.has_waited}>
+      <Step is_done={@summary.has_waited}>
         "The earliest closing is {wait.end_in_words()}, seven whole days after {reason_for(wait)}"
       </Step>
-      for i, name in @disabled else [] key i {
+      for i, name in checklist.disabled_owners key i {
         <Step is_done={false}><a href="/people">"{name} is disabled, and can't challenge"</a></Step>
       }
-      for i, owner in @to_invite else [] key i {
+      for i, owner in checklist.owners_to_invite key i {
         <Step is_done={false}><a href="/people">{owner.advice()}</a></Step>
       }
-      <Step is_done={checklist.booked_days == 0}>
-        if checklist.booked_days == 0 {
+      <Step is_done={@summary.booked_days == 0}>
+        if @summary.booked_days == 0 {
           "Every day is recorded"
         } else {
           <a href="/roster?season={@season.id}">
-            "{wording.days(checklist.booked_days)} still booked"
+            "{wording.days(@summary.booked_days)} still booked"
           </a>
         }
       </Step>
-      <Step is_done={checklist.open_challenges == 0}>
-        if checklist.open_challenges == 0 {
+      <Step is_done={@summary.open_challenges == 0}>
+        if @summary.open_challenges == 0 {
           "No challenge is open"
         } else {
           <a href="/challenges">
-            "{checklist.open_challenges.with_noun("challenge", "challenges")} to answer"
+            "{@summary.open_challenges.with_noun("challenge", "challenges")} to answer"
           </a>
         }
       </Step>
     </ul>
     if may_close {
-      <button aria-label="Close {@season.details.name}" disabled={not @is_ready} on.click={close()}>
+      <button
+        aria-label="Close {@season.details.name}"
+        disabled={checklist.holdup is not none}
+        on.click={close()}
+      >
         <Icon name={icons.lock}/>"Close the season"
       </button>
     }

@@ -23,7 +23,7 @@ view SeasonsScreen() at "/seasons" in Shell {
       "There are no seasons yet. A manager adds one, and then hires engines for it."
     </p>
   }
-  for checklist in @checklists key checklist.season.id {
+  for checklist in @checklists key checklist.summary.season.id {
     <SeasonCard checklist={checklist} is_manager={@me.is_manager}/>
   }
   if @is_adding {
@@ -32,7 +32,8 @@ view SeasonsScreen() at "/seasons" in Shell {
 }
 
 view SeasonCard(checklist: Checklist, is_manager: Bool) {
-  live season = checklist.season
+  live summary = checklist.summary
+  live season = @summary.season
   live details = @season.details
   var is_editing = false
 
@@ -51,10 +52,10 @@ view SeasonCard(checklist: Checklist, is_manager: Bool) {
       }
     </header>
     <p class="amount">
-      <strong>{wording.money(checklist.total)}</strong>
-      " due for {checklist.hire_count.with_noun("engine", "engines")}"
+      <strong>{wording.money(@summary.total)}</strong>
+      " due for {@summary.hire_count.with_noun("engine", "engines")}"
     </p>
-    if checklist.wait is some(wait) {
+    if @summary.wait is some(wait) {
       <SeasonChecklist checklist={checklist} wait={wait} may_close={is_manager}/>
     }
     if @is_editing {

@@ -78,19 +78,19 @@ fn closed_seasons_are_final(before: State, after: State) -> Bool {
     and after.challenges.all_changes(before.challenges, (key, _, _) => is_open(before, key.0))
 }
 
-fn seasons_close_after_their_end(before: State, after: State, now: Moment) -> Bool {
-  after.seasons.all_changes(before.seasons, (_, _, changed) => {
-    season = changed else return true
-    closed_on = season.closed_on else return true
-    season.last_day <= closed_on and closed_on == today(now)
-  })
-}
-
 fn is_open(db: State, hire: HireKey) -> Bool {
   db.seasons.get(hire.season_id) is some(season) and season.closed_on is none
 }
 
 // ## The week before closing
+
+// The week is counted up to this date.
+fn closings_are_dated(before: State, after: State, now: Moment) -> Bool {
+  after.seasons.all_changes(before.seasons, (_, _, season) => {
+    closed_on = season?.closed_on else return true
+    closed_on == today(now)
+  })
+}
 
 // This shares no code with the wait that `closing.close` works out, so it would notice a slip
 // there.

@@ -258,11 +258,9 @@ pub State is saved_state.Stored {
     )
     proved require kept_no_booked_day
 
-    kept_until_end = tx.keeps_rule(
-      "a season can't close before its last day",
-      seasons_close_after_their_end(before, after, tx.now),
-    )
-    proved require kept_until_end
+    kept_closing_dates =
+      tx.keeps_rule("a closing has its true date", closings_are_dated(before, after, tx.now))
+    proved require kept_closing_dates
 
     kept_last_week = tx.keeps_rule(
       "a season can't close until each owner has had seven whole days with the final log",

@@ -601,15 +601,23 @@ test "a season can't close with a challenge open, or a day still to record" {
   }
 }
 
-test "a season can't close before its last day" {
-  rule = "a season can't close before its last day"
+test "a closing has its true date" {
   var start = State {}
-  start.seasons.insert("gala", season("02-28", "03-02"))
-  early = Season { ..season("02-28", "03-02"), closed_on: date_of(each("03-01", "03-02")) }
-  expect broken_rule(:manager, start: start, db => db.seasons.put("gala", early)) == rule
+  start.seasons.insert("gala", season("02-06", "02-07"))
+  untrue = Season { ..season("02-06", "02-07"), closed_on: date_of(each("02-28", "03-02")) }
+  expect broken_rule(:manager, start: start, db => db.seasons.put("gala", untrue))
+    == "a closing has its true date"
 }
 
 const a_week = "a season can't close until each owner has had seven whole days with the final log"
+
+test "a season can't close before its last day, whichever date it's given" {
+  (date, rule) = each(("03-01", a_week), ("03-02", "a closing has its true date"))
+  var start = State {}
+  start.seasons.insert("gala", season("02-28", "03-02"))
+  early = Season { ..season("02-28", "03-02"), closed_on: date_of(date) }
+  expect broken_rule(:manager, start: start, db => db.seasons.put("gala", early)) == rule
+}
 
 test "a season can't close within a week of its last day, a change, an enabling or an invitation" {
   (what, date) =

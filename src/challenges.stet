@@ -12,6 +12,7 @@ import ./account
 import ./engines { Nameplate }
 import ./log { Day }
 import ./notices
+import ./rejections
 import ./rows { Note, Reason }
 import ./state { State }
 import ./today { today }
@@ -92,7 +93,6 @@ export mutation raise(
     and row.read(private_rows.read_as(row.owner))?.stage == some(:open)
 }
 
-// If a rejected challenge could be repeated, one owner could keep a season open for ever.
 fn check_can_challenge(
   db: State,
   hire: VisibleHire,
@@ -103,50 +103,14 @@ fn check_can_challenge(
   // The rules would hold if no challenge could ever be raised, so this says that an owner is heard
   // unless one is open or a rejection of the same thing still stands.
   claim succeeds or db.is_challenged((hire.key, date)) or any key: rows.DayRowKey {
-    is_standing_rejection(db, hire, date, claimed, date_today, key)
-  }
-
-  spec request = (hire.key, date, db.revision(hire, date), Int(claimed))
-  prove if db.challenges.rows_with(it => it.rejected, request).keys().first() is some(key) {
-    is_standing_rejection(db, hire, date, claimed, date_today, key)
-  }
-
-  prove if date_today < date
-      and db.challenges.rows_with(it => it.rejected_early, request).keys().first() is some(key) {
-    is_standing_rejection(db, hire, date, claimed, date_today, key)
+    rejections.is_standing_rejection(db, hire, date, claimed, date_today, key)
   }
 
   if db.is_challenged((hire.key, date)) {
     fail calls.invalid("You've already challenged {wording.day(date)}.")
   }
 
-  rejection = log.rejection(db, hire, date, claimed) else return
-  if not rejection.is_early {
-    fail calls.invalid("The railway has already answered a challenge to this entry.")
-  }
-
-  if date_today < date {
-    fail calls.invalid(
-      "The railway has already answered a challenge to this entry, so it stands until {wording.day(date)}."
-    )
-  }
-}
-
-spec fn is_standing_rejection(
-  db: State,
-  hire: VisibleHire,
-  date: Date,
-  claimed: Status,
-  date_today: Date,
-  key: rows.DayRowKey,
-) -> Bool {
-  stored = db.challenges.row(key) else return false
-  it = stored.read(private_rows.read_as(stored.owner)) else return false
-  has_lapsed = it.ending is some(ending) and today(ending.at) < date <= date_today
-  (key.0, key.1, it.revision) == (hire.key, date, db.revision(hire, date))
-    and it.claimed == claimed
-    and it.stage is :rejected
-    and not has_lapsed
+  rejections.check_none_stands(db, hire, date, claimed, date_today)
 }
 
 // An open challenge never changes, and nor does its entry, so these two need only its id.

@@ -4,12 +4,14 @@ import time { Date }
 import server/backend { Staff, Tx, User }
 import ../share/hire_id { HireId }
 import ../share/pay { Status }
+import ../share/rejection { Rejection }
 import ../share/wording
 import ./access { VisibleHire }
 import ./account
 import ./engines { Nameplate }
 import ./notices
 import ./owed
+import ./rejections
 import ./rows { Entry, HireKey, Note, Season }
 import ./state { State }
 import ./today { today }
@@ -27,28 +29,6 @@ pub data Day {
   rejections: List<Rejection>,
 }
 
-// Something that a challenge asked for in vain, since the entry last changed. An early rejection
-// was made before its day, and only stands until the day comes.
-pub data Rejection { claimed: Status, is_early: Bool }
-
-pub fn rejection(db: State, hire: VisibleHire, date: Date, claimed: Status) -> Rejection? {
-  request = (hire.key, date, db.revision(hire, date), Int(claimed))
-  if db.challenges.count_by(it => it.rejected, request) > 0 {
-    return Rejection { claimed, is_early: false }
-  }
-
-  if db.challenges.count_by(it => it.rejected_early, request) > 0 {
-    return Rejection { claimed, is_early: true }
-  }
-
-  none
-}
-
-fn rejections(db: State, hire: VisibleHire, date: Date) -> List<Rejection> {
-  if db.challenges.count_under((hire.key, date)) == 0 { return [] }  // as for nearly every day
-  Status.all.filter_map(claimed => rejection(db, hire, date, claimed))
-}
-
 pub fn shown(db: State, hire: VisibleHire, date: Date, entry: Entry) -> Day {
   Entry { status, duty, note } = entry
   Day {
@@ -59,7 +39,7 @@ pub fn shown(db: State, hire: VisibleHire, date: Date, entry: Entry) -> Day {
     note,
     revision: db.revision(hire, date),
     is_challenged: db.is_challenged((hire.key, date)),
-    rejections: rejections(db, hire, date),
+    rejections: rejections.of_day(db, hire, date),
   }
 }
 

@@ -15,6 +15,7 @@ import ./overview
 import ./owed
 import ./payments
 import ./proposals { Proposal }
+import ./rejections
 import ./rows { Challenge, Entry, Hire, HireKey, Reason }
 import ./state { State }
 
@@ -53,7 +54,7 @@ spec fn have_same_challenges(a: State, b: State, hire: HireKey) -> Bool {
     and (every date: Date { raised_on(a, hire, date) == raised_on(b, hire, date) })
     and (every date: Date { open_on(a, hire, date) == open_on(b, hire, date) })
     and every request: rows.Request {
-      request.0 != hire or rejections(a, request) == rejections(b, request)
+      request.hire != hire or rejection_counts(a, request) == rejection_counts(b, request)
     }
 }
 
@@ -65,7 +66,7 @@ spec fn open_on(db: State, hire: HireKey, date: Date) -> Int {
   db.challenges.rows_with(it => it.open_on_day, (hire, date)).size()
 }
 
-spec fn rejections(db: State, request: rows.Request) -> (Int, Int) {
+spec fn rejection_counts(db: State, request: rows.Request) -> (Int, Int) {
   (
     db.challenges.rows_with(it => it.rejected, request).size(),
     db.challenges.rows_with(it => it.rejected_early, request).size(),
@@ -312,8 +313,8 @@ pub fn raisings_agree(
       date = seen.value.date
       prove have_same_hire(a, b, hire.key)
       prove identical(a.entry(hire, date), b.entry(hire, date))
-      prove if log.rejection(a, hire, date, claimed) returns x
-          and log.rejection(b, hire, date, claimed) returns y {
+      prove if rejections.find(a, hire, date, claimed) returns x
+          and rejections.find(b, hire, date, claimed) returns y {
         identical(x, y)
       }
 
@@ -384,7 +385,7 @@ proof fn other_challenges_stay(before: State, after: State, key: rows.DayRowKey,
 
   prove every date: Date { open_on(before, hire, date) == open_on(after, hire, date) }
   prove every request: rows.Request {
-    request.0 != hire or rejections(before, request) == rejections(after, request)
+    request.hire != hire or rejection_counts(before, request) == rejection_counts(after, request)
   }
 }
 
@@ -395,7 +396,7 @@ proof fn same_day(a: State, b: State, hire: VisibleHire, date: Date, entry: Entr
   }
 
   prove every claimed: Status {
-    log.rejection(a, hire, date, claimed) == log.rejection(b, hire, date, claimed)
+    rejections.find(a, hire, date, claimed) == rejections.find(b, hire, date, claimed)
   }
 
   prove raised_on(a, hire.key, date) == raised_on(b, hire.key, date)

@@ -145,7 +145,6 @@ pub data Challenge {
   ending: Ending? = none,
 }
 
-// A rejection from before the day came can't have known what would happen on it.
 fn Challenge.ended_before(self, day: Date) -> Bool {
   @ending is some(ending) and today(ending.at) < day
 }
@@ -153,8 +152,15 @@ fn Challenge.ended_before(self, day: Date) -> Bool {
 // Who answered or withdrew a challenge, and what they said.
 pub data Ending { reply: Note, by: Text, at: Moment }
 
-// What a challenge asks for: an entry, by its day and its revision, and the number of a status.
-pub type Request = (HireKey, Date, Int, Int)
+// What a challenge asks for. It's an index's key, which can't hold a Status, so it has that
+// status's number. A change to the entry raises its revision, and so leaves its rejections behind.
+pub data Request { hire: HireKey, date: Date, revision: Int, claimed_number: Int }
+
+pub Request is Ordered
+
+pub fn Request.new(hire: HireKey, date: Date, revision: Int, claimed: Status) -> Request {
+  Request { hire, date, revision, claimed_number: Int(claimed) }
+}
 
 pub data ChallengeIndexes {
   open_in_season: store.Index<Text>,
@@ -172,11 +178,18 @@ pub ChallengeIndexes is store.Indexes<DayRowKey, Private<Challenge>> {
     }
 
     spec saved = stored.read_for_index(old @rejected)
+    spec asked = Request {
+      hire: key.0,
+      date: key.1,
+      revision: saved.revision,
+      claimed_number: Int(saved.claimed),
+    }
+
     claim if saved.stage is :rejected {
       if saved.ending is some(ending) and today(ending.at) < key.1 {
-        @rejected_early.has((key.0, key.1, saved.revision, Int(saved.claimed)))
+        @rejected_early.has(asked)
       } else {
-        @rejected.has((key.0, key.1, saved.revision, Int(saved.claimed)))
+        @rejected.has(asked)
       }
     }
 
@@ -187,7 +200,7 @@ pub ChallengeIndexes is store.Indexes<DayRowKey, Private<Challenge>> {
     }
 
     if challenge.stage is :rejected {
-      request = (key.0, key.1, challenge.revision, Int(challenge.claimed))
+      request = Request(key.0, key.1, challenge.revision, challenge.claimed)
       if challenge.ended_before(key.1) {
         @rejected_early.add(request)
       } else {

@@ -400,7 +400,13 @@ fn challenges_are_fresh(before: State, after: State, now: Moment) -> Bool {
     (none, some(row)) = (old_row, new_row) else return true
     challenge = inside(row)
     day = (key.0, key.1)
-    request = (key.0, key.1, challenge.revision, Int(challenge.claimed))
+    request = rows.Request {
+      hire: key.0,
+      date: key.1,
+      revision: challenge.revision,
+      claimed_number: Int(challenge.claimed),
+    }
+
     after.days.get(day)?.status == challenge.logged
       and challenge.claimed != challenge.logged
       and challenge.revision == after.history.count_under(day)

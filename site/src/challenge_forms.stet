@@ -29,7 +29,7 @@ pub view RaiseChallenge(page: HirePage, day: Day, memory: swaps.memory) {
 
 // What an owner can ask for a day to say instead. Only rejections can leave nothing.
 fn alternatives(day: Day, page: HirePage) -> List<Status> {
-  standing = day.rejections.filter(it => not it.is_early or page.today < day.date)
+  standing = day.rejections.filter(it => it.stands(day.date, page.today))
   Status.all
     .filter(it => it != day.status and it != :booked and it.is_possible(day.date, page.today))
     .filter(status => not standing.any(it => it.claimed == status))

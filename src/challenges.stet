@@ -1,5 +1,5 @@
 // An owner's challenge to an entry, and the railway's answer.
-import calls { Seen }
+import calls { CallError, Seen }
 import time { Date }
 import server/backend { Staff, Tx, User }
 import server/private_rows { Private }
@@ -116,12 +116,14 @@ fn check_can_challenge(
 // An open challenge never changes, and nor does its entry, so these two need only its id.
 export mutation withdraw(user: User, edit db: State, edit tx: Tx, id: ChallengeId) {
   hire = access.own_hire(db, user, id.hire)
-  _ = end(edit db, tx, user, hire, id, :withdrawn, "")
+  challenge = still_open(db, user, hire, id)
   if db.challenges.count_under((hire.key, id.date)) > withdrawable_per_day {
     fail calls.invalid(
       "Only a day's first {withdrawable_per_day} challenges can be withdrawn, so the railway has to answer this one."
     )
   }
+
+  end(edit db, tx, challenge, :withdrawn, "")
 }
 
 export mutation answer(
@@ -135,23 +137,24 @@ export mutation answer(
   user = User.of_staff(staff)
   hire = access.hire_to_change(db, user, id.hire)
   if is_upheld {
-    challenge = end(edit db, tx, user, hire, id, :upheld, reply)
-    log.check_is_explained(challenge.claimed, reply, "reply")
+    challenge = still_open(db, user, hire, id)
+    log.check_is_explained(challenge.saved.claimed, reply, "reply")
+    end(edit db, tx, challenge, :upheld, reply)
     entry = db.entry(hire, id.date) else panic("a challenged entry can't be removed")
     log.write(edit db, edit tx, hire, id.date, rows.Entry {
       ..entry,
-      status: challenge.claimed,
+      status: challenge.saved.claimed,
       note: reply,
     })
 
     // The rule about challenged entries is only proved reliably with this step.
-    prove db.entry(hire, id.date)?.status == challenge.claimed
+    prove db.entry(hire, id.date)?.status == challenge.saved.claimed
   } else {
     if reply.is_blank() {
       fail calls.invalid("Tell the owner why the entry stands.", field: "reply")
     }
 
-    _ = end(edit db, tx, user, hire, id, :rejected, reply)
+    end(edit db, tx, still_open(db, user, hire, id), :rejected, reply)
   }
 
   verdict = if is_upheld { "upheld" } else { "rejected" }
@@ -159,37 +162,33 @@ export mutation answer(
   notices.tell_owner(db, edit tx, hire, news, day: id.date)
 }
 
-fn end(
-  edit db: State,
-  tx: Tx,
-  user: User,
-  hire: VisibleHire,
-  id: ChallengeId,
-  stage: Stage,
-  reply: Note,
-) -> rows.Challenge {
+data OpenChallenge { key: rows.DayRowKey, owner_id: Text, saved: rows.Challenge }
+
+fn still_open(db: State, user: User, hire: VisibleHire, id: ChallengeId) -> OpenChallenge {
   key = (hire.key, id.date, id.id)
   stored = db.challenges.get(key) else fail calls.not_found("There's no such challenge.")
-  challenge =
-    access.read_private(user, stored) else fail calls.not_found("There's no such challenge.")
-  if challenge.stage is not :open {
-    // If another has taken its place, the person has to hear that this isn't the one they saw.
-    if db.is_challenged((hire.key, id.date)) {
-      Seen.of(Stage.open).check_unchanged(challenge.stage)
-    }
+  saved = access.read_private(user, stored) else fail calls.not_found("There's no such challenge.")
+  if saved.stage is :open { return OpenChallenge { key, owner_id: stored.owner, saved } }
 
-    fail calls.invalid("That challenge has already been {challenge.stage.name}.")
-  }
+  // If another has taken its place, the person has to hear that this isn't the one they saw.
+  if db.is_challenged((hire.key, id.date)) { fail refusal_as_changed() }
+  fail calls.invalid("That challenge has already been {saved.stage.name}.")
+}
 
-  ended = rows.Challenge {
-    ..challenge,
-    stage,
-    ending: rows.Ending { reply, by: user.id, at: tx.now },
-  }
+// This is how `Seen` refuses any other decision. site/src/swaps.stet goes by its code.
+fn refusal_as_changed() -> CallError {
+  calls.invalid(
+    "That didn't go through, because this has changed since you saw it. Please check it and try again."
+  ).with_code("changed_elsewhere")
+}
 
-  db.challenges.put(key, Private(stored.owner, ended))
+fn end(edit db: State, tx: Tx, challenge: OpenChallenge, stage: Stage, reply: Note) {
+  ending = rows.Ending { reply, by: tx.user_id, at: tx.now }
+  ended = rows.Challenge { ..challenge.saved, stage, ending }
+  spec expected = ended
+  db.challenges.put(challenge.key, Private(challenge.owner_id, ended))
 
   // The rules about challenges are only proved reliably with this step.
-  prove db.challenges.row(key) is some(row) and row.read(private_rows.read_as(row.owner)) == ended
-  ended
+  prove db.challenges.row(challenge.key) is some(row)
+    and row.read(private_rows.read_as(row.owner)) == expected
 }

@@ -181,3 +181,24 @@ test "a day's fourth challenge can't be withdrawn, so staff get to answer it" wi
     expect statuses(ann, jenny)[1] is :worked
   })
 }
+
+test "a replaced challenge is refused just as anything else that has changed is" {
+  expect Seen.of(1).check_unchanged(2) fails usual and usual == refusal_as_changed()
+}
+
+test "a challenge that has ended is refused as that, even on a day that has had too many" {
+  play(() => {
+    railway = busy_railway()
+    (ann, jenny) = (railway.ann, railway.jenny)
+    for _ in 0..3 {
+      ann.send(Server.challenges.withdraw(challenge(ann, jenny, "02-07", :worked)))
+    }
+
+    fourth = challenge(ann, jenny, "02-07", :worked)
+    railway.clerk.send(Server.challenges.answer(fourth, false, "No."))
+    expect refusal(ann, Server.challenges.withdraw(fourth))
+      == "That challenge has already been rejected."
+    _ = challenge(ann, jenny, "02-07", :canceled)
+    expect refusal(ann, Server.challenges.withdraw(fourth)) == refusal_as_changed().message
+  })
+}

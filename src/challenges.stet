@@ -10,10 +10,11 @@ import ../share/wording
 import ./access { VisibleHire }
 import ./account
 import ./engines { Nameplate }
-import ./log { Day }
+import ./log
 import ./notices
 import ./rejections
 import ./rows { Note, Reason }
+import ./shown_log { Day }
 import ./state { State }
 import ./today { today }
 
@@ -76,7 +77,7 @@ export mutation raise(
   reason: Reason,
 ) {
   hire = access.own_hire(db, user, seen.value.hire)
-  (date, entry) = (seen.value.date, log.entry_as_seen(db, hire, seen))
+  (date, entry) = (seen.value.date, shown_log.entry_as_seen(db, hire, seen))
   check_can_challenge(db, hire, date, claimed, today(tx.now))
   if claimed is :booked or claimed == entry.status {
     fail calls.invalid("Choose what the entry should say instead.")

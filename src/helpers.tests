@@ -21,7 +21,7 @@ import ./challenges { ChallengeId }
 import ./closing
 import ./engines { EngineDetails }
 import ./hires
-import ./log { Day }
+import ./log
 import ./overview
 import ./payments { Owing }
 import ./people
@@ -29,6 +29,7 @@ import ./proposals { Proposal }
 import ./reset
 import ./roles { Role }
 import ./seasons { SeasonDetails }
+import ./shown_log { Day }
 
 // A date in 2027, from its month and day, as in "03-01".
 pub fn date_of(month_and_day: Str) -> Date {

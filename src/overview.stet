@@ -9,11 +9,12 @@ import ./account
 import ./challenges { Challenge }
 import ./engines { Nameplate }
 import ./last_week
-import ./log { Change, Day }
+import ./log
 import ./owed
 import ./payments { Payment }
 import ./proposals { EarlierTerms, Proposal }
 import ./seasons { Season }
+import ./shown_log { Change, Day }
 import ./state { State }
 import ./today { today }
 
@@ -35,7 +36,7 @@ pub fn summarize(db: State, hire: VisibleHire) -> HireSummary {
   proved require owed.is_as_saved(db, hire)
   claim result.id == hire.id() and owed.is_true(db, result)
 
-  (terms, days) = (hire.saved.terms, log.days_of(db, hire))
+  (terms, days) = (hire.saved.terms, shown_log.days_of(db, hire))
   tally = pay.tally(days.map(day => day.status))
   prove tally.booked == owed.days_logged(db, hire.key, :booked)
   prove tally.worked == owed.days_logged(db, hire.key, :worked)
@@ -159,7 +160,7 @@ export query hire(user: User, db: State, now: Now, id: HireId) -> HirePage {
     season: seasons.shown(id.season_id, saved),
     wait: if saved.is_closed() { none } else { last_week.wait_for_hire(db, saved, found) },
     hire: summarize(db, found),
-    history: log.history_of(db, user, found),
+    history: shown_log.history_of(db, user, found),
     challenges: challenges.challenges_of(db, user, found),
     payments: payments.listed_for(db, found),
     may: access.permissions(db, user, found, today(now)),

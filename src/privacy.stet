@@ -10,13 +10,13 @@ import ../share/pay { Status }
 import ./access { VisibleHire }
 import ./challenges { ChallengeId }
 import ./last_week
-import ./log { Day }
 import ./overview
 import ./owed
 import ./payments
 import ./proposals { Proposal }
 import ./rejections
 import ./rows { Challenge, Entry, Hire, HireKey, Reason }
+import ./shown_log { Day }
 import ./state { State }
 
 // ## What may differ
@@ -159,8 +159,8 @@ pub fn set_reinvitation(edit db: State, user: User, owner_id: Text, invitation: 
 
 pub proof fn moves_stay_secret(db: State, user: User, date: Date, line: rows.Change) {
   require line.other_hire is some(other) and is_outsider(db, user, other)
-  claim if log.shown_line(db, user, date, line) returns x
-      and log.shown_line(db, user, date, rows.Change { ..line, other_hire: none }) returns y {
+  claim if shown_log.shown_line(db, user, date, line) returns x
+      and shown_log.shown_line(db, user, date, rows.Change { ..line, other_hire: none }) returns y {
     identical(x, y)
   }
 }
@@ -391,7 +391,8 @@ proof fn other_challenges_stay(before: State, after: State, key: rows.DayRowKey,
 
 proof fn same_day(a: State, b: State, hire: VisibleHire, date: Date, entry: Entry) {
   require have_same_hire(a, b, hire.key)
-  claim if log.shown(a, hire, date, entry) returns x and log.shown(b, hire, date, entry) returns y {
+  claim if shown_log.shown_day(a, hire, date, entry) returns x
+      and shown_log.shown_day(b, hire, date, entry) returns y {
     identical(x, y)
   }
 
@@ -404,10 +405,11 @@ proof fn same_day(a: State, b: State, hire: VisibleHire, date: Date, entry: Entr
 
 proof fn same_days(a: State, b: State, hire: VisibleHire) {
   require have_same_railway(a, b) and have_same_hire(a, b, hire.key)
-  claim if log.days_of(a, hire) returns x and log.days_of(b, hire) returns y { x == y }
+  claim if shown_log.days_of(a, hire) returns x and shown_log.days_of(b, hire) returns y { x == y }
 
   prove every (key, entry) in a.saved_log(hire.key) {
-    if log.shown(a, hire, key.1, entry) returns x and log.shown(b, hire, key.1, entry) returns y {
+    if shown_log.shown_day(a, hire, key.1, entry) returns x
+        and shown_log.shown_day(b, hire, key.1, entry) returns y {
       identical(x, y)
     }
   } by {
@@ -417,7 +419,8 @@ proof fn same_days(a: State, b: State, hire: VisibleHire) {
 
 proof fn same_history(a: State, b: State, user: User, hire: VisibleHire) {
   require look_alike(a, b, user) and have_same_hire(a, b, hire.key)
-  claim if log.history_of(a, user, hire) returns x and log.history_of(b, user, hire) returns y {
+  claim if shown_log.history_of(a, user, hire) returns x
+      and shown_log.history_of(b, user, hire) returns y {
     x == y
   }
 }

@@ -1,5 +1,5 @@
 // What the server saves, and the rules that every change has to follow.
-part cashbook, logbook, rules, soundness
+part cashbook, log_proofs, logbook, rules, soundness
 
 import time { Date }
 import server/backend { Staff, Tx }

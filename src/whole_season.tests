@@ -21,6 +21,7 @@ import ./people
 import ./proposals { Proposal }
 import ./season_model { Figures, ModelHire, ModelPayment, Step, after_moving, last_day, week }
 import ./seasons
+import ./shown_log { Day }
 
 with scenarios
 
@@ -345,7 +346,7 @@ fn Run.send(self, hired: Hired, step: Step) -> scenarios.Reply {
   }
 }
 
-fn seen_on(page: HirePage, day: Int) -> Seen<log.Day> {
+fn seen_on(page: HirePage, day: Int) -> Seen<Day> {
   Seen.of(
     page.hire.days.first_where(it => it.date == date_on(day)) else panic("the model has that day")
   )

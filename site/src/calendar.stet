@@ -3,8 +3,8 @@ import icons { Icon }
 import time { Date, YearMonth }
 import ../../share/pay { Status }
 import ../../share/wording
-import ../../src/log { Day }
 import ../../src/seasons { SeasonDetails }
+import ../../src/shown_log { Day }
 
 // `cell` draws each date.
 pub view MonthGrid(month: YearMonth, cell: view(Date)) {

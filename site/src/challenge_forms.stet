@@ -5,9 +5,9 @@ import widgets/toasts
 import ../../share/pay { Status }
 import ../../share/stage { withdrawable_per_day }
 import ../../src/challenges { Challenge }
-import ../../src/log { Day }
 import ../../src/overview { HirePage }
 import ../../src/rows { Note }
+import ../../src/shown_log { Day }
 import ./layout { FormButtons }
 import ./record_form { Effect, StatusChoice }
 import ./swaps

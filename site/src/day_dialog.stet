@@ -4,8 +4,9 @@ import time { Date }
 import widgets/dialog
 import ../../share/hire_id { HireId }
 import ../../share/wording
-import ../../src/log { Day }
+import ../../src/log
 import ../../src/overview { HirePage }
+import ../../src/shown_log { Day }
 import ./calendar { StatusBadge }
 import ./challenge_forms { OpenChallenge, RaiseChallenge }
 import ./locomotive { EngineName }

@@ -2,8 +2,9 @@
 import calls
 import time { Date }
 import ../../share/wording
-import ../../src/log { Day }
+import ../../src/log
 import ../../src/overview { HireSummary }
+import ../../src/shown_log { Day }
 import ./locomotive { EngineName }
 import ./roster_grid { Slot }
 

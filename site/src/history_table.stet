@@ -4,7 +4,7 @@ import locale
 import time { Date }
 import extra/data_table
 import ../../share/wording
-import ../../src/log { Change }
+import ../../src/shown_log { Change }
 import ./searched_table { Cell, SearchedTable }
 import ./timeline
 

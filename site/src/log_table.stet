@@ -4,8 +4,8 @@ import time { Date }
 import extra/data_table { FilterOption }
 import ../../share/pay { Pounds, Status }
 import ../../share/wording
-import ../../src/log { Day }
 import ../../src/overview { HireSummary }
+import ../../src/shown_log { Day }
 import ./calendar { ChallengedBadge, StatusBadge }
 import ./searched_table { Cell, PlainCell, SearchedTable }
 

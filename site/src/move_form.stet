@@ -2,8 +2,9 @@
 import calls
 import widgets/toasts
 import ../../share/wording
-import ../../src/log { Day }
+import ../../src/log
 import ../../src/overview { Destination }
+import ../../src/shown_log { Day }
 import ./locomotive { EngineName }
 
 pub view MoveForm(day: Day, on.cancel, on.done) {

@@ -3,8 +3,9 @@ import calls
 import widgets/dialog
 import ../../share/pay { Status }
 import ../../share/wording
-import ../../src/log { Day }
+import ../../src/log
 import ../../src/overview { HirePage, HireSummary }
+import ../../src/shown_log { Day }
 
 pub view RecordForm(page: HirePage, day: Day, on.move, on.done) {
   live decision = calls.deciding_on(day)

@@ -2,8 +2,8 @@
 import locale
 import time { Date }
 import ../../src/challenges { Challenge }
-import ../../src/log { Change }
 import ../../src/overview { HirePage }
+import ../../src/shown_log { Change }
 
 data Event { title: Text, words: Text, by: Text, at: Moment }
 

@@ -9,6 +9,18 @@ fn inside<T>(stored: Private<T>) -> read T {
   stored.read(private_rows.read_as(stored.owner)) else panic("that's its owner")
 }
 
+fn is_unchanged<K: store.SavedKey, V: Copy + Owned + Equal, By: store.Indexes<K, V>>(
+  before: store.Table<K, V, store.InMemory, By>,
+  after: store.Table<K, V, store.InMemory, By>,
+) -> Bool {
+  after.all_changes(before, (_, _, _) => false)
+}
+
+fn names_are_own(before: State, after: State, user_id: Str, rank: Int) -> Bool {
+  after.names.all_changes(before.names, (member_id, _, _) => member_id == user_id)
+    or roles.is_staff(rank)
+}
+
 // Each part has its own claim, which keeps the proof of a start short.
 fn has_only_sound_rows(db: State) -> Bool {
   claim if result { is_sound(db) }
@@ -39,7 +51,28 @@ fn has_no_stray_entry(db: State) -> Bool {
   })
 }
 
-// ## Seasons
+// ## Seasons and engines
+
+fn seasons_and_engines_come_from_managers(before: State, after: State, rank: Int) -> Bool {
+  roles.is_manager(rank)
+    or (is_unchanged(before.seasons, after.seasons) and is_unchanged(before.engines, after.engines))
+}
+
+fn engines_go_to_owners(before: State, after: State, accounts: members.Members) -> Bool {
+  after.engines.all_new_values(
+    before.engines,
+    engine => engine.owner_id,
+    id => not roles.is_staff(accounts.get(id)?.role else 0),
+  )
+}
+
+fn engines_stay_distinct(before: State, after: State) -> Bool {
+  after.engines.all_new_values(
+    before.engines,
+    engine => engine.identity(),
+    identity => after.engines.count_by(it => it.identity, identity) <= 1,
+  )
+}
 
 fn seasons_are_apart(before: State, after: State) -> Bool {
   after.seasons.all_changes(before.seasons, (id, was, changed) => {
@@ -82,7 +115,20 @@ fn is_open(db: State, hire: HireKey) -> Bool {
   db.seasons.get(hire.season_id) is some(season) and season.closed_on is none
 }
 
-// ## The week before closing
+// ## Closing
+
+fn closings_leave_no_challenge(before: State, after: State) -> Bool {
+  after.seasons.all_changes(
+    before.seasons,
+    (id, _, season) => season?.closed_on is none or after.open_challenges(id) == 0,
+  )
+}
+
+fn closings_leave_no_booking(before: State, after: State) -> Bool {
+  after.seasons.all_changes(before.seasons, (id, _, season) => {
+    season?.closed_on is none or after.days.count_by(it => it.booked_in_season, id) == 0
+  })
+}
 
 // The week is counted up to this date.
 fn closings_are_dated(before: State, after: State, now: Moment) -> Bool {
@@ -265,6 +311,11 @@ fn first_hired_on(db: State, key: HireKey) -> Date? {
 
 // ## The log
 
+fn log_comes_from_staff(before: State, after: State, rank: Int) -> Bool {
+  roles.is_staff(rank)
+    or (is_unchanged(before.days, after.days) and is_unchanged(before.history, after.history))
+}
+
 fn log_follows_the_calendar(before: State, after: State, now: Moment) -> Bool {
   after.days.all_changes(before.days, (key, _, new_entry) => match new_entry {
     some(entry) => entry.status is not :worked or key.1 <= today(now)
@@ -292,6 +343,7 @@ fn history_is_complete(before: State, after: State, user_id: Str) -> Bool {
     and after.days.all_changes(before.days, (key, _, _) => {
       after.history.count_under(key) > before.history.count_under(key)
     })
+    and after.history.all_old_rows(before.history, _ => false)
 }
 
 // A line with no change behind it would also let a rejected challenge be repeated.
@@ -517,12 +569,12 @@ fn payments_have_their_hires(before: State, after: State) -> Bool {
 
 // So it can't restart the week before closing, which runs from what's in these tables.
 fn payments_change_nothing_else(before: State, after: State) -> Bool {
-  after.payments.all_changes(before.payments, (_, _, _) => false)
-    or (after.seasons.all_changes(before.seasons, (_, _, _) => false)
-      and after.hires.all_changes(before.hires, (_, _, _) => false)
-      and after.enablings.all_changes(before.enablings, (_, _, _) => false)
-      and after.reinvitations.all_changes(before.reinvitations, (_, _, _) => false)
-      and after.days.all_changes(before.days, (_, _, _) => false)
-      and after.history.all_changes(before.history, (_, _, _) => false)
-      and after.challenges.all_changes(before.challenges, (_, _, _) => false))
+  is_unchanged(before.payments, after.payments)
+    or (is_unchanged(before.seasons, after.seasons)
+      and is_unchanged(before.hires, after.hires)
+      and is_unchanged(before.enablings, after.enablings)
+      and is_unchanged(before.reinvitations, after.reinvitations)
+      and is_unchanged(before.days, after.days)
+      and is_unchanged(before.history, after.history)
+      and is_unchanged(before.challenges, after.challenges))
 }

@@ -86,32 +86,29 @@ pub State is saved_state.Stored {
   fn rules(before: State, after: State, edit tx: saved_state.Tx) {
     // A new table won't compile until it's listed here, as a reminder to give it rules.
     State {
-      names,
-      seasons,
-      engines,
+      names: _,
+      seasons: _,
+      engines: _,
       hires: _,
       dropped_hires: _,
       enablings: _,
       reinvitations: _,
-      days,
-      history,
+      days: _,
+      history: _,
       challenges: _,
       payments: _,
     } = after
 
-    only_own_name = names.all_changes(before.names, (member_id, _, _) => member_id == tx.user_id)
     tx.guard_rule(
       "only staff can set someone else's name",
-      only_own_name or roles.is_staff(tx.role),
+      names_are_own(before, after, tx.user_id, tx.role),
     )
 
     // ## Seasons and engines
 
-    same_seasons = seasons.all_changes(before.seasons, (_, _, _) => false)
-    same_engines = engines.all_changes(before.engines, (_, _, _) => false)
     kept_by_managers = tx.keeps_rule(
       "only a manager keeps the seasons and engines",
-      roles.is_manager(tx.role) or (same_seasons and same_engines),
+      seasons_and_engines_come_from_managers(before, after, tx.role),
     )
     proved require kept_by_managers
 
@@ -119,20 +116,14 @@ pub State is saved_state.Stored {
       tx.keeps_rule("nothing in a closed season changes", closed_seasons_are_final(before, after))
     proved require kept_closed_seasons
 
-    owned_by_owners = engines.all_new_values(
-      before.engines,
-      engine => engine.owner_id,
-      id => not roles.is_staff(tx.members.get(id)?.role else 0),
+    kept_from_staff = tx.keeps_rule(
+      "no engine is given to one of the staff",
+      engines_go_to_owners(before, after, tx.members),
     )
-    kept_from_staff = tx.keeps_rule("no engine is given to one of the staff", owned_by_owners)
     proved require kept_from_staff
 
-    are_distinct = engines.all_new_values(
-      before.engines,
-      engine => engine.identity(),
-      identity => engines.count_by(it => it.identity, identity) <= 1,
-    )
-    kept_distinct = tx.keeps_rule("no engine comes to match another", are_distinct)
+    kept_distinct =
+      tx.keeps_rule("no engine comes to match another", engines_stay_distinct(before, after))
     proved require kept_distinct
 
     // ## Hires
@@ -167,12 +158,8 @@ pub State is saved_state.Stored {
 
     // ## The log
 
-    same_days = days.all_changes(before.days, (_, _, _) => false)
-    same_history = history.all_changes(before.history, (_, _, _) => false)
-    kept_by_staff = tx.keeps_rule(
-      "only staff write in the log",
-      roles.is_staff(tx.role) or (same_days and same_history),
-    )
+    kept_by_staff =
+      tx.keeps_rule("only staff write in the log", log_comes_from_staff(before, after, tx.role))
     proved require kept_by_staff
 
     kept_booking_first =
@@ -190,8 +177,7 @@ pub State is saved_state.Stored {
 
     kept_history = tx.keeps_rule(
       "every change to the log is kept, with who made it",
-      history_is_complete(before, after, tx.user_id)
-        and history.all_old_rows(before.history, _ => false),
+      history_is_complete(before, after, tx.user_id),
     )
     proved require kept_history
 
@@ -241,20 +227,13 @@ pub State is saved_state.Stored {
 
     kept_no_open_challenge = tx.keeps_rule(
       "a season can't close with a challenge open",
-      seasons.all_changes(
-        before.seasons,
-        (id, _, season) => season?.closed_on is none or after.open_challenges(id) == 0,
-      ),
+      closings_leave_no_challenge(before, after),
     )
     proved require kept_no_open_challenge
 
     kept_no_booked_day = tx.keeps_rule(
       "a season can't close with a day still to record",
-      seasons.all_changes(
-        before.seasons,
-        (id, _, season) => season?.closed_on is none
-          or days.count_by(it => it.booked_in_season, id) == 0,
-      ),
+      closings_leave_no_booking(before, after),
     )
     proved require kept_no_booked_day
 

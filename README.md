@@ -130,7 +130,7 @@ A request that's added later needs its own proof. Even without one, the compiler
 ## Finding your way
 
 - share/ has what both sides use. Start with pay.stet.
-- src/ is the server. rows.stet and state.stet have the data, rules.stet the rules, logbook.stet the way to the log, cashbook.stet the way to the payments, last_week.stet the wait before closing, and access.stet who may see what. owed.stet, privacy.stet and soundness.stet are only for proofs. The other files export what the page calls.
+- src/ is the server. rows.stet and state.stet have the data, rules/ the rules, logbook.stet the way to the log, cashbook.stet the way to the payments, last_week.stet the wait before closing, and access.stet who may see what. owed.stet, privacy.stet and soundness.stet are only for proofs. The other files export what the page calls.
 - site/ is the page, which starts in site/src/app.stet. There, swaps.stet notices a replaced offer or challenge, and searched_table.stet searches a table that shows dates.
 
 Every table is Stet's data_table, including the roster, and the dialogs, menus, tabs, toasts and icons are Stet's too. Three of its parts were left. Owners and engines are picked from a plain select, or for a move from a list that shows their unused days side by side, and not from a combobox, since a railway has few. There are no tooltips, since a key explains each mark and many people will be on a phone. The unsettled hires are a list for each owner and not a grouped table, since that groups by the text in a column, and two owners may have the same name. Stet has no calendar or chart, so the months and the gauge are drawn here.

@@ -8,7 +8,7 @@ import ./rows { HireKey, Season }
 import ./state { State }
 import ./today { today }
 
-// ## The rule, for the claims here and in rules.stet
+// ## The rule, for the claims here and in rules/closing.stet
 
 spec fn is_long_before(happened_on: Date?, closing: Date) -> Bool {
   if happened_on is some(date) { closing.day_number() >= date.day_number() + 8 }

@@ -1,5 +1,8 @@
-// What the server saves, and the rules that every change has to follow.
-part cashbook, log_proofs, logbook, rules, soundness
+// What the server saves, and the rules that every change has to follow. Most of those are in
+// rules/.
+part cashbook, log_proofs, logbook, soundness
+part rules/challenges, rules/closing, rules/common, rules/hires, rules/invariants, rules/log
+part rules/payments, rules/seasons
 
 import time { Date }
 import server/backend { Staff, Tx }
@@ -82,7 +85,9 @@ pub State is saved_state.Stored {
   staff_role = Role.clerk.rank()  // The lowest rank for an export that takes `Staff`.
 
   // This runs after every change, whatever made it, and nothing is saved if a rule is broken. Each
-  // `proved require` has `stet prove` show that no mutation can break the rule above it.
+  // `proved require` has `stet prove` show that no mutation can break the rule above it. Keep one
+  // in this function itself, or those in the functions that it calls aren't passed on to the
+  // mutations.
   fn rules(before: State, after: State, edit tx: saved_state.Tx) {
     // A new table won't compile until it's listed here, as a reminder to give it rules.
     State {
@@ -104,193 +109,16 @@ pub State is saved_state.Stored {
       names_are_own(before, after, tx.user_id, tx.role),
     )
 
-    // ## Seasons and engines
-
-    kept_by_managers = tx.keeps_rule(
-      "only a manager keeps the seasons and engines",
-      seasons_and_engines_come_from_managers(before, after, tx.role),
-    )
-    proved require kept_by_managers
-
     kept_closed_seasons =
       tx.keeps_rule("nothing in a closed season changes", closed_seasons_are_final(before, after))
     proved require kept_closed_seasons
 
-    kept_from_staff = tx.keeps_rule(
-      "no engine is given to one of the staff",
-      engines_go_to_owners(before, after, tx.members),
-    )
-    proved require kept_from_staff
-
-    kept_distinct =
-      tx.keeps_rule("no engine comes to match another", engines_stay_distinct(before, after))
-    proved require kept_distinct
-
-    // ## Hires
-
-    kept_hired_by_managers = tx.keeps_rule(
-      "only a manager hires an engine, from its owner, or proposes terms",
-      hires_come_from_managers(before, after, tx.user_id, tx.role),
-    )
-    proved require kept_hired_by_managers
-
-    kept_hires =
-      tx.keeps_rule("the railway is held to a hire", hires_are_honored(before, after, tx.now))
-    proved require kept_hires
-
-    kept_terms = tx.keeps_rule(
-      "terms change only when the owner accepts a proposal",
-      terms_change_by_agreement(before, after, tx.user_id),
-    )
-    proved require kept_terms
-
-    kept_true_hires = tx.keeps_rule(
-      "a hire has its true date, and keeps the terms that were replaced",
-      hires_are_recorded_truly(before, after, tx.now),
-    )
-    proved require kept_true_hires
-
-    kept_first_dates = tx.keeps_rule(
-      "hiring an engine again never gives the railway longer to drop it",
-      first_dates_stay(before, after),
-    )
-    proved require kept_first_dates
-
-    // ## The log
-
-    kept_by_staff =
-      tx.keeps_rule("only staff write in the log", log_comes_from_staff(before, after, tx.role))
-    proved require kept_by_staff
-
-    kept_booking_first =
-      tx.keeps_rule("every entry begins as a booking", entries_begin_as_bookings(before, after))
-    proved require kept_booking_first
-
-    kept_explained = tx.keeps_rule("a fault says what it was", faults_are_explained(before, after))
-    proved require kept_explained
-
-    kept_calendar = tx.keeps_rule(
-      "a day isn't worked before it comes, or removed afterward",
-      log_follows_the_calendar(before, after, tx.now),
-    )
-    proved require kept_calendar
-
-    kept_history = tx.keeps_rule(
-      "every change to the log is kept, with who made it",
-      history_is_complete(before, after, tx.user_id),
-    )
-    proved require kept_history
-
-    kept_true_history = tx.keeps_rule(
-      "a line of history says just what became of its entry, and when",
-      history_is_true(before, after, tx.now),
-    )
-    proved require kept_true_history
-
-    kept_whole_moves = tx.keeps_rule(
-      "a move takes a booking from one engine and gives it to just one other",
-      moves_are_whole(before, after),
-    )
-    proved require kept_whole_moves
-
-    // ## Challenges
-
-    kept_challenges = tx.keeps_rule(
-      "an owner raises or withdraws a challenge, staff answer it, and that's final",
-      challenges_take_their_course(before, after, tx.user_id, tx.role),
-    )
-    proved require kept_challenges
-
-    kept_fresh = tx.keeps_rule(
-      "a challenge is to the entry as it stands, and isn't a repeat",
-      challenges_are_fresh(before, after, tx.now),
-    )
-    proved require kept_fresh
-
-    kept_rejection_times =
-      tx.keeps_rule("a rejection has its true time", rejections_are_dated(before, after, tx.now))
-    proved require kept_rejection_times
-
-    kept_few = tx.keeps_rule(
-      "only a day's first few challenges end without an answer",
-      later_challenges_get_answers(before, after),
-    )
-    proved require kept_few
-
-    kept_challenged_entries = tx.keeps_rule(
-      "a challenged entry changes just when the challenge is upheld",
-      challenged_entries_wait(before, after),
-    )
-    proved require kept_challenged_entries
-
-    // ## Closing
-
-    kept_no_open_challenge = tx.keeps_rule(
-      "a season can't close with a challenge open",
-      closings_leave_no_challenge(before, after),
-    )
-    proved require kept_no_open_challenge
-
-    kept_no_booked_day = tx.keeps_rule(
-      "a season can't close with a day still to record",
-      closings_leave_no_booking(before, after),
-    )
-    proved require kept_no_booked_day
-
-    kept_closing_dates =
-      tx.keeps_rule("a closing has its true date", closings_are_dated(before, after, tx.now))
-    proved require kept_closing_dates
-
-    kept_last_week = tx.keeps_rule(
-      "a season can't close until each owner has had seven whole days with the final log",
-      owners_get_their_week(before, after, tx.members),
-    )
-    proved require kept_last_week
-
-    kept_way_in = tx.keeps_rule(
-      "a season can't close on an owner with no password, unless they were invited for their week",
-      owners_had_a_way_in(before, after, tx.members),
-    )
-    proved require kept_way_in
-
-    kept_restarts = tx.keeps_rule(
-      "a change of dates or an enabling is saved with its true date",
-      date_changes_are_dated(before, after, tx.now)
-        and enablings_are_true(before, after, tx.role, tx.now),
-    )
-    proved require kept_restarts
-
-    kept_invitations = tx.keeps_rule(
-      "an invitation is saved with its true date, and stays until an enabling takes its place",
-      reinvitations_are_true(before, after, tx.role, tx.now),
-    )
-    proved require kept_invitations
-
-    // ## Payments
-
-    kept_payments = tx.keeps_rule(
-      "a manager records a payment truly, and it changes only by being voided once",
-      payments_take_their_course(before, after, tx.user_id, tx.role, tx.now),
-    )
-    proved require kept_payments
-
-    kept_payable = tx.keeps_rule(
-      "a payment is for no more than is owed, and a refund for no more than is paid over",
-      payments_stop_at_payable(before, after),
-    )
-    proved require kept_payable
-
-    kept_above_nothing =
-      tx.keeps_rule("what's paid is never below nothing", nothing_is_paid_below_zero(before, after))
-    proved require kept_above_nothing
-
-    kept_with_hires =
-      tx.keeps_rule("a payment stays with its hire", payments_have_their_hires(before, after))
-    proved require kept_with_hires
-
-    kept_apart_from_seasons =
-      tx.keeps_rule("a payment changes nothing else", payments_change_nothing_else(before, after))
-    proved require kept_apart_from_seasons
+    keep_season_rules(before, after, edit tx)
+    keep_hire_rules(before, after, edit tx)
+    keep_log_rules(before, after, edit tx)
+    keep_challenge_rules(before, after, edit tx)
+    keep_closing_rules(before, after, edit tx)
+    keep_payment_rules(before, after, edit tx)
   }
 
   // These are checked at every change too, and a new release checks them on all the saved rows.

@@ -6,23 +6,28 @@ import smtp
 import time { Date }
 import server/backend { Staff, Tx, User }
 import server/jobs
-import server/mail
+import ../share/hire_id { HireId }
 import ./access { VisibleHire }
 import ./mail_settings { Mailer }
 import ./state { database, State }
 
-// It links to the day, the hire or the season that it names, or else to the owner's first screen.
-// A pay run's links to the Payments screen.
-data Notice {
-  owner_id: Text,
-  season_id: Text? = none,
-  engine_id: Text? = none,
-  day: Date? = none,
-  is_pay_run: Bool = false,
-  subject: Text,
-}
+data Notice { owner_id: Text, subject: Text, link: Link }
 
-Notice is Json { is_saved = true }
+type Link =
+  | first_screen
+  | season(id: Text)
+  | hire(id: HireId)
+  | day(hire: HireId, date: Date)
+  | payments
+
+Notice is Json {
+  is_saved = true
+  version = 2
+
+  fn upgrade(take old: NoticeV1) -> Notice {
+    Notice { owner_id: old.owner_id, subject: old.subject, link: old.link() }
+  }
+}
 
 data Notices {}
 
@@ -32,27 +37,20 @@ Notices is jobs.Queue {
 }
 
 // The notice is saved in the same change as its cause, so a crash can't lose it.
-pub fn tell_owner(db: State, edit tx: Tx, hire: VisibleHire, news: Str, day: Date? = none) {
-  notice = Notice {
-    owner_id: hire.owner_id,
-    season_id: hire.key.season_id,
-    engine_id: hire.key.engine_id,
-    day,
-    subject: "{access.engine_of(db, hire).name}: {news}",
-  }
+fn tell(edit tx: Tx, owner_id: Str, subject: Str, link: Link) {
+  Notices {}.add(edit tx, owner_id, Notice { owner_id, subject, link })
+}
 
-  Notices {}.add(edit tx, hire.owner_id, notice)
+pub fn tell_owner(db: State, edit tx: Tx, hire: VisibleHire, news: Str, day: Date? = none) {
+  link: Link = if day is some(date) { :day(hire.id(), date) } else { :hire(hire.id()) }
+  tell(edit tx, hire.owner_id, "{access.engine_of(db, hire).name}: {news}", link)
 }
 
 // The hire's page has gone with it.
 pub fn tell_of_drop(db: State, edit tx: Tx, hire: VisibleHire) {
   (engine, season) = (access.engine_of(db, hire), access.season_of(db, hire))
-  notice = Notice {
-    owner_id: hire.owner_id,
-    subject: "{engine.name}: the railway has dropped its hire for {season.name}",
-  }
-
-  Notices {}.add(edit tx, hire.owner_id, notice)
+  subject = "{engine.name}: the railway has dropped its hire for {season.name}"
+  tell(edit tx, hire.owner_id, subject, :first_screen)
 }
 
 // An owner gets just one, however many hires they have.
@@ -60,7 +58,7 @@ pub fn tell_of_new_dates(db: State, edit tx: Tx, staff: Staff, season_id: Str, n
   hires = access.hires_in(db, User.of_staff(staff), season_id)
   subject = "{name}: the railway has changed the season's dates"
   for owner_id in Set.of(hires.map(hire => hire.owner_id)) {
-    Notices {}.add(edit tx, owner_id, Notice { owner_id, season_id, subject })
+    tell(edit tx, owner_id, subject, :season(season_id))
   }
 }
 
@@ -68,7 +66,7 @@ pub fn tell_of_new_dates(db: State, edit tx: Tx, staff: Staff, season_id: Str, n
 pub fn tell_of_pay_run(edit tx: Tx, hires: [VisibleHire]) {
   subject = "The railway has recorded a pay run that includes you"
   for owner_id in Set.of(hires.map(hire => hire.owner_id)) {
-    Notices {}.add(edit tx, owner_id, Notice { owner_id, is_pay_run: true, subject })
+    tell(edit tx, owner_id, subject, :payments)
   }
 }
 
@@ -87,20 +85,36 @@ fn send(mailer: Mailer, site_url: Href, notice: Notice, key: Str) {
   owner = database.members().get(notice.owner_id) else return
   address =
     smtp.Address.parse_international(owner.name) else fail jobs.give_up(error.other("bad address"))
-  message = smtp.Mail {
-    sender: smtp.Mailbox { name: "", address: mailer.sender },
-    to: [smtp.Mailbox { name: "", address }],
-    subject: notice.subject,
-    text: "{notice.subject}.\n\nTo see the details, open {link(site_url, notice)}\n",
-  }
-
-  with mail.Transport = mailer.relay { jobs.require_sent(mail.try_send(key, message)) }
+  text = "{notice.subject}.\n\nTo see the details, open {notice.link.address(site_url)}\n"
+  mailer.send(address, notice.subject, text, key: key)
 }
 
-fn link(site_url: Href, notice: Notice) -> Href {
-  if notice.is_pay_run { return "{site_url}/payments" }
-  season_id = notice.season_id else return "{site_url}/"
-  engine_id = notice.engine_id else return "{site_url}/?season={season_id}"
-  hire: Href = "{site_url}/hires/{season_id}/{engine_id}"
-  if notice.day is some(day) { "{hire}?day={day}" } else { hire }
+fn Link.address(self, site_url: Href) -> Href {
+  match self {
+    :first_screen => "{site_url}/"
+    :season(id) => "{site_url}/?season={id}"
+    :hire(id) => "{site_url}/hires/{id.season_id}/{id.engine_id}"
+    :day(id, date) => "{site_url}/hires/{id.season_id}/{id.engine_id}?day={date}"
+    :payments => "{site_url}/payments"
+  }
+}
+
+// ## A notice that an earlier build saved, and hadn't yet sent
+
+data NoticeV1 {
+  owner_id: Text,
+  season_id: Text? = none,
+  engine_id: Text? = none,
+  day: Date? = none,
+  is_pay_run: Bool = false,
+  subject: Text,
+}
+
+NoticeV1 is Json
+
+fn NoticeV1.link(self) -> Link {
+  if @is_pay_run { return :payments }
+  season_id = @season_id else return :first_screen
+  hire = HireId { season_id, engine_id: @engine_id else return :season(season_id) }
+  if @day is some(date) { :day(hire, date) } else { :hire(hire) }
 }

@@ -53,9 +53,7 @@ pub check VisibleHire {
   pub readonly saved: Hire,
 }
 
-pub fn VisibleHire.id(self) -> HireId {
-  HireId { season_id: @key.season_id, engine_id: @key.engine_id }
-}
+pub fn VisibleHire.id(self) -> HireId { @key.id() }
 
 pub fn visible_hire(db: State, user: User, key: HireKey) -> VisibleHire? {
   claim (result is not none) == may_see(db, user, key)
@@ -67,8 +65,7 @@ pub fn visible_hire(db: State, user: User, key: HireKey) -> VisibleHire? {
 
 // Someone else's hire gets the same answer as one that doesn't exist.
 pub fn hire(db: State, user: User, id: HireId) -> VisibleHire {
-  visible_hire(db, user, HireKey { season_id: id.season_id, engine_id: id.engine_id })
-    else fail calls.not_found("There's no such hire.")
+  visible_hire(db, user, HireKey(id)) else fail calls.not_found("There's no such hire.")
 }
 
 pub fn hire_to_change(db: State, user: User, id: HireId) -> VisibleHire {

@@ -2,12 +2,11 @@
 import calls { Seen }
 import server/backend { Staff, Tx, User }
 import server/private_rows { Private }
-import ../share/hire_id { HireId }
 import ../share/pay { Terms }
 import ./access
 import ./notices
 import ./overview { HireSummary }
-import ./rows { Hire }
+import ./rows { Hire, HireKey }
 import ./state { State }
 import ./today { today }
 
@@ -23,14 +22,14 @@ export mutation add(
   access.check_manager(staff)
   season = access.open_season(db, season_id)
   engine = access.engine(db, staff, engine_id)
-  key = rows.HireKey { season_id, engine_id }
+  key = HireKey { season_id, engine_id }
   if db.hires.has(key) {
     fail calls.invalid("{engine.name} is already hired for {season.name}.", field: "engine_id")
   }
 
   made_on = db.dropped_hires.get(key) else today(tx.now)
   db.hires.insert(key, Private(engine.owner_id, Hire { terms, made_on }))
-  hire = access.hire(db, User.of_staff(staff), HireId { season_id, engine_id })
+  hire = access.hire(db, User.of_staff(staff), key.id())
   notices.tell_owner(db, edit tx, hire, "the railway has made a hire for {season.name}")
 }
 

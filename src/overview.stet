@@ -100,12 +100,12 @@ fn overview_for(db: State, user: User, now: Moment, season_id: Text?) -> Overvie
 pub fn summaries_in(db: State, user: User, season_id: Str) -> List<HireSummary> {
   spec keys = access.visible_keys(db, user, season_id)
   claim every summary in result { owed.is_true(db, summary) }
-  claim is_permutation(result.map(summary => owed.key_of(summary)), keys)
+  claim is_permutation(result.map(summary => owed.key_for(summary.id)), keys)
   claim result.sum(summary => summary.due.total.units)
     == keys.sum(key => owed.pence_for_hire(db, key))
 
   summaries = summarize_all(db, access.hires_in(db, user, season_id))
-  prove summaries.map(summary => owed.key_of(summary)) == keys
+  prove summaries.map(summary => owed.key_for(summary.id)) == keys
   prove summaries.map(summary => summary.due.total.units)
     == keys.map(key => owed.pence_for_hire(db, key))
   prove summaries.sum(summary => summary.due.total.units)

@@ -99,6 +99,7 @@ pub spec fn pence_shown(payment: Payment) -> Int {
   if payment.kind is :refund { -payment.amount.units } else { payment.amount.units }
 }
 
+// This doesn't call `HireKey.new`, so that the claims would notice a slip there.
 pub spec fn key_for(id: HireId) -> HireKey {
   HireKey { season_id: id.season_id, engine_id: id.engine_id }
 }
@@ -124,13 +125,9 @@ pub spec fn pence_for_season(db: State, season_id: Str) -> Int {
   hire_keys(db, season_id).sum(hire => pence_for_hire(db, hire))
 }
 
-pub spec fn key_of(summary: HireSummary) -> HireKey {
-  HireKey { season_id: summary.id.season_id, engine_id: summary.id.engine_id }
-}
-
 // Whether each figure in a summary comes from that hire's own saved log and agreed terms.
 pub spec fn is_true(db: State, summary: HireSummary) -> Bool {
-  hire = key_of(summary)
+  hire = key_for(summary.id)
   HireSummary { terms, days, tally, due, outlook, .. } = summary
   agreed_terms(db, hire) == terms
     and days.map(day => day.date) == db.saved_log(hire).map(((key, _)) => key.1)
@@ -150,7 +147,7 @@ pub spec fn is_true(db: State, summary: HireSummary) -> Bool {
 pub spec fn is_whole_and_true(db: State, user: User, shown: Overview) -> Bool {
   season = shown.season else return shown.hires.is_empty()
   is_permutation(
-    shown.hires.map(summary => key_of(summary)),
+    shown.hires.map(summary => key_for(summary.id)),
     access.visible_keys(db, user, season.id),
   ) and every summary in shown.hires { is_true(db, summary) }
 }

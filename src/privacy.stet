@@ -180,7 +180,7 @@ pub fn hire_pages_agree(a: State, b: State, user: User, now: Now, id: HireId) ->
 
   one = outcome(() => overview.hire(user, a, now, id))
   other = outcome(() => overview.hire(user, b, now, id))
-  spec key = HireKey { season_id: id.season_id, engine_id: id.engine_id }
+  spec key = owed.key_for(id)
   prove identical(access.visible_hire(a, user, key), access.visible_hire(b, user, key))
   proof {
     if access.visible_hire(a, user, key) is some(hire) {
@@ -306,7 +306,7 @@ pub fn raisings_agree(
   proved require look_alike(a, b, user)
   claim result
 
-  spec key = HireKey { season_id: seen.value.hire.season_id, engine_id: seen.value.hire.engine_id }
+  spec key = owed.key_for(seen.value.hire)
   prove identical(access.visible_hire(a, user, key), access.visible_hire(b, user, key))
   proof {
     if access.visible_hire(a, user, key) is some(hire) {

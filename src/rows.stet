@@ -3,6 +3,7 @@ import time { Date }
 import unicode
 import server/private_rows { Private }
 import server/store
+import ../share/hire_id { HireId }
 import ../share/livery { Livery }
 import ../share/pay { Amount, Kind, Status, Terms }
 import ../share/stage { Stage }
@@ -60,9 +61,17 @@ pub EngineIndexes is store.Indexes<Text, Engine> {
 
 // ## Hires
 
+// This is a HireId as it's saved. They're kept apart, since nothing that's saved is sent to the
+// page.
 pub data HireKey { season_id: Text, engine_id: Text }
 
 pub HireKey is Ordered
+
+pub fn HireKey.new(id: HireId) -> HireKey {
+  HireKey { season_id: id.season_id, engine_id: id.engine_id }
+}
+
+pub fn HireKey.id(self) -> HireId { HireId { season_id: @season_id, engine_id: @engine_id } }
 
 // A hire is saved as a Private row, whose owner is whoever owned the engine when it was made.
 pub data Hire {

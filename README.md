@@ -8,9 +8,9 @@ An owner follows her engine's log, sees what she'll be paid, and challenges an e
 
 You need Stet, and Node 22.15 or later. Start the server in this folder, and keep its terminal in view, since it prints each mail instead of sending it.
 
-    ADMIN_EMAIL=you@example.com ADMIN_PASSWORD=a-long-password stet run --watch
+    ADMIN_EMAIL=you@example.com ADMIN_PASSWORD=a-long-password stet run
 
-Open http://127.0.0.1:8081 and sign in with that address and password. You're now the manager, who can do a clerk's work too. This example uses a season that has passed, since a day can't be recorded as worked before it comes.
+Once it says that it's ready, open http://127.0.0.1:8080 and sign in with that address and password. You're now the manager, who can do a clerk's work too. This example uses a season that has passed, since a day can't be recorded as worked before it comes.
 
 1. Choose **Invite the owners**, and then **Invite someone**. Enter Ann and ann@example.com, and press **Invite**.
 2. Under **Engines**, press **New engine**. Enter the name Jenny and the number 7802, pick Ann as the owner, and save it.
@@ -74,7 +74,7 @@ The proofs have these limits.
 
 ## Finding your way
 
-AGENTS.md says how to work on the program. After changing a type that's saved, run `stet accept`. The tests of a phone's layout need Chromium.
+AGENTS.md says how to work on the program. After changing a type that's saved, run `stet accept`. `stet run --watch` follows your edits, but serves the page on port 8081, so change the port in a mail's link to that. The tests of a phone's layout need Chromium.
 
 - share/ has what both the server and the page use. Start with pay.stet.
 - src/ is the server. Its data is in rows.stet and state.stet, its rules are in rules/, and access.stet says who may see what. routes.stet lists the files that export what the page calls. owed.stet, privacy.stet, soundness.stet and log_proofs.stet are only for proofs.

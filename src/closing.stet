@@ -66,7 +66,7 @@ fn checklist(
   season: rows.Season,
   date: Date,
 ) -> Checklist {
-  claim result.summary.season.id == id
+  claim result.summary.season == seasons.shown(id, season)
   claim if roles.is_staff(staff.role) {
     result.summary.total.units == owed.pence_for_season(db, id)
   }

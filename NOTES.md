@@ -15,7 +15,7 @@ There are none.
 | A roster clerk | Every hire | Books days, moves and records them, answers challenges, and invites or disables owners |
 | A manager | Every hire | All that a clerk does. Also keeps the seasons, engines and hires, closes a season, records and voids payments and refunds, and gives roles |
 
-- Nobody does what isn't in their row. In particular, staff never challenge or accept for an owner.
+- Nobody does what's only in another's row. So staff never challenge or accept for an owner.
 - An owner's pages give away nothing about another owner, including their payments and what holds up
   the closing.
 - Nobody is both an owner and one of the staff. A volunteer who is both needs two accounts.

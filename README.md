@@ -67,7 +67,7 @@ The proofs have these limits.
 - Mail, the spreadsheet and the settled challenges give an engine's name without its number, so two of one class look the same there. Two seasons of one name look the same in a pay run and in the season picker.
 - Every manager who is added by ADMIN_EMAIL is called "Railway manager", so a payment or a line of history doesn't show which one made it.
 - The closing checklist doesn't mention an offer that's waiting, so it can lapse before its owner has read it.
-- A manager may move a season's dates, or drop a new hire and make it again on other terms, and the owner is only told. Staff may book a day that has passed, and record it as a fault.
+- A manager may make a hire, move a season's dates, or drop a new hire and make it again on other terms, and the owner is only told. Staff may book a day that has passed, and record it as a fault.
 - Staff can copy something from one owner's hire into another's, as a move does with the duty. The day that a season really closes is shown to all of its owners, and may be late because of any of them.
 - An engine that's added again under another spelling counts as two. So do copies that were saved before copies were refused, which can still be edited.
 - Changes of dates, enablings and invitations from before the server saved those don't count toward the week before closing.

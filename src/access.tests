@@ -278,7 +278,13 @@ fn close_an_old_season(manager: TestClient, name: Str) {
 fn run_a_hire(manager: TestClient, owner: TestClient, name: Str) {
   season_id = copy manager.send(Server.closing.checklists())[0].summary.season.id
   spare = engine_details("Spare {name}", id_of(manager, name))
-  manager.send(removal(manager, hire_engine(manager, season_id, spare, usual_terms)))
+  unused = hire_engine(manager, season_id, spare, usual_terms)
+  manager.send(removal(manager, unused))
+
+  // A hire that can still be dropped, and a sight of it, let the test try that as everyone.
+  manager.send(Server.hires.add(season_id, unused.engine_id, usual_terms))
+  _ = manager.send(Server.overview.hire(unused))
+
   hire = hire_engine(manager, season_id, engine_details(name, id_of(manager, name)), usual_terms)
   book(manager, hire, ["02-06", "02-07", "03-06", "03-07", "03-13"], duty: name)
   relief = hire_engine(
